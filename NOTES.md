@@ -1,0 +1,16 @@
+# Notes
+
+## Open questions about the spec
+- **Is the star special?** The spec hands over only masses, radii, positions and velocities, so the star is a body like any other. It moves, and it swallows what touches it.
+- **Who is a merged body?** It keeps the id of its heaviest parent, or the lowest id among equals, so a planet keeps its name as it grows.
+- **How big is it?** It has its parents' total volume.
+- **What if the time asked for isn't a whole number of steps?** The bodies stop at the nearest step, and the difference is carried into the next call. A short last step would be exact in time, but steps of changing length make orbits drift.
+
+## Rules that must always hold
+1. Two bodies merge only if they touch.
+2. Bodies that touch do merge, even if they'd have crossed through each other between steps.
+3. A merger keeps all the mass and momentum, however many bodies meet at once.
+4. I hear of every merger once, in order of time, so no body goes missing from my family tree.
+5. A lone planet stays in its orbit for thousands of laps.
+6. The tree's pull is close to what direct summation gives, and I can measure how close.
+7. A bad number is refused, and never spoils a run.

@@ -1,0 +1,1 @@
+// Advances bodies under their own gravity, and merges those that collide.
