@@ -1,1 +1,80 @@
 // Advances bodies under their own gravity, and merges those that collide.
+
+import ./physics/matter { Body, Quantity, Vector, largest, smallest }
+
+pub data Settings {
+  // The gravitational constant, in the caller's units. It's 4π² in AU, years and solar masses.
+  gravity: F64,
+  // The length of a leapfrog step. A 200th of the innermost orbit's period is a good choice.
+  step: F64,
+}
+
+// Why a call was refused. A call that's refused changes nothing.
+pub type Problem = bad_gravity | bad_step | bad_body(id: Int, quantity: Quantity) | repeated_id(Int)
+
+Problem is Shown {
+  fn text(self) -> Text {
+    match self {
+      :bad_gravity => "gravity must be 0, or from {smallest} to {largest}"
+      :bad_step => "the step must be from {smallest} to {largest}"
+      :bad_body(id, :mass) => "body {id}'s mass must be from {smallest} to {largest}"
+      :bad_body(id, :radius) => "body {id}'s radius must be from 0 to {largest}"
+      :bad_body(id, quantity) => "body {id}'s {quantity.name} must be within ±{largest}"
+      :repeated_id(id) => "two bodies have the id {id}"
+    }
+  }
+}
+
+// A star and the bodies around it, at one moment.
+pub type Simulation { settings: Settings, members: List<Body> }
+
+// Begins a run at time 0. The star is one of the bodies.
+export fn Simulation.new(settings: Settings, bodies: [Body]) -> Simulation fails Problem {
+  claim succeeds == (is_usable(settings) and are_usable(bodies))
+  claim if succeeds { identical(result.members, bodies) }
+
+  check_settings(settings)
+  check_bodies(bodies)
+  Simulation { settings, members: bodies }
+}
+
+// Returns the bodies that are left, in the order that they were given.
+export fn Simulation.bodies(self) -> List<Body> { @members }
+
+fn check_settings(settings: Settings) fails Problem {
+  if not (settings.gravity == 0.0 or smallest <= settings.gravity <= largest) { fail :bad_gravity }
+  if not smallest <= settings.step <= largest { fail :bad_step }
+}
+
+fn check_bodies(bodies: [Body]) fails Problem {
+  claim succeeds == are_usable(bodies)
+
+  var ids = Set<Int>()
+  for at, body in bodies {
+    invariant are_usable(bodies[..at])
+    invariant every id: Int {
+      ids.has(id) == any i in 0..at { bodies[i].id == id }
+    }
+
+    if body.bad_quantity() is some(quantity) { fail :bad_body(body.id, quantity) }
+    if not ids.add(body.id) { fail :repeated_id(body.id) }
+  }
+}
+
+spec fn is_usable(settings: Settings) -> Bool {
+  (settings.gravity == 0.0 or 1e-50 <= settings.gravity <= 1e50) and 1e-50 <= settings.step <= 1e50
+}
+
+spec fn are_usable(bodies: [Body]) -> Bool {
+  every i, body in bodies {
+    1e-50 <= body.mass <= 1e50
+      and 0.0 <= body.radius <= 1e50
+      and is_moderate(body.position)
+      and is_moderate(body.velocity)
+      and every earlier in 0..i { bodies[earlier].id != body.id }
+  }
+}
+
+spec fn is_moderate(v: Vector) -> Bool {
+  -1e50 <= v.x <= 1e50 and -1e50 <= v.y <= 1e50 and -1e50 <= v.z <= 1e50
+}

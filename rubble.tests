@@ -1,0 +1,30 @@
+import ./physics/samples { ball, xy }
+
+const plain = Settings { gravity: 1.0, step: 0.01 }
+
+test "bodies come back as they were given" {
+  bodies = [ball(7, xy(0.0, 0.0)), ball(-2, xy(5.0, 0.0), xy(0.0, 1.0))]
+  expect Simulation.new(plain, bodies).bodies() == bodies[..]
+  expect Simulation.new(plain, []).bodies().is_empty()
+}
+
+test "a bad setting is refused" {
+  bad = each(-1.0, 1e-51, 1e51, F64.nan(), F64.infinity())
+  expect Simulation.new(Settings { ..plain, gravity: bad }, []) fails :bad_gravity
+  expect Simulation.new(Settings { ..plain, step: bad }, []) fails :bad_step
+  expect Simulation.new(Settings { ..plain, step: 0.0 }, []) fails :bad_step
+}
+
+test "a bad body is refused, by its id and quantity" {
+  bad = each(-1e51, 1e51, F64.nan(), F64.infinity())
+  good = ball(4, xy(0.0, 0.0))
+  expect Simulation.new(plain, [Body { ..good, mass: bad }]) fails :bad_body(4, :mass)
+  expect Simulation.new(plain, [Body { ..good, mass: 0.0 }]) fails :bad_body(4, :mass)
+  expect Simulation.new(plain, [Body { ..good, radius: bad }]) fails :bad_body(4, :radius)
+  expect Simulation.new(plain, [ball(4, xy(bad, 0.0))]) fails :bad_body(4, :position)
+  expect Simulation.new(plain, [Body { ..good, velocity: xy(0.0, bad) }]) fails :bad_body(
+    4,
+    :velocity,
+  )
+  expect Simulation.new(plain, [good, ball(5, xy(3.0, 0.0)), good]) fails :repeated_id(4)
+}
