@@ -1,5 +1,6 @@
 // Advances bodies under their own gravity, and merges those that collide.
 
+import ./physics/gravity
 import ./physics/matter { Body, Quantity, Vector, largest, smallest }
 
 pub data Settings {
@@ -10,7 +11,12 @@ pub data Settings {
 }
 
 // Why a call was refused. A call that's refused changes nothing.
-pub type Problem = bad_gravity | bad_step | bad_body(id: Int, quantity: Quantity) | repeated_id(Int)
+pub type Problem =
+  | bad_gravity
+  | bad_step
+  | bad_body(id: Int, quantity: Quantity)
+  | repeated_id(Int)
+  | bad_duration
 
 Problem is Shown {
   fn text(self) -> Text {
@@ -21,12 +27,21 @@ Problem is Shown {
       :bad_body(id, :radius) => "body {id}'s radius must be from 0 to {largest}"
       :bad_body(id, quantity) => "body {id}'s {quantity.name} must be within ±{largest}"
       :repeated_id(id) => "two bodies have the id {id}"
+      :bad_duration => "a duration must be at least 0, and a run must be under 2^63 steps"
     }
   }
 }
 
 // A star and the bodies around it, at one moment.
-pub type Simulation { settings: Settings, members: List<Body> }
+pub type Simulation {
+  settings: Settings,
+  members: List<Body>,
+  // The pull on each member where it is now. One step's last kick and the next one's first share
+  // it.
+  pulls: List<Vector>,
+  steps_taken: Int = 0,
+  time_asked: F64 = 0.0,
+}
 
 // Begins a run at time 0. The star is one of the bodies.
 export fn Simulation.new(settings: Settings, bodies: [Body]) -> Simulation fails Problem {
@@ -35,11 +50,42 @@ export fn Simulation.new(settings: Settings, bodies: [Body]) -> Simulation fails
 
   check_settings(settings)
   check_bodies(bodies)
-  Simulation { settings, members: bodies }
+  Simulation { settings, members: bodies, pulls: gravity.direct_pulls(bodies) }
 }
 
 // Returns the bodies that are left, in the order that they were given.
 export fn Simulation.bodies(self) -> List<Body> { @members }
+
+// Returns the time that the bodies have reached, which is a whole number of steps.
+export fn Simulation.time(self) -> F64 { F64(@steps_taken) * @settings.step }
+
+// Moves time forward, to the step that's nearest to the total of all durations so far. So it makes
+// no difference how a run is divided into calls.
+export fn Simulation.advance(edit self, duration: F64) fails Problem {
+  claim if fails { identical(self, old self) }
+  claim if not duration >= 0.0 { fails }
+
+  if not duration >= 0.0 { fail :bad_duration }
+  time_asked = @time_asked + duration
+  last_step = (time_asked / @settings.step).round().to_int() else fail :bad_duration
+  @time_asked = time_asked
+  while @steps_taken < last_step { @take_step() }
+}
+
+// Leapfrog, as kick, drift, kick. Its errors in energy cancel over a lap as long as every step is
+// the same length, which is why there's no short step to reach an exact time.
+fn Simulation.take_step(edit self) {
+  @kick_half_step()
+  for edit body in @members { body.position += body.velocity * @settings.step }
+  @pulls = gravity.direct_pulls(@members)
+  @kick_half_step()
+  @steps_taken += 1
+}
+
+fn Simulation.kick_half_step(edit self) {
+  scale = @settings.gravity * @settings.step / 2.0
+  for i, pull in @pulls { @members[i].velocity += pull * scale }
+}
 
 fn check_settings(settings: Settings) fails Problem {
   if not (settings.gravity == 0.0 or smallest <= settings.gravity <= largest) { fail :bad_gravity }

@@ -9,3 +9,19 @@ pub fn xy(x: F64, y: F64) -> Vector { vec3(x, y, 0.0) }
 pub fn ball(id: Int, position: Vector, velocity: Vector = xy(0.0, 0.0)) -> Body {
   Body { id, mass: 1.0, radius: 1.0, position, velocity }
 }
+
+pub fn star() -> Body { Body { ..ball(0, xy(0.0, 0.0)), radius: 1e-4 } }
+
+// Returns a planet at the far end of its orbit around `star()`. With a gravitational constant of 1,
+// the orbit's semi-major axis is 1, and a lap takes 2π.
+pub fn planet(eccentricity: F64) -> Body {
+  mass = 1e-6
+  speed = ((1.0 + mass) * (1.0 - eccentricity) / (1.0 + eccentricity)).sqrt()
+  Body {
+    id: 1,
+    mass,
+    radius: 1e-5,
+    position: xy(1.0 + eccentricity, 0.0),
+    velocity: xy(0.0, speed),
+  }
+}
