@@ -1,6 +1,7 @@
 // Advances bodies under their own gravity, and merges those that collide.
 
-import ./physics/gravity
+import ./physics/direct { ForceError }
+import ./physics/gravity { Field }
 import ./physics/matter { Body, Quantity, Vector, largest, smallest }
 
 pub data Settings {
@@ -8,12 +9,16 @@ pub data Settings {
   gravity: F64,
   // The length of a leapfrog step. A 200th of the innermost orbit's period is a good choice.
   step: F64,
+  // A group of bodies pulls as one if its width is under this many times its distance. Smaller is
+  // slower and more exact, and 0 sums every pair.
+  opening_angle: F64 = 0.7,
 }
 
 // Why a call was refused. A call that's refused changes nothing.
 pub type Problem =
   | bad_gravity
   | bad_step
+  | bad_opening_angle
   | bad_body(id: Int, quantity: Quantity)
   | repeated_id(Int)
   | bad_duration
@@ -23,6 +28,7 @@ Problem is Shown {
     match self {
       :bad_gravity => "gravity must be 0, or from {smallest} to {largest}"
       :bad_step => "the step must be from {smallest} to {largest}"
+      :bad_opening_angle => "the opening angle must be from 0 to {largest}"
       :bad_body(id, :mass) => "body {id}'s mass must be from {smallest} to {largest}"
       :bad_body(id, :radius) => "body {id}'s radius must be from 0 to {largest}"
       :bad_body(id, quantity) => "body {id}'s {quantity.name} must be within ±{largest}"
@@ -36,9 +42,9 @@ Problem is Shown {
 pub type Simulation {
   settings: Settings,
   members: List<Body>,
-  // The pull on each member where it is now. One step's last kick and the next one's first share
-  // it.
-  pulls: List<Vector>,
+  // The gravity of the members where they are now. One step's last kick and the next one's first
+  // share it.
+  field: Field,
   steps_taken: Int = 0,
   time_asked: F64 = 0.0,
 }
@@ -50,7 +56,7 @@ export fn Simulation.new(settings: Settings, bodies: [Body]) -> Simulation fails
 
   check_settings(settings)
   check_bodies(bodies)
-  Simulation { settings, members: bodies, pulls: gravity.direct_pulls(bodies) }
+  Simulation { settings, members: bodies, field: Field.new(bodies, settings.opening_angle) }
 }
 
 // Returns the bodies that are left, in the order that they were given.
@@ -72,24 +78,31 @@ export fn Simulation.advance(edit self, duration: F64) fails Problem {
   while @steps_taken < last_step { @take_step() }
 }
 
+// Checks the tree against direct summation, for the bodies as they are now. It visits every pair,
+// so it costs as much as dozens of steps.
+export fn Simulation.force_error(self) -> ForceError {
+  direct.measure_error(@members, @field.pulls)
+}
+
 // Leapfrog, as kick, drift, kick. Its errors in energy cancel over a lap as long as every step is
 // the same length, which is why there's no short step to reach an exact time.
 fn Simulation.take_step(edit self) {
   @kick_half_step()
   for edit body in @members { body.position += body.velocity * @settings.step }
-  @pulls = gravity.direct_pulls(@members)
+  @field = Field.new(@members, @settings.opening_angle)
   @kick_half_step()
   @steps_taken += 1
 }
 
 fn Simulation.kick_half_step(edit self) {
   scale = @settings.gravity * @settings.step / 2.0
-  for i, pull in @pulls { @members[i].velocity += pull * scale }
+  for i, pull in @field.pulls { @members[i].velocity += pull * scale }
 }
 
 fn check_settings(settings: Settings) fails Problem {
   if not (settings.gravity == 0.0 or smallest <= settings.gravity <= largest) { fail :bad_gravity }
   if not smallest <= settings.step <= largest { fail :bad_step }
+  if not 0.0 <= settings.opening_angle <= largest { fail :bad_opening_angle }
 }
 
 fn check_bodies(bodies: [Body]) fails Problem {
@@ -108,7 +121,9 @@ fn check_bodies(bodies: [Body]) fails Problem {
 }
 
 spec fn is_usable(settings: Settings) -> Bool {
-  (settings.gravity == 0.0 or 1e-50 <= settings.gravity <= 1e50) and 1e-50 <= settings.step <= 1e50
+  (settings.gravity == 0.0 or 1e-50 <= settings.gravity <= 1e50)
+    and 1e-50 <= settings.step <= 1e50
+    and 0.0 <= settings.opening_angle <= 1e50
 }
 
 spec fn are_usable(bodies: [Body]) -> Bool {

@@ -13,6 +13,9 @@ test "a bad setting is refused" {
   expect Simulation.new(Settings { ..plain, gravity: bad }, []) fails :bad_gravity
   expect Simulation.new(Settings { ..plain, step: bad }, []) fails :bad_step
   expect Simulation.new(Settings { ..plain, step: 0.0 }, []) fails :bad_step
+  if bad != 1e-51 {
+    expect Simulation.new(Settings { ..plain, opening_angle: bad }, []) fails :bad_opening_angle
+  }
 }
 
 test "a bad body is refused, by its id and quantity" {

@@ -1,17 +1,119 @@
-// Works out how hard the bodies pull on each other.
+// Works out how hard the bodies pull on each other. A pull is an acceleration for a gravitational
+// constant of 1.
 
+import parallel
 import ./matter { Body, Vector }
+import ./octree { Octree }
 
-// Returns each body's acceleration for a gravitational constant of 1, by adding up every pair.
-pub fn direct_pulls(bodies: [Body]) -> List<Vector> {
-  bodies.map(target => {
-    var pull = Vector.zero()
-    for source in bodies {
-      offset = source.position - target.position
-      squared = offset.length_squared()
-      if squared > 0.0 { pull += offset * (source.mass / (squared * squared.sqrt())) }
+// A body, or a distant cell's bodies taken as one.
+data Source { position: Vector, mass: F64 }
+
+// The gravity of some bodies at one moment.
+pub type Field {
+  pub readonly tree: Octree,
+  // The pull on each body.
+  pub readonly pulls: List<Vector>,
+}
+
+// Sums the pulls by Barnes and Hut's method. A leaf's bodies share one walk of the tree.
+pub fn Field.new(bodies: [Body], opening_angle: F64) -> Field {
+  tree = Octree.new(bodies.map(body => body.position))
+  sources = tree.order.map(index => source_of(bodies[index]))
+  summaries = tree.cells.map(cell => summarize(sources[cell.start..cell.end]))
+  by_leaf = parallel.map(tree.leaves, leaf => {
+    cell = tree.cells[leaf]
+    seen = sources_seen_from(leaf, tree, sources, summaries, opening_angle)
+    sum_pulls(sources[cell.start..cell.end], seen)
+  })
+
+  var pulls = List.filled(bodies.size, Vector.zero())
+  for slot, pull in by_leaf.flatten() { pulls[tree.order[slot]] = pull }
+  cancel_net_force(bodies, edit pulls)
+  Field { tree, pulls }
+}
+
+fn source_of(body: Body) -> Source { Source { position: body.position, mass: body.mass } }
+
+fn summarize(sources: [Source]) -> Source {
+  var mass = 0.0, moment = Vector.zero()
+  for source in sources {
+    mass += source.mass
+    moment += source.position * source.mass
+  }
+
+  Source { position: moment / mass, mass }
+}
+
+// Returns a summary of each cell that looks small from the leaf, and all other bodies singly.
+fn sources_seen_from(
+  leaf: Size,
+  tree: Octree,
+  sources: [Source],
+  summaries: [Source],
+  opening_angle: F64,
+) -> List<Source> {
+  here = tree.cells[leaf].bounds
+  var seen = List<Source>(), at: Size = 0
+  while at < tree.cells.size {
+    cell = tree.cells[at]
+    side = cell.bounds.longest_side()
+    if side * side < opening_angle * opening_angle * cell.bounds.gap_squared(here) {
+      seen.push(summaries[at])
+      at = cell.after
+    } else {
+      if tree.is_leaf(at) { seen.extend(sources[cell.start..cell.end]) }
+      at += 1
+    }
+  }
+
+  seen
+}
+
+const lanes = 4
+
+// Returns the sources' pull on each target. Most of a step's time is spent here, so it does several
+// targets side by side.
+simd fn sum_pulls(targets: [Source], sources: [Source]) -> List<Vector> {
+  var pulls = List<Vector>()
+  for group in targets.chunks(lanes) {
+    var x = [0.0; lanes], y = [0.0; lanes], z = [0.0; lanes]
+    for k in 0..lanes {
+      // Spare lanes repeat the last target, and their sums are dropped.
+      target = group[min(k, group.size - 1)]
+      (x[k], y[k], z[k]) = (target.position.x, target.position.y, target.position.z)
     }
 
-    pull
-  })
+    var pull_x = [0.0; lanes], pull_y = [0.0; lanes], pull_z = [0.0; lanes]
+    for source in sources {
+      for k in 0..lanes {
+        dx = source.position.x - x[k]
+        dy = source.position.y - y[k]
+        dz = source.position.z - z[k]
+        squared = dx * dx + dy * dy + dz * dz
+        scale = if squared > 0.0 { source.mass / (squared * squared.sqrt()) } else { 0.0 }
+        pull_x[k] += dx * scale
+        pull_y[k] += dy * scale
+        pull_z[k] += dz * scale
+      }
+    }
+
+    for k in 0..group.size {
+      pulls.push(Vector { x: pull_x[k], y: pull_y[k], z: pull_z[k] })
+    }
+  }
+
+  pulls
+}
+
+// A tree's forces aren't quite equal and opposite, so they would slowly push the whole system
+// along. Taking the same amount from every pull stops that, and changes no body's motion past
+// another.
+fn cancel_net_force(bodies: [Body], edit pulls: [Vector]) {
+  var mass = 0.0, force = Vector.zero()
+  for i, body in bodies {
+    mass += body.mass
+    force += pulls[i] * body.mass
+  }
+
+  for edit pull in pulls { pull -= force / mass }
 }

@@ -20,11 +20,13 @@ pub type Octree {
   pub readonly order: List<Size>,
   // Each cell is followed by those inside it, so a walk needs no stack however deep the tree is.
   pub readonly cells: List<Cell>,
+  // Where the leaves are in `cells`.
+  pub readonly leaves: List<Size>,
 }
 
 pub fn Octree.new(points: [Vector]) -> Octree {
   var order: List<Size> = List.filled_by(points.size, i => i), scratch = copy order
-  var cells = List<Cell>(), pending = List<(Size, Size)>()
+  var cells = List<Cell>(), leaves = List<Size>(), pending = List<(Size, Size)>()
   if not points.is_empty() { pending.push((0, points.size)) }
   while pending.pop() is some((start, end)) {
     var bounds = Bounds.at(points[order[start]])
@@ -32,7 +34,11 @@ pub fn Octree.new(points: [Vector]) -> Octree {
     cells.push(Cell { start, end, bounds, after: cells.size + 1 })
 
     // Points that coincide can't be told apart, so they share a leaf however many there are.
-    if end - start <= leaf_capacity or bounds.low == bounds.high { continue }
+    if end - start <= leaf_capacity or bounds.low == bounds.high {
+      leaves.push(cells.size - 1)
+      continue
+    }
+
     edges = sort_by_octant(points, split_point(bounds), edit order[start..end], edit scratch)
     for octant in reverse 0..8 {
       if edges[octant] < edges[octant + 1] {
@@ -47,7 +53,7 @@ pub fn Octree.new(points: [Vector]) -> Octree {
     cells[at].after = after
   }
 
-  Octree { order, cells }
+  Octree { order, cells, leaves }
 }
 
 pub fn Octree.is_leaf(self, at: Size) -> Bool { @cells[at].after == at + 1 }

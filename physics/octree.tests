@@ -13,6 +13,7 @@ fn expect_sound(points: [Vector]) {
       inner => cell.start <= inner.start < inner.end <= cell.end
     )
     expect (tree.cells.get(cell.after)?.start else points.size) == cell.end
+    expect tree.is_leaf(at) == tree.leaves.has(at)
     if tree.is_leaf(at) {
       expect members.size <= leaf_capacity or members.all(i => points[i] == points[members[0]])
       in_leaves.extend(members)

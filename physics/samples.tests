@@ -1,5 +1,7 @@
 // Bodies for the tests to use.
 
+import math { tau }
+import random
 import vectors { vec3 }
 import ./matter { Body, Vector }
 
@@ -24,4 +26,28 @@ pub fn planet(eccentricity: F64) -> Body {
     position: xy(1.0 + eccentricity, 0.0),
     velocity: xy(0.0, speed),
   }
+}
+
+// Returns `star()` and a thin ring of rocks on nearly circular orbits, from 1 to 2 away from it.
+pub fn disk(seed: Int, count: Size, total_mass: F64, radius: F64) -> List<Body> {
+  var rng = random.new(seed), bodies: List<Body> = [star()]
+  for id in 1..=count {
+    (distance, angle) = (1.0 + rng.float(), tau * rng.float())
+    stirring = vec3(rng.normal(), rng.normal(), rng.normal()) * 0.02
+    bodies.push(Body {
+      id,
+      mass: total_mass / F64(count) * (0.5 + rng.float()),
+      radius,
+      position: vec3(angle.cos(), angle.sin(), 0.01 * rng.normal()) * distance,
+      velocity: xy(-angle.sin(), angle.cos()) / distance.sqrt() + stirring,
+    })
+  }
+
+  bodies
+}
+
+pub fn momentum(bodies: [Body]) -> Vector {
+  var total = Vector.zero()
+  for body in bodies { total += body.velocity * body.mass }
+  total
 }
