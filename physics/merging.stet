@@ -1,0 +1,75 @@
+// Makes one body of several.
+
+import ./matter { Body, Vector }
+
+// Two or more bodies that touched, and the one that they became.
+pub data Merger {
+  // The moment that they touched, which is usually between two steps.
+  time: F64,
+  // The bodies as they were at that moment, in order of id.
+  parents: List<Body>,
+  // It has its parents' mass, momentum, center of mass and volume. Its id is that of the heaviest,
+  // or the lowest among equals.
+  child: Body,
+}
+
+pub fn merge(parents: [Body]) -> Body {
+  require not parents.is_empty()
+
+  claim identical(result.mass, total_mass(parents))
+  claim carries(result.mass, result.velocity.x, total_momentum(parents).x)
+  claim carries(result.mass, result.velocity.y, total_momentum(parents).y)
+  claim carries(result.mass, result.velocity.z, total_momentum(parents).z)
+
+  var mass = 0.0, cubes = 0.0, moment = Vector.zero(), momentum = Vector.zero()
+  var heaviest = parents[0]
+  for at, parent in parents {
+    invariant identical(mass, total_mass(parents[..at]))
+    invariant identical(momentum, total_momentum(parents[..at]))
+
+    mass += parent.mass
+    cubes += parent.radius.powi(3)
+    moment += parent.position * parent.mass
+    momentum += parent.velocity * parent.mass
+    if parent.mass > heaviest.mass or (parent.mass == heaviest.mass and parent.id < heaviest.id) {
+      heaviest = parent
+    }
+  }
+
+  Body {
+    id: heaviest.id,
+    mass,
+    radius: cubes.cbrt(),
+    position: moment / mass,
+    velocity: Vector {
+      x: speed_of(mass, momentum.x),
+      y: speed_of(mass, momentum.y),
+      z: speed_of(mass, momentum.z),
+    },
+  }
+}
+
+fn speed_of(mass: F64, momentum: F64) -> F64 {
+  claim carries(mass, result, momentum)
+
+  momentum / mass
+}
+
+spec fn total_mass(bodies: [Body]) -> F64 {
+  last = bodies.last() else return 0.0
+  total_mass(bodies[..bodies.size - 1]) + last.mass
+}
+
+spec fn total_momentum(bodies: [Body]) -> Vector {
+  last = bodies.last() else return Vector.zero()
+  total_momentum(bodies[..bodies.size - 1]) + last.velocity * last.mass
+}
+
+// Whether a mass at this speed has this momentum, to 15 digits or within a speed of 1e-30. The
+// ranges are as wide as the prover can follow, since it needs every value along the way to be under
+// 1e60.
+spec fn carries(mass: F64, speed: F64, momentum: F64) -> Bool {
+  if 1e-20 <= mass <= 1e36 and momentum.abs() <= 1e39 {
+    (mass * speed - momentum).abs() <= 1e-15 * momentum.abs() + 1e-30 * mass
+  }
+}
