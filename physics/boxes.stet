@@ -16,3 +16,19 @@ pub fn Bounds.longest_side(self) -> F64 { (@high - @low).max_abs_component() }
 pub fn Bounds.gap_squared(self, other: Bounds) -> F64 {
   (@low - other.high).max(other.low - @high).max(Vector.zero()).length_squared()
 }
+
+pub fn Bounds.overlaps(self, other: Bounds) -> Bool {
+  // `&` takes one branch where `and` would take six, none of which can be predicted.
+  (@low.x <= other.high.x)
+    & (other.low.x <= @high.x)
+    & (@low.y <= other.high.y)
+    & (other.low.y <= @high.y)
+    & (@low.z <= other.high.z)
+    & (other.low.z <= @high.z)
+}
+
+// Returns the box around a ball that moves in a straight line.
+pub fn Bounds.swept(from: Vector, to: Vector, radius: F64) -> Bounds {
+  margin = Vector { x: radius, y: radius, z: radius }
+  Bounds { low: from.min(to) - margin, high: from.max(to) + margin }
+}
