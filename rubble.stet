@@ -1,8 +1,10 @@
 // Advances bodies under their own gravity, and merges those that collide.
 
 import ./physics/direct { ForceError }
+import ./physics/drifting
 import ./physics/gravity { Field }
 import ./physics/matter { Body, Quantity, Vector, largest, smallest }
+import ./physics/merging { Merger }
 
 pub data Settings {
   // The gravitational constant, in the caller's units. It's 4π² in AU, years and solar masses.
@@ -67,7 +69,10 @@ export fn Simulation.time(self) -> F64 { F64(@steps_taken) * @settings.step }
 
 // Moves time forward, to the step that's nearest to the total of all durations so far. So it makes
 // no difference how a run is divided into calls.
-export fn Simulation.advance(edit self, duration: F64) fails Problem {
+//
+// `on_merger` is called with each merger, in order of time. If it returns an error or panics, the
+// simulation is closed, so a callback that can fail should keep its error for after the call.
+export fn Simulation.advance(edit self, duration: F64, on_merger: fn(Merger)) fails Problem {
   claim if fails { identical(self, old self) }
   claim if not duration >= 0.0 { fails }
 
@@ -75,7 +80,9 @@ export fn Simulation.advance(edit self, duration: F64) fails Problem {
   time_asked = @time_asked + duration
   last_step = (time_asked / @settings.step).round().to_int() else fail :bad_duration
   @time_asked = time_asked
-  while @steps_taken < last_step { @take_step() }
+  while @steps_taken < last_step {
+    for merger in @take_step() { on_merger(merger) }
+  }
 }
 
 // Checks the tree against direct summation, for the bodies as they are now. It visits every pair,
@@ -86,12 +93,14 @@ export fn Simulation.force_error(self) -> ForceError {
 
 // Leapfrog, as kick, drift, kick. Its errors in energy cancel over a lap as long as every step is
 // the same length, which is why there's no short step to reach an exact time.
-fn Simulation.take_step(edit self) {
+fn Simulation.take_step(edit self) -> List<Merger> {
   @kick_half_step()
-  for edit body in @members { body.position += body.velocity * @settings.step }
+  start_time = @time()
+  mergers = drifting.drift(edit @members, @field.tree, start_time, @settings.step)
   @field = Field.new(@members, @settings.opening_angle)
   @kick_half_step()
   @steps_taken += 1
+  mergers
 }
 
 fn Simulation.kick_half_step(edit self) {

@@ -34,8 +34,11 @@ test "a bad body is refused, by its id and quantity" {
 
 test "a bad duration is refused, and the run can go on" {
   var simulation = Simulation.new(plain, [ball(0, xy(0.0, 0.0), xy(2.0, 0.0))])
-  expect simulation.advance(each(-0.01, 1e30, F64.nan(), F64.infinity())) fails :bad_duration
-  simulation.advance(1.0)
+  expect simulation.advance(
+    each(-0.01, 1e30, F64.nan(), F64.infinity()),
+    _ => {},
+  ) fails :bad_duration
+  simulation.advance(1.0, _ => {})
   expect simulation.time() == 1.0
   expect simulation.bodies()[0].position.x.is_near(2.0, 1e-12)
 }

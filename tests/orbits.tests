@@ -29,7 +29,7 @@ fn lone_planet(eccentricity: F64, steps_per_lap: F64) -> Simulation {
 test "a planet is across its orbit after half a lap, and back after a whole one" {
   var simulation = lone_planet(0.5, 1000.0)
   for expected_x in [-0.5, 1.5] {
-    simulation.advance(tau / 2.0)
+    simulation.advance(tau / 2.0, _ => {})
     position = simulation.bodies()[1].position
     expect position.x.is_near(expected_x, 1e-3) and position.y.abs() < 1e-3
   }
@@ -40,7 +40,7 @@ test "a lone planet keeps its orbit for 2,000 laps" {
   eccentricity = each(0.0, 0.4)
   var simulation = lone_planet(eccentricity, 200.0)
   for _ in 0..200 {
-    simulation.advance(10.01 * tau)
+    simulation.advance(10.01 * tau, _ => {})
     orbit = orbit_of(simulation.bodies())
     expect orbit.semi_major_axis.is_near(1.0, 0.003)
     expect orbit.eccentricity.is_near(eccentricity, 0.003)
@@ -49,9 +49,12 @@ test "a lone planet keeps its orbit for 2,000 laps" {
 
 test "it makes no difference how a run is divided into calls" (frames: List<u8>) {
   var whole = lone_planet(0.4, 200.0), divided = lone_planet(0.4, 200.0)
-  for frame in frames { divided.advance(F64(frame) / 1024.0) }
+  for frame in frames {
+    divided.advance(F64(frame) / 1024.0, _ => {})
+  }
+
   duration = F64(frames.sum(frame => Int(frame))) / 1024.0
-  whole.advance(duration)
+  whole.advance(duration, _ => {})
   expect divided.bodies() == whole.bodies()
   expect divided.time().is_near(duration, tau / 400.0)
 }

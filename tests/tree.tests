@@ -46,6 +46,6 @@ test "there's no error with one body, or none" {
 test "the tree doesn't push the whole system along" {
   bodies = disk(4, 300, 0.01, 1e-4)
   var simulation = Simulation.new(usual, bodies)
-  simulation.advance(0.6)
+  simulation.advance(0.6, _ => {})
   expect (momentum(simulation.bodies()) - momentum(bodies)).length() < 1e-16
 }

@@ -1,0 +1,164 @@
+// Carries the bodies through one step, between its two kicks.
+//
+// Each body moves in a straight line until an event changes it. Events are handled in order of
+// time, and after each one, those of the bodies that it changed are worked out again. So a merged
+// body can hit a third in the same step, and a body that's knocked aside misses what it would have
+// hit.
+//
+// A moment here is a fraction of the step, from 0 to 1.
+
+import parallel
+import ./boxes { Bounds }
+import ./lines { Approach }
+import ./matter { Body, Vector }
+import ./merging { Merger }
+import ./neighbors { Paths }
+import ./octree { Octree }
+
+// Bodies that meet at once reach each other at moments that differ by rounding. So when two touch,
+// any other that's within this multiple of the touching distance joins them.
+const rounding_allowance = 1.0 + 1e-9
+
+// A body's present line.
+data Track {
+  // The body as it was at the moment `since`.
+  body: Body,
+  since: F64 = 0.0,
+  // Goes up when the line changes, which cancels the events that were planned from the old one.
+  version: Int = 0,
+  is_absorbed: Bool = false,
+}
+
+// The moment when two bodies will touch, unless either one's line changes first.
+data Event { at: F64, slots: (Size, Size), versions: (Int, Int) }
+
+type Drift {
+  start_time: F64,
+  step: F64,
+  // In the tree's order, as `paths` is.
+  tracks: List<Track>,
+  paths: Paths,
+  events: Heap<Event> = Heap(),
+  mergers: List<Merger> = [],
+}
+
+// Moves the bodies on by a step, and returns their mergers in order of time. Those that are left
+// keep their order. `tree` must be of their present positions.
+pub fn drift(edit bodies: List<Body>, tree: Octree, start_time: F64, step: F64) -> List<Merger> {
+  tracks = tree.order.map(index => Track { body: bodies[index] })
+  paths = Paths.new(tree, tracks.map(track => track.path(step)))
+  var state = Drift { start_time, step, tracks, paths }
+  state.events = Heap.of(state.first_events(tree), is_sooner)
+  while state.events.pop(is_sooner) is some(event) {
+    if event.is_current(state.tracks) { state.collide(event) }
+  }
+
+  var survivors = List<Body?>.filled(bodies.size, none)
+  for slot, track in state.tracks {
+    if not track.is_absorbed { survivors[tree.order[slot]] = track.body_at(1.0, step) }
+  }
+
+  bodies = survivors.filter_map(survivor => survivor)
+  take state.mergers
+}
+
+fn Track.position_at(self, moment: F64, step: F64) -> Vector {
+  @body.position + @body.velocity * ((moment - @since) * step)
+}
+
+fn Track.body_at(self, moment: F64, step: F64) -> Body {
+  Body { ..@body, position: @position_at(moment, step) }
+}
+
+// Returns a box around all that the body can reach in the rest of the step.
+fn Track.path(self, step: F64) -> Bounds {
+  Bounds.swept(@body.position, @position_at(1.0, step), @body.radius * rounding_allowance)
+}
+
+fn is_sooner(a: Event, b: Event) -> Bool { a.at < b.at }
+
+fn Event.is_current(self, tracks: [Track]) -> Bool {
+  @versions == (tracks[@slots.0].version, tracks[@slots.1].version)
+}
+
+fn Drift.first_events(self, tree: Octree) -> List<Event> {
+  parallel
+    .map(tree.leaves, leaf => {
+      var events = List<Event>()
+      for slot in tree.cells[leaf].start..tree.cells[leaf].end {
+        @find_events(slot, slot + 1, 0.0, edit events)
+      }
+
+      events
+    })
+    .flatten()
+}
+
+// Adds a body's next event with each of its neighbors, from the slot `first` on.
+fn Drift.find_events(self, slot: Size, first: Size, now: F64, edit events: List<Event>) {
+  @paths.each_neighbor(slot, first, other => {
+    if @next_event(slot, other, now) is some(event) { events.push(event) }
+  })
+}
+
+fn Drift.next_event(self, slot: Size, other: Size, now: F64) -> Event? {
+  (a, b) = (@tracks[slot], @tracks[other])
+  if b.is_absorbed { return none }
+  approach = Approach.new(@offset(slot, other, now), (b.body.velocity - a.body.velocity) * @step)
+  touching = try approach.within(a.body.radius + b.body.radius)
+  at = now + touching.start
+  if at > 1.0 { return none }
+  Event { at, slots: (slot, other), versions: (a.version, b.version) }
+}
+
+fn Drift.offset(self, from: Size, to: Size, now: F64) -> Vector {
+  @tracks[to].position_at(now, @step) - @tracks[from].position_at(now, @step)
+}
+
+// Plans again for a body whose line has just changed.
+fn Drift.replan(edit self, slot: Size) {
+  @tracks[slot].version += 1
+  @paths.reroute(slot, @tracks[slot].path(@step))
+  var events = List<Event>()
+  @find_events(slot, 0, @tracks[slot].since, edit events)
+  for event in events { @events.push(event, is_sooner) }
+}
+
+// Merges the two bodies, along with all that they're touching.
+fn Drift.collide(edit self, event: Event) {
+  var slots = @clump(event)
+  slots.sort_by_int(slot => @tracks[slot].body.id)
+  parents = slots.map(slot => @tracks[slot].body_at(event.at, @step))
+  child = merging.merge(parents)
+  for slot in slots {
+    @tracks[slot].is_absorbed = @tracks[slot].body.id != child.id
+    @tracks[slot].version += 1
+  }
+
+  heir = slots.first_where(slot => not @tracks[slot].is_absorbed) else panic("a parent gave its id")
+  @tracks[heir].body = child
+  @tracks[heir].since = event.at
+  @replan(heir)
+  @mergers.push(Merger { time: @start_time + event.at * @step, parents, child })
+}
+
+// Returns the event's two bodies, and all that are joined to them by a chain of touches. Merging
+// those by pairs could pull the first pair's surface away from a third that it was touching.
+fn Drift.clump(self, event: Event) -> List<Size> {
+  var found: List<Size> = [event.slots.0, event.slots.1], is_found = Set.of(found), done: Size = 0
+  while done < found.size {
+    slot = found[done]
+    @paths.each_neighbor(slot, 0, other => {
+      if @are_touching(slot, other, event.at) and is_found.add(other) { found.push(other) }
+    })
+
+    done += 1
+  }
+
+  found
+}
+
+fn Drift.are_touching(self, slot: Size, other: Size, now: F64) -> Bool {
+  reach = (@tracks[slot].body.radius + @tracks[other].body.radius) * rounding_allowance
+  not @tracks[other].is_absorbed and @offset(slot, other, now).length() <= reach
+}

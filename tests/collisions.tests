@@ -1,0 +1,153 @@
+// Collisions with gravity turned off, so that the right answers can be worked out exactly.
+
+import random
+import vectors { vec3 }
+import /physics/matter { Body }
+import /physics/merging { Merger }
+import /physics/samples { ball, momentum, xy }
+import /rubble { Settings, Simulation }
+
+data Outcome { mergers: List<Merger>, bodies: List<Body> }
+
+fn coast(bodies: [Body], step: F64 = 1.0) -> Outcome {
+  var simulation = Simulation.new(Settings { gravity: 0.0, step }, bodies), mergers = List<Merger>()
+  simulation.advance(1.0, merger => mergers.push(merger))
+  Outcome { mergers, bodies: simulation.bodies() }
+}
+
+fn Outcome.families(self) -> List<List<Int>> {
+  @mergers.map(merger => merger.parents.map(parent => parent.id))
+}
+
+test "fast bodies that would cross between steps merge, at the moment they touch" {
+  outcome = coast([ball(1, xy(-501.0, 0.0), xy(2000.0, 0.0)), ball(2, xy(1.0, 0.0))])
+  expect outcome.families() == [[1, 2]]
+  expect outcome.mergers[0].time.is_near(0.25, 1e-15)
+  expect outcome.bodies[0].position.x.is_near(750.0, 1e-12)
+}
+
+test "a graze merges, and a miss by a hair doesn't" {
+  expect coast([ball(1, xy(-500.0, 2.0), xy(1e3, 0.0)), ball(2, xy(0.0, 0.0))]).bodies.size == 1
+  expect coast([ball(1, xy(-500.0, 2.0 + 1e-12), xy(1e3, 0.0)), ball(2, xy(0.0, 0.0))]).bodies.size
+    == 2
+}
+
+test "paths that cross at different times don't merge" {
+  crossing = [ball(1, xy(-20.0, 0.0), xy(100.0, 0.0)), ball(2, xy(0.0, -80.0), xy(0.0, 100.0))]
+  expect coast(crossing).mergers.is_empty()
+}
+
+test "three that meet at once make one merger" {
+  // These graze opposite sides of the middle body, so merging either pair first would lose the
+  // third.
+  grazing = [
+    ball(1, xy(-50.0, 2.0), xy(100.0, 0.0)),
+    ball(2, xy(0.0, 0.0)),
+    ball(3, xy(30.0, -2.0), xy(-60.0, 0.0)),
+  ]
+
+  expect coast(grazing).families() == [[1, 2, 3]]
+  expect coast(grazing).bodies[0].mass == 3.0
+  expect momentum(coast(grazing).bodies) == xy(40.0, 0.0)
+
+  converging = List.filled_by(3, id => {
+    direction =
+      xy((F64(120 * id) + 7.0).to_radians().cos(), (F64(120 * id) + 7.0).to_radians().sin())
+    ball(id, direction * 10.0, direction * -30.0)
+  })
+
+  expect coast(converging).families() == [[0, 1, 2]]
+}
+
+test "a merged body hits what's on its new path, and misses what was on the old ones" {
+  outcome = coast([
+    ball(1, xy(-10.0, 0.0), xy(100.0, 0.0)),
+    ball(2, xy(0.0, -10.0), xy(0.0, 100.0)),
+    ball(3, xy(60.0, 0.0)),
+    ball(4, xy(30.0, 30.0)),
+  ])
+
+  expect outcome.families() == [[1, 2], [1, 4]]
+  expect outcome.bodies.map(body => body.id) == [1, 3]
+}
+
+test "bodies that start out overlapping merge at once, even if they're parting or coincide" {
+  outcome = coast([ball(1, xy(0.0, 0.0)), ball(2, xy(1.5, 0.0), xy(50.0, 0.0))])
+  expect outcome.families() == [[1, 2]] and outcome.mergers[0].time == 0.0
+  expect coast(List.filled_by(40, id => ball(id, xy(3.0, 3.0)))).mergers[0].parents.size == 40
+}
+
+// A slow model with no steps and no tree, which merges the soonest pair, and all that touch them,
+// until time 1. The bodies are in order of id.
+fn model(start: [Body]) -> Outcome {
+  var bodies = copy start, mergers = List<Merger>(), now = 0.0
+  loop {
+    var wait = 1.0 - now, pair: (Int, Int)? = none
+    for j in 0..bodies.size {
+      for i in 0..j {
+        if time_to_touch(bodies[i], bodies[j]) is some(time) and time < wait {
+          (wait, pair) = (time, (i, j))
+        }
+      }
+    }
+
+    now += wait
+    for edit body in bodies { body.position += body.velocity * wait }
+    (i, j) = pair else return Outcome { mergers, bodies }
+    var ids = Set.of([bodies[i].id, bodies[j].id])
+    while bodies.first_where(body => joins(body, ids, bodies)) is some(next) { ids.add(next.id) }
+    parents = bodies.filter(body => ids.has(body.id))
+    var child = parents[0]
+    for parent in parents[1..] {
+      child.position = child.position.mix(parent.position, parent.mass / (child.mass + parent.mass))
+      child.velocity = child.velocity.mix(parent.velocity, parent.mass / (child.mass + parent.mass))
+      child.radius = (child.radius.pow(3.0) + parent.radius.pow(3.0)).pow(1.0 / 3.0)
+      child.mass += parent.mass
+    }
+
+    child.id = parents.sorted_by(parent => -parent.mass)[0].id
+    mergers.push(Merger { time: now, parents, child })
+    bodies = (bodies.filter(body => not ids.has(body.id)) + [child]).sorted_by(body => body.id)
+  }
+}
+
+// Whether a body isn't among these ids, but touches one that is.
+fn joins(body: Body, ids: Set<Int>, bodies: [Body]) -> Bool {
+  not ids.has(body.id)
+    and bodies.any(other => ids.has(other.id) and time_to_touch(body, other) == 0.0)
+}
+
+fn time_to_touch(one: Body, other: Body) -> F64? {
+  (offset, velocity) = (other.position - one.position, other.velocity - one.velocity)
+  (a, b) = (velocity.length_squared(), offset.dot(velocity))
+  c = offset.length_squared() - (one.radius + other.radius).powi(2)
+  if c <= 0.0 { return 0.0 }
+  if b >= 0.0 or b * b < a * c { return none }
+  (-b - (b * b - a * c).sqrt()) / a
+}
+
+fn expect_crowd_to_match_model(seed: Int, step: F64) {
+  var rng = random.new(seed)
+  bodies = List.filled_by(64, id => {
+    position = vec3(F64(id % 4), F64(id / 4 % 4), F64(id / 16)) * 10.0 - 15.0
+    velocity = position * -2.0 + vec3(rng.normal(), rng.normal(), rng.normal()) * 10.0
+    Body { id, mass: 0.1 + rng.float(), radius: 0.2 + rng.float(), position, velocity }
+  })
+
+  (found, expected) = (coast(bodies, step), model(bodies))
+  expect found.families() == expected.families()
+  for i, merger in found.mergers { expect merger.time.is_near(expected.mergers[i].time, 1e-9) }
+  expect found.bodies.map(body => body.id) == expected.bodies.map(body => body.id)
+  for i, body in found.bodies {
+    expect body.mass.is_near(expected.bodies[i].mass, 1e-12)
+    expect (body.position - expected.bodies[i].position).length() < 1e-9
+  }
+}
+
+test "a crowd falling together merges as the slow model does, whatever the step" (seed: u32) {
+  expect_crowd_to_match_model(seed, each(1.0, 0.125))
+}
+
+test "a crowd in which a new body grows into two others at once" {
+  expect_crowd_to_match_model(516, 1.0)
+}
