@@ -5,16 +5,7 @@ import ./physics/drifting
 import ./physics/gravity { Field }
 import ./physics/matter { Body, Quantity, Vector, largest, smallest }
 import ./physics/merging { Merger }
-
-pub data Settings {
-  // The gravitational constant, in the caller's units. It's 4π² in AU, years and solar masses.
-  gravity: F64,
-  // The length of a leapfrog step. A 200th of the innermost orbit's period is a good choice.
-  step: F64,
-  // A group of bodies pulls as one if its width is under this many times its distance. Smaller is
-  // slower and more exact, and 0 sums every pair.
-  opening_angle: F64 = 0.7,
-}
+import ./physics/setup { Settings }
 
 // Why a call was refused. A call that's refused changes nothing.
 pub type Problem =
@@ -58,7 +49,7 @@ export fn Simulation.new(settings: Settings, bodies: [Body]) -> Simulation fails
 
   check_settings(settings)
   check_bodies(bodies)
-  Simulation { settings, members: bodies, field: Field.new(bodies, settings.opening_angle) }
+  Simulation { settings, members: bodies, field: Field.new(bodies, settings) }
 }
 
 // Returns the bodies that are left, in the order that they were given.
@@ -88,7 +79,7 @@ export fn Simulation.advance(edit self, duration: F64, on_merger: fn(Merger)) fa
 // Checks the tree against direct summation, for the bodies as they are now. It visits every pair,
 // so it costs as much as dozens of steps.
 export fn Simulation.force_error(self) -> ForceError {
-  direct.measure_error(@members, @field.pulls)
+  direct.measure_error(@members, @field.shell_radii, @field.pulls)
 }
 
 // Leapfrog, as kick, drift, kick. Its errors in energy cancel over a lap as long as every step is
@@ -96,8 +87,8 @@ export fn Simulation.force_error(self) -> ForceError {
 fn Simulation.take_step(edit self) -> List<Merger> {
   @kick_half_step()
   start_time = @time()
-  mergers = drifting.drift(edit @members, @field.tree, start_time, @settings.step)
-  @field = Field.new(@members, @settings.opening_angle)
+  mergers = drifting.drift(edit @members, @field, @settings, start_time)
+  @field = Field.new(@members, @settings)
   @kick_half_step()
   @steps_taken += 1
   mergers

@@ -1,19 +1,22 @@
 // Carries the bodies through one step, between its two kicks.
 //
-// Each body moves in a straight line until an event changes it. Events are handled in order of
-// time, and after each one, those of the bodies that it changed are worked out again. So a merged
-// body can hit a third in the same step, and a body that's knocked aside misses what it would have
-// hit.
+// Each body moves in a straight line until a merger or a close pair's kick changes it. Events are
+// handled in order of time, and after each one, those of the bodies that it changed are worked out
+// again. So a merged body can hit a third in the same step, and a body that's knocked aside misses
+// what it would have hit.
 //
 // A moment here is a fraction of the step, from 0 to 1.
 
 import parallel
 import ./boxes { Bounds }
+import ./gravity { Field }
 import ./lines { Approach }
 import ./matter { Body, Vector }
 import ./merging { Merger }
 import ./neighbors { Paths }
 import ./octree { Octree }
+import ./setup { Settings }
+import ./shells { Kick }
 
 // Bodies that meet at once reach each other at moments that differ by rounding. So when two touch,
 // any other that's within this multiple of the touching distance joins them.
@@ -23,34 +26,54 @@ const rounding_allowance = 1.0 + 1e-9
 data Track {
   // The body as it was at the moment `since`.
   body: Body,
+  shell_radius: F64,
   since: F64 = 0.0,
   // Goes up when the line changes, which cancels the events that were planned from the old one.
   version: Int = 0,
   is_absorbed: Bool = false,
 }
 
-// The moment when two bodies will touch, unless either one's line changes first.
-data Event { at: F64, slots: (Size, Size), versions: (Int, Int) }
+type Action = kick(Kick) | touch
+
+// The next thing that will happen to a pair, unless either one's line changes first.
+data Event { at: F64, action: Action, slots: (Size, Size), versions: (Int, Int) }
 
 type Drift {
   start_time: F64,
   step: F64,
+  gravity: F64,
   // In the tree's order, as `paths` is.
   tracks: List<Track>,
   paths: Paths,
   events: Heap<Event> = Heap(),
+  // The size at which `events` is next cleared of those that were canceled.
+  events_limit: Int = 0,
   mergers: List<Merger> = [],
 }
 
 // Moves the bodies on by a step, and returns their mergers in order of time. Those that are left
-// keep their order. `tree` must be of their present positions.
-pub fn drift(edit bodies: List<Body>, tree: Octree, start_time: F64, step: F64) -> List<Merger> {
-  tracks = tree.order.map(index => Track { body: bodies[index] })
+// keep their order. `field` must be of their present positions.
+pub fn drift(
+  edit bodies: List<Body>,
+  field: Field,
+  settings: Settings,
+  start_time: F64,
+) -> List<Merger> {
+  tree = field.tree
+  step = settings.step
+  tracks =
+    tree.order.map(index => Track { body: bodies[index], shell_radius: field.shell_radii[index] })
   paths = Paths.new(tree, tracks.map(track => track.path(step)))
-  var state = Drift { start_time, step, tracks, paths }
+  var state = Drift { start_time, step, gravity: settings.gravity, tracks, paths }
   state.events = Heap.of(state.first_events(tree), is_sooner)
   while state.events.pop(is_sooner) is some(event) {
-    if event.is_current(state.tracks) { state.collide(event) }
+    if not event.is_current(state.tracks) { continue }
+    match event.action {
+      :kick(kick) => state.kick_all(event, kick)
+      :touch => state.collide(event)
+    }
+
+    state.drop_canceled_events()
   }
 
   var survivors = List<Body?>.filled(bodies.size, none)
@@ -72,10 +95,20 @@ fn Track.body_at(self, moment: F64, step: F64) -> Body {
 
 // Returns a box around all that the body can reach in the rest of the step.
 fn Track.path(self, step: F64) -> Bounds {
-  Bounds.swept(@body.position, @position_at(1.0, step), @body.radius * rounding_allowance)
+  reach = max(@body.radius * rounding_allowance, @shell_radius)
+  Bounds.swept(@body.position, @position_at(1.0, step), reach)
 }
 
-fn is_sooner(a: Event, b: Event) -> Bool { a.at < b.at }
+fn Track.push(edit self, change: Vector, now: F64, step: F64) {
+  @body.position = @position_at(now, step)
+  @body.velocity += change
+  @since = now
+}
+
+// Kicks come before a merger at the same moment, since planning again only finds later ones.
+fn is_sooner(a: Event, b: Event) -> Bool {
+  a.at < b.at or (a.at == b.at and a.action is :kick(_) and b.action is :touch)
+}
 
 fn Event.is_current(self, tracks: [Track]) -> Bool {
   @versions == (tracks[@slots.0].version, tracks[@slots.1].version)
@@ -105,10 +138,17 @@ fn Drift.next_event(self, slot: Size, other: Size, now: F64) -> Event? {
   (a, b) = (@tracks[slot], @tracks[other])
   if b.is_absorbed { return none }
   approach = Approach.new(@offset(slot, other, now), (b.body.velocity - a.body.velocity) * @step)
-  touching = try approach.within(a.body.radius + b.body.radius)
-  at = now + touching.start
-  if at > 1.0 { return none }
-  Event { at, slots: (slot, other), versions: (a.version, b.version) }
+  slots = (slot, other)
+  versions = (a.version, b.version)
+  kick = shells.next_kick(approach, max(a.shell_radius, b.shell_radius), now)
+  if approach.within(a.body.radius + b.body.radius) is some(touching) {
+    at = now + touching.start
+    if at <= 1.0 and at < (kick?.at else F64.infinity()) {
+      return Event { at, action: :touch, slots, versions }
+    }
+  }
+
+  kick.map(next => Event { at: next.at, action: :kick(next), slots, versions })
 }
 
 fn Drift.offset(self, from: Size, to: Size, now: F64) -> Vector {
@@ -124,6 +164,43 @@ fn Drift.replan(edit self, slot: Size) {
   for event in events { @events.push(event, is_sooner) }
 }
 
+// A tight pair can cancel its neighbors' events millions of times in a step, which would fill
+// memory.
+fn Drift.drop_canceled_events(edit self) {
+  if @events.size <= @events_limit { return }
+  @events.retain(event => event.is_current(@tracks), is_sooner)
+  @events_limit = 2 * @events.size + @tracks.size
+}
+
+// Kicks every pair that's due at this moment. No body is planned again until they're all done,
+// since that would cancel its kicks with other partners.
+fn Drift.kick_all(edit self, first: Event, kick: Kick) {
+  var kicked: List<Size> = [first.slots.0, first.slots.1]
+  @kick_pair(first.slots, kick)
+  while @events.peek() is some(next) and next.action == :kick(kick) {
+    event = @events.pop(is_sooner) else panic("an event was just seen")
+    if not event.is_current(@tracks) { continue }
+    @kick_pair(event.slots, kick)
+    kicked.extend([event.slots.0, event.slots.1])
+  }
+
+  // Each body's plan cancels what the earlier ones made with it, so a pair is left with one event.
+  kicked.sort()
+  kicked.dedup()
+  for slot in kicked { @replan(slot) }
+}
+
+fn Drift.kick_pair(edit self, slots: (Size, Size), kick: Kick) {
+  (a, b) = slots
+  offset = @offset(a, b, kick.at)
+  squared = offset.length_squared()
+  shell = max(@tracks[a].shell_radius, @tracks[b].shell_radius)
+  weight = kick.weight(squared / (shell * shell))
+  scale = if weight > 0.0 { weight * @gravity * @step / (squared * squared.sqrt()) } else { 0.0 }
+  @tracks[a].push(offset * (scale * @tracks[b].body.mass), kick.at, @step)
+  @tracks[b].push(offset * (-scale * @tracks[a].body.mass), kick.at, @step)
+}
+
 // Merges the two bodies, along with all that they're touching.
 fn Drift.collide(edit self, event: Event) {
   var slots = @clump(event)
@@ -137,6 +214,7 @@ fn Drift.collide(edit self, event: Event) {
 
   heir = slots.first_where(slot => not @tracks[slot].is_absorbed) else panic("a parent gave its id")
   @tracks[heir].body = child
+  @tracks[heir].shell_radius = shells.first_radius(child.mass, @gravity, @step)
   @tracks[heir].since = event.at
   @replan(heir)
   @mergers.push(Merger { time: @start_time + event.at * @step, parents, child })

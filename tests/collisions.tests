@@ -5,7 +5,8 @@ import vectors { vec3 }
 import /physics/matter { Body }
 import /physics/merging { Merger }
 import /physics/samples { ball, momentum, xy }
-import /rubble { Settings, Simulation }
+import /physics/setup { Settings }
+import /rubble { Simulation }
 
 data Outcome { mergers: List<Merger>, bodies: List<Body> }
 

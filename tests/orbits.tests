@@ -3,7 +3,8 @@
 import math { tau }
 import /physics/matter { Body }
 import /physics/samples { planet, star }
-import /rubble { Settings, Simulation }
+import /physics/setup { Settings }
+import /rubble { Simulation }
 
 data Orbit { semi_major_axis: F64, eccentricity: F64 }
 
@@ -35,16 +36,28 @@ test "a planet is across its orbit after half a lap, and back after a whole one"
   }
 }
 
-test "a lone planet keeps its orbit for 2,000 laps" {
-  set_time_limit(120s)
-  eccentricity = each(0.0, 0.4)
-  var simulation = lone_planet(eccentricity, 200.0)
-  for _ in 0..200 {
+fn expect_steady_orbit(eccentricity: F64, steps_per_lap: F64, laps: Int) {
+  var simulation = lone_planet(eccentricity, steps_per_lap)
+  for _ in 0..laps / 10 {
     simulation.advance(10.01 * tau, _ => {})
     orbit = orbit_of(simulation.bodies())
     expect orbit.semi_major_axis.is_near(1.0, 0.003)
     expect orbit.eccentricity.is_near(eccentricity, 0.003)
   }
+}
+
+test "a lone planet keeps its orbit for 2,000 laps" {
+  set_time_limit(120s)
+  expect_steady_orbit(each(0.0, 0.4), 200.0, 2000)
+}
+
+// These are only short here, and run for thousands of laps in hosts/rust/tests.
+test "a comet keeps its orbit, though it rounds the star in a fraction of a step" {
+  expect_steady_orbit(each(0.9, 0.99), 200.0, 20)
+}
+
+test "with a step that's far too long, a planet neither hits the star nor leaves it" {
+  expect_steady_orbit(each(0.0, 0.6), each(2.0, 0.3), 20)
 }
 
 test "it makes no difference how a run is divided into calls" (frames: List<u8>) {

@@ -5,7 +5,8 @@ import vectors { vec3 }
 import /physics/direct { ForceError }
 import /physics/matter { Body }
 import /physics/samples { ball, disk, momentum, star, xy }
-import /rubble { Settings, Simulation }
+import /physics/setup { Settings }
+import /rubble { Simulation }
 
 const usual = Settings { gravity: 1.0, step: 0.03 }
 
@@ -34,7 +35,7 @@ test "the error is small in a round cloud too, with a body far away" {
 
 test "the check reports a wrong pull, however heavy the star is" {
   bodies = [Body { ..star(), mass: 1000.0 }, ball(1, xy(10.0, 0.0))]
-  error = direct.measure_error(bodies, [xy(0.01, 0.0), xy(-10.0, 0.001)])
+  error = direct.measure_error(bodies, [1.0, 1.0], [xy(0.01, 0.0), xy(-10.0, 0.001)])
   expect error.typical.is_near(0.1, 1e-9) and error.worst.is_near(0.1 * F64(2).sqrt(), 1e-9)
 }
 
