@@ -7,7 +7,7 @@ import ./physics/matter { Body, Quantity, Vector, largest, smallest }
 import ./physics/merging { Merger }
 import ./physics/setup { Settings }
 
-// Why a call was refused. A call that's refused changes nothing.
+// Why a call failed. All but `step_too_long` leave the simulation as it was.
 pub type Problem =
   | bad_gravity
   | bad_step
@@ -15,6 +15,10 @@ pub type Problem =
   | bad_body(id: Int, quantity: Quantity)
   | repeated_id(Int)
   | bad_duration
+  // A step needed more than `max_kicks` to follow these two bodies and any other close pairs. The
+  // simulation stays at the last whole step, and a new one with a shorter step can go on from
+  // there.
+  | step_too_long(Int, Int)
 
 Problem is Shown {
   fn text(self) -> Text {
@@ -27,6 +31,8 @@ Problem is Shown {
       :bad_body(id, quantity) => "body {id}'s {quantity.name} must be within ±{largest}"
       :repeated_id(id) => "two bodies have the id {id}"
       :bad_duration => "a duration must be at least 0, and a run must be under 2^63 steps"
+      :step_too_long(a, b) =>
+        "following bodies {a} and {b} needs a shorter step, or a higher max_kicks"
     }
   }
 }
@@ -64,16 +70,18 @@ export fn Simulation.time(self) -> F64 { F64(@steps_taken) * @settings.step }
 // `on_merger` is called with each merger, in order of time. If it returns an error or panics, the
 // simulation is closed, so a callback that can fail should keep its error for after the call.
 export fn Simulation.advance(edit self, duration: F64, on_merger: fn(Merger)) fails Problem {
-  claim if fails { identical(self, old self) }
-  claim if not duration >= 0.0 { fails }
+  claim if not duration >= 0.0 { fails and identical(self, old self) }
 
   if not duration >= 0.0 { fail :bad_duration }
   time_asked = @time_asked + duration
   last_step = (time_asked / @settings.step).round().to_int() else fail :bad_duration
-  @time_asked = time_asked
   while @steps_taken < last_step {
-    for merger in @take_step() { on_merger(merger) }
+    mergers = @take_step()
+    @time_asked = @time()  // If a later step fails, the next call's duration counts from here.
+    for merger in mergers { on_merger(merger) }
   }
+
+  @time_asked = time_asked
 }
 
 // Checks the tree against direct summation, for the bodies as they are now. It visits every pair,
@@ -84,19 +92,25 @@ export fn Simulation.force_error(self) -> ForceError {
 
 // Leapfrog, as kick, drift, kick. Its errors in energy cancel over a lap as long as every step is
 // the same length, which is why there's no short step to reach an exact time.
-fn Simulation.take_step(edit self) -> List<Merger> {
-  @kick_half_step()
-  start_time = @time()
-  mergers = drifting.drift(edit @members, @field, @settings, start_time)
-  @field = Field.new(@members, @settings)
-  @kick_half_step()
+fn Simulation.take_step(edit self) -> List<Merger> fails Problem {
+  claim if fails { identical(self, old self) }
+
+  var bodies = @members
+  kick_half_step(edit bodies, @field, @settings)
+  mergers = drifting.drift(edit bodies, @field, @settings, @time()) catch e {
+    fail :step_too_long(min(e.ids.0, e.ids.1), max(e.ids.0, e.ids.1))
+  }
+
+  @field = Field.new(bodies, @settings)
+  kick_half_step(edit bodies, @field, @settings)
+  @members = bodies
   @steps_taken += 1
   mergers
 }
 
-fn Simulation.kick_half_step(edit self) {
-  scale = @settings.gravity * @settings.step / 2.0
-  for i, pull in @field.pulls { @members[i].velocity += pull * scale }
+fn kick_half_step(edit bodies: [Body], field: Field, settings: Settings) {
+  scale = settings.gravity * settings.step / 2.0
+  for i, pull in field.pulls { bodies[i].velocity += pull * scale }
 }
 
 fn check_settings(settings: Settings) fails Problem {

@@ -13,8 +13,10 @@ pub data ForceError {
   worst: F64,
 }
 
+const no_error = ForceError { typical: 0.0, worst: 0.0 }
+
 pub fn measure_error(bodies: [Body], shell_radii: [F64], pulls: [Vector]) -> ForceError {
-  star = bodies.find_max_by(body => body.mass) else return ForceError { typical: 0.0, worst: 0.0 }
+  star = bodies.find_max_by(body => body.mass) else return no_error
   from_others = parallel.filled_by(bodies.size, target => {
     var pull = Vector.zero()
     for source in 0..bodies.size {
@@ -24,20 +26,26 @@ pub fn measure_error(bodies: [Body], shell_radii: [F64], pulls: [Vector]) -> For
     pull
   })
 
-  var pull_squares = 0.0, error_squares = 0.0, worst = 0.0
-  for i in 0..bodies.size {
-    error = (pulls[i] - (from_others[i] + pull_of(bodies, shell_radii, star, i))).length()
-    pull_squares += from_others[i].length_squared()
-    error_squares += error * error
-    worst = max(worst, error)
-  }
+  exact = List.filled_by(bodies.size, i => from_others[i] + pull_of(bodies, shell_radii, star, i))
+  errors = List.filled_by(bodies.size, i => magnitude(pulls[i] - exact[i]))
+  worst = errors.max() else panic("there's a star")
+  if worst == 0.0 { return no_error }
 
-  // A body that's alone feels no pull, and has no error.
-  if error_squares == 0.0 { return ForceError { typical: 0.0, worst: 0.0 } }
-  ForceError {
-    typical: (error_squares / pull_squares).sqrt(),
-    worst: worst / (pull_squares / F64(bodies.size)).sqrt(),
-  }
+  // Without a floor, the rounding of the star's pull would look like a huge error among specks.
+  scale = max(
+    root_mean_square(from_others.map(magnitude)),
+    1e-10 * root_mean_square(exact.map(magnitude)),
+  )
+  ForceError { typical: root_mean_square(errors) / scale, worst: worst / scale }
+}
+
+// These two use `hypot` because the square of a faint pull can be too small for an F64.
+fn magnitude(pull: Vector) -> F64 { pull.x.hypot(pull.y).hypot(pull.z) }
+
+fn root_mean_square(values: [F64]) -> F64 {
+  var root = 0.0
+  for value in values { root = root.hypot(value) }
+  root / F64(values.size).sqrt()
 }
 
 fn pull_of(bodies: [Body], shell_radii: [F64], source: Int, target: Int) -> Vector {

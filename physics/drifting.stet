@@ -38,10 +38,14 @@ type Action = kick(Kick) | touch
 // The next thing that will happen to a pair, unless either one's line changes first.
 data Event { at: F64, action: Action, slots: (Size, Size), versions: (Int, Int) }
 
+// A step needed more than `max_kicks`, and these two bodies were being kicked when it ran out.
+pub data TooManyKicks { ids: (Int, Int) }
+
 type Drift {
   start_time: F64,
   step: F64,
   gravity: F64,
+  kicks_left: Size,
   // In the tree's order, as `paths` is.
   tracks: List<Track>,
   paths: Paths,
@@ -64,7 +68,15 @@ pub fn drift(
   tracks =
     tree.order.map(index => Track { body: bodies[index], shell_radius: field.shell_radii[index] })
   paths = Paths.new(tree, tracks.map(track => track.path(step)))
-  var state = Drift { start_time, step, gravity: settings.gravity, tracks, paths }
+  var state = Drift {
+    start_time,
+    step,
+    gravity: settings.gravity,
+    kicks_left: settings.max_kicks,
+    tracks,
+    paths,
+  }
+
   state.events = Heap.of(state.first_events(tree), is_sooner)
   while state.events.pop(is_sooner) is some(event) {
     if not event.is_current(state.tracks) { continue }
@@ -192,6 +204,12 @@ fn Drift.kick_all(edit self, first: Event, kick: Kick) {
 
 fn Drift.kick_pair(edit self, slots: (Size, Size), kick: Kick) {
   (a, b) = slots
+  if @kicks_left == 0 {
+    fail TooManyKicks { ids: (@tracks[a].body.id, @tracks[b].body.id) }
+  }
+
+  @kicks_left -= 1
+
   offset = @offset(a, b, kick.at)
   squared = offset.length_squared()
   shell = max(@tracks[a].shell_radius, @tracks[b].shell_radius)

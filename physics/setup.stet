@@ -9,4 +9,7 @@ pub data Settings {
   // A group of bodies pulls as one if its width is under this many times its distance. Smaller is
   // slower and more exact, and 0 sums every pair.
   opening_angle: F64 = 0.7,
+  // The most kicks that close pairs may take within one step, so that a step in the wrong units
+  // fails instead of running for years. An ordinary close pass takes a few thousand at most.
+  max_kicks: Size = 10_000_000,
 }

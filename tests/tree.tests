@@ -50,3 +50,9 @@ test "the tree doesn't push the whole system along" {
   simulation.advance(0.6, _ => {})
   expect (momentum(simulation.bodies()) - momentum(bodies)).length() < 1e-16
 }
+
+test "rounding isn't reported as a large error when the star's company is a speck" {
+  speck = Body { ..ball(1, xy(1.0126692741607868e49, -7.7e48)), mass: 1e-50 }
+  expect error_at(0.7, [Body { ..star(), mass: 1e-20 }, speck]).worst < 1e-5
+  expect error_at(0.7, disk(1, 50, 1e-30, 1e-4)).worst < 1e-5
+}

@@ -1,7 +1,8 @@
 //! Calls the built library as a simulator would.
 use stet_rubble::{stet, Body, Problem, Quantity, Settings, Simulation, Vector};
 
-const SETTINGS: Settings = Settings { gravity: 1.0, step: 0.03, opening_angle: 0.7 };
+const SETTINGS: Settings =
+    Settings { gravity: 1.0, step: 0.03, opening_angle: 0.7, max_kicks: 100_000 };
 
 fn xy(x: f64, y: f64) -> Vector {
     Vector { x, y, z: 0.0 }

@@ -1,0 +1,121 @@
+// Whole runs, with gravity, close passes and mergers all at once.
+
+import random { Rng }
+import vectors { vec3 }
+import /physics/matter { Body, Vector }
+import /physics/samples { disk, momentum }
+import /physics/setup { Settings }
+import /rubble { Simulation }
+
+const usual = Settings { gravity: 1.0, step: 0.03 }
+
+fn touches(a: Body, b: Body) -> Bool {
+  (a.position - b.position).length() <= (a.radius + b.radius) * (1.0 + 2e-9)
+}
+
+test "the mergers account for every body, and all the mass and momentum" (seed: u32) {
+  bodies = disk(seed, 80, 0.01, 0.025)
+  var simulation = Simulation.new(usual, bodies), time = 0.0
+  var masses = Map.of(bodies, body => (body.id, body.mass))
+  simulation.advance(1.5, merger => {
+    expect time <= merger.time <= 1.5
+    time = merger.time
+    for parent in merger.parents {
+      expect masses.swap_remove(parent.id) == parent.mass
+      expect merger.parents.any(other => other.id != parent.id and touches(parent, other))
+    }
+
+    expect merger.child.mass == merger.parents.sum(parent => parent.mass)
+    expect (momentum([merger.child]) - momentum(merger.parents)).length() < 1e-18
+    masses[merger.child.id] = merger.child.mass
+  })
+
+  left = simulation.bodies()
+  expect left.size < bodies.size
+  expect Map.of(left, body => (body.id, body.mass)) == masses
+  expect (momentum(left) - momentum(bodies)).length() < 1e-16
+  expect left.all(a => left.all(b => a.id == b.id or not touches(a, b)))
+}
+
+fn energy(bodies: [Body]) -> F64 {
+  var total = 0.0
+  for i, a in bodies {
+    total += a.mass * a.velocity.length_squared() / 2.0
+    for b in bodies[..i] {
+      total -= a.mass * b.mass / (a.position - b.position).length()
+    }
+  }
+
+  total
+}
+
+test "a heavy disk of small rocks keeps its energy through its close passes" {
+  bodies = disk(each(1, 2), 100, 0.01, 1e-7)
+  var simulation = Simulation.new(Settings { ..usual, opening_angle: each(0.0, 0.7) }, bodies)
+  simulation.advance(20.0, _ => panic("a merger would turn energy into heat"))
+  expect (energy(simulation.bodies()) / energy(bodies)).is_near(1.0, 1e-4)
+}
+
+test "a run that's saved and resumed goes on exactly as it would have" {
+  var original = Simulation.new(usual, disk(5, 150, 0.01, 0.01))
+  original.advance(0.9, _ => {})
+  var resumed = Simulation.new(usual, original.bodies())
+  original.advance(0.9, _ => {})
+  resumed.advance(0.9, _ => {})
+  expect resumed.bodies() == original.bodies()
+}
+
+test "a run in meters and kilograms is the same as one in the star's own units" {
+  // Powers of two near an AU, a solar mass and a year over 2π, so that converting doesn't round.
+  (meters, kilograms, seconds) = (F64(2).powi(37), F64(2).powi(101), F64(2).powi(22))
+  bodies = disk(6, 100, 0.01, 0.01)
+  var plain = Simulation.new(usual, bodies)
+  var metric = Simulation.new(
+    Settings { gravity: meters.powi(3) / kilograms / seconds.powi(2), step: usual.step * seconds },
+    bodies.map(body => Body {
+      id: body.id,
+      mass: body.mass * kilograms,
+      radius: body.radius * meters,
+      position: body.position * meters,
+      velocity: body.velocity * meters / seconds,
+    }),
+  )
+
+  plain.advance(1.5, _ => {})
+  metric.advance(1.5 * seconds, _ => {})
+  expect metric.bodies().size == plain.bodies().size
+  for i, body in metric.bodies() {
+    expect (body.position / meters - plain.bodies()[i].position).length() < 1e-9
+  }
+}
+
+fn extreme(edit rng: Rng) -> F64 { [1e-50, 1e-20, 1.0, 1e20, 1e50][rng.below(5)] }
+
+fn extreme_vector(edit rng: Rng) -> Vector {
+  vec3(rng.float() - 0.5, rng.float() - 0.5, 0.0) * [0.0, 1e-300, 1e-50, 1.0, 1e50][rng.below(5)]
+}
+
+test "numbers at the ends of their ranges never become infinite or NaN" (seed: u32) {
+  var rng = random.new(seed)
+  settings = Settings {
+    gravity: extreme(edit rng) * F64(rng.below(2)),
+    step: extreme(edit rng),
+    max_kicks: 2000,
+  }
+
+  bodies = List.filled_by(4, id => Body {
+    id,
+    mass: extreme(edit rng),
+    radius: extreme(edit rng) * F64(rng.below(2)),
+    position: extreme_vector(edit rng),
+    velocity: extreme_vector(edit rng),
+  })
+
+  var simulation = Simulation.new(settings, bodies)
+  simulation.advance(3.0 * settings.step, _ => {}) catch e { expect e is :step_too_long(_, _) }
+  for body in simulation.bodies() {
+    expect body.position.is_finite() and body.velocity.is_finite() and body.radius.is_finite()
+  }
+
+  expect simulation.force_error().worst.is_finite()
+}
