@@ -1,30 +1,116 @@
-//! Calls the built library as a simulator would.
+//! Calls the built library as a simulator would, at full size.
+use nursery::{orbit, scatter, Families, EARTH_MASS, GRAVITY, SUN};
+use std::{process::Command, thread};
 use stet_rubble::{stet, Body, Problem, Quantity, Settings, Simulation, Vector};
 
-const SETTINGS: Settings =
-    Settings { gravity: 1.0, step: 0.03, opening_angle: 0.7, max_kicks: 100_000 };
-
-fn xy(x: f64, y: f64) -> Vector {
-    Vector { x, y, z: 0.0 }
+fn start(bodies: &[Body]) -> Result<Simulation, stet::Error<Problem>> {
+    Simulation::new(&Settings::with_defaults(GRAVITY, 1.0 / 200.0), bodies)
 }
 
-fn star() -> Body {
-    Body { id: 0, mass: 1.0, radius: 0.005, position: xy(0.0, 0.0), velocity: xy(0.0, 0.0) }
+/// Returns the total mass, and then the momentum along each axis.
+fn totals(bodies: &[Body]) -> [f64; 4] {
+    let sum = |of: fn(&Body) -> f64| bodies.iter().map(|body| body.mass * of(body)).sum();
+    [sum(|_| 1.0), sum(|b| b.velocity.x), sum(|b| b.velocity.y), sum(|b| b.velocity.z)]
 }
 
 #[test]
 fn bodies_come_back_as_they_were_given() {
-    let simulation = Simulation::new(&SETTINGS, &[star()]).unwrap();
-    assert_eq!(simulation.bodies().unwrap(), [star()]);
+    let simulation = start(&[SUN]).unwrap();
+    assert_eq!(simulation.bodies().unwrap(), [SUN]);
 }
 
 #[test]
 fn a_bad_body_is_refused_with_a_reason() {
-    let Err(stet::Error::Failed(problem)) =
-        Simulation::new(&SETTINGS, &[Body { mass: f64::NAN, ..star() }])
-    else {
+    let Err(stet::Error::Failed(problem)) = start(&[Body { mass: f64::NAN, ..SUN }]) else {
         panic!("the body wasn't refused");
     };
     assert_eq!(problem, Problem::BadBody { id: 0, quantity: Quantity::Mass });
     assert_eq!(problem.to_string(), "body 0's mass must be from 1e-50 to 1e+50");
+}
+
+#[test]
+fn a_lone_planet_keeps_its_orbit_for_five_thousand_laps() {
+    for eccentricity in [0.0f64, 0.5, 0.9, 0.99] {
+        let speed = (GRAVITY * (1.0 - eccentricity) / (1.0 + eccentricity)).sqrt();
+        let planet = Body {
+            id: 1,
+            mass: EARTH_MASS,
+            radius: 4e-5,
+            position: Vector { x: 1.0 + eccentricity, y: 0.0, z: 0.0 },
+            velocity: Vector { x: 0.0, y: speed, z: 0.0 },
+        };
+        let mut simulation = start(&[SUN, planet]).unwrap();
+        for _ in 0..500 {
+            simulation.advance(10.01, |_| panic!("the planet hit the star")).unwrap();
+            let bodies = simulation.bodies().unwrap();
+            let (axis, now) = orbit(&bodies[1], &bodies[0]);
+
+            // Leapfrog's energy wobbles on the way past the star, and is back by the far half.
+            let distance = (bodies[1].position.x - bodies[0].position.x)
+                .hypot(bodies[1].position.y - bodies[0].position.y);
+            let limit = if distance > 1.0 { 0.0005 } else { 0.005 };
+            assert!((axis - 1.0).abs() < limit, "{axis} AU at eccentricity {eccentricity}");
+            assert!((now - eccentricity).abs() < 0.001, "{now} began as {eccentricity}");
+        }
+    }
+}
+
+#[test]
+fn five_thousand_rocks_keep_their_mass_momentum_and_ancestors() {
+    let bodies = scatter(5000, 500.0);
+    let mut simulation = start(&bodies).unwrap();
+    let mut families = Families::default();
+    simulation
+        .advance(5.0, |merger| {
+            families.record(merger);
+            Ok(())
+        })
+        .unwrap();
+
+    let left = simulation.bodies().unwrap();
+    assert!(left.len() < 4000);
+    assert_eq!(left.iter().map(|body| families.ancestors(body.id)).sum::<usize>(), bodies.len());
+    let (before, after) = (totals(&bodies), totals(&left));
+    assert!((after[0] - before[0]).abs() < 1e-12);
+    assert!((1..4).all(|axis| (after[axis] - before[axis]).abs() < 1e-17));
+    assert!(simulation.force_error().unwrap().typical < 0.01);
+}
+
+#[test]
+fn runs_on_several_threads_at_once_agree_to_the_bit() {
+    let run = || {
+        let mut simulation = start(&scatter(2000, 500.0)).unwrap();
+        simulation.advance(0.25, |_| Ok(())).unwrap();
+        simulation.bodies().unwrap()
+    };
+    let on_one_core = stet::Limits::new().loop_threads(1).run(run);
+    for thread in [(); 3].map(|_| thread::spawn(run)) {
+        assert_eq!(thread.join().unwrap(), on_one_core);
+    }
+}
+
+#[test]
+fn an_error_from_the_callback_comes_back_and_closes_the_simulation() {
+    let mut simulation = start(&[SUN, Body { id: 1, ..SUN }]).unwrap();
+    let Err(stet::Error::Call(error)) = simulation.advance(1.0, |_| Err("no paper".into())) else {
+        panic!("the error was lost");
+    };
+    assert!(error.handles_closed);
+    assert_eq!(error.cause.unwrap().to_string(), "no paper");
+}
+
+#[test]
+fn a_step_in_the_wrong_units_fails() {
+    let year_in_seconds = 3.156e7;
+    let settings = Settings::with_defaults(GRAVITY, year_in_seconds / 200.0);
+    let mut simulation = Simulation::new(&settings, &scatter(1, 1.0)).unwrap();
+    let outcome = simulation.advance(year_in_seconds, |_| Ok(()));
+    assert!(matches!(outcome, Err(stet::Error::Failed(Problem::StepTooLong(0, 1)))));
+}
+
+#[test]
+fn the_demo_draws_a_family_tree() {
+    let output = Command::new(env!("CARGO_BIN_EXE_nursery")).args(["300", "20"]).output().unwrap();
+    assert!(output.status.success());
+    assert!(String::from_utf8(output.stdout).unwrap().contains("└─ #"));
 }
