@@ -7,8 +7,9 @@ import ./octree { Octree }
 import ./setup { Settings }
 import ./shells
 
-// A body, or a distant cell's bodies taken as one.
-data Source { position: Vector, mass: F64, shell_squared: F64 }
+// A body, or a distant cell's bodies taken as one. The shell is the widest of theirs, and is kept
+// inverted to save a division for each pair.
+data Source { position: Vector, mass: F64, inverse_shell_squared: F64 }
 
 // The gravity of some bodies at one moment.
 pub type Field {
@@ -38,18 +39,18 @@ pub fn Field.new(bodies: [Body], settings: Settings) -> Field {
 }
 
 fn source_of(body: Body, shell: F64) -> Source {
-  Source { position: body.position, mass: body.mass, shell_squared: shell * shell }
+  Source { position: body.position, mass: body.mass, inverse_shell_squared: 1.0 / (shell * shell) }
 }
 
 fn summarize(sources: [Source]) -> Source {
-  var mass = 0.0, moment = Vector.zero(), shell_squared = 0.0
+  var mass = 0.0, moment = Vector.zero(), inverse_shell_squared = F64.infinity()
   for source in sources {
     mass += source.mass
     moment += source.position * source.mass
-    shell_squared = max(shell_squared, source.shell_squared)
+    inverse_shell_squared = min(inverse_shell_squared, source.inverse_shell_squared)
   }
 
-  Source { position: moment / mass, mass, shell_squared }
+  Source { position: moment / mass, mass, inverse_shell_squared }
 }
 
 // Returns a summary of each cell that looks small from the leaf, and all other bodies singly. A
@@ -69,8 +70,8 @@ fn sources_seen_from(
     side = cell.bounds.longest_side()
     gap_squared = cell.bounds.gap_squared(here)
     if side * side < opening_angle * opening_angle * gap_squared
-        and gap_squared >= summaries[at].shell_squared
-        and gap_squared >= summaries[leaf].shell_squared {
+        and gap_squared * summaries[at].inverse_shell_squared >= 1.0
+        and gap_squared * summaries[leaf].inverse_shell_squared >= 1.0 {
       seen.push(summaries[at])
       at = cell.after
     } else {
@@ -94,7 +95,7 @@ simd fn sum_pulls(targets: [Source], sources: [Source]) -> List<Vector> {
       // Spare lanes repeat the last target, and their sums are dropped.
       target = group[min(k, group.size - 1)]
       (x[k], y[k], z[k]) = (target.position.x, target.position.y, target.position.z)
-      shell[k] = target.shell_squared
+      shell[k] = target.inverse_shell_squared
     }
 
     var pull_x = [0.0; lanes], pull_y = [0.0; lanes], pull_z = [0.0; lanes]
@@ -104,8 +105,13 @@ simd fn sum_pulls(targets: [Source], sources: [Source]) -> List<Vector> {
         dy = source.position.y - y[k]
         dz = source.position.z - z[k]
         squared = dx * dx + dy * dy + dz * dz
-        larger = if shell[k] > source.shell_squared { shell[k] } else { source.shell_squared }
-        share = shells.outer_share(squared / larger)
+        inverse = if shell[k] < source.inverse_shell_squared {
+          shell[k]
+        } else {
+          source.inverse_shell_squared
+        }
+
+        share = shells.outer_share(squared * inverse)
         scale = if share > 0.0 { share * source.mass / (squared * squared.sqrt()) } else { 0.0 }
         pull_x[k] += dx * scale
         pull_y[k] += dy * scale

@@ -4,7 +4,9 @@
 import ./boxes { Bounds }
 import ./matter { Vector }
 
-const leaf_capacity = 16
+// Larger leaves mean fewer walks of the tree, and more pairs to sum. From 16 to 48, they time
+// alike.
+const leaf_capacity = 32
 
 // A cell holds the points at `order[start..end]`, and `bounds` is the least box around them.
 pub data Cell {
