@@ -15,7 +15,7 @@ pub type Problem =
   | bad_body(id: Int, quantity: Quantity)
   | repeated_id(Int)
   | bad_duration
-  // A step needed more than `max_kicks` to follow these two bodies and any other close pairs. The
+  // A step needed more than `max_checks` to follow these two bodies and any other close pairs. The
   // simulation stays at the last whole step, and a new one with a shorter step can go on from
   // there.
   | step_too_long(Int, Int)
@@ -32,7 +32,7 @@ Problem is Shown {
       :repeated_id(id) => "two bodies have the id {id}"
       :bad_duration => "a duration must be at least 0, and a run must be under 2^63 steps"
       :step_too_long(a, b) =>
-        "following bodies {a} and {b} needs a shorter step, or a higher max_kicks"
+        "following bodies {a} and {b} needs a shorter step, or a higher max_checks"
     }
   }
 }

@@ -43,8 +43,8 @@ test "a bad duration is refused, and the run can go on" {
   expect simulation.bodies()[0].position.x.is_near(2.0, 1e-12)
 }
 
-test "a step that needs too many kicks fails, and keeps the run at the last whole step" {
-  settings = Settings { gravity: 1.0, step: 1.0, max_kicks: 100 }
+test "a step that needs too much work fails, and keeps the run at the last whole step" {
+  settings = Settings { gravity: 1.0, step: 1.0, max_checks: 100 }
   falling =
     [ball(3, xy(0.0, 0.0)), ball(8, xy(20.0, 0.0))].map(body => Body { ..body, radius: 1e-3 })
   var stopped = Simulation.new(settings, falling), finished = Simulation.new(settings, falling)
@@ -58,6 +58,6 @@ test "a step that needs too many kicks fails, and keeps the run at the last whol
 test "two points at rest that almost coincide don't hang the call" {
   points =
     [ball(1, xy(0.0, 0.0)), ball(2, xy(1e-20, 0.0))].map(body => Body { ..body, radius: 0.0 })
-  var simulation = Simulation.new(Settings { ..plain, max_kicks: 1000 }, points)
+  var simulation = Simulation.new(Settings { ..plain, max_checks: 1000 }, points)
   expect simulation.advance(1.0, _ => {}) fails :step_too_long(1, 2)
 }

@@ -38,14 +38,14 @@ type Action = kick(Kick) | touch
 // The next thing that will happen to a pair, unless either one's line changes first.
 data Event { at: F64, action: Action, slots: (Size, Size), versions: (Int, Int) }
 
-// A step needed more than `max_kicks`, and these two bodies were being kicked when it ran out.
-pub data TooManyKicks { ids: (Int, Int) }
+// A step needed more than `max_checks`, and these two bodies were being kicked when it ran out.
+pub data TooManyChecks { ids: (Int, Int) }
 
 type Drift {
   start_time: F64,
   step: F64,
   gravity: F64,
-  kicks_left: Size,
+  checks_left: Int,
   // In the tree's order, as `paths` is.
   tracks: List<Track>,
   paths: Paths,
@@ -72,7 +72,7 @@ pub fn drift(
     start_time,
     step,
     gravity: settings.gravity,
-    kicks_left: settings.max_kicks,
+    checks_left: settings.max_checks,
     tracks,
     paths,
   }
@@ -131,7 +131,7 @@ fn Drift.first_events(self, tree: Octree) -> List<Event> {
     .map(tree.leaves, leaf => {
       var events = List<Event>()
       for slot in tree.cells[leaf].start..tree.cells[leaf].end {
-        @find_events(slot, slot + 1, 0.0, edit events)
+        _ = @find_events(slot, slot + 1, 0.0, edit events)
       }
 
       events
@@ -139,11 +139,16 @@ fn Drift.first_events(self, tree: Octree) -> List<Event> {
     .flatten()
 }
 
-// Adds a body's next event with each of its neighbors, from the slot `first` on.
-fn Drift.find_events(self, slot: Size, first: Size, now: F64, edit events: List<Event>) {
+// Adds a body's next event with each of its neighbors, from the slot `first` on. Returns how many
+// neighbors it checked.
+fn Drift.find_events(self, slot: Size, first: Size, now: F64, edit events: List<Event>) -> Int {
+  var checks = 0
   @paths.each_neighbor(slot, first, other => {
+    checks += 1
     if @next_event(slot, other, now) is some(event) { events.push(event) }
   })
+
+  checks
 }
 
 fn Drift.next_event(self, slot: Size, other: Size, now: F64) -> Event? {
@@ -167,13 +172,14 @@ fn Drift.offset(self, from: Size, to: Size, now: F64) -> Vector {
   @tracks[to].position_at(now, @step) - @tracks[from].position_at(now, @step)
 }
 
-// Plans again for a body whose line has just changed.
-fn Drift.replan(edit self, slot: Size) {
+// Plans again for a body whose line has just changed, and returns how many neighbors it checked.
+fn Drift.replan(edit self, slot: Size) -> Int {
   @tracks[slot].version += 1
   @paths.reroute(slot, @tracks[slot].path(@step))
   var events = List<Event>()
-  @find_events(slot, 0, @tracks[slot].since, edit events)
+  checks = @find_events(slot, 0, @tracks[slot].since, edit events)
   for event in events { @events.push(event, is_sooner) }
+  checks
 }
 
 // A tight pair can cancel its neighbors' events millions of times in a step, which would fill
@@ -199,17 +205,14 @@ fn Drift.kick_all(edit self, first: Event, kick: Kick) {
   // Each body's plan cancels what the earlier ones made with it, so a pair is left with one event.
   kicked.sort()
   kicked.dedup()
-  for slot in kicked { @replan(slot) }
+  for slot in kicked { @checks_left -= @replan(slot) }
+  if @checks_left < 0 {
+    fail TooManyChecks { ids: (@tracks[first.slots.0].body.id, @tracks[first.slots.1].body.id) }
+  }
 }
 
 fn Drift.kick_pair(edit self, slots: (Size, Size), kick: Kick) {
   (a, b) = slots
-  if @kicks_left == 0 {
-    fail TooManyKicks { ids: (@tracks[a].body.id, @tracks[b].body.id) }
-  }
-
-  @kicks_left -= 1
-
   offset = @offset(a, b, kick.at)
   squared = offset.length_squared()
   shell = max(@tracks[a].shell_radius, @tracks[b].shell_radius)
@@ -234,7 +237,7 @@ fn Drift.collide(edit self, event: Event) {
   @tracks[heir].body = child
   @tracks[heir].shell_radius = shells.first_radius(child.mass, @gravity, @step)
   @tracks[heir].since = event.at
-  @replan(heir)
+  _ = @replan(heir)  // Mergers need no limit, since they run out by themselves.
   @mergers.push(Merger { time: @start_time + event.at * @step, parents, child })
 }
 

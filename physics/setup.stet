@@ -4,12 +4,14 @@ pub data Settings {
   // The gravitational constant, in the caller's units. It's 4π² in AU, years and solar masses.
   gravity: F64,
   // The length of a leapfrog step. A 200th of the innermost orbit's period is a good choice.
-  // Close passes take shorter steps by themselves, so a step that's too long mostly costs time.
+  // Close passes take shorter steps by themselves, and a much longer step is slower, since it makes
+  // every body's orbit a close pass of the star.
   step: F64,
   // A group of bodies pulls as one if its width is under this many times its distance. Smaller is
   // slower and more exact, and 0 sums every pair.
   opening_angle: F64 = 0.7,
-  // The most kicks that close pairs may take within one step, so that a step in the wrong units
-  // fails instead of running for years. An ordinary close pass takes a few thousand at most.
-  max_kicks: Size = 10_000_000,
+  // Limits the work of one step, so that a step in the wrong units fails instead of running for
+  // years. Each time a close pass kicks a body, it's checked against each of its neighbors, and
+  // this is the most checks there may be. The default is some seconds' worth.
+  max_checks: Size = 30_000_000,
 }

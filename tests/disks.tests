@@ -100,7 +100,7 @@ test "numbers at the ends of their ranges never become infinite or NaN" (seed: u
   settings = Settings {
     gravity: extreme(edit rng) * F64(rng.below(2)),
     step: extreme(edit rng),
-    max_kicks: 2000,
+    max_checks: 8000,
   }
 
   bodies = List.filled_by(4, id => Body {

@@ -103,9 +103,11 @@ fn an_error_from_the_callback_comes_back_and_closes_the_simulation() {
 fn a_step_in_the_wrong_units_fails() {
     let year_in_seconds = 3.156e7;
     let settings = Settings::with_defaults(GRAVITY, year_in_seconds / 200.0);
-    let mut simulation = Simulation::new(&settings, &scatter(1, 1.0)).unwrap();
-    let outcome = simulation.advance(year_in_seconds, |_| Ok(()));
-    assert!(matches!(outcome, Err(stet::Error::Failed(Problem::StepTooLong(0, 1)))));
+    for rocks in [1, 1000] {
+        let mut simulation = Simulation::new(&settings, &scatter(rocks, 1.0)).unwrap();
+        let outcome = simulation.advance(year_in_seconds, |_| Ok(()));
+        assert!(matches!(outcome, Err(stet::Error::Failed(Problem::StepTooLong(..)))));
+    }
 }
 
 #[test]
