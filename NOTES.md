@@ -14,3 +14,13 @@
 5. A lone planet stays in its orbit for thousands of laps.
 6. The tree's pull is close to what direct summation gives, and I can measure how close.
 7. A bad number is refused, and never spoils a run.
+
+## Other rules
+- Masses and the step are from 1e-50 to 1e50, and so is G unless it's 0. Radii and the opening angle are from 0 to 1e50, and coordinates and velocities are within ±1e50. Beyond those, a step's products could overflow.
+- A graze counts as touching. Bodies that overlap at the start merge in the first step, at time 0.
+- When two bodies touch, all that are touching them join the same merger. For those others, a gap of a billionth of the touching distance counts as none, to allow for rounding.
+- A merged body that finds itself overlapping another merges again, at the same time but in a merger of its own.
+- A step's mergers are reported when that step is over. Their velocities are those of leapfrog's drift, so they can differ from the true ones by half a step's kick.
+- Gravity fades out when a pair is within 1/65,536 of the distance where its close pass began, so points with no radius pass through each other. At rocky densities that only happens with steps of decades.
+- No body is removed for flying far away.
+- The results are the same on any number of cores.

@@ -1,3 +1,74 @@
 # Rubble
 
-A gravity library for Rust that advances thousands of bodies around a star, and merges those that collide.
+A gravity library for Rust that advances thousands of bodies around a star, merges those that collide, and calls back with each merger. It's written in Stet.
+
+## Watch planets form
+```sh
+stet build --lib rust rubble.stet -o dist/rust
+cargo run --release --manifest-path hosts/rust/Cargo.toml
+```
+The demo in hosts/rust scatters 3,000 rocks, with inflated radii so that they meet sooner. It runs them for 1,000 years in about ten seconds, and prints the planets and the largest one's family tree. Add `-- 500 200` for 500 rocks and 200 years.
+
+## Call it
+Add `stet_rubble = { path = "dist/rust" }` to your dependencies, with the path from your crate.
+```rust
+use std::f64::consts::TAU;
+use stet_rubble::{Body, Settings, Simulation, Vector};
+
+fn main() -> Result<(), Box<dyn std::error::Error>> {
+    // These are in AU, years and solar masses. Any units will do if G matches them.
+    let xy = |x, y| Vector { x, y, z: 0.0 };
+    let body = |id, mass, radius, position, velocity| Body { id, mass, radius, position, velocity };
+    let bodies = [
+        body(0, 1.0, 0.005, xy(0.0, 0.0), xy(0.0, 0.0)),
+        body(1, 3e-6, 0.001, xy(1.0, 0.0), xy(0.0, TAU)),
+        body(2, 1e-6, 0.001, xy(-1.0, 0.0), xy(0.0, TAU)), // The same orbit, the other way round.
+    ];
+
+    let (gravity, step) = (TAU * TAU, 1.0 / 200.0);
+    let mut simulation = Simulation::new(&Settings::with_defaults(gravity, step), &bodies)?;
+    simulation.advance(1.0, |merger| {
+        let parents: Vec<_> = merger.parents.iter().map(|parent| parent.id).collect();
+        println!("{parents:?} became {} in year {:.2}", merger.child.id, merger.time);
+        Ok(())
+    })?;
+    assert_eq!(simulation.bodies()?.len(), 2);
+    Ok(())
+}
+```
+| Call | What it does |
+|-|-|
+| `Simulation::new(settings, bodies)` | Begins a run at time 0. The star is one of the bodies. |
+| `advance(duration, on_merger)` | Moves to the nearest whole step, and carries the difference into the next call. If `on_merger` returns an error, you get it back and the simulation is closed. |
+| `bodies()`, `time()` | Where things stand. A new simulation of these bodies, with the same settings, goes on exactly as this one would. |
+| `force_error()` | Compares the tree with direct summation, as a fraction of the disk's own pull and not the star's. |
+
+| Setting | How to choose it |
+|-|-|
+| `gravity` | G in your units, or 0 to turn it off. |
+| `step` | About a 200th of the innermost orbit. Much longer is slower, since every orbit then counts as a close pass. |
+| `opening_angle` | The default of 0.7 gives a disk errors of about 0.2%. Smaller is slower and more exact, and 0 sums every pair. |
+| `max_checks` | Limits one step's work on close passes. A step in the wrong units fails with `StepTooLong` in seconds, and the run stays at its last whole step. |
+
+On four cores a step takes about 2 ms for 3,000 rocks, 8 ms for 10,000 and 0.1 s for 100,000. Time and memory grow with the square of the count if the bodies are all close together: 5,000 that all overlap take 1.7 GB.
+
+## How it works
+- **Steps** are leapfrog: kick, drift, kick (rubble.stet). The kicks come from an octree (physics/gravity.stet).
+- **Close passes** aren't softened. As a pair closes in, its pull is handed smoothly to shorter and shorter steps, while the rest of the disk takes whole ones (physics/shells.stet). Distant bodies still pull only once a step, so to follow the star's tide on a moon, keep the step under a tenth of the moon's lap.
+- **Collisions** are found on the straight lines that bodies follow between kicks, at the moment that their surfaces meet, and are handled in order of time (physics/drifting.stet). Those lines are as true as the step is short.
+
+## What's proved
+- A simulation is made, with just the bodies that you gave, if and only if every number is in range and no id is repeated.
+- A negative or NaN duration is refused and changes nothing. A step that fails changes nothing.
+- A merged body's mass is the floating-point sum of its parents', however many they are. Its momentum on each axis is their sum to 15 digits, or to within a speed of 1e-30, for a total mass from 1e-20 to 1e36 and a momentum up to 1e39. Other sizes are only tested, and so is finding the parents.
+
+## What's only tested
+| Rule | Test |
+|-|-|
+| Bodies merge if they touch, and only then | Exact cases, a slow model with no tree or steps, and the limit of gravitational focusing to 0.2% (tests/collisions.tests, tests/close_passes.tests) |
+| Every merger is reported once, in order, and a run keeps its mass and momentum | A ledger kept from the callbacks (tests/disks.tests), and 5,000 rocks from Rust |
+| A lone planet stays in its orbit | 5,000 laps at eccentricities up to 0.99. The orbit's size holds to 0.05%, apart from a passing wobble of under 0.5% near the star (hosts/rust/tests) |
+| The tree is close to direct summation | Disks and clouds (tests/tree.tests) |
+| Numbers that are accepted never overflow | Generated extremes (tests/disks.tests) |
+
+Indexes and counts are checked at run time. test/hosts.sh builds the crate and runs the Rust tests, including the example above.

@@ -85,7 +85,7 @@ fn sources_seen_from(
 
 const lanes = 4
 
-// Returns the sources' pull on each target. Most of a step's time is spent here, so it does several
+// Returns the sources' pull on each target. Much of a step's time is spent here, so it does several
 // targets side by side.
 simd fn sum_pulls(targets: [Source], sources: [Source]) -> List<Vector> {
   var pulls = List<Vector>()
