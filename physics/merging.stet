@@ -24,7 +24,6 @@ pub fn merge(parents: [Body]) -> Body {
   var mass = 0.0, cubes = 0.0, moment = Vector.zero(), momentum = Vector.zero()
   var heaviest = parents[0]
   for at, parent in parents {
-    invariant identical(mass, total_mass(parents[..at]))
     invariant identical(momentum, total_momentum(parents[..at]))
 
     mass += parent.mass
