@@ -2,14 +2,12 @@
 // constant of 1, and leaves out the share that a close pair gets in shorter steps (shells.stet).
 
 import parallel
+import ./boxes { Bounds }
 import ./matter { Body, Vector }
 import ./octree { Octree }
 import ./setup { Settings }
 import ./shells
-
-// A body, or a distant cell's bodies taken as one. The shell is the widest of theirs, and is kept
-// inverted to save a division for each pair.
-data Source { position: Vector, mass: F64, inverse_shell_squared: F64 }
+import ./summing { Source, View }
 
 // The gravity of some bodies at one moment.
 pub type Field {
@@ -26,10 +24,17 @@ pub fn Field.new(bodies: [Body], settings: Settings) -> Field {
   shell_radii = bodies.map(body => shells.first_radius(body.mass, settings.gravity, settings.step))
   sources = tree.order.map(index => source_of(bodies[index], shell_radii[index]))
   summaries = tree.cells.map(cell => summarize(sources[cell.start..cell.end]))
+  is_ordinary = every at in 0..tree.cells.size {
+    is_ordinary_cell(tree.cells[at].bounds, summaries[at])
+  }
+
   by_leaf = parallel.map(tree.leaves, leaf => {
     cell = tree.cells[leaf]
-    seen = sources_seen_from(leaf, tree, sources, summaries, settings.opening_angle)
-    sum_pulls(sources[cell.start..cell.end], seen)
+    var view = view_from(leaf, tree, sources, summaries, settings.opening_angle)
+    var pulls = List<Vector>()
+    view.is_ordinary = is_ordinary
+    summing.sum_pulls(sources[cell.start..cell.end], edit view, edit pulls)
+    pulls
   })
 
   var pulls = List.filled(bodies.size, Vector.zero())
@@ -53,78 +58,48 @@ fn summarize(sources: [Source]) -> Source {
   Source { position: moment / mass, mass, inverse_shell_squared }
 }
 
+// A cell is nearby within a little more than a shell, since rounding can put its center of mass
+// outside its bounds.
+const nearby_ratio_squared = 1.1
+const stray_ratio_squared = 1e-4
+
+fn is_ordinary_cell(bounds: Bounds, summary: Source) -> Bool {
+  stray_squared = bounds.gap_squared(Bounds.at(summary.position))
+  stray_squared * summary.inverse_shell_squared <= stray_ratio_squared
+    and (-bounds.low).max(bounds.high).max_abs_component() <= summing.largest_coordinate
+}
+
 // Returns a summary of each cell that looks small from the leaf, and all other bodies singly. A
 // cell is also opened if it may hold half of a close pair, since that pull has to be shared
 // exactly.
-fn sources_seen_from(
+fn view_from(
   leaf: Size,
   tree: Octree,
   sources: [Source],
   summaries: [Source],
   opening_angle: F64,
-) -> List<Source> {
+) -> View {
   here = tree.cells[leaf].bounds
-  var seen = List<Source>(), at: Size = 0
+  var view = View {}, at: Size = 0
   while at < tree.cells.size {
     cell = tree.cells[at]
     side = cell.bounds.longest_side()
     gap_squared = cell.bounds.gap_squared(here)
-    if side * side < opening_angle * opening_angle * gap_squared
-        and gap_squared * summaries[at].inverse_shell_squared >= 1.0
-        and gap_squared * summaries[leaf].inverse_shell_squared >= 1.0 {
-      seen.push(summaries[at])
+    ratio_squared =
+      gap_squared * min(summaries[at].inverse_shell_squared, summaries[leaf].inverse_shell_squared)
+    first = view.sources.size
+    if side * side < opening_angle * opening_angle * gap_squared and ratio_squared >= 1.0 {
+      view.sources.push(summaries[at])
       at = cell.after
     } else {
-      if tree.is_leaf(at) { seen.extend(sources[cell.start..cell.end]) }
+      if tree.is_leaf(at) { view.sources.extend(sources[cell.start..cell.end]) }
       at += 1
     }
+
+    if ratio_squared < nearby_ratio_squared { view.nearby.extend(view.sources[first..]) }
   }
 
-  seen
-}
-
-const lanes = 4
-
-// Returns the sources' pull on each target. Much of a step's time is spent here, so it does several
-// targets side by side.
-simd fn sum_pulls(targets: [Source], sources: [Source]) -> List<Vector> {
-  var pulls = List<Vector>()
-  for group in targets.chunks(lanes) {
-    var x = [0.0; lanes], y = [0.0; lanes], z = [0.0; lanes], shell = [0.0; lanes]
-    for k in 0..lanes {
-      // Spare lanes repeat the last target, and their sums are dropped.
-      target = group[min(k, group.size - 1)]
-      (x[k], y[k], z[k]) = (target.position.x, target.position.y, target.position.z)
-      shell[k] = target.inverse_shell_squared
-    }
-
-    var pull_x = [0.0; lanes], pull_y = [0.0; lanes], pull_z = [0.0; lanes]
-    for source in sources {
-      for k in 0..lanes {
-        dx = source.position.x - x[k]
-        dy = source.position.y - y[k]
-        dz = source.position.z - z[k]
-        squared = dx * dx + dy * dy + dz * dz
-        inverse = if shell[k] < source.inverse_shell_squared {
-          shell[k]
-        } else {
-          source.inverse_shell_squared
-        }
-
-        share = shells.outer_share(squared * inverse)
-        scale = if share > 0.0 { share * source.mass / (squared * squared.sqrt()) } else { 0.0 }
-        pull_x[k] += dx * scale
-        pull_y[k] += dy * scale
-        pull_z[k] += dz * scale
-      }
-    }
-
-    for k in 0..group.size {
-      pulls.push(Vector { x: pull_x[k], y: pull_y[k], z: pull_z[k] })
-    }
-  }
-
-  pulls
+  view
 }
 
 // A tree's forces aren't quite equal and opposite, so they would slowly push the whole system

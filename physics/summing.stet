@@ -1,0 +1,243 @@
+// Adds up the pulls on a few bodies side by side, one in each lane of a vector. Most of a run's
+// time is spent here.
+//
+// A pull needs a square root and a division, and a core has one slow unit for both. So that unit
+// takes every other source, and the multipliers work out the rest meanwhile (rounding.stet). The
+// answers are the same to the bit.
+
+import cpu/simd512
+import ./matter { Vector }
+import ./rounding
+import ./shells
+
+// A body, or a distant cell's bodies taken as one. The shell is the widest of theirs, and is kept
+// inverted to save a division for each pair.
+pub data Source { position: Vector, mass: F64, inverse_shell_squared: F64 }
+
+// What pulls on the bodies of one leaf.
+pub data View {
+  // In the order that their pulls are added.
+  sources: List<Source> = [],
+  // Those of `sources` that may be within a shell of the leaf's bodies, which are among them.
+  nearby: List<Source> = [],
+  // False if `nearby` may have missed some, or a coordinate may be beyond `largest_coordinate`.
+  is_ordinary: Bool = true,
+}
+
+// Within this, distances stay in the range that rounding.stet needs.
+pub const largest_coordinate = 1e59
+
+// The pipeline's least length, in sources.
+const least_sources = 6
+
+// Pushes the pull on each target. It may add massless sources to the view.
+pub simd fn sum_pulls(targets: [Source], edit view: View, edit pulls: List<Vector>) {
+  simd512.enable()
+  while view.sources.size < least_sources or view.sources.size % 2 == 1 {
+    view.sources.push(Source { position: Vector.zero(), mass: 0.0, inverse_shell_squared: 1.0 })
+  }
+
+  for group in targets.chunks(8) {
+    if group.size > 4 {
+      sum_row<8>(group, view, edit pulls)
+    } else {
+      sum_row<4>(group, view, edit pulls)
+    }
+  }
+}
+
+inline fn sum_row<n>(targets: [Source], view: View, edit pulls: List<Vector>) {
+  row = Row<n>.new(targets)
+  var sum = Sum<n>.zero(), is_done = false
+  if view.is_ordinary and row.is_clear_of(view.nearby) {
+    sum = row.sum_whole_pulls(view.sources)
+    is_done = sum.is_certain()
+  }
+
+  if not is_done { sum = row.sum_shared_pulls(view.sources) }
+  for k in 0..targets.size { pulls.push(Vector { x: sum.x[k], y: sum.y[k], z: sum.z[k] }) }
+}
+
+// Up to n targets. Spare lanes repeat the last one.
+data Row<n> { x: [F64; n], y: [F64; n], z: [F64; n], inverse_shell_squared: [F64; n] }
+
+inline fn Row.new(targets: [Source]) -> Row<n> {
+  var x = [0.0; n], y = [0.0; n], z = [0.0; n], inverse_shell_squared = [0.0; n]
+  for k in 0..n {
+    target = targets[min(k, targets.size - 1)]
+    (x[k], y[k], z[k]) = (target.position.x, target.position.y, target.position.z)
+    inverse_shell_squared[k] = target.inverse_shell_squared
+  }
+
+  Row { x, y, z, inverse_shell_squared }
+}
+
+// Where one source is from each target.
+data Offsets<n> { x: [F64; n], y: [F64; n], z: [F64; n], squared: [F64; n] }
+
+inline fn Row.offsets_to(self, source: Source) -> Offsets<n> {
+  var x = [0.0; n], y = [0.0; n], z = [0.0; n], squared = [0.0; n]
+  for k in 0..n {
+    x[k] = source.position.x - @x[k]
+    y[k] = source.position.y - @y[k]
+    z[k] = source.position.z - @z[k]
+    squared[k] = x[k] * x[k] + y[k] * y[k] + z[k] * z[k]
+  }
+
+  Offsets { x, y, z, squared }
+}
+
+// Returns the square of each target's distance from a source, in radii of their shell.
+inline fn Row.shell_ratios(self, source: Source, offsets: Offsets<n>) -> [F64; n] {
+  var ratios = [0.0; n]
+  for k in 0..n {
+    (own, other) = (@inverse_shell_squared[k], source.inverse_shell_squared)
+    ratios[k] = offsets.squared[k] * (if own < other { own } else { other })
+  }
+
+  ratios
+}
+
+// Whether each target is the only source within a shell of itself.
+inline fn Row.is_clear_of(self, nearby: [Source]) -> Bool {
+  var counts = [0.0; n]
+  for source in nearby {
+    ratios = @shell_ratios(source, @offsets_to(source))
+    for k in 0..n {
+      counts[k] += if ratios[k] < 1.0 { 1.0 } else { 0.0 }
+    }
+  }
+
+  var others = 0
+  for k in 0..n { others |= Int(counts[k] != 1.0) }
+  others == 0
+}
+
+// `doubt` isn't 0 where a term may have been rounded the wrong way.
+data Sum<n> { x: [F64; n], y: [F64; n], z: [F64; n], doubt: [F64; n] }
+
+inline fn Sum.zero() -> Sum<n> {
+  Sum { x: [0.0; n], y: [0.0; n], z: [0.0; n], doubt: [0.0; n] }
+}
+
+inline fn Sum.add(edit self, offsets: Offsets<n>, scale: [F64; n]) {
+  for k in 0..n {
+    @x[k] += offsets.x[k] * scale[k]
+    @y[k] += offsets.y[k] * scale[k]
+    @z[k] += offsets.z[k] * scale[k]
+  }
+}
+
+inline fn Sum.is_certain(self) -> Bool {
+  var doubts = 0
+  for k in 0..n { doubts |= Int(@doubt[k] != 0.0) }
+  doubts == 0
+}
+
+// Sums any sources, leaving out the share that a close pair gets in shorter steps.
+inline fn Row.sum_shared_pulls(self, sources: [Source]) -> Sum<n> {
+  var sum = Sum<n>.zero()
+  for source in sources {
+    offsets = @offsets_to(source)
+    ratios = @shell_ratios(source, offsets)
+    var scale = [0.0; n]
+    for k in 0..n {
+      (squared, share) = (offsets.squared[k], shells.outer_share(ratios[k]))
+      scale[k] = if share > 0.0 { share * source.mass / (squared * squared.sqrt()) } else { 0.0 }
+    }
+
+    sum.add(offsets, scale)
+  }
+
+  sum
+}
+
+// Sums an even number of sources that are outside the targets' shells, or are the targets.
+//
+// The work on two sources is too long a chain for the processor to overlap with the next two. So
+// each pass takes four pairs of sources through one stage each.
+inline fn Row.sum_whole_pulls(self, sources: [Source]) -> Sum<n> {
+  require sources.size >= least_sources
+
+  var sum = Sum<n>.zero()
+  var cubes = @squares_to(sources, 0).estimate().cubes()
+  var estimates = @squares_to(sources, 2).estimate()
+  var squares = @squares_to(sources, 4)
+  for at in least_sources..sources.size - 1 by 2 {
+    next = (@squares_to(sources, at), squares.estimate(), estimates.cubes())
+    @add_pair(sources, at - 6, cubes, edit sum)
+    (squares, estimates, cubes) = next
+  }
+
+  @add_pair(sources, sources.size - 6, cubes, edit sum)
+  @add_pair(sources, sources.size - 4, estimates.cubes(), edit sum)
+  @add_pair(sources, sources.size - 2, squares.estimate().cubes(), edit sum)
+  sum
+}
+
+// These three are the stages of two sources' distances. The first source is the divider's, and the
+// second is the multipliers'.
+data Squares<n> { first: [F64; n], second: [F64; n] }
+
+data Estimates<n> {
+  squares: Squares<n>,
+  first_root: [F64; n],
+  rough_root: [F64; n],
+  inverse_root: [F64; n],
+}
+
+data Cubes<n> { first: [F64; n], second: [F64; n], rough_inverse: [F64; n], doubt: [F64; n] }
+
+inline fn Row.squares_to(self, sources: [Source], at: Int) -> Squares<n> {
+  var first = @offsets_to(sources[at]).squared, second = @offsets_to(sources[at + 1]).squared
+  for k in 0..n {
+    (first[k], second[k]) = (above_zero(first[k]), above_zero(second[k]))
+  }
+
+  Squares { first, second }
+}
+
+// This only changes a target's distance from itself, since no shell is so small. Its pull is then 0
+// times a finite number.
+inline fn above_zero(square: F64) -> F64 {
+  if square > rounding.least_square { square } else { rounding.least_square }
+}
+
+inline fn Squares.estimate(self) -> Estimates<n> {
+  var first_root = [0.0; n], rough_root = [0.0; n], inverse_root = [0.0; n]
+  for k in 0..n {
+    first_root[k] = @first[k].sqrt()
+    (rough_root[k], inverse_root[k]) = rounding.estimate_root(@second[k])
+  }
+
+  Estimates { squares: self, first_root, rough_root, inverse_root }
+}
+
+inline fn Estimates.cubes(self) -> Cubes<n> {
+  var first = [0.0; n], second = [0.0; n], rough_inverse = [0.0; n], doubt = [0.0; n]
+  for k in 0..n {
+    (square, inverse) = (@squares.second[k], @inverse_root[k])
+    (root, other) = rounding.bracket_root(square, @rough_root[k], inverse)
+    first[k] = @squares.first[k] * @first_root[k]
+    second[k] = square * root
+    rough_inverse[k] = inverse * inverse * inverse
+    doubt[k] = root - other
+  }
+
+  Cubes { first, second, rough_inverse, doubt }
+}
+
+// Working the offsets out again is faster than keeping them through the stages.
+inline fn Row.add_pair(self, sources: [Source], at: Int, cubes: Cubes<n>, edit sum: Sum<n>) {
+  (first, second) = (sources[at], sources[at + 1])
+  var first_scale = [0.0; n], second_scale = [0.0; n]
+  for k in 0..n {
+    (scale, other) = rounding.bracket_quotient(second.mass, cubes.second[k], cubes.rough_inverse[k])
+    (first_scale[k], second_scale[k]) = (first.mass / cubes.first[k], scale)
+    doubt = cubes.doubt[k].mul_add(cubes.doubt[k], sum.doubt[k])
+    sum.doubt[k] = if scale != other { 1.0 } else { doubt }
+  }
+
+  sum.add(@offsets_to(first), first_scale)
+  sum.add(@offsets_to(second), second_scale)
+}
