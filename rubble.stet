@@ -101,7 +101,8 @@ fn Simulation.take_step(edit self) -> List<Merger> fails Problem {
     fail :step_too_long(min(e.ids.0, e.ids.1), max(e.ids.0, e.ids.1))
   }
 
-  @field = Field.new(bodies, @settings)
+  if not mergers.is_empty() { @field.weigh(bodies, @settings) }
+  @field.update(bodies, @settings)
   kick_half_step(edit bodies, @field, @settings)
   @members = bodies
   @steps_taken += 1

@@ -1,6 +1,7 @@
 import random { Rng }
 import vectors { vec3 }
 import ./matter { Vector }
+import ./samples { tree_of }
 
 fn any_point(edit rng: Rng) -> Vector { vec3(rng.normal(), rng.normal(), rng.normal()) }
 
@@ -15,7 +16,7 @@ test "the neighbors are those that trying every pair finds, even after paths cha
   var rng = random.new(seed)
   count = Int(size) + 1
   points = List.filled_by(count, _ => any_point(edit rng))
-  tree = Octree.new(points)
+  tree = tree_of(points)
   var boxes = tree.order.map(index => any_path(edit rng, points[index]))
   var paths = Paths.new(tree, boxes)
   for _ in 0..10 {

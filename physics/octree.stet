@@ -1,11 +1,12 @@
 // Sorts points into nested cells. Gravity and the search for collisions each keep their own facts
 // about the cells, in lists that run parallel to `cells`.
 
+import vectors { vec3 }
 import ./boxes { Bounds }
 import ./matter { Vector }
 
-// Larger leaves mean fewer walks of the tree, and more pairs to sum. From 16 to 48, they time
-// alike.
+// Larger leaves mean fewer walks of the tree, and more pairs to sum. Changing this changes every
+// run's answers.
 const leaf_capacity = 32
 
 // A cell holds the points at `order[start..end]`, and `bounds` is the least box around them.
@@ -17,51 +18,118 @@ pub data Cell {
   after: Size,
 }
 
+// A position and a mass, in a form that fills one vector register.
+pub type Point = [F64; 4]
+
+// A tree is rebuilt in place, so that a step needn't allocate.
 pub type Octree {
-  // The points' indexes, arranged so that each cell's are together.
-  pub readonly order: List<Size>,
+  // The points' indexes, arranged so that each cell's are together. A leaf's are in rising order.
+  pub readonly order: List<Size> = [],
   // Each cell is followed by those inside it, so a walk needs no stack however deep the tree is.
-  pub readonly cells: List<Cell>,
+  pub readonly cells: List<Cell> = [],
   // Where the leaves are in `cells`.
-  pub readonly leaves: List<Size>,
+  pub readonly leaves: List<Size> = [],
+  // Cells that are yet to be added, with the next one last.
+  pending: List<Cell> = [],
+  // For the cell that's being split, each point's index times 8, plus its octant.
+  labels: List<Int> = [],
 }
 
-pub fn Octree.new(points: [Vector]) -> Octree {
-  var order: List<Size> = List.filled_by(points.size, i => i), scratch = copy order
-  var cells = List<Cell>(), leaves = List<Size>(), pending = List<(Size, Size)>()
-  if not points.is_empty() { pending.push((0, points.size)) }
-  while pending.pop() is some((start, end)) {
-    var bounds = Bounds.at(points[order[start]])
-    for index in order[start..end] { bounds = bounds.union(Bounds.at(points[index])) }
-    cells.push(Cell { start, end, bounds, after: cells.size + 1 })
+pub fn Octree.new() -> Octree { Octree {} }
+
+pub simd fn Octree.rebuild(edit self, points: [Point]) {
+  @cells.clear()
+  @leaves.clear()
+  @order.truncate(points.size)
+  @order.grow_to(points.size, 0)
+  @labels.grow_to(points.size, 0)
+  if points.is_empty() { return }
+
+  var whole = Extent {}
+  for point in points { whole.add(point) }
+  for i, edit index in @order { index = i }
+  @pending.push(Cell { start: 0, end: points.size, bounds: whole.bounds(), after: 0 })
+  while @pending.pop() is some(cell) {
+    @cells.push(Cell { ..cell, after: @cells.size + 1 })
 
     // Points that coincide can't be told apart, so they share a leaf however many there are.
-    if end - start <= leaf_capacity or bounds.low == bounds.high {
-      leaves.push(cells.size - 1)
-      continue
-    }
-
-    edges = sort_by_octant(points, split_point(bounds), edit order[start..end], edit scratch)
-    for octant in reverse 0..8 {
-      if edges[octant] < edges[octant + 1] {
-        pending.push((start + edges[octant], start + edges[octant + 1]))
-      }
+    if cell.end - cell.start <= leaf_capacity or cell.bounds.low == cell.bounds.high {
+      @leaves.push(@cells.size - 1)
+    } else {
+      split(cell, points, edit @order[cell.start..cell.end], edit @labels, edit @pending)
     }
   }
 
-  for at in reverse 0..cells.size {
+  for at in reverse 0..@cells.size {
     var after = at + 1
-    while after < cells.size and cells[after].start < cells[at].end { after = cells[after].after }
-    cells[at].after = after
-  }
+    while after < @cells.size and @cells[after].start < @cells[at].end {
+      after = @cells[after].after
+    }
 
-  Octree { order, cells, leaves }
+    @cells[at].after = after
+  }
 }
 
 pub fn Octree.is_leaf(self, at: Size) -> Bool { @cells[at].after == at + 1 }
 
-// Returns the indexes of the points in a cell.
-pub fn Octree.members(self, at: Size) -> [Size] { @order[@cells[at].start..@cells[at].end] }
+// The least box around some points.
+data Extent { low: Point = [F64.infinity(); 4], high: Point = [-F64.infinity(); 4] }
+
+inline fn Extent.add(edit self, point: Point) {
+  var low = @low, high = @high
+  for k in 0..4 {
+    low[k] = if low[k] < point[k] { low[k] } else { point[k] }
+    high[k] = if high[k] > point[k] { high[k] } else { point[k] }
+  }
+
+  (@low, @high) = (low, high)
+}
+
+inline fn Extent.bounds(self) -> Bounds {
+  Bounds { low: vec3(@low[0], @low[1], @low[2]), high: vec3(@high[0], @high[1], @high[2]) }
+}
+
+// Sorts a cell's indexes into octants by counting, and pushes a cell for each that isn't empty.
+inline fn split(
+  cell: Cell,
+  points: [Point],
+  edit indexes: [Size],
+  edit scratch: [Int],
+  edit pending: List<Cell>,
+) {
+  middle = split_point(cell.bounds)
+  center = [middle.x, middle.y, middle.z, F64.infinity()]
+  edit labels = scratch[..indexes.size]
+  var counts = [0; 8], extents = [Extent {}; 8]
+  for i, index in indexes {
+    point = points[index]
+    var above: u32 = 0
+    for k in 0..4 {
+      above |= if point[k] > center[k] { u32(1) << k } else { 0 }
+    }
+
+    octant = Int(above & 7)
+    labels[i] = index * 8 + octant
+    counts[octant] += 1
+    extents[octant].add(point)
+  }
+
+  var next = [0; 8], end = indexes.size
+  for octant in reverse 0..8 {
+    start = end - counts[octant]
+    if start < end {
+      bounds = extents[octant].bounds()
+      pending.push(Cell { start: cell.start + start, end: cell.start + end, bounds, after: 0 })
+    }
+
+    (next[octant], end) = (start, start)
+  }
+
+  for label in labels {
+    indexes[next[label & 7]] = label >> 3
+    next[label & 7] += 1
+  }
+}
 
 // Returns where to cut a box. A side that's under half the longest is left whole, since slicing a
 // thin disk into layers would double the cells without making them any smaller.
@@ -81,30 +149,4 @@ fn cut(low: F64, high: F64, shortest_cut: F64) -> F64 {
   // Between neighboring floats, the middle can round up to `high`.
   middle = (low + high) / 2.0
   if middle < high { middle } else { low }
-}
-
-fn octant_of(point: Vector, center: Vector) -> Int {
-  Int(point.x > center.x) + 2 * Int(point.y > center.y) + 4 * Int(point.z > center.z)
-}
-
-// Sorts the indexes by counting, and returns where each octant's begin and end.
-fn sort_by_octant(
-  points: [Vector],
-  center: Vector,
-  edit indexes: [Size],
-  edit scratch: [Size],
-) -> [Int; 9] {
-  var edges = [0; 9]
-  for index in indexes { edges[octant_of(points[index], center) + 1] += 1 }
-  for octant in 0..8 { edges[octant + 1] += edges[octant] }
-
-  var next = copy edges
-  for index in indexes {
-    octant = octant_of(points[index], center)
-    scratch[next[octant]] = index
-    next[octant] += 1
-  }
-
-  indexes.copy_from(scratch[..indexes.size])
-  edges
 }

@@ -1,11 +1,12 @@
 import random
-import vectors { vec3 }
+import ./matter { Vector }
+import ./samples { tree_of }
 
 fn expect_sound(points: [Vector]) {
-  tree = Octree.new(points)
+  tree = tree_of(points)
   var in_leaves = List<Size>()
   for at, cell in tree.cells {
-    members = tree.members(at)
+    members = tree.order[cell.start..cell.end]
     expect members.all(index => cell.bounds.gap_squared(Bounds.at(points[index])) == 0.0)
 
     // The cells that a skip passes over are just those inside this one.

@@ -4,6 +4,7 @@ import math { tau }
 import random
 import vectors { vec3 }
 import ./matter { Body, Vector }
+import ./octree { Octree }
 
 pub fn xy(x: F64, y: F64) -> Vector { vec3(x, y, 0.0) }
 
@@ -44,6 +45,12 @@ pub fn disk(seed: Int, count: Size, total_mass: F64, radius: F64) -> List<Body> 
   }
 
   bodies
+}
+
+pub fn tree_of(points: [Vector]) -> Octree {
+  var tree = Octree.new()
+  tree.rebuild(points.map(point => [point.x, point.y, point.z, 1.0]))
+  tree
 }
 
 pub fn momentum(bodies: [Body]) -> Vector {

@@ -27,6 +27,8 @@ pub data View {
 // Within this, distances stay in the range that rounding.stet needs.
 pub const largest_coordinate = 1e59
 
+pub const widest_row = 8
+
 // The pipeline's least length, in sources.
 const least_sources = 6
 
@@ -37,7 +39,7 @@ pub simd fn sum_pulls(targets: [Source], edit view: View, edit pulls: List<Vecto
     view.sources.push(Source { position: Vector.zero(), mass: 0.0, inverse_shell_squared: 1.0 })
   }
 
-  for group in targets.chunks(8) {
+  for group in targets.chunks(widest_row) {
     if group.size > 4 {
       sum_row<8>(group, view, edit pulls)
     } else {
