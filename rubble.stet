@@ -2,6 +2,7 @@
 
 import ./physics/direct { ForceError }
 import ./physics/drifting
+import ./physics/forecast { Forecast, Launch }
 import ./physics/gravity { Field }
 import ./physics/matter { Body, Quantity, Vector, largest, smallest }
 import ./physics/merging { Merger }
@@ -75,8 +76,9 @@ export fn Simulation.advance(edit self, duration: F64, on_merger: fn(Merger)) fa
   if not duration >= 0.0 { fail :bad_duration }
   time_asked = @time_asked + duration
   last_step = (time_asked / @settings.step).round().to_int() else fail :bad_duration
+  var forecast = Forecast.new()
   while @steps_taken < last_step {
-    mergers = @take_step()
+    mergers = @take_step(edit forecast)
     @time_asked = @time()  // If a later step fails, the next call's duration counts from here.
     for merger in mergers { on_merger(merger) }
   }
@@ -92,26 +94,49 @@ export fn Simulation.force_error(self) -> ForceError {
 
 // Leapfrog, as kick, drift, kick. Its errors in energy cancel over a lap as long as every step is
 // the same length, which is why there's no short step to reach an exact time.
-fn Simulation.take_step(edit self) -> List<Merger> fails Problem {
-  claim if fails { identical(self, old self) }
+fn Simulation.take_step(edit self, edit forecast: Forecast) -> List<Merger> fails Problem {
+  tested claim if fails { identical(self, old self) }
 
-  var bodies = @members
-  kick_half_step(edit bodies, @field, @settings)
-  mergers = drifting.drift(edit bodies, @field, @settings, @time()) catch e {
+  kick = @settings.gravity * @settings.step / 2.0
+  launch = Launch {
+    bodies: @members,
+    shell_radii: @field.shell_radii,
+    pulls: @field.pulls,
+    order: @field.tree.order,
+    kick,
+    step: @settings.step,
+  }
+
+  outcome = drifting.follow(launch, edit forecast, @settings, @time()) catch e {
     fail :step_too_long(min(e.ids.0, e.ids.1), max(e.ids.0, e.ids.1))
   }
 
-  if not mergers.is_empty() { @field.weigh(bodies, @settings) }
-  @field.update(bodies, @settings)
-  kick_half_step(edit bodies, @field, @settings)
-  @members = bodies
+  for i, edit body in @members {
+    body.velocity += @field.pulls[i] * kick
+    body.position += body.velocity * @settings.step
+  }
+
+  for detour in outcome.detours {
+    (@members[detour.index], @field.shell_radii[detour.index]) = (detour.body, detour.shell_radius)
+  }
+
+  remove_all(edit @members, outcome.absorbed)
+  remove_all(edit @field.shell_radii, outcome.absorbed)
+  remove_all(edit @field.pulls, outcome.absorbed)
+  @field.update(@members, @settings)
+  for i, edit body in @members { body.velocity += @field.pulls[i] * kick }
   @steps_taken += 1
-  mergers
+  take outcome.mergers
 }
 
-fn kick_half_step(edit bodies: [Body], field: Field, settings: Settings) {
-  scale = settings.gravity * settings.step / 2.0
-  for i, pull in field.pulls { bodies[i].velocity += pull * scale }
+// Removes the items at these indexes, which are in order.
+fn remove_all<T: Plain>(edit items: List<T>, indexes: [Size]) {
+  for gone, index in indexes {
+    end = indexes.get(gone + 1) else items.size
+    items.copy_items(index + 1, index - gone, end - index - 1)
+  }
+
+  items.truncate(items.size - indexes.size)
 }
 
 fn check_settings(settings: Settings) fails Problem {

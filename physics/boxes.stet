@@ -2,6 +2,15 @@
 
 import ./matter { Vector }
 
+// Unlike `min` and `max`, these take one instruction, since they needn't look for NaN.
+pub inline fn lesser(a: F64, b: F64) -> F64 {
+  if a < b { a } else { b }
+}
+
+pub inline fn greater(a: F64, b: F64) -> F64 {
+  if a > b { a } else { b }
+}
+
 pub data Bounds { low: Vector, high: Vector }
 
 pub fn Bounds.at(point: Vector) -> Bounds { Bounds { low: point, high: point } }
@@ -17,7 +26,7 @@ pub fn Bounds.gap_squared(self, other: Bounds) -> F64 {
   (@low - other.high).max(other.low - @high).max(Vector.zero()).length_squared()
 }
 
-pub fn Bounds.overlaps(self, other: Bounds) -> Bool {
+pub inline fn Bounds.overlaps(self, other: Bounds) -> Bool {
   // `&` takes one branch where `and` would take six, none of which can be predicted.
   (@low.x <= other.high.x)
     & (other.low.x <= @high.x)

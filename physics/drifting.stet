@@ -7,27 +7,24 @@
 //
 // A moment here is a fraction of the step, from 0 to 1.
 
-import parallel
 import ./boxes { Bounds }
-import ./gravity { Field }
+import ./forecast { Forecast, Launch, reach_of, rounding_allowance }
 import ./lines { Approach }
 import ./matter { Body, Vector }
 import ./merging { Merger }
 import ./neighbors { Paths }
-import ./octree { Octree }
 import ./setup { Settings }
 import ./shells { Kick }
 
-// Bodies that meet at once reach each other at moments that differ by rounding. So when two touch,
-// any other that's within this multiple of the touching distance joins them.
-const rounding_allowance = 1.0 + 1e-9
-
 // A body's present line.
 data Track {
+  slot: Size,
   // The body as it was at the moment `since`.
   body: Body,
   shell_radius: F64,
   since: F64 = 0.0,
+  // Its path, as of when it was last planned.
+  box: Bounds,
   // Goes up when the line changes, which cancels the events that were planned from the old one.
   version: Int = 0,
   is_absorbed: Bool = false,
@@ -35,66 +32,88 @@ data Track {
 
 type Action = kick(Kick) | touch
 
-// The next thing that will happen to a pair, unless either one's line changes first.
-data Event { at: F64, action: Action, slots: (Size, Size), versions: (Int, Int) }
+// The next thing that will happen to two tracks, unless either one's line changes first.
+data Event { at: F64, action: Action, pair: (Size, Size), versions: (Int, Int) }
 
 // A step needed more than `max_checks`, and these two bodies were being kicked when it ran out.
 pub data TooManyChecks { ids: (Int, Int) }
 
 type Drift {
+  launch: Launch,
   start_time: F64,
   step: F64,
   gravity: F64,
   checks_left: Int,
-  // In the tree's order, as `paths` is.
-  tracks: List<Track>,
-  paths: Paths,
+  // Few bodies come near another in a step, and only those get a track.
+  tracks: List<Track> = [],
+  // Where each slot's track is in `tracks`, or -1.
+  places: List<Int>,
   events: Heap<Event> = Heap(),
   // The size at which `events` is next cleared of those that were canceled.
   events_limit: Int = 0,
   mergers: List<Merger> = [],
+  // Room for the results of searches.
+  nearby: List<Size> = [],
+  neighbors: List<Size> = [],
+  kicked: List<Size> = [],
 }
 
-// Moves the bodies on by a step, and returns their mergers in order of time. Those that are left
-// keep their order. `field` must be of their present positions.
-pub fn drift(
-  edit bodies: List<Body>,
-  field: Field,
+// Where a body that may have left its line is at the end of the step.
+pub data Detour { index: Size, body: Body, shell_radius: F64 }
+
+// What happens in a step, besides bodies going in straight lines.
+pub data Outcome {
+  // In order of time.
+  mergers: List<Merger> = [],
+  detours: List<Detour> = [],
+  // The indexes of the bodies that are gone, in order.
+  absorbed: List<Size> = [],
+}
+
+// Works out a step, and uses up the forecast.
+pub fn follow(
+  launch: Launch,
+  edit forecast: Forecast,
   settings: Settings,
   start_time: F64,
-) -> List<Merger> {
-  tree = field.tree
-  step = settings.step
-  tracks =
-    tree.order.map(index => Track { body: bodies[index], shell_radius: field.shell_radii[index] })
-  paths = Paths.new(tree, tracks.map(track => track.path(step)))
+) -> Outcome {
+  if not forecast.holds_for(launch) { forecast.update(launch) }
+  forecast.clear()
+  if forecast.pairs.is_empty() { return Outcome {} }
+
   var state = Drift {
+    launch,
     start_time,
-    step,
+    step: settings.step,
     gravity: settings.gravity,
     checks_left: settings.max_checks,
-    tracks,
-    paths,
+    places: List.filled(launch.order.size, -1),
   }
 
-  state.events = Heap.of(state.first_events(tree), is_sooner)
+  state.events = Heap.of(state.first_events(forecast.pairs), is_sooner)
   while state.events.pop(is_sooner) is some(event) {
     if not event.is_current(state.tracks) { continue }
     match event.action {
-      :kick(kick) => state.kick_all(event, kick)
-      :touch => state.collide(event)
+      :kick(kick) => state.kick_all(event, kick, edit forecast.paths)
+      :touch => state.collide(event, edit forecast.paths)
     }
 
     state.drop_canceled_events()
   }
 
-  var survivors = List<Body?>.filled(bodies.size, none)
-  for slot, track in state.tracks {
-    if not track.is_absorbed { survivors[tree.order[slot]] = track.body_at(1.0, step) }
+  var outcome = Outcome { mergers: take state.mergers }
+  for track in state.tracks {
+    index = launch.order[track.slot]
+    if track.is_absorbed {
+      outcome.absorbed.push(index)
+    } else {
+      body = track.body_at(1.0, settings.step)
+      outcome.detours.push(Detour { index, body, shell_radius: track.shell_radius })
+    }
   }
 
-  bodies = survivors.filter_map(survivor => survivor)
-  take state.mergers
+  outcome.absorbed.sort()
+  outcome
 }
 
 fn Track.position_at(self, moment: F64, step: F64) -> Vector {
@@ -107,8 +126,7 @@ fn Track.body_at(self, moment: F64, step: F64) -> Body {
 
 // Returns a box around all that the body can reach in the rest of the step.
 fn Track.path(self, step: F64) -> Bounds {
-  reach = max(@body.radius * rounding_allowance, @shell_radius)
-  Bounds.swept(@body.position, @position_at(1.0, step), reach)
+  Bounds.swept(@body.position, @position_at(1.0, step), reach_of(@body.radius, @shell_radius))
 }
 
 fn Track.push(edit self, change: Vector, now: F64, step: F64) {
@@ -123,49 +141,66 @@ fn is_sooner(a: Event, b: Event) -> Bool {
 }
 
 fn Event.is_current(self, tracks: [Track]) -> Bool {
-  @versions == (tracks[@slots.0].version, tracks[@slots.1].version)
+  @versions == (tracks[@pair.0].version, tracks[@pair.1].version)
 }
 
-fn Drift.first_events(self, tree: Octree) -> List<Event> {
-  parallel
-    .map(tree.leaves, leaf => {
-      var events = List<Event>()
-      for slot in tree.cells[leaf].start..tree.cells[leaf].end {
-        _ = @find_events(slot, slot + 1, 0.0, edit events)
-      }
-
-      events
-    })
-    .flatten()
+// Returns where a slot's track is, after making one if it has none.
+inline fn Drift.place_of(edit self, slot: Size) -> Size {
+  if @places[slot] < 0 { @add_track(slot) }
+  @places[slot]
 }
 
-// Adds a body's next event with each of its neighbors, from the slot `first` on. Returns how many
-// neighbors it checked.
-fn Drift.find_events(self, slot: Size, first: Size, now: F64, edit events: List<Event>) -> Int {
-  var checks = 0
-  @paths.each_neighbor(slot, first, other => {
-    checks += 1
-    if @next_event(slot, other, now) is some(event) { events.push(event) }
-  })
+fn Drift.add_track(edit self, slot: Size) {
+  index = @launch.order[slot]
+  body = Body { ..@launch.bodies[index], velocity: @launch.velocity(index) }
+  var track = Track {
+    slot,
+    body,
+    shell_radius: @launch.shell_radii[index],
+    box: Bounds.at(body.position),
+  }
 
-  checks
+  track.box = track.path(@step)
+  @places[slot] = @tracks.size
+  @tracks.push(track)
 }
 
-fn Drift.next_event(self, slot: Size, other: Size, now: F64) -> Event? {
-  (a, b) = (@tracks[slot], @tracks[other])
+fn Drift.first_events(edit self, pairs: [(Size, Size)]) -> List<Event> {
+  var events = List<Event>()
+  for (slot, other_slot) in pairs {
+    (one, other) = (@place_of(slot), @place_of(other_slot))
+    if not @tracks[one].box.overlaps(@tracks[other].box) { continue }
+    if @next_event(one, other, 0.0) is some(event) { events.push(event) }
+  }
+
+  events
+}
+
+// Sets `neighbors` to the tracks whose paths overlap this one's, in the order of their slots.
+fn Drift.find_neighbors(edit self, one: Size, paths: Paths) {
+  paths.find_neighbors(@tracks[one].slot, edit @nearby)
+  @neighbors.clear()
+  for i in 0..@nearby.size {
+    other = @place_of(@nearby[i])
+    if @tracks[one].box.overlaps(@tracks[other].box) { @neighbors.push(other) }
+  }
+}
+
+fn Drift.next_event(self, one: Size, other: Size, now: F64) -> Event? {
+  (a, b) = (@tracks[one], @tracks[other])
   if b.is_absorbed { return none }
-  approach = Approach.new(@offset(slot, other, now), (b.body.velocity - a.body.velocity) * @step)
-  slots = (slot, other)
+  approach = Approach.new(@offset(one, other, now), (b.body.velocity - a.body.velocity) * @step)
+  pair = (one, other)
   versions = (a.version, b.version)
   kick = shells.next_kick(approach, max(a.shell_radius, b.shell_radius), now)
   if approach.within(a.body.radius + b.body.radius) is some(touching) {
     at = now + touching.start
     if at <= 1.0 and at < (kick?.at else F64.infinity()) {
-      return Event { at, action: :touch, slots, versions }
+      return Event { at, action: :touch, pair, versions }
     }
   }
 
-  kick.map(next => Event { at: next.at, action: :kick(next), slots, versions })
+  kick.map(next => Event { at: next.at, action: :kick(next), pair, versions })
 }
 
 fn Drift.offset(self, from: Size, to: Size, now: F64) -> Vector {
@@ -173,13 +208,16 @@ fn Drift.offset(self, from: Size, to: Size, now: F64) -> Vector {
 }
 
 // Plans again for a body whose line has just changed, and returns how many neighbors it checked.
-fn Drift.replan(edit self, slot: Size) -> Int {
-  @tracks[slot].version += 1
-  @paths.reroute(slot, @tracks[slot].path(@step))
-  var events = List<Event>()
-  checks = @find_events(slot, 0, @tracks[slot].since, edit events)
-  for event in events { @events.push(event, is_sooner) }
-  checks
+fn Drift.replan(edit self, one: Size, edit paths: Paths) -> Int {
+  @tracks[one].version += 1
+  @tracks[one].box = @tracks[one].path(@step)
+  paths.reroute(@tracks[one].slot, @tracks[one].box)
+  @find_neighbors(one, paths)
+  for other in @neighbors {
+    if @next_event(one, other, @tracks[one].since) is some(event) { @events.push(event, is_sooner) }
+  }
+
+  @neighbors.size
 }
 
 // A tight pair can cancel its neighbors' events millions of times in a step, which would fill
@@ -187,32 +225,35 @@ fn Drift.replan(edit self, slot: Size) -> Int {
 fn Drift.drop_canceled_events(edit self) {
   if @events.size <= @events_limit { return }
   @events.retain(event => event.is_current(@tracks), is_sooner)
-  @events_limit = 2 * @events.size + @tracks.size
+  @events_limit = 2 * @events.size + @places.size
 }
 
 // Kicks every pair that's due at this moment. No body is planned again until they're all done,
 // since that would cancel its kicks with other partners.
-fn Drift.kick_all(edit self, first: Event, kick: Kick) {
-  var kicked: List<Size> = [first.slots.0, first.slots.1]
-  @kick_pair(first.slots, kick)
+fn Drift.kick_all(edit self, first: Event, kick: Kick, edit paths: Paths) {
+  @kicked.clear()
+  @kick_pair(first.pair, kick)
   while @events.peek() is some(next) and next.action == :kick(kick) {
     event = @events.pop(is_sooner) else panic("an event was just seen")
-    if not event.is_current(@tracks) { continue }
-    @kick_pair(event.slots, kick)
-    kicked.extend([event.slots.0, event.slots.1])
+    if event.is_current(@tracks) { @kick_pair(event.pair, kick) }
   }
 
   // Each body's plan cancels what the earlier ones made with it, so a pair is left with one event.
-  kicked.sort()
-  kicked.dedup()
-  for slot in kicked { @checks_left -= @replan(slot) }
+  @kicked.sort()
+  @kicked.dedup()
+  for i in 0..@kicked.size {
+    checks = @replan(@places[@kicked[i]], edit paths)
+    @checks_left -= checks
+  }
+
   if @checks_left < 0 {
-    fail TooManyChecks { ids: (@tracks[first.slots.0].body.id, @tracks[first.slots.1].body.id) }
+    fail TooManyChecks { ids: (@tracks[first.pair.0].body.id, @tracks[first.pair.1].body.id) }
   }
 }
 
-fn Drift.kick_pair(edit self, slots: (Size, Size), kick: Kick) {
-  (a, b) = slots
+fn Drift.kick_pair(edit self, pair: (Size, Size), kick: Kick) {
+  (a, b) = pair
+  @kicked.extend([@tracks[a].slot, @tracks[b].slot])
   offset = @offset(a, b, kick.at)
   squared = offset.length_squared()
   shell = max(@tracks[a].shell_radius, @tracks[b].shell_radius)
@@ -223,33 +264,34 @@ fn Drift.kick_pair(edit self, slots: (Size, Size), kick: Kick) {
 }
 
 // Merges the two bodies, along with all that they're touching.
-fn Drift.collide(edit self, event: Event) {
-  var slots = @clump(event)
-  slots.sort_by_int(slot => @tracks[slot].body.id)
-  parents = slots.map(slot => @tracks[slot].body_at(event.at, @step))
+fn Drift.collide(edit self, event: Event, edit paths: Paths) {
+  var clump = @clump(event, paths)
+  clump.sort_by_int(one => @tracks[one].body.id)
+  parents = clump.map(one => @tracks[one].body_at(event.at, @step))
   child = merging.merge(parents)
-  for slot in slots {
-    @tracks[slot].is_absorbed = @tracks[slot].body.id != child.id
-    @tracks[slot].version += 1
+  for one in clump {
+    @tracks[one].is_absorbed = @tracks[one].body.id != child.id
+    @tracks[one].version += 1
   }
 
-  heir = slots.first_where(slot => not @tracks[slot].is_absorbed) else panic("a parent gave its id")
+  heir = clump.first_where(one => not @tracks[one].is_absorbed) else panic("a parent gave its id")
   @tracks[heir].body = child
   @tracks[heir].shell_radius = shells.first_radius(child.mass, @gravity, @step)
   @tracks[heir].since = event.at
-  _ = @replan(heir)  // Mergers need no limit, since they run out by themselves.
+  _ = @replan(heir, edit paths)  // Mergers need no limit, since they run out by themselves.
   @mergers.push(Merger { time: @start_time + event.at * @step, parents, child })
 }
 
-// Returns the event's two bodies, and all that are joined to them by a chain of touches. Merging
+// Returns the event's two tracks, and all that are joined to them by a chain of touches. Merging
 // those by pairs could pull the first pair's surface away from a third that it was touching.
-fn Drift.clump(self, event: Event) -> List<Size> {
-  var found: List<Size> = [event.slots.0, event.slots.1], is_found = Set.of(found), done: Size = 0
+fn Drift.clump(edit self, event: Event, paths: Paths) -> List<Size> {
+  var found: List<Size> = [event.pair.0, event.pair.1], is_found = Set.of(found), done: Size = 0
   while done < found.size {
-    slot = found[done]
-    @paths.each_neighbor(slot, 0, other => {
-      if @are_touching(slot, other, event.at) and is_found.add(other) { found.push(other) }
-    })
+    one = found[done]
+    @find_neighbors(one, paths)
+    for other in @neighbors {
+      if @are_touching(one, other, event.at) and is_found.add(other) { found.push(other) }
+    }
 
     done += 1
   }
@@ -257,7 +299,7 @@ fn Drift.clump(self, event: Event) -> List<Size> {
   found
 }
 
-fn Drift.are_touching(self, slot: Size, other: Size, now: F64) -> Bool {
-  reach = (@tracks[slot].body.radius + @tracks[other].body.radius) * rounding_allowance
-  not @tracks[other].is_absorbed and @offset(slot, other, now).length() <= reach
+fn Drift.are_touching(self, one: Size, other: Size, now: F64) -> Bool {
+  reach = (@tracks[one].body.radius + @tracks[other].body.radius) * rounding_allowance
+  not @tracks[other].is_absorbed and @offset(one, other, now).length() <= reach
 }

@@ -12,9 +12,9 @@ import ./walking { Scene }
 pub type Field {
   pub readonly tree: Octree = Octree.new(),
   // The radius of each body's first shell.
-  pub readonly shell_radii: List<F64>,
+  pub shell_radii: List<F64>,
   // The pull on each body.
-  pub readonly pulls: List<Vector> = [],
+  pub pulls: List<Vector> = [],
   points: List<Point> = [],
   scene: Scene = Scene.new(),
   batches: List<Batch> = [],
@@ -34,15 +34,10 @@ const least_for_threads = 64
 const most_batches = 32
 
 pub fn Field.new(bodies: [Body], settings: Settings) -> Field {
-  var field = Field { shell_radii: [] }
-  field.weigh(bodies, settings)
+  shell_radii = bodies.map(body => shells.first_radius(body.mass, settings.gravity, settings.step))
+  var field = Field { shell_radii }
   field.update(bodies, settings)
   field
-}
-
-// Has to be called before `update` if the bodies' masses have changed.
-pub fn Field.weigh(edit self, bodies: [Body], settings: Settings) {
-  @shell_radii = bodies.map(body => shells.first_radius(body.mass, settings.gravity, settings.step))
 }
 
 // Sums the pulls by Barnes and Hut's method. A leaf's bodies share one walk of the tree.

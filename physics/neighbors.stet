@@ -1,60 +1,178 @@
-// Finds which bodies' paths may cross during a step, without trying every pair.
+// Finds which boxes overlap, without trying every pair. A box is known by its slot, which is its
+// body's place in the octree's order, so boxes with nearby slots are near each other.
 
-import ./boxes { Bounds }
-import ./octree { Octree }
+import vectors { vec3 }
+import cpu/simd512
+import ./boxes { Bounds, greater, lesser }
 
-// A box around each body's path, arranged by the tree that gravity built. A body is known here by
-// its slot, which is its place in the tree's `order`.
+const lanes = 16
+
+// Boxes side by side. A spare lane's box is inside out, and overlaps nothing.
+data Block {
+  low_x: [F64; lanes] = [F64.infinity(); lanes],
+  low_y: [F64; lanes] = [F64.infinity(); lanes],
+  low_z: [F64; lanes] = [F64.infinity(); lanes],
+  high_x: [F64; lanes] = [-F64.infinity(); lanes],
+  high_y: [F64; lanes] = [-F64.infinity(); lanes],
+  high_z: [F64; lanes] = [-F64.infinity(); lanes],
+}
+
 pub type Paths {
-  tree: read Octree,
-  boxes: List<Bounds>,
-  // For each cell, a box around the paths of all its bodies.
-  covers: List<Bounds>,
+  // The first level has the boxes. Each later one has a cover for each block of the one before, and
+  // the last is a single block.
+  levels: List<List<Block>> = [],
+  size: Size = 0,
 }
 
-pub fn Paths.new(tree: Octree, take boxes: List<Bounds>) -> Paths {
-  require boxes.size == tree.order.size
+pub fn Paths.new() -> Paths { Paths {} }
 
-  covers = tree.cells.map(cell => {
-    var cover = boxes[cell.start]
-    for box in boxes[cell.start..cell.end] { cover = cover.union(box) }
-    cover
-  })
+pub inline fn Paths.rebuild(edit self, size: Size, box_of: fn(Size) -> Bounds) {
+  if size != @size or @levels.is_empty() { @lay_out(size) }
+  for at, edit block in @levels[0] {
+    for k in 0..min(lanes, size - at * lanes) { block.set(k, box_of(at * lanes + k)) }
+  }
 
-  Paths { tree, boxes, covers }
+  @cover()
 }
 
-// Gives a body a new path, which may leave its cell far behind.
+fn Paths.lay_out(edit self, size: Size) {
+  @size = size
+  var count = size, depth: Size = 0
+  while depth == 0 or count > 1 {
+    count = max(count.ceil_div(lanes), 1)
+    @levels.grow_to(depth + 1, [])
+    @levels[depth].truncate(count - 1)
+    @levels[depth].grow_to(count, Block {})
+    depth += 1
+  }
+
+  @levels.truncate(depth)
+}
+
+simd fn Paths.cover(edit self) {
+  simd512.enable()
+  for level in 1..@levels.size {
+    for at in 0..@levels[level - 1].size {
+      cover = @levels[level - 1][at].cover()
+      @levels[level][at / lanes].set(at % lanes, cover)
+    }
+  }
+}
+
+// Gives a body a new path, which may leave its neighbors far behind.
 pub fn Paths.reroute(edit self, slot: Size, box: Bounds) {
-  @boxes[slot] = box
-  var at: Size = 0
-  while at < @tree.cells.size and @tree.cells[at].start <= slot {
-    if slot < @tree.cells[at].end {
-      @covers[at] = @covers[at].union(box)
-      at += 1
-    } else {
-      at = @tree.cells[at].after
-    }
+  @levels[0][slot / lanes].set(slot % lanes, box)
+  var at = slot / lanes
+  for edit blocks in @levels[1..] {
+    edit block = blocks[at / lanes]
+    block.set(at % lanes, block.get(at % lanes).union(box))
+    at /= lanes
   }
 }
 
-// Visits each other slot, from `first` on, whose box overlaps this slot's.
-pub fn Paths.each_neighbor(self, slot: Size, first: Size, visit: fn(Size)) {
-  box = @boxes[slot]
-  var at: Size = 0
-  while at < @tree.cells.size {
-    cell = @tree.cells[at]
-    if cell.end <= first or not @covers[at].overlaps(box) {
-      at = cell.after
-      continue
-    }
+// Sets `found` to each other slot whose box overlaps this slot's, in order.
+pub simd fn Paths.find_neighbors(self, slot: Size, edit found: List<Size>) {
+  simd512.enable()
+  @find(@levels[0][slot / lanes].get(slot % lanes), 0, 0, edit found)
+  found.retain(other => other != slot)
+}
 
-    if @tree.is_leaf(at) {
-      for other in max(cell.start, first)..cell.end {
-        if @boxes[other].overlaps(box) and other != slot { visit(other) }
-      }
-    }
-
-    at += 1
+// Visits each two slots whose boxes overlap, with the lower one first, in no particular order.
+pub inline fn Paths.each_pair(self, visit: fn(Size, Size)) {
+  var others = List<Size>(), pairs = List<(Size, Size)>()
+  for at in 0..@levels[0].size {
+    @pairs_from(at, edit others, edit pairs)
+    for (slot, other) in pairs { visit(slot, other) }
   }
+}
+
+// Sets `pairs` to those whose lower slot is in one block.
+simd fn Paths.pairs_from(self, at: Size, edit others: List<Size>, edit pairs: List<(Size, Size)>) {
+  simd512.enable()
+  pairs.clear()
+  block = @levels[0][at]
+  for k in 0..min(lanes, @size - at * lanes) - 1 {
+    each_bit(
+      block.overlaps(block.get(k)) >> (k + 1) << (k + 1),
+      j => pairs.push((at * lanes + k, at * lanes + j)),
+    )
+  }
+
+  if at + 1 == @levels[0].size { return }
+  @find(@levels[1][at / lanes].get(at % lanes), 1, at + 1, edit others)
+  for other in others {
+    each_bit(block.overlaps(@levels[1][other / lanes].get(other % lanes)), k => {
+      each_bit(
+        @levels[0][other].overlaps(block.get(k)),
+        j => pairs.push((at * lanes + k, other * lanes + j)),
+      )
+    })
+  }
+}
+
+// Sets `found` to the places in a level, from `first` on, whose boxes overlap this one.
+inline fn Paths.find(self, box: Bounds, lowest: Size, first: Size, edit found: List<Size>) {
+  found.clear()
+  found.push(0)
+  var start: Size = 0
+  for level in reverse lowest..@levels.size {
+    (least, end) = (first >> (4 * (level - lowest)), found.size)
+    for i in start..end {
+      at = found[i]
+      skipped = (least - at * lanes).clamp(0, lanes)
+      each_bit(
+        @levels[level][at].overlaps(box) >> skipped << skipped,
+        k => found.push(at * lanes + k),
+      )
+    }
+
+    start = end
+  }
+
+  found.remove_range(0, start)
+}
+
+inline fn each_bit(bits: u32, visit: fn(Size)) {
+  var left = bits
+  while left != 0 {
+    visit(left.trailing_zeros())
+    left &= left - 1
+  }
+}
+
+inline fn Block.get(self, k: Int) -> Bounds {
+  Bounds {
+    low: vec3(@low_x[k], @low_y[k], @low_z[k]),
+    high: vec3(@high_x[k], @high_y[k], @high_z[k]),
+  }
+}
+
+inline fn Block.set(edit self, k: Int, box: Bounds) {
+  (@low_x[k], @low_y[k], @low_z[k]) = (box.low.x, box.low.y, box.low.z)
+  (@high_x[k], @high_y[k], @high_z[k]) = (box.high.x, box.high.y, box.high.z)
+}
+
+// Returns a bit for each lane whose box overlaps this one.
+inline fn Block.overlaps(self, box: Bounds) -> u32 {
+  var bits: u32 = 0
+  for k in 0..lanes {
+    bits |= if @get(k).overlaps(box) { u32(1) << k } else { 0 }
+  }
+
+  bits
+}
+
+inline fn Block.cover(self) -> Bounds {
+  Bounds {
+    low: vec3(pick(@low_x, lesser), pick(@low_y, lesser), pick(@low_z, lesser)),
+    high: vec3(pick(@high_x, greater), pick(@high_y, greater), pick(@high_z, greater)),
+  }
+}
+
+// Picks one of the values, by halving them until it's left.
+inline fn pick(values: [F64; lanes], choose: fn(F64, F64) -> F64) -> F64 {
+  var eight = [0.0; 8], four = [0.0; 4]
+  for k in 0..8 { eight[k] = choose(values[k], values[k + 8]) }
+  for k in 0..4 { four[k] = choose(eight[k], eight[k + 4]) }
+  choose(choose(four[0], four[2]), choose(four[1], four[3]))
 }

@@ -1,7 +1,5 @@
 import random { Rng }
-import vectors { vec3 }
 import ./matter { Vector }
-import ./samples { tree_of }
 
 fn any_point(edit rng: Rng) -> Vector { vec3(rng.normal(), rng.normal(), rng.normal()) }
 
@@ -9,30 +7,38 @@ fn any_path(edit rng: Rng, from: Vector) -> Bounds {
   Bounds.swept(from, from + any_point(edit rng) * rng.float(), 0.1 * rng.float())
 }
 
+// This is enough for three levels.
+type Count = Int where 1 <= it <= 300
+
 test "the neighbors are those that trying every pair finds, even after paths change" (
   seed: u32,
-  size: u8,
+  earlier_count: Count,
+  count: Count,
 ) {
-  var rng = random.new(seed)
-  count = Int(size) + 1
-  points = List.filled_by(count, _ => any_point(edit rng))
-  tree = tree_of(points)
-  var boxes = tree.order.map(index => any_path(edit rng, points[index]))
-  var paths = Paths.new(tree, boxes)
+  var rng = random.new(seed), paths = Paths.new()
+  var boxes = List.filled_by(count, _ => any_path(edit rng, any_point(edit rng)))
+  paths.rebuild(earlier_count, _ => Bounds.swept(Vector.zero(), Vector.zero(), 9.0))
+  paths.rebuild(count, slot => boxes[slot])
   for _ in 0..10 {
     slot = rng.below(count)
     boxes[slot] = any_path(edit rng, any_point(edit rng) * 2.0)
     paths.reroute(slot, boxes[slot])
   }
 
+  var found = List<Size>(), pairs = List<(Size, Size)>(), expected_pairs = List<(Size, Size)>()
   for slot, box in boxes {
-    first = rng.below(2) * slot
-    var found = List<Int>(), expected = List<Int>()
-    paths.each_neighbor(slot, first, other => found.push(other))
-    for other in first..count {
+    var expected = List<Size>()
+    for other in 0..count {
       if other != slot and box.gap_squared(boxes[other]) == 0.0 { expected.push(other) }
     }
 
+    paths.find_neighbors(slot, edit found)
     expect found == expected
+    for other in expected {
+      if other > slot { expected_pairs.push((slot, other)) }
+    }
   }
+
+  paths.each_pair((slot, other) => pairs.push((slot, other)))
+  expect pairs.sorted() == expected_pairs
 }
