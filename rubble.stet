@@ -1,11 +1,12 @@
 // Advances bodies under their own gravity, and merges those that collide.
 
 import ./physics/direct { ForceError }
-import ./physics/drifting
-import ./physics/forecast { Forecast, Launch }
+import ./physics/drifting { Outcome }
+import ./physics/forecast { Forecast }
 import ./physics/gravity { Field }
 import ./physics/matter { Body, Quantity, Vector, largest, smallest }
 import ./physics/merging { Merger }
+import ./physics/population { Population }
 import ./physics/setup { Settings }
 
 // Why a call failed. All but `step_too_long` leave the simulation as it was.
@@ -41,7 +42,7 @@ Problem is Shown {
 // A star and the bodies around it, at one moment.
 pub type Simulation {
   settings: Settings,
-  members: List<Body>,
+  members: Population,
   // The gravity of the members where they are now. One step's last kick and the next one's first
   // share it.
   field: Field,
@@ -52,15 +53,16 @@ pub type Simulation {
 // Begins a run at time 0. The star is one of the bodies.
 export fn Simulation.new(settings: Settings, bodies: [Body]) -> Simulation fails Problem {
   claim succeeds == (is_usable(settings) and are_usable(bodies))
-  claim if succeeds { identical(result.members, bodies) }
+  tested claim if succeeds { identical(result.bodies(), bodies) }
 
   check_settings(settings)
   check_bodies(bodies)
-  Simulation { settings, members: bodies, field: Field.new(bodies, settings) }
+  members = Population.new(bodies, settings)
+  Simulation { settings, field: Field.new(members, settings), members }
 }
 
 // Returns the bodies that are left, in the order that they were given.
-export fn Simulation.bodies(self) -> List<Body> { @members }
+export fn Simulation.bodies(self) -> List<Body> { @members.bodies() }
 
 // Returns the time that the bodies have reached, which is a whole number of steps.
 export fn Simulation.time(self) -> F64 { F64(@steps_taken) * @settings.step }
@@ -76,9 +78,8 @@ export fn Simulation.advance(edit self, duration: F64, on_merger: fn(Merger)) fa
   if not duration >= 0.0 { fail :bad_duration }
   time_asked = @time_asked + duration
   last_step = (time_asked / @settings.step).round().to_int() else fail :bad_duration
-  var forecast = Forecast.new()
   while @steps_taken < last_step {
-    mergers = @take_step(edit forecast)
+    mergers = @take_step()
     @time_asked = @time()  // If a later step fails, the next call's duration counts from here.
     for merger in mergers { on_merger(merger) }
   }
@@ -89,54 +90,39 @@ export fn Simulation.advance(edit self, duration: F64, on_merger: fn(Merger)) fa
 // Checks the tree against direct summation, for the bodies as they are now. It visits every pair,
 // so it costs as much as dozens of steps.
 export fn Simulation.force_error(self) -> ForceError {
-  direct.measure_error(@members, @field.shell_radii, @field.pulls)
+  shell_radii = @members.traits.map(traits => traits.shell_radius)
+  direct.measure_error(@bodies(), shell_radii, @field.pulls.map(population.vector_of))
 }
 
 // Leapfrog, as kick, drift, kick. Its errors in energy cancel over a lap as long as every step is
 // the same length, which is why there's no short step to reach an exact time.
-fn Simulation.take_step(edit self, edit forecast: Forecast) -> List<Merger> fails Problem {
+fn Simulation.take_step(edit self) -> List<Merger> fails Problem {
   tested claim if fails { identical(self, old self) }
 
-  kick = @settings.gravity * @settings.step / 2.0
-  launch = Launch {
-    bodies: @members,
-    shell_radii: @field.shell_radii,
-    pulls: @field.pulls,
-    order: @field.tree.order,
-    kick,
-    step: @settings.step,
-  }
-
-  outcome = drifting.follow(launch, edit forecast, @settings, @time()) catch e {
+  outcome = @follow() catch e {
     fail :step_too_long(min(e.ids.0, e.ids.1), max(e.ids.0, e.ids.1))
   }
 
-  for i, edit body in @members {
-    body.velocity += @field.pulls[i] * kick
-    body.position += body.velocity * @settings.step
-  }
-
-  for detour in outcome.detours {
-    (@members[detour.index], @field.shell_radii[detour.index]) = (detour.body, detour.shell_radius)
-  }
-
-  remove_all(edit @members, outcome.absorbed)
-  remove_all(edit @field.shell_radii, outcome.absorbed)
-  remove_all(edit @field.pulls, outcome.absorbed)
-  @field.update(@members, @settings)
-  for i, edit body in @members { body.velocity += @field.pulls[i] * kick }
+  @members.launch(@field.pulls, @settings.gravity * @settings.step / 2.0, @settings.step)
+  for detour in outcome.detours { @members.set(detour.index, detour.body, detour.shell_radius) }
+  @members.remove(outcome.absorbed)
+  @field.remove(outcome.absorbed)
+  @field.land(edit @members, @settings)
   @steps_taken += 1
   take outcome.mergers
 }
 
-// Removes the items at these indexes, which are in order.
-fn remove_all<T: Plain>(edit items: List<T>, indexes: [Size]) {
-  for gone, index in indexes {
-    end = indexes.get(gone + 1) else items.size
-    items.copy_items(index + 1, index - gone, end - index - 1)
+// Works out the next step's close passes and mergers.
+fn Simulation.follow(self) -> Outcome {
+  launch = @field.launch(@members, @settings)
+  if @steps_taken > 0 {
+    return drifting.follow(launch, @field.next_forecast(), @settings, @time())
   }
 
-  items.truncate(items.size - indexes.size)
+  // Each step forecasts the next, so the first has to make its own.
+  var forecast = Forecast.new()
+  forecast.update(launch)
+  drifting.follow(launch, forecast, @settings, @time())
 }
 
 fn check_settings(settings: Settings) fails Problem {

@@ -13,6 +13,7 @@ import ./lines { Approach }
 import ./matter { Body, Vector }
 import ./merging { Merger }
 import ./neighbors { Paths }
+import ./population { vector_of }
 import ./setup { Settings }
 import ./shells { Kick }
 
@@ -48,6 +49,7 @@ type Drift {
   tracks: List<Track> = [],
   // Where each slot's track is in `tracks`, or -1.
   places: List<Int>,
+  paths: Paths = Paths.new(),
   events: Heap<Event> = Heap(),
   // The size at which `events` is next cleared of those that were canceled.
   events_limit: Int = 0,
@@ -70,15 +72,8 @@ pub data Outcome {
   absorbed: List<Size> = [],
 }
 
-// Works out a step, and uses up the forecast.
-pub fn follow(
-  launch: Launch,
-  edit forecast: Forecast,
-  settings: Settings,
-  start_time: F64,
-) -> Outcome {
-  if not forecast.holds_for(launch) { forecast.update(launch) }
-  forecast.clear()
+// Works out a step, from a forecast that holds for it.
+pub fn follow(launch: Launch, forecast: Forecast, settings: Settings, start_time: F64) -> Outcome {
   if forecast.pairs.is_empty() { return Outcome {} }
 
   var state = Drift {
@@ -91,11 +86,14 @@ pub fn follow(
   }
 
   state.events = Heap.of(state.first_events(forecast.pairs), is_sooner)
+  if state.events.is_empty() { return Outcome {} }
+
+  state.paths = forecast.paths
   while state.events.pop(is_sooner) is some(event) {
     if not event.is_current(state.tracks) { continue }
     match event.action {
-      :kick(kick) => state.kick_all(event, kick, edit forecast.paths)
-      :touch => state.collide(event, edit forecast.paths)
+      :kick(kick) => state.kick_all(event, kick)
+      :touch => state.collide(event)
     }
 
     state.drop_canceled_events()
@@ -152,11 +150,11 @@ inline fn Drift.place_of(edit self, slot: Size) -> Size {
 
 fn Drift.add_track(edit self, slot: Size) {
   index = @launch.order[slot]
-  body = Body { ..@launch.bodies[index], velocity: @launch.velocity(index) }
+  body = Body { ..@launch.members.body(index), velocity: vector_of(@launch.velocity(index)) }
   var track = Track {
     slot,
     body,
-    shell_radius: @launch.shell_radii[index],
+    shell_radius: @launch.members.traits[index].shell_radius,
     box: Bounds.at(body.position),
   }
 
@@ -177,8 +175,8 @@ fn Drift.first_events(edit self, pairs: [(Size, Size)]) -> List<Event> {
 }
 
 // Sets `neighbors` to the tracks whose paths overlap this one's, in the order of their slots.
-fn Drift.find_neighbors(edit self, one: Size, paths: Paths) {
-  paths.find_neighbors(@tracks[one].slot, edit @nearby)
+fn Drift.find_neighbors(edit self, one: Size) {
+  @paths.find_neighbors(@tracks[one].slot, edit @nearby)
   @neighbors.clear()
   for i in 0..@nearby.size {
     other = @place_of(@nearby[i])
@@ -208,11 +206,11 @@ fn Drift.offset(self, from: Size, to: Size, now: F64) -> Vector {
 }
 
 // Plans again for a body whose line has just changed, and returns how many neighbors it checked.
-fn Drift.replan(edit self, one: Size, edit paths: Paths) -> Int {
+fn Drift.replan(edit self, one: Size) -> Int {
   @tracks[one].version += 1
   @tracks[one].box = @tracks[one].path(@step)
-  paths.reroute(@tracks[one].slot, @tracks[one].box)
-  @find_neighbors(one, paths)
+  @paths.reroute(@tracks[one].slot, @tracks[one].box)
+  @find_neighbors(one)
   for other in @neighbors {
     if @next_event(one, other, @tracks[one].since) is some(event) { @events.push(event, is_sooner) }
   }
@@ -230,7 +228,7 @@ fn Drift.drop_canceled_events(edit self) {
 
 // Kicks every pair that's due at this moment. No body is planned again until they're all done,
 // since that would cancel its kicks with other partners.
-fn Drift.kick_all(edit self, first: Event, kick: Kick, edit paths: Paths) {
+fn Drift.kick_all(edit self, first: Event, kick: Kick) {
   @kicked.clear()
   @kick_pair(first.pair, kick)
   while @events.peek() is some(next) and next.action == :kick(kick) {
@@ -242,7 +240,7 @@ fn Drift.kick_all(edit self, first: Event, kick: Kick, edit paths: Paths) {
   @kicked.sort()
   @kicked.dedup()
   for i in 0..@kicked.size {
-    checks = @replan(@places[@kicked[i]], edit paths)
+    checks = @replan(@places[@kicked[i]])
     @checks_left -= checks
   }
 
@@ -264,8 +262,8 @@ fn Drift.kick_pair(edit self, pair: (Size, Size), kick: Kick) {
 }
 
 // Merges the two bodies, along with all that they're touching.
-fn Drift.collide(edit self, event: Event, edit paths: Paths) {
-  var clump = @clump(event, paths)
+fn Drift.collide(edit self, event: Event) {
+  var clump = @clump(event)
   clump.sort_by_int(one => @tracks[one].body.id)
   parents = clump.map(one => @tracks[one].body_at(event.at, @step))
   child = merging.merge(parents)
@@ -278,17 +276,17 @@ fn Drift.collide(edit self, event: Event, edit paths: Paths) {
   @tracks[heir].body = child
   @tracks[heir].shell_radius = shells.first_radius(child.mass, @gravity, @step)
   @tracks[heir].since = event.at
-  _ = @replan(heir, edit paths)  // Mergers need no limit, since they run out by themselves.
+  _ = @replan(heir)  // Mergers need no limit, since they run out by themselves.
   @mergers.push(Merger { time: @start_time + event.at * @step, parents, child })
 }
 
 // Returns the event's two tracks, and all that are joined to them by a chain of touches. Merging
 // those by pairs could pull the first pair's surface away from a third that it was touching.
-fn Drift.clump(edit self, event: Event, paths: Paths) -> List<Size> {
+fn Drift.clump(edit self, event: Event) -> List<Size> {
   var found: List<Size> = [event.pair.0, event.pair.1], is_found = Set.of(found), done: Size = 0
   while done < found.size {
     one = found[done]
-    @find_neighbors(one, paths)
+    @find_neighbors(one)
     for other in @neighbors {
       if @are_touching(one, other, event.at) and is_found.add(other) { found.push(other) }
     }

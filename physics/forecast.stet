@@ -4,10 +4,9 @@
 // summing the gravity that decides them. Each guess has some slack, and the forecast is used only
 // if every body turns out to be within its own.
 
-import vectors { vec3 }
 import ./boxes { Bounds, greater, lesser }
-import ./matter { Body, Vector }
 import ./neighbors { Paths }
+import ./population { Population, Quad, plus_scaled, vector_of }
 
 // Bodies that meet at once reach each other at moments that differ by rounding. So when two touch,
 // any other that's within this multiple of the touching distance joins them.
@@ -20,9 +19,8 @@ pub inline fn reach_of(radius: F64, shell_radius: F64) -> F64 {
 
 // The bodies before the kick that sends them on a step. The lists are all in one order.
 pub data Launch {
-  bodies: [Body],
-  shell_radii: [F64],
-  pulls: [Vector],
+  members: read Population,
+  pulls: [Quad],
   // The index of the body in each slot.
   order: [Size],
   // The velocity that a pull of 1 gives.
@@ -30,65 +28,67 @@ pub data Launch {
   step: F64,
 }
 
-pub inline fn Launch.velocity(self, index: Size) -> Vector {
-  @bodies[index].velocity + @pulls[index] * @kick
+pub inline fn Launch.velocity(self, index: Size) -> Quad {
+  plus_scaled(@members.velocities[index], @pulls[index], @kick)
 }
-
-// How far a body will move, give or take half of the slack on each axis. The other half allows for
-// that adding up over three axes, and for rounding.
-data Guess { motion: Vector, slack: F64 }
 
 pub type Forecast {
   // For each slot, a box around all that its body can reach.
-  pub paths: Paths = Paths.new(),
+  pub readonly paths: Paths = Paths.new(),
   // Every two slots that may have an event, in order, and a few that won't.
   pub readonly pairs: List<(Size, Size)> = [],
-  guesses: List<Guess> = [],
+  // How far each body will move, and then its slack. It has to be right to within half the slack on
+  // each axis. The other half allows for that adding up over three axes, and for rounding.
+  guesses: List<Quad> = [],
 }
 
 pub fn Forecast.new() -> Forecast { Forecast {} }
 
-// Drops a forecast that's been used.
-pub fn Forecast.clear(edit self) { @guesses.clear() }
-
-// Whether this is a forecast for these bodies. Their places have to be those that it was made for.
-pub fn Forecast.holds_for(self, launch: Launch) -> Bool {
-  if @guesses.size != launch.bodies.size { return false }
-  var holds = true
+// Whether the guesses were close enough. The bodies mustn't have moved since they were made.
+pub simd fn Forecast.holds_for(self, launch: Launch) -> Bool {
+  var worst = [0.0; 4]
   for index, guess in @guesses {
-    error = launch.velocity(index) * launch.step - guess.motion
-    holds =
-      holds & (2.0 * greater(greater(error.x.abs(), error.y.abs()), error.z.abs()) <= guess.slack)
+    velocity = launch.velocity(index)
+    for k in 0..4 {
+      worst[k] = greater(worst[k], 2.0 * (velocity[k] * launch.step - guess[k]).abs() - guess[3])
+    }
   }
 
-  holds
+  worst[0] == 0.0 and worst[1] == 0.0 and worst[2] == 0.0
 }
 
-pub fn Forecast.update(edit self, launch: Launch) {
-  @guesses.clear()
-  for index, body in launch.bodies {
-    motion = launch.velocity(index) * launch.step
-    bend = launch.pulls[index] * (launch.kick * launch.step)
-    reach = reach_of(body.radius, launch.shell_radii[index])
-    @guesses.push(Guess {
-      motion,
-      slack: 0.125 * city_length(bend) + 0.0625 * reach + 1e-12 * city_length(motion),
-    })
-  }
-
+pub simd fn Forecast.update(edit self, launch: Launch) {
+  @guesses.truncate(launch.order.size)
+  @guesses.grow_to(launch.order.size, [0.0; 4])
+  edit guesses = @guesses[..]
+  (points, traits) = (launch.members.points[..], launch.members.traits[..])
   @paths.rebuild(launch.order.size, slot => {
     index = launch.order[slot]
-    (body, guess) = (launch.bodies[index], @guesses[index])
-    reach = reach_of(body.radius, launch.shell_radii[index])
-    x = span(body.position.x, guess.motion.x, guess.slack, reach)
-    y = span(body.position.y, guess.motion.y, guess.slack, reach)
-    z = span(body.position.z, guess.motion.z, guess.slack, reach)
-    Bounds { low: vec3(x.0, y.0, z.0), high: vec3(x.1, y.1, z.1) }
+    (point, velocity) = (points[index], launch.velocity(index))
+    reach = reach_of(traits[index].radius, traits[index].shell_radius)
+    var motion = [0.0; 4], sizes = [0.0; 4], guess = [0.0; 4], low = [0.0; 4], high = [0.0; 4]
+    for k in 0..4 {
+      motion[k] = velocity[k] * launch.step
+      sizes[k] = motion[k].abs()
+    }
+
+    // A step turns an orbit by about 1/32, so the last pull misjudges a motion by about 1/1,000.
+    slack = (sizes[0] + sizes[1] + sizes[2]) / 128.0 + reach / 16.0
+
+    // These add in the order that `Bounds.swept` does, so rounding can't make the box the narrower.
+    for k in 0..4 {
+      low[k] = point[k] + lesser(motion[k] - slack, 0.0) - reach
+      high[k] = point[k] + greater(motion[k] + slack, 0.0) + reach
+      guess[k] = if k < 3 { motion[k] } else { slack }
+    }
+
+    guesses[index] = guess
+    Bounds { low: vector_of(low), high: vector_of(high) }
   })
 
   @pairs.clear()
   @paths.each_pair((slot, other) => {
-    if may_meet(launch, @guesses, launch.order[slot], launch.order[other]) {
+    if may_meet(launch.members, @guesses, launch.order[slot], launch.order[other]) {
       @pairs.push((slot, other))
     }
   })
@@ -96,22 +96,15 @@ pub fn Forecast.update(edit self, launch: Launch) {
   @pairs.sort()
 }
 
-inline fn city_length(vector: Vector) -> F64 { vector.x.abs() + vector.y.abs() + vector.z.abs() }
-
-// This adds in the order that `Bounds.swept` is worked out, so rounding can't make it the narrower.
-inline fn span(start: F64, motion: F64, slack: F64, reach: F64) -> (F64, F64) {
-  (start + lesser(motion - slack, 0.0) - reach, start + greater(motion + slack, 0.0) + reach)
-}
-
 // Whether two bodies may come within their shell, or touch.
-inline fn may_meet(launch: Launch, guesses: [Guess], a: Size, b: Size) -> Bool {
-  offset = launch.bodies[b].position - launch.bodies[a].position
-  motion = guesses[b].motion - guesses[a].motion
-  slack = guesses[a].slack + guesses[b].slack
+inline fn may_meet(members: Population, guesses: [Quad], a: Size, b: Size) -> Bool {
+  offset = vector_of(members.points[b]) - vector_of(members.points[a])
+  motion = vector_of(guesses[b]) - vector_of(guesses[a])
+  slack = guesses[a][3] + guesses[b][3]
   squared = motion.length_squared()
   closest = lesser(greater(-offset.dot(motion) / squared, 0.0), 1.0)
-  shell = greater(launch.shell_radii[a], launch.shell_radii[b])
-  limit = greater(launch.bodies[a].radius + launch.bodies[b].radius, shell) + slack
+  shell = greater(members.traits[a].shell_radius, members.traits[b].shell_radius)
+  limit = greater(members.traits[a].radius + members.traits[b].radius, shell) + slack
 
   // A pair that may be almost at rest is kept, since the square of its speed could underflow.
   (squared <= slack * slack) | ((offset + motion * closest).length_squared() <= limit * limit)

@@ -22,6 +22,9 @@ pub type Paths {
   // the last is a single block.
   levels: List<List<Block>> = [],
   size: Size = 0,
+  // Room for `each_pair`.
+  others: List<Size> = [],
+  pairs: List<(Size, Size)> = [],
 }
 
 pub fn Paths.new() -> Paths { Paths {} }
@@ -78,12 +81,14 @@ pub simd fn Paths.find_neighbors(self, slot: Size, edit found: List<Size>) {
 }
 
 // Visits each two slots whose boxes overlap, with the lower one first, in no particular order.
-pub inline fn Paths.each_pair(self, visit: fn(Size, Size)) {
-  var others = List<Size>(), pairs = List<(Size, Size)>()
+pub inline fn Paths.each_pair(edit self, visit: fn(Size, Size)) {
+  var others = replace(edit @others, []), pairs = replace(edit @pairs, [])
   for at in 0..@levels[0].size {
     @pairs_from(at, edit others, edit pairs)
     for (slot, other) in pairs { visit(slot, other) }
   }
+
+  (@others, @pairs) = (others, pairs)
 }
 
 // Sets `pairs` to those whose lower slot is in one block.

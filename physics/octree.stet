@@ -1,9 +1,9 @@
 // Sorts points into nested cells. Gravity and the search for collisions each keep their own facts
 // about the cells, in lists that run parallel to `cells`.
 
-import vectors { vec3 }
-import ./boxes { Bounds }
+import ./boxes { Bounds, greater, lesser }
 import ./matter { Vector }
+import ./population { Quad, vector_of }
 
 // Larger leaves mean fewer walks of the tree, and more pairs to sum. Changing this changes every
 // run's answers.
@@ -17,9 +17,6 @@ pub data Cell {
   // The first cell that isn't this one or inside it. A walk goes there to skip this cell.
   after: Size,
 }
-
-// A position and a mass, in a form that fills one vector register.
-pub type Point = [F64; 4]
 
 // A tree is rebuilt in place, so that a step needn't allocate.
 pub type Octree {
@@ -37,7 +34,7 @@ pub type Octree {
 
 pub fn Octree.new() -> Octree { Octree {} }
 
-pub simd fn Octree.rebuild(edit self, points: [Point]) {
+pub simd fn Octree.rebuild(edit self, points: [Quad]) {
   @cells.clear()
   @leaves.clear()
   @order.truncate(points.size)
@@ -73,26 +70,24 @@ pub simd fn Octree.rebuild(edit self, points: [Point]) {
 pub fn Octree.is_leaf(self, at: Size) -> Bool { @cells[at].after == at + 1 }
 
 // The least box around some points.
-data Extent { low: Point = [F64.infinity(); 4], high: Point = [-F64.infinity(); 4] }
+data Extent { low: Quad = [F64.infinity(); 4], high: Quad = [-F64.infinity(); 4] }
 
-inline fn Extent.add(edit self, point: Point) {
+inline fn Extent.add(edit self, point: Quad) {
   var low = @low, high = @high
   for k in 0..4 {
-    low[k] = if low[k] < point[k] { low[k] } else { point[k] }
-    high[k] = if high[k] > point[k] { high[k] } else { point[k] }
+    low[k] = lesser(low[k], point[k])
+    high[k] = greater(high[k], point[k])
   }
 
   (@low, @high) = (low, high)
 }
 
-inline fn Extent.bounds(self) -> Bounds {
-  Bounds { low: vec3(@low[0], @low[1], @low[2]), high: vec3(@high[0], @high[1], @high[2]) }
-}
+inline fn Extent.bounds(self) -> Bounds { Bounds { low: vector_of(@low), high: vector_of(@high) } }
 
 // Sorts a cell's indexes into octants by counting, and pushes a cell for each that isn't empty.
 inline fn split(
   cell: Cell,
-  points: [Point],
+  points: [Quad],
   edit indexes: [Size],
   edit scratch: [Int],
   edit pending: List<Cell>,

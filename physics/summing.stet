@@ -7,6 +7,7 @@
 
 import cpu/simd512
 import ./matter { Vector }
+import ./population { Quad }
 import ./rounding
 import ./shells
 
@@ -33,7 +34,7 @@ pub const widest_row = 8
 const least_sources = 6
 
 // Pushes the pull on each target. It may add massless sources to the view.
-pub simd fn sum_pulls(targets: [Source], edit view: View, edit pulls: List<Vector>) {
+pub simd fn sum_pulls(targets: [Source], edit view: View, edit pulls: List<Quad>) {
   simd512.enable()
   while view.sources.size < least_sources or view.sources.size % 2 == 1 {
     view.sources.push(Source { position: Vector.zero(), mass: 0.0, inverse_shell_squared: 1.0 })
@@ -48,7 +49,7 @@ pub simd fn sum_pulls(targets: [Source], edit view: View, edit pulls: List<Vecto
   }
 }
 
-inline fn sum_row<n>(targets: [Source], view: View, edit pulls: List<Vector>) {
+inline fn sum_row<n>(targets: [Source], view: View, edit pulls: List<Quad>) {
   row = Row<n>.new(targets)
   var sum = Sum<n>.zero(), is_done = false
   if view.is_ordinary and row.is_clear_of(view.nearby) {
@@ -57,7 +58,7 @@ inline fn sum_row<n>(targets: [Source], view: View, edit pulls: List<Vector>) {
   }
 
   if not is_done { sum = row.sum_shared_pulls(view.sources) }
-  for k in 0..targets.size { pulls.push(Vector { x: sum.x[k], y: sum.y[k], z: sum.z[k] }) }
+  for k in 0..targets.size { pulls.push([sum.x[k], sum.y[k], sum.z[k], 0.0]) }
 }
 
 // Up to n targets. Spare lanes repeat the last one.

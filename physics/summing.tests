@@ -17,9 +17,9 @@ fn plain_pull(target: Source, sources: [Source]) -> Vector {
 }
 
 fn expect_plain_pulls(targets: [Source], sources: [Source]) {
-  var view = View { sources, nearby: sources }, pulls = List<Vector>()
+  var view = View { sources, nearby: sources }, pulls = List<Quad>()
   sum_pulls(targets, edit view, edit pulls)
-  expect pulls == targets.map(target => plain_pull(target, sources))
+  expect pulls.map(population.vector_of) == targets.map(target => plain_pull(target, sources))
 }
 
 type Few = Int where 0 <= it <= 20

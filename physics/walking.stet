@@ -5,7 +5,8 @@ import vectors { vec3 }
 import cpu/simd512
 import ./boxes { Bounds }
 import ./matter { Vector }
-import ./octree { Octree, Point }
+import ./octree { Octree }
+import ./population { Population, Quad }
 import ./summing { Source, View }
 
 // A cell is nearby within a little more than a shell, since rounding can put its center of mass
@@ -20,8 +21,8 @@ pub type Scene {
   groups: List<Group> = [],
   outlines: List<Outlines> = [],
   // Each body's mass times its position, and its mass. Then the same for each cell.
-  moments: List<Point> = [],
-  cell_moments: List<Point> = [],
+  moments: List<Quad> = [],
+  cell_moments: List<Quad> = [],
   is_ordinary: Bool = true,
 }
 
@@ -44,7 +45,8 @@ const nothing = Source { position: Vector.zero(), mass: 0.0, inverse_shell_squar
 
 pub fn Scene.new() -> Scene { Scene {} }
 
-pub simd fn Scene.rebuild(edit self, tree: Octree, points: [Point], shell_radii: [F64]) {
+pub simd fn Scene.rebuild(edit self, tree: Octree, members: Population) {
+  points = members.points
   @sources.truncate(points.size)
   @sources.grow_to(points.size, nothing)
   @moments.grow_to(points.size, [0.0; 4])
@@ -60,7 +62,7 @@ pub simd fn Scene.rebuild(edit self, tree: Octree, points: [Point], shell_radii:
       for slot in cell.start..cell.end {
         index = tree.order[slot]
         point = points[index]
-        inverse = 1.0 / (shell_radii[index] * shell_radii[index])
+        inverse = members.traits[index].inverse_shell_squared
         @sources[slot] = Source {
           position: vec3(point[0], point[1], point[2]),
           mass: point[3],

@@ -1,0 +1,97 @@
+// The bodies of a run, laid out so that a pass over them reads only what it needs, with one vector
+// instruction for all three axes.
+
+import vectors { vec3 }
+import ./matter { Body, Vector }
+import ./setup { Settings }
+import ./shells
+
+// A vector and a fourth number, which fill a vector register.
+pub type Quad = [F64; 4]
+
+pub inline fn quad(vector: Vector, fourth: F64) -> Quad { [vector.x, vector.y, vector.z, fourth] }
+pub inline fn vector_of(from: Quad) -> Vector { vec3(from[0], from[1], from[2]) }
+
+pub inline fn plus_scaled(start: Quad, change: Quad, scale: F64) -> Quad {
+  var sum = [0.0; 4]
+  for k in 0..4 { sum[k] = start[k] + change[k] * scale }
+  sum
+}
+
+// What only a merger changes. `shell_radius` is that of the body's first shell.
+pub data Traits { id: Int, radius: F64, shell_radius: F64, inverse_shell_squared: F64 }
+
+pub fn Traits.new(body: Body, shell_radius: F64) -> Traits {
+  inverse_shell_squared = 1.0 / (shell_radius * shell_radius)
+  Traits { id: body.id, radius: body.radius, shell_radius, inverse_shell_squared }
+}
+
+// The lists are in the order that the bodies were given.
+pub data Population {
+  traits: List<Traits>,
+  // A position and a mass.
+  points: List<Quad>,
+  // The fourth number of a velocity or a pull is 0, so moving a point leaves its mass alone.
+  velocities: List<Quad>,
+}
+
+pub fn Population.new(bodies: [Body], settings: Settings) -> Population {
+  Population {
+    traits: bodies.map(
+      body => Traits.new(body, shells.first_radius(body.mass, settings.gravity, settings.step))
+    ),
+    points: bodies.map(body => quad(body.position, body.mass)),
+    velocities: bodies.map(body => quad(body.velocity, 0.0)),
+  }
+}
+
+pub fn Population.body(self, index: Size) -> Body {
+  (traits, point) = (@traits[index], @points[index])
+  Body {
+    id: traits.id,
+    mass: point[3],
+    radius: traits.radius,
+    position: vector_of(point),
+    velocity: vector_of(@velocities[index]),
+  }
+}
+
+pub fn Population.bodies(self) -> List<Body> { List.filled_by(@traits.size, index => @body(index)) }
+
+pub fn Population.set(edit self, index: Size, body: Body, shell_radius: F64) {
+  @traits[index] = Traits.new(body, shell_radius)
+  @points[index] = quad(body.position, body.mass)
+  @velocities[index] = quad(body.velocity, 0.0)
+}
+
+pub simd fn Population.kick(edit self, pulls: [Quad], scale: F64) {
+  require pulls.size == @velocities.size
+
+  for i, edit velocity in @velocities { velocity = plus_scaled(velocity, pulls[i], scale) }
+}
+
+// Kicks the bodies, and then moves them in straight lines.
+pub simd fn Population.launch(edit self, pulls: [Quad], scale: F64, step: F64) {
+  require pulls.size == @velocities.size, @points.size == @velocities.size
+
+  for i, edit velocity in @velocities {
+    velocity = plus_scaled(velocity, pulls[i], scale)
+    @points[i] = plus_scaled(@points[i], velocity, step)
+  }
+}
+
+// The indexes have to be in order.
+pub fn Population.remove(edit self, indexes: [Size]) {
+  remove_all(edit @traits, indexes)
+  remove_all(edit @points, indexes)
+  remove_all(edit @velocities, indexes)
+}
+
+pub fn remove_all<T: Plain>(edit items: List<T>, indexes: [Size]) {
+  for gone, index in indexes {
+    end = indexes.get(gone + 1) else items.size
+    items.copy_items(index + 1, index - gone, end - index - 1)
+  }
+
+  items.truncate(items.size - indexes.size)
+}
