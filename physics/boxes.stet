@@ -19,7 +19,9 @@ pub fn Bounds.union(self, other: Bounds) -> Bounds {
   Bounds { low: @low.min(other.low), high: @high.max(other.high) }
 }
 
-pub fn Bounds.longest_side(self) -> F64 { (@high - @low).max_abs_component() }
+pub inline fn Bounds.longest_side(self) -> F64 {
+  greater(greater(@high.x - @low.x, @high.y - @low.y), @high.z - @low.z)
+}
 
 // Returns the square of the least distance between the two boxes, which is 0 if they overlap.
 pub fn Bounds.gap_squared(self, other: Bounds) -> F64 {

@@ -5,6 +5,7 @@
 // if every body turns out to be within its own.
 
 import ./boxes { Bounds, greater, lesser }
+import ./lists { resize }
 import ./neighbors { Paths }
 import ./population { Population, Quad, plus_scaled, vector_of }
 
@@ -58,8 +59,7 @@ pub simd fn Forecast.holds_for(self, launch: Launch) -> Bool {
 }
 
 pub simd fn Forecast.update(edit self, launch: Launch) {
-  @guesses.truncate(launch.order.size)
-  @guesses.grow_to(launch.order.size, [0.0; 4])
+  resize(edit @guesses, launch.order.size, [0.0; 4])
   edit guesses = @guesses[..]
   (points, traits) = (launch.members.points[..], launch.members.traits[..])
   @paths.rebuild(launch.order.size, slot => {
@@ -86,14 +86,10 @@ pub simd fn Forecast.update(edit self, launch: Launch) {
     Bounds { low: vector_of(low), high: vector_of(high) }
   })
 
-  @pairs.clear()
-  @paths.each_pair((slot, other) => {
-    if may_meet(launch.members, @guesses, launch.order[slot], launch.order[other]) {
-      @pairs.push((slot, other))
-    }
-  })
-
-  @pairs.sort()
+  @paths.find_pairs(
+    edit @pairs,
+    (slot, other) => may_meet(launch.members, @guesses, launch.order[slot], launch.order[other]),
+  )
 }
 
 // Whether two bodies may come within their shell, or touch.

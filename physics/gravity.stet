@@ -6,7 +6,8 @@ import ./forecast { Forecast, Launch }
 import ./octree { Octree }
 import ./population { Population, Quad }
 import ./setup { Settings }
-import ./summing { View }
+import ./summing
+import ./views { View }
 import ./walking { Scene }
 
 // The gravity of some bodies at one moment, and the forecast of the step that it begins. It's
@@ -26,7 +27,7 @@ data Batch {
   start: Size = 0,
   end: Size = 0,
   first_leaf: Size = 0,
-  view: View = View {},
+  view: View = View.new(),
   pulls: List<Quad> = [],
 }
 
@@ -126,7 +127,7 @@ fn Field.divide_work(edit self) {
   size = @tree.order.size
   count = if size < least_for_threads { 1 } else { min(size / 12, most_batches) }
   @batches.truncate(count)
-  @batches.grow_to(count, Batch {})
+  while @batches.size < count { @batches.push(Batch {}) }
   var start: Size = 0, leaf: Size = 0
   for k, edit batch in @batches {
     (batch.start, batch.first_leaf, batch.end) = (start, leaf, size)
@@ -146,7 +147,7 @@ fn Batch.sum(edit self, tree: Octree, scene: Scene, opening_angle: F64) {
     at = tree.leaves[leaf]
     end = min(tree.cells[at].end, @end)
     scene.look_from(at, opening_angle, edit @view)
-    summing.sum_pulls(scene.sources[start..end], edit @view, edit @pulls)
+    summing.sum_pulls(scene.sources[start..end], scene.sources, @view, edit @pulls)
     (start, leaf) = (end, leaf + 1)
   }
 }

@@ -4,6 +4,7 @@
 import vectors { vec3 }
 import cpu/simd512
 import ./boxes { Bounds, greater, lesser }
+import ./lists { each_bit }
 
 const lanes = 16
 
@@ -17,14 +18,18 @@ data Block {
   high_z: [F64; lanes] = [-F64.infinity(); lanes],
 }
 
+// The lanes of a block whose boxes overlap one slot's.
+data Hit { slot: Size, block: Size, bits: u32 }
+
 pub type Paths {
   // The first level has the boxes. Each later one has a cover for each block of the one before, and
   // the last is a single block.
   levels: List<List<Block>> = [],
   size: Size = 0,
-  // Room for `each_pair`.
+  // Room for `find_pairs`.
   others: List<Size> = [],
-  pairs: List<(Size, Size)> = [],
+  hits: List<Hit> = [],
+  kept: List<(Size, Size)> = [],
 }
 
 pub fn Paths.new() -> Paths { Paths {} }
@@ -76,57 +81,90 @@ pub fn Paths.reroute(edit self, slot: Size, box: Bounds) {
 // Sets `found` to each other slot whose box overlaps this slot's, in order.
 pub simd fn Paths.find_neighbors(self, slot: Size, edit found: List<Size>) {
   simd512.enable()
-  @find(@levels[0][slot / lanes].get(slot % lanes), 0, 0, edit found)
+  find(@levels, @levels[0][slot / lanes].get(slot % lanes), 0, 0, edit found)
   found.retain(other => other != slot)
 }
 
-// Visits each two slots whose boxes overlap, with the lower one first, in no particular order.
-pub inline fn Paths.each_pair(edit self, visit: fn(Size, Size)) {
-  var others = replace(edit @others, []), pairs = replace(edit @pairs, [])
-  for at in 0..@levels[0].size {
-    @pairs_from(at, edit others, edit pairs)
-    for (slot, other) in pairs { visit(slot, other) }
-  }
-
-  (@others, @pairs) = (others, pairs)
-}
-
-// Sets `pairs` to those whose lower slot is in one block.
-simd fn Paths.pairs_from(self, at: Size, edit others: List<Size>, edit pairs: List<(Size, Size)>) {
-  simd512.enable()
+// Sets `pairs` to each two slots whose boxes overlap, and that `keep` accepts. They're in order,
+// and each has its lower slot first.
+pub inline fn Paths.find_pairs(
+  edit self,
+  edit pairs: List<(Size, Size)>,
+  keep: fn(Size, Size) -> Bool,
+) {
   pairs.clear()
-  block = @levels[0][at]
-  for k in 0..min(lanes, @size - at * lanes) - 1 {
-    each_bit(
-      block.overlaps(block.get(k)) >> (k + 1) << (k + 1),
-      j => pairs.push((at * lanes + k, at * lanes + j)),
-    )
-  }
+  for at in 0..@levels[0].size {
+    count = @find_hits(at)
+    var kept_lanes: u64 = 0
+    @kept.clear()
+    for hit in @hits[..count] {
+      each_bit(hit.bits, k => {
+        if keep(hit.slot, hit.block * lanes + k) {
+          @kept.push((hit.slot, hit.block * lanes + k))
+          kept_lanes |= u64(1) << (hit.slot % lanes)
+        }
+      })
+    }
 
-  if at + 1 == @levels[0].size { return }
-  @find(@levels[1][at / lanes].get(at % lanes), 1, at + 1, edit others)
-  for other in others {
-    each_bit(block.overlaps(@levels[1][other / lanes].get(other % lanes)), k => {
-      each_bit(
-        @levels[0][other].overlaps(block.get(k)),
-        j => pairs.push((at * lanes + k, other * lanes + j)),
-      )
+    // This does what `sort` would. That allocates, which keeps a short parallel loop on one thread.
+    each_bit(kept_lanes, k => {
+      for pair in @kept {
+        if pair.0 % lanes == k { pairs.push(pair) }
+      }
     })
   }
 }
 
+// Finds what one block's boxes overlap in later slots. Returns how many of `hits` it set.
+simd fn Paths.find_hits(edit self, at: Size) -> Size {
+  simd512.enable()
+  blocks = @levels[0][..]
+  @others.clear()
+  if at + 1 < blocks.size {
+    find(@levels, @levels[1][at / lanes].get(at % lanes), 1, at + 1, edit @others)
+  }
+
+  // Every try is written down, and counted only if it's a hit, since a branch couldn't be
+  // predicted.
+  @hits.grow_to((@others.size + 1) * lanes, Hit { slot: 0, block: 0, bits: 0 })
+  edit hits = @hits[..]
+  var count: Size = 0
+  block = blocks[at]
+  for k in 0..lanes - 1 {
+    bits = block.overlaps(block.get(k)) >> (k + 1) << (k + 1)
+    hits[count] = Hit { slot: at * lanes + k, block: at, bits }
+    count += Int(bits != 0)
+  }
+
+  for other in @others {
+    each_bit(block.overlaps(@levels[1][other / lanes].get(other % lanes)), k => {
+      bits = blocks[other].overlaps(block.get(k))
+      hits[count] = Hit { slot: at * lanes + k, block: other, bits }
+      count += Int(bits != 0)
+    })
+  }
+
+  count
+}
+
 // Sets `found` to the places in a level, from `first` on, whose boxes overlap this one.
-inline fn Paths.find(self, box: Bounds, lowest: Size, first: Size, edit found: List<Size>) {
+inline fn find(
+  levels: [List<Block>],
+  box: Bounds,
+  lowest: Size,
+  first: Size,
+  edit found: List<Size>,
+) {
   found.clear()
   found.push(0)
   var start: Size = 0
-  for level in reverse lowest..@levels.size {
+  for level in reverse lowest..levels.size {
     (least, end) = (first >> (4 * (level - lowest)), found.size)
     for i in start..end {
       at = found[i]
       skipped = (least - at * lanes).clamp(0, lanes)
       each_bit(
-        @levels[level][at].overlaps(box) >> skipped << skipped,
+        levels[level][at].overlaps(box) >> skipped << skipped,
         k => found.push(at * lanes + k),
       )
     }
@@ -135,14 +173,6 @@ inline fn Paths.find(self, box: Bounds, lowest: Size, first: Size, edit found: L
   }
 
   found.remove_range(0, start)
-}
-
-inline fn each_bit(bits: u32, visit: fn(Size)) {
-  var left = bits
-  while left != 0 {
-    visit(left.trailing_zeros())
-    left &= left - 1
-  }
 }
 
 inline fn Block.get(self, k: Int) -> Bounds {

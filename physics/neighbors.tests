@@ -35,10 +35,10 @@ test "the neighbors are those that trying every pair finds, even after paths cha
     paths.find_neighbors(slot, edit found)
     expect found == expected
     for other in expected {
-      if other > slot { expected_pairs.push((slot, other)) }
+      if other > slot and other % 5 != 0 { expected_pairs.push((slot, other)) }
     }
   }
 
-  paths.each_pair((slot, other) => pairs.push((slot, other)))
-  expect pairs.sorted() == expected_pairs
+  paths.find_pairs(edit pairs, (_, other) => other % 5 != 0)
+  expect pairs == expected_pairs
 }

@@ -2,6 +2,7 @@
 // about the cells, in lists that run parallel to `cells`.
 
 import ./boxes { Bounds, greater, lesser }
+import ./lists { resize }
 import ./matter { Vector }
 import ./population { Quad, vector_of }
 
@@ -37,8 +38,7 @@ pub fn Octree.new() -> Octree { Octree {} }
 pub simd fn Octree.rebuild(edit self, points: [Quad]) {
   @cells.clear()
   @leaves.clear()
-  @order.truncate(points.size)
-  @order.grow_to(points.size, 0)
+  resize(edit @order, points.size, 0)
   @labels.grow_to(points.size, 0)
   if points.is_empty() { return }
 

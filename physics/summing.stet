@@ -6,58 +6,40 @@
 // answers are the same to the bit.
 
 import cpu/simd512
-import ./matter { Vector }
 import ./population { Quad }
 import ./rounding
 import ./shells
-
-// A body, or a distant cell's bodies taken as one. The shell is the widest of theirs, and is kept
-// inverted to save a division for each pair.
-pub data Source { position: Vector, mass: F64, inverse_shell_squared: F64 }
-
-// What pulls on the bodies of one leaf.
-pub data View {
-  // In the order that their pulls are added.
-  sources: List<Source> = [],
-  // Those of `sources` that may be within a shell of the leaf's bodies, which are among them.
-  nearby: List<Source> = [],
-  // False if `nearby` may have missed some, or a coordinate may be beyond `largest_coordinate`.
-  is_ordinary: Bool = true,
-}
+import ./views { Source, View, least_sources }
 
 // Within this, distances stay in the range that rounding.stet needs.
 pub const largest_coordinate = 1e59
 
 pub const widest_row = 8
 
-// The pipeline's least length, in sources.
-const least_sources = 6
-
-// Pushes the pull on each target. It may add massless sources to the view.
-pub simd fn sum_pulls(targets: [Source], edit view: View, edit pulls: List<Quad>) {
+// Pushes the pull on each target.
+pub simd fn sum_pulls(targets: [Source], sources: [Source], view: View, edit pulls: List<Quad>) {
   simd512.enable()
-  while view.sources.size < least_sources or view.sources.size % 2 == 1 {
-    view.sources.push(Source { position: Vector.zero(), mass: 0.0, inverse_shell_squared: 1.0 })
-  }
-
   for group in targets.chunks(widest_row) {
     if group.size > 4 {
-      sum_row<8>(group, view, edit pulls)
+      sum_row<8>(group, sources, view, edit pulls)
     } else {
-      sum_row<4>(group, view, edit pulls)
+      sum_row<4>(group, sources, view, edit pulls)
     }
   }
 }
 
-inline fn sum_row<n>(targets: [Source], view: View, edit pulls: List<Quad>) {
+inline fn sum_row<n>(targets: [Source], sources: [Source], view: View, edit pulls: List<Quad>) {
   row = Row<n>.new(targets)
   var sum = Sum<n>.zero(), is_done = false
-  if view.is_ordinary and row.is_clear_of(view.nearby) {
-    sum = row.sum_whole_pulls(view.sources)
+  if view.is_ordinary and row.is_clear_of(sources, view.nearby) {
+    sum = row.sum_whole_pulls(Seen { sources, picks: view.picks() })
     is_done = sum.is_certain()
   }
 
-  if not is_done { sum = row.sum_shared_pulls(view.sources) }
+  if not is_done {
+    sum = row.sum_shared_pulls(Seen { sources, picks: view.picks() })
+  }
+
   for k in 0..targets.size { pulls.push([sum.x[k], sum.y[k], sum.z[k], 0.0]) }
 }
 
@@ -68,7 +50,7 @@ inline fn Row.new(targets: [Source]) -> Row<n> {
   var x = [0.0; n], y = [0.0; n], z = [0.0; n], inverse_shell_squared = [0.0; n]
   for k in 0..n {
     target = targets[min(k, targets.size - 1)]
-    (x[k], y[k], z[k]) = (target.position.x, target.position.y, target.position.z)
+    (x[k], y[k], z[k]) = (target.point[0], target.point[1], target.point[2])
     inverse_shell_squared[k] = target.inverse_shell_squared
   }
 
@@ -81,9 +63,9 @@ data Offsets<n> { x: [F64; n], y: [F64; n], z: [F64; n], squared: [F64; n] }
 inline fn Row.offsets_to(self, source: Source) -> Offsets<n> {
   var x = [0.0; n], y = [0.0; n], z = [0.0; n], squared = [0.0; n]
   for k in 0..n {
-    x[k] = source.position.x - @x[k]
-    y[k] = source.position.y - @y[k]
-    z[k] = source.position.z - @z[k]
+    x[k] = source.point[0] - @x[k]
+    y[k] = source.point[1] - @y[k]
+    z[k] = source.point[2] - @z[k]
     squared[k] = x[k] * x[k] + y[k] * y[k] + z[k] * z[k]
   }
 
@@ -102,12 +84,14 @@ inline fn Row.shell_ratios(self, source: Source, offsets: Offsets<n>) -> [F64; n
 }
 
 // Whether each target is the only source within a shell of itself.
-inline fn Row.is_clear_of(self, nearby: [Source]) -> Bool {
+inline fn Row.is_clear_of(self, sources: [Source], nearby: [(Size, Size)]) -> Bool {
   var counts = [0.0; n]
-  for source in nearby {
-    ratios = @shell_ratios(source, @offsets_to(source))
-    for k in 0..n {
-      counts[k] += if ratios[k] < 1.0 { 1.0 } else { 0.0 }
+  for (start, end) in nearby {
+    for source in sources[start..end] {
+      ratios = @shell_ratios(source, @offsets_to(source))
+      for k in 0..n {
+        counts[k] += if ratios[k] < 1.0 { 1.0 } else { 0.0 }
+      }
     }
   }
 
@@ -137,16 +121,26 @@ inline fn Sum.is_certain(self) -> Bool {
   doubts == 0
 }
 
+// The sources that a view picks.
+data Seen { sources: [Source], picks: [Int] }
+
+inline fn Seen.at(self, at: Int) -> read Source { @sources[@picks[at]] }
+
 // Sums any sources, leaving out the share that a close pair gets in shorter steps.
-inline fn Row.sum_shared_pulls(self, sources: [Source]) -> Sum<n> {
+inline fn Row.sum_shared_pulls(self, seen: Seen) -> Sum<n> {
   var sum = Sum<n>.zero()
-  for source in sources {
+  for pick in seen.picks {
+    source = seen.sources[pick]
     offsets = @offsets_to(source)
     ratios = @shell_ratios(source, offsets)
     var scale = [0.0; n]
     for k in 0..n {
       (squared, share) = (offsets.squared[k], shells.outer_share(ratios[k]))
-      scale[k] = if share > 0.0 { share * source.mass / (squared * squared.sqrt()) } else { 0.0 }
+      scale[k] = if share > 0.0 {
+        share * source.point[3] / (squared * squared.sqrt())
+      } else {
+        0.0
+      }
     }
 
     sum.add(offsets, scale)
@@ -159,22 +153,22 @@ inline fn Row.sum_shared_pulls(self, sources: [Source]) -> Sum<n> {
 //
 // The work on two sources is too long a chain for the processor to overlap with the next two. So
 // each pass takes four pairs of sources through one stage each.
-inline fn Row.sum_whole_pulls(self, sources: [Source]) -> Sum<n> {
-  require sources.size >= least_sources
+inline fn Row.sum_whole_pulls(self, seen: Seen) -> Sum<n> {
+  require seen.picks.size >= least_sources
 
   var sum = Sum<n>.zero()
-  var cubes = @squares_to(sources, 0).estimate().cubes()
-  var estimates = @squares_to(sources, 2).estimate()
-  var squares = @squares_to(sources, 4)
-  for at in least_sources..sources.size - 1 by 2 {
-    next = (@squares_to(sources, at), squares.estimate(), estimates.cubes())
-    @add_pair(sources, at - 6, cubes, edit sum)
+  var cubes = @squares_to(seen, 0).estimate().cubes()
+  var estimates = @squares_to(seen, 2).estimate()
+  var squares = @squares_to(seen, 4)
+  for at in least_sources..seen.picks.size - 1 by 2 {
+    next = (@squares_to(seen, at), squares.estimate(), estimates.cubes())
+    @add_pair(seen, at - 6, cubes, edit sum)
     (squares, estimates, cubes) = next
   }
 
-  @add_pair(sources, sources.size - 6, cubes, edit sum)
-  @add_pair(sources, sources.size - 4, estimates.cubes(), edit sum)
-  @add_pair(sources, sources.size - 2, squares.estimate().cubes(), edit sum)
+  @add_pair(seen, seen.picks.size - 6, cubes, edit sum)
+  @add_pair(seen, seen.picks.size - 4, estimates.cubes(), edit sum)
+  @add_pair(seen, seen.picks.size - 2, squares.estimate().cubes(), edit sum)
   sum
 }
 
@@ -191,8 +185,8 @@ data Estimates<n> {
 
 data Cubes<n> { first: [F64; n], second: [F64; n], rough_inverse: [F64; n], doubt: [F64; n] }
 
-inline fn Row.squares_to(self, sources: [Source], at: Int) -> Squares<n> {
-  var first = @offsets_to(sources[at]).squared, second = @offsets_to(sources[at + 1]).squared
+inline fn Row.squares_to(self, seen: Seen, at: Int) -> Squares<n> {
+  var first = @offsets_to(seen.at(at)).squared, second = @offsets_to(seen.at(at + 1)).squared
   for k in 0..n {
     (first[k], second[k]) = (above_zero(first[k]), above_zero(second[k]))
   }
@@ -231,12 +225,13 @@ inline fn Estimates.cubes(self) -> Cubes<n> {
 }
 
 // Working the offsets out again is faster than keeping them through the stages.
-inline fn Row.add_pair(self, sources: [Source], at: Int, cubes: Cubes<n>, edit sum: Sum<n>) {
-  (first, second) = (sources[at], sources[at + 1])
+inline fn Row.add_pair(self, seen: Seen, at: Int, cubes: Cubes<n>, edit sum: Sum<n>) {
+  (first, second) = (seen.at(at), seen.at(at + 1))
   var first_scale = [0.0; n], second_scale = [0.0; n]
   for k in 0..n {
-    (scale, other) = rounding.bracket_quotient(second.mass, cubes.second[k], cubes.rough_inverse[k])
-    (first_scale[k], second_scale[k]) = (first.mass / cubes.first[k], scale)
+    (scale, other) =
+      rounding.bracket_quotient(second.point[3], cubes.second[k], cubes.rough_inverse[k])
+    (first_scale[k], second_scale[k]) = (first.point[3] / cubes.first[k], scale)
     doubt = cubes.doubt[k].mul_add(cubes.doubt[k], sum.doubt[k])
     sum.doubt[k] = if scale != other { 1.0 } else { doubt }
   }

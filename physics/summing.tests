@@ -1,15 +1,17 @@
 import random
 import vectors { vec3 }
+import ./matter { Vector }
+import ./population { quad, vector_of }
 
 fn plain_pull(target: Source, sources: [Source]) -> Vector {
   var pull = Vector.zero()
   for source in sources {
-    offset = source.position - target.position
+    offset = vector_of(source.point) - vector_of(target.point)
     squared = offset.length_squared()
     inverse = min(target.inverse_shell_squared, source.inverse_shell_squared)
     share = shells.outer_share(squared * inverse)
     if share > 0.0 {
-      pull += offset * (share * source.mass / (squared * squared.sqrt()))
+      pull += offset * (share * source.point[3] / (squared * squared.sqrt()))
     }
   }
 
@@ -17,9 +19,11 @@ fn plain_pull(target: Source, sources: [Source]) -> Vector {
 }
 
 fn expect_plain_pulls(targets: [Source], sources: [Source]) {
-  var view = View { sources, nearby: sources }, pulls = List<Quad>()
-  sum_pulls(targets, edit view, edit pulls)
-  expect pulls.map(population.vector_of) == targets.map(target => plain_pull(target, sources))
+  var view = View.new(), pulls = List<Quad>()
+  view.nearby.push((0, sources.size))
+  view.finish(0, sources.size, sources.size)
+  sum_pulls(targets, sources + [views.blank], view, edit pulls)
+  expect pulls.map(vector_of) == targets.map(target => plain_pull(target, sources))
 }
 
 type Few = Int where 0 <= it <= 20
@@ -29,7 +33,7 @@ test "the pulls are those of a plain loop, to the bit" (seed: u32, targets: Few,
   inverse_shell_squared = each(1e6, 5.0)
   sources = List.filled_by(targets + others, _ => {
     position = vec3(rng.normal(), rng.normal(), rng.normal())
-    Source { position, mass: rng.float(), inverse_shell_squared }
+    Source { point: quad(position, rng.float()), inverse_shell_squared }
   })
 
   expect_plain_pulls(sources[others / 2..others / 2 + targets], sources)
@@ -40,8 +44,7 @@ test "so they are when a root is in doubt" {
   offset =
     each(vec3(1.0, 1.5e-8, 0.0), vec3(1.0, 2.6e-8, 0.0), vec3(2.0 - F64.epsilon(), 2e-8, 0.0))
   sources = [Vector.zero(), offset].map(position => Source {
-    position,
-    mass: 3.0,
+    point: quad(position, 3.0),
     inverse_shell_squared: 1e6,
   })
 
