@@ -6,9 +6,9 @@ import ./forecast { Forecast, Launch }
 import ./octree { Octree }
 import ./population { Population, Quad }
 import ./setup { Settings }
-import ./summing
+import ./summing { widest_row }
 import ./views { View }
-import ./walking { Scene }
+import ./walking { Row, Scene }
 
 // The gravity of some bodies at one moment, and the forecast of the step that it begins. It's
 // updated in place, so that a step needn't allocate.
@@ -19,29 +19,22 @@ pub type Field {
   // This is an array so that the first pass of a parallel loop can edit it.
   forecast: [Forecast; 1] = [Forecast.new()],
   scene: Scene = Scene.new(),
-  batches: List<Batch> = [],
+  // One for each batch of rows, which is a pass of the parallel loop.
+  views: List<View> = [],
+  // The pull on each row's targets, with room for a whole row each.
+  sums: List<Quad> = [],
 }
 
-// One thread's share of the bodies, which are at these places in the tree's order.
-data Batch {
-  start: Size = 0,
-  end: Size = 0,
-  first_leaf: Size = 0,
-  view: View = View.new(),
-  pulls: List<Quad> = [],
-}
+// How the rows are dealt out. Threads begin with equal numbers of batches, so the first few have no
+// rows, to make up for the forecast.
+data Batches { count: Size, empty: Size, rows_each: Size }
 
 // With fewer bodies than this, a step is over before other threads could help.
 const least_for_threads = 64
-const most_batches = 32
 
 pub fn Field.new(members: Population, settings: Settings) -> Field {
   var field = Field {}
-  field.arrange(members)
-  field.batches.parallel_each(
-    (_, edit batch) => batch.sum(field.tree, field.scene, settings.opening_angle)
-  )
-  field.collect(members)
+  field.sum(members, settings, false)
   field
 }
 
@@ -73,12 +66,30 @@ pub fn Field.look_ahead(edit self, members: Population, settings: Settings) {
   @forecast[0].update(launch)
 }
 
-// Ends a step, whose drift is over. It sums the pulls by Barnes and Hut's method, gives the bodies
+// Ends a step, whose drift is over. It sums the pulls, gives the bodies
 // their last kick, and forecasts the next step.
 pub fn Field.land(edit self, edit members: Population, settings: Settings) {
-  @arrange(members)
-  has_guessed = members.points.size >= least_for_threads
-  if has_guessed {
+  guesses = members.points.size >= least_for_threads
+  @sum(members, settings, guesses)
+  members.kick(@pulls, half_kick(settings))
+  if not (guesses and @forecast[0].holds_for(@launch(members, settings))) {
+    @look_ahead(members, settings)
+  }
+}
+
+// Sums the pulls by Barnes and Hut's method.
+fn Field.sum(edit self, members: Population, settings: Settings, guesses: Bool) {
+  @tree.rebuild(members.points)
+  @scene.rebuild(@tree, members)
+  batches = Batches.new(members.points.size, @scene.rows.size)
+  @views.grow_to(batches.count, View.new())
+  @sums.grow_to(batches.count * batches.rows_each * widest_row, [0.0; 4])
+  edit views = @views[..]
+  edit sums = @sums[..]
+  angle = settings.opening_angle
+  if members.points.size < least_for_threads {
+    sum_rows(@scene, @scene.rows, angle, edit views[0], edit sums)
+  } else {
     // The guess is that the old pulls will do for both of the kicks before the next drift.
     guess = Launch {
       members,
@@ -88,74 +99,73 @@ pub fn Field.land(edit self, edit members: Population, settings: Settings) {
       step: settings.step,
     }
 
-    edit batches = @batches[..]
     edit forecasts = @forecast[..]
-    parallel.each_index(batches.size, k => {
-      if k == 0 { forecasts[k].update(guess) }
-      batches[k].sum(@tree, @scene, settings.opening_angle)
+    parallel.each_index(batches.count, k => {
+      if k == 0 and guesses { forecasts[k].update(guess) }
+      if k >= batches.empty {
+        rows = @scene.rows[(k - batches.empty) * batches.rows_each..].first_items(batches.rows_each)
+        sum_rows(
+          @scene,
+          rows,
+          angle,
+          edit views[k],
+          edit sums.chunk(k, batches.rows_each * widest_row),
+        )
+      }
     })
-  } else {
-    for edit batch in @batches { batch.sum(@tree, @scene, settings.opening_angle) }
   }
 
-  @collect(members)
-  members.kick(@pulls, half_kick(settings))
-  if not (has_guessed and @forecast[0].holds_for(@launch(members, settings))) {
-    @look_ahead(members, settings)
-  }
-}
-
-fn Field.arrange(edit self, members: Population) {
-  @tree.rebuild(members.points)
-  @scene.rebuild(@tree, members)
-  @divide_work()
-}
-
-// Puts the batches' pulls in the bodies' order.
-simd fn Field.collect(edit self, members: Population) {
   @pulls.grow_to(members.points.size, [0.0; 4])
-  edit pulls = @pulls[..]
-  for batch in @batches {
-    for k, index in @tree.order[batch.start..batch.end] { pulls[index] = batch.pulls[k] }
-  }
-
-  cancel_net_force(members.points, edit pulls)
+  collect(
+    @sums[batches.empty * batches.rows_each * widest_row..],
+    @scene.rows,
+    @tree.order,
+    edit @pulls,
+  )
+  cancel_net_force(members.points, edit @pulls)
 }
 
-// Cuts the bodies into batches of about one size, but never in the middle of a row of targets.
-fn Field.divide_work(edit self) {
-  size = @tree.order.size
-  count = if size < least_for_threads { 1 } else { min(size / 12, most_batches) }
-  @batches.truncate(count)
-  while @batches.size < count { @batches.push(Batch {}) }
-  var start: Size = 0, leaf: Size = 0
-  for k, edit batch in @batches {
-    (batch.start, batch.first_leaf, batch.end) = (start, leaf, size)
-    if k == count - 1 { break }
-    goal = size * (k + 1) / count
-    while @tree.cells[@tree.leaves[leaf]].end <= goal { leaf += 1 }
-    first = @tree.cells[@tree.leaves[leaf]].start
-    start = goal - (goal - first) % summing.widest_row
-    batch.end = start
+fn Batches.new(bodies: Size, rows: Size) -> Batches {
+  if bodies < least_for_threads { return Batches { count: 1, empty: 0, rows_each: rows } }
+  rows_each = (rows / 4).isqrt()
+  full = rows.ceil_div(rows_each)
+
+  // A forecast takes as long as about 22 pulls on each body, and a tree gives each a few hundred.
+  empty = (full * 22).ceil_div(min(bodies, 100 + min(bodies / 6, 300)))
+  Batches { count: full + empty, empty, rows_each }
+}
+
+// A leaf's rows share one walk of the tree.
+fn sum_rows(scene: Scene, rows: [Row], opening_angle: F64, edit view: View, edit sums: [Quad]) {
+  for k, row in rows {
+    if k == 0 or row.leaf != rows[k - 1].leaf {
+      scene.look_from(row.leaf, opening_angle, edit view)
+    }
+
+    summing.sum_pulls(
+      scene.sources[row.start..row.end],
+      scene.sources,
+      view,
+      edit sums.chunk(k, widest_row),
+    )
   }
 }
 
-fn Batch.sum(edit self, tree: Octree, scene: Scene, opening_angle: F64) {
-  @pulls.clear()
-  var start = @start, leaf = @first_leaf
-  while start < @end {
-    at = tree.leaves[leaf]
-    end = min(tree.cells[at].end, @end)
-    scene.look_from(at, opening_angle, edit @view)
-    summing.sum_pulls(scene.sources[start..end], scene.sources, @view, edit @pulls)
-    (start, leaf) = (end, leaf + 1)
+// Puts the sums in the bodies' order.
+simd fn collect(sums: [Quad], rows: [Row], order: [Size], edit pulls: [Quad]) {
+  for at, row in rows {
+    // Spare lanes repeat the last target, so copying them all saves a branch.
+    for k in 0..widest_row {
+      lane = min(k, row.end - row.start - 1)
+      pulls[order[row.start + lane]] = sums[at * widest_row + lane]
+    }
   }
 }
 
 // A tree's forces aren't quite equal and opposite, so they would slowly push the whole system
 // along. Taking the same amount from every pull stops that, and changes no body's motion past
 // another.
-inline fn cancel_net_force(points: [Quad], edit pulls: [Quad]) {
+simd fn cancel_net_force(points: [Quad], edit pulls: [Quad]) {
   require pulls.size == points.size
 
   // The force, and then the mass.

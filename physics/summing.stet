@@ -16,19 +16,19 @@ pub const largest_coordinate = 1e59
 
 pub const widest_row = 8
 
-// Pushes the pull on each target.
-pub simd fn sum_pulls(targets: [Source], sources: [Source], view: View, edit pulls: List<Quad>) {
+// Sets the first of `pulls` to the pull on each target.
+pub simd fn sum_pulls(targets: [Source], sources: [Source], view: View, edit pulls: [Quad]) {
+  require 1 <= targets.size <= widest_row, pulls.size == widest_row
+
   simd512.enable()
-  for group in targets.chunks(widest_row) {
-    if group.size > 4 {
-      sum_row<8>(group, sources, view, edit pulls)
-    } else {
-      sum_row<4>(group, sources, view, edit pulls)
-    }
+  if targets.size > 4 {
+    sum_row<8>(targets, sources, view, edit pulls)
+  } else {
+    sum_row<4>(targets, sources, view, edit pulls)
   }
 }
 
-inline fn sum_row<n>(targets: [Source], sources: [Source], view: View, edit pulls: List<Quad>) {
+inline fn sum_row<n>(targets: [Source], sources: [Source], view: View, edit pulls: [Quad]) {
   row = Row<n>.new(targets)
   var sum = Sum<n>.zero(), is_done = false
   if view.is_ordinary and row.is_clear_of(sources, view.nearby) {
@@ -40,7 +40,7 @@ inline fn sum_row<n>(targets: [Source], sources: [Source], view: View, edit pull
     sum = row.sum_shared_pulls(Seen { sources, picks: view.picks() })
   }
 
-  for k in 0..targets.size { pulls.push([sum.x[k], sum.y[k], sum.z[k], 0.0]) }
+  for k in 0..n { pulls[k] = [sum.x[k], sum.y[k], sum.z[k], 0.0] }
 }
 
 // Up to n targets. Spare lanes repeat the last one.

@@ -19,16 +19,17 @@ fn plain_pull(target: Source, sources: [Source]) -> Vector {
 }
 
 fn expect_plain_pulls(targets: [Source], sources: [Source]) {
-  var view = View.new(), pulls = List<Quad>()
+  var view = View.new(), pulls = [[0.0; 4]; widest_row]
   view.nearby.push((0, sources.size))
   view.finish(0, sources.size, sources.size)
   sum_pulls(targets, sources + [views.blank], view, edit pulls)
-  expect pulls.map(vector_of) == targets.map(target => plain_pull(target, sources))
+  expect pulls[..targets.size].map(vector_of) == targets.map(target => plain_pull(target, sources))
 }
 
+type Targets = Int where 1 <= it <= widest_row
 type Few = Int where 0 <= it <= 20
 
-test "the pulls are those of a plain loop, to the bit" (seed: u32, targets: Few, others: Few) {
+test "the pulls are those of a plain loop, to the bit" (seed: u32, targets: Targets, others: Few) {
   var rng = random.new(seed)
   inverse_shell_squared = each(1e6, 5.0)
   sources = List.filled_by(targets + others, _ => {

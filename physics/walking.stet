@@ -18,12 +18,16 @@ const stray_ratio_squared = 1e-4
 pub type Scene {
   // The bodies in the tree's order, then a summary of each cell, and then a blank.
   pub readonly sources: List<Source> = [],
+  pub readonly rows: List<Row> = [],
   spans: List<Span> = [],
   outlines: List<Outlines> = [],
   // For each cell, the sum of its bodies' masses times their positions, and then their mass.
   moments: List<Quad> = [],
   is_ordinary: Bool = true,
 }
+
+// A few bodies of one leaf, whose pulls are summed side by side.
+pub data Row { leaf: Size, start: Size, end: Size }
 
 // The part of a `Cell` that a walk reads.
 data Span { start: Size, end: Size, after: Size }
@@ -88,6 +92,13 @@ pub simd fn Scene.rebuild(edit self, tree: Octree, members: Population) {
     @moments[at] = sum
     sources[count + at] = Source { point, inverse_shell_squared: widest }
     is_ordinary = is_ordinary & (stray_squared(point, cell.bounds) * widest <= stray_ratio_squared)
+  }
+
+  @rows.clear()
+  for leaf in tree.leaves {
+    for start in cells[leaf].start..cells[leaf].end by summing.widest_row {
+      @rows.push(Row { leaf, start, end: min(start + summing.widest_row, cells[leaf].end) })
+    }
   }
 
   for at, cell in cells {
