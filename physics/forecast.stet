@@ -62,6 +62,7 @@ pub simd fn Forecast.update(edit self, launch: Launch) {
   resize(edit @guesses, launch.order.size, [0.0; 4])
   edit guesses = @guesses[..]
   (points, traits) = (launch.members.points[..], launch.members.traits[..])
+  bend = launch.kick * launch.step / 8.0
   @paths.rebuild(launch.order.size, slot => {
     index = launch.order[slot]
     (point, velocity) = (points[index], launch.velocity(index))
@@ -69,11 +70,11 @@ pub simd fn Forecast.update(edit self, launch: Launch) {
     var motion = [0.0; 4], sizes = [0.0; 4], guess = [0.0; 4], low = [0.0; 4], high = [0.0; 4]
     for k in 0..4 {
       motion[k] = velocity[k] * launch.step
-      sizes[k] = motion[k].abs()
+      sizes[k] = launch.pulls[index][k].abs() * bend + motion[k].abs() * 1e-12
     }
 
-    // A step turns an orbit by about 1/32, so the last pull misjudges a motion by about 1/1,000.
-    slack = (sizes[0] + sizes[1] + sizes[2]) / 128.0 + reach / 16.0
+    // Outside its shell, an orbit turns by under 1/22 in a step, and its pull changes by as much.
+    slack = sizes[0] + sizes[1] + sizes[2] + reach / 64.0
 
     // These add in the order that `Bounds.swept` does, so rounding can't make the box the narrower.
     for k in 0..4 {
@@ -83,7 +84,7 @@ pub simd fn Forecast.update(edit self, launch: Launch) {
     }
 
     guesses[index] = guess
-    Bounds { low: vector_of(low), high: vector_of(high) }
+    (low, high)
   })
 
   @paths.find_pairs(

@@ -1,21 +1,40 @@
-// Finds which boxes overlap, without trying every pair. A box is known by its slot, which is its
-// body's place in the octree's order, so boxes with nearby slots are near each other.
+// Finds the boxes that overlap, and a few that almost do, without trying every pair. A box is known
+// by its slot, which is its body's place in the octree's order, so boxes with nearby slots are near
+// each other.
 
-import vectors { vec3 }
 import cpu/simd512
 import ./boxes { Bounds, greater, lesser }
 import ./lists { each_bit }
+import ./population { Quad, quad, vector_of }
 
 const lanes = 16
 
+// A box's corners, rounded to F32 so that a vector holds twice as many. Rounding never puts two
+// numbers the other way round, so boxes that overlap still do.
+data Rough { low: [F32; 4], high: [F32; 4] }
+
 // Boxes side by side. A spare lane's box is inside out, and overlaps nothing.
 data Block {
-  low_x: [F64; lanes] = [F64.infinity(); lanes],
-  low_y: [F64; lanes] = [F64.infinity(); lanes],
-  low_z: [F64; lanes] = [F64.infinity(); lanes],
-  high_x: [F64; lanes] = [-F64.infinity(); lanes],
-  high_y: [F64; lanes] = [-F64.infinity(); lanes],
-  high_z: [F64; lanes] = [-F64.infinity(); lanes],
+  low_x: [F32; lanes] = [F32.infinity(); lanes],
+  low_y: [F32; lanes] = [F32.infinity(); lanes],
+  low_z: [F32; lanes] = [F32.infinity(); lanes],
+  high_x: [F32; lanes] = [-F32.infinity(); lanes],
+  high_y: [F32; lanes] = [-F32.infinity(); lanes],
+  high_z: [F32; lanes] = [-F32.infinity(); lanes],
+}
+
+// Coordinates are measured from a typical box and in its size, so that F32's range and digits
+// serve in any units.
+data Frame { origin: Quad = [0.0; 4], scale: F64 = 1.0 }
+
+inline fn Frame.round(self, corners: (Quad, Quad)) -> Rough {
+  var low = [F32(0); 4], high = [F32(0); 4]
+  for k in 0..4 {
+    low[k] = F32(lesser(greater((corners.0[k] - @origin[k]) * @scale, -1e38), 1e38))
+    high[k] = F32(lesser(greater((corners.1[k] - @origin[k]) * @scale, -1e38), 1e38))
+  }
+
+  Rough { low, high }
 }
 
 // The lanes of a block whose boxes overlap one slot's.
@@ -26,6 +45,7 @@ pub type Paths {
   // the last is a single block.
   levels: List<List<Block>> = [],
   size: Size = 0,
+  frame: Frame = Frame {},
   // Room for `find_pairs`.
   others: List<Size> = [],
   hits: List<Hit> = [],
@@ -34,10 +54,19 @@ pub type Paths {
 
 pub fn Paths.new() -> Paths { Paths {} }
 
-pub inline fn Paths.rebuild(edit self, size: Size, box_of: fn(Size) -> Bounds) {
+// `corners_of` returns a slot's low and high corners.
+pub inline fn Paths.rebuild(edit self, size: Size, corners_of: fn(Size) -> (Quad, Quad)) {
   if size != @size or @levels.is_empty() { @lay_out(size) }
+  if size == 0 { return }
+
+  (low, high) = corners_of(size / 2)
+  side = Bounds { low: vector_of(low), high: vector_of(high) }.longest_side()
+  frame = Frame { origin: low, scale: if side > 1e-100 { 1.0 / side } else { 1.0 } }
+  @frame = frame
   for at, edit block in @levels[0] {
-    for k in 0..min(lanes, size - at * lanes) { block.set(k, box_of(at * lanes + k)) }
+    for k in 0..min(lanes, size - at * lanes) {
+      block.set(k, frame.round(corners_of(at * lanes + k)))
+    }
   }
 
   @cover()
@@ -68,7 +97,8 @@ simd fn Paths.cover(edit self) {
 }
 
 // Gives a body a new path, which may leave its neighbors far behind.
-pub fn Paths.reroute(edit self, slot: Size, box: Bounds) {
+pub fn Paths.reroute(edit self, slot: Size, path: Bounds) {
+  box = @frame.round((quad(path.low, 0.0), quad(path.high, 0.0)))
   @levels[0][slot / lanes].set(slot % lanes, box)
   var at = slot / lanes
   for edit blocks in @levels[1..] {
@@ -130,7 +160,7 @@ simd fn Paths.find_hits(edit self, at: Size) -> Size {
   edit hits = @hits[..]
   var count: Size = 0
   block = blocks[at]
-  for k in 0..lanes - 1 {
+  for k in 0..min(lanes, @size - at * lanes) - 1 {
     bits = block.overlaps(block.get(k)) >> (k + 1) << (k + 1)
     hits[count] = Hit { slot: at * lanes + k, block: at, bits }
     count += Int(bits != 0)
@@ -150,7 +180,7 @@ simd fn Paths.find_hits(edit self, at: Size) -> Size {
 // Sets `found` to the places in a level, from `first` on, whose boxes overlap this one.
 inline fn find(
   levels: [List<Block>],
-  box: Bounds,
+  box: Rough,
   lowest: Size,
   first: Size,
   edit found: List<Size>,
@@ -175,38 +205,61 @@ inline fn find(
   found.remove_range(0, start)
 }
 
-inline fn Block.get(self, k: Int) -> Bounds {
-  Bounds {
-    low: vec3(@low_x[k], @low_y[k], @low_z[k]),
-    high: vec3(@high_x[k], @high_y[k], @high_z[k]),
+inline fn Rough.union(self, other: Rough) -> Rough {
+  var low = @low, high = @high
+  for k in 0..4 {
+    (low[k], high[k]) = (lower(low[k], other.low[k]), higher(high[k], other.high[k]))
+  }
+
+  Rough { low, high }
+}
+
+inline fn lower(a: F32, b: F32) -> F32 {
+  if a < b { a } else { b }
+}
+
+inline fn higher(a: F32, b: F32) -> F32 {
+  if a > b { a } else { b }
+}
+
+inline fn Block.get(self, k: Int) -> Rough {
+  Rough {
+    low: [@low_x[k], @low_y[k], @low_z[k], 0.0],
+    high: [@high_x[k], @high_y[k], @high_z[k], 0.0],
   }
 }
 
-inline fn Block.set(edit self, k: Int, box: Bounds) {
-  (@low_x[k], @low_y[k], @low_z[k]) = (box.low.x, box.low.y, box.low.z)
-  (@high_x[k], @high_y[k], @high_z[k]) = (box.high.x, box.high.y, box.high.z)
+inline fn Block.set(edit self, k: Int, box: Rough) {
+  (@low_x[k], @low_y[k], @low_z[k]) = (box.low[0], box.low[1], box.low[2])
+  (@high_x[k], @high_y[k], @high_z[k]) = (box.high[0], box.high[1], box.high[2])
 }
 
 // Returns a bit for each lane whose box overlaps this one.
-inline fn Block.overlaps(self, box: Bounds) -> u32 {
+inline fn Block.overlaps(self, box: Rough) -> u32 {
   var bits: u32 = 0
   for k in 0..lanes {
-    bits |= if @get(k).overlaps(box) { u32(1) << k } else { 0 }
+    overlaps = (@low_x[k] <= box.high[0])
+      & (box.low[0] <= @high_x[k])
+      & (@low_y[k] <= box.high[1])
+      & (box.low[1] <= @high_y[k])
+      & (@low_z[k] <= box.high[2])
+      & (box.low[2] <= @high_z[k])
+    bits |= if overlaps { u32(1) << k } else { 0 }
   }
 
   bits
 }
 
-inline fn Block.cover(self) -> Bounds {
-  Bounds {
-    low: vec3(pick(@low_x, lesser), pick(@low_y, lesser), pick(@low_z, lesser)),
-    high: vec3(pick(@high_x, greater), pick(@high_y, greater), pick(@high_z, greater)),
+inline fn Block.cover(self) -> Rough {
+  Rough {
+    low: [pick(@low_x, lower), pick(@low_y, lower), pick(@low_z, lower), 0.0],
+    high: [pick(@high_x, higher), pick(@high_y, higher), pick(@high_z, higher), 0.0],
   }
 }
 
 // Picks one of the values, by halving them until it's left.
-inline fn pick(values: [F64; lanes], choose: fn(F64, F64) -> F64) -> F64 {
-  var eight = [0.0; 8], four = [0.0; 4]
+inline fn pick(values: [F32; lanes], choose: fn(F32, F32) -> F32) -> F32 {
+  var eight = [F32(0); 8], four = [F32(0); 4]
   for k in 0..8 { eight[k] = choose(values[k], values[k + 8]) }
   for k in 0..4 { four[k] = choose(eight[k], eight[k + 4]) }
   choose(choose(four[0], four[2]), choose(four[1], four[3]))

@@ -1,4 +1,5 @@
 import random { Rng }
+import vectors { vec3 }
 import ./matter { Vector }
 
 fn any_point(edit rng: Rng) -> Vector { vec3(rng.normal(), rng.normal(), rng.normal()) }
@@ -17,8 +18,8 @@ test "the neighbors are those that trying every pair finds, even after paths cha
 ) {
   var rng = random.new(seed), paths = Paths.new()
   var boxes = List.filled_by(count, _ => any_path(edit rng, any_point(edit rng)))
-  paths.rebuild(earlier_count, _ => Bounds.swept(Vector.zero(), Vector.zero(), 9.0))
-  paths.rebuild(count, slot => boxes[slot])
+  paths.rebuild(earlier_count, _ => ([-9.0; 4], [9.0; 4]))
+  paths.rebuild(count, slot => (quad(boxes[slot].low, 0.0), quad(boxes[slot].high, 0.0)))
   for _ in 0..10 {
     slot = rng.below(count)
     boxes[slot] = any_path(edit rng, any_point(edit rng) * 2.0)
@@ -27,12 +28,16 @@ test "the neighbors are those that trying every pair finds, even after paths cha
 
   var found = List<Size>(), pairs = List<(Size, Size)>(), expected_pairs = List<(Size, Size)>()
   for slot, box in boxes {
+    paths.find_neighbors(slot, edit found)
     var expected = List<Size>()
     for other in 0..count {
-      if other != slot and box.gap_squared(boxes[other]) == 0.0 { expected.push(other) }
+      // A gap that's lost in rounding may count or not.
+      gap = box.gap_squared(boxes[other]).sqrt()
+      if other != slot and (gap == 0.0 or (gap < 1e-5 and found.has(other))) {
+        expected.push(other)
+      }
     }
 
-    paths.find_neighbors(slot, edit found)
     expect found == expected
     for other in expected {
       if other > slot and other % 5 != 0 { expected_pairs.push((slot, other)) }
@@ -41,4 +46,12 @@ test "the neighbors are those that trying every pair finds, even after paths cha
 
   paths.find_pairs(edit pairs, (_, other) => other % 5 != 0)
   expect pairs == expected_pairs
+}
+
+test "boxes that only share a face are neighbors, in any units and far from the origin" {
+  (unit, start) = (each(1e-50, 0.1, 1e100), each(0.0, 1e12))
+  var paths = Paths.new(), pairs = List<(Size, Size)>()
+  paths.rebuild(40, slot => ([(start + F64(slot)) * unit; 4], [(start + F64(slot + 1)) * unit; 4]))
+  paths.find_pairs(edit pairs, (_, _) => true)
+  expect pairs == List<(Size, Size)>.filled_by(39, slot => (slot, slot + 1))
 }
