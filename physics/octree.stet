@@ -1,10 +1,11 @@
 // Sorts points into nested cells. Gravity and the search for collisions each keep their own facts
 // about the cells, in lists that run parallel to `cells`.
 
+import masks
 import ./boxes { Bounds, greater, lesser }
-import ./lists { resize }
+import ./lists { each_bit, resize }
 import ./matter { Vector }
-import ./population { Quad, vector_of }
+import ./population { Quad, quad, vector_of }
 
 // Larger leaves mean fewer walks of the tree, and more pairs to sum. Changing this changes every
 // run's answers.
@@ -29,8 +30,9 @@ pub type Octree {
   pub readonly leaves: List<Size> = [],
   // Cells that are yet to be added, with the next one last.
   pending: List<Cell> = [],
-  // For the cell that's being split, each point's index times 8, plus its octant.
-  labels: List<Int> = [],
+  // The indexes of the cell that's being split, and the octant of each.
+  unsorted: List<Size> = [],
+  octants: List<u8> = [],
 }
 
 pub fn Octree.new() -> Octree { Octree {} }
@@ -39,7 +41,8 @@ pub simd fn Octree.rebuild(edit self, points: [Quad]) {
   @cells.clear()
   @leaves.clear()
   resize(edit @order, points.size, 0)
-  @labels.grow_to(points.size, 0)
+  @unsorted.grow_to(points.size, 0)
+  @octants.grow_to(points.size + 64, 0)
   if points.is_empty() { return }
 
   var whole = Extent {}
@@ -53,7 +56,7 @@ pub simd fn Octree.rebuild(edit self, points: [Quad]) {
     if cell.end - cell.start <= leaf_capacity or cell.bounds.low == cell.bounds.high {
       @leaves.push(@cells.size - 1)
     } else {
-      split(cell, points, edit @order[cell.start..cell.end], edit @labels, edit @pending)
+      @split(cell, points)
     }
   }
 
@@ -69,62 +72,80 @@ pub simd fn Octree.rebuild(edit self, points: [Quad]) {
 
 pub fn Octree.is_leaf(self, at: Size) -> Bool { @cells[at].after == at + 1 }
 
-// The least box around some points.
-data Extent { low: Quad = [F64.infinity(); 4], high: Quad = [-F64.infinity(); 4] }
+// The least box around some points. It's kept as two boxes that take turns, so that adding a point
+// needn't wait for the last one.
+data Extent {
+  low: Quad = [F64.infinity(); 4],
+  high: Quad = [-F64.infinity(); 4],
+  other_low: Quad = [F64.infinity(); 4],
+  other_high: Quad = [-F64.infinity(); 4],
+}
 
 inline fn Extent.add(edit self, point: Quad) {
   var low = @low, high = @high
   for k in 0..4 {
-    low[k] = lesser(low[k], point[k])
-    high[k] = greater(high[k], point[k])
+    (low[k], high[k]) = (lesser(low[k], point[k]), greater(high[k], point[k]))
   }
 
-  (@low, @high) = (low, high)
+  self = Extent { low: @other_low, high: @other_high, other_low: low, other_high: high }
 }
 
-inline fn Extent.bounds(self) -> Bounds { Bounds { low: vector_of(@low), high: vector_of(@high) } }
+inline fn Extent.bounds(self) -> Bounds {
+  var low = @low, high = @high
+  for k in 0..4 {
+    (low[k], high[k]) = (lesser(low[k], @other_low[k]), greater(high[k], @other_high[k]))
+  }
 
-// Sorts a cell's indexes into octants by counting, and pushes a cell for each that isn't empty.
-inline fn split(
-  cell: Cell,
-  points: [Quad],
-  edit indexes: [Size],
-  edit scratch: [Int],
-  edit pending: List<Cell>,
-) {
-  middle = split_point(cell.bounds)
-  center = [middle.x, middle.y, middle.z, F64.infinity()]
-  edit labels = scratch[..indexes.size]
-  var counts = [0; 8], extents = [Extent {}; 8]
-  for i, index in indexes {
+  Bounds { low: vector_of(low), high: vector_of(high) }
+}
+
+// Sorts a cell's indexes into octants, and pushes a cell for each that isn't empty.
+inline fn Octree.split(edit self, cell: Cell, points: [Quad]) {
+  center = quad(split_point(cell.bounds), F64.infinity())
+  size = cell.end - cell.start
+  edit order = @order[cell.start..cell.end]
+  edit unsorted = @unsorted[..size]
+  edit octants = @octants[..size + 64]
+  var occupied: u64 = 0
+  for i, index in order {
     point = points[index]
-    var above: u32 = 0
+    var octant: u32 = 0
     for k in 0..4 {
-      above |= if point[k] > center[k] { u32(1) << k } else { 0 }
+      octant |= if point[k] > center[k] { u32(1) << k } else { 0 }
     }
 
-    octant = Int(above & 7)
-    labels[i] = index * 8 + octant
-    counts[octant] += 1
-    extents[octant].add(point)
+    (unsorted[i], octants[i]) = (index, u8(octant))
+    occupied |= u64(1) << octant
   }
 
-  var next = [0; 8], end = indexes.size
-  for octant in reverse 0..8 {
-    start = end - counts[octant]
-    if start < end {
-      bounds = extents[octant].bounds()
-      pending.push(Cell { start: cell.start + start, end: cell.start + end, bounds, after: 0 })
+  for k in 0..64 { octants[size + k] = no_octant }
+  first_child = @pending.size
+  var done: Size = 0
+  each_bit(occupied, octant => {
+    var extent = Extent {}
+    start = done
+    for first in 0..size by 64 {
+      block = octants[first..first + 64]
+      each_bit(masks.bitmask_x64(k => block[k] == u8(octant)), k => {
+        index = unsorted[first + k]
+        order[done] = index
+        done += 1
+        extent.add(points[index])
+      })
     }
 
-    (next[octant], end) = (start, start)
-  }
+    @pending.push(Cell {
+      start: cell.start + start,
+      end: cell.start + done,
+      bounds: extent.bounds(),
+      after: 0,
+    })
+  })
 
-  for label in labels {
-    indexes[next[label & 7]] = label >> 3
-    next[label & 7] += 1
-  }
+  @pending[first_child..].reverse()
 }
+
+const no_octant: u8 = 8
 
 // Returns where to cut a box. A side that's under half the longest is left whole, since slicing a
 // thin disk into layers would double the cells without making them any smaller.
