@@ -23,23 +23,22 @@ pub simd fn sum_pulls(targets: [Source], sources: [Source], view: View, edit pul
   simd512.enable()
   if targets.size > 4 {
     sum_row<8>(targets, sources, view, edit pulls)
-  } else {
+  } else if targets.size > 2 {
     sum_row<4>(targets, sources, view, edit pulls)
+  } else {
+    sum_row<2>(targets, sources, view, edit pulls)
   }
 }
 
 inline fn sum_row<n>(targets: [Source], sources: [Source], view: View, edit pulls: [Quad]) {
-  row = Row<n>.new(targets)
+  (row, seen) = (Row<n>.new(targets), Seen { sources, picks: view.picks() })
   var sum = Sum<n>.zero(), is_done = false
   if view.is_ordinary and row.is_clear_of(sources, view.nearby) {
-    sum = row.sum_whole_pulls(Seen { sources, picks: view.picks() })
+    sum = if n > 2 { row.sum_whole_pulls(seen) } else { row.sum_by_divider(seen) }
     is_done = sum.is_certain()
   }
 
-  if not is_done {
-    sum = row.sum_shared_pulls(Seen { sources, picks: view.picks() })
-  }
-
+  if not is_done { sum = row.sum_shared_pulls(seen) }
   for k in 0..n { pulls[k] = [sum.x[k], sum.y[k], sum.z[k], 0.0] }
 }
 
@@ -136,11 +135,7 @@ inline fn Row.sum_shared_pulls(self, seen: Seen) -> Sum<n> {
     var scale = [0.0; n]
     for k in 0..n {
       (squared, share) = (offsets.squared[k], shells.outer_share(ratios[k]))
-      scale[k] = if share > 0.0 {
-        share * source.point[3] / (squared * squared.sqrt())
-      } else {
-        0.0
-      }
+      scale[k] = if share > 0.0 { share * source.mass() / (squared * squared.sqrt()) } else { 0.0 }
     }
 
     sum.add(offsets, scale)
@@ -149,7 +144,26 @@ inline fn Row.sum_shared_pulls(self, seen: Seen) -> Sum<n> {
   sum
 }
 
-// Sums an even number of sources that are outside the targets' shells, or are the targets.
+// Sums sources that are outside the targets' shells, or are the targets. With two lanes, the
+// divider is quick enough to take them all.
+inline fn Row.sum_by_divider(self, seen: Seen) -> Sum<n> {
+  var sum = Sum<n>.zero()
+  for pick in seen.picks {
+    source = seen.sources[pick]
+    offsets = @offsets_to(source)
+    var scale = [0.0; n]
+    for k in 0..n {
+      squared = above_zero(offsets.squared[k])
+      scale[k] = source.mass() / (squared * squared.sqrt())
+    }
+
+    sum.add(offsets, scale)
+  }
+
+  sum
+}
+
+// Does the same for an even number of sources, with half of them on the multipliers.
 //
 // The work on two sources is too long a chain for the processor to overlap with the next two. So
 // each pass takes four pairs of sources through one stage each.
@@ -230,8 +244,8 @@ inline fn Row.add_pair(self, seen: Seen, at: Int, cubes: Cubes<n>, edit sum: Sum
   var first_scale = [0.0; n], second_scale = [0.0; n]
   for k in 0..n {
     (scale, other) =
-      rounding.bracket_quotient(second.point[3], cubes.second[k], cubes.rough_inverse[k])
-    (first_scale[k], second_scale[k]) = (first.point[3] / cubes.first[k], scale)
+      rounding.bracket_quotient(second.mass(), cubes.second[k], cubes.rough_inverse[k])
+    (first_scale[k], second_scale[k]) = (first.mass() / cubes.first[k], scale)
     doubt = cubes.doubt[k].mul_add(cubes.doubt[k], sum.doubt[k])
     sum.doubt[k] = if scale != other { 1.0 } else { doubt }
   }

@@ -11,7 +11,7 @@ fn plain_pull(target: Source, sources: [Source]) -> Vector {
     inverse = min(target.inverse_shell_squared, source.inverse_shell_squared)
     share = shells.outer_share(squared * inverse)
     if share > 0.0 {
-      pull += offset * (share * source.point[3] / (squared * squared.sqrt()))
+      pull += offset * (share * source.mass() / (squared * squared.sqrt()))
     }
   }
 
@@ -49,7 +49,7 @@ test "so they are when a root is in doubt" {
     inverse_shell_squared: 1e6,
   })
 
-  expect_plain_pulls(sources, sources)
+  expect_plain_pulls(sources + [sources[0]], sources)  // Two targets would use only the divider.
 }
 
 // A pair that's outside its shell is summed with no share at all.

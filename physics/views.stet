@@ -6,6 +6,8 @@ import ./population { Quad }
 // inverted to save a division for each pair.
 pub data Source { point: Quad, inverse_shell_squared: F64 }
 
+pub inline fn Source.mass(self) -> F64 { @point[3] }
+
 // Pulls on nothing, since it has no mass.
 pub const blank = Source { point: [0.0; 4], inverse_shell_squared: 1.0 }
 

@@ -51,9 +51,6 @@ pub fn Scene.new() -> Scene { Scene {} }
 pub simd fn Scene.rebuild(edit self, tree: Octree, members: Population) {
   (count, cells) = (tree.order.size, tree.cells[..])
   resize(edit @sources, count + cells.size + 1, views.blank)
-  resize(edit @spans, cells.size, Span { start: 0, end: 0, after: 0 })
-  resize(edit @outlines, cells.size.ceil_div(8), Outlines {})
-  resize(edit @moments, cells.size, [0.0; 4])
   edit sources = @sources[..]
   for slot, index in tree.order {
     sources[slot] = Source {
@@ -63,36 +60,9 @@ pub simd fn Scene.rebuild(edit self, tree: Octree, members: Population) {
   }
 
   sources[count + cells.size] = views.blank
-  var is_ordinary = true
-  for at in reverse 0..cells.size {
-    cell = cells[at]
-    var sum = [0.0; 4], widest = F64.infinity(), start = cell.start
-    if not tree.is_leaf(at) {
-      // The root is never far from a leaf, so it needs no summary.
-      if at == 0 { break }
-
-      // The bodies are added one by one, so the sum can go on from the first child's.
-      (sum, widest, start) =
-        (@moments[at + 1], sources[count + at + 1].inverse_shell_squared, cells[at + 1].end)
-    }
-
-    for source in sources[start..cell.end] {
-      for k in 0..4 {
-        sum[k] += (if k < 3 { source.point[k] } else { 1.0 }) * source.point[3]
-      }
-
-      widest = lesser(widest, source.inverse_shell_squared)
-    }
-
-    var point = [0.0; 4]
-    for k in 0..4 {
-      point[k] = sum[k] / (if k < 3 { sum[3] } else { 1.0 })
-    }
-
-    @moments[at] = sum
-    sources[count + at] = Source { point, inverse_shell_squared: widest }
-    is_ordinary = is_ordinary & (stray_squared(point, cell.bounds) * widest <= stray_ratio_squared)
-  }
+  @moments.grow_to(cells.size, [0.0; 4])
+  are_centered = summarize(tree, sources[..count], edit @moments, edit sources[count..])
+  @is_ordinary = are_centered and cells.first_items(1).all(root => is_moderate(root.bounds))
 
   @rows.clear()
   for leaf in tree.leaves {
@@ -101,16 +71,57 @@ pub simd fn Scene.rebuild(edit self, tree: Octree, members: Population) {
     }
   }
 
+  resize(edit @spans, cells.size, Span { start: 0, end: 0, after: 0 })
+  @outlines.grow_to(cells.size.ceil_div(8), Outlines {})
   for at, cell in cells {
     @spans[at] = Span { start: cell.start, end: cell.end, after: cell.after }
-    @outlines[at / 8].set(at, cell, sources[count + at].inverse_shell_squared)
+    @outlines[at / 8].set(at, cell, @sources[count + at].inverse_shell_squared)
+  }
+}
+
+// Sets the summary of each cell but the root, which is never far from a leaf. Returns whether all
+// their centers are in their bounds, or almost.
+inline fn summarize(
+  tree: Octree,
+  bodies: [Source],
+  edit moments: [Quad],
+  edit summaries: [Source],
+) -> Bool {
+  var are_centered = true
+  for at in reverse 1..tree.cells.size {
+    cell = tree.cells[at]
+    var sum = [0.0; 4], widest = F64.infinity(), start = cell.start
+    if not tree.is_leaf(at) {
+      // The bodies are added one by one, so the sum can go on from the first child's.
+      (sum, widest) = (moments[at + 1], summaries[at + 1].inverse_shell_squared)
+      start = tree.cells[at + 1].end
+    }
+
+    for body in bodies[start..cell.end] {
+      for k in 0..4 {
+        sum[k] += (if k < 3 { body.point[k] } else { 1.0 }) * body.mass()
+      }
+
+      widest = lesser(widest, body.inverse_shell_squared)
+    }
+
+    var point = [0.0; 4]
+    for k in 0..4 {
+      point[k] = sum[k] / (if k < 3 { sum[3] } else { 1.0 })
+    }
+
+    (moments[at], summaries[at]) = (sum, Source { point, inverse_shell_squared: widest })
+    are_centered =
+      are_centered & (stray_squared(point, cell.bounds) * widest <= stray_ratio_squared)
   }
 
-  @is_ordinary = is_ordinary
-    and cells.first_items(1).all(
-      root => (-root.bounds.low).max(root.bounds.high).max_abs_component()
-        <= summing.largest_coordinate
-    )
+  are_centered
+}
+
+inline fn is_moderate(bounds: Bounds) -> Bool {
+  (low, high) = (bounds.low, bounds.high)
+  lesser(lesser(low.x, low.y), low.z) >= -summing.largest_coordinate
+    and greater(greater(high.x, high.y), high.z) <= summing.largest_coordinate
 }
 
 inline fn stray_squared(point: Quad, bounds: Bounds) -> F64 {
