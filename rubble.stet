@@ -103,11 +103,12 @@ fn Simulation.take_step(edit self) -> List<Merger> fails Problem {
     fail :step_too_long(min(e.ids.0, e.ids.1), max(e.ids.0, e.ids.1))
   }
 
-  @members.launch(@field.pulls, @settings.gravity * @settings.step / 2.0, @settings.step)
+  @members.kick_and_drift(@field.pulls, @settings.half_kick(), @settings.step)
   for detour in outcome.detours { @members.set(detour.index, detour.body, detour.shell_radius) }
   @members.remove(outcome.absorbed)
-  @field.remove(outcome.absorbed)
-  @field.land(edit @members, @settings)
+  @field.update(@members, outcome.absorbed, @settings)
+  @members.kick(@field.pulls, @settings.half_kick())
+  @field.confirm_forecast(@members, @settings)
   @steps_taken += 1
   take outcome.mergers
 }

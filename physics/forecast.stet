@@ -8,6 +8,7 @@ import ./boxes { Bounds, greater, lesser }
 import ./lists { resize }
 import ./neighbors { Paths }
 import ./population { Population, Quad, plus_scaled, vector_of }
+import ./setup { Settings }
 
 // Bodies that meet at once reach each other at moments that differ by rounding. So when two touch,
 // any other that's within this multiple of the touching distance joins them.
@@ -28,6 +29,13 @@ pub data Launch {
   kick: F64,
   step: F64,
 }
+
+pub fn Launch.new(members: Population, pulls: [Quad], order: [Size], settings: Settings) -> Launch {
+  Launch { members, pulls, order, kick: settings.half_kick(), step: settings.step }
+}
+
+// Guesses a launch before the last step's final kick, by letting the same pulls give that too.
+pub fn Launch.with_two_kicks(self) -> Launch { Launch { ..self, kick: 2.0 * @kick } }
 
 pub inline fn Launch.velocity(self, index: Size) -> Quad {
   plus_scaled(@members.velocities[index], @pulls[index], @kick)

@@ -3,6 +3,7 @@
 
 import parallel
 import ./forecast { Forecast, Launch }
+import ./lists { remove_all }
 import ./octree { Octree }
 import ./population { Population, Quad }
 import ./setup { Settings }
@@ -29,104 +30,71 @@ pub type Field {
 // rows, to make up for the forecast.
 data Batches { count: Size, empty: Size, rows_each: Size }
 
-// With fewer bodies than this, a step is over before other threads could help.
-const least_for_threads = 64
-
+// Its forecast is empty, since a run that's never advanced shouldn't pay for one.
 pub fn Field.new(members: Population, settings: Settings) -> Field {
   var field = Field {}
-  field.sum(members, settings, false)
+  field.sum(members, settings, guesses: false)
   field
 }
 
 pub fn Field.next_forecast(self) -> read Forecast { @forecast[0] }
 
+// Returns how the next step begins.
 pub fn Field.launch(self, members: Population, settings: Settings) -> Launch {
-  Launch {
-    members,
-    pulls: @pulls,
-    order: @tree.order,
-    kick: half_kick(settings),
-    step: settings.step,
-  }
+  Launch.new(members, @pulls, @tree.order, settings)
 }
 
-fn half_kick(settings: Settings) -> F64 { settings.gravity * settings.step / 2.0 }
-
-pub fn Field.remove(edit self, indexes: [Size]) { population.remove_all(edit @pulls, indexes) }
-
-pub fn Field.look_ahead(edit self, members: Population, settings: Settings) {
-  launch = Launch {
-    members,
-    pulls: @pulls,
-    order: @tree.order,
-    kick: half_kick(settings),
-    step: settings.step,
-  }
-
-  @forecast[0].update(launch)
+// Sums the pulls again after a drift, in which the bodies at these indexes were absorbed.
+pub fn Field.update(edit self, members: Population, absorbed: [Size], settings: Settings) {
+  remove_all(edit @pulls, absorbed)
+  @sum(members, settings, guesses: uses_threads(members))
 }
 
-// Ends a step, whose drift is over. It sums the pulls, gives the bodies
-// their last kick, and forecasts the next step.
-pub fn Field.land(edit self, edit members: Population, settings: Settings) {
-  guesses = members.points.size >= least_for_threads
-  @sum(members, settings, guesses)
-  members.kick(@pulls, half_kick(settings))
-  if not (guesses and @forecast[0].holds_for(@launch(members, settings))) {
-    @look_ahead(members, settings)
-  }
+// Makes sure of the next step's forecast, once the bodies have had this one's last kick.
+pub fn Field.confirm_forecast(edit self, members: Population, settings: Settings) {
+  launch = Launch.new(members, @pulls, @tree.order, settings)
+  if not (uses_threads(members) and @forecast[0].holds_for(launch)) { @forecast[0].update(launch) }
 }
 
-// Sums the pulls by Barnes and Hut's method.
+// With fewer bodies, a step is over before other threads could help.
+fn uses_threads(members: Population) -> Bool { members.points.size >= 64 }
+
+// Sums the pulls by Barnes and Hut's method. If it `guesses`, one thread meanwhile makes a forecast
+// from the old pulls.
 fn Field.sum(edit self, members: Population, settings: Settings, guesses: Bool) {
   @tree.rebuild(members.points)
   @scene.rebuild(@tree, members)
-  batches = Batches.new(members.points.size, @scene.rows.size)
+  (rows, angle) = (@scene.rows[..], settings.opening_angle)
+  batches = Batches.new(members, rows.size)
+  room = batches.rows_each * widest_row
   @views.grow_to(batches.count, View.new())
-  @sums.grow_to(batches.count * batches.rows_each * widest_row, [0.0; 4])
+  @sums.grow_to(batches.count * room, [0.0; 4])
   edit views = @views[..]
   edit sums = @sums[..]
-  angle = settings.opening_angle
-  if members.points.size < least_for_threads {
-    sum_rows(@scene, @scene.rows, angle, edit views[0], edit sums)
-  } else {
-    // The guess is that the old pulls will do for both of the kicks before the next drift.
-    guess = Launch {
-      members,
-      pulls: @pulls,
-      order: @tree.order,
-      kick: 2.0 * half_kick(settings),
-      step: settings.step,
-    }
-
+  if uses_threads(members) {
+    guess = Launch.new(members, @pulls, @tree.order, settings).with_two_kicks()
     edit forecasts = @forecast[..]
+
+    // A pass shouldn't allocate, or a short loop stays on one thread.
     parallel.each_index(batches.count, k => {
       if k == 0 and guesses { forecasts[k].update(guess) }
       if k >= batches.empty {
-        rows = @scene.rows[(k - batches.empty) * batches.rows_each..].first_items(batches.rows_each)
-        sum_rows(
-          @scene,
-          rows,
-          angle,
-          edit views[k],
-          edit sums.chunk(k, batches.rows_each * widest_row),
-        )
+        own = rows[(k - batches.empty) * batches.rows_each..].first_items(batches.rows_each)
+        sum_rows(@scene, own, angle, edit views[k], edit sums.chunk(k, room))
       }
     })
+  } else {
+    sum_rows(@scene, rows, angle, edit views[0], edit sums)
   }
 
   @pulls.grow_to(members.points.size, [0.0; 4])
-  collect(
-    @sums[batches.empty * batches.rows_each * widest_row..],
-    @scene.rows,
-    @tree.order,
-    edit @pulls,
-  )
+  collect(@sums[batches.empty * room..], rows, @tree.order, edit @pulls)
   cancel_net_force(members.points, edit @pulls)
 }
 
-fn Batches.new(bodies: Size, rows: Size) -> Batches {
-  if bodies < least_for_threads { return Batches { count: 1, empty: 0, rows_each: rows } }
+fn Batches.new(members: Population, rows: Size) -> Batches {
+  if not uses_threads(members) { return Batches { count: 1, empty: 0, rows_each: rows } }
+  bodies = members.points.size
   rows_each = (rows / 4).isqrt()
   full = rows.ceil_div(rows_each)
 
@@ -154,7 +122,7 @@ fn sum_rows(scene: Scene, rows: [Row], opening_angle: F64, edit view: View, edit
 // Puts the sums in the bodies' order.
 simd fn collect(sums: [Quad], rows: [Row], order: [Size], edit pulls: [Quad]) {
   for at, row in rows {
-    // Spare lanes repeat the last target, so copying them all saves a branch.
+    // Copying the last target again for each spare lane saves a branch.
     for k in 0..widest_row {
       lane = min(k, row.end - row.start - 1)
       pulls[order[row.start + lane]] = sums[at * widest_row + lane]

@@ -2,6 +2,7 @@
 // instruction for all three axes.
 
 import vectors { vec3 }
+import ./lists { remove_all }
 import ./matter { Body, Vector }
 import ./setup { Settings }
 import ./shells
@@ -71,7 +72,7 @@ pub simd fn Population.kick(edit self, pulls: [Quad], scale: F64) {
 }
 
 // Kicks the bodies, and then moves them in straight lines.
-pub simd fn Population.launch(edit self, pulls: [Quad], scale: F64, step: F64) {
+pub simd fn Population.kick_and_drift(edit self, pulls: [Quad], scale: F64, step: F64) {
   require pulls.size == @velocities.size, @points.size == @velocities.size
 
   for i, edit velocity in @velocities {
@@ -85,13 +86,4 @@ pub fn Population.remove(edit self, indexes: [Size]) {
   remove_all(edit @traits, indexes)
   remove_all(edit @points, indexes)
   remove_all(edit @velocities, indexes)
-}
-
-pub fn remove_all<T: Plain>(edit items: List<T>, indexes: [Size]) {
-  for gone, index in indexes {
-    end = indexes.get(gone + 1) else items.size
-    items.copy_items(index + 1, index - gone, end - index - 1)
-  }
-
-  items.truncate(items.size - indexes.size)
 }

@@ -15,3 +15,6 @@ pub data Settings {
   // this is the most checks there may be. The default is some seconds' worth.
   max_checks: Size = 30_000_000,
 }
+
+// Returns the velocity that a pull of 1 gives in half a step.
+pub fn Settings.half_kick(self) -> F64 { @gravity * @step / 2.0 }
