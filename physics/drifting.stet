@@ -31,6 +31,9 @@ data Track {
   is_absorbed: Bool = false,
 }
 
+// Up to this many bodies, trying them all is quicker than keeping `paths` up to date.
+const too_few_to_search = 6
+
 type Action = kick(Kick) | touch
 
 // The next thing that will happen to two tracks, unless either one's line changes first.
@@ -88,7 +91,7 @@ pub fn follow(launch: Launch, forecast: Forecast, settings: Settings, start_time
   state.events = Heap.of(state.first_events(forecast.pairs), is_sooner)
   if state.events.is_empty() { return Outcome {} }
 
-  state.paths = forecast.paths
+  if launch.order.size > too_few_to_search { state.paths = forecast.paths }
   while state.events.pop(is_sooner) is some(event) {
     if not event.is_current(state.tracks) { continue }
     match event.action {
@@ -176,12 +179,18 @@ fn Drift.first_events(edit self, pairs: [(Size, Size)]) -> List<Event> {
 
 // Sets `neighbors` to the tracks whose paths overlap this one's, in the order of their slots.
 fn Drift.find_neighbors(edit self, one: Size) {
-  @paths.find_neighbors(@tracks[one].slot, edit @nearby)
   @neighbors.clear()
-  for i in 0..@nearby.size {
-    other = @place_of(@nearby[i])
-    if @tracks[one].box.overlaps(@tracks[other].box) { @neighbors.push(other) }
+  if @places.size <= too_few_to_search {
+    for slot in 0..@places.size { @try_neighbor(one, slot) }
+  } else {
+    @paths.find_neighbors(@tracks[one].slot, edit @nearby)
+    for i in 0..@nearby.size { @try_neighbor(one, @nearby[i]) }
   }
+}
+
+inline fn Drift.try_neighbor(edit self, one: Size, slot: Size) {
+  other = @place_of(slot)
+  if other != one and @tracks[one].box.overlaps(@tracks[other].box) { @neighbors.push(other) }
 }
 
 fn Drift.next_event(self, one: Size, other: Size, now: F64) -> Event? {
@@ -209,7 +218,7 @@ fn Drift.offset(self, from: Size, to: Size, now: F64) -> Vector {
 fn Drift.replan(edit self, one: Size) -> Int {
   @tracks[one].version += 1
   @tracks[one].box = @tracks[one].path(@step)
-  @paths.reroute(@tracks[one].slot, @tracks[one].box)
+  if @places.size > too_few_to_search { @paths.reroute(@tracks[one].slot, @tracks[one].box) }
   @find_neighbors(one)
   for other in @neighbors {
     if @next_event(one, other, @tracks[one].since) is some(event) { @events.push(event, is_sooner) }

@@ -52,15 +52,16 @@ pub fn Kick.weight(self, ratio_squared: F64) -> F64 {
 
 // Returns a pair's first kick after `now`, if there's one before the ordinary step ends.
 pub fn next_kick(approach: Approach, radius: F64, now: F64) -> Kick? {
-  var next: Kick? = none, soonest = 1.0, shell = radius, steps = 1.0
+  var next: Kick? = none, soonest = 1.0, shell = radius, steps = 1.0, length = 1.0
   for _ in 1..=deepest_level {
     inside = approach.within(shell) else break
     if now + inside.start >= soonest { break }
     steps *= 4.0
+    length /= 4.0
     shell /= 2.0
 
     // This is exact, since `steps` is a power of two. So pairs agree on when a level kicks.
-    at = (((now + inside.start) * steps - 0.5).floor() + 1.5) / steps
+    at = (((now + inside.start) * steps - 0.5).floor() + 1.5) * length
     if at < soonest and at <= now + inside.end { (soonest, next) = (at, Kick { at, steps }) }
   }
 

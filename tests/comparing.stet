@@ -142,7 +142,13 @@ fn advance_plainly(edit run: Run, steps: Size) -> Outcome {
 
 fn main() -> u8 {
   for shape in Shape.all {
-    for (count, seeds, steps) in [(12, 200, 50), (70, 100, 20), (400, 30, 10), (3000, 4, 4)] {
+    for (count, seeds, steps) in [
+      (2, 100, 50),
+      (12, 200, 50),
+      (70, 100, 20),
+      (400, 30, 10),
+      (3000, 4, 4),
+    ] {
       if shape is :extremes and count > 400 { continue }  // Thousands would all be neighbors.
       for seed in 0..seeds {
         if Trial.new(shape, count + seed % 9, seed).difference(3, steps) is some(difference) {
