@@ -53,7 +53,7 @@ pub type Simulation {
 // Begins a run at time 0. The star is one of the bodies.
 export fn Simulation.new(settings: Settings, bodies: [Body]) -> Simulation fails Problem {
   claim succeeds == (is_usable(settings) and are_usable(bodies))
-  tested claim if succeeds { identical(result.bodies(), bodies) }
+  claim if succeeds { result.members.has_just(bodies) }
 
   check_settings(settings)
   check_bodies(bodies)
@@ -62,7 +62,11 @@ export fn Simulation.new(settings: Settings, bodies: [Body]) -> Simulation fails
 }
 
 // Returns the bodies that are left, in the order that they were given.
-export fn Simulation.bodies(self) -> List<Body> { @members.bodies() }
+export fn Simulation.bodies(self) -> List<Body> {
+  claim @members.has_just(result)
+
+  @members.bodies()
+}
 
 // Returns the time that the bodies have reached, which is a whole number of steps.
 export fn Simulation.time(self) -> F64 { F64(@steps_taken) * @settings.step }
@@ -97,7 +101,7 @@ export fn Simulation.force_error(self) -> ForceError {
 // Leapfrog, as kick, drift, kick. Its errors in energy cancel over a lap as long as every step is
 // the same length, which is why there's no short step to reach an exact time.
 fn Simulation.take_step(edit self) -> List<Merger> fails Problem {
-  tested claim if fails { identical(self, old self) }
+  claim if fails { identical(self, old self) }
 
   outcome = @follow() catch e {
     fail :step_too_long(min(e.ids.0, e.ids.1), max(e.ids.0, e.ids.1))

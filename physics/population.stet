@@ -37,6 +37,8 @@ pub data Population {
 }
 
 pub fn Population.new(bodies: [Body], settings: Settings) -> Population {
+  claim result.has_just(bodies)
+
   Population {
     traits: bodies.map(
       body => Traits.new(body, shells.first_radius(body.mass, settings.gravity, settings.step))
@@ -46,7 +48,17 @@ pub fn Population.new(bodies: [Body], settings: Settings) -> Population {
   }
 }
 
+// Whether it holds these bodies, in this order.
+pub spec fn Population.has_just(self, bodies: [Body]) -> Bool {
+  @traits.size == bodies.size
+    and @points.size == bodies.size
+    and @velocities.size == bodies.size
+    and every i, body in bodies { identical(@body(i), body) }
+}
+
 pub fn Population.body(self, index: Size) -> Body {
+  require index < @traits.size, index < @points.size, index < @velocities.size
+
   (traits, point) = (@traits[index], @points[index])
   Body {
     id: traits.id,
@@ -57,7 +69,14 @@ pub fn Population.body(self, index: Size) -> Body {
   }
 }
 
-pub fn Population.bodies(self) -> List<Body> { List.filled_by(@traits.size, index => @body(index)) }
+pub fn Population.bodies(self) -> List<Body> {
+  require @points.size == @traits.size, @velocities.size == @traits.size
+
+  claim never panics
+  claim @has_just(result)
+
+  List.filled_by(@traits.size, index => @body(index))
+}
 
 pub fn Population.set(edit self, index: Size, body: Body, shell_radius: F64) {
   @traits[index] = Traits.new(body, shell_radius)
