@@ -14,7 +14,7 @@ import ./setup { Settings }
 // any other that's within this multiple of the touching distance joins them.
 pub const rounding_allowance = 1.0 + 1e-9
 
-// Returns how near a body's center has to come to another's box for anything to happen.
+// Returns how far a body's box reaches beyond the path of its center.
 pub inline fn reach_of(radius: F64, shell_radius: F64) -> F64 {
   greater(radius * rounding_allowance, shell_radius)
 }
@@ -81,7 +81,8 @@ pub simd fn Forecast.update(edit self, launch: Launch) {
       sizes[k] = launch.pulls[index][k].abs() * bend + motion[k].abs() * 1e-12
     }
 
-    // Outside its shell, an orbit turns by under 1/22 in a step, and its pull changes by as much.
+    // Outside a star's shell, an orbit turns by under 1/22 of a radian in a step, and its pull
+    // changes by as much. So an eighth of what the pull adds to the motion is nearly always enough.
     slack = sizes[0] + sizes[1] + sizes[2] + reach / 64.0
 
     // These add in the order that `Bounds.swept` does, so rounding can't make the box the narrower.

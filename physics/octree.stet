@@ -1,5 +1,5 @@
-// Sorts points into nested cells. Gravity and the search for collisions each keep their own facts
-// about the cells, in lists that run parallel to `cells`.
+// Sorts points into nested cells. Gravity keeps its own facts about the cells, in lists that run
+// parallel to `cells`, and the search for collisions uses their order.
 
 import masks
 import ./boxes { Bounds, greater, lesser }

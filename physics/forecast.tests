@@ -1,0 +1,54 @@
+import random { Rng }
+import vectors { vec3 }
+import ./lines { Approach }
+import ./matter { Body, Vector }
+import ./samples { ball, xy }
+
+const coasting = Settings { gravity: 0.0, step: 1.0 }
+
+// Forecasts from one set of bodies. Returns its pairs, or none if it doesn't hold for another.
+fn pairs_if_it_holds(guessed: [Body], actual: [Body]) -> List<(Size, Size)>? {
+  pulls = List.filled(guessed.size, [0.0; 4])
+  order = List<Size>.filled_by(guessed.size, index => index)
+  (before, after) = (Population.new(guessed, coasting), Population.new(actual, coasting))
+  var forecast = Forecast.new()
+  forecast.update(Launch.new(before, pulls, order, coasting))
+  if forecast.holds_for(Launch.new(after, pulls, order, coasting)) { forecast.pairs } else { none }
+}
+
+fn any_vector(edit rng: Rng) -> Vector { vec3(rng.float(), rng.float(), rng.float()) * 2.0 - 1.0 }
+
+fn will_touch(a: Body, b: Body) -> Bool {
+  approach = Approach.new(b.position - a.position, b.velocity - a.velocity)
+  approach.within(a.radius + b.radius) is some(touching) and touching.start <= 1.0
+}
+
+test "a forecast that holds has every pair that will touch" (seed: u32) {
+  var rng = random.new(seed)
+  actual =
+    List.filled_by(40, id => ball(id, any_vector(edit rng) * 6.0, any_vector(edit rng) * 3.0))
+  guessed =
+    actual.map(body => Body { ..body, velocity: body.velocity + any_vector(edit rng) / 129.0 })
+  pairs = pairs_if_it_holds(guessed, actual) else panic("the guesses were within their slack")
+  for b in 0..actual.size {
+    for a in 0..b {
+      if will_touch(actual[a], actual[b]) { expect pairs.has((a, b)) }
+    }
+  }
+}
+
+test "however wrong the guess was, a forecast that missed a touch doesn't hold" {
+  toward = each(vec3(1.0, 0.0, 0.0), vec3(0.0, -1.0, 0.0), vec3(0.0, 0.0, 1.0))
+  gap = each(0.001, 0.005, 0.02, 0.04, 0.1, 5.0)
+  guessed = [ball(0, xy(0.0, 0.0)), ball(1, toward * (2.0 + gap), toward * 0.05)]
+  actual = [Body { ..guessed[0], velocity: toward * (0.051 + gap) }, guessed[1]]
+  expect will_touch(actual[0], actual[1])
+  expect pairs_if_it_holds(guessed, actual) is none
+}
+
+test "a guess that just misses is covered by its slack" {
+  guessed = [ball(0, xy(0.0, 0.0)), ball(1, xy(3.005, 0.0), xy(-1.0, 0.0))]
+  actual = [ball(0, xy(0.0, 0.0), xy(0.007, 0.0)), guessed[1]]
+  expect will_touch(actual[0], actual[1]) and not will_touch(guessed[0], guessed[1])
+  expect pairs_if_it_holds(guessed, actual)?.size == 1
+}
