@@ -23,4 +23,4 @@
 - A step's mergers are reported when that step is over. Their velocities are those of leapfrog's drift, so they can differ from the true ones by half a step's kick.
 - Gravity fades out when a pair is within 1/65,536 of the distance where its close pass began, so points with no radius pass through each other. At rocky densities that only happens with steps of decades.
 - No body is removed for flying far away.
-- The results are the same on any number of cores.
+- The results are the same on any number of cores, and with any width of vectors.

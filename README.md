@@ -7,7 +7,7 @@ A gravity library for Rust that advances thousands of bodies around a star, merg
 stet build --lib rust rubble.stet -o dist/rust
 cargo run --release --manifest-path hosts/rust/Cargo.toml
 ```
-The demo in hosts/rust scatters 3,000 rocks, with inflated radii so that they meet sooner. It runs them for 1,000 years in about ten seconds, and prints the planets and the largest one's family tree. Add `-- 500 200` for 500 rocks and 200 years.
+The demo in hosts/rust scatters 3,000 rocks, with inflated radii so that they meet sooner. It runs them for 1,000 years in about three seconds, and prints the planets and the largest one's family tree. Add `-- 500 200` for 500 rocks and 200 years.
 
 ## Call it
 Add `stet_rubble = { path = "dist/rust" }` to your dependencies, with the path from your crate.
@@ -50,15 +50,21 @@ fn main() -> Result<(), Box<dyn std::error::Error>> {
 | `opening_angle` | The default of 0.7 gives a disk errors of about 0.2%. Smaller is slower and more exact, and 0 sums every pair. |
 | `max_checks` | Limits one step's work on close passes. A step in the wrong units fails with `StepTooLong` in seconds, and the run stays at its last whole step. |
 
-On four cores a step takes about 2 ms for 3,000 rocks, 8 ms for 10,000 and 0.1 s for 100,000. Time and memory grow with the square of the count if the bodies are all close together: 5,000 that all overlap take 1.7 GB.
+On four cores with AVX-512, a step takes about 0.6 ms for 3,000 rocks, 3 ms for 10,000 and 55 ms for 100,000. Time and memory grow with the square of the count if the bodies are all close together: 5,000 that all overlap take 1 GB.
+
+A whole run, from 5,000 rocks to a dozen planets in 2,000 years, takes about 5 s and 8 MB. To time it:
+```sh
+cargo run --release --manifest-path hosts/rust/Cargo.toml --example whole_run
+```
 
 ## How it works
 - **Steps** are leapfrog: kick, drift, kick (rubble.stet). The kicks come from an octree (physics/gravity.stet).
 - **Close passes** aren't softened. As a pair closes in, its pull is handed smoothly to shorter and shorter steps, while the rest of the disk takes whole ones (physics/shells.stet). Distant bodies still pull only once a step, so to follow the star's tide on a moon, keep the step under a tenth of the moon's lap.
 - **Collisions** are found on the straight lines that bodies follow between kicks, at the moment that their surfaces meet, and are handled in order of time (physics/drifting.stet). Those lines are as true as the step is short.
+- **Speed** comes from summing eight bodies' pulls side by side (physics/summing.stet), and from looking for the next step's collisions while gravity is still being summed (physics/forecast.stet). Neither changes an answer. tests/plain has the same step written plainly, so read that first, and change it first.
 
 ## What's proved
-- A simulation is made, with just the bodies that you gave, if and only if every number is in range and no id is repeated.
+- A simulation is made, with just the bodies that you gave, if and only if every number is in range and no id is repeated. `bodies()` returns just those that it holds.
 - A negative or NaN duration is refused and changes nothing. A step that fails changes nothing.
 - A merged body's mass is the floating-point sum of its parents', however many they are. Its momentum on each axis is their sum to 15 digits, or to within a speed of 1e-30, for a total mass from 1e-20 to 1e36 and a momentum up to 1e39. Other sizes are only tested, and so is finding the parents.
 
@@ -69,6 +75,9 @@ On four cores a step takes about 2 ms for 3,000 rocks, 8 ms for 10,000 and 0.1 s
 | Every merger is reported once, in order, and a run keeps its mass and momentum | A ledger kept from the callbacks (tests/disks.tests), and 5,000 rocks from Rust |
 | A lone planet stays in its orbit | 5,000 laps at eccentricities up to 0.99. The orbit's size holds to 0.05%, apart from a passing wobble of under 0.5% near the star (hosts/rust/tests) |
 | The tree is close to direct summation | Disks and clouds (tests/tree.tests) |
+| The tuned step gives the plain one's bodies, mergers and failures, to the bit | Generated disks, clouds, lattices and extremes, of up to 3,000 bodies, with and without AVX-512 (tests/comparing.stet) |
 | Numbers that are accepted never overflow | Generated extremes (tests/disks.tests) |
 
-Indexes and counts are checked at run time. test/hosts.sh builds the crate and runs the Rust tests, including the example above.
+One fault is known. Two bodies that are almost touching can merge too soon if they close by under about 1e-154 in a step, or 1e-154 of their size, because the square of that speed underflows.
+
+Indexes and counts are checked at run time. test/hosts.sh builds the crate and runs the Rust tests, including the example above, and test/comparing.sh compares the two versions at full size.
