@@ -78,13 +78,31 @@ export fn Simulation.time(self) -> F64 { F64(@steps_taken) * @settings.step }
 // simulation is closed, so a callback that can fail should keep its error for after the call.
 export fn Simulation.advance(edit self, duration: F64, on_merger: fn(Merger)) fails Problem {
   claim if not duration >= 0.0 { fails and identical(self, old self) }
+  claim if succeeds {
+    identical(@time_asked, old @time_asked + duration)
+      and (@time_asked / @settings.step).round().to_int() is some(nearest)
+      and @steps_taken == max(nearest, old @steps_taken)
+  }
+
+  // After a step fails, the next call's duration counts from the last whole step.
+  claim if fails {
+    if @steps_taken == old @steps_taken {
+      identical(self, old self)
+    } else {
+      identical(@time_asked, @time())
+    }
+  }
 
   if not duration >= 0.0 { fail :bad_duration }
   time_asked = @time_asked + duration
   last_step = (time_asked / @settings.step).round().to_int() else fail :bad_duration
   while @steps_taken < last_step {
+    invariant identical(@settings, old @settings)
+    invariant identical(self, old self)
+      or (old @steps_taken < @steps_taken <= last_step and identical(@time_asked, @time()))
+
     mergers = @take_step()
-    @time_asked = @time()  // If a later step fails, the next call's duration counts from here.
+    @time_asked = @time()
     for merger in mergers { on_merger(merger) }
   }
 
@@ -102,6 +120,8 @@ export fn Simulation.force_error(self) -> ForceError {
 // the same length, which is why there's no short step to reach an exact time.
 fn Simulation.take_step(edit self) -> List<Merger> fails Problem {
   claim if fails { identical(self, old self) }
+  claim if succeeds { @steps_taken == old @steps_taken + 1 }
+  claim identical(@settings, old @settings)
 
   outcome = @follow() catch e {
     fail :step_too_long(min(e.ids.0, e.ids.1), max(e.ids.0, e.ids.1))

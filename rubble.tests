@@ -43,16 +43,32 @@ test "a bad duration is refused, and the run can go on" {
   expect simulation.bodies()[0].position.x.is_near(2.0, 1e-12)
 }
 
-test "a step that needs too much work fails, and keeps the run at the last whole step" {
-  settings = Settings { gravity: 1.0, step: 1.0, max_checks: 100 }
-  falling =
+// Returns two bodies that fall together for over 60 steps, and then need too many checks.
+fn falling_pair() -> Simulation {
+  bodies =
     [ball(3, xy(0.0, 0.0)), ball(8, xy(20.0, 0.0))].map(body => Body { ..body, radius: 1e-3 })
-  var stopped = Simulation.new(settings, falling), finished = Simulation.new(settings, falling)
+  Simulation.new(Settings { gravity: 1.0, step: 1.0, max_checks: 100 }, bodies)
+}
+
+test "a step that needs too much work fails, and keeps the run at the last whole step" {
+  var stopped = falling_pair(), finished = falling_pair()
   expect stopped.advance(100.0, _ => {}) fails :step_too_long(3, 8)
   expect stopped.time() > 60.0
   finished.advance(stopped.time(), _ => {})
   expect stopped.bodies() == finished.bodies()
   expect stopped.advance(0.0, _ => {}) succeeds
+}
+
+test "after a step fails, the next duration counts from the last whole step" {
+  var simulation = falling_pair()
+  simulation.advance(each(0.0, 10.4), _ => {})
+  expect simulation.advance(100.0, _ => {}) fails :step_too_long(3, 8)
+  stopped_at = simulation.time()
+
+  // The step that failed is tried again as soon as it's the nearest, and no sooner.
+  expect simulation.advance(0.4, _ => {}) succeeds
+  expect simulation.advance(0.2, _ => {}) fails :step_too_long(3, 8)
+  expect simulation.time() == stopped_at
 }
 
 test "two points at rest that almost coincide don't hang the call" {
