@@ -52,6 +52,9 @@ pub fn Field.update(edit self, members: Population, absorbed: [Size], settings: 
 
 // Makes sure of the next step's forecast, once the bodies have had this one's last kick.
 pub fn Field.confirm_forecast(edit self, members: Population, settings: Settings) {
+  // A guess is only kept if it held.
+  claim Forecast.update called or (old self).next_forecast().holds_for(@launch(members, settings))
+
   launch = Launch.new(members, @pulls, @tree.order, settings)
   if not (uses_threads(members) and @forecast[0].holds_for(launch)) { @forecast[0].update(launch) }
 }
