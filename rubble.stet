@@ -112,8 +112,7 @@ export fn Simulation.advance(edit self, duration: F64, on_merger: fn(Merger)) fa
 // Checks the tree against direct summation, for the bodies as they are now. It visits every pair,
 // so it costs as much as dozens of steps.
 export fn Simulation.force_error(self) -> ForceError {
-  shell_radii = @members.traits.map(traits => traits.shell_radius)
-  direct.measure_error(@bodies(), shell_radii, @field.pulls.map(population.vector_of))
+  direct.measure_error(@bodies(), @settings, @field.pulls.map(population.vector_of))
 }
 
 // Leapfrog, as kick, drift, kick. Its errors in energy cancel over a lap as long as every step is

@@ -109,7 +109,7 @@ fn Trial.difference(self, calls: Size, steps_per_call: Size) -> Difference? {
     if found.bodies != expected.bodies { return :bodies }
   }
 
-  error = direct.measure_error(plain.bodies, plain.field.shell_radii, plain.field.pulls)
+  error = direct.measure_error(plain.bodies, @settings, plain.field.pulls)
   if fast.force_error() != error { :force_error } else { none }
 }
 

@@ -35,7 +35,10 @@ test "the error is small in a round cloud too, with a body far away" {
 
 test "the check reports a wrong pull, however heavy the star is" {
   bodies = [Body { ..star(), mass: 1000.0 }, ball(1, xy(10.0, 0.0))]
-  error = direct.measure_error(bodies, [1.0, 1.0], [xy(0.01, 0.0), xy(-10.0, 0.001)])
+  error = direct.measure_error(bodies, Settings { ..usual, step: 1e-3 }, [
+    xy(0.01, 0.0),
+    xy(-10.0, 0.001),
+  ])
   expect error.typical.is_near(0.1, 1e-9) and error.worst.is_near(0.1 * F64(2).sqrt(), 1e-9)
 }
 
@@ -55,4 +58,41 @@ test "rounding isn't reported as a large error when the star's company is a spec
   speck = Body { ..ball(1, xy(1.0126692741607868e49, -7.7e48)), mass: 1e-50 }
   expect error_at(0.7, [Body { ..star(), mass: 1e-20 }, speck]).worst < 1e-5
   expect error_at(0.7, disk(1, 50, 1e-30, 1e-4)).worst < 1e-5
+}
+
+// With a step of 1/16, the star's shell has a radius of the cube root of 2.
+const sixteenths = Settings { gravity: 1.0, step: 0.0625 }
+
+type Thousandths = Int where 1 <= it <= 1500
+
+test "the tree leaves out the same share of a close pair's pull as the check" (far: Thousandths) {
+  rock = Body { ..ball(1, xy(F64(far) / 1000.0, 0.0)), mass: 0.5 }
+  expect Simulation.new(sixteenths, [star(), rock]).force_error().worst < 1e-4
+}
+
+test "nor is there an error where that share begins, or ends" {
+  distance = F64(2).cbrt() * each(0.5, 1.0) * (1.0 + F64(each(-4..=4)) * F64.epsilon())
+  rock = Body { ..ball(1, xy(0.6, 0.8) * distance), mass: 0.5 }
+  expect Simulation.new(sixteenths, [star(), rock]).force_error().worst < 1e-4
+}
+
+test "the tree gives a merged body the wider shell of its new mass" {
+  bodies = [star(), Body { ..star(), id: 1 }, Body { ..star(), id: 2, position: xy(1.3, 0.0) }]
+  var simulation = Simulation.new(sixteenths, bodies)
+  simulation.advance(sixteenths.step, _ => {})
+  expect simulation.bodies().size == 2 and simulation.force_error().worst < 1e-10
+}
+
+test "whole steps and short ones add up to Newton's pull, at any distance" (far: Thousandths) {
+  // The two go round each other in a circle, by up to 0.18 of a radian in each of a level's steps.
+  // Leapfrog's error is about an eighth of the square of that.
+  distance = 0.1 + F64(far) / 1000.0
+  rate = (2.0 / distance.powi(3)).sqrt()
+  rock = Body { ..star(), id: 1, position: xy(distance, 0.0), velocity: xy(0.0, rate * distance) }
+  var simulation = Simulation.new(sixteenths, [star(), rock])
+  simulation.advance(sixteenths.step, _ => {})
+  [a, b] = simulation.bodies() else panic("they merged")
+  angle = rate * sixteenths.step
+  expected = xy(-angle.sin(), angle.cos()) * rate * distance
+  expect (b.velocity - a.velocity - expected).length() < 4e-3 * angle * rate * distance
 }
