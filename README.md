@@ -78,6 +78,4 @@ cargo run --release --manifest-path hosts/rust/Cargo.toml --example whole_run
 | The tuned step gives the plain one's bodies, mergers and failures, to the bit | Generated disks, clouds, lattices and extremes, of up to 3,000 bodies, with and without AVX-512 (tests/comparing.stet) |
 | Numbers that are accepted never overflow | Generated extremes (tests/disks.tests) |
 
-One fault is known. Two bodies that are almost touching can merge too soon if they close by under about 1e-154 in a step, or 1e-154 of their size, because the square of that speed underflows.
-
 Indexes and counts are checked at run time. test/hosts.sh builds the crate and runs the Rust tests, including the example above, and test/comparing.sh compares the two versions at full size.

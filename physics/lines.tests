@@ -1,3 +1,6 @@
+import random { Rng }
+import vectors { vec3 }
+import ./exact { comes_within, size_of }
 import ./samples { xy }
 
 fn within_5(offset: Vector, velocity: Vector) -> Interval? {
@@ -17,4 +20,45 @@ test "bodies are in range during a pass, a graze or a rest, but never in the pas
 test "a hit is told from a near miss at a trillion radii" {
   expect within_5(xy(5e12, 4.999), xy(-1e13, 0.0)) is not none
   expect within_5(xy(5e12, 5.001), xy(-1e13, 0.0)) is none
+}
+
+test "a speed too small to square doesn't bring a touch forward" {
+  crawl = each(1e-155, 1e-162, 1e-300)
+  touching = Approach.new(xy(1.9, 1.9), xy(-crawl, -crawl)).within(2.0) else panic("it's head on")
+  expect (touching.start * crawl).is_near(1.9 - F64(2).sqrt(), 1e-15)
+}
+
+fn any_direction(edit rng: Rng) -> Vector { vec3(rng.normal(), rng.normal(), rng.normal()) }
+
+test "the first touch is that of exact arithmetic, at any size and speed" (seed: u32) {
+  var rng = random.new(seed)
+  for _ in 0..10 {
+    offset = any_direction(edit rng) * F64(10).powi(rng.between(-300, 100))
+    distance = size_of(offset) * F64(10).pow(0.2 - [1.0, 12.0][rng.below(2)] * rng.float())
+
+    // It's aimed at a graze or thereabouts, at about the speed to get there or at any speed at all.
+    aim = (any_direction(edit rng) * distance - offset) / size_of(offset)
+    velocity = aim * [3.0 * size_of(offset), F64(10).powi(rng.between(-320, 100))][rng.below(2)]
+
+    // The second term is for a touch that's too soon for an F64 to say when.
+    rounding = 2e-15 * size_of(offset) + 1e-307 * size_of(velocity)
+    start = Approach.new(offset, velocity).within(distance)?.start else 2.0
+    if start <= 1.0 {
+      expect comes_within(offset, velocity, start, distance + rounding)
+    }
+
+    if start > 0.0 {
+      expect not comes_within(offset, velocity, min(start, 1.0), distance - rounding)
+    }
+  }
+}
+
+test "an ordinary approach has the same times in its own units, to the bit" (seed: u32) {
+  var rng = random.new(seed)
+  offset = any_direction(edit rng) * F64(10).powi(rng.between(-29, 29))
+  distance = size_of(offset) * F64(10).pow(1.0 - 6.0 * rng.float())
+  aim = (any_direction(edit rng) * distance - offset) / size_of(offset)
+  velocity = aim * F64(10).powi(rng.between(-29, 28))
+  expect Approach.new(offset, velocity).within(distance)
+    == Approach.in_own_units(offset, velocity).within(distance)
 }
