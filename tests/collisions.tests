@@ -78,6 +78,18 @@ test "bodies that start out overlapping merge at once, even if they're parting o
   expect coast(List.filled_by(40, id => ball(id, xy(3.0, 3.0)))).mergers[0].parents.size == 40
 }
 
+test "with no gravity there are no close passes, however heavy and near the bodies are" {
+  points = [ball(1, xy(0.0, 0.0)), ball(2, xy(1e-4, 0.0))].map(body => Body {
+    ..body,
+    mass: 1e50,
+    radius: 0.0,
+  })
+
+  var simulation = Simulation.new(Settings { gravity: 0.0, step: 1.0, max_checks: 0 }, points)
+  simulation.advance(1.0, _ => {})
+  expect simulation.bodies() == points
+}
+
 // A slow model with no steps and no tree, which merges the soonest pair, and all that touch them,
 // until time 1. The bodies are in order of id.
 fn model(start: [Body]) -> Outcome {

@@ -141,7 +141,8 @@ fn Drift.next_event(self, slot: Size, other: Size, now: F64) -> Event? {
   approach = Approach.new(@offset(slot, other, now), (b.body.velocity - a.body.velocity) * @step)
   slots = (slot, other)
   versions = (a.version, b.version)
-  kick = shells.next_kick(approach, max(a.shell_radius, b.shell_radius), now)
+  shell = max(a.shell_radius, b.shell_radius)
+  kick = if @gravity > 0.0 { shells.next_kick(approach, shell, now) } else { none }
   if approach.within(a.body.radius + b.body.radius) is some(touching) {
     at = now + touching.start
     if at <= 1.0 and at < (kick?.at else F64.infinity()) {
