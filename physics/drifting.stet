@@ -309,5 +309,5 @@ fn Drift.clump(edit self, event: Event) -> List<Size> {
 
 fn Drift.are_touching(self, one: Size, other: Size, now: F64) -> Bool {
   reach = (@tracks[one].body.radius + @tracks[other].body.radius) * rounding_allowance
-  not @tracks[other].is_absorbed and @offset(one, other, now).length() <= reach
+  not @tracks[other].is_absorbed and lines.length_of(@offset(one, other, now)) <= reach
 }

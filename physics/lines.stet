@@ -40,6 +40,12 @@ pub inline fn Approach.within(self, distance: F64) -> Interval? {
   Interval { start: times.start * @time_unit, end: times.end * @time_unit }
 }
 
+// Unlike `length`, this is right for a vector that's too small to square.
+pub fn length_of(vector: Vector) -> F64 {
+  unit = unit_for(vector)
+  (vector * inverse_of(unit)).length() * unit
+}
+
 // Rounds the vector's largest component down to a power of two, but not to a subnormal.
 inline fn unit_for(vector: Vector) -> F64 {
   (x, y, z) = (vector.x.abs(), vector.y.abs(), vector.z.abs())

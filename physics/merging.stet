@@ -21,13 +21,12 @@ pub fn merge(parents: [Body]) -> Body {
   claim carries(result.mass, result.velocity.y, total_momentum(parents).y)
   claim carries(result.mass, result.velocity.z, total_momentum(parents).z)
 
-  var mass = 0.0, cubes = 0.0, moment = Vector.zero(), momentum = Vector.zero()
+  var mass = 0.0, moment = Vector.zero(), momentum = Vector.zero()
   var heaviest = parents[0]
   for at, parent in parents {
     invariant identical(momentum, total_momentum(parents[..at]))
 
     mass += parent.mass
-    cubes += parent.radius.powi(3)
     moment += parent.position * parent.mass
     momentum += parent.velocity * parent.mass
     if parent.mass > heaviest.mass or (parent.mass == heaviest.mass and parent.id < heaviest.id) {
@@ -38,7 +37,7 @@ pub fn merge(parents: [Body]) -> Body {
   Body {
     id: heaviest.id,
     mass,
-    radius: cubes.cbrt(),
+    radius: joint_radius(parents),
     position: moment / mass,
     velocity: Vector {
       x: speed_of(mass, momentum.x),
@@ -46,6 +45,14 @@ pub fn merge(parents: [Body]) -> Body {
       z: speed_of(mass, momentum.z),
     },
   }
+}
+
+// Returns the radius of a ball with the bodies' total volume.
+fn joint_radius(bodies: [Body]) -> F64 {
+  // The cube of a speck's radius would underflow.
+  widest = bodies.map(body => body.radius).max() else 0.0
+  unit = if 0.0 < widest < 1e-90 { widest } else { 1.0 }
+  bodies.sum(body => (body.radius / unit).powi(3)).cbrt() * unit
 }
 
 fn speed_of(mass: F64, momentum: F64) -> F64 {

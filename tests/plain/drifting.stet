@@ -244,5 +244,5 @@ fn Drift.clump(self, event: Event) -> List<Size> {
 
 fn Drift.are_touching(self, slot: Size, other: Size, now: F64) -> Bool {
   reach = (@tracks[slot].body.radius + @tracks[other].body.radius) * rounding_allowance
-  not @tracks[other].is_absorbed and @offset(slot, other, now).length() <= reach
+  not @tracks[other].is_absorbed and lines.length_of(@offset(slot, other, now)) <= reach
 }

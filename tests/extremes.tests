@@ -1,0 +1,130 @@
+// Whole runs of any size and speed that's accepted, judged by exact geometry that shares no code
+// with the library.
+
+import random { Rng }
+import vectors { vec3 }
+import /physics/exact { comes_within, size_of }
+import /physics/matter { Body, Vector }
+import /physics/merging { Merger }
+import /physics/samples { ball, xy }
+import /physics/setup { Settings }
+import /rubble { Simulation }
+
+fn mergers_in(bodies: [Body], duration: F64, step: F64 = 1.0) -> List<Merger> {
+  var simulation = Simulation.new(Settings { gravity: 0.0, step }, bodies), mergers = List<Merger>()
+  simulation.advance(duration, merger => mergers.push(merger))
+  mergers
+}
+
+test "bodies that are almost touching don't merge, however slowly they close" {
+  crawl = each(1e-154, 1e-155, 1e-160, 1e-162)
+  expect mergers_in([ball(1, xy(0.0, 0.0)), ball(2, xy(1.9, 1.9), xy(-crawl, -crawl))], 3.0) == []
+}
+
+const speck_size = 1e-200
+
+fn speck(id: Int, x: F64, y: F64) -> Body {
+  Body { ..ball(id, xy(x, y) * speck_size), radius: speck_size }
+}
+
+test "specks too small to square merge only with those that they touch, and keep their volume" {
+  mergers = mergers_in([speck(1, 0.0, 0.0), speck(2, 1.9, 0.0), speck(3, 0.0, 2.5)], 1.0)
+  expect mergers.map(merger => merger.parents.map(parent => parent.id)) == [[1, 2]]
+  expect (mergers[0].child.radius / speck_size).is_near(F64(2).cbrt(), 1e-15)
+}
+
+fn power_of_ten(edit rng: Rng, least: Int, most: Int) -> F64 {
+  F64(10).powi([least, most, rng.between(least, most), rng.between(least, most)][rng.below(4)])
+}
+
+fn any_vector(edit rng: Rng) -> Vector { vec3(rng.float(), rng.float(), rng.float()) * 2.0 - 1.0 }
+
+// Returns a few bodies that are near each other, and are heading roughly for one place.
+fn any_huddle(edit rng: Rng, step: F64) -> List<Body> {
+  size = power_of_ten(edit rng, -290, 48)
+  center = any_vector(edit rng) * min(size * [0.0, 0.0, 1e9, 1e17][rng.below(4)], 1e49)
+  pace = [1.0, 1e6, 1e-155, power_of_ten(edit rng, -300, 300)][rng.below(4)]
+  speed = min(size / step * pace, 1e48)
+  List.filled_by(2 + rng.below(7), id => {
+    place = any_vector(edit rng) * 4.0
+    Body {
+      id,
+      mass: 2.0 * power_of_ten(edit rng, -50, 49),
+      radius: size * [0.0, 1e-3, 1.0, 1.5][rng.below(4)],
+      position: center + place * size,
+      velocity: (any_vector(edit rng) - place) * speed,
+    }
+  })
+}
+
+// Returns how far rounding may put a body from where it should be, after this long.
+fn blur(body: Body, duration: F64) -> F64 {
+  4e-15 * (size_of(body.position) + size_of(body.velocity) * duration + body.radius) + 1e-310
+}
+
+// Expects a chain of touches from the first parent to each of the others.
+fn expect_touching(parents: [Body], step: F64) {
+  var joined: List<Body> = [parents[0]]
+  for _ in 1..parents.size {
+    joined = parents.filter(a => joined.any(b => {
+      reach = (a.radius + b.radius) * (1.0 + 1e-9) + blur(a, step) + blur(b, step)
+      size_of(a.position - b.position) <= reach
+    }))
+  }
+
+  expect parents.size >= 2 and joined.size == parents.size
+}
+
+// A body as it was at a time.
+data Sighting { body: Body, time: F64 }
+
+fn Sighting.position_at(self, time: F64) -> Vector {
+  @body.position + @body.velocity * (time - @time)
+}
+
+fn expect_no_touch(sightings: [Sighting], from: F64, to: F64, duration: F64) {
+  for i, a in sightings {
+    for b in sightings[..i] {
+      reach = a.body.radius + b.body.radius - blur(a.body, duration) - blur(b.body, duration)
+      offset = b.position_at(from) - a.position_at(from)
+      expect not comes_within(offset, b.body.velocity - a.body.velocity, to - from, reach)
+    }
+  }
+}
+
+test "with no gravity, bodies merge if and only if their lines touch" (seed: u32) {
+  var rng = random.new(seed)
+  step = power_of_ten(edit rng, -49, 49)
+  (bodies, duration) = (any_huddle(edit rng, step), 3.0 * step)
+  var sightings = bodies.map(body => Sighting { body, time: 0.0 }), now = 0.0
+  for merger in mergers_in(bodies, duration, step) {
+    if merger.time > now { expect_no_touch(sightings, now, merger.time, duration) }
+    now = merger.time
+    expect_touching(merger.parents, step)
+    for parent in merger.parents {
+      at = sightings.find_where(seen => seen.body.id == parent.id) else panic("it's gone")
+      seen = sightings.remove(at)
+      expect parent == Body { ..seen.body, position: parent.position }
+      expect size_of(parent.position - seen.position_at(now)) <= blur(seen.body, duration)
+    }
+
+    sightings.push(Sighting { body: merger.child, time: now })
+  }
+
+  expect_no_touch(sightings, now, duration, duration)
+}
+
+test "with any gravity, only bodies that touch merge, and a step leaves none touching" (seed: u32) {
+  var rng = random.new(seed)
+  (gravity, step) = (2.0 * power_of_ten(edit rng, -50, 49), power_of_ten(edit rng, -49, 49))
+  var simulation =
+    Simulation.new(Settings { gravity, step, max_checks: 2000 }, any_huddle(edit rng, step))
+  for _ in 0..3 {
+    simulation.advance(step, merger => expect_touching(merger.parents, step)) catch e {
+      expect e is :step_too_long(_, _)
+      return
+    }
+
+    expect_no_touch(simulation.bodies().map(body => Sighting { body, time: 0.0 }), 0.0, 0.0, step)
+  }
+}
