@@ -69,7 +69,7 @@ export fn Simulation.bodies(self) -> List<Body> {
 }
 
 // Returns the time that the bodies have reached, which is a whole number of steps.
-export fn Simulation.time(self) -> F64 { F64(@steps_taken) * @settings.step }
+export fn Simulation.time(self) -> F64 { @settings.time_after(@steps_taken) }
 
 // Moves time forward, to the step that's nearest to the total of all durations so far. So it makes
 // no difference how a run is divided into calls.
@@ -138,15 +138,15 @@ fn Simulation.take_step(edit self) -> List<Merger> fails Problem {
 
 // Works out the next step's close passes and mergers.
 fn Simulation.follow(self) -> Outcome {
-  launch = @field.launch(@members, @settings)
+  (launch, period) = (@field.launch(@members, @settings), @settings.period_after(@steps_taken))
   if @steps_taken > 0 {
-    return drifting.follow(launch, @field.next_forecast(), @settings, @time())
+    return drifting.follow(launch, @field.next_forecast(), @settings, period)
   }
 
   // Each step forecasts the next, so the first has to make its own.
   var forecast = Forecast.new()
   forecast.update(launch)
-  drifting.follow(launch, forecast, @settings, @time())
+  drifting.follow(launch, forecast, @settings, period)
 }
 
 fn check_settings(settings: Settings) fails Problem {

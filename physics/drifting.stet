@@ -14,7 +14,7 @@ import ./matter { Body, Vector }
 import ./merging { Merger }
 import ./neighbors { Paths }
 import ./population { vector_of }
-import ./setup { Settings }
+import ./setup { Period, Settings }
 import ./shells { Kick }
 
 // A body's present line.
@@ -44,7 +44,7 @@ pub data TooManyChecks { ids: (Int, Int) }
 
 type Drift {
   launch: Launch,
-  start_time: F64,
+  period: Period,
   step: F64,
   gravity: F64,
   checks_left: Int,
@@ -76,12 +76,12 @@ pub data Outcome {
 }
 
 // Works out a step, from a forecast that holds for it.
-pub fn follow(launch: Launch, forecast: Forecast, settings: Settings, start_time: F64) -> Outcome {
+pub fn follow(launch: Launch, forecast: Forecast, settings: Settings, period: Period) -> Outcome {
   if forecast.pairs.is_empty() { return Outcome {} }
 
   var state = Drift {
     launch,
-    start_time,
+    period,
     step: settings.step,
     gravity: settings.gravity,
     checks_left: settings.max_checks,
@@ -287,7 +287,7 @@ fn Drift.collide(edit self, event: Event) {
   @tracks[heir].shell_radius = shells.first_radius(child.mass, @gravity, @step)
   @tracks[heir].since = event.at
   _ = @replan(heir)  // Mergers need no limit, since they run out by themselves.
-  @mergers.push(Merger { time: @start_time + event.at * @step, parents, child })
+  @mergers.push(Merger { time: @period.time_at(event.at), parents, child })
 }
 
 // Returns the event's two tracks, and all that are joined to them by a chain of touches. Merging

@@ -18,3 +18,17 @@ pub data Settings {
 
 // Returns the velocity that a pull of 1 gives in half a step.
 pub fn Settings.half_kick(self) -> F64 { @gravity * @step / 2.0 }
+
+// Returns the time after a whole number of steps.
+pub fn Settings.time_after(self, steps: Int) -> F64 { F64(steps) * @step }
+
+// The times at which one step starts and ends, and its length before those were rounded.
+pub data Period { start: F64, end: F64, step: F64 }
+
+pub fn Settings.period_after(self, steps: Int) -> Period {
+  Period { start: @time_after(steps), end: @time_after(steps + 1), step: @step }
+}
+
+// Returns the time at a fraction of the step. The sum alone could round to after the next step's
+// start.
+pub fn Period.time_at(self, moment: F64) -> F64 { min(@start + moment * @step, @end) }

@@ -78,6 +78,21 @@ test "bodies that start out overlapping merge at once, even if they're parting o
   expect coast(List.filled_by(40, id => ball(id, xy(3.0, 3.0)))).mergers[0].parents.size == 40
 }
 
+test "touches at the very end of a step, and the start of the next, are reported in order" {
+  // Each pair touches at about the same time, and rounding puts it in one step or the other.
+  (step, steps) = (0.1, F64(each(1..=20)))
+  bodies = List.filled_by(30, i => i).flat_map(i => {
+    (y, speed) = (10.0 * F64(i), 1.0 + F64(i))
+    [ball(2 * i, xy(0.0, y)), ball(2 * i + 1, xy(2.0 + speed * step * steps, y), xy(-speed, 0.0))]
+  })
+
+  var simulation = Simulation.new(Settings { gravity: 0.0, step }, bodies), times = List<F64>()
+  simulation.advance(step * steps, merger => times.push(merger.time))
+  expect times.all(time => time <= simulation.time())
+  simulation.advance(step, merger => times.push(merger.time))
+  expect times.size == 30 and times.sorted_by(time => time) == times
+}
+
 test "with no gravity there are no close passes, however heavy and near the bodies are" {
   points = [ball(1, xy(0.0, 0.0)), ball(2, xy(1e-4, 0.0))].map(body => Body {
     ..body,

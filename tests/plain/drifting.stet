@@ -34,6 +34,7 @@ pub data TooManyChecks { ids: (Int, Int) }
 
 type Drift {
   start_time: F64,
+  end_time: F64,
   step: F64,
   gravity: F64,
   checks_left: Int,
@@ -52,7 +53,7 @@ pub fn drift(
   edit bodies: List<Body>,
   field: Field,
   settings: Settings,
-  start_time: F64,
+  steps_taken: Int,
 ) -> List<Merger> {
   tree = field.tree
   step = settings.step
@@ -60,7 +61,8 @@ pub fn drift(
     tree.order.map(index => Track { body: bodies[index], shell_radius: field.shell_radii[index] })
   paths = Paths.new(tree, tracks.map(track => track.path(step)))
   var state = Drift {
-    start_time,
+    start_time: F64(steps_taken) * step,
+    end_time: F64(steps_taken + 1) * step,
     step,
     gravity: settings.gravity,
     checks_left: settings.max_checks,
@@ -223,7 +225,7 @@ fn Drift.collide(edit self, event: Event) {
   @tracks[heir].shell_radius = shells.first_radius(child.mass, @gravity, @step)
   @tracks[heir].since = event.at
   _ = @replan(heir)  // Mergers need no limit, since they run out by themselves.
-  @mergers.push(Merger { time: @start_time + event.at * @step, parents, child })
+  @mergers.push(Merger { time: min(@start_time + event.at * @step, @end_time), parents, child })
 }
 
 // Returns the event's two bodies, and all that are joined to them by a chain of touches. Merging

@@ -20,7 +20,7 @@ pub fn Run.new(settings: Settings, bodies: [Body]) -> Run {
 pub fn Run.take_step(edit self) -> List<Merger> {
   var bodies = @bodies
   kick_half_step(edit bodies, @field, @settings)
-  mergers = drifting.drift(edit bodies, @field, @settings, F64(@steps_taken) * @settings.step)
+  mergers = drifting.drift(edit bodies, @field, @settings, @steps_taken)
   @field = Field.new(bodies, @settings)
   kick_half_step(edit bodies, @field, @settings)
   @bodies = bodies
