@@ -46,7 +46,7 @@ fn main() -> Result<(), Box<dyn std::error::Error>> {
 | Setting | How to choose it |
 |-|-|
 | `gravity` | G in your units, or 0 to turn it off. |
-| `step` | About a 200th of the innermost orbit. Much longer is slower, since every orbit then counts as a close pass. |
+| `step` | About a 200th of the innermost orbit. Much longer is slower, since every orbit then counts as a close pass. See also [Which rocks collide](#which-rocks-collide). |
 | `opening_angle` | The default of 0.7 gives a disk errors of about 0.2%. Smaller is slower and more exact, and 0 sums every pair. |
 | `max_checks` | Limits one step's work on close passes. A step in the wrong units fails with `StepTooLong` in seconds, and the run stays at its last whole step. |
 
@@ -56,6 +56,17 @@ A whole run, from 5,000 rocks to a dozen planets in 2,000 years, takes about 5 s
 ```sh
 cargo run --release --manifest-path hosts/rust/Cargo.toml --example whole_run
 ```
+
+## Which rocks collide
+A rock of true size is smaller than the error that the advised step makes in its orbit, so that step can turn a hit into a miss, or a miss into a hit. These are 150 passes at 1 AU between two rocks of 0.003 Earths, aimed at 0.5 to 1.5 of the touching distance, and started a quarter of a lap before they meet.
+
+| Step, in years | Passes that end otherwise than in a fine integration |
+|-|-|
+| 0.005, as advised | About a third |
+| 0.001 | 5, all aimed within 6% of a graze |
+| 0.0002 | None |
+
+The errors grow with the time before the pass, but they go both ways: of a broad stream of passes, the right number hit to within 5%, even at 0.005. So the advised step tells you how fast planets grow. To know whether two particular rocks collide, shorten the step until the answer stops changing. tests/near_a_star.tests has these runs.
 
 ## How it works
 - **Steps** are leapfrog: kick, drift, kick (rubble.stet). The kicks come from an octree (physics/gravity.stet).
