@@ -66,7 +66,7 @@ A rock of true size is smaller than the error that the advised step makes in its
 | 0.001 | 5, all aimed within 6% of a graze |
 | 0.0002 | None |
 
-The errors grow with the time before the pass, but they go both ways: of a broad stream of passes, the right number hit to within 5%, even at 0.005. So the advised step tells you how fast planets grow. To know whether two particular rocks collide, shorten the step until the answer stops changing. tests/near_a_star.tests has these runs.
+The errors grow with the time before the pass, but they go both ways: of a broad stream of passes, the right number hit to within 5%, even at 0.005. So the advised step will do for counting collisions. To know whether two particular rocks collide, shorten the step until the answer stops changing. tests/near_a_star.tests has these runs.
 
 ## How it works
 - **Steps** are leapfrog: kick, drift, kick (rubble.stet). The kicks come from an octree (physics/gravity.stet).
