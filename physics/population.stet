@@ -2,7 +2,7 @@
 // instruction for all three axes.
 
 import vectors { vec3 }
-import ./lists { remove_all }
+import ./lists { are_rising, remove_all }
 import ./matter { Body, Vector }
 import ./setup { Settings }
 import ./shells
@@ -13,9 +13,13 @@ pub type Quad = [F64; 4]
 pub inline fn quad(vector: Vector, fourth: F64) -> Quad { [vector.x, vector.y, vector.z, fourth] }
 pub inline fn vector_of(from: Quad) -> Vector { vec3(from[0], from[1], from[2]) }
 
+// The fourth number is left alone, since a point's is its mass.
 pub inline fn plus_scaled(start: Quad, change: Quad, scale: F64) -> Quad {
   var sum = [0.0; 4]
-  for k in 0..4 { sum[k] = start[k] + change[k] * scale }
+  for k in 0..4 {
+    sum[k] = if k < 3 { start[k] + change[k] * scale } else { start[k] }
+  }
+
   sum
 }
 
@@ -28,15 +32,24 @@ pub fn Traits.new(body: Body, shell_radius: F64) -> Traits {
 }
 
 // The lists are in the order that the bodies were given.
-pub data Population {
-  traits: List<Traits>,
+pub type Population {
+  pub readonly traits: List<Traits>,
   // A position and a mass.
-  points: List<Quad>,
-  // The fourth number of a velocity or a pull is 0, so moving a point leaves its mass alone.
-  velocities: List<Quad>,
+  pub readonly points: List<Quad>,
+  // The fourth number of a velocity or a pull is 0.
+  pub readonly velocities: List<Quad>,
 }
+  claim @points.size == @traits.size and @velocities.size == @traits.size
+  // No two bodies have one id.
+  claim every i, traits in @traits {
+    every earlier in 0..i { @traits[earlier].id != traits.id }
+  }
 
 pub fn Population.new(bodies: [Body], settings: Settings) -> Population {
+  proved require every i, body in bodies {
+    every earlier in 0..i { bodies[earlier].id != body.id }
+  }
+
   claim result.has_just(bodies)
 
   Population {
@@ -50,14 +63,38 @@ pub fn Population.new(bodies: [Body], settings: Settings) -> Population {
 
 // Whether it holds these bodies, in this order.
 pub spec fn Population.has_just(self, bodies: [Body]) -> Bool {
-  @traits.size == bodies.size
-    and @points.size == bodies.size
-    and @velocities.size == bodies.size
-    and every i, body in bodies { identical(@body(i), body) }
+  @traits.size == bodies.size and every i, body in bodies { identical(@at(i), body) }
+}
+
+// Returns the body that has this id, if there is one.
+pub spec fn Population.find(self, id: Int) -> Body? {
+  index = try @traits.find_where(traits => traits.id == id)
+  @at(index)
+}
+
+pub spec fn Population.at(self, index: Int) -> Body {
+  require 0 <= index < @traits.size
+
+  (point, velocity) = (@points[index], @velocities[index])
+  Body {
+    id: @traits[index].id,
+    mass: point[3],
+    radius: @traits[index].radius,
+    position: Vector { x: point[0], y: point[1], z: point[2] },
+    velocity: Vector { x: velocity[0], y: velocity[1], z: velocity[2] },
+  }
+}
+
+// Whether the two have the same ids, masses and radii, wherever the bodies are.
+pub spec fn Population.has_same_matter(self, other: Population) -> Bool {
+  identical(@traits, other.traits)
+    and every i, point in @points { identical(point[3], other.points[i][3]) }
 }
 
 pub fn Population.body(self, index: Size) -> Body {
   require index < @traits.size, index < @points.size, index < @velocities.size
+
+  claim identical(result, @at(index))
 
   (traits, point) = (@traits[index], @points[index])
   Body {
@@ -79,6 +116,13 @@ pub fn Population.bodies(self) -> List<Body> {
 }
 
 pub fn Population.set(edit self, index: Size, body: Body, shell_radius: F64) {
+  require index < @traits.size, body.id == @traits[index].id
+
+  claim @traits.size == old @traits.size
+  claim every i in 0..@traits.size {
+    identical(@at(i), if i == index { body } else { (old self).at(i) })
+  }
+
   @traits[index] = Traits.new(body, shell_radius)
   @points[index] = quad(body.position, body.mass)
   @velocities[index] = quad(body.velocity, 0.0)
@@ -87,6 +131,8 @@ pub fn Population.set(edit self, index: Size, body: Body, shell_radius: F64) {
 pub simd fn Population.kick(edit self, pulls: [Quad], scale: F64) {
   require pulls.size == @velocities.size
 
+  claim @has_same_matter(old self)
+
   for i, edit velocity in @velocities { velocity = plus_scaled(velocity, pulls[i], scale) }
 }
 
@@ -94,14 +140,23 @@ pub simd fn Population.kick(edit self, pulls: [Quad], scale: F64) {
 pub simd fn Population.kick_and_drift(edit self, pulls: [Quad], scale: F64, step: F64) {
   require pulls.size == @velocities.size, @points.size == @velocities.size
 
+  claim @has_same_matter(old self)
+
   for i, edit velocity in @velocities {
     velocity = plus_scaled(velocity, pulls[i], scale)
     @points[i] = plus_scaled(@points[i], velocity, step)
   }
 }
 
-// The indexes have to be in order.
 pub fn Population.remove(edit self, indexes: [Size]) {
+  proved require are_rising(indexes, @traits.size)
+
+  claim every id: Int {
+    is_removed = indexes.any(index => (old @traits)[index].id == id)
+    identical(@find(id), if is_removed { none } else { (old self).find(id) })
+  }
+
+  proof lists.removal_is_exact(indexes, @traits.size)
   remove_all(edit @traits, indexes)
   remove_all(edit @points, indexes)
   remove_all(edit @velocities, indexes)
