@@ -1,11 +1,12 @@
 // Advances bodies under their own gravity, and merges those that collide.
 
 import ./physics/direct { ForceError }
-import ./physics/drifting { Outcome }
+import ./physics/drifting
 import ./physics/forecast { Forecast }
 import ./physics/gravity { Field }
 import ./physics/matter { Body, Quantity, Vector, largest, smallest }
 import ./physics/merging { Merger }
+import ./physics/outcomes { Outcome }
 import ./physics/population { Population }
 import ./physics/setup { Settings }
 
@@ -127,8 +128,7 @@ fn Simulation.take_step(edit self) -> List<Merger> fails Problem {
   }
 
   @members.kick_and_drift(@field.pulls, @settings.half_kick(), @settings.step)
-  for detour in outcome.detours { @members.set(detour.index, detour.body, detour.shell_radius) }
-  @members.remove(outcome.absorbed)
+  outcome.apply(edit @members)
   @field.update(@members, outcome.absorbed, @settings)
   @members.kick(@field.pulls, @settings.half_kick())
   @field.confirm_forecast(@members, @settings)
