@@ -4,6 +4,7 @@ import ./physics/direct { ForceError }
 import ./physics/drifting
 import ./physics/forecast { Forecast }
 import ./physics/gravity { Field }
+import ./physics/ledger { accounts_for }
 import ./physics/matter { Body, Quantity, Vector, largest, smallest }
 import ./physics/merging { Merger }
 import ./physics/outcomes { Outcome }
@@ -49,17 +50,34 @@ pub type Simulation {
   field: Field,
   steps_taken: Int = 0,
   time_asked: F64 = 0.0,
+  // The bodies at time 0, and every merger that the callback has been given. These cost nothing,
+  // and are only for the claims.
+  founders: ProofOnly<Population>,
+  reported: ProofOnly<List<Merger>> = proof_only([]),
+}
+  claim every pub method {
+    identical(@founders, old @founders)
+      and if (old self).is_fully_reported() { @is_fully_reported() }
+  }
+
+// Whether the mergers that were reported account for every body.
+spec fn Simulation.is_fully_reported(self) -> Bool {
+  accounts_for(@founders, @reported, @members) and every merger in @reported { merger.is_sound() }
 }
 
 // Begins a run at time 0. The star is one of the bodies.
 export fn Simulation.new(settings: Settings, bodies: [Body]) -> Simulation fails Problem {
   claim succeeds == (is_usable(settings) and are_usable(bodies))
   claim if succeeds { result.members.has_just(bodies) }
+  claim if succeeds {
+    result.founders.has_just(bodies) and result.is_fully_reported()
+  }
 
   check_settings(settings)
   check_bodies(bodies)
   members = Population.new(bodies, settings)
-  Simulation { settings, field: Field.new(members, settings), members }
+  field = Field.new(members, settings)
+  Simulation { settings, field, founders: proof_only(members), members }
 }
 
 // Returns the bodies that are left, in the order that they were given.
@@ -101,13 +119,30 @@ export fn Simulation.advance(edit self, duration: F64, on_merger: fn(Merger)) fa
     invariant identical(@settings, old @settings)
     invariant identical(self, old self)
       or (old @steps_taken < @steps_taken <= last_step and identical(@time_asked, @time()))
+    invariant identical(@founders, old @founders)
+    invariant if (old self).is_fully_reported() { @is_fully_reported() }
 
+    spec before = self
     mergers = @take_step()
     @time_asked = @time()
-    for merger in mergers { on_merger(merger) }
+    @report(mergers, on_merger)
+    prove if before.is_fully_reported() { @is_fully_reported() } by {
+      ledger.accounts_join(@founders, before.reported, before.members, mergers, @members)
+    }
   }
 
   @time_asked = time_asked
+}
+
+// The callback mustn't be called anywhere else, or the claims wouldn't know of it.
+fn Simulation.report(edit self, mergers: [Merger], on_merger: fn(Merger)) {
+  claim identical(self, Simulation { ..old self, reported: @reported })
+  claim identical(@reported, old @reported + mergers)
+
+  for merger in mergers {
+    on_merger(merger)
+    @reported = proof_only(@reported + [merger])
+  }
 }
 
 // Checks the tree against direct summation, for the bodies as they are now. It visits every pair,
@@ -122,15 +157,23 @@ fn Simulation.take_step(edit self) -> List<Merger> fails Problem {
   claim if fails { identical(self, old self) }
   claim if succeeds { @steps_taken == old @steps_taken + 1 }
   claim identical(@settings, old @settings)
+  claim if succeeds { accounts_for(old @members, result, @members) }
+  claim if succeeds {
+    every merger in result { merger.is_sound() }
+  }
 
   outcome = @follow() catch e {
     fail :step_too_long(min(e.ids.0, e.ids.1), max(e.ids.0, e.ids.1))
   }
 
   @members.kick_and_drift(@field.pulls, @settings.half_kick(), @settings.step)
+  spec drifted = @members
+  proof ledger.motion_changes_no_entry(old @members, drifted)
   outcome.apply(edit @members)
+  spec merged = @members
   @field.update(@members, outcome.absorbed, @settings)
   @members.kick(@field.pulls, @settings.half_kick())
+  proof ledger.motion_changes_no_entry(merged, @members)
   @field.confirm_forecast(@members, @settings)
   @steps_taken += 1
   take outcome.mergers

@@ -42,9 +42,15 @@ type Drift {
   neighbors: List<Size> = [],
   kicked: List<Size> = [],
 }
+  claim every event in @events.items() { event.pair.0 != event.pair.1 }
 
 // Works out a step, from a forecast that holds for it.
 pub fn follow(launch: Launch, forecast: Forecast, settings: Settings, period: Period) -> Outcome {
+  claim if succeeds { result.fits(launch.members) }
+  claim if succeeds {
+    every merger in result.mergers { merger.is_sound() }
+  }
+
   if forecast.pairs.is_empty() { return Outcome {} }
 
   var state = Drift {
@@ -83,6 +89,8 @@ fn Event.is_current(self, tracks: [Track]) -> Bool {
 }
 
 fn Drift.first_events(edit self, pairs: [(Size, Size)]) -> List<Event> {
+  claim every event in result { event.pair.0 != event.pair.1 }
+
   var events = List<Event>()
   for (slot, other_slot) in pairs {
     (one, other) = (@tracks.place_of(slot), @tracks.place_of(other_slot))
@@ -95,6 +103,9 @@ fn Drift.first_events(edit self, pairs: [(Size, Size)]) -> List<Event> {
 
 // Sets `neighbors` to the tracks whose paths overlap this one's, in the order of their slots.
 fn Drift.find_neighbors(edit self, one: Size) {
+  claim @tracks.all.size >= old @tracks.all.size
+  claim every place, track in old @tracks.all { identical(@tracks.all[place], track) }
+
   @neighbors.clear()
   if @slots <= too_few_to_search {
     for slot in 0..@slots { @try_neighbor(one, slot) }
@@ -112,8 +123,10 @@ inline fn Drift.try_neighbor(edit self, one: Size, slot: Size) {
 }
 
 fn Drift.next_event(self, one: Size, other: Size, now: F64) -> Event? {
+  claim if result is some(event) { event.pair == (one, other) and one != other }
+
   (a, b) = (@tracks.all[one], @tracks.all[other])
-  if b.is_absorbed { return none }
+  if one == other or b.is_absorbed { return none }
   approach = Approach.new(@offset(one, other, now), (b.body.velocity - a.body.velocity) * @step)
   pair = (one, other)
   versions = (a.version, b.version)
@@ -192,6 +205,8 @@ fn Drift.kick_pair(edit self, pair: (Size, Size), kick: Kick) {
 
 // Merges the two bodies, along with all that they're touching.
 fn Drift.collide(edit self, event: Event) {
+  proved require event.pair.0 != event.pair.1 and @is_live(event.pair.0) and @is_live(event.pair.1)
+
   heir = @tracks.merge(@clump(event), event.at)
   _ = @replan(heir, event.at)  // Mergers need no limit, since they run out by themselves.
 }
@@ -199,11 +214,26 @@ fn Drift.collide(edit self, event: Event) {
 // Returns the event's two tracks, and all that are joined to them by a chain of touches. Merging
 // those by pairs could pull the first pair's surface away from a third that it was touching.
 fn Drift.clump(edit self, event: Event) -> List<Size> {
+  proved require event.pair.0 != event.pair.1 and @is_live(event.pair.0) and @is_live(event.pair.1)
+
+  claim result.size >= 2
+  claim every i, one in result {
+    @is_live(one) and every earlier in 0..i { result[earlier] != one }
+  }
+
   var found: List<Size> = [event.pair.0, event.pair.1], is_found = Set.of(found), done: Size = 0
   while done < found.size {
+    invariant every i, one in found {
+      @is_live(one) and is_found.has(one) and every earlier in 0..i { found[earlier] != one }
+    }
+
     one = found[done]
     @find_neighbors(one)
     for other in @neighbors {
+      invariant every i, it in found {
+        @is_live(it) and is_found.has(it) and every earlier in 0..i { found[earlier] != it }
+      }
+
       if @are_touching(one, other, event.at) and is_found.add(other) { found.push(other) }
     }
 
@@ -216,4 +246,8 @@ fn Drift.clump(edit self, event: Event) -> List<Size> {
 fn Drift.are_touching(self, one: Size, other: Size, now: F64) -> Bool {
   reach = (@tracks.all[one].body.radius + @tracks.all[other].body.radius) * rounding_allowance
   not @tracks.all[other].is_absorbed and lines.length_of(@offset(one, other, now)) <= reach
+}
+
+spec fn Drift.is_live(self, one: Size) -> Bool {
+  one < @tracks.all.size and not @tracks.all[one].is_absorbed
 }

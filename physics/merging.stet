@@ -13,18 +13,23 @@ pub data Merger {
   child: Body,
 }
 
+// Whether it's two or more different bodies, and the one that they should become.
+pub spec fn Merger.is_sound(self) -> Bool {
+  @parents.size >= 2
+    and (every i in 1..@parents.size { @parents[i - 1].id < @parents[i].id })
+    and is_child_of(@child, @parents)
+}
+
 pub fn merge(parents: [Body]) -> Body {
   require not parents.is_empty()
 
-  claim identical(result.mass, total_mass(parents))
-  claim carries(result.mass, result.velocity.x, total_momentum(parents).x)
-  claim carries(result.mass, result.velocity.y, total_momentum(parents).y)
-  claim carries(result.mass, result.velocity.z, total_momentum(parents).z)
+  claim is_child_of(result, parents)
 
   var mass = 0.0, moment = Vector.zero(), momentum = Vector.zero()
   var heaviest = parents[0]
   for at, parent in parents {
     invariant identical(momentum, total_momentum(parents[..at]))
+    invariant parents.any(one => one.id == heaviest.id)
 
     mass += parent.mass
     moment += parent.position * parent.mass
@@ -59,6 +64,14 @@ fn speed_of(mass: F64, momentum: F64) -> F64 {
   claim carries(mass, result, momentum)
 
   momentum / mass
+}
+
+pub spec fn is_child_of(child: Body, parents: [Body]) -> Bool {
+  parents.any(parent => parent.id == child.id)
+    and identical(child.mass, total_mass(parents))
+    and carries(child.mass, child.velocity.x, total_momentum(parents).x)
+    and carries(child.mass, child.velocity.y, total_momentum(parents).y)
+    and carries(child.mass, child.velocity.z, total_momentum(parents).z)
 }
 
 spec fn total_mass(bodies: [Body]) -> F64 {

@@ -1,5 +1,7 @@
 // What happens in a step, besides bodies going in straight lines.
 
+import ./ledger { Entry, accounts_for, entry_of, replay }
+import ./lists { are_rising }
 import ./matter { Body }
 import ./merging { Merger }
 import ./population { Population }
@@ -17,6 +19,58 @@ pub data Outcome {
 
 // Puts each body where its detour ends, and removes those that were absorbed.
 pub fn Outcome.apply(self, edit members: Population) {
-  for detour in @detours { members.set(detour.index, detour.body, detour.shell_radius) }
+  proved require @fits(members)
+
+  claim accounts_for(old members, @mergers, members)
+  claim every detour in @detours { identical(members.find(detour.body.id), detour.body) }
+
+  for done, detour in @detours {
+    invariant members.traits.size == old members.traits.size
+    invariant every i in 0..members.traits.size {
+      members.traits[i].id == (old members).traits[i].id
+    }
+
+    invariant every i in 0..members.traits.size {
+      @detours[..done].any(one => one.index == i) or identical(members.at(i), (old members).at(i))
+    }
+
+    invariant every one in @detours[..done] { identical(members.at(one.index), one.body) }
+
+    members.set(detour.index, detour.body, detour.shell_radius)
+  }
+
   members.remove(@absorbed)
+}
+
+// Whether the detours and the absorbed are just what the mergers make of these bodies.
+pub spec fn Outcome.fits(self, members: Population) -> Bool {
+  size = members.traits.size
+  are_rising(@absorbed, size)
+    and (every index in @absorbed { fate(members, index, @mergers) is :absent })
+    and (every i, detour in @detours {
+      detour.index < size
+        and detour.body.id == members.traits[detour.index].id
+        and identical(fate(members, detour.index, @mergers), entry_of(detour.body))
+        and every earlier in 0..i { @detours[earlier].index != detour.index }
+    })
+    and (every index in 0..size {
+      @absorbed.any(gone => gone == index)
+        or @detours.any(detour => detour.index == index)
+        or identical(fate(members, index, @mergers), entry_of(members.at(index)))
+    })
+    and has_no_strangers(members, @mergers)
+}
+
+// Returns the entry of the body at this index, after some mergers.
+pub spec fn fate(members: Population, index: Int, mergers: [Merger]) -> Entry {
+  require 0 <= index < members.traits.size
+
+  replay(entry_of(members.at(index)), members.traits[index].id, mergers)
+}
+
+// Whether the mergers say nothing of any id but those of these bodies.
+pub spec fn has_no_strangers(members: Population, mergers: [Merger]) -> Bool {
+  every id: Int {
+    members.traits.any(traits => traits.id == id) or replay(:absent, id, mergers) is :absent
+  }
 }

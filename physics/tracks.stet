@@ -3,12 +3,15 @@
 //
 // A moment here is a fraction of the step, from 0 to 1.
 
+part proofs/tracks
+
 import ./boxes { Bounds }
 import ./forecast { Launch, reach_of }
+import ./ledger { Entry, entry_of, hear, replay }
 import ./matter { Body, Vector }
 import ./merging { Merger }
-import ./outcomes { Detour, Outcome }
-import ./population { vector_of }
+import ./outcomes { Detour, Outcome, fate, has_no_strangers }
+import ./population { Population, vector_of }
 import ./setup { Period }
 import ./shells
 
@@ -42,7 +45,7 @@ fn Track.path(self, step: F64) -> Bounds {
 }
 
 pub type Tracks {
-  launch: Launch,
+  pub readonly launch: Launch,
   period: Period,
   gravity: F64,
   // Few bodies come near another in a step, and only those get a track.
@@ -50,6 +53,28 @@ pub type Tracks {
   // Where each body's track is in `all`, or -1.
   places: List<Int>,
   mergers: List<Merger> = [],
+}
+  claim @places.size == @launch.members.traits.size
+  // Each track is of a different body, and has what the mergers so far have made of it.
+  claim every place, track in @all {
+    track.index < @places.size
+      and @places[track.index] == place
+      and track.body.id == @launch.members.traits[track.index].id
+      and identical(fate(@launch.members, track.index, @mergers), track.entry())
+  }
+  // They've left alone any body that has no track.
+  claim every index, place in @places {
+    if place < 0 {
+      identical(fate(@launch.members, index, @mergers), entry_of(@launch.members.at(index)))
+    } else {
+      place < @all.size and @all[place].index == index
+    }
+  }
+  claim has_no_strangers(@launch.members, @mergers)
+  claim every merger in @mergers { merger.is_sound() }
+
+spec fn Track.entry(self) -> Entry {
+  if @is_absorbed { :absent } else { entry_of(@body) }
 }
 
 pub fn Tracks.new(launch: Launch, period: Period, gravity: F64) -> Tracks {
@@ -64,6 +89,8 @@ pub inline fn Tracks.place_of(edit self, slot: Size) -> Size {
 }
 
 fn Tracks.add(edit self, index: Size, slot: Size) {
+  proved require index < @places.size and @places[index] < 0
+
   body = Body { ..@launch.members.body(index), velocity: vector_of(@launch.velocity(index)) }
   shell_radius = @launch.members.traits[index].shell_radius
   var track = Track { index, slot, body, shell_radius, box: Bounds.at(body.position) }
@@ -89,22 +116,70 @@ pub inline fn Tracks.renew(edit self, one: Size) {
 
 // Makes one body of several, and returns its track. That needs to be renewed.
 pub fn Tracks.merge(edit self, take clump: List<Size>, now: F64) -> Size {
+  proved require clump.size >= 2
+  proved require every i, one in clump {
+    one < @all.size
+      and not @all[one].is_absorbed
+      and every earlier in 0..i { clump[earlier] != one }
+  }
+
   clump.sort_by_int(one => @all[one].body.id)
+  prove every one in clump { one < @all.size and not @all[one].is_absorbed }
+  prove every i in 1..clump.size { clump[i - 1] != clump[i] }
   parents = clump.map(one => @all[one].body_at(now, @period.step))
+  prove every i in 1..parents.size { parents[i - 1].id < parents[i].id }
   child = merging.merge(parents)
   heir = clump.first_where(one => @all[one].body.id == child.id) else panic("a parent gave its id")
-  for one in clump { @all[one].is_absorbed = one != heir }
+  merger = Merger { time: @period.time_at(now), parents, child }
+  proof hearing_is_true(self, clump, merger)
+  for done, one in clump {
+    invariant identical(self, Tracks { ..old self, all: @all }) and @all.size == old @all.size
+    invariant every place, track in @all {
+      is_absorbed = if clump[..done].any(it => it == place) {
+        place != heir
+      } else {
+        (old @all)[place].is_absorbed
+      }
+
+      identical(track, Track { ..(old @all)[place], is_absorbed })
+    }
+
+    @all[one].is_absorbed = one != heir
+  }
+
   @all[heir].body = child
   @all[heir].shell_radius = shells.first_radius(child.mass, @gravity, @period.step)
   @all[heir].since = now
-  @mergers.push(Merger { time: @period.time_at(now), parents, child })
+  @mergers.push(merger)
   heir
 }
 
 // Carries each track to the end of the step.
 pub fn Tracks.finish(take self) -> Outcome {
+  claim result.fits(old @launch.members)
+  claim every merger in result.mergers { merger.is_sound() }
+
   var detours = List<Detour>(), absorbed = List<Size>()
-  for track in @all {
+  for done, track in @all {
+    invariant every i, index in absorbed {
+      index < @places.size
+        and 0 <= @places[index] < done
+        and @all[@places[index]].is_absorbed
+        and every earlier in 0..i { absorbed[earlier] != index }
+    }
+
+    invariant every i, detour in detours {
+      detour.index < @places.size
+        and 0 <= @places[detour.index] < done
+        and not @all[@places[detour.index]].is_absorbed
+        and identical(detour.body, @all[@places[detour.index]].body_at(1.0, @period.step))
+        and every earlier in 0..i { detours[earlier].index != detour.index }
+    }
+
+    invariant every one in @all[..done] {
+      absorbed.any(index => index == one.index) or detours.any(detour => detour.index == one.index)
+    }
+
     if track.is_absorbed {
       absorbed.push(track.index)
     } else {

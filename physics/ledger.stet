@@ -1,0 +1,77 @@
+// What a caller knows of a body if it starts from the bodies that it had, and then only listens to
+// the mergers. The claims say that this always matches the run.
+
+import ./matter { Body }
+import ./merging { Merger }
+import ./population { Population }
+
+pub spec type Entry =
+  | present(mass: F64, radius: F64)
+  | absent
+  // A merger had a parent that was already gone, or never was, or had another mass or radius.
+  | contradicted
+
+pub spec fn entry_of(body: Body?) -> Entry {
+  if body is some(it) { :present(it.mass, it.radius) } else { :absent }
+}
+
+// Returns what becomes of an id's entry, after hearing of these mergers in turn.
+pub spec fn replay(entry: Entry, id: Int, mergers: [Merger]) -> Entry {
+  last = mergers.last() else return entry
+  hear(replay(entry, id, mergers[..mergers.size - 1]), id, last)
+}
+
+pub spec fn hear(entry: Entry, id: Int, merger: Merger) -> Entry {
+  if not merger.parents.any(parent => parent.id == id) {
+    entry
+  } else if merger.parents.any(
+    parent => parent.id == id and not identical(entry, entry_of(parent))
+  ) {
+    :contradicted
+  } else if merger.child.id == id {
+    entry_of(merger.child)
+  } else {
+    :absent
+  }
+}
+
+// Whether these mergers are the whole story of how the first bodies became the second. One that was
+// left out, repeated or made up would leave some id's entry wrong.
+pub spec fn accounts_for(before: Population, mergers: [Merger], after: Population) -> Bool {
+  every id: Int {
+    identical(replay(entry_of(before.find(id)), id, mergers), entry_of(after.find(id)))
+  }
+}
+
+// The mergers of two stretches of a run account for the two together.
+pub proof fn accounts_join(
+  first: Population,
+  earlier: [Merger],
+  middle: Population,
+  later: [Merger],
+  last: Population,
+) {
+  require accounts_for(first, earlier, middle), accounts_for(middle, later, last)
+
+  claim accounts_for(first, earlier + later, last)
+
+  prove every id: Int {
+    identical(replay(entry_of(first.find(id)), id, earlier + later), entry_of(last.find(id)))
+  } by {
+    replay_joins(entry_of(first.find(id)), id, earlier, later)
+  }
+}
+
+proof fn replay_joins(entry: Entry, id: Int, earlier: [Merger], later: [Merger]) {
+  claim identical(replay(entry, id, earlier + later), replay(replay(entry, id, earlier), id, later))
+}
+
+pub proof fn motion_changes_no_entry(before: Population, after: Population) {
+  require after.has_same_matter(before)
+
+  claim every id: Int {
+    identical(entry_of(after.find(id)), entry_of(before.find(id)))
+  }
+
+  claim every i in 0..after.traits.size { identical(entry_of(after.at(i)), entry_of(before.at(i))) }
+}
