@@ -6,7 +6,7 @@ import ./physics/forecast { Forecast }
 import ./physics/gravity { Field }
 import ./physics/ledger { accounts_for }
 import ./physics/matter { Body, Quantity, Vector, largest, smallest }
-import ./physics/merging { Merger }
+import ./physics/merging { Merger, are_in_order }
 import ./physics/outcomes { Outcome }
 import ./physics/population { Population }
 import ./physics/setup { Settings }
@@ -55,14 +55,17 @@ pub type Simulation {
   founders: ProofOnly<Population>,
   reported: ProofOnly<List<Merger>> = proof_only([]),
 }
+  claim is_usable(@settings) and @steps_taken >= 0
   claim every pub method {
     identical(@founders, old @founders)
       and if (old self).is_fully_reported() { @is_fully_reported() }
   }
 
-// Whether the mergers that were reported account for every body.
+// Whether the mergers that were reported account for every body, and came in order of time.
 spec fn Simulation.is_fully_reported(self) -> Bool {
-  accounts_for(@founders, @reported, @members) and every merger in @reported { merger.is_sound() }
+  accounts_for(@founders, @reported, @members)
+    and are_in_order(@reported, 0.0, @time())
+    and every merger in @reported { merger.is_sound() }
 }
 
 // Begins a run at time 0. The star is one of the bodies.
@@ -158,6 +161,8 @@ fn Simulation.take_step(edit self) -> List<Merger> fails Problem {
   claim if succeeds { @steps_taken == old @steps_taken + 1 }
   claim identical(@settings, old @settings)
   claim if succeeds { accounts_for(old @members, result, @members) }
+  claim if succeeds { 0.0 <= (old self).time() <= @time() }
+  claim if succeeds { are_in_order(result, (old self).time(), @time()) }
   claim if succeeds {
     every merger in result { merger.is_sound() }
   }

@@ -10,6 +10,7 @@
 import ./forecast { Forecast, Launch, rounding_allowance }
 import ./lines { Approach }
 import ./matter { Vector }
+import ./merging { are_in_order }
 import ./neighbors { Paths }
 import ./outcomes { Outcome }
 import ./setup { Period, Settings }
@@ -42,11 +43,13 @@ type Drift {
   neighbors: List<Size> = [],
   kicked: List<Size> = [],
 }
-  claim every event in @events.items() { event.pair.0 != event.pair.1 }
+  claim is_heap(@events.items(), is_sooner)
+  claim every event in @events.items() { event.is_ahead_of(@tracks.now) }
 
 // Works out a step, from a forecast that holds for it.
 pub fn follow(launch: Launch, forecast: Forecast, settings: Settings, period: Period) -> Outcome {
   claim if succeeds { result.fits(launch.members) }
+  claim if succeeds { are_in_order(result.mergers, period.start, period.end) }
   claim if succeeds {
     every merger in result.mergers { merger.is_sound() }
   }
@@ -65,7 +68,7 @@ pub fn follow(launch: Launch, forecast: Forecast, settings: Settings, period: Pe
   if state.events.is_empty() { return Outcome {} }
 
   if launch.order.size > too_few_to_search { state.paths = forecast.paths }
-  while state.events.pop(is_sooner) is some(event) {
+  while state.move_on() is some(event) {
     if not event.is_current(state.tracks.all) { continue }
     match event.action {
       :kick(kick) => state.kick_all(event, kick)
@@ -76,6 +79,24 @@ pub fn follow(launch: Launch, forecast: Forecast, settings: Settings, period: Pe
   }
 
   state.tracks.finish()
+}
+
+// Takes the next event, and moves on to its moment.
+inline fn Drift.move_on(edit self) -> Event? {
+  claim if result is some(event) { event.pair.0 != event.pair.1 }
+
+  proof sooner_is_an_order(@events.items())
+  event = try @events.pop(is_sooner)
+  @tracks.move_on(event.at)
+  event
+}
+
+spec fn Event.is_ahead_of(self, now: F64) -> Bool { now <= @at <= 1.0 and @pair.0 != @pair.1 }
+
+proof fn sooner_is_an_order(events: [Event]) {
+  claim if every event in events { 0.0 <= event.at <= 1.0 } {
+    is_strict_weak_order(events, is_sooner)
+  }
 }
 
 // Kicks come before a merger at the same moment, since planning again only finds later ones.
@@ -89,13 +110,13 @@ fn Event.is_current(self, tracks: [Track]) -> Bool {
 }
 
 fn Drift.first_events(edit self, pairs: [(Size, Size)]) -> List<Event> {
-  claim every event in result { event.pair.0 != event.pair.1 }
+  claim every event in result { event.is_ahead_of(@tracks.now) }
 
   var events = List<Event>()
   for (slot, other_slot) in pairs {
     (one, other) = (@tracks.place_of(slot), @tracks.place_of(other_slot))
     if not @tracks.all[one].box.overlaps(@tracks.all[other].box) { continue }
-    if @next_event(one, other, 0.0) is some(event) { events.push(event) }
+    if @next_event(one, other) is some(event) { events.push(event) }
   }
 
   events
@@ -122,12 +143,14 @@ inline fn Drift.try_neighbor(edit self, one: Size, slot: Size) {
   }
 }
 
-fn Drift.next_event(self, one: Size, other: Size, now: F64) -> Event? {
-  claim if result is some(event) { event.pair == (one, other) and one != other }
+fn Drift.next_event(self, one: Size, other: Size) -> Event? {
+  claim if result is some(event) {
+    event.pair == (one, other) and event.is_ahead_of(@tracks.now)
+  }
 
-  (a, b) = (@tracks.all[one], @tracks.all[other])
+  (a, b, now) = (@tracks.all[one], @tracks.all[other], @tracks.now)
   if one == other or b.is_absorbed { return none }
-  approach = Approach.new(@offset(one, other, now), (b.body.velocity - a.body.velocity) * @step)
+  approach = Approach.new(@offset(one, other), (b.body.velocity - a.body.velocity) * @step)
   pair = (one, other)
   versions = (a.version, b.version)
   shell = max(a.shell_radius, b.shell_radius)
@@ -142,17 +165,18 @@ fn Drift.next_event(self, one: Size, other: Size, now: F64) -> Event? {
   kick.map(next => Event { at: next.at, action: :kick(next), pair, versions })
 }
 
-fn Drift.offset(self, from: Size, to: Size, now: F64) -> Vector {
-  @tracks.all[to].position_at(now, @step) - @tracks.all[from].position_at(now, @step)
+fn Drift.offset(self, from: Size, to: Size) -> Vector {
+  @tracks.all[to].position_at(@tracks.now, @step)
+    - @tracks.all[from].position_at(@tracks.now, @step)
 }
 
 // Plans again for a body whose line has just changed, and returns how many neighbors it checked.
-fn Drift.replan(edit self, one: Size, now: F64) -> Int {
+fn Drift.replan(edit self, one: Size) -> Int {
   @tracks.renew(one)
   if @slots > too_few_to_search { @paths.reroute(@tracks.all[one].slot, @tracks.all[one].box) }
   @find_neighbors(one)
   for other in @neighbors {
-    if @next_event(one, other, now) is some(event) { @events.push(event, is_sooner) }
+    if @next_event(one, other) is some(event) { @events.push(event, is_sooner) }
   }
 
   @neighbors.size
@@ -180,7 +204,7 @@ fn Drift.kick_all(edit self, first: Event, kick: Kick) {
   @kicked.sort()
   @kicked.dedup()
   for i in 0..@kicked.size {
-    checks = @replan(@tracks.place_of(@kicked[i]), kick.at)
+    checks = @replan(@tracks.place_of(@kicked[i]))
     @checks_left -= checks
   }
 
@@ -194,21 +218,21 @@ fn Drift.kick_all(edit self, first: Event, kick: Kick) {
 fn Drift.kick_pair(edit self, pair: (Size, Size), kick: Kick) {
   (a, b) = pair
   @kicked.extend([@tracks.all[a].slot, @tracks.all[b].slot])
-  offset = @offset(a, b, kick.at)
+  offset = @offset(a, b)
   squared = offset.length_squared()
   shell = max(@tracks.all[a].shell_radius, @tracks.all[b].shell_radius)
   weight = kick.weight(squared / (shell * shell))
   scale = if weight > 0.0 { weight * @gravity * @step / (squared * squared.sqrt()) } else { 0.0 }
-  @tracks.push(a, offset * (scale * @tracks.all[b].body.mass), kick.at)
-  @tracks.push(b, offset * (-scale * @tracks.all[a].body.mass), kick.at)
+  @tracks.push(a, offset * (scale * @tracks.all[b].body.mass))
+  @tracks.push(b, offset * (-scale * @tracks.all[a].body.mass))
 }
 
 // Merges the two bodies, along with all that they're touching.
 fn Drift.collide(edit self, event: Event) {
   proved require event.pair.0 != event.pair.1 and @is_live(event.pair.0) and @is_live(event.pair.1)
 
-  heir = @tracks.merge(@clump(event), event.at)
-  _ = @replan(heir, event.at)  // Mergers need no limit, since they run out by themselves.
+  heir = @tracks.merge(@clump(event))
+  _ = @replan(heir)  // Mergers need no limit, since they run out by themselves.
 }
 
 // Returns the event's two tracks, and all that are joined to them by a chain of touches. Merging
@@ -234,7 +258,7 @@ fn Drift.clump(edit self, event: Event) -> List<Size> {
         @is_live(it) and is_found.has(it) and every earlier in 0..i { found[earlier] != it }
       }
 
-      if @are_touching(one, other, event.at) and is_found.add(other) { found.push(other) }
+      if @are_touching(one, other) and is_found.add(other) { found.push(other) }
     }
 
     done += 1
@@ -243,9 +267,9 @@ fn Drift.clump(edit self, event: Event) -> List<Size> {
   found
 }
 
-fn Drift.are_touching(self, one: Size, other: Size, now: F64) -> Bool {
+fn Drift.are_touching(self, one: Size, other: Size) -> Bool {
   reach = (@tracks.all[one].body.radius + @tracks.all[other].body.radius) * rounding_allowance
-  not @tracks.all[other].is_absorbed and lines.length_of(@offset(one, other, now)) <= reach
+  not @tracks.all[other].is_absorbed and lines.length_of(@offset(one, other)) <= reach
 }
 
 spec fn Drift.is_live(self, one: Size) -> Bool {

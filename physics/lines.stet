@@ -11,6 +11,7 @@ import ./matter { Vector }
 // units that bring the offset and the velocity near 1. Those are powers of two, and add no
 // rounding.
 pub type Approach { line: Line, units: Units? }
+  claim if @units is some(units) { units.time_unit > 0.0 }
 
 // A length is multiplied by `zoom` on its way into a line, and a time by `time_unit` on its way
 // out.
@@ -42,6 +43,8 @@ pub data Interval { start: F64, end: F64 }
 // Returns the times from now on at which the centers are within a distance of each other. The end
 // is infinite if the distance is over about 1e154 times the offset.
 pub inline fn Approach.within(self, distance: F64) -> Interval? {
+  claim if result is some(times) { not times.start < 0.0 }
+
   units = @units else return @line.within(distance)
   times = try @line.within(distance * units.zoom)
   Interval { start: times.start * units.time_unit, end: times.end * units.time_unit }

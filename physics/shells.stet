@@ -52,8 +52,12 @@ pub fn Kick.weight(self, ratio_squared: F64) -> F64 {
 
 // Returns a pair's first kick after `now`, if there's one before the ordinary step ends.
 pub fn next_kick(approach: Approach, radius: F64, now: F64) -> Kick? {
+  claim if result is some(kick) { now < kick.at < 1.0 }
+
   var next: Kick? = none, soonest = 1.0, shell = radius, steps = 1.0, length = 1.0
   for _ in 1..=deepest_level {
+    invariant soonest <= 1.0 and if next is some(kick) { now < kick.at < 1.0 }
+
     inside = approach.within(shell) else break
     if now + inside.start >= soonest { break }
     steps *= 4.0
@@ -62,7 +66,11 @@ pub fn next_kick(approach: Approach, radius: F64, now: F64) -> Kick? {
 
     // This is exact, since `steps` is a power of two. So pairs agree on when a level kicks.
     at = (((now + inside.start) * steps - 0.5).floor() + 1.5) * length
-    if at < soonest and at <= now + inside.end { (soonest, next) = (at, Kick { at, steps }) }
+    if at < soonest and at <= now + inside.end {
+      // The prover can't tell that a rounding is exact, and the order of mergers depends on this.
+      if not at > now { panic("a kick is planned for the past") }
+      (soonest, next) = (at, Kick { at, steps })
+    }
   }
 
   next

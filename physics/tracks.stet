@@ -9,7 +9,7 @@ import ./boxes { Bounds }
 import ./forecast { Launch, reach_of }
 import ./ledger { Entry, entry_of, hear, replay }
 import ./matter { Body, Vector }
-import ./merging { Merger }
+import ./merging { Merger, are_in_order }
 import ./outcomes { Detour, Outcome, fate, has_no_strangers }
 import ./population { Population, vector_of }
 import ./setup { Period }
@@ -46,8 +46,10 @@ fn Track.path(self, step: F64) -> Bounds {
 
 pub type Tracks {
   pub readonly launch: Launch,
-  period: Period,
+  pub readonly period: Period,
   gravity: F64,
+  // The moment that the step has reached.
+  pub readonly now: F64 = 0.0,
   // Few bodies come near another in a step, and only those get a track.
   pub readonly all: List<Track> = [],
   // Where each body's track is in `all`, or -1.
@@ -72,6 +74,7 @@ pub type Tracks {
   }
   claim has_no_strangers(@launch.members, @mergers)
   claim every merger in @mergers { merger.is_sound() }
+  claim 0.0 <= @now <= 1.0 and are_in_order(@mergers, @period.start, @period.time_at(@now))
 
 spec fn Track.entry(self) -> Entry {
   if @is_absorbed { :absent } else { entry_of(@body) }
@@ -99,12 +102,19 @@ fn Tracks.add(edit self, index: Size, slot: Size) {
   @all.push(track)
 }
 
+pub inline fn Tracks.move_on(edit self, moment: F64) {
+  proved require @now <= moment <= 1.0
+
+  proof setup.time_goes_forward(@period, @now, moment)
+  @now = moment
+}
+
 // Changes a body's velocity. Its plans stand until it's renewed.
-pub inline fn Tracks.push(edit self, one: Size, change: Vector, now: F64) {
+pub inline fn Tracks.push(edit self, one: Size, change: Vector) {
   edit track = @all[one]
-  track.body.position = track.position_at(now, @period.step)
+  track.body.position = track.position_at(@now, @period.step)
   track.body.velocity += change
-  track.since = now
+  track.since = @now
 }
 
 // Cancels a body's plans, and gives it the box of its present line.
@@ -115,7 +125,7 @@ pub inline fn Tracks.renew(edit self, one: Size) {
 }
 
 // Makes one body of several, and returns its track. That needs to be renewed.
-pub fn Tracks.merge(edit self, take clump: List<Size>, now: F64) -> Size {
+pub fn Tracks.merge(edit self, take clump: List<Size>) -> Size {
   proved require clump.size >= 2
   proved require every i, one in clump {
     one < @all.size
@@ -126,11 +136,12 @@ pub fn Tracks.merge(edit self, take clump: List<Size>, now: F64) -> Size {
   clump.sort_by_int(one => @all[one].body.id)
   prove every one in clump { one < @all.size and not @all[one].is_absorbed }
   prove every i in 1..clump.size { clump[i - 1] != clump[i] }
-  parents = clump.map(one => @all[one].body_at(now, @period.step))
+  parents = clump.map(one => @all[one].body_at(@now, @period.step))
   prove every i in 1..parents.size { parents[i - 1].id < parents[i].id }
   child = merging.merge(parents)
   heir = clump.first_where(one => @all[one].body.id == child.id) else panic("a parent gave its id")
-  merger = Merger { time: @period.time_at(now), parents, child }
+  merger = Merger { time: @period.time_at(@now), parents, child }
+  proof setup.time_goes_forward(@period, @now, @now)
   proof hearing_is_true(self, clump, merger)
   for done, one in clump {
     invariant identical(self, Tracks { ..old self, all: @all }) and @all.size == old @all.size
@@ -149,7 +160,7 @@ pub fn Tracks.merge(edit self, take clump: List<Size>, now: F64) -> Size {
 
   @all[heir].body = child
   @all[heir].shell_radius = shells.first_radius(child.mass, @gravity, @period.step)
-  @all[heir].since = now
+  @all[heir].since = @now
   @mergers.push(merger)
   heir
 }
@@ -158,7 +169,9 @@ pub fn Tracks.merge(edit self, take clump: List<Size>, now: F64) -> Size {
 pub fn Tracks.finish(take self) -> Outcome {
   claim result.fits(old @launch.members)
   claim every merger in result.mergers { merger.is_sound() }
+  claim are_in_order(result.mergers, old @period.start, old @period.end)
 
+  proof setup.time_goes_forward(@period, @now, @now)
   var detours = List<Detour>(), absorbed = List<Size>()
   for done, track in @all {
     invariant every i, index in absorbed {
