@@ -65,7 +65,7 @@ pub type Simulation {
 spec fn Simulation.is_fully_reported(self) -> Bool {
   accounts_for(@founders, @reported, @members)
     and are_in_order(@reported, 0.0, @time())
-    and every merger in @reported { merger.is_sound() }
+    and every merger in @reported { merger.is_sound(@settings.step) }
 }
 
 // Begins a run at time 0. The star is one of the bodies.
@@ -164,7 +164,7 @@ fn Simulation.take_step(edit self) -> List<Merger> fails Problem {
   claim if succeeds { 0.0 <= (old self).time() <= @time() }
   claim if succeeds { are_in_order(result, (old self).time(), @time()) }
   claim if succeeds {
-    every merger in result { merger.is_sound() }
+    every merger in result { merger.is_sound(@settings.step) }
   }
 
   outcome = @follow() catch e {

@@ -51,7 +51,7 @@ pub fn follow(launch: Launch, forecast: Forecast, settings: Settings, period: Pe
   claim if succeeds { result.fits(launch.members) }
   claim if succeeds { are_in_order(result.mergers, period.start, period.end) }
   claim if succeeds {
-    every merger in result.mergers { merger.is_sound() }
+    every merger in result.mergers { merger.is_sound(period.step) }
   }
 
   if forecast.pairs.is_empty() { return Outcome {} }
@@ -240,16 +240,19 @@ fn Drift.collide(edit self, event: Event) {
 fn Drift.clump(edit self, event: Event) -> List<Size> {
   proved require event.pair.0 != event.pair.1 and @is_live(event.pair.0) and @is_live(event.pair.1)
 
-  claim result.size >= 2
+  claim result.size >= 2 and @tracks.is_chain(result)
   claim every i, one in result {
     @is_live(one) and every earlier in 0..i { result[earlier] != one }
   }
 
+  @confirm_contact(event.pair.0, event.pair.1)
   var found: List<Size> = [event.pair.0, event.pair.1], is_found = Set.of(found), done: Size = 0
   while done < found.size {
     invariant every i, one in found {
       @is_live(one) and is_found.has(one) and every earlier in 0..i { found[earlier] != one }
     }
+
+    invariant @tracks.is_chain(found)
 
     one = found[done]
     @find_neighbors(one)
@@ -258,13 +261,23 @@ fn Drift.clump(edit self, event: Event) -> List<Size> {
         @is_live(it) and is_found.has(it) and every earlier in 0..i { found[earlier] != it }
       }
 
-      if @are_touching(one, other) and is_found.add(other) { found.push(other) }
+      invariant @tracks.is_chain(found) and done < found.size and found[done] == one
+
+      if @are_touching(one, other) and is_found.add(other) {
+        @confirm_contact(one, other)
+        found.push(other)
+      }
     }
 
     done += 1
   }
 
   found
+}
+
+// A merger can't be undone, so it's better to stop than to make a false one.
+fn Drift.confirm_contact(self, one: Size, other: Size) {
+  if not @tracks.are_in_contact(one, other) { panic("bodies that aren't touching would merge") }
 }
 
 fn Drift.are_touching(self, one: Size, other: Size) -> Bool {

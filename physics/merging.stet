@@ -1,5 +1,6 @@
 // Makes one body of several.
 
+import ./contact { are_joined }
 import ./matter { Body, Vector }
 
 // Two or more bodies that touched, and the one that they became.
@@ -13,10 +14,11 @@ pub data Merger {
   child: Body,
 }
 
-// Whether it's two or more different bodies, and the one that they should become.
-pub spec fn Merger.is_sound(self) -> Bool {
+// Whether it's two or more different bodies that are touching, and the one that they should become.
+pub spec fn Merger.is_sound(self, step: F64) -> Bool {
   @parents.size >= 2
     and (every i in 1..@parents.size { @parents[i - 1].id < @parents[i].id })
+    and are_joined(@parents, step)
     and is_child_of(@child, @parents)
 }
 

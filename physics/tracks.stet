@@ -6,6 +6,7 @@
 part proofs/tracks
 
 import ./boxes { Bounds }
+import ./contact { are_joined }
 import ./forecast { Launch, reach_of }
 import ./ledger { Entry, entry_of, hear, replay }
 import ./matter { Body, Vector }
@@ -73,7 +74,7 @@ pub type Tracks {
     }
   }
   claim has_no_strangers(@launch.members, @mergers)
-  claim every merger in @mergers { merger.is_sound() }
+  claim every merger in @mergers { merger.is_sound(@period.step) }
   claim 0.0 <= @now <= 1.0 and are_in_order(@mergers, @period.start, @period.time_at(@now))
 
 spec fn Track.entry(self) -> Entry {
@@ -124,6 +125,19 @@ pub inline fn Tracks.renew(edit self, one: Size) {
   track.box = track.path(@period.step)
 }
 
+// Whether two bodies are touching now, by contact.stet.
+pub fn Tracks.are_in_contact(self, one: Size, other: Size) -> Bool {
+  step = @period.step
+  contact.are_in_contact(@all[one].body_at(@now, step), @all[other].body_at(@now, step), step)
+}
+
+// Whether each track after the first is touching one before it.
+pub spec fn Tracks.is_chain(self, clump: [Size]) -> Bool {
+  (every one in clump { one < @all.size }) and every later in 1..clump.size {
+    any earlier in 0..later { @are_in_contact(clump[earlier], clump[later]) }
+  }
+}
+
 // Makes one body of several, and returns its track. That needs to be renewed.
 pub fn Tracks.merge(edit self, take clump: List<Size>) -> Size {
   proved require clump.size >= 2
@@ -133,11 +147,15 @@ pub fn Tracks.merge(edit self, take clump: List<Size>) -> Size {
       and every earlier in 0..i { clump[earlier] != one }
   }
 
+  proved require @is_chain(clump)
+
+  spec found = clump
   clump.sort_by_int(one => @all[one].body.id)
   prove every one in clump { one < @all.size and not @all[one].is_absorbed }
   prove every i in 1..clump.size { clump[i - 1] != clump[i] }
   parents = clump.map(one => @all[one].body_at(@now, @period.step))
   prove every i in 1..parents.size { parents[i - 1].id < parents[i].id }
+  proof chain_is_joined(self, found, clump, parents)
   child = merging.merge(parents)
   heir = clump.first_where(one => @all[one].body.id == child.id) else panic("a parent gave its id")
   merger = Merger { time: @period.time_at(@now), parents, child }
@@ -168,7 +186,7 @@ pub fn Tracks.merge(edit self, take clump: List<Size>) -> Size {
 // Carries each track to the end of the step.
 pub fn Tracks.finish(take self) -> Outcome {
   claim result.fits(old @launch.members)
-  claim every merger in result.mergers { merger.is_sound() }
+  claim every merger in result.mergers { merger.is_sound(old @period.step) }
   claim are_in_order(result.mergers, old @period.start, old @period.end)
 
   proof setup.time_goes_forward(@period, @now, @now)

@@ -28,3 +28,20 @@ proof fn hearing_is_true(tracks: Tracks, clump: [Size], merger: Merger) {
     )
   }
 }
+
+// Sorting a chain's bodies leaves them joined.
+proof fn chain_is_joined(tracks: Tracks, chain: List<Size>, sorted: [Size], parents: [Body]) {
+  spec step = tracks.period.step
+
+  require tracks.is_chain(chain), is_permutation(sorted, chain), parents.size == sorted.size
+  require every i, one in sorted {
+    one < tracks.all.size and identical(parents[i], tracks.all[one].body_at(tracks.now, step))
+  }
+
+  claim are_joined(parents, step)
+
+  bodies = chain.map(one => tracks.all[one].body_at(tracks.now, step))
+  prove identical(parents, sorted.map(one => tracks.all[one].body_at(tracks.now, step)))
+  prove is_permutation(bodies, parents)
+  prove contact.is_chain(bodies, step)
+}
