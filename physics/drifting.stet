@@ -145,11 +145,20 @@ inline fn Drift.try_neighbor(edit self, one: Size, slot: Size) {
 
 fn Drift.next_event(self, one: Size, other: Size) -> Event? {
   claim if result is some(event) {
-    event.pair == (one, other) and event.is_ahead_of(@tracks.now)
+    event.pair == (one, other) and event.is_current(@tracks.all) and event.is_ahead_of(@tracks.now)
+  }
+
+  // If their lines touch during the step, they merge then, unless a kick bends those lines first.
+  claim if @touch_moment(one, other) is some(moment) and moment <= 1.0 {
+    result is some(event) and event.at <= moment
+  }
+
+  claim if result is some(event) and event.action is :touch {
+    identical(@touch_moment(one, other), event.at)
   }
 
   (a, b, now) = (@tracks.all[one], @tracks.all[other], @tracks.now)
-  if one == other or b.is_absorbed { return none }
+  if one == other or a.is_absorbed or b.is_absorbed { return none }
   approach = Approach.new(@offset(one, other), (b.body.velocity - a.body.velocity) * @step)
   pair = (one, other)
   versions = (a.version, b.version)
@@ -165,6 +174,24 @@ fn Drift.next_event(self, one: Size, other: Size) -> Event? {
   kick.map(next => Event { at: next.at, action: :kick(next), pair, versions })
 }
 
+// Returns when two bodies would first touch, if they kept to their present lines.
+spec fn Drift.touch_moment(self, one: Size, other: Size) -> F64? {
+  if one == other or not @is_live(one) or not @is_live(other) { return none }
+  (a, b, now) = (@tracks.all[one], @tracks.all[other], @tracks.now)
+  offset = b.body_at(now, @step).position - a.body_at(now, @step).position
+  motion = (b.body.velocity - a.body.velocity) * @step
+  Approach.new(offset, motion).within(a.body.radius + b.body.radius).map(times => now + times.start)
+}
+
+// Whether any touch of theirs in this step has an event that's still current, and is no later.
+spec fn Drift.has_plan_for(self, one: Size, other: Size) -> Bool {
+  if @touch_moment(one, other) is some(moment) and moment <= 1.0 {
+    @events.items().any(
+      event => event.pair == (one, other) and event.at <= moment and event.is_current(@tracks.all)
+    )
+  }
+}
+
 fn Drift.offset(self, from: Size, to: Size) -> Vector {
   @tracks.all[to].position_at(@tracks.now, @step)
     - @tracks.all[from].position_at(@tracks.now, @step)
@@ -172,10 +199,14 @@ fn Drift.offset(self, from: Size, to: Size) -> Vector {
 
 // Plans again for a body whose line has just changed, and returns how many neighbors it checked.
 fn Drift.replan(edit self, one: Size) -> Int {
+  claim every other in @neighbors { @has_plan_for(one, other) }
+
   @tracks.renew(one)
   if @slots > too_few_to_search { @paths.reroute(@tracks.all[one].slot, @tracks.all[one].box) }
   @find_neighbors(one)
-  for other in @neighbors {
+  for done, other in @neighbors {
+    invariant every it in @neighbors[..done] { @has_plan_for(one, it) }
+
     if @next_event(one, other) is some(event) { @events.push(event, is_sooner) }
   }
 
@@ -185,6 +216,12 @@ fn Drift.replan(edit self, one: Size) -> Int {
 // A tight pair can cancel its neighbors' events millions of times in a step, which would fill
 // memory.
 fn Drift.drop_canceled_events(edit self) {
+  claim every event in old @events.items() {
+    if @is_live(event.pair.0) and @is_live(event.pair.1) and event.is_current(@tracks.all) {
+      @events.items().any(kept => identical(kept, event))
+    }
+  }
+
   if @events.size <= @events_limit { return }
   @events.retain(event => event.is_current(@tracks.all), is_sooner)
   @events_limit = 2 * @events.size + @slots

@@ -55,7 +55,7 @@ pub type Tracks {
   pub readonly all: List<Track> = [],
   // Where each body's track is in `all`, or -1.
   places: List<Int>,
-  mergers: List<Merger> = [],
+  pub readonly mergers: List<Merger> = [],
 }
   claim @places.size == @launch.members.traits.size
   // Each track is of a different body, and has what the mergers so far have made of it.
@@ -149,6 +149,19 @@ pub fn Tracks.merge(edit self, take clump: List<Size>) -> Size {
 
   proved require @is_chain(clump)
 
+  // The parents are these bodies as they are now, so the child has the momentum that they had.
+  spec before = old @all
+  spec step = old @period.step
+  claim @mergers.last() is some(last)
+    and is_permutation(last.parents, (old clump).map(one => before[one].body_at(@now, step)))
+
+  // The child goes on from there, and no other body is disturbed.
+  claim @mergers.last() is some(last) and identical(@all[result].body, last.child)
+  claim identical(@all[result].since, @now) and not @all[result].is_absorbed
+  claim every place, track in before {
+    (old clump).any(one => one == place) or identical(@all[place], track)
+  }
+
   spec found = clump
   clump.sort_by_int(one => @all[one].body.id)
   prove every one in clump { one < @all.size and not @all[one].is_absorbed }
@@ -187,6 +200,11 @@ pub fn Tracks.merge(edit self, take clump: List<Size>) -> Size {
 pub fn Tracks.finish(take self) -> Outcome {
   claim result.fits(old @launch.members)
   claim every merger in result.mergers { merger.is_sound(old @period.step) }
+  claim every track in old @all {
+    track.is_absorbed
+      or result.detours.any(detour => identical(detour.body, track.body_at(1.0, old @period.step)))
+  }
+
   claim are_in_order(result.mergers, old @period.start, old @period.end)
 
   proof setup.time_goes_forward(@period, @now, @now)
