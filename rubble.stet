@@ -119,10 +119,8 @@ export fn Simulation.advance(edit self, duration: F64, on_merger: fn(Merger)) fa
   time_asked = @time_asked + duration
   last_step = (time_asked / @settings.step).round().to_int() else fail :bad_duration
   while @steps_taken < last_step {
-    invariant identical(@settings, old @settings)
     invariant identical(self, old self)
       or (old @steps_taken < @steps_taken <= last_step and identical(@time_asked, @time()))
-    invariant identical(@founders, old @founders)
     invariant if (old self).is_fully_reported() { @is_fully_reported() }
 
     spec before = self
@@ -172,13 +170,9 @@ fn Simulation.take_step(edit self) -> List<Merger> fails Problem {
   }
 
   @members.kick_and_drift(@field.pulls, @settings.half_kick(), @settings.step)
-  spec drifted = @members
-  proof ledger.motion_changes_no_entry(old @members, drifted)
   outcome.apply(edit @members)
-  spec merged = @members
   @field.update(@members, outcome.absorbed, @settings)
   @members.kick(@field.pulls, @settings.half_kick())
-  proof ledger.motion_changes_no_entry(merged, @members)
   @field.confirm_forecast(@members, @settings)
   @steps_taken += 1
   take outcome.mergers

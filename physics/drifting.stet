@@ -64,7 +64,7 @@ pub fn follow(launch: Launch, forecast: Forecast, settings: Settings, period: Pe
     tracks: Tracks.new(launch, period, settings.gravity),
   }
 
-  state.events = Heap.of(state.first_events(forecast.pairs), is_sooner)
+  state.plan_first(forecast.pairs)
   if state.events.is_empty() { return Outcome {} }
 
   if launch.order.size > too_few_to_search { state.paths = forecast.paths }
@@ -109,17 +109,19 @@ fn Event.is_current(self, tracks: [Track]) -> Bool {
   @versions == (a.version, b.version) and not a.is_absorbed and not b.is_absorbed
 }
 
-fn Drift.first_events(edit self, pairs: [(Size, Size)]) -> List<Event> {
-  claim every event in result { event.is_ahead_of(@tracks.now) }
-
+fn Drift.plan_first(edit self, pairs: [(Size, Size)]) {
   var events = List<Event>()
   for (slot, other_slot) in pairs {
+    invariant every event in events { event.is_ahead_of(@tracks.now) }
+
     (one, other) = (@tracks.place_of(slot), @tracks.place_of(other_slot))
     if not @tracks.all[one].box.overlaps(@tracks.all[other].box) { continue }
     if @next_event(one, other) is some(event) { events.push(event) }
   }
 
-  events
+  // This step keeps the proof's search short.
+  proof sooner_is_an_order(events)
+  @events = Heap.of(events, is_sooner)
 }
 
 // Sets `neighbors` to the tracks whose paths overlap this one's, in the order of their slots.

@@ -54,24 +54,4 @@ pub proof fn accounts_join(
   require accounts_for(first, earlier, middle), accounts_for(middle, later, last)
 
   claim accounts_for(first, earlier + later, last)
-
-  prove every id: Int {
-    identical(replay(entry_of(first.find(id)), id, earlier + later), entry_of(last.find(id)))
-  } by {
-    replay_joins(entry_of(first.find(id)), id, earlier, later)
-  }
-}
-
-proof fn replay_joins(entry: Entry, id: Int, earlier: [Merger], later: [Merger]) {
-  claim identical(replay(entry, id, earlier + later), replay(replay(entry, id, earlier), id, later))
-}
-
-pub proof fn motion_changes_no_entry(before: Population, after: Population) {
-  require after.has_same_matter(before)
-
-  claim every id: Int {
-    identical(entry_of(after.find(id)), entry_of(before.find(id)))
-  }
-
-  claim every i in 0..after.traits.size { identical(entry_of(after.at(i)), entry_of(before.at(i))) }
 }

@@ -124,7 +124,6 @@ pub proof fn no_touch_is_missed(offset: Vector, velocity: Vector, distance: F64,
     Approach.new(offset, velocity).within(distance) is some(touching) and touching.start <= time
   }
 
-  needs_no_units(offset, velocity, distance)
   line_is_moderate(offset, velocity)
   line_is_true(offset, velocity, time)
   gap_is_kept(

@@ -17,7 +17,6 @@ pub fn remove_all<T: Plain>(edit items: List<T>, indexes: [Size]) {
   }
 
   for gone, index in indexes {
-    invariant items.size == old items.size
     invariant if are_valid {
       every at in 0..(indexes.get(gone) else items.size) - gone {
         identical(items[at], (old items)[index_before(indexes[..gone], at)])
@@ -30,7 +29,6 @@ pub fn remove_all<T: Plain>(edit items: List<T>, indexes: [Size]) {
       }
     }
 
-    prove if are_valid { are_rising(indexes[..gone + 1], items.size) }
     end = indexes.get(gone + 1) else items.size
     items.copy_items(index + 1, index - gone, end - index - 1)
   }

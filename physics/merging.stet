@@ -38,7 +38,6 @@ pub fn merge(parents: [Body]) -> Body {
   var heaviest = parents[0]
   for at, parent in parents {
     invariant identical(momentum, total_momentum(parents[..at]))
-    invariant parents.any(one => one.id == heaviest.id)
 
     mass += parent.mass
     moment += parent.position * parent.mass

@@ -25,11 +25,6 @@ pub fn Outcome.apply(self, edit members: Population) {
   claim every detour in @detours { identical(members.find(detour.body.id), detour.body) }
 
   for done, detour in @detours {
-    invariant members.traits.size == old members.traits.size
-    invariant every i in 0..members.traits.size {
-      members.traits[i].id == (old members).traits[i].id
-    }
-
     invariant every i in 0..members.traits.size {
       @detours[..done].any(one => one.index == i) or identical(members.at(i), (old members).at(i))
     }

@@ -207,7 +207,6 @@ pub fn Tracks.finish(take self) -> Outcome {
 
   claim are_in_order(result.mergers, old @period.start, old @period.end)
 
-  proof setup.time_goes_forward(@period, @now, @now)
   var detours = List<Detour>(), absorbed = List<Size>()
   for done, track in @all {
     invariant every i, index in absorbed {

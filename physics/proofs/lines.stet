@@ -61,9 +61,6 @@ proof fn lead_is_within(speed_squared: F64, miss_squared: F64, limit: F64, half:
   require (speed_squared * half * half - (limit - miss_squared)).abs() <= 1e-13
 
   claim miss_squared + speed_squared * lead * lead <= limit + 1e-11
-
-  prove lead * lead <= half * half + 3e-13 by { cases lead >= 0.0 }
-  prove speed_squared * lead * lead <= speed_squared * half * half + 5e-12
 }
 
 proof fn start_is_first(line: Line, distance: F64, time: F64) {
@@ -71,13 +68,6 @@ proof fn start_is_first(line: Line, distance: F64, time: F64) {
 
   claim if line.squared_at(time) < distance * distance - 1e-11 {
     line.within(distance) is some(touching) and touching.start <= time
-  }
-
-  spare = distance * distance - line.miss_squared
-  if spare >= 0.0 {
-    half = (spare / line.speed_squared).sqrt()
-    prove 0.0 <= half <= 4.1
-    prove (line.speed_squared * half * half - spare).abs() <= 1e-13
   }
 }
 

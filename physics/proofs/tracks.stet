@@ -43,5 +43,4 @@ proof fn chain_is_joined(tracks: Tracks, chain: List<Size>, sorted: [Size], pare
   bodies = chain.map(one => tracks.all[one].body_at(tracks.now, step))
   prove identical(parents, sorted.map(one => tracks.all[one].body_at(tracks.now, step)))
   prove is_permutation(bodies, parents)
-  prove contact.is_chain(bodies, step)
 }
