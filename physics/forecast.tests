@@ -52,3 +52,24 @@ test "a guess that just misses is covered by its slack" {
   expect will_touch(actual[0], actual[1]) and not will_touch(guessed[0], guessed[1])
   expect pairs_if_it_holds(guessed, actual)?.size == 1
 }
+
+test "no two errors that a forecast lets pass can hide a touch, even on all axes at once" {
+  toward = each(vec3(1.0, 0.0, 0.0), vec3(0.0, -1.0, 0.0), vec3(1.0, 1.0, -1.0))
+  error = toward * 0.0005 * F64(each(1..=60))
+
+  // The guess has them stop short by almost the two errors together.
+  place = toward * (2.0 / toward.length() + 1.0) + error * 1.99
+  guessed = [ball(0, xy(0.0, 0.0)), ball(1, place, -toward)]
+  actual = [ball(0, xy(0.0, 0.0), error), ball(1, place, -toward - error)]
+  expect will_touch(actual[0], actual[1]) and not will_touch(guessed[0], guessed[1])
+  if pairs_if_it_holds(guessed, actual) is some(pairs) { expect pairs.size == 1 }
+}
+
+test "nor can a large body's error, when the other has almost no slack" {
+  toward = each(xy(1.0, 0.0), xy(-1.0, 0.0))
+  speck = Body { ..ball(1, toward * 2.006, -toward), radius: 0.001 }
+  guessed = [ball(0, xy(0.0, 0.0)), speck]
+  actual = [ball(0, xy(0.0, 0.0), toward * 0.007), speck]
+  expect will_touch(actual[0], actual[1]) and not will_touch(guessed[0], guessed[1])
+  expect pairs_if_it_holds(guessed, actual)?.size == 1
+}

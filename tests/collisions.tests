@@ -60,6 +60,19 @@ test "three that meet at once make one merger" {
   expect coast(converging).families() == [[0, 1, 2]]
 }
 
+test "a third body joins a merger across a gap of under a billionth, and no wider" {
+  (gap, parents) = each((0.9e-9, 3), (1.1e-9, 2))
+  meeting = [ball(1, xy(0.0, 0.0)), ball(2, xy(-4.0, 0.0), xy(4.0, 0.0))]
+
+  // It's on the far side, and only its allowance brings its box as far as the other's.
+  expect coast(meeting + [ball(3, xy(2.0 * (1.0 + gap), 0.0))]).families()[0].size == parents
+}
+
+test "a touch at the last moment of a step is merged in that step" {
+  outcome = coast([ball(1, xy(0.0, 0.0)), ball(2, xy(6.0, 0.0), xy(-4.0, 0.0))])
+  expect outcome.mergers.map(merger => merger.time) == [1.0]
+}
+
 test "a merged body hits what's on its new path, and misses what was on the old ones" {
   outcome = coast([
     ball(1, xy(-10.0, 0.0), xy(100.0, 0.0)),
