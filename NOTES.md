@@ -5,6 +5,7 @@
 - **Who is a merged body?** It keeps the id of its heaviest parent, or the lowest id among equals, so a planet keeps its name as it grows.
 - **How big is it?** It has its parents' total volume.
 - **What if the time asked for isn't a whole number of steps?** The bodies stop at the nearest step, and the difference is carried into the next call. A short last step would be exact in time, but steps of changing length make orbits drift.
+- **Must the bodies that touch be those that would in an exact orbit?** Touches are judged on leapfrog's paths. At the advised step, those are off by more than a rock of true size, so a particular pass can go the other way. README.md gives the figures, and the step is the caller's choice.
 
 ## Rules that must always hold
 1. Two bodies merge only if they touch.
@@ -17,10 +18,12 @@
 
 ## Other rules
 - Masses and the step are from 1e-50 to 1e50, and so is G unless it's 0. Radii and the opening angle are from 0 to 1e50, and coordinates and velocities are within ±1e50. Beyond those, a step's products could overflow.
-- A graze counts as touching. Bodies that overlap at the start merge in the first step, at time 0.
+- A graze counts as touching, and so can a gap that's lost in the rounding of the coordinates. Bodies that overlap at the start merge in the first step, at time 0.
 - When two bodies touch, all that are touching them join the same merger. For those others, a gap of a billionth of the touching distance counts as none, to allow for rounding.
 - A merged body that finds itself overlapping another merges again, at the same time but in a merger of its own.
 - A step's mergers are reported when that step is over. Their velocities are those of leapfrog's drift, so they can differ from the true ones by half a step's kick.
 - Gravity fades out when a pair is within 1/65,536 of the distance where its close pass began, so points with no radius pass through each other. At rocky densities that only happens with steps of decades.
+- With G at 0 there are no close passes, so no step is too long.
+- A merger multiplies by mass, so coordinates and speeds under about 1e-258 can lose digits in one, or become 0.
 - No body is removed for flying far away.
 - The results are the same on any number of cores, and with any width of vectors.

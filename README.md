@@ -71,22 +71,36 @@ The errors grow with the time before the pass, but they go both ways: of a broad
 ## How it works
 - **Steps** are leapfrog: kick, drift, kick (rubble.stet). The kicks come from an octree (physics/gravity.stet).
 - **Close passes** aren't softened. As a pair closes in, its pull is handed smoothly to shorter and shorter steps, while the rest of the disk takes whole ones (physics/shells.stet). Distant bodies still pull only once a step, so to follow the star's tide on a moon, keep the step under a tenth of the moon's lap.
-- **Collisions** are found on the straight lines that bodies follow between kicks, at the moment that their surfaces meet, and are handled in order of time (physics/drifting.stet). Those lines are as true as the step is short.
+- **Collisions** are found on the straight lines that bodies follow between kicks, at the moment that their surfaces meet, and are handled in order of time (physics/drifting.stet). Only physics/tracks.stet changes or merges the bodies on them. Those lines are as true as the step is short.
 - **Speed** comes from summing eight bodies' pulls side by side (physics/summing.stet), and from looking for the next step's collisions while gravity is still being summed (physics/forecast.stet). Neither changes an answer. tests/plain has the same step written plainly, so read that first, and change it first.
 
 ## What's proved
+These hold for every call that returns.
 - A simulation is made, with just the bodies that you gave, if and only if every number is in range and no id is repeated. `bodies()` returns just those that it holds.
-- A negative or NaN duration is refused and changes nothing. A step that fails changes nothing.
-- A merged body's mass is the floating-point sum of its parents', however many they are. Its momentum on each axis is their sum to 15 digits, or to within a speed of 1e-30, for a total mass from 1e-20 to 1e36 and a momentum up to 1e39. Other sizes are only tested, and so is finding the parents.
+- A negative or NaN duration is refused and changes nothing. A step that fails changes nothing, and the next duration counts from the last whole step. A call that succeeds stops at the step nearest to the time asked for.
+- **No body goes missing.** Start from the bodies that you gave, and for each merger that's reported, take out its parents and put in its child. Every parent is then there to take out, with the mass and radius that's reported, and you're left with just the ids, masses and radii that `bodies()` gives. So no merger is left out, repeated or made up, even in a call that fails. The proof stops at the line that calls your callback, which is tested.
+- **Mergers come in order of time,** and none is later than `time()`. This rests on one check at run time, below.
+- **A merger keeps mass and momentum.** It has two or more different parents, and the child has the id of one. Its mass is the floating-point sum of theirs. Its momentum on each axis is their sum to 15 digits, or to within a speed of 1e-30, for a total mass from 1e-20 to 1e36 and a momentum up to 1e39. The parents are those bodies as they are on their lines at that moment, the child's line starts from there, and no other line is disturbed. Other sizes are only tested, and so is the momentum of the rest of the step.
+- **Two bodies on straight lines** are touching at the time that's found for their touch, and if they overlap at some time, a touch is found by then. That allows 1e-10 of rounding in the square of their distance, and is proved where their offset and relative velocity are each about 1 long, their radii add up to at most 4, and the overlap is within a time of 8. Other sizes scale to those by powers of two, which is only tested, as are pairs at rest or deep inside each other.
+- **A touch is planned for.** When a pair is examined and their lines touch during the step, they're due to merge at that moment, unless a kick comes first. When a body's line changes, each neighbor that's found is examined. Confirming the guess at the next step's pairs replaces it unless it passes a check. That this check is strict enough and is made in every step, that the search finds every pair, and that each plan is carried out or made again, are only tested.
+
+## What's checked at run time
+If one of these failed, the call would panic and the simulation would be closed.
+- **Only bodies that touch merge.** Before each merger, separate code confirms that touches join all the parents together (physics/contact.stet). It allows a gap of two billionths of the touching distance, plus 1e-13 of their coordinates and of their travel in a step, plus 1e-300. It's proved that no merger escapes this check.
+- No kick is planned for the past.
+- Indexes and counts are in range.
 
 ## What's only tested
 | Rule | Test |
 |-|-|
-| Bodies merge if they touch, and only then | Exact cases, a slow model with no tree or steps, and the limit of gravitational focusing to 0.2% (tests/collisions.tests, tests/close_passes.tests) |
-| Every merger is reported once, in order, and a run keeps its mass and momentum | A ledger kept from the callbacks (tests/disks.tests), and 5,000 rocks from Rust |
+| Bodies that touch do merge | Exact cases, and a slow model with no tree or steps (tests/collisions.tests). A wrong guess at the next step (tests/forecasts.tests) |
+| That holds at any size and speed, and no others merge | Generated pairs and runs from 1e-290 to 1e48 across, judged by arithmetic with no rounding (physics/lines.tests, tests/extremes.tests). With gravity on, only the mergers and the end of each step are judged |
+| Gravity turns the right passes into hits | The limit of gravitational focusing to 0.2% (tests/close_passes.tests), and [passes near a star](#which-rocks-collide) |
+| A whole run keeps its momentum | Generated disks (tests/disks.tests), and 5,000 rocks from Rust |
+| A child has its parents' volume and center of mass, and the heaviest one's id | Exact cases and the slow model |
 | A lone planet stays in its orbit | 5,000 laps at eccentricities up to 0.99. The orbit's size holds to 0.05%, apart from a passing wobble of under 0.5% near the star (hosts/rust/tests) |
-| The tree is close to direct summation | Disks and clouds (tests/tree.tests) |
-| The tuned step gives the plain one's bodies, mergers and failures, to the bit | Generated disks, clouds, lattices and extremes, of up to 3,000 bodies, with and without AVX-512 (tests/comparing.stet) |
+| The tree is close to direct summation | Disks and clouds, against sums that share no code with the tree. A close pair's whole and short steps add up to Newton's pull (tests/tree.tests) |
+| The tuned step gives the plain one's bodies, mergers and failures, to the bit | Generated disks, clouds, lattices and extremes, of up to 3,000 bodies, with and without AVX-512 (tests/comparing.stet). The two share lines, shells, boxes and merging in physics/, so this says nothing about those |
 | Numbers that are accepted never overflow | Generated extremes (tests/disks.tests) |
 
-Indexes and counts are checked at run time. test/hosts.sh builds the crate and runs the Rust tests, including the example above, and test/comparing.sh compares the two versions at full size.
+test/hosts.sh builds the crate and runs the Rust tests, including the example above, and test/comparing.sh compares the two versions at full size.

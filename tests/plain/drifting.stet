@@ -1,4 +1,4 @@
-// The plain version of physics/drifting.stet.
+// The plain version of physics/drifting.stet and physics/tracks.stet.
 
 import /physics/boxes { Bounds }
 import ./gravity { Field }
