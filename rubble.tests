@@ -71,6 +71,14 @@ test "after a step fails, the next duration counts from the last whole step" {
   expect simulation.time() == stopped_at
 }
 
+test "that's so even when it's the first step of a call that fails" {
+  var scout = falling_pair(), simulation = falling_pair()
+  expect scout.advance(100.0, _ => {}) fails :step_too_long(3, 8)
+  simulation.advance(scout.time() + 0.4, _ => {})
+  expect simulation.advance(10.0, _ => {}) fails :step_too_long(3, 8)
+  expect simulation.advance(0.2, _ => {}) succeeds
+}
+
 test "two points at rest that almost coincide don't hang the call" {
   points =
     [ball(1, xy(0.0, 0.0)), ball(2, xy(1e-20, 0.0))].map(body => Body { ..body, radius: 0.0 })
