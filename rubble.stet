@@ -107,12 +107,10 @@ export fn Simulation.advance(edit self, duration: F64, on_merger: fn(Merger)) fa
   }
 
   // After a step fails, the next call's duration counts from the last whole step.
-  claim if fails {
-    if @steps_taken == old @steps_taken {
-      identical(self, old self)
-    } else {
-      identical(@time_asked, @time())
-    }
+  claim if fails :step_too_long(_, _) { identical(@time_asked, @time()) }
+  claim if fails and not fails :step_too_long(_, _) { identical(self, old self) }
+  claim if @steps_taken == old @steps_taken {
+    identical(self, Simulation { ..old self, time_asked: @time_asked })
   }
 
   if not duration >= 0.0 { fail :bad_duration }
