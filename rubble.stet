@@ -117,13 +117,13 @@ export fn Simulation.advance(edit self, duration: F64, on_merger: fn(Merger)) fa
   time_asked = @time_asked + duration
   last_step = (time_asked / @settings.step).round().to_int() else fail :bad_duration
   while @steps_taken < last_step {
-    invariant identical(self, old self)
-      or (old @steps_taken < @steps_taken <= last_step and identical(@time_asked, @time()))
+    invariant identical(self, old self) or old @steps_taken < @steps_taken <= last_step
     invariant if (old self).is_fully_reported() { @is_fully_reported() }
 
+    // If the step fails, any time that was asked for beyond here is dropped.
+    @time_asked = @time()
     spec before = self
     mergers = @take_step()
-    @time_asked = @time()
     @report(mergers, on_merger)
     prove if before.is_fully_reported() { @is_fully_reported() } by {
       ledger.accounts_join(@founders, before.reported, before.members, mergers, @members)
