@@ -57,7 +57,8 @@ pub type Simulation {
 }
   claim is_usable(@settings) and @steps_taken >= 0
   claim every pub method {
-    identical(@founders, old @founders)
+    identical(@settings, old @settings)
+      and identical(@founders, old @founders)
       and if (old self).is_fully_reported() { @is_fully_reported() }
   }
 
@@ -71,7 +72,11 @@ spec fn Simulation.is_fully_reported(self) -> Bool {
 // Begins a run at time 0. The star is one of the bodies.
 export fn Simulation.new(settings: Settings, bodies: [Body]) -> Simulation fails Problem {
   claim succeeds == (is_usable(settings) and are_usable(bodies))
-  claim if succeeds { result.members.has_just(bodies) }
+  claim if succeeds {
+    result.members.has_just(bodies) and identical(result.settings, settings)
+  }
+
+  claim if succeeds { result.steps_taken == 0 and result.time_asked == 0.0 }
   claim if succeeds {
     result.founders.has_just(bodies) and result.is_fully_reported()
   }
@@ -99,16 +104,25 @@ export fn Simulation.time(self) -> F64 { @settings.time_after(@steps_taken) }
 // `on_merger` is called with each merger, in order of time. If it returns an error or panics, the
 // simulation is closed, so a callback that can fail should keep its error for after the call.
 export fn Simulation.advance(edit self, duration: F64, on_merger: fn(Merger)) fails Problem {
-  claim if not duration >= 0.0 { fails and identical(self, old self) }
+  claim if not duration >= 0.0 { fails :bad_duration }
+
+  // No other is refused, unless there would be too many steps to count.
+  claim if duration >= 0.0 and fails :bad_duration {
+    ((old @time_asked + duration) / @settings.step).round().to_int() is none
+  }
+
   claim if succeeds {
     identical(@time_asked, old @time_asked + duration)
       and (@time_asked / @settings.step).round().to_int() is some(nearest)
       and @steps_taken == max(nearest, old @steps_taken)
   }
 
+  claim if fails and not fails :step_too_long(_, _) {
+    fails :bad_duration and identical(self, old self)
+  }
+
   // After a step fails, the next call's duration counts from the last whole step.
   claim if fails :step_too_long(_, _) { identical(@time_asked, @time()) }
-  claim if fails and not fails :step_too_long(_, _) { identical(self, old self) }
   claim if @steps_taken == old @steps_taken {
     identical(self, Simulation { ..old self, time_asked: @time_asked })
   }
