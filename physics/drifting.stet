@@ -270,6 +270,9 @@ fn Drift.kick_pair(edit self, pair: (Size, Size), kick: Kick) {
 fn Drift.collide(edit self, event: Event) {
   proved require event.pair.0 != event.pair.1 and @is_live(event.pair.0) and @is_live(event.pair.1)
 
+  // The child can hit something else in the same step.
+  claim after Tracks.merge(_, _) returned child { Drift.replan(one: child) called }
+
   heir = @tracks.merge(@clump(event))
   _ = @replan(heir)  // Mergers need no limit, since they run out by themselves.
 }
