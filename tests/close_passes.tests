@@ -42,6 +42,27 @@ test "a near miss turns by Rutherford's angle, and keeps its energy" {
   )
 }
 
+test "a body that's turned aside hits what's on its new path in that step, and not the old" {
+  // Each heading and size of crowd puts the rock in another slot, or takes another kind of search.
+  (heading, crowd) = (F64(each(0, 90, 180, 270)).to_radians(), each(0, 10, 100))
+  (aim, fast) = (1e-3, 100.0)
+  (ahead, aside) = (xy(heading.cos(), heading.sin()), xy(-heading.sin(), heading.cos()))
+  turn = 2.0 * (1.0 / (aim * fast * fast)).atan()
+  rock = Body { ..feather(1, aside * aim - ahead * 10.0), radius: 1e-6, velocity: ahead * fast }
+
+  // These are far outside the star's shell, so only the rock's own plans can find them.
+  target = feather(2, (ahead * turn.cos() - aside * turn.sin()) * 50.0)
+  decoy = feather(3, ahead * 40.0)
+  var bodies = [rock, star(), target, decoy]
+    + List.filled_by(crowd, i => feather(4 + i, xy(F64(i).cos(), F64(i).sin()) * (200.0 + F64(i))))
+  if each(false, true) { bodies.reverse() }
+
+  left = run(bodies, 1.0, 1.0).map(body => body.id)
+  expect left == bodies.map(body => body.id).filter(id => id != target.id)
+}
+
+fn feather(id: Int, position: Vector) -> Body { Body { ..ball(id, position), mass: 1e-12 } }
+
 // Returns where a moon is after about four laps of its planet, in radii of its orbit.
 fn moon_after_four_laps(step: F64, star_mass: F64) -> Vector {
   host = Body { ..planet(0.0), mass: 1e-4 }
