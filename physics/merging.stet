@@ -63,7 +63,7 @@ pub fn merge(parents: [Body]) -> Body {
 // Returns the radius of a ball with the bodies' total volume.
 fn joint_radius(bodies: [Body]) -> F64 {
   // The cube of a speck's radius would underflow.
-  widest = bodies.map(body => body.radius).max() else 0.0
+  widest = bodies.map(body => body.radius).max() else panic("a merger has parents")
   unit = if 0.0 < widest < 1e-90 { widest } else { 1.0 }
   bodies.sum(body => (body.radius / unit).powi(3)).cbrt() * unit
 }
