@@ -40,7 +40,7 @@ fn main() -> Result<(), Box<dyn std::error::Error>> {
 |-|-|
 | `Simulation::new(settings, bodies)` | Begins a run at time 0. The star is one of the bodies. |
 | `advance(duration, on_merger)` | Moves to the nearest whole step, and carries the difference into the next call. If `on_merger` returns an error, you get it back and the simulation is closed. |
-| `bodies()`, `time()` | Where things stand. A new simulation of these bodies, with the same settings, goes on exactly as this one would. |
+| `bodies()`, `time()` | Where things stand. A new simulation of these bodies, with the same settings, takes exactly the steps that this one would. It starts at time 0 with no difference carried, so the same durations can end a step apart. |
 | `force_error()` | Compares the tree with direct summation, as a fraction of the disk's own pull and not the star's. |
 
 | Setting | How to choose it |
@@ -48,9 +48,11 @@ fn main() -> Result<(), Box<dyn std::error::Error>> {
 | `gravity` | G in your units, or 0 to turn it off. |
 | `step` | About a 200th of the innermost orbit. Much longer is slower, since every orbit then counts as a close pass. See also [Which rocks collide](#which-rocks-collide). |
 | `opening_angle` | The default of 0.7 gives a disk errors of about 0.2%. Smaller is slower and more exact, and 0 sums every pair. |
-| `max_checks` | Limits one step's work on close passes. A step in the wrong units fails with `StepTooLong` in seconds, and the run stays at its last whole step. |
+| `max_checks` | Limits one step's work on following close passes, but not on finding them. With a few thousand rocks, a step in the wrong units fails with `StepTooLong` in seconds, and the run stays at its last whole step. |
 
-On four cores with AVX-512, a step takes about 0.6 ms for 3,000 rocks, 3 ms for 10,000 and 55 ms for 100,000. Time and memory grow with the square of the count if the bodies are all close together: 5,000 that all overlap take 1 GB.
+On four cores with AVX-512, a step takes about 0.6 ms for 3,000 rocks, 3 ms for 10,000 and 55 ms for 100,000. Time and memory grow with the square of the count if the bodies are all close together: 5,000 that all overlap take 1 GB, and 10,000 take 4 GB. A step in the wrong units has the same effect, and takes 1.4 GB to fail with 10,000 rocks.
+
+Rocks that dive at the star are slow too. With thousands of them, a step of 0.005 years can take 2 s, and 5,000 that are dropped from rest fail with `StepTooLong`. A step a tenth as long gets through a disk of very eccentric orbits about five times sooner.
 
 A whole run, from 5,000 rocks to a dozen planets in 2,000 years, takes about 5 s and 8 MB. To time it:
 ```sh
@@ -66,23 +68,31 @@ A rock of true size is smaller than the error that the advised step makes in its
 | 0.001 | 5, all aimed within 6% of a graze |
 | 0.0002 | None |
 
-The errors grow with the time before the pass, but they go both ways: of a broad stream of passes, the right number hit to within 5%, even at 0.005. So the advised step will do for counting collisions. To know whether two particular rocks collide, shorten the step until the answer stops changing. tests/near_a_star.tests has these runs.
+Faster passes need shorter steps. These are 100 such passes at each speed, from random directions, of which about half are hits in a fine integration. They were measured once, and aren't among the tests.
+
+| Relative speed, in AU a year | End otherwise at 0.005 | At 0.001 | At 0.0002 |
+|-|-|-|-|
+| 0.3 | 47 | 5 | 0 |
+| 1 | 51 | 25 | 2 |
+| 3 | 52 | 38 | 17 |
+
+The errors grow with the time before the pass, but they go both ways: of a broad stream of passes, the right number hit to within 5%, even at 0.005. So the advised step will do for counting collisions. To know whether two particular rocks collide, shorten the step until the answer stops changing. tests/near_a_star.tests has the first table's runs, and the stream.
 
 ## How it works
 - **Steps** are leapfrog: kick, drift, kick (rubble.stet). The kicks come from an octree (physics/gravity.stet).
-- **Close passes** aren't softened. As a pair closes in, its pull is handed smoothly to shorter and shorter steps, while the rest of the disk takes whole ones (physics/shells.stet). Distant bodies still pull only once a step, so to follow the star's tide on a moon, keep the step under a tenth of the moon's lap.
+- **Close passes** aren't softened. As a pair closes in, its pull is handed smoothly to shorter and shorter steps, while the rest of the disk takes whole ones (physics/shells.stet). Distant bodies still pull only once a step, so to follow the star's tide on a moon, keep the step under a tenth of the moon's lap. The short steps go by distance and not speed, so a very fast pass is turned by the right angle only on average: a turn of under a thousandth of a radian can be missed, or be several times too large.
 - **Collisions** are found on the straight lines that bodies follow between kicks, at the moment that their surfaces meet, and are handled in order of time (physics/drifting.stet). Only physics/tracks.stet changes or merges the bodies on them. Those lines are as true as the step is short.
 - **Speed** comes from summing eight bodies' pulls side by side (physics/summing.stet), and from looking for the next step's collisions while gravity is still being summed (physics/forecast.stet). Neither changes an answer. tests/plain has the same step written plainly, so read that first, and change it first.
 
 ## What's proved
 These hold for every call that returns.
-- A simulation is made, with just the bodies that you gave, if and only if every number is in range and no id is repeated. `bodies()` returns just those that it holds.
-- A negative or NaN duration is refused and changes nothing. A step that fails changes nothing, and the next duration counts from the last whole step. A call that succeeds stops at the step nearest to the time asked for.
+- A simulation is made, at time 0 with just the settings and bodies that you gave, if and only if every number is in range and no id is repeated. `bodies()` returns just those that it holds.
+- A negative or NaN duration is refused and changes nothing. No other is refused, unless the run would reach 2^63 steps. A step that fails moves no body, and the next duration counts from the last whole step. A call that succeeds stops at the step nearest to the time asked for. That a step only fails when it runs out of checks is only tested.
 - **No body goes missing.** Start from the bodies that you gave, and for each merger that's reported, take out its parents and put in its child. Every parent is then there to take out, with the mass and radius that's reported, and you're left with just the ids, masses and radii that `bodies()` gives. So no merger is left out, repeated or made up, even in a call that fails. The proof stops at the line that calls your callback, which is tested.
 - **Mergers come in order of time,** and none is later than `time()`. This rests on one check at run time, below.
 - **A merger keeps mass and momentum.** It has two or more different parents, and the child has the id of one. Its mass is the floating-point sum of theirs. Its momentum on each axis is their sum to 15 digits, or to within a speed of 1e-30, for a total mass from 1e-20 to 1e36 and a momentum up to 1e39. The parents are those bodies as they are on their lines at that moment, the child's line starts from there, and no other line is disturbed. Other sizes are only tested, and so is the momentum of the rest of the step.
 - **Two bodies on straight lines** are touching at the time that's found for their touch, and if they overlap at some time, a touch is found by then. That allows 1e-10 of rounding in the square of their distance, and is proved where their offset and relative velocity are each about 1 long, their radii add up to at most 4, and the overlap is within a time of 8. Other sizes scale to those by powers of two, which is only tested, as are pairs at rest or deep inside each other.
-- **A touch is planned for.** When a pair is examined and their lines touch during the step, they're due to merge at that moment, unless a kick comes first. When a body's line changes, each neighbor that's found is examined. Confirming the guess at the next step's pairs replaces it unless it passes a check. That this check is strict enough and is made in every step, that the search finds every pair, and that each plan is carried out or made again, are only tested.
+- **A touch is planned for.** When a pair is examined and their lines touch during the step, they're due to merge at that moment, unless a kick comes first. When a body is planned again, each neighbor that's found is examined, and a merger's child always is planned again. Confirming the guess at the next step's pairs replaces it unless it passes a check. That this check is strict enough and is made in every step, that the search finds every pair, that a kicked body is planned again, and that each plan is carried out or made again, are only tested.
 
 ## What's checked at run time
 If one of these failed, the call would panic and the simulation would be closed.
@@ -93,7 +103,7 @@ If one of these failed, the call would panic and the simulation would be closed.
 ## What's only tested
 | Rule | Test |
 |-|-|
-| Bodies that touch do merge | Exact cases, and a slow model with no tree or steps (tests/collisions.tests). A wrong guess at the next step (tests/forecasts.tests) |
+| Bodies that touch do merge | Exact cases, and a slow model with no tree or steps (tests/collisions.tests). A wrong guess at the next step (tests/forecasts.tests). A body that a close pass turns onto another (tests/close_passes.tests) |
 | That holds at any size and speed, and no others merge | Generated pairs and runs from 1e-290 to 1e48 across, judged by arithmetic with no rounding (physics/lines.tests, tests/extremes.tests). With gravity on, only the mergers and the end of each step are judged |
 | Gravity turns the right passes into hits | The limit of gravitational focusing to 0.2% (tests/close_passes.tests), and [passes near a star](#which-rocks-collide) |
 | A whole run keeps its momentum | Generated disks (tests/disks.tests), and 5,000 rocks from Rust |
