@@ -68,7 +68,7 @@ A rock of true size is smaller than the error that the advised step makes in its
 | 0.001 | 5, all aimed within 6% of a graze |
 | 0.0002 | None |
 
-Faster passes need shorter steps. These are 100 such passes at each speed, from random directions, of which about half are hits in a fine integration. They were measured once, and aren't among the tests.
+Those rocks meet at up to 0.3 AU a year, and faster passes need shorter steps. These are 100 such passes at each speed, from random directions, of which about half are hits with a step of 0.00001. They were measured once, and aren't among the tests.
 
 | Relative speed, in AU a year | End otherwise at 0.005 | At 0.001 | At 0.0002 |
 |-|-|-|-|
