@@ -9,13 +9,17 @@ import ./physics/matter { Body, Quantity, Vector, largest, smallest }
 import ./physics/merging { Merger, are_in_order }
 import ./physics/outcomes { Outcome }
 import ./physics/population { Population }
-import ./physics/setup { Settings }
+import ./physics/setup { Bouncing, Settings }
 
 // Why a call failed. All but `step_too_long` leave the simulation as it was.
 pub type Problem =
   | bad_gravity
   | bad_step
   | bad_opening_angle
+  | bad_restitution
+  | bad_sticking_speed
+  | bad_grip
+  | bad_swallowing_mass
   | bad_body(id: Int, quantity: Quantity)
   | repeated_id(Int)
   | bad_duration
@@ -30,6 +34,10 @@ Problem is Shown {
       :bad_gravity => "gravity must be 0, or from {smallest} to {largest}"
       :bad_step => "the step must be from {smallest} to {largest}"
       :bad_opening_angle => "the opening angle must be from 0 to {largest}"
+      :bad_restitution => "the restitution must be from 0 to 1"
+      :bad_sticking_speed => "the sticking speed must be from 0 to {largest}"
+      :bad_grip => "the grip must be from 1 to {largest}"
+      :bad_swallowing_mass => "the swallowing mass must be from {smallest} to {largest}"
       :bad_body(id, :mass) => "body {id}'s mass must be from {smallest} to {largest}"
       :bad_body(id, :radius) => "body {id}'s radius must be from 0 to {largest}"
       :bad_body(id, quantity) => "body {id}'s {quantity.name} must be within ±{largest}"
@@ -207,6 +215,14 @@ fn check_settings(settings: Settings) fails Problem {
   if not (settings.gravity == 0.0 or smallest <= settings.gravity <= largest) { fail :bad_gravity }
   if not smallest <= settings.step <= largest { fail :bad_step }
   if not 0.0 <= settings.opening_angle <= largest { fail :bad_opening_angle }
+  if settings.bouncing is some(bouncing) { check_bouncing(bouncing) }
+}
+
+fn check_bouncing(bouncing: Bouncing) fails Problem {
+  if not 0.0 <= bouncing.restitution <= 1.0 { fail :bad_restitution }
+  if not 0.0 <= bouncing.sticking_speed <= largest { fail :bad_sticking_speed }
+  if not 1.0 <= bouncing.grip <= largest { fail :bad_grip }
+  if not smallest <= bouncing.swallowing_mass <= largest { fail :bad_swallowing_mass }
 }
 
 fn check_bodies(bodies: [Body]) fails Problem {
@@ -228,6 +244,12 @@ spec fn is_usable(settings: Settings) -> Bool {
   (settings.gravity == 0.0 or 1e-50 <= settings.gravity <= 1e50)
     and 1e-50 <= settings.step <= 1e50
     and 0.0 <= settings.opening_angle <= 1e50
+    and if settings.bouncing is some(bouncing) {
+      0.0 <= bouncing.restitution <= 1.0
+        and 0.0 <= bouncing.sticking_speed <= 1e50
+        and 1.0 <= bouncing.grip <= 1e50
+        and 1e-50 <= bouncing.swallowing_mass <= 1e50
+    }
 }
 
 spec fn are_usable(bodies: [Body]) -> Bool {

@@ -18,6 +18,31 @@ test "a bad setting is refused" {
   }
 }
 
+const least = Bouncing { restitution: 0.0, sticking_speed: 0.0, grip: 1.0, swallowing_mass: 1e-50 }
+const most = Bouncing { restitution: 1.0, sticking_speed: 1e50, grip: 1e50, swallowing_mass: 1e50 }
+
+fn start_with(bouncing: Bouncing) -> Simulation {
+  Simulation.new(Settings { ..plain, bouncing }, [])
+}
+
+test "bouncing is off by default, and its numbers can be at the ends of their ranges" {
+  expect plain.bouncing is none
+  expect start_with(each(least, most)) succeeds
+}
+
+test "a bad number for bouncing is refused by name" {
+  (restitution, sticking_speed, grip, swallowing_mass) = each(
+    (1.5, -1.0, 0.5, 0.0),
+    (-0.1, 1e51, 1e51, 1e51),
+    (F64.nan(), F64.nan(), F64.nan(), F64.nan()),
+  )
+
+  expect start_with(Bouncing { ..least, restitution }) fails :bad_restitution
+  expect start_with(Bouncing { ..least, sticking_speed }) fails :bad_sticking_speed
+  expect start_with(Bouncing { ..least, grip }) fails :bad_grip
+  expect start_with(Bouncing { ..least, swallowing_mass }) fails :bad_swallowing_mass
+}
+
 test "a bad body is refused, by its id and quantity" {
   bad = each(-1e51, 1e51, F64.nan(), F64.infinity())
   good = ball(4, xy(0.0, 0.0))

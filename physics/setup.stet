@@ -15,6 +15,21 @@ pub data Settings {
   // this is the most checks there may be. The default is some seconds' worth. Finding the close
   // pairs in the first place isn't counted.
   max_checks: Size = 30_000_000,
+  // Without this, every touch is a merger.
+  bouncing: Bouncing? = none,
+}
+
+// Lets two bodies that touch bounce, if they'd rebound too fast to stick.
+pub data Bouncing {
+  // The share of their closing speed that they rebound with, from 0 to 1.
+  restitution: F64,
+  // They merge if the rebound's whole speed is at most this.
+  sticking_speed: F64,
+  // They also merge if it's at most this many times their escape speed. It's at least 1, and for
+  // radii that are inflated f times, √f restores the true escape speed.
+  grip: F64,
+  // A body with at least this mass merges with whatever touches it, as a star would.
+  swallowing_mass: F64,
 }
 
 // Returns the velocity that a pull of 1 gives in half a step.
