@@ -56,6 +56,12 @@ pub fn length_of(vector: Vector) -> F64 {
   (vector * inverse_of(unit)).length() * unit
 }
 
+// Scales a vector to a length of 1, however small it is. It mustn't be 0.
+pub fn direction_of(vector: Vector) -> Vector {
+  scaled = vector * inverse_of(unit_for(vector))
+  scaled / scaled.length()
+}
+
 // Rounds the vector's largest component down to a power of two, but not to a subnormal.
 inline fn unit_for(vector: Vector) -> F64 {
   (x, y, z) = (vector.x.abs(), vector.y.abs(), vector.z.abs())
