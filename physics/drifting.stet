@@ -1,6 +1,6 @@
 // Carries the bodies through one step, between its two kicks.
 //
-// Each body moves in a straight line until a merger or a close pair's kick changes it. Events are
+// Each body moves in a straight line until a collision or a close pair's kick turns it. Events are
 // handled in order of time, and after each one, those of the bodies that it changed are worked out
 // again. So a merged body can hit a third in the same step, and a body that's knocked aside misses
 // what it would have hit.
@@ -13,25 +13,32 @@ import ./matter { Vector }
 import ./merging { are_in_order }
 import ./neighbors { Paths }
 import ./outcomes { Outcome }
-import ./setup { Period, Settings }
+import ./rebounds { Pair, Verdict }
+import ./setup { Bouncing, Period, Settings }
 import ./shells { Kick }
 import ./tracks { Track, Tracks }
 
 // Up to this many bodies, trying them all is quicker than keeping `paths` up to date.
 const too_few_to_search = 6
 
+// What a bounce counts as, besides its neighbors. Each takes 300 bytes until its step is over, so
+// at one check apiece, endless rattling would take gigabytes to reach the default limit.
+const checks_per_bounce = 64
+
 type Action = kick(Kick) | touch
 
 // The next thing that will happen to two tracks, unless either one's line changes first.
 data Event { at: F64, action: Action, pair: (Size, Size), versions: (Int, Int) }
 
-// A step needed more than `max_checks`, and these two bodies were being kicked when it ran out.
+// A step needed more than `max_checks`, and these two bodies were being kicked or bounced when it
+// ran out.
 pub data TooManyChecks { ids: (Int, Int) }
 
 type Drift {
   slots: Size,
   step: F64,
   gravity: F64,
+  bouncing: Bouncing?,
   checks_left: Int,
   tracks: Tracks,
   paths: Paths = Paths.new(),
@@ -60,6 +67,7 @@ pub fn follow(launch: Launch, forecast: Forecast, settings: Settings, period: Pe
     slots: launch.order.size,
     step: period.step,
     gravity: settings.gravity,
+    bouncing: settings.bouncing,
     checks_left: settings.max_checks,
     tracks: Tracks.new(launch, period, settings.gravity),
   }
@@ -161,11 +169,10 @@ fn Drift.next_event(self, one: Size, other: Size) -> Event? {
 
   (a, b, now) = (@tracks.all[one], @tracks.all[other], @tracks.now)
   if one == other or a.is_absorbed or b.is_absorbed { return none }
-  approach = Approach.new(@offset(one, other), (b.body.velocity - a.body.velocity) * @step)
+  approach = @approach(one, other)
   pair = (one, other)
   versions = (a.version, b.version)
-  shell = max(a.shell_radius, b.shell_radius)
-  kick = if @gravity > 0.0 { shells.next_kick(approach, shell, now) } else { none }
+  kick = @next_kick(a, b, approach)
   if approach.within(a.body.radius + b.body.radius) is some(touching) {
     at = now + touching.start
     if at <= 1.0 and at < (kick?.at else F64.infinity()) {
@@ -174,6 +181,16 @@ fn Drift.next_event(self, one: Size, other: Size) -> Event? {
   }
 
   kick.map(next => Event { at: next.at, action: :kick(next), pair, versions })
+}
+
+inline fn Drift.approach(self, one: Size, other: Size) -> Approach {
+  velocity = @tracks.all[other].body.velocity - @tracks.all[one].body.velocity
+  Approach.new(@offset(one, other), velocity * @step)
+}
+
+inline fn Drift.next_kick(self, a: Track, b: Track, approach: Approach) -> Kick? {
+  shell = max(a.shell_radius, b.shell_radius)
+  if @gravity > 0.0 { shells.next_kick(approach, shell, @tracks.now) } else { none }
 }
 
 // Returns when two bodies would first touch, if they kept to their present lines.
@@ -247,10 +264,12 @@ fn Drift.kick_all(edit self, first: Event, kick: Kick) {
     @checks_left -= checks
   }
 
+  @check_limit(first.pair)
+}
+
+fn Drift.check_limit(self, pair: (Size, Size)) {
   if @checks_left < 0 {
-    fail TooManyChecks {
-      ids: (@tracks.all[first.pair.0].body.id, @tracks.all[first.pair.1].body.id),
-    }
+    fail TooManyChecks { ids: (@tracks.all[pair.0].body.id, @tracks.all[pair.1].body.id) }
   }
 }
 
@@ -266,15 +285,47 @@ fn Drift.kick_pair(edit self, pair: (Size, Size), kick: Kick) {
   @tracks.push(b, offset * (-scale * @tracks.all[a].body.mass))
 }
 
-// Merges the two bodies, along with all that they're touching.
+// Merges the two bodies, along with all that they're touching, unless they bounce or go on.
 fn Drift.collide(edit self, event: Event) {
   proved require event.pair.0 != event.pair.1 and @is_live(event.pair.0) and @is_live(event.pair.1)
 
   // The child can hit something else in the same step.
   claim after Tracks.merge(_, _) returned child { Drift.replan(one: child) called }
 
-  heir = @tracks.merge(@clump(event))
-  _ = @replan(heir)  // Mergers need no limit, since they run out by themselves.
+  clump = @clump(event)
+  match @judge(clump) {
+    :merge => {
+      heir = @tracks.merge(clump)
+      _ = @replan(heir)  // Mergers need no limit, since they run out by themselves.
+    }
+    :bounce(after) => @bounce(event.pair, after)
+    :go_on => @plan_kick(event)
+  }
+}
+
+fn Drift.judge(self, clump: [Size]) -> Verdict {
+  bouncing = @bouncing else return :merge
+  [one, other] = clump else return :merge
+  (a, b, now) = (@tracks.all[one], @tracks.all[other], @tracks.now)
+
+  // A pair that overlaps is judged as soon as either line begins.
+  pair = Pair { a: a.body_at(now, @step), b: b.body_at(now, @step) }
+  pair.judge(bouncing, @gravity, were_apart: now > max(a.since, b.since))
+}
+
+fn Drift.bounce(edit self, pair: (Size, Size), after: Pair) {
+  @tracks.bounce(pair.0, pair.1, (after.a.velocity, after.b.velocity))
+  checks = @replan(pair.0) + @replan(pair.1)
+  @checks_left -= checks + checks_per_bounce
+  @check_limit(pair)
+}
+
+// A pair that goes on isn't judged again until either line changes, but still needs the kick that
+// their touch came before.
+fn Drift.plan_kick(edit self, touch: Event) {
+  (one, other) = touch.pair
+  kick = @next_kick(@tracks.all[one], @tracks.all[other], @approach(one, other)) else return
+  @events.push(Event { ..touch, at: kick.at, action: :kick(kick) }, is_sooner)
 }
 
 // Returns the event's two tracks, and all that are joined to them by a chain of touches. Merging

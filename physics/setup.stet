@@ -12,8 +12,8 @@ pub data Settings {
   opening_angle: F64 = 0.7,
   // Limits the work of one step, so that a step in the wrong units fails instead of running for
   // years. Each time a close pass kicks a body, it's checked against each of its neighbors, and
-  // this is the most checks there may be. The default is some seconds' worth. Finding the close
-  // pairs in the first place isn't counted.
+  // this is the most checks there may be. A bounce counts as a kick to both bodies, and 64 more.
+  // The default is some seconds' worth. Finding the close pairs in the first place isn't counted.
   max_checks: Size = 30_000_000,
   // Without this, every touch is a merger.
   bouncing: Bouncing? = none,

@@ -196,6 +196,18 @@ pub fn Tracks.merge(edit self, take clump: List<Size>) -> Size {
   heir
 }
 
+// Gives two bodies new velocities. Both need to be renewed.
+pub fn Tracks.bounce(edit self, one: Size, other: Size, velocities: (Vector, Vector)) {
+  @redirect(one, velocities.0)
+  @redirect(other, velocities.1)
+}
+
+fn Tracks.redirect(edit self, one: Size, velocity: Vector) {
+  edit track = @all[one]
+  track.body = Body { ..track.body_at(@now, @period.step), velocity }
+  track.since = @now
+}
+
 // Carries each track to the end of the step.
 pub fn Tracks.finish(take self) -> Outcome {
   claim result.fits(old @launch.members)

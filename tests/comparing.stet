@@ -7,7 +7,7 @@ import vectors { vec3 }
 import /physics/direct
 import /physics/matter { Body, Vector }
 import /physics/merging { Merger }
-import /physics/setup { Settings }
+import /physics/setup { Bouncing, Settings }
 import /rubble { Problem, Simulation }
 import ./plain/stepping { Run }
 
@@ -40,6 +40,18 @@ fn Trial.new(shape: Shape, count: Size, seed: Int) -> Trial {
   }
 
   Trial { settings, bodies: List.filled_by(count, id => any_body(shape, id, count, edit rng)) }
+}
+
+fn Trial.with_bouncing(self, seed: Int) -> Trial {
+  var rng = random.new(seed + 1)
+  bouncing = Bouncing {
+    restitution: [0.0, 0.5, 1.0][rng.below(3)],
+    sticking_speed: [0.0, 0.02][rng.below(2)],
+    grip: [1.0, 1.5][rng.below(2)],
+    swallowing_mass: [0.5, 1e50][rng.below(2)],
+  }
+
+  Trial { ..self, settings: Settings { ..@settings, bouncing } }
 }
 
 fn any_body(shape: Shape, id: Int, count: Size, edit rng: Rng) -> Body {
@@ -151,8 +163,14 @@ fn main() -> u8 {
     ] {
       if shape is :extremes and count > 400 { continue }  // Thousands would all be neighbors.
       for seed in 0..seeds {
-        if Trial.new(shape, count + seed % 9, seed).difference(3, steps) is some(difference) {
+        trial = Trial.new(shape, count + seed % 9, seed)
+        if trial.difference(3, steps) is some(difference) {
           Log.line("{shape} of {count} with seed {seed}: the versions differ in {difference}")
+          return 1
+        }
+
+        if trial.with_bouncing(seed).difference(3, steps) is some(difference) {
+          Log.line("{shape} of {count} with seed {seed}: bouncing, they differ in {difference}")
           return 1
         }
       }

@@ -6,7 +6,8 @@ import /physics/lines { Approach }
 import /physics/matter { Body, Vector }
 import /physics/merging { Merger }
 import ./neighbors { Paths }
-import /physics/setup { Settings }
+import /physics/rebounds { Pair, Verdict }
+import /physics/setup { Bouncing, Settings }
 import /physics/shells { Kick }
 
 // Bodies that meet at once reach each other at moments that differ by rounding. So when two touch,
@@ -29,7 +30,8 @@ type Action = kick(Kick) | touch
 // The next thing that will happen to a pair, unless either one's line changes first.
 data Event { at: F64, action: Action, slots: (Size, Size), versions: (Int, Int) }
 
-// A step needed more than `max_checks`, and these two bodies were being kicked when it ran out.
+// A step needed more than `max_checks`, and these two bodies were being kicked or bounced when it
+// ran out.
 pub data TooManyChecks { ids: (Int, Int) }
 
 type Drift {
@@ -37,6 +39,7 @@ type Drift {
   end_time: F64,
   step: F64,
   gravity: F64,
+  bouncing: Bouncing?,
   checks_left: Int,
   // In the tree's order, as `paths` is.
   tracks: List<Track>,
@@ -65,6 +68,7 @@ pub fn drift(
     end_time: F64(steps_taken + 1) * step,
     step,
     gravity: settings.gravity,
+    bouncing: settings.bouncing,
     checks_left: settings.max_checks,
     tracks,
     paths,
@@ -193,8 +197,12 @@ fn Drift.kick_all(edit self, first: Event, kick: Kick) {
   kicked.sort()
   kicked.dedup()
   for slot in kicked { @checks_left -= @replan(slot) }
+  @check_limit(first.slots)
+}
+
+fn Drift.check_limit(self, slots: (Size, Size)) {
   if @checks_left < 0 {
-    fail TooManyChecks { ids: (@tracks[first.slots.0].body.id, @tracks[first.slots.1].body.id) }
+    fail TooManyChecks { ids: (@tracks[slots.0].body.id, @tracks[slots.1].body.id) }
   }
 }
 
@@ -209,8 +217,43 @@ fn Drift.kick_pair(edit self, slots: (Size, Size), kick: Kick) {
   @tracks[b].push(offset * (-scale * @tracks[a].body.mass), kick.at, @step)
 }
 
-// Merges the two bodies, along with all that they're touching.
 fn Drift.collide(edit self, event: Event) {
+  match @judge(event) {
+    :merge => @merge(event)
+    :bounce(after) => @bounce(event, after)
+    :go_on => @plan_kick(event)
+  }
+}
+
+fn Drift.judge(self, event: Event) -> Verdict {
+  bouncing = @bouncing else return :merge
+  if @clump(event).size > 2 { return :merge }
+  (a, b) = (@tracks[event.slots.0], @tracks[event.slots.1])
+  pair = Pair { a: a.body_at(event.at, @step), b: b.body_at(event.at, @step) }
+  pair.judge(bouncing, @gravity, were_apart: event.at > max(a.since, b.since))
+}
+
+fn Drift.bounce(edit self, event: Event, after: Pair) {
+  (a, b) = event.slots
+  @tracks[a] = Track { ..@tracks[a], body: after.a, since: event.at }
+  @tracks[b] = Track { ..@tracks[b], body: after.b, since: event.at }
+  for slot in [a, b] { @checks_left -= @replan(slot) }
+  @checks_left -= 64
+  @check_limit(event.slots)
+}
+
+fn Drift.plan_kick(edit self, touch: Event) {
+  (a, b) = (@tracks[touch.slots.0], @tracks[touch.slots.1])
+  offset = @offset(touch.slots.0, touch.slots.1, touch.at)
+  approach = Approach.new(offset, (b.body.velocity - a.body.velocity) * @step)
+  shell = max(a.shell_radius, b.shell_radius)
+  if @gravity > 0.0 and shells.next_kick(approach, shell, touch.at) is some(kick) {
+    @events.push(Event { ..touch, at: kick.at, action: :kick(kick) }, is_sooner)
+  }
+}
+
+// Merges the two bodies, along with all that they're touching.
+fn Drift.merge(edit self, event: Event) {
   var slots = @clump(event)
   slots.sort_by_int(slot => @tracks[slot].body.id)
   parents = slots.map(slot => @tracks[slot].body_at(event.at, @step))
