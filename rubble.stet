@@ -1,12 +1,13 @@
-// Advances bodies under their own gravity, and merges those that collide.
+// Advances bodies under their own gravity, and merges or bounces those that collide.
 
+import ./physics/collisions { Collision, are_in_order }
 import ./physics/direct { ForceError }
 import ./physics/drifting
 import ./physics/forecast { Forecast }
 import ./physics/gravity { Field }
 import ./physics/ledger { accounts_for }
 import ./physics/matter { Body, Quantity, Vector, largest, smallest }
-import ./physics/merging { Merger, are_in_order }
+import ./physics/merging { Merger }
 import ./physics/outcomes { Outcome }
 import ./physics/population { Population }
 import ./physics/setup { Bouncing, Settings }
@@ -58,10 +59,10 @@ pub type Simulation {
   field: Field,
   steps_taken: Int = 0,
   time_asked: F64 = 0.0,
-  // The bodies at time 0, and every merger that the callback has been given. These cost nothing,
+  // The bodies at time 0, and every collision that has been reported. These cost nothing,
   // and are only for the claims.
   founders: ProofOnly<Population>,
-  reported: ProofOnly<List<Merger>> = proof_only([]),
+  reported: ProofOnly<List<Collision>> = proof_only([]),
 }
   claim is_usable(@settings) and @steps_taken >= 0
   claim every pub method {
@@ -70,11 +71,11 @@ pub type Simulation {
       and if (old self).is_fully_reported() { @is_fully_reported() }
   }
 
-// Whether the mergers that were reported account for every body, and came in order of time.
+// Whether the reported mergers account for every body, and the collisions came in order of time.
 spec fn Simulation.is_fully_reported(self) -> Bool {
   accounts_for(@founders, @reported, @members)
     and are_in_order(@reported, 0.0, @time())
-    and every merger in @reported { merger.is_sound(@settings.step) }
+    and every collision in @reported { collision.is_sound(@settings.step) }
 }
 
 // Begins a run at time 0. The star is one of the bodies.
@@ -135,6 +136,39 @@ export fn Simulation.advance(edit self, duration: F64, on_merger: fn(Merger)) fa
     identical(self, Simulation { ..old self, time_asked: @time_asked })
   }
 
+  @advance_with_bounces(duration, collision => {
+    if collision is :merger(merger) { on_merger(merger) }
+  })
+}
+
+// Does what `advance` does, but calls `on_collision` with each bounce as well as each merger, in
+// the order that they happened. It's `Settings.bouncing` that decides whether bodies bounce, so the
+// two calls take the same steps, and a run can mix them.
+export fn Simulation.advance_with_bounces(edit self, duration: F64, on_collision: fn(Collision))
+    fails Problem {
+  claim if not duration >= 0.0 { fails :bad_duration }
+
+  // No other is refused, unless there would be too many steps to count.
+  claim if duration >= 0.0 and fails :bad_duration {
+    ((old @time_asked + duration) / @settings.step).round().to_int() is none
+  }
+
+  claim if succeeds {
+    identical(@time_asked, old @time_asked + duration)
+      and (@time_asked / @settings.step).round().to_int() is some(nearest)
+      and @steps_taken == max(nearest, old @steps_taken)
+  }
+
+  claim if fails and not fails :step_too_long(_, _) {
+    fails :bad_duration and identical(self, old self)
+  }
+
+  // After a step fails, the next call's duration counts from the last whole step.
+  claim if fails :step_too_long(_, _) { identical(@time_asked, @time()) }
+  claim if @steps_taken == old @steps_taken {
+    identical(self, Simulation { ..old self, time_asked: @time_asked })
+  }
+
   if not duration >= 0.0 { fail :bad_duration }
   time_asked = @time_asked + duration
   last_step = (time_asked / @settings.step).round().to_int() else fail :bad_duration
@@ -145,10 +179,10 @@ export fn Simulation.advance(edit self, duration: F64, on_merger: fn(Merger)) fa
     // If the step fails, any time that was asked for beyond here is dropped.
     @time_asked = @time()
     spec before = self
-    mergers = @take_step()
-    @report(mergers, on_merger)
+    collisions = @take_step()
+    @report(collisions, on_collision)
     prove if before.is_fully_reported() { @is_fully_reported() } by {
-      ledger.accounts_join(@founders, before.reported, before.members, mergers, @members)
+      ledger.accounts_join(@founders, before.reported, before.members, collisions, @members)
     }
   }
 
@@ -156,13 +190,13 @@ export fn Simulation.advance(edit self, duration: F64, on_merger: fn(Merger)) fa
 }
 
 // The callback mustn't be called anywhere else, or the claims wouldn't know of it.
-fn Simulation.report(edit self, mergers: [Merger], on_merger: fn(Merger)) {
+fn Simulation.report(edit self, collisions: [Collision], on_collision: fn(Collision)) {
   claim identical(self, Simulation { ..old self, reported: @reported })
-  claim identical(@reported, old @reported + mergers)
+  claim identical(@reported, old @reported + collisions)
 
-  for merger in mergers {
-    on_merger(merger)
-    @reported = proof_only(@reported + [merger])
+  for collision in collisions {
+    on_collision(collision)
+    @reported = proof_only(@reported + [collision])
   }
 }
 
@@ -174,7 +208,7 @@ export fn Simulation.force_error(self) -> ForceError {
 
 // Leapfrog, as kick, drift, kick. Its errors in energy cancel over a lap as long as every step is
 // the same length, which is why there's no short step to reach an exact time.
-fn Simulation.take_step(edit self) -> List<Merger> fails Problem {
+fn Simulation.take_step(edit self) -> List<Collision> fails Problem {
   claim if fails { identical(self, old self) }
   claim if succeeds { @steps_taken == old @steps_taken + 1 }
   claim identical(@settings, old @settings)
@@ -182,7 +216,7 @@ fn Simulation.take_step(edit self) -> List<Merger> fails Problem {
   claim if succeeds { 0.0 <= (old self).time() <= @time() }
   claim if succeeds { are_in_order(result, (old self).time(), @time()) }
   claim if succeeds {
-    every merger in result { merger.is_sound(@settings.step) }
+    every collision in result { collision.is_sound(@settings.step) }
   }
 
   outcome = @follow() catch e {
@@ -195,10 +229,10 @@ fn Simulation.take_step(edit self) -> List<Merger> fails Problem {
   @members.kick(@field.pulls, @settings.half_kick())
   @field.confirm_forecast(@members, @settings)
   @steps_taken += 1
-  take outcome.mergers
+  take outcome.collisions
 }
 
-// Works out the next step's close passes and mergers.
+// Works out the next step's close passes and collisions.
 fn Simulation.follow(self) -> Outcome {
   (launch, period) = (@field.launch(@members, @settings), @settings.period_after(@steps_taken))
   if @steps_taken > 0 {

@@ -7,10 +7,10 @@
 //
 // A moment here is a fraction of the step, from 0 to 1.
 
+import ./collisions { are_in_order }
 import ./forecast { Forecast, Launch, rounding_allowance }
 import ./lines { Approach }
 import ./matter { Vector }
-import ./merging { are_in_order }
 import ./neighbors { Paths }
 import ./outcomes { Outcome }
 import ./rebounds { Pair, Verdict }
@@ -56,9 +56,9 @@ type Drift {
 // Works out a step, from a forecast that holds for it.
 pub fn follow(launch: Launch, forecast: Forecast, settings: Settings, period: Period) -> Outcome {
   claim if succeeds { result.fits(launch.members) }
-  claim if succeeds { are_in_order(result.mergers, period.start, period.end) }
+  claim if succeeds { are_in_order(result.collisions, period.start, period.end) }
   claim if succeeds {
-    every merger in result.mergers { merger.is_sound(period.step) }
+    every collision in result.collisions { collision.is_sound(period.step) }
   }
 
   if forecast.pairs.is_empty() { return Outcome {} }
@@ -314,7 +314,14 @@ fn Drift.judge(self, clump: [Size]) -> Verdict {
 }
 
 fn Drift.bounce(edit self, pair: (Size, Size), after: Pair) {
-  @tracks.bounce(pair.0, pair.1, (after.a.velocity, after.b.velocity))
+  (one, other, velocities) = if after.a.id < after.b.id {
+    (pair.0, pair.1, [after.a.velocity, after.b.velocity])
+  } else {
+    (pair.1, pair.0, [after.b.velocity, after.a.velocity])
+  }
+
+  @confirm_contact(one, other)
+  @tracks.bounce(one, other, velocities)
   checks = @replan(pair.0) + @replan(pair.1)
   @checks_left -= checks + checks_per_bounce
   @check_limit(pair)
@@ -368,9 +375,9 @@ fn Drift.clump(edit self, event: Event) -> List<Size> {
   found
 }
 
-// A merger can't be undone, so it's better to stop than to make a false one.
+// A collision can't be undone, so it's better to stop than to make a false one.
 fn Drift.confirm_contact(self, one: Size, other: Size) {
-  if not @tracks.are_in_contact(one, other) { panic("bodies that aren't touching would merge") }
+  if not @tracks.are_in_contact(one, other) { panic("bodies that aren't touching would collide") }
 }
 
 fn Drift.are_touching(self, one: Size, other: Size) -> Bool {

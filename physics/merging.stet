@@ -22,13 +22,6 @@ pub spec fn Merger.is_sound(self, step: F64) -> Bool {
     and is_child_of(@child, @parents)
 }
 
-// Whether they're in order of time, and all between these two times.
-pub spec fn are_in_order(mergers: [Merger], start: F64, end: F64) -> Bool {
-  every i, merger in mergers {
-    start <= merger.time <= end and every earlier in 0..i { mergers[earlier].time <= merger.time }
-  }
-}
-
 pub fn merge(parents: [Body]) -> Body {
   require not parents.is_empty()
 

@@ -1,16 +1,17 @@
-// The lines that bodies follow during one step, and the mergers among them. Bodies are only merged
-// here, so this is all that has to be right for every body to be accounted for.
+// The lines that bodies follow during one step, and the collisions among them. Bodies are only
+// merged here, so this is all that has to be right for every body to be accounted for.
 //
 // A moment here is a fraction of the step, from 0 to 1.
 
 part proofs/tracks
 
 import ./boxes { Bounds }
+import ./collisions { Bounce, Collision, are_in_order }
 import ./contact { are_joined }
 import ./forecast { Launch, reach_of }
 import ./ledger { Entry, entry_of, hear, replay }
 import ./matter { Body, Vector }
-import ./merging { Merger, are_in_order }
+import ./merging { Merger }
 import ./outcomes { Detour, Outcome, fate, has_no_strangers }
 import ./population { Population, vector_of }
 import ./setup { Period }
@@ -55,7 +56,7 @@ pub type Tracks {
   pub readonly all: List<Track> = [],
   // Where each body's track is in `all`, or -1.
   places: List<Int>,
-  pub readonly mergers: List<Merger> = [],
+  pub readonly collisions: List<Collision> = [],
 }
   claim @places.size == @launch.members.traits.size
   // Each track is of a different body, and has what the mergers so far have made of it.
@@ -63,19 +64,19 @@ pub type Tracks {
     track.index < @places.size
       and @places[track.index] == place
       and track.body.id == @launch.members.traits[track.index].id
-      and identical(fate(@launch.members, track.index, @mergers), track.entry())
+      and identical(fate(@launch.members, track.index, @collisions), track.entry())
   }
   // They've left alone any body that has no track.
   claim every index, place in @places {
     if place < 0 {
-      identical(fate(@launch.members, index, @mergers), entry_of(@launch.members.at(index)))
+      identical(fate(@launch.members, index, @collisions), entry_of(@launch.members.at(index)))
     } else {
       place < @all.size and @all[place].index == index
     }
   }
-  claim has_no_strangers(@launch.members, @mergers)
-  claim every merger in @mergers { merger.is_sound(@period.step) }
-  claim 0.0 <= @now <= 1.0 and are_in_order(@mergers, @period.start, @period.time_at(@now))
+  claim has_no_strangers(@launch.members, @collisions)
+  claim every collision in @collisions { collision.is_sound(@period.step) }
+  claim 0.0 <= @now <= 1.0 and are_in_order(@collisions, @period.start, @period.time_at(@now))
 
 spec fn Track.entry(self) -> Entry {
   if @is_absorbed { :absent } else { entry_of(@body) }
@@ -152,11 +153,11 @@ pub fn Tracks.merge(edit self, take clump: List<Size>) -> Size {
   // The parents are these bodies as they are now, so the child has the momentum that they had.
   spec before = old @all
   spec step = old @period.step
-  claim @mergers.last() is some(last)
+  claim @collisions.last() is some(:merger(last))
     and is_permutation(last.parents, (old clump).map(one => before[one].body_at(@now, step)))
 
   // The child goes on from there, and no other body is disturbed.
-  claim @mergers.last() is some(last) and identical(@all[result].body, last.child)
+  claim @collisions.last() is some(:merger(last)) and identical(@all[result].body, last.child)
   claim identical(@all[result].since, @now) and not @all[result].is_absorbed
   claim every place, track in before {
     (old clump).any(one => one == place) or identical(@all[place], track)
@@ -192,14 +193,20 @@ pub fn Tracks.merge(edit self, take clump: List<Size>) -> Size {
   @all[heir].body = child
   @all[heir].shell_radius = shells.first_radius(child.mass, @gravity, @period.step)
   @all[heir].since = @now
-  @mergers.push(merger)
+  @collisions.push(:merger(merger))
   heir
 }
 
 // Gives two bodies new velocities. Both need to be renewed.
-pub fn Tracks.bounce(edit self, one: Size, other: Size, velocities: (Vector, Vector)) {
-  @redirect(one, velocities.0)
-  @redirect(other, velocities.1)
+pub fn Tracks.bounce(edit self, one: Size, other: Size, velocities: [Vector; 2]) {
+  proved require one < @all.size and other < @all.size
+  proved require @all[one].body.id < @all[other].body.id and @are_in_contact(one, other)
+
+  before = [@all[one].body_at(@now, @period.step), @all[other].body_at(@now, @period.step)]
+  @redirect(one, velocities[0])
+  @redirect(other, velocities[1])
+  after = [@all[one].body, @all[other].body]
+  @collisions.push(:bounce(Bounce { time: @period.time_at(@now), before, after }))
 }
 
 fn Tracks.redirect(edit self, one: Size, velocity: Vector) {
@@ -211,13 +218,13 @@ fn Tracks.redirect(edit self, one: Size, velocity: Vector) {
 // Carries each track to the end of the step.
 pub fn Tracks.finish(take self) -> Outcome {
   claim result.fits(old @launch.members)
-  claim every merger in result.mergers { merger.is_sound(old @period.step) }
+  claim every collision in result.collisions { collision.is_sound(old @period.step) }
   claim every track in old @all {
     track.is_absorbed
       or result.detours.any(detour => identical(detour.body, track.body_at(1.0, old @period.step)))
   }
 
-  claim are_in_order(result.mergers, old @period.start, old @period.end)
+  claim are_in_order(result.collisions, old @period.start, old @period.end)
 
   var detours = List<Detour>(), absorbed = List<Size>()
   for done, track in @all {
@@ -249,5 +256,5 @@ pub fn Tracks.finish(take self) -> Outcome {
   }
 
   absorbed.sort()
-  Outcome { mergers: take @mergers, detours, absorbed }
+  Outcome { collisions: take @collisions, detours, absorbed }
 }

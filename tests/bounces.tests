@@ -1,5 +1,6 @@
 // Whole runs with bouncing on, whose right answers can be worked out by hand.
 
+import /physics/collisions { Bounce, Collision }
 import /physics/matter { Body }
 import /physics/merging { Merger }
 import /physics/samples { ball, xy }
@@ -18,8 +19,40 @@ fn rock(id: Int, mass: F64, x: F64, speed: F64 = 0.0) -> Body {
   Body { ..ball(id, xy(x, 0.0), xy(speed, 0.0)), mass }
 }
 
+data Outcome { collisions: List<Collision>, bodies: List<Body> }
+
+fn advance(edit simulation: Simulation, duration: F64) -> Outcome {
+  var heard = List<Collision>()
+  simulation.advance_with_bounces(duration, collision => heard.push(collision))
+  Outcome { collisions: heard, bodies: simulation.bodies() }
+}
+
+fn run(settings: Settings, bodies: [Body], duration: F64 = 1.0) -> Outcome {
+  var simulation = Simulation.new(settings, bodies)
+  advance(edit simulation, duration)
+}
+
 fn head_on() -> List<Body> { [rock(1, 3.0, 0.0, 8.0), rock(2, 1.0, 6.0)] }
 fn after_head_on() -> List<Body> { [rock(1, 3.0, 6.5, 5.0), rock(2, 1.0, 10.5, 9.0)] }
+
+test "a head-on bounce is reported once, in order of id, even at the end of a step" {
+  outcome = run(coasting(usual, each(1.0, 0.5)), each(head_on(), head_on().reversed()))
+  [:bounce(bounce)] = outcome.collisions else panic("there should be one bounce")
+  expect bounce.time == 0.5
+  expect bounce.before == [rock(1, 3.0, 4.0, 8.0), rock(2, 1.0, 6.0)]
+  expect bounce.after == [rock(1, 3.0, 4.0, 5.0), rock(2, 1.0, 6.0, 9.0)]
+  expect outcome.bodies.sorted_by(body => body.id) == after_head_on()
+}
+
+test "a bounce at the end of a step isn't repeated by the other call, or by a new simulation" {
+  var simulation = Simulation.new(coasting(usual, 0.5), head_on())
+  simulation.advance(0.5, _ => panic("they merged"))
+  if each(false, true) {
+    simulation = Simulation.new(coasting(usual, 0.5), simulation.bodies())
+  }
+
+  expect advance(edit simulation, 0.5) == Outcome { collisions: [], bodies: after_head_on() }
+}
 
 test "bodies bounce even if only mergers are reported" {
   var simulation = Simulation.new(coasting(usual, each(1.0, 0.5)), head_on())

@@ -4,9 +4,9 @@
 import math { tau }
 import random { Rng }
 import vectors { vec3 }
+import /physics/collisions { Collision }
 import /physics/direct
 import /physics/matter { Body, Vector }
-import /physics/merging { Merger }
 import /physics/setup { Bouncing, Settings }
 import /rubble { Problem, Simulation }
 import ./plain/stepping { Run }
@@ -108,7 +108,7 @@ fn extreme_vector(edit rng: Rng) -> Vector {
     * [0.0, 1e-300, 1e-160, 1e-50, 1.0, 1e50][rng.below(6)]
 }
 
-type Difference = force_error | mergers | bodies | failure
+type Difference = force_error | collisions | bodies | failure
 
 // Returns how the two versions first differ, in a few calls of some steps each.
 fn Trial.difference(self, calls: Size, steps_per_call: Size) -> Difference? {
@@ -117,7 +117,7 @@ fn Trial.difference(self, calls: Size, steps_per_call: Size) -> Difference? {
     found = advance(edit fast, F64(steps_per_call) * @settings.step)
     expected = advance_plainly(edit plain, steps_per_call)
     if found.problem != expected.problem { return :failure }
-    if found.mergers != expected.mergers { return :mergers }
+    if found.collisions != expected.collisions { return :collisions }
     if found.bodies != expected.bodies { return :bodies }
   }
 
@@ -125,11 +125,11 @@ fn Trial.difference(self, calls: Size, steps_per_call: Size) -> Difference? {
   if fast.force_error() != error { :force_error } else { none }
 }
 
-data Outcome { mergers: List<Merger> = [], problem: Problem? = none, bodies: List<Body> = [] }
+data Outcome { collisions: List<Collision> = [], problem: Problem? = none, bodies: List<Body> = [] }
 
 fn advance(edit simulation: Simulation, duration: F64) -> Outcome {
   var outcome = Outcome {}
-  simulation.advance(duration, merger => outcome.mergers.push(merger)) catch e {
+  simulation.advance_with_bounces(duration, found => outcome.collisions.push(found)) catch e {
     outcome.problem = e
   }
 
@@ -140,12 +140,12 @@ fn advance(edit simulation: Simulation, duration: F64) -> Outcome {
 fn advance_plainly(edit run: Run, steps: Size) -> Outcome {
   var outcome = Outcome {}
   for _ in 0..steps {
-    mergers = run.take_step() catch e {
+    collisions = run.take_step() catch e {
       outcome.problem = Problem.step_too_long(min(e.ids.0, e.ids.1), max(e.ids.0, e.ids.1))
       break
     }
 
-    outcome.mergers.append(mergers)
+    outcome.collisions.append(collisions)
   }
 
   outcome.bodies = run.bodies

@@ -12,14 +12,14 @@ proof fn hearing_is_true(tracks: Tracks, clump: [Size], merger: Merger) {
   }
 
   spec members = tracks.launch.members
-  spec mergers = tracks.mergers + [merger]
+  spec collisions = tracks.collisions + [Collision.merger(merger)]
 
-  claim has_no_strangers(members, mergers)
+  claim has_no_strangers(members, collisions)
   claim every index in 0..members.traits.size {
     identical(
-      fate(members, index, mergers),
+      fate(members, index, collisions),
       if not clump.any(one => one == tracks.places[index]) {
-        fate(members, index, tracks.mergers)
+        fate(members, index, tracks.collisions)
       } else if members.traits[index].id == merger.child.id {
         entry_of(merger.child)
       } else {

@@ -1,6 +1,7 @@
 // The plain version of physics/drifting.stet and physics/tracks.stet.
 
 import /physics/boxes { Bounds }
+import /physics/collisions { Bounce, Collision }
 import ./gravity { Field }
 import /physics/lines { Approach }
 import /physics/matter { Body, Vector }
@@ -47,17 +48,17 @@ type Drift {
   events: Heap<Event> = Heap(),
   // The size at which `events` is next cleared of those that were canceled.
   events_limit: Int = 0,
-  mergers: List<Merger> = [],
+  collisions: List<Collision> = [],
 }
 
-// Moves the bodies on by a step, and returns their mergers in order of time. Those that are left
+// Moves the bodies on by a step, and returns their collisions in order of time. Those that are left
 // keep their order. `field` must be of their present positions.
 pub fn drift(
   edit bodies: List<Body>,
   field: Field,
   settings: Settings,
   steps_taken: Int,
-) -> List<Merger> {
+) -> List<Collision> {
   tree = field.tree
   step = settings.step
   tracks =
@@ -91,7 +92,7 @@ pub fn drift(
   }
 
   bodies = survivors.filter_map(survivor => survivor)
-  take state.mergers
+  take state.collisions
 }
 
 fn Track.position_at(self, moment: F64, step: F64) -> Vector {
@@ -235,6 +236,15 @@ fn Drift.judge(self, event: Event) -> Verdict {
 
 fn Drift.bounce(edit self, event: Event, after: Pair) {
   (a, b) = event.slots
+  var bounce = Bounce {
+    time: @time_of(event),
+    before: [@tracks[a].body_at(event.at, @step), @tracks[b].body_at(event.at, @step)],
+    after: [after.a, after.b],
+  }
+
+  bounce.before.sort_by_int(body => body.id)
+  bounce.after.sort_by_int(body => body.id)
+  @collisions.push(:bounce(bounce))
   @tracks[a] = Track { ..@tracks[a], body: after.a, since: event.at }
   @tracks[b] = Track { ..@tracks[b], body: after.b, since: event.at }
   for slot in [a, b] { @checks_left -= @replan(slot) }
@@ -268,8 +278,10 @@ fn Drift.merge(edit self, event: Event) {
   @tracks[heir].shell_radius = shells.first_radius(child.mass, @gravity, @step)
   @tracks[heir].since = event.at
   _ = @replan(heir)  // Mergers need no limit, since they run out by themselves.
-  @mergers.push(Merger { time: min(@start_time + event.at * @step, @end_time), parents, child })
+  @collisions.push(:merger(Merger { time: @time_of(event), parents, child }))
 }
+
+fn Drift.time_of(self, event: Event) -> F64 { min(@start_time + event.at * @step, @end_time) }
 
 // Returns the event's two bodies, and all that are joined to them by a chain of touches. Merging
 // those by pairs could pull the first pair's surface away from a third that it was touching.

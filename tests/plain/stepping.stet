@@ -1,7 +1,7 @@
 // The plain version of a step in rubble.stet. The library has to give the same answers, to the bit.
 
+import /physics/collisions { Collision }
 import /physics/matter { Body }
-import /physics/merging { Merger }
 import /physics/setup { Settings }
 import ./drifting
 import ./gravity { Field }
@@ -17,15 +17,15 @@ pub fn Run.new(settings: Settings, bodies: [Body]) -> Run {
   Run { settings, bodies, field: Field.new(bodies, settings) }
 }
 
-pub fn Run.take_step(edit self) -> List<Merger> {
+pub fn Run.take_step(edit self) -> List<Collision> {
   var bodies = @bodies
   kick_half_step(edit bodies, @field, @settings)
-  mergers = drifting.drift(edit bodies, @field, @settings, @steps_taken)
+  collisions = drifting.drift(edit bodies, @field, @settings, @steps_taken)
   @field = Field.new(bodies, @settings)
   kick_half_step(edit bodies, @field, @settings)
   @bodies = bodies
   @steps_taken += 1
-  mergers
+  collisions
 }
 
 fn kick_half_step(edit bodies: [Body], field: Field, settings: Settings) {
