@@ -1,7 +1,8 @@
 // Whole runs with bouncing on, whose right answers can be worked out by hand.
 
+import math { tau }
 import /physics/collisions { Bounce, Collision }
-import /physics/matter { Body }
+import /physics/matter { Body, Vector }
 import /physics/merging { Merger }
 import /physics/samples { ball, xy }
 import /physics/setup { Bouncing, Settings }
@@ -75,4 +76,118 @@ test "an overlapping pair that's parting still feels its gravity, and merges onc
   simulation.advance(1.0, merger => mergers.push(merger))
   [a, b] = mergers[0].parents else panic("there are only two")
   expect (b.position.x - a.position.x).is_near(2.0 / 3.0, 0.01)
+}
+
+test "a rebound at just the sticking speed merges, as does a body of just the swallowing mass" {
+  bouncing =
+    each(Bouncing { ..usual, sticking_speed: 4.0 }, Bouncing { ..usual, swallowing_mass: 3.0 })
+  [:merger(merger)] = run(coasting(bouncing), head_on()).collisions else panic("they should merge")
+  expect merger.time == 0.5
+  expect merger.child == Body { ..rock(1, 4.0, 4.5, 6.0), radius: F64(2).cbrt() }
+}
+
+fn are_near(a: Vector, b: Vector) -> Bool { (a - b).length() < 1e-12 }
+
+test "a glancing bounce keeps the speed across the line of centers" {
+  (restitution, first, second) =
+    each((0.5, xy(5.2, -3.6), xy(4.8, 3.6)), (0.0, xy(6.8, -2.4), xy(3.2, 2.4)))
+  balls = [ball(1, xy(-9.0, -3.0), xy(10.0, 0.0)), ball(2, xy(0.0, 0.0))]
+  bodies = balls.map(body => Body { ..body, radius: 2.5 })
+  outcome = run(coasting(Bouncing { ..usual, restitution }), bodies)
+  [:bounce(bounce)] = outcome.collisions else panic("there should be one bounce")
+  expect bounce.time.is_near(0.5, 1e-15)
+  expect are_near(bounce.after[0].velocity, first) and are_near(bounce.after[1].velocity, second)
+}
+
+test "a fast graze goes on, and a slow one merges" {
+  (speed, mergers) = each((1e3, 0), (1.0, 1))
+  bodies = [ball(1, xy(-0.3 * speed, 2.0), xy(speed, 0.0)), ball(2, xy(0.0, 0.0))]
+  outcome = run(coasting(usual), bodies)
+  expect outcome.collisions.size == mergers and outcome.bodies.size == 2 - mergers
+}
+
+test "a body that's knocked into a distant third merges with it in the same step" {
+  // A crowd takes another kind of search.
+  crowd = List.filled_by(each(0, 100), i => ball(4 + i, xy(7.0 * F64(i), 9.0)))
+  bodies = [rock(1, 1.0, 0.0, 1000.0), rock(2, 1.0, 252.0), rock(3, 9.0, 629.0)] + crowd
+  outcome = run(coasting(Bouncing { ..usual, swallowing_mass: 9.0 }), bodies)
+  [:bounce(bounce), :merger(merger)] = outcome.collisions else panic("there should be one of each")
+  expect bounce.time.is_near(0.25, 1e-15) and merger.time.is_near(0.75, 1e-15)
+  expect bounce.after.map(body => (body.id, body.velocity.x)) == [(1, 250.0), (2, 750.0)]
+  expect merger.parents.map(parent => parent.id) == [2, 3]
+  expect (merger.child.id, merger.child.mass, merger.child.velocity.x) == (3, 10.0, 75.0)
+  expect are_near(merger.child.position, xy(628.8, 0.0))
+  expect are_near(outcome.bodies[0].position, xy(437.5, 0.0))
+  expect are_near(outcome.bodies[1].position, xy(647.55, 0.0))
+}
+
+test "three that meet at once merge at any speed" {
+  bodies = [rock(1, 1.0, -6.0, 8.0), rock(2, 1.0, 0.0), rock(3, 2.0, 6.0, -8.0)]
+  [:merger(merger)] = run(coasting(usual), bodies).collisions else panic("they should merge")
+  expect merger.time == 0.5 and merger.parents.size == 3
+  expect merger.child == Body { ..rock(3, 4.0, 0.5, -2.0), radius: F64(3).cbrt() }
+}
+
+fn overlapping(speed: F64) -> Outcome {
+  run(coasting(usual), [rock(1, 1.0, 0.0, speed), rock(2, 1.0, 1.0, -speed)])
+}
+
+test "bodies that overlap at the start bounce, go on or merge by the same rules" {
+  expect overlapping(4.0).collisions is [:bounce(bounce)] and bounce.time == 0.0
+  expect overlapping(4.0).bodies.map(body => body.position.x) == [-2.0, 3.0]
+  expect overlapping(-4.0).collisions.is_empty()
+  expect overlapping(-4.0).bodies.map(body => body.position.x) == [-4.0, 5.0]
+  expect overlapping(-0.25).collisions is [:merger(merger)] and merger.time == 0.0
+}
+
+test "a child that grows into a fast neighbor bounces off it, just after its merger" {
+  bodies = [rock(1, 1.0, -1.0), rock(2, 1.0, 1.0), ball(3, xy(0.0, 2.0), xy(0.0, -6.0))]
+  outcome = run(coasting(usual), bodies)
+  [:merger(merger), :bounce(bounce)] = outcome.collisions else panic("there should be one of each")
+  expect bounce.time == 0.0 and bounce.before == [merger.child, bodies[2]]
+  expect bounce.after.map(body => body.velocity) == [xy(0.0, -3.0), xy(0.0, 0.0)]
+}
+
+test "a third body that hits a pair while they're still parting merges with both" {
+  bodies = [rock(1, 1.0, 0.0, -1.0), rock(2, 1.0, 0.5, 1.0), rock(3, 1.0, 7.5, -9.0)]
+  [:merger(merger)] = run(coasting(usual), bodies).collisions else panic("they should merge")
+  expect merger.time.is_near(0.5, 1e-15) and merger.parents.size == 3
+}
+
+fn rattle() -> List<Body> {
+  [rock(1, 1e30, 0.0), rock(2, 1.0, 3.0), rock(3, 1e4, 6.0, -1000.0)]
+}
+
+test "a rock that rattles between two others counts out the digits of π" {
+  outcome = run(coasting(elastic), rattle())
+  expect outcome.collisions.size == 314 and outcome.collisions.all(found => found is :bounce(_))
+  expect outcome.bodies[1..].map(body => body.velocity.x.to_fixed(4)) == ["169.7313", "999.9986"]
+}
+
+test "too much rattling fails the step, which reports nothing and moves nothing" {
+  settings = Settings { ..coasting(elastic), max_checks: each(10, 10_000) }
+  var simulation = Simulation.new(settings, rattle())
+  expect simulation.advance_with_bounces(1.0, _ => panic("it reported")) fails :step_too_long(_, _)
+  expect simulation.advance(1.0, _ => panic("it reported")) fails :step_too_long(_, _)
+  expect simulation.bodies() == rattle() and simulation.time() == 0.0
+}
+
+fn around_a_star(grip: F64) -> Outcome {
+  bouncing = Bouncing { ..usual, sticking_speed: 0.0, grip, swallowing_mass: 1e-4 }
+  bodies = [
+    Body { ..rock(0, 1.0, 0.0), radius: 0.005 },
+    Body { ..rock(1, 3e-6, 1.0), radius: 0.001, velocity: xy(0.0, tau) },
+    Body { ..rock(2, 1e-6, -1.0), radius: 0.001, velocity: xy(0.0, tau) },
+  ]
+
+  run(Settings { gravity: tau * tau, step: 0.005, bouncing }, bodies, 0.3)
+}
+
+test "planets that meet head on around a star bounce or merge, by their grip" {
+  outcome = around_a_star(15.0)
+  [:bounce(bounce)] = outcome.collisions else panic("there should be one bounce")
+  expect bounce.time.is_near(0.25, 0.001) and outcome.bodies.size == 3
+  expect (bounce.after[0].velocity.x / -1.57).is_near(1.0, 0.01)
+  expect (bounce.after[1].velocity.x / -7.86).is_near(1.0, 0.01)
+  expect around_a_star(17.0).collisions is [:merger(merger)] and merger.time == bounce.time
 }
