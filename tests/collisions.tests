@@ -2,18 +2,24 @@
 
 import random
 import vectors { vec3 }
+import /physics/collisions { Bounce }
 import /physics/matter { Body }
 import /physics/merging { Merger }
 import /physics/samples { ball, momentum, xy }
-import /physics/setup { Settings }
+import /physics/setup { Bouncing, Settings }
 import /rubble { Simulation }
 
-data Outcome { mergers: List<Merger>, bodies: List<Body> }
+data Outcome { mergers: List<Merger>, bounces: List<Bounce>, bodies: List<Body> }
 
-fn coast(bodies: [Body], step: F64 = 1.0) -> Outcome {
-  var simulation = Simulation.new(Settings { gravity: 0.0, step }, bodies), mergers = List<Merger>()
-  simulation.advance(1.0, merger => mergers.push(merger))
-  Outcome { mergers, bodies: simulation.bodies() }
+fn coast(bodies: [Body], step: F64 = 1.0, bouncing: Bouncing? = none) -> Outcome {
+  var simulation = Simulation.new(Settings { gravity: 0.0, step, bouncing }, bodies)
+  var mergers = List<Merger>(), bounces = List<Bounce>()
+  simulation.advance_with_bounces(1.0, collision => match collision {
+    :bounce(bounce) => bounces.push(bounce)
+    :merger(merger) => mergers.push(merger)
+  })
+
+  Outcome { mergers, bounces, bodies: simulation.bodies() }
 }
 
 fn Outcome.families(self) -> List<List<Int>> {
@@ -118,25 +124,31 @@ test "with no gravity there are no close passes, however heavy and near the bodi
   expect simulation.bodies() == points
 }
 
-// A slow model with no steps and no tree, which merges the soonest pair, and all that touch them,
-// until time 1. The bodies are in order of id.
-fn model(start: [Body]) -> Outcome {
-  var bodies = copy start, mergers = List<Merger>(), now = 0.0
+// A slow model with no steps and no tree, which bounces the soonest pair, or merges them and all
+// that touch them, until time 1. The bodies are in order of id.
+fn model(start: [Body], bouncing: Bouncing?) -> Outcome {
+  var bodies = copy start, mergers = List<Merger>(), bounces = List<Bounce>(), now = 0.0
   loop {
     var wait = 1.0 - now, pair: (Int, Int)? = none
     for j in 0..bodies.size {
       for i in 0..j {
         if time_to_touch(bodies[i], bodies[j]) is some(time) and time < wait {
-          (wait, pair) = (time, (i, j))
+          goes_on = time == 0.0 and leaving(bodies, i, j, bouncing) == [bodies[i], bodies[j]]
+          if not goes_on { (wait, pair) = (time, (i, j)) }
         }
       }
     }
 
     now += wait
     for edit body in bodies { body.position += body.velocity * wait }
-    (i, j) = pair else return Outcome { mergers, bodies }
-    var ids = Set.of([bodies[i].id, bodies[j].id])
-    while bodies.first_where(body => joins(body, ids, bodies)) is some(next) { ids.add(next.id) }
+    (i, j) = pair else return Outcome { mergers, bounces, bodies }
+    if leaving(bodies, i, j, bouncing) is some(after) {
+      bounces.push(Bounce { time: now, before: [bodies[i], bodies[j]], after })
+      (bodies[i], bodies[j]) = (after[0], after[1])
+      continue
+    }
+
+    ids = joined_ids(bodies, i, j)
     parents = bodies.filter(body => ids.has(body.id))
     var child = parents[0]
     for parent in parents[1..] {
@@ -150,6 +162,34 @@ fn model(start: [Body]) -> Outcome {
     mergers.push(Merger { time: now, parents, child })
     bodies = (bodies.filter(body => not ids.has(body.id)) + [child]).sorted_by(body => body.id)
   }
+}
+
+// Returns two touching bodies as they leave each other, or none if they merge.
+fn leaving(bodies: [Body], i: Int, j: Int, setting: Bouncing?) -> [Body; 2]? {
+  bouncing = try setting
+  (a, b) = (bodies[i], bodies[j])
+  if joined_ids(bodies, i, j).size > 2 or max(a.mass, b.mass) >= bouncing.swallowing_mass {
+    return none
+  }
+
+  (offset, velocity, mass) = (b.position - a.position, b.velocity - a.velocity, a.mass + b.mass)
+  along = offset * (velocity.dot(offset) / offset.length_squared())
+  is_closing = velocity.dot(offset) < 0.0
+  rebound = if is_closing { velocity - along * (1.0 + bouncing.restitution) } else { velocity }
+  if rebound.length() <= bouncing.sticking_speed { return none }
+  if not is_closing { return [a, b] }
+  center = a.velocity.mix(b.velocity, b.mass / mass)
+  [
+    Body { ..a, velocity: center - rebound * (b.mass / mass) },
+    Body { ..b, velocity: center + rebound * (a.mass / mass) },
+  ]
+}
+
+// Returns the ids of two bodies, and of all that touches join to them.
+fn joined_ids(bodies: [Body], i: Int, j: Int) -> Set<Int> {
+  var ids = Set.of([bodies[i].id, bodies[j].id])
+  while bodies.first_where(body => joins(body, ids, bodies)) is some(next) { ids.add(next.id) }
+  ids
 }
 
 // Whether a body isn't among these ids, but touches one that is.
@@ -167,7 +207,7 @@ fn time_to_touch(one: Body, other: Body) -> F64? {
   (-b - (b * b - a * c).sqrt()) / a
 }
 
-fn expect_crowd_to_match_model(seed: Int, step: F64) {
+fn expect_crowd_to_match_model(seed: Int, step: F64, bouncing: Bouncing? = none) {
   var rng = random.new(seed)
   bodies = List.filled_by(64, id => {
     position = vec3(F64(id % 4), F64(id / 4 % 4), F64(id / 16)) * 10.0 - 15.0
@@ -175,13 +215,23 @@ fn expect_crowd_to_match_model(seed: Int, step: F64) {
     Body { id, mass: 0.1 + rng.float(), radius: 0.2 + rng.float(), position, velocity }
   })
 
-  (found, expected) = (coast(bodies, step), model(bodies))
+  (found, expected) = (coast(bodies, step, bouncing), model(bodies, bouncing))
+  expect found.bounces.size == expected.bounces.size
+  for i, bounce in found.bounces {
+    expect bounce.after.map(body => body.id) == expected.bounces[i].after.map(body => body.id)
+    expect bounce.time.is_near(expected.bounces[i].time, 1e-9)
+  }
+
   expect found.families() == expected.families()
   for i, merger in found.mergers { expect merger.time.is_near(expected.mergers[i].time, 1e-9) }
   expect found.bodies.map(body => body.id) == expected.bodies.map(body => body.id)
+
+  // After a chain of bounces, the last bit of a starting speed moves the model's own ending by
+  // 3e-9.
+  tolerance = if bouncing is none { 1e-9 } else { 1e-7 }
   for i, body in found.bodies {
     expect body.mass.is_near(expected.bodies[i].mass, 1e-12)
-    expect (body.position - expected.bodies[i].position).length() < 1e-9
+    expect (body.position - expected.bodies[i].position).length() < tolerance
   }
 }
 
@@ -191,4 +241,12 @@ test "a crowd falling together merges as the slow model does, whatever the step"
 
 test "a crowd in which a new body grows into two others at once" {
   expect_crowd_to_match_model(516, 1.0)
+}
+
+// The seeds are fixed since each bounce magnifies rounding, with no limit for one near a graze.
+test "a crowd bounces and merges as the slow model does, whatever the step" {
+  seed = each(0..60)
+  restitution = [0.1, 0.5, 1.0][seed % 3]
+  bouncing = Bouncing { restitution, sticking_speed: 25.0, grip: 1.0, swallowing_mass: 1.05 }
+  expect_crowd_to_match_model(seed, each(1.0, 0.125), bouncing)
 }
