@@ -4,10 +4,11 @@ import random { Rng }
 import vectors { vec3 }
 import /physics/matter { Body, Vector }
 import /physics/samples { disk, momentum }
-import /physics/setup { Settings }
+import /physics/setup { Bouncing, Settings }
 import /rubble { Simulation }
 
 const usual = Settings { gravity: 1.0, step: 0.03 }
+const bouncy = Bouncing { restitution: 0.5, sticking_speed: 0.0, grip: 1.0, swallowing_mass: 1e50 }
 
 fn touches(a: Body, b: Body) -> Bool {
   (a.position - b.position).length() <= (a.radius + b.radius) * (1.0 + 2e-9)
@@ -37,6 +38,28 @@ test "the mergers account for every body, and all the mass and momentum" (seed: 
   expect left.all(a => left.all(b => a.id == b.id or not touches(a, b)))
 }
 
+test "a bouncing disk keeps its momentum, and its mergers account for every body" {
+  bodies = disk(each(0..20), 80, 2e-4, 0.05)
+  var simulation = Simulation.new(Settings { ..usual, bouncing: bouncy }, bodies), bounces = 0
+  var masses = Map.of(bodies, body => (body.id, body.mass))
+  simulation.advance_with_bounces(1.5, collision => match collision {
+    :bounce(bounce) => {
+      expect touches(bounce.before[0], bounce.before[1])
+      expect bounce.before.all(body => masses.get(body.id) == body.mass)
+      bounces += 1
+    }
+    :merger(merger) => {
+      for parent in merger.parents { expect masses.swap_remove(parent.id) == parent.mass }
+      masses[merger.child.id] = merger.child.mass
+    }
+  })
+
+  left = simulation.bodies()
+  expect bounces > 0 and left.size < bodies.size
+  expect Map.of(left, body => (body.id, body.mass)) == masses
+  expect (momentum(left) - momentum(bodies)).length() < 1e-17
+}
+
 fn energy(bodies: [Body]) -> F64 {
   var total = 0.0
   for i, a in bodies {
@@ -57,9 +80,10 @@ test "a heavy disk of small rocks keeps its energy through its close passes" {
 }
 
 test "a run that's saved and resumed goes on exactly as it would have" {
-  var original = Simulation.new(usual, disk(5, 150, 0.01, 0.01))
+  (settings, mass) = each((usual, 0.01), (Settings { ..usual, bouncing: bouncy }, 1e-5))
+  var original = Simulation.new(settings, disk(5, 150, mass, 0.01))
   original.advance(0.9, _ => {})
-  var resumed = Simulation.new(usual, original.bodies())
+  var resumed = Simulation.new(settings, original.bodies())
   original.advance(0.9, _ => {})
   resumed.advance(0.9, _ => {})
   expect resumed.bodies() == original.bodies()
@@ -101,6 +125,7 @@ test "numbers at the ends of their ranges never become infinite or NaN" (seed: u
     gravity: extreme(edit rng) * F64(rng.below(2)),
     step: extreme(edit rng),
     max_checks: 8000,
+    bouncing: if each(false, true) { bouncy } else { none },
   }
 
   bodies = List.filled_by(4, id => Body {

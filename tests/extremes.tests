@@ -3,11 +3,12 @@
 
 import random { Rng }
 import vectors { vec3 }
+import /physics/collisions { Collision }
 import /physics/exact { comes_within, size_of }
 import /physics/matter { Body, Vector }
 import /physics/merging { Merger }
 import /physics/samples { ball, xy }
-import /physics/setup { Settings }
+import /physics/setup { Bouncing, Settings }
 import /rubble { Simulation }
 
 fn mergers_in(bodies: [Body], duration: F64, step: F64 = 1.0) -> List<Merger> {
@@ -92,6 +93,13 @@ fn expect_no_touch(sightings: [Sighting], from: F64, to: F64, duration: F64) {
   }
 }
 
+fn take_off_its_line(edit sightings: List<Sighting>, body: Body, now: F64, duration: F64) {
+  at = sightings.find_where(seen => seen.body.id == body.id) else panic("it's gone")
+  seen = sightings.remove(at)
+  expect body == Body { ..seen.body, position: body.position }
+  expect size_of(body.position - seen.position_at(now)) <= blur(seen.body, duration)
+}
+
 test "with no gravity, bodies merge if and only if their lines touch" (seed: u32) {
   var rng = random.new(seed)
   step = power_of_ten(edit rng, -49, 49)
@@ -101,13 +109,7 @@ test "with no gravity, bodies merge if and only if their lines touch" (seed: u32
     if merger.time > now { expect_no_touch(sightings, now, merger.time, duration) }
     now = merger.time
     expect_touching(merger.parents, step)
-    for parent in merger.parents {
-      at = sightings.find_where(seen => seen.body.id == parent.id) else panic("it's gone")
-      seen = sightings.remove(at)
-      expect parent == Body { ..seen.body, position: parent.position }
-      expect size_of(parent.position - seen.position_at(now)) <= blur(seen.body, duration)
-    }
-
+    for parent in merger.parents { take_off_its_line(edit sightings, parent, now, duration) }
     sightings.push(Sighting { body: merger.child, time: now })
   }
 
@@ -127,4 +129,83 @@ test "with any gravity, only bodies that touch merge, and a step leaves none tou
 
     expect_no_touch(simulation.bodies().map(body => Sighting { body, time: 0.0 }), 0.0, 0.0, step)
   }
+}
+
+fn bouncy(restitution: F64) -> Bouncing {
+  Bouncing { restitution, sticking_speed: 0.0, grip: 1.0, swallowing_mass: 1e50 }
+}
+
+// Expects no pair to touch, or to sink deeper if they already overlap.
+fn expect_no_sinking(sightings: [Sighting], from: F64, to: F64, duration: F64) {
+  for i, a in sightings {
+    for b in sightings[..i] {
+      offset = b.position_at(from) - a.position_at(from)
+      nearest = min(a.body.radius + b.body.radius, size_of(offset))
+      reach = nearest - blur(a.body, duration) - blur(b.body, duration)
+      expect not comes_within(offset, b.body.velocity - a.body.velocity, to - from, reach)
+    }
+  }
+}
+
+test "with bouncing on, bodies collide only if they touch, and none passes through" (seed: u32) {
+  var rng = random.new(seed)
+  (step, bouncing) = (power_of_ten(edit rng, -49, 49), bouncy([0.0, 0.5, 1.0][rng.below(3)]))
+  (bodies, duration) = (any_huddle(edit rng, step), 3.0 * step)
+  var simulation =
+    Simulation.new(Settings { gravity: 0.0, step, max_checks: 3000, bouncing }, bodies)
+  var sightings = bodies.map(body => Sighting { body, time: 0.0 }), now = 0.0
+  simulation.advance_with_bounces(duration, collision => {
+    if collision.time() > now {
+      expect_no_sinking(sightings, now, collision.time(), duration)
+    }
+
+    now = collision.time()
+    (before, after): (List<Body>, List<Body>) = match collision {
+      :bounce(bounce) => (copy bounce.before[..], copy bounce.after[..])
+      :merger(merger) => (merger.parents, [merger.child])
+    }
+
+    expect_touching(before, step)
+    for body in before { take_off_its_line(edit sightings, body, now, duration) }
+    for body in after { sightings.push(Sighting { body, time: now }) }
+  }) catch :step_too_long(_, _) {}  // A light body can rattle between heavy ones.
+
+  expect_no_sinking(sightings, now, simulation.time(), duration)
+}
+
+test "rounding never makes one bounce several, even in a run that's resumed" (seed: u32) {
+  var rng = random.new(seed)
+  for _ in 0..20 {
+    // They touch at about time 1, which is the end of a step for all but the last of these.
+    step = [1.0, 0.25, 0.3][rng.below(3)]
+    settings = Settings { gravity: 0.0, step, bouncing: bouncy([0.0, 1e-17, 0.5][rng.below(3)]) }
+    normal = any_vector(edit rng).normalize_or_zero()
+    aside = normal.cross(any_vector(edit rng)).normalize_or_zero()
+    velocity = (normal + aside * [1e-3, 1.0, 10.0][rng.below(3)]) * [1e-2, 1.0, 1e6][rng.below(3)]
+    center = any_vector(edit rng) * [0.0, 1e3, 1e10][rng.below(3)]
+    wind = any_vector(edit rng) * [0.0, 1.0, 1e7][rng.below(3)]
+    bodies = [
+      ball(1, center - wind - velocity, wind + velocity),
+      Body { ..ball(2, center - wind + normal * 2.0, wind), mass: power_of_ten(edit rng, -20, 20) },
+    ]
+
+    var simulation = Simulation.new(settings, bodies), heard = List<Collision>()
+    for _ in 0..8 {
+      simulation.advance_with_bounces(step, collision => heard.push(collision))
+      simulation = Simulation.new(settings, simulation.bodies())
+    }
+
+    expect heard is [:bounce(_)]
+  }
+}
+
+test "a bullet hits once at any speed, and bounces unless rounding hides where it hit" {
+  (speed, aim, time) = (F64(10).powi(each(2..=40)), each(0.0, 1.2), each(0.25, 0.3, 0.7, 1.0))
+  bodies = [ball(1, xy(-speed * time, aim), xy(speed, 0.0)), ball(2, xy(-1.0, 0.0))]
+  var simulation =
+    Simulation.new(Settings { gravity: 0.0, step: 1.0, bouncing: bouncy(0.5) }, bodies)
+  var heard = List<Collision>()
+  simulation.advance_with_bounces(2.0, collision => heard.push(collision))
+  expect heard.size == mergers_in(bodies, 2.0).size
+  if speed <= 1e15 { expect heard is [:bounce(_)] }
 }
