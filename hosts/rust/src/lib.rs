@@ -13,6 +13,11 @@ const ZERO: Vector = Vector { x: 0.0, y: 0.0, z: 0.0 };
 /// Returns the Sun and ten Earths' worth of rocks, from 1 to 2 AU. Each is `inflation` times as wide
 /// as a real rock, since real ones would take millions of years to make planets.
 pub fn scatter(count: usize, inflation: f64) -> Vec<Body> {
+    scatter_stirred(count, inflation, 1.0)
+}
+
+/// Does the same, with the rocks' random speeds `stirring` times as high.
+pub fn scatter_stirred(count: usize, inflation: f64, stirring: f64) -> Vec<Body> {
     let mut state = 1u64;
     let mut random = move || {
         state = state.wrapping_mul(6364136223846793005).wrapping_add(1442695040888963407);
@@ -23,7 +28,7 @@ pub fn scatter(count: usize, inflation: f64) -> Vec<Body> {
         let distance = 1.0 + random();
         let (sin, cos) = (TAU * random()).sin_cos();
         let speed = (GRAVITY / distance).sqrt();
-        let mut stir = || 0.04 * speed * (random() - 0.5);
+        let mut stir = || 0.04 * stirring * speed * (random() - 0.5);
         Body {
             id,
             mass: earths * EARTH_MASS,

@@ -1,9 +1,10 @@
 //! Grows planets from a disk of rocks, and draws the largest one's family tree.
-use nursery::{orbit, scatter, Families, EARTH_MASS, GRAVITY, SUN};
+use nursery::{orbit, scatter_stirred, Families, EARTH_MASS, GRAVITY, SUN};
 use std::{env, error::Error, process::ExitCode, time::Instant};
-use stet_rubble::{Settings, Simulation};
+use stet_rubble::{Bouncing, Collision, Settings, Simulation};
 
-const USAGE: &str = "usage: nursery [ROCKS [YEARS]]";
+const USAGE: &str = "usage: nursery [--bounce] [--stir] [ROCKS [YEARS]]";
+const INFLATION: f64 = 500.0;
 
 fn main() -> ExitCode {
     match run() {
@@ -16,19 +17,32 @@ fn main() -> ExitCode {
 }
 
 fn run() -> Result<(), Box<dyn Error>> {
-    let rocks: usize = env::args().nth(1).map_or(Ok(3000), |n| n.parse()).or(Err(USAGE))?;
-    let years: f64 = env::args().nth(2).map_or(Ok(1000.0), |n| n.parse()).or(Err(USAGE))?;
+    let (flags, numbers): (Vec<_>, Vec<_>) =
+        env::args().skip(1).partition(|arg| arg == "--bounce" || arg == "--stir");
+    let has = |flag| flags.iter().any(|arg| arg == flag);
+    let rocks: usize = numbers.first().map_or(Ok(3000), |n| n.parse()).or(Err(USAGE))?;
+    let years: f64 = numbers.get(1).map_or(Ok(1000.0), |n| n.parse()).or(Err(USAGE))?;
 
-    let settings = Settings::with_defaults(GRAVITY, 1.0 / 200.0);
-    let mut simulation = Simulation::new(&settings, &scatter(rocks, 500.0))?;
-    let mut families = Families::default();
+    let bouncing = has("--bounce").then(|| Bouncing {
+        restitution: 0.5,
+        sticking_speed: 0.0,
+        grip: INFLATION.sqrt(),
+        swallowing_mass: SUN.mass / 10.0,
+    });
+    let settings = Settings { bouncing, ..Settings::with_defaults(GRAVITY, 1.0 / 200.0) };
+    let stirring = if has("--stir") { 10.0 } else { 1.0 };
+    let mut simulation = Simulation::new(&settings, &scatter_stirred(rocks, INFLATION, stirring))?;
+    let (mut families, mut bounces) = (Families::default(), 0u64);
     let started = Instant::now();
 
     println!("  year  rocks  largest (Earths)  tree error  seconds");
     for frame in 0..=10 {
         let duration = if frame == 0 { 0.0 } else { years / 10.0 };
-        simulation.advance(duration, |merger| {
-            families.record(merger);
+        simulation.advance_with_bounces(duration, |collision| {
+            match collision {
+                Collision::Bounce(_) => bounces += 1,
+                Collision::Merger(merger) => families.record(merger),
+            }
             Ok(())
         })?;
         let rocks = &simulation.bodies()?[1..];
@@ -40,6 +54,10 @@ fn run() -> Result<(), Box<dyn Error>> {
             100.0 * simulation.force_error()?.typical,
             started.elapsed().as_secs_f64(),
         );
+    }
+
+    if bouncing.is_some() {
+        println!("\nbounces: {bounces}");
     }
 
     let (stars, mut planets): (Vec<_>, Vec<_>) =

@@ -1,7 +1,9 @@
 //! Calls the built library as a simulator would, at full size.
 use nursery::{orbit, scatter, Families, EARTH_MASS, GRAVITY, SUN};
 use std::{process::Command, thread};
-use stet_rubble::{stet, Body, Problem, Quantity, Settings, Simulation, Vector};
+use stet_rubble::{
+    stet, Body, Bouncing, Collision, Problem, Quantity, Settings, Simulation, Vector,
+};
 
 fn start(bodies: &[Body]) -> Result<Simulation, stet::Error<Problem>> {
     Simulation::new(&Settings::with_defaults(GRAVITY, 1.0 / 200.0), bodies)
@@ -115,4 +117,53 @@ fn the_demo_draws_a_family_tree() {
     let output = Command::new(env!("CARGO_BIN_EXE_nursery")).args(["300", "20"]).output().unwrap();
     assert!(output.status.success());
     assert!(String::from_utf8(output.stdout).unwrap().contains("└─ #"));
+}
+
+#[test]
+fn the_demo_counts_a_stirred_disks_bounces() {
+    let mut demo = Command::new(env!("CARGO_BIN_EXE_nursery"));
+    let output = demo.args(["--bounce", "--stir", "1000", "20"]).output().unwrap();
+    let text = String::from_utf8(output.stdout).unwrap();
+    let count = text.lines().find_map(|line| line.strip_prefix("bounces: ")).unwrap();
+    assert!(count.parse::<u64>().unwrap() > 0);
+}
+
+const ELASTIC: Bouncing =
+    Bouncing { restitution: 1.0, sticking_speed: 0.0, grip: 1.0, swallowing_mass: 1e50 };
+
+/// Starts a light rock between two that are too heavy for it to move.
+fn rattle(bouncing: Bouncing, speed: f64) -> Result<Simulation, stet::Error<Problem>> {
+    let along = |x| Vector { x, y: 0.0, z: 0.0 };
+    let rock =
+        |id, mass, x, v| Body { id, mass, radius: 1.0, position: along(x), velocity: along(v) };
+    let bodies = [rock(1, 1e40, -3.0, 0.0), rock(2, 1.0, 0.0, speed), rock(3, 1e40, 3.0, 0.0)];
+    let settings = Settings { bouncing: Some(bouncing), ..Settings::with_defaults(0.0, 1.0) };
+    Simulation::new(&settings, &bodies)
+}
+
+#[test]
+fn a_bad_grip_is_refused_with_a_reason() {
+    let Err(stet::Error::Failed(problem)) = rattle(Bouncing { grip: 0.5, ..ELASTIC }, 1.0) else {
+        panic!("the grip wasn't refused");
+    };
+    assert_eq!(problem.to_string(), "the grip must be from 1 to 1e+50");
+}
+
+#[test]
+fn an_error_on_hearing_of_a_bounce_comes_back_and_closes_the_simulation() {
+    let outcome = rattle(ELASTIC, 10.0).unwrap().advance_with_bounces(1.0, |collision| {
+        assert!(matches!(collision, Collision::Bounce(_)));
+        Err("no paper".into())
+    });
+    let Err(stet::Error::Call(error)) = outcome else { panic!("the error was lost") };
+    assert!(error.handles_closed);
+    assert_eq!(error.cause.unwrap().to_string(), "no paper");
+}
+
+#[test]
+fn endless_rattling_fails_without_filling_memory() {
+    let outcome = stet::Limits::new().memory(300 << 20).run(|| {
+        rattle(ELASTIC, 1e15).unwrap().advance_with_bounces(1.0, |_| panic!("it reported"))
+    });
+    assert!(matches!(outcome, Err(stet::Error::Failed(Problem::StepTooLong(..)))), "{outcome:?}");
 }
