@@ -158,7 +158,7 @@ fn Drift.next_event(self, one: Size, other: Size) -> Event? {
     event.pair == (one, other) and event.is_current(@tracks.all) and event.is_ahead_of(@tracks.now)
   }
 
-  // If their lines touch during the step, they merge then, unless a kick bends those lines first.
+  // If their lines touch during the step, they meet then, unless a kick bends those lines first.
   claim if @touch_moment(one, other) is some(moment) and moment <= 1.0 {
     result is some(event) and event.at <= moment
   }
@@ -304,6 +304,8 @@ fn Drift.collide(edit self, event: Event) {
 }
 
 fn Drift.judge(self, clump: [Size]) -> Verdict {
+  claim if @bouncing is none or clump.size > 2 { result is :merge }
+
   bouncing = @bouncing else return :merge
   [one, other] = clump else return :merge
   (a, b, now) = (@tracks.all[one], @tracks.all[other], @tracks.now)
@@ -314,7 +316,14 @@ fn Drift.judge(self, clump: [Size]) -> Verdict {
 }
 
 fn Drift.bounce(edit self, pair: (Size, Size), after: Pair) {
-  (one, other, velocities) = if after.a.id < after.b.id {
+  proved require pair.0 != pair.1 and @is_live(pair.0) and @is_live(pair.1)
+
+  // Either can hit something else in the same step.
+  claim after Tracks.bounce(_, a, b, _) returned _ {
+    Drift.replan(one: a) called and Drift.replan(one: b) called
+  }
+
+  (one, other, velocities) = if @tracks.all[pair.0].body.id < @tracks.all[pair.1].body.id {
     (pair.0, pair.1, [after.a.velocity, after.b.velocity])
   } else {
     (pair.1, pair.0, [after.b.velocity, after.a.velocity])
@@ -330,6 +339,8 @@ fn Drift.bounce(edit self, pair: (Size, Size), after: Pair) {
 // A pair that goes on isn't judged again until either line changes, but still needs the kick that
 // their touch came before.
 fn Drift.plan_kick(edit self, touch: Event) {
+  proved require touch.pair.0 != touch.pair.1
+
   (one, other) = touch.pair
   kick = @next_kick(@tracks.all[one], @tracks.all[other], @approach(one, other)) else return
   @events.push(Event { ..touch, at: kick.at, action: :kick(kick) }, is_sooner)

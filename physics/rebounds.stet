@@ -15,6 +15,13 @@ pub type Verdict = merge | bounce(Pair) | go_on
 
 // `were_apart` says that their lines brought them together, so they didn't begin by overlapping.
 pub fn Pair.judge(self, bouncing: Bouncing, gravity: F64, were_apart: Bool) -> Verdict {
+  claim if @a.mass >= bouncing.swallowing_mass or @b.mass >= bouncing.swallowing_mass {
+    result is :merge
+  }
+
+  claim if result is :bounce(after) { after.is_leaving(bouncing, gravity) }
+  claim if not were_apart { (result is :go_on) == @is_leaving(bouncing, gravity) }
+
   if @always_merges(bouncing) { return :merge }
   limit = @limit(bouncing, gravity)
   if not @is_closing() {
@@ -30,8 +37,27 @@ pub fn Pair.judge(self, bouncing: Bouncing, gravity: F64, were_apart: Bool) -> V
   // They're still touching afterward, so they'll be judged again, perhaps by a new simulation that
   // knows nothing of this bounce. Whatever rounding would make of that is settled here.
   var after = @bounced(bouncing.restitution)
-  while after.is_closing() { after = after.bounced(0.0) }  // Each pass leaves about 1e-15 as much.
+  while after.is_closing() {
+    invariant identical(after.a, Body { ..@a, velocity: after.a.velocity })
+    invariant identical(after.b, Body { ..@b, velocity: after.b.velocity })
+
+    after = after.bounced(0.0)  // Each pass leaves about 1e-15 of the closing speed.
+  }
+
   if after.sticks(after.velocity(), limit) { :merge } else { :bounce(after) }
+}
+
+// A pair that has just bounced goes on, if it's judged again as it is.
+pub proof fn a_bounce_is_over(pair: Pair, bouncing: Bouncing, gravity: F64, were_apart: Bool) {
+  claim if pair.judge(bouncing, gravity, were_apart) is :bounce(after) {
+    after.judge(bouncing, gravity, false) is :go_on
+  }
+}
+
+spec fn Pair.is_leaving(self, bouncing: Bouncing, gravity: F64) -> Bool {
+  not @always_merges(bouncing)
+    and not @is_closing()
+    and not @sticks(@velocity(), @limit(bouncing, gravity))
 }
 
 fn Pair.always_merges(self, bouncing: Bouncing) -> Bool {

@@ -200,7 +200,19 @@ pub fn Tracks.merge(edit self, take clump: List<Size>) -> Size {
 // Gives two bodies new velocities. Both need to be renewed.
 pub fn Tracks.bounce(edit self, one: Size, other: Size, velocities: [Vector; 2]) {
   proved require one < @all.size and other < @all.size
+  proved require not @all[one].is_absorbed and not @all[other].is_absorbed
   proved require @all[one].body.id < @all[other].body.id and @are_in_contact(one, other)
+
+  // The report has where their old lines end and their new ones begin, and no other is disturbed.
+  claim @collisions.last() is some(:bounce(last))
+    and identical(@collisions, old @collisions + [Collision.bounce(last)])
+    and identical(last.before[0], (old @all)[one].body_at(@now, @period.step))
+    and identical(last.before[1], (old @all)[other].body_at(@now, @period.step))
+    and identical(last.after, [@all[one].body, @all[other].body])
+  claim identical(@all[one].since, @now) and identical(@all[other].since, @now)
+  claim every place, track in old @all {
+    place == one or place == other or identical(@all[place], track)
+  }
 
   before = [@all[one].body_at(@now, @period.step), @all[other].body_at(@now, @period.step)]
   @redirect(one, velocities[0])
