@@ -51,7 +51,7 @@ pub fn Kick.weight(self, ratio_squared: F64) -> F64 {
 }
 
 // Returns a pair's first kick after `now`, if there's one before the ordinary step ends.
-pub fn next_kick(approach: Approach, radius: F64, now: F64) -> Kick? {
+pub inline fn next_kick(approach: Approach, radius: F64, now: F64) -> Kick? {
   claim if result is some(kick) { now < kick.at < 1.0 }
 
   var next: Kick? = none, soonest = 1.0, shell = radius, steps = 1.0, length = 1.0
