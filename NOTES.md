@@ -32,7 +32,7 @@
 - With G at 0 there are no close passes, so only bounces can make a step too long.
 - A bounce counts as 64 checks, and one more for each neighbor of either body, since it's held in memory until its step is over.
 - A pair isn't closing if the rounding of their velocities and coordinates could account for it. A rebound that's within rounding of the limit can count either way, and one that's lost in the rounding of their velocities counts as none, so they merge.
-- If a pair is so small and fast that the rounding of a touch's time takes them as far as each other's centers, they have no line to bounce along, and merge. That takes a step's travel of about 1e15 times their size.
+- If a pair is so small and fast that the rounding of a touch's time takes them as far as each other's centers, they have no line to bounce along, and merge. That takes coordinates, or a step's travel, of about 1e14 times their size.
 - A kick can turn a pair that has just bounced toward each other, most easily with a restitution near 0. They're then judged again, and may bounce again.
 - A merger multiplies by mass, so coordinates and speeds under about 1e-258 can lose digits in one, or become 0. In a bounce between the most unequal masses, so can speeds under about 1e-208.
 - No body is removed for flying far away. One that has flown or grown beyond the ranges above stays in its run, but a new simulation refuses it. Beyond about 1e85, pulls can lose digits, and so can `force_error`.

@@ -1,13 +1,13 @@
 # Rubble
 
-A gravity library for Rust that advances thousands of bodies around a star, merges those that collide, and calls back with each merger. It's written in Stet.
+A gravity library for Rust that advances thousands of bodies around a star, merges those that collide, and calls back with each merger. Fast rocks can [bounce](#bouncing) instead. It's written in Stet.
 
 ## Watch planets form
 ```sh
 stet build --lib rust rubble.stet -o dist/rust
 cargo run --release --manifest-path hosts/rust/Cargo.toml
 ```
-The demo in hosts/rust scatters 3,000 rocks, with inflated radii so that they meet sooner. It runs them for 1,000 years in about three seconds, and prints the planets and the largest one's family tree. Add `-- 500 200` for 500 rocks and 200 years.
+The demo in hosts/rust scatters 3,000 rocks, with inflated radii so that they meet sooner. It runs them for 1,000 years in about three seconds, and prints the planets and the largest one's family tree. Add `-- 500 200` for 500 rocks and 200 years. `--bounce` turns bouncing on and counts the bounces, and `--stir` makes the random speeds ten times as high. The calm disk hardly bounces, so compare `-- --stir 1000 100` with `-- --stir --bounce 1000 100`.
 
 ## Call it
 Add `stet_rubble = { path = "dist/rust" }` to your dependencies, with the path from your crate.
@@ -40,6 +40,7 @@ fn main() -> Result<(), Box<dyn std::error::Error>> {
 |-|-|
 | `Simulation::new(settings, bodies)` | Begins a run at time 0. The star is one of the bodies. |
 | `advance(duration, on_merger)` | Moves to the nearest whole step, and carries the difference into the next call. If `on_merger` returns an error, you get it back and the simulation is closed. |
+| `advance_with_bounces(duration, on_collision)` | The same, but calls back with each `Collision::Bounce` and `Collision::Merger`, in the order that they happened. Both calls take the same steps, and a run can mix them. |
 | `bodies()`, `time()` | Where things stand. A new simulation of these bodies, with the same settings, takes exactly the steps that this one would. It starts at time 0 with no difference carried, so the same durations can end a step apart. |
 | `force_error()` | Compares the tree with direct summation, as a fraction of the disk's own pull and not the star's. |
 
@@ -48,7 +49,8 @@ fn main() -> Result<(), Box<dyn std::error::Error>> {
 | `gravity` | G in your units, or 0 to turn it off. |
 | `step` | About a 200th of the innermost orbit. Much longer is slower, since every orbit then counts as a close pass. See also [Which rocks collide](#which-rocks-collide). |
 | `opening_angle` | The default of 0.7 gives a disk errors of about 0.2%. Smaller is slower and more exact, and 0 sums every pair. |
-| `max_checks` | Limits one step's work on following close passes, but not on finding them. With a few thousand rocks, a step in the wrong units fails with `StepTooLong` in seconds, and the run stays at its last whole step. |
+| `max_checks` | Limits one step's work on following close passes and bounces, but not on finding them. With a few thousand rocks, a step in the wrong units fails with `StepTooLong` in seconds, and the run stays at its last whole step. |
+| `bouncing` | The default of `None` makes every touch a merger. See [Bouncing](#bouncing). |
 
 On four cores with AVX-512, a step takes about 0.6 ms for 3,000 rocks, 3 ms for 10,000 and 55 ms for 100,000. Time and memory grow with the square of the count if the bodies are all close together: 5,000 that all overlap take 1 GB, and 10,000 take 4 GB. A step in the wrong units has the same effect, and takes 1.4 GB to fail with 10,000 rocks.
 
@@ -58,6 +60,33 @@ A whole run, from 5,000 rocks to a dozen planets in 2,000 years, takes about 5 s
 ```sh
 cargo run --release --manifest-path hosts/rust/Cargo.toml --example whole_run
 ```
+
+## Bouncing
+```rust
+use std::f64::consts::TAU;
+use stet_rubble::{Bouncing, Settings};
+
+let inflation = 500.0_f64;
+let bouncing =
+    Bouncing { restitution: 0.5, sticking_speed: 0.0, grip: inflation.sqrt(), swallowing_mass: 0.1 };
+let settings = Settings { bouncing: Some(bouncing), ..Settings::with_defaults(TAU * TAU, 0.005) };
+```
+With those settings, bodies that touch are judged by these rules.
+1. Three or more that are touching at once merge, at any speed. So do two if either has at least the swallowing mass, or their centers coincide, or neither has a radius.
+2. Any other two have a *rebound*, which is their relative velocity. If they're closing, its part along the line of centers is first reversed and multiplied by the restitution.
+3. Their *limit* is the larger of the sticking speed and grip times their escape speed, √(2G × total mass / sum of radii).
+4. They merge if the rebound's whole speed is at most the limit. Otherwise they bounce if they're closing, and leave with the rebound. If they aren't, they go on, and nothing is reported.
+
+That goes for bodies that overlap at the start too, and for a new child that overlaps a neighbor. A pair that stays overlapped is judged again whenever either velocity changes. A `Bounce` has its `time`, and both bodies just `before` and just `after`, in order of id.
+
+| Number | Range | How to choose it |
+|-|-|-|
+| `restitution` | 0 to 1 | Start with 0.5. At 1 a bounce loses no energy, and at 0 the rocks slide past each other. Lower values calm a disk sooner. |
+| `sticking_speed` | 0 to 1e50 | Use 0 if only gravity holds rocks together. Raise it for dust or ice that clings, or if G is 0. An AU a year is 4.74 km/s. |
+| `grip` | 1 to 1e50 | Use 1 for rocks of true size. For radii that are inflated f times, √f restores the true escape speed. |
+| `swallowing_mass` | 1e-50 to 1e50 | Put it between the heaviest planet that could form and the star, so that nothing bounces off the star. |
+
+The default `max_checks` allows about 450,000 bounces in a step. A rock that rattles endlessly between two others fails with `StepTooLong` in under a second, and takes 140 MB.
 
 ## Which rocks collide
 A rock of true size is smaller than the error that the advised step makes in its orbit, so that step can turn a hit into a miss, or a miss into a hit. These are 150 passes at 1 AU between two rocks of 0.003 Earths, aimed at 0.5 to 1.5 of the touching distance, and started a quarter of a lap before they meet.
@@ -81,22 +110,24 @@ The errors grow with the time before the pass, but they go both ways: of a broad
 ## How it works
 - **Steps** are leapfrog: kick, drift, kick (rubble.stet). The kicks come from an octree (physics/gravity.stet).
 - **Close passes** aren't softened. As a pair closes in, its pull is handed smoothly to shorter and shorter steps, while the rest of the disk takes whole ones (physics/shells.stet). Distant bodies still pull only once a step, so to follow the star's tide on a moon, keep the step under a tenth of the moon's lap. The short steps go by distance and not speed, so a very fast pass is turned by the right angle only on average: a turn of under a thousandth of a radian can be missed, or be several times too large.
-- **Collisions** are found on the straight lines that bodies follow between kicks, at the moment that their surfaces meet, and are handled in order of time (physics/drifting.stet). Only physics/tracks.stet changes or merges the bodies on them. Those lines are as true as the step is short.
+- **Collisions** are found on the straight lines that bodies follow between kicks, at the moment that their surfaces meet, and are handled in order of time (physics/drifting.stet). physics/rebounds.stet decides whether a pair bounces. Only physics/tracks.stet changes or merges the bodies on them. Those lines are as true as the step is short.
 - **Speed** comes from summing eight bodies' pulls side by side (physics/summing.stet), and from looking for the next step's collisions while gravity is still being summed (physics/forecast.stet). Neither changes an answer. tests/plain has the same step written plainly, so read that first, and change it first.
 
 ## What's proved
 These hold for every call that returns.
 - A simulation is made, at time 0 with just the settings and bodies that you gave, if and only if every number is in range and no id is repeated. `bodies()` returns just those that it holds.
 - A negative or NaN duration is refused and changes nothing. No other is refused, unless the run would reach 2^63 steps. A step that fails moves no body, and the next duration counts from the last whole step. A call that succeeds stops at the step nearest to the time asked for. That a step only fails when it runs out of checks is only tested.
-- **No body goes missing.** Start from the bodies that you gave, and for each merger that's reported, take out its parents and put in its child. Every parent is then there to take out, with the mass and radius that's reported, and you're left with just the ids, masses and radii that `bodies()` gives. So no merger is left out, repeated or made up, even in a call that fails. The proof stops at the line that calls your callback, which is tested.
-- **Mergers come in order of time,** and none is later than `time()`. This rests on one check at run time, below.
+- **No body goes missing.** Start from the bodies that you gave, and for each merger that's reported, take out its parents and put in its child. Every parent is then there to take out, with the mass and radius that's reported, and you're left with just the ids, masses and radii that `bodies()` gives. So no merger is left out, repeated or made up, even in a call that fails. Bounces play no part in that. The proof stops at the lines that call your callback, and that pick out the mergers for `advance`, which are tested.
+- **Mergers and bounces come in order of time,** and none is later than `time()`. This rests on one check at run time, below.
 - **A merger keeps mass and momentum.** It has two or more different parents, and the child has the id of one. Its mass is the floating-point sum of theirs. Its momentum on each axis is their sum to 15 digits, or to within a speed of 1e-30, for a total mass from 1e-20 to 1e36 and a momentum up to 1e39. The parents are those bodies as they are on their lines at that moment, the child's line starts from there, and no other line is disturbed. Other sizes are only tested, and so is the momentum of the rest of the step.
+- **A bounce changes only two velocities.** It's of two different bodies, in order of id. It's reported with them as they are on their lines at that moment, their new lines start from there, and no other line is disturbed. What the new velocities are is only tested.
+- **A bounce is over at once.** If the pair is judged again just as they leave, they neither bounce nor merge. That they don't once they've moved, as in the next step, is only tested.
 - **Two bodies on straight lines** are touching at the time that's found for their touch, and if they overlap at some time, a touch is found by then. That allows 1e-10 of rounding in the square of their distance, and is proved where their offset and relative velocity are each about 1 long, their radii add up to at most 4, and the overlap is within a time of 8. Other sizes scale to those by powers of two, which is only tested, as are pairs at rest or deep inside each other.
-- **A touch is planned for.** When a pair is examined and their lines touch during the step, they're due to merge at that moment, unless a kick comes first. When a body is planned again, each neighbor that's found is examined, and a merger's child always is planned again. Confirming the guess at the next step's pairs replaces it unless it passes a check. That this check is strict enough and is made in every step, that the search finds every pair, that a kicked body is planned again, and that each plan is carried out or made again, are only tested.
+- **A touch is planned for.** When a pair is examined and their lines touch during the step, they're due to be judged at that moment, unless a kick comes first. When a body is planned again, each neighbor that's found is examined, and a merger's child and both bodies of a bounce always are planned again. Confirming the guess at the next step's pairs replaces it unless it passes a check. That this check is strict enough and is made in every step, that the search finds every pair, that a kicked body is planned again, and that each plan is carried out or made again, are only tested.
 
 ## What's checked at run time
 If one of these failed, the call would panic and the simulation would be closed.
-- **Only bodies that touch merge.** Before each merger, separate code confirms that touches join all the parents together (physics/contact.stet). It allows a gap of two billionths of the touching distance, plus 1e-13 of their coordinates and of their travel in a step, plus 1e-300. It's proved that no merger escapes this check.
+- **Only bodies that touch merge or bounce.** Before either, separate code confirms that touches join all the bodies together (physics/contact.stet). It allows a gap of two billionths of the touching distance, plus 1e-13 of their coordinates and of their travel in a step, plus 1e-300. It's proved that no merger or bounce escapes this check.
 - No kick is planned for the past.
 - Indexes and counts are in range.
 
@@ -105,12 +136,16 @@ If one of these failed, the call would panic and the simulation would be closed.
 |-|-|
 | Bodies that touch do merge | Exact cases, and a slow model with no tree or steps (tests/collisions.tests). A wrong guess at the next step (tests/forecasts.tests). A body that a close pass turns onto another (tests/close_passes.tests) |
 | That holds at any size and speed, and no others merge | Generated pairs and runs from 1e-290 to 1e48 across, judged by arithmetic with no rounding (physics/lines.tests, tests/extremes.tests). With gravity on, only the mergers and the end of each step are judged |
+| Bouncing follows its rules | Exact cases (tests/bounces.tests, physics/rebounds.tests), and the slow model with G at 0 |
+| A bounce keeps momentum and adds no energy | Generated pairs of extreme sizes, speeds and masses, to 14 digits (physics/rebounds.tests) |
+| With bouncing on, no body passes through another, and rounding never repeats a bounce | Generated runs with G at 0, including touches at the end of a step and runs that are resumed (tests/extremes.tests) |
+| Endless rattling fails without filling memory | From Rust, with a limit of 300 MB |
 | Gravity turns the right passes into hits | The limit of gravitational focusing to 0.2% (tests/close_passes.tests), and [passes near a star](#which-rocks-collide) |
 | A whole run keeps its momentum | Generated disks (tests/disks.tests), and 5,000 rocks from Rust |
 | A child has its parents' volume and center of mass, and the heaviest one's id | Exact cases and the slow model |
 | A lone planet stays in its orbit | 5,000 laps at eccentricities up to 0.99. The orbit's size holds to 0.05%, apart from a passing wobble of under 0.5% near the star (hosts/rust/tests) |
 | The tree is close to direct summation | Disks and clouds, against sums that share no code with the tree. A close pair's whole and short steps add up to Newton's pull (tests/tree.tests) |
-| The tuned step gives the plain one's bodies, mergers and failures, to the bit | Generated disks, clouds, lattices and extremes, of up to 3,000 bodies, with and without AVX-512 (tests/comparing.stet). The two share lines, shells, boxes and merging in physics/, so this says nothing about those |
+| The tuned step gives the plain one's bodies, mergers, bounces and failures, to the bit | Generated disks, clouds, lattices and extremes, of up to 3,000 bodies, with and without AVX-512 (tests/comparing.stet). The two share lines, shells, boxes, merging and rebounds in physics/, so this says nothing about those |
 | Numbers that are accepted never overflow | Generated extremes (tests/disks.tests) |
 
-test/hosts.sh builds the crate and runs the Rust tests, including the example above, and test/comparing.sh compares the two versions at full size.
+test/hosts.sh builds the crate and runs the Rust tests, including the examples above, and test/comparing.sh compares the two versions at full size.
