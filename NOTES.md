@@ -1,7 +1,7 @@
 # Notes
 
 ## Open questions about the spec
-- **Must a Rust caller that spells out every field of `Settings`, or matches every `Problem`, still compile?** Bouncing is a new field with four new problems, so such a caller has to add `bouncing: None` or an arm. One that starts from `Settings::with_defaults`, as README.md shows, needs no change. The alternative is a second constructor with its own type of problem, but then bouncing wouldn't be a setting.
+- **After a pause, when do I hear of the rest of that step's collisions?** The call that paused mustn't call back again, and rule 4 mustn't lose them. So they wait, and the next call reports them first, even if its duration is 0. Until then `bodies()` can be ahead of the family tree, and a run that's abandoned never hears of them. The alternative is to return them from the call that paused, but then a caller that ignored its result would lose them.
 
 ## Rules that must always hold
 1. Two bodies merge or bounce only if they touch.
@@ -16,6 +16,9 @@
 10. Endless rattling fails the step, in seconds and without filling memory. A failed step reports nothing.
 11. With bouncing off, the code for it changes no bit of an answer, and slows nothing.
 12. A run repeats exactly within one version. A later fix may change its last bits.
+13. Pausing never changes a run. After any number of steps, the bodies are the same to the bit as if it had never paused.
+14. Once my callback answers "pause", that call doesn't call it again, and takes no further step.
+15. A caller that starts from the default settings works unchanged with a new version. One that spells out every setting, or matches every problem, may have to add the new ones.
 
 ## Other rules
 - The star is a body like any other, and moves. With bouncing on, it's only sure to swallow what touches it if it has the swallowing mass.
@@ -28,6 +31,7 @@
 - When two bodies touch, all that are touching them join the same merger. For those others, a gap of a billionth of the touching distance counts as none, to allow for rounding.
 - A merged body that finds itself overlapping another is judged with it, at the same time but in a merger or bounce of its own.
 - A step's mergers and bounces are reported when that step is over. Their velocities are those of leapfrog's drift, so they can differ from the true ones by half a step's kick.
+- A call whose duration is refused leaves waiting collisions to the next. Any other reports them before it tries a step, so they're heard even if that step fails. `advance` passes over the bounces among them for good, as it does any others.
 - Gravity fades out when a pair is within 1/65,536 of the distance where its close pass began, so points with no radius pass through each other, though they may merge if they meet exactly head on. At rocky densities that only happens with steps of decades.
 - With G at 0 there are no close passes, so only bounces can make a step too long.
 - A bounce counts as 64 checks, and one more for each neighbor of either body, since it's held in memory until its step is over.
