@@ -50,6 +50,12 @@ Problem is Shown {
   }
 }
 
+// What the callback of `advance_with_pauses` answers.
+pub type Reply = go_on | pause
+
+// How a call of `advance_with_pauses` ended.
+pub type Ending = finished | paused
+
 // A star and the bodies around it, at one moment.
 pub type Simulation {
   settings: Settings,
@@ -59,6 +65,7 @@ pub type Simulation {
   field: Field,
   steps_taken: Int = 0,
   time_asked: F64 = 0.0,
+  backlog: Backlog = Backlog {},
   // The bodies at time 0, and every collision that has been reported. These cost nothing,
   // and are only for the claims.
   founders: ProofOnly<Population>,
@@ -70,6 +77,10 @@ pub type Simulation {
       and identical(@founders, old @founders)
       and if (old self).is_fully_reported() { @is_fully_reported() }
   }
+
+// The last step's collisions, and how many of them have been reported. A pause leaves the rest
+// waiting for the next call.
+type Backlog { collisions: List<Collision> = [], heard: Size = 0 }
 
 // Whether the reported mergers account for every body, and the collisions came in order of time.
 spec fn Simulation.is_fully_reported(self) -> Bool {
@@ -169,35 +180,54 @@ export fn Simulation.advance_with_bounces(edit self, duration: F64, on_collision
     identical(self, Simulation { ..old self, time_asked: @time_asked })
   }
 
+  _ = @advance_with_pauses(duration, collision => {
+    on_collision(collision)
+    :go_on
+  })
+}
+
+// Does what `advance_with_bounces` does, until `on_collision` answers `pause`. It then stops at the
+// end of that collision's step, and the next duration counts from there.
+//
+// Any later collisions in that step have happened too. The next call to advance, of any kind,
+// reports them before it takes a step, so a duration of 0 hears of just those.
+export fn Simulation.advance_with_pauses(
+  edit self,
+  duration: F64,
+  on_collision: fn(Collision) -> Reply,
+) -> Ending fails Problem {
   if not duration >= 0.0 { fail :bad_duration }
   time_asked = @time_asked + duration
   last_step = (time_asked / @settings.step).round().to_int() else fail :bad_duration
-  while @steps_taken < last_step {
-    invariant identical(self, old self) or old @steps_taken < @steps_taken <= last_step
-    invariant if (old self).is_fully_reported() { @is_fully_reported() }
-
-    // If the step fails, any time that was asked for beyond here is dropped.
+  loop {
+    // If the call pauses or the step fails, any time that was asked for beyond here is dropped.
     @time_asked = @time()
-    spec before = self
-    collisions = @take_step()
-    @report(collisions, on_collision)
-    prove if before.is_fully_reported() { @is_fully_reported() } by {
-      ledger.accounts_join(@founders, before.reported, before.members, collisions, @members)
-    }
+    if @report(on_collision) is :pause { return :paused }
+    if @steps_taken >= last_step { break }
+    @backlog = Backlog { collisions: @take_step() }
   }
 
   @time_asked = time_asked
+  :finished
+}
+
+// Reports the collisions that are waiting, until the callback answers `pause`.
+fn Simulation.report(edit self, on_collision: fn(Collision) -> Reply) -> Reply {
+  while @backlog.heard < @backlog.collisions.size {
+    if @report_next(on_collision) is :pause { return :pause }
+  }
+
+  @backlog = Backlog {}  // The next step may need the memory.
+  :go_on
 }
 
 // The callback mustn't be called anywhere else, or the claims wouldn't know of it.
-fn Simulation.report(edit self, collisions: [Collision], on_collision: fn(Collision)) {
-  claim identical(self, Simulation { ..old self, reported: @reported })
-  claim identical(@reported, old @reported + collisions)
-
-  for collision in collisions {
-    on_collision(collision)
-    @reported = proof_only(@reported + [collision])
-  }
+fn Simulation.report_next(edit self, on_collision: fn(Collision) -> Reply) -> Reply {
+  collision = @backlog.collisions[@backlog.heard]
+  reply = on_collision(collision)
+  @reported = proof_only(@reported + [collision])
+  @backlog.heard += 1
+  reply
 }
 
 // Checks the tree against direct summation, for the bodies as they are now. It visits every pair,

@@ -1,0 +1,199 @@
+// Runs that pause, whose right answers can be worked out by hand.
+
+import math { tau }
+import /physics/collisions { Collision }
+import /physics/matter { Body }
+import /physics/samples { ball, xy }
+import /physics/setup { Bouncing, Settings }
+import /rubble { Ending, Reply, Simulation }
+
+const coasting = Settings { gravity: 0.0, step: 1.0 }
+const bouncing = Bouncing { restitution: 0.5, sticking_speed: 1.0, grip: 1.0, swallowing_mass: 9.0 }
+
+// Returns a body on the x axis, whose mass and radius are 1.
+fn rock(id: Int, x: F64, speed: F64 = 0.0) -> Body { ball(id, xy(x, 0.0), xy(speed, 0.0)) }
+
+data Call { heard: List<Collision>, ending: Ending }
+
+fn advance(edit simulation: Simulation, duration: F64, reply: Reply = :pause) -> Call {
+  var heard = List<Collision>()
+  ending = simulation.advance_with_pauses(duration, collision => {
+    heard.push(collision)
+    reply
+  })
+
+  Call { heard, ending }
+}
+
+fn Call.is_quiet(self) -> Bool { @heard.is_empty() and @ending is :finished }
+
+fn Call.paused_at(self, time: F64) -> Bool {
+  @heard is [collision] and collision.time().is_near(time, 1e-12) and @ending is :paused
+}
+
+fn are_at(bodies: [Body], places: [F64]) -> Bool {
+  bodies.map(body => body.position.x.to_fixed(9)) == places.map(x => x.to_fixed(9))
+}
+
+fn chase() -> Simulation { Simulation.new(coasting, [rock(1, 0.0, 4.0), rock(2, 12.0)]) }
+
+test "a run pauses at the end of a merger's step, and goes on from there" {
+  var simulation = chase()
+  call = advance(edit simulation, 10.0)
+  expect call.paused_at(2.5) and call.heard is [:merger(_)] and simulation.time() == 3.0
+  expect simulation.bodies() == [Body { ..rock(1, 12.0, 2.0), mass: 2.0, radius: F64(2).cbrt() }]
+  expect advance(edit simulation, 1.0).is_quiet()
+  expect simulation.time() == 4.0 and are_at(simulation.bodies(), [14.0])
+}
+
+test "a callback that goes on isn't paused" {
+  var simulation = chase()
+  call = advance(edit simulation, 10.0, :go_on)
+  expect call.heard is [:merger(merger)] and merger.time == 2.5 and call.ending is :finished
+  expect simulation.time() == 10.0 and are_at(simulation.bodies(), [26.0])
+}
+
+test "a pause in the last step is still a pause, and drops the difference that's carried" {
+  (reply, ending, end) =
+    each((Reply.pause, Ending.paused, 4.0), (Reply.go_on, Ending.finished, 3.0))
+  var simulation = chase()
+  expect advance(edit simulation, 2.6, reply).ending == ending and simulation.time() == 3.0
+  expect advance(edit simulation, 0.6, reply).is_quiet() and simulation.time() == end
+}
+
+fn knock_on(step: F64) -> Simulation {
+  bodies = [rock(1, 0.0, 1000.0), rock(2, 252.0), Body { ..rock(3, 629.0), mass: 9.0 }]
+  Simulation.new(Settings { ..coasting, step, bouncing }, bodies)
+}
+
+test "a run pauses for a bounce and then a merger, and goes on in either other way" {
+  var simulation = knock_on(0.1)
+  first = advance(edit simulation, 1.0)
+  expect first.paused_at(0.25) and first.heard is [:bounce(_)]
+  expect simulation.time().is_near(0.3, 1e-12)
+  expect are_at(simulation.bodies(), [262.5, 289.5, 629.0])
+
+  second = advance(edit simulation, 1.0)
+  expect second.paused_at(0.75) and second.heard is [:merger(_)]
+  expect simulation.time() == 0.8 and are_at(simulation.bodies(), [387.5, 632.55])
+
+  if each(false, true) {
+    simulation.advance(0.2, _ => panic("it reported"))
+  } else {
+    simulation.advance_with_bounces(0.2, _ => panic("it reported"))
+  }
+
+  expect are_at(simulation.bodies(), [437.5, 647.55])
+}
+
+test "a callback that pauses only for mergers hears of a bounce on the way" {
+  var simulation = knock_on(0.1), heard = List<Collision>()
+  ending = simulation.advance_with_pauses(1.0, collision => {
+    heard.push(collision)
+    if collision is :merger(_) { :pause } else { :go_on }
+  })
+
+  expect heard is [:bounce(_), :merger(_)] and ending is :paused and simulation.time() == 0.8
+}
+
+test "bodies that overlap at the start pause the run after its first step" {
+  var simulation = Simulation.new(coasting, [rock(1, 0.0, 2.0), rock(2, 1.0, 2.0)])
+  expect advance(edit simulation, 0.0).is_quiet()
+  expect advance(edit simulation, 5.0).paused_at(0.0)
+  expect simulation.time() == 1.0 and are_at(simulation.bodies(), [2.5])
+}
+
+test "a bad duration after a pause is refused, and changes nothing" {
+  var simulation = chase()
+  expect advance(edit simulation, 10.0).paused_at(2.5)
+  expect advance(edit simulation, each(-1.0, F64.nan(), 1e30)) fails :bad_duration
+  expect simulation.time() == 3.0 and are_at(simulation.bodies(), [12.0])
+  expect advance(edit simulation, 1.0).is_quiet() and simulation.time() == 4.0
+}
+
+test "planets that pause as they merge around a star end just where they would have" {
+  settings = Settings { gravity: tau * tau, step: 0.005 }
+  bodies = [
+    Body { ..rock(0, 0.0), radius: 0.005 },
+    Body { ..rock(1, 1.0), mass: 3e-6, radius: 0.001, velocity: xy(0.0, tau) },
+    Body { ..rock(2, -1.0), mass: 1e-6, radius: 0.001, velocity: xy(0.0, tau) },
+  ]
+
+  var paused = Simulation.new(settings, bodies), unbroken = Simulation.new(settings, bodies)
+  expect advance(edit paused, 1.0) is Call { heard: [:merger(_)], ending: :paused }
+  expect paused.time() == 0.25 and paused.bodies().size == 2
+  expect advance(edit paused, 0.75).is_quiet()
+  if each(false, true) {
+    unbroken.advance(1.0, _ => {})
+  } else {
+    unbroken.advance_with_bounces(1.0, _ => {})
+  }
+
+  expect paused.time() == 1.0 and paused.bodies() == unbroken.bodies()
+}
+
+// Returns a run that has paused for a merger at 0.25, with two more at 0.5 and one at 1.5 to come.
+fn paused_in_a_busy_step() -> Simulation {
+  var bodies = List<Body>()
+  for i, gap in [1.0, 2.0, 2.0, 6.0] {
+    bodies += [rock(2 * i, 100.0 * F64(i), 4.0), rock(2 * i + 1, 100.0 * F64(i) + 2.0 + gap)]
+  }
+
+  var simulation = Simulation.new(coasting, bodies)
+  expect advance(edit simulation, 10.0).paused_at(0.25)
+  expect simulation.time() == 1.0 and simulation.bodies().size == 5
+  simulation
+}
+
+test "the rest of a paused step's collisions are heard first, and can pause without a step" {
+  var simulation = paused_in_a_busy_step()
+  (first, second) = (advance(edit simulation, each(0.0, 0.4, 10.0)), advance(edit simulation, 0.4))
+  expect first.paused_at(0.5) and second.paused_at(0.5) and first.heard != second.heard
+  expect simulation.time() == 1.0
+
+  // Those pauses dropped their durations too.
+  expect advance(edit simulation, 0.4).is_quiet() and simulation.time() == 1.0
+  expect advance(edit simulation, 0.2).paused_at(1.5) and simulation.time() == 2.0
+}
+
+test "either other way hears of waiting collisions too, even after a bad duration" {
+  var simulation = paused_in_a_busy_step(), times = List<F64>()
+  expect simulation.advance(-1.0, _ => panic("it reported")) fails :bad_duration
+  duration = each(0.0, 1.0)
+  if each(false, true) {
+    simulation.advance(duration, merger => times.push(merger.time))
+  } else {
+    simulation.advance_with_bounces(duration, collision => times.push(collision.time()))
+  }
+
+  expect times == if duration == 0.0 { [0.5, 0.5] } else { [0.5, 0.5, 1.5] }
+  expect advance(edit simulation, 0.0).is_quiet()
+}
+
+test "a call that only reports mergers passes over a bounce that's waiting" {
+  bodies = [rock(1, 0.0), rock(2, 1.0), rock(3, 50.0, 8.0), rock(4, 56.0)]
+  var simulation = Simulation.new(Settings { ..coasting, bouncing }, bodies)
+  expect advance(edit simulation, 1.0).paused_at(0.0)
+  is_passed_over = each(false, true)
+  if is_passed_over { simulation.advance(0.0, _ => panic("it reported")) }
+  call = advance(edit simulation, 0.0)
+  expect if is_passed_over { call.is_quiet() } else { call.paused_at(0.5) }
+}
+
+test "waiting collisions are heard even if the next step is too long" {
+  // Two pairs merge in the first step, and a bounce in the second is one check too many.
+  bodies = [
+    rock(1, 0.0),
+    rock(2, 1.0),
+    rock(3, 50.0),
+    rock(4, 51.0),
+    rock(5, 92.0, 8.0),
+    rock(6, 106.0),
+  ]
+  var simulation = Simulation.new(Settings { ..coasting, bouncing, max_checks: 65 }, bodies)
+  var heard = 0
+  expect advance(edit simulation, 5.0).paused_at(0.0)
+  expect simulation.advance(5.0, _ => { heard += 1 }) fails :step_too_long(5, 6)
+  expect advance(edit simulation, 5.0) fails :step_too_long(5, 6)
+  expect heard == 1 and simulation.time() == 1.0
+}
