@@ -2,7 +2,7 @@
 use nursery::{orbit, scatter, Families, EARTH_MASS, GRAVITY, SUN};
 use std::{process::Command, thread};
 use stet_rubble::{
-    stet, Body, Bouncing, Collision, Problem, Quantity, Settings, Simulation, Vector,
+    stet, Body, Bouncing, Collision, Ending, Problem, Quantity, Reply, Settings, Simulation, Vector,
 };
 
 fn start(bodies: &[Body]) -> Result<Simulation, stet::Error<Problem>> {
@@ -166,4 +166,64 @@ fn endless_rattling_fails_without_filling_memory() {
         rattle(ELASTIC, 1e15).unwrap().advance_with_bounces(1.0, |_| panic!("it reported"))
     });
     assert!(matches!(outcome, Err(stet::Error::Failed(Problem::StepTooLong(..)))), "{outcome:?}");
+}
+
+#[test]
+fn an_error_in_place_of_a_pause_comes_back_and_closes_the_simulation() {
+    // After a pause, the error is for a bounce that was waiting, before any step is taken.
+    for has_paused in [false, true] {
+        let mut simulation = rattle(ELASTIC, 10.0).unwrap();
+        if has_paused {
+            let ending = simulation.advance_with_pauses(1.0, |_| Ok(Reply::Pause)).unwrap();
+            assert_eq!(ending, Ending::Paused);
+        }
+        let outcome = simulation.advance_with_pauses(1.0, |_| Err("no paper".into()));
+        let Err(stet::Error::Call(error)) = outcome else { panic!("the error was lost") };
+        assert!(error.handles_closed && simulation.time().is_err());
+        assert_eq!(error.cause.unwrap().to_string(), "no paper");
+    }
+}
+
+/// Pauses at every collision until the given time, and returns them all.
+fn pause_at_each(simulation: &mut Simulation, end: f64) -> Vec<Collision> {
+    let mut heard = Vec::new();
+    loop {
+        let (duration, count) = (end - simulation.time().unwrap(), heard.len());
+        let ending = simulation.advance_with_pauses(duration, |collision| {
+            heard.push(collision);
+            Ok(Reply::Pause)
+        });
+        if ending.unwrap() == Ending::Finished {
+            assert_eq!(heard.len(), count);
+            return heard;
+        }
+        assert_eq!(heard.len(), count + 1);
+    }
+}
+
+#[test]
+fn pausing_changes_nothing_in_a_full_disk_or_in_steps_of_400_000_bounces() {
+    let disk = || start(&scatter(5000, 500.0)).unwrap();
+    let rattling = || rattle(ELASTIC, 8e5).unwrap();
+    for (mut paused, mut unbroken, least) in
+        [(disk(), disk(), 500), (rattling(), rattling(), 799_000)]
+    {
+        let heard = pause_at_each(&mut paused, 2.0);
+        assert!(heard.len() > least);
+        let mut expected = heard.into_iter();
+        let compare = |collision| Ok(assert_eq!(Some(collision), expected.next()));
+        unbroken.advance_with_bounces(2.0, compare).unwrap();
+        assert_eq!(expected.next(), None);
+        assert_eq!(paused.bodies().unwrap(), unbroken.bodies().unwrap());
+    }
+}
+
+#[test]
+fn a_step_that_has_been_reported_leaves_its_memory_to_the_next() {
+    let outcome = stet::Limits::new().memory(300 << 20).run(|| {
+        let mut simulation = rattle(ELASTIC, 8e5).unwrap();
+        simulation.advance_with_pauses(1.0, |_| Ok(Reply::Pause))?;
+        simulation.advance(2.0, |_| panic!("they merged"))
+    });
+    assert!(outcome.is_ok(), "{outcome:?}");
 }
