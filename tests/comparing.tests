@@ -12,3 +12,108 @@ test "so it is with a tree of several levels" {
 test "so it is with bouncing on" (shape: Shape, count: Count, seed: u32) {
   expect Trial.new(shape, count, seed).with_bouncing(seed).difference(2, 3) is none
 }
+
+// How a call advances. One that can pause first answers `go_on` so many times.
+type Way = mergers | bounces | pauses(Int)
+
+// The duration is in tenths of a step, and is refused if it's negative.
+data Call { way: Way, tenths: Int }
+
+fn any_call(edit rng: Rng) -> Call {
+  ways: [Way; 6] = [:mergers, :bounces, :pauses(0), :pauses(0), :pauses(1), :pauses(3)]
+  Call { way: ways[rng.below(6)], tenths: rng.below(27) - 1 }
+}
+
+data Seen { heard: List<Collision> = [], is_paused: Bool = false, problem: Problem? = none }
+
+fn Call.make(self, edit simulation: Simulation, step: F64) -> Seen {
+  var seen = Seen {}
+  duration = F64(@tenths) / 10.0 * step
+  {
+    match @way {
+      :mergers => simulation.advance(duration, merger => seen.heard.push(:merger(merger)))
+      :bounces => simulation.advance_with_bounces(duration, found => seen.heard.push(found))
+      :pauses(patience) => {
+        ending = simulation.advance_with_pauses(duration, found => {
+          seen.heard.push(found)
+          if seen.heard.size > patience { :pause } else { :go_on }
+        })
+
+        seen.is_paused = ending is :paused
+      }
+    }
+  } catch e {
+    seen.problem = e
+  }
+
+  seen
+}
+
+// A plain run that's worked out beforehand, with no pause. Calls only move along its record.
+data Replay {
+  step: F64,
+  // The bodies after each number of steps, and each collision with the number of its step.
+  frames: List<List<Body>>,
+  collisions: List<(Int, Collision)> = [],
+  // Why the record ends early, if it does.
+  problem: Problem? = none,
+  frame: Int = 0,
+  next_collision: Int = 0,
+  time_asked: F64 = 0.0,
+}
+
+fn Replay.new(trial: Trial, steps: Size) -> Replay {
+  var run = Run.new(trial.settings, trial.bodies)
+  var replay = Replay { step: trial.settings.step, frames: [trial.bodies] }
+  while replay.frames.size <= steps and replay.problem is none {
+    outcome = advance_plainly(edit run, 1)
+    for found in outcome.collisions { replay.collisions.push((replay.frames.size, found)) }
+    if outcome.problem is none { replay.frames.push(outcome.bodies) }
+    replay.problem = outcome.problem
+  }
+
+  replay
+}
+
+fn Replay.make(edit self, call: Call) -> Seen {
+  if call.tenths < 0 { return Seen { problem: Problem.bad_duration } }
+  @time_asked += F64(call.tenths) / 10.0 * @step
+  goal = (@time_asked / @step).round().to_int() else panic("these runs are short")
+  var seen = Seen {}
+  while @collisions.get(@next_collision) is some((frame, found)) and frame <= goal {
+    @next_collision += 1
+    if found is :merger(_) or call.way is not :mergers { seen.heard.push(found) }
+    if call.way is :pauses(patience) and seen.heard.size > patience {
+      @stop_at(frame)
+      return Seen { ..seen, is_paused: true }
+    }
+  }
+
+  if goal < @frames.size {
+    @frame = goal
+  } else {
+    @stop_at(@frames.size - 1)
+    seen.problem = @problem
+  }
+
+  seen
+}
+
+fn Replay.stop_at(edit self, frame: Int) {
+  @frame = frame
+  @time_asked = F64(frame) * @step
+}
+
+test "any mix of calls and pauses follows the plain run that never paused" (seed: u32) {
+  var rng = random.new(seed)
+  plain = Trial.new(Shape.all[rng.below(Shape.all.size)], rng.below(30), seed)
+  trial = if rng.below(2) == 0 { plain.with_bouncing(seed) } else { plain }
+  calls = List.filled_by(8, _ => any_call(edit rng))
+  var simulation = Simulation.new(trial.settings, trial.bodies)
+  var replay = Replay.new(trial, 3 * calls.size)
+  for call in calls {
+    expect call.make(edit simulation, replay.step) == replay.make(call)
+    expect simulation.time() == F64(replay.frame) * replay.step
+    expect simulation.bodies() == replay.frames[replay.frame]
+  }
+}
