@@ -75,18 +75,36 @@ pub type Simulation {
   claim every pub method {
     identical(@settings, old @settings)
       and identical(@founders, old @founders)
-      and if (old self).is_fully_reported() { @is_fully_reported() }
+      and if (old self).is_accounted_for() { @is_accounted_for() }
   }
 
 // The last step's collisions, and how many of them have been reported. A pause leaves the rest
 // waiting for the next call.
 type Backlog { collisions: List<Collision> = [], heard: Size = 0 }
+  claim @heard <= @collisions.size
 
-// Whether the reported mergers account for every body, and the collisions came in order of time.
-spec fn Simulation.is_fully_reported(self) -> Bool {
-  accounts_for(@founders, @reported, @members)
-    and are_in_order(@reported, 0.0, @time())
-    and every collision in @reported { collision.is_sound(@settings.step) }
+spec fn Backlog.is_empty(self) -> Bool { @heard == @collisions.size }
+
+// The collisions that have been reported, and then those that are waiting.
+spec fn Simulation.history(self) -> [Collision] {
+  @reported + @backlog.collisions[@backlog.heard..]
+}
+
+// Whether the history's mergers account for every body, and its collisions are in order of time.
+spec fn Simulation.is_accounted_for(self) -> Bool {
+  accounts_for(@founders, @history(), @members)
+    and are_in_order(@history(), 0.0, @time())
+    and every collision in @history() { collision.is_sound(@settings.step) }
+}
+
+// Whether all that has changed is the time asked for, and how much of the history is reported.
+spec fn Simulation.is_unmoved_since(self, earlier: Simulation) -> Bool {
+  identical(@history(), earlier.history()) and identical(self, Simulation {
+    ..earlier,
+    time_asked: @time_asked,
+    backlog: @backlog,
+    reported: @reported,
+  })
 }
 
 // Begins a run at time 0. The star is one of the bodies.
@@ -98,7 +116,7 @@ export fn Simulation.new(settings: Settings, bodies: [Body]) -> Simulation fails
 
   claim if succeeds { result.steps_taken == 0 and result.time_asked == 0.0 }
   claim if succeeds {
-    result.founders.has_just(bodies) and result.is_fully_reported()
+    result.founders.has_just(bodies) and result.is_accounted_for() and result.backlog.is_empty()
   }
 
   check_settings(settings)
@@ -143,9 +161,8 @@ export fn Simulation.advance(edit self, duration: F64, on_merger: fn(Merger)) fa
 
   // After a step fails, the next call's duration counts from the last whole step.
   claim if fails :step_too_long(_, _) { identical(@time_asked, @time()) }
-  claim if @steps_taken == old @steps_taken {
-    identical(self, Simulation { ..old self, time_asked: @time_asked })
-  }
+  claim if @steps_taken == old @steps_taken { @is_unmoved_since(old self) }
+  claim if not fails :bad_duration { @backlog.is_empty() }
 
   @advance_with_bounces(duration, collision => {
     if collision is :merger(merger) { on_merger(merger) }
@@ -176,9 +193,8 @@ export fn Simulation.advance_with_bounces(edit self, duration: F64, on_collision
 
   // After a step fails, the next call's duration counts from the last whole step.
   claim if fails :step_too_long(_, _) { identical(@time_asked, @time()) }
-  claim if @steps_taken == old @steps_taken {
-    identical(self, Simulation { ..old self, time_asked: @time_asked })
-  }
+  claim if @steps_taken == old @steps_taken { @is_unmoved_since(old self) }
+  claim if not fails :bad_duration { @backlog.is_empty() }
 
   _ = @advance_with_pauses(duration, collision => {
     on_collision(collision)
@@ -196,15 +212,61 @@ export fn Simulation.advance_with_pauses(
   duration: F64,
   on_collision: fn(Collision) -> Reply,
 ) -> Ending fails Problem {
+  claim if not duration >= 0.0 { fails :bad_duration }
+
+  // No other is refused, unless there would be too many steps to count.
+  claim if duration >= 0.0 and fails :bad_duration {
+    ((old @time_asked + duration) / @settings.step).round().to_int() is none
+  }
+
+  claim if succeeds and result is :finished {
+    identical(@time_asked, old @time_asked + duration)
+      and (@time_asked / @settings.step).round().to_int() is some(nearest)
+      and @steps_taken == max(nearest, old @steps_taken)
+  }
+
+  claim if fails and not fails :step_too_long(_, _) {
+    fails :bad_duration and identical(self, old self)
+  }
+
+  // After a pause or a step that fails, the next call's duration counts from the last whole step.
+  claim if (succeeds and result is :paused) or fails :step_too_long(_, _) {
+    identical(@time_asked, @time())
+  }
+
+  claim if @steps_taken == old @steps_taken { @is_unmoved_since(old self) }
+
+  // Only a pause leaves a collision waiting.
+  claim if (succeeds and result is :finished) or fails :step_too_long(_, _) { @backlog.is_empty() }
+
+  // Once the callback has answered `pause`, nothing more happens, and the caller is told.
+  claim before Simulation.report_next { not Simulation.report_next returned :pause }
+  claim before Simulation.take_step { not Simulation.report_next returned :pause }
+  claim (succeeds and result is :paused) == (Simulation.report_next returned :pause)
+
   if not duration >= 0.0 { fail :bad_duration }
   time_asked = @time_asked + duration
   last_step = (time_asked / @settings.step).round().to_int() else fail :bad_duration
   loop {
+    invariant @steps_taken == old @steps_taken or old @steps_taken < @steps_taken <= last_step
+    invariant if @steps_taken == old @steps_taken { @is_unmoved_since(old self) }
+    invariant if (old self).is_accounted_for() { @is_accounted_for() }
+
     // If the call pauses or the step fails, any time that was asked for beyond here is dropped.
     @time_asked = @time()
     if @report(on_collision) is :pause { return :paused }
     if @steps_taken >= last_step { break }
+    spec before = self
     @backlog = Backlog { collisions: @take_step() }
+    prove if before.is_accounted_for() { @is_accounted_for() } by {
+      ledger.accounts_join(
+        @founders,
+        before.history(),
+        before.members,
+        @backlog.collisions,
+        @members,
+      )
+    }
   }
 
   @time_asked = time_asked
@@ -213,7 +275,12 @@ export fn Simulation.advance_with_pauses(
 
 // Reports the collisions that are waiting, until the callback answers `pause`.
 fn Simulation.report(edit self, on_collision: fn(Collision) -> Reply) -> Reply {
+  claim @is_unmoved_since(old self) and identical(@time_asked, old @time_asked)
+  claim if result is :go_on { @backlog.is_empty() }
+
   while @backlog.heard < @backlog.collisions.size {
+    invariant @is_unmoved_since(old self) and identical(@time_asked, old @time_asked)
+
     if @report_next(on_collision) is :pause { return :pause }
   }
 
@@ -223,6 +290,10 @@ fn Simulation.report(edit self, on_collision: fn(Collision) -> Reply) -> Reply {
 
 // The callback mustn't be called anywhere else, or the claims wouldn't know of it.
 fn Simulation.report_next(edit self, on_collision: fn(Collision) -> Reply) -> Reply {
+  proved require @backlog.heard < @backlog.collisions.size
+
+  claim @is_unmoved_since(old self) and identical(@time_asked, old @time_asked)
+
   collision = @backlog.collisions[@backlog.heard]
   reply = on_collision(collision)
   @reported = proof_only(@reported + [collision])
