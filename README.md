@@ -1,6 +1,6 @@
 # Rubble
 
-A gravity library for Rust that advances thousands of bodies around a star, merges those that collide, and calls back with each merger. Fast rocks can [bounce](#bouncing) instead. It's written in Stet.
+A gravity library for Rust that advances thousands of bodies around a star, merges those that collide, and calls back with each merger. Fast rocks can [bounce](#bouncing) instead, and a run can [pause](#pausing) at a collision. It's written in Stet.
 
 ## Watch planets form
 ```sh
@@ -40,7 +40,8 @@ fn main() -> Result<(), Box<dyn std::error::Error>> {
 |-|-|
 | `Simulation::new(settings, bodies)` | Begins a run at time 0. The star is one of the bodies. |
 | `advance(duration, on_merger)` | Moves to the nearest whole step, and carries the difference into the next call. If `on_merger` returns an error, you get it back and the simulation is closed. |
-| `advance_with_bounces(duration, on_collision)` | The same, but calls back with each `Collision::Bounce` and `Collision::Merger`, in the order that they happened. Both calls take the same steps, and a run can mix them. |
+| `advance_with_bounces(duration, on_collision)` | The same, but calls back with each `Collision::Bounce` and `Collision::Merger`, in the order that they happened. |
+| `advance_with_pauses(duration, on_collision)` | The same again, but the callback can [pause](#pausing) the run. All three calls take the same steps, and a run can mix them. |
 | `bodies()`, `time()` | Where things stand. A new simulation of these bodies, with the same settings, takes exactly the steps that this one would. It starts at time 0 with no difference carried, so the same durations can end a step apart. |
 | `force_error()` | Compares the tree with direct summation, as a fraction of the disk's own pull and not the star's. |
 
@@ -60,6 +61,33 @@ A whole run, from 5,000 rocks to a dozen planets in 2,000 years, takes about 5 s
 ```sh
 cargo run --release --manifest-path hosts/rust/Cargo.toml --example whole_run
 ```
+
+## Pausing
+This pauses when a planet first reaches an Earth's mass, in the demo's disk.
+```rust
+use nursery::{scatter, EARTH_MASS, GRAVITY};
+use stet_rubble::{Body, Collision, Ending, Reply, Settings, Simulation};
+
+fn main() -> Result<(), Box<dyn std::error::Error>> {
+    let settings = Settings::with_defaults(GRAVITY, 1.0 / 200.0);
+    let mut simulation = Simulation::new(&settings, &scatter(300, 500.0))?;
+
+    // The star was always heavy enough, so a rock that falls on it doesn't count.
+    let is_big = |body: &Body| body.mass >= EARTH_MASS;
+    let ending = simulation.advance_with_pauses(1000.0, |collision| match collision {
+        Collision::Merger(m) if is_big(&m.child) && !m.parents.iter().any(is_big) => Ok(Reply::Pause),
+        _ => Ok(Reply::GoOn),
+    })?;
+    assert_eq!(ending, Ending::Paused);
+    println!("{} bodies are left in year {}", simulation.bodies()?.len(), simulation.time()?);
+
+    simulation.advance(10.0, |_| Ok(()))?; // Go on for ten years from the pause.
+    Ok(())
+}
+```
+Once the callback answers `Pause`, that call doesn't call it again, and takes no further step. It returns `Paused`, even in its last step, and otherwise `Finished`. The time and the bodies are those at the end of that collision's step. The rest of the duration is dropped, with any difference that was carried, so the next duration counts from `time()`. Pausing never changes a bit of the run.
+
+**Later collisions in the same step have already happened, and wait to be reported.** The next call to advance, of any kind, reports them first, and a pause at one of those takes no step at all. Until then `bodies()` can be ahead of what you've heard. So before you draw a family tree, save the bodies or end a paused run, advance by 0 without pausing, which reports them and moves nothing.
 
 ## Bouncing
 ```rust
@@ -116,8 +144,9 @@ The errors grow with the time before the pass, but they go both ways: of a broad
 ## What's proved
 These hold for every call that returns.
 - A simulation is made, at time 0 with just the settings and bodies that you gave, if and only if every number is in range and no id is repeated. `bodies()` returns just those that it holds.
-- A negative or NaN duration is refused and changes nothing. No other is refused, unless the run would reach 2^63 steps. A step that fails moves no body, and the next duration counts from the last whole step. A call that succeeds stops at the step nearest to the time asked for. That a step only fails when it runs out of checks is only tested.
-- **No body goes missing.** Start from the bodies that you gave, and for each merger that's reported, take out its parents and put in its child. Every parent is then there to take out, with the mass and radius that's reported, and you're left with just the ids, masses and radii that `bodies()` gives. So no merger is left out, repeated or made up, even in a call that fails. Bounces play no part in that. The proof stops at the lines that call your callback, and that pick out the mergers for `advance`, which are tested.
+- A negative or NaN duration is refused and changes nothing. No other is refused, unless the run would reach 2^63 steps. A step that fails moves no body, and the next duration counts from the last whole step. A call that succeeds without pausing stops at the step nearest to the time asked for. That a step only fails when it runs out of checks is only tested.
+- **No body goes missing.** Start from the bodies that you gave, and for each merger that's reported or is waiting after a pause, take out its parents and put in its child. Every parent is then there to take out, with the mass and radius that's reported, and you're left with just the ids, masses and radii that `bodies()` gives. So no merger is left out, repeated or made up, even in a call that fails. None is left waiting by a call that finishes, or whose step fails. Bounces play no part in that. The proof stops at the lines that call your callback, and that pick out the mergers for `advance`, which are tested.
+- **A pause stops the call.** Once the callback has answered `Pause`, that call reports nothing more and takes no further step. It returns `Paused` then and only then, and the next duration counts from the time that was reached. Reporting, whatever the answer, changes no body and nothing else that's carried from step to step. This too stops at the lines that call your callback and pass on its answer. That the pause is in the collision's own step, and that the whole run is the same to the bit, are only tested.
 - **Mergers and bounces come in order of time,** and none is later than `time()`. This rests on one check at run time, below.
 - **A merger keeps mass and momentum.** It has two or more different parents, and the child has the id of one. Its mass is the floating-point sum of theirs. Its momentum on each axis is their sum to 15 digits, or to within a speed of 1e-30, for a total mass from 1e-20 to 1e36 and a momentum up to 1e39. The parents are those bodies as they are on their lines at that moment, the child's line starts from there, and no other line is disturbed. Other sizes are only tested, and so is the momentum of the rest of the step.
 - **A bounce changes only two velocities.** It's of two different bodies, in order of id. It's reported with them as they are on their lines at that moment, their new lines start from there, and no other line is disturbed. What the new velocities are is only tested.
@@ -140,6 +169,8 @@ If one of these failed, the call would panic and the simulation would be closed.
 | A bounce keeps momentum and adds no energy | Generated pairs of extreme sizes, speeds and masses, to 14 digits (physics/rebounds.tests) |
 | With bouncing on, no body passes through another, and rounding never repeats a bounce | Generated runs with G at 0, including touches at the end of a step and runs that are resumed (tests/extremes.tests) |
 | Endless rattling fails without filling memory | From Rust, with a limit of 300 MB |
+| Pausing never changes a run, and stops in the right step | Exact cases (tests/pauses.tests). Generated mixes of the three calls, against a plain run that never paused (tests/comparing.tests). From Rust, a pause at every collision of 5,000 rocks, and at each of 400,000 bounces in a step |
+| A callback's error comes back, and closes the simulation | From Rust, in each of the three calls |
 | Gravity turns the right passes into hits | The limit of gravitational focusing to 0.2% (tests/close_passes.tests), and [passes near a star](#which-rocks-collide) |
 | A whole run keeps its momentum | Generated disks (tests/disks.tests), and 5,000 rocks from Rust |
 | A child has its parents' volume and center of mass, and the heaviest one's id | Exact cases and the slow model |
