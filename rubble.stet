@@ -66,12 +66,15 @@ pub type Simulation {
   steps_taken: Int = 0,
   time_asked: F64 = 0.0,
   backlog: Backlog = Backlog {},
-  // The bodies at time 0, and every collision that has been reported. These cost nothing,
-  // and are only for the claims.
+  // The bodies at time 0, every collision that has happened, and those that have been reported.
+  // These cost nothing, and are only for the claims.
   founders: ProofOnly<Population>,
+  history: ProofOnly<List<Collision>> = proof_only([]),
   reported: ProofOnly<List<Collision>> = proof_only([]),
 }
   claim is_usable(@settings) and @steps_taken >= 0
+  // Each collision has been reported once, or is waiting its turn.
+  claim identical(@history, @reported + @backlog.collisions[@backlog.heard..])
   claim every pub method {
     identical(@settings, old @settings)
       and identical(@founders, old @founders)
@@ -85,21 +88,16 @@ type Backlog { collisions: List<Collision> = [], heard: Size = 0 }
 
 spec fn Backlog.is_empty(self) -> Bool { @heard == @collisions.size }
 
-// The collisions that have been reported, and then those that are waiting.
-spec fn Simulation.history(self) -> [Collision] {
-  @reported + @backlog.collisions[@backlog.heard..]
-}
-
 // Whether the history's mergers account for every body, and its collisions are in order of time.
 spec fn Simulation.is_accounted_for(self) -> Bool {
-  accounts_for(@founders, @history(), @members)
-    and are_in_order(@history(), 0.0, @time())
-    and every collision in @history() { collision.is_sound(@settings.step) }
+  accounts_for(@founders, @history, @members)
+    and are_in_order(@history, 0.0, @time())
+    and every collision in @history { collision.is_sound(@settings.step) }
 }
 
 // Whether all that has changed is the time asked for, and how much of the history is reported.
 spec fn Simulation.is_unmoved_since(self, earlier: Simulation) -> Bool {
-  identical(@history(), earlier.history()) and identical(self, Simulation {
+  identical(self, Simulation {
     ..earlier,
     time_asked: @time_asked,
     backlog: @backlog,
@@ -196,10 +194,12 @@ export fn Simulation.advance_with_bounces(edit self, duration: F64, on_collision
   claim if @steps_taken == old @steps_taken { @is_unmoved_since(old self) }
   claim if not fails :bad_duration { @backlog.is_empty() }
 
-  _ = @advance_with_pauses(duration, collision => {
+  ending = @advance_with_pauses(duration, collision => {
     on_collision(collision)
     :go_on
   })
+
+  prove ending is :finished
 }
 
 // Does what `advance_with_bounces` does, until `on_collision` answers `pause`. It then stops at the
@@ -258,14 +258,9 @@ export fn Simulation.advance_with_pauses(
     if @steps_taken >= last_step { break }
     spec before = self
     @backlog = Backlog { collisions: @take_step() }
+    @history = proof_only(@history + @backlog.collisions)
     prove if before.is_accounted_for() { @is_accounted_for() } by {
-      ledger.accounts_join(
-        @founders,
-        before.history(),
-        before.members,
-        @backlog.collisions,
-        @members,
-      )
+      ledger.accounts_join(@founders, before.history, before.members, @backlog.collisions, @members)
     }
   }
 
@@ -275,9 +270,6 @@ export fn Simulation.advance_with_pauses(
 
 // Reports the collisions that are waiting, until the callback answers `pause`.
 fn Simulation.report(edit self, on_collision: fn(Collision) -> Reply) -> Reply {
-  claim @is_unmoved_since(old self) and identical(@time_asked, old @time_asked)
-  claim if result is :go_on { @backlog.is_empty() }
-
   while @backlog.heard < @backlog.collisions.size {
     invariant @is_unmoved_since(old self) and identical(@time_asked, old @time_asked)
 
@@ -291,8 +283,6 @@ fn Simulation.report(edit self, on_collision: fn(Collision) -> Reply) -> Reply {
 // The callback mustn't be called anywhere else, or the claims wouldn't know of it.
 fn Simulation.report_next(edit self, on_collision: fn(Collision) -> Reply) -> Reply {
   proved require @backlog.heard < @backlog.collisions.size
-
-  claim @is_unmoved_since(old self) and identical(@time_asked, old @time_asked)
 
   collision = @backlog.collisions[@backlog.heard]
   reply = on_collision(collision)
