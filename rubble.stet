@@ -271,6 +271,7 @@ export fn Simulation.advance_with_pauses(
 // Reports the collisions that are waiting, until the callback answers `pause`.
 fn Simulation.report(edit self, on_collision: fn(Collision) -> Reply) -> Reply {
   while @backlog.heard < @backlog.collisions.size {
+    // No answer can change the run.
     invariant @is_unmoved_since(old self) and identical(@time_asked, old @time_asked)
 
     if @report_next(on_collision) is :pause { return :pause }
