@@ -179,4 +179,4 @@ If one of these failed, the call would panic and the simulation would be closed.
 | The tuned step gives the plain one's bodies, mergers, bounces and failures, to the bit | Generated disks, clouds, lattices and extremes, of up to 3,000 bodies, with and without AVX-512 (tests/comparing.stet). The two share lines, shells, boxes, merging and rebounds in physics/, so this says nothing about those |
 | Numbers that are accepted never overflow | Generated extremes (tests/disks.tests) |
 
-test/hosts.sh builds the crate and runs the Rust tests, including the examples above, and test/comparing.sh compares the two versions at full size.
+test/hosts.sh builds the crate and runs the Rust tests, including the examples above, and slow/comparing.sh compares the two versions at full size. That takes over a minute, so `stet test --scripts` leaves it out. Run it after any change to the step.

@@ -1,5 +1,5 @@
 // Runs the library beside its plain version. comparing.tests does that for small systems, and
-// test/comparing.sh builds this file to do it for large ones, with vectors and threads.
+// slow/comparing.sh builds this file to do it for large ones, with vectors and threads.
 
 import math { tau }
 import random { Rng }
