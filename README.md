@@ -142,17 +142,29 @@ The errors grow with the time before the pass, but they go both ways: of a broad
 - **Speed** comes from summing eight bodies' pulls side by side (physics/summing.stet), and from looking for the next step's collisions while gravity is still being summed (physics/forecast.stet). Neither changes an answer. tests/plain has the same step written plainly, so read that first, and change it first.
 
 ## What's proved
-These hold for every call that returns.
-- A simulation is made, at time 0 with just the settings and bodies that you gave, if and only if every number is in range and no id is repeated. `bodies()` returns just those that it holds.
-- A negative or NaN duration is refused and changes nothing. No other is refused, unless the run would reach 2^63 steps. A step that fails moves no body, and the next duration counts from the last whole step. A call that succeeds without pausing stops at the step nearest to the time asked for. That a step only fails when it runs out of checks is only tested.
-- **No body goes missing.** Start from the bodies that you gave, and for each merger that's reported or is waiting after a pause, take out its parents and put in its child. Every parent is then there to take out, with the mass and radius that's reported, and you're left with just the ids, masses and radii that `bodies()` gives. So no merger is left out, repeated or made up, even in a call that fails. None is left waiting by a call that finishes, or whose step fails. Bounces play no part in that. The proof stops at the lines that call your callback, and that pick out the mergers for `advance`, which are tested.
-- **A pause stops the call.** Once the callback has answered `Pause`, that call reports nothing more and takes no further step. It returns `Paused` then and only then, and the next duration counts from the time that was reached. Reporting, whatever the answer, changes no body and nothing else that's carried from step to step. This too stops at the lines that call your callback and pass on its answer. That the pause is in the collision's own step, and that the whole run is the same to the bit, are only tested.
+These hold for every call that returns. They stop at the few lines that call your callback, pass on its answer and pick out the mergers for `advance`, which are tested. Gravity and orbits are [only tested](#whats-only-tested).
+
+**Starting, advancing and pausing**
+- **A run starts as you gave it.** A simulation is made if and only if every number is in range and no id is repeated. It's at time 0, with just your settings and bodies, and `bodies()` always returns just those that it holds.
+- **A bad duration changes nothing.** A negative or NaN duration is refused. No other is, unless the run would reach 2^63 steps.
+- **A call that finishes stops at the step nearest to the time asked for.**
+- **A step that fails moves no body,** and the next duration counts from the last whole step. That a step fails only when it runs out of checks is only tested.
+- **A pause stops the call.** Once the callback has answered `Pause`, that call reports nothing more and takes no further step. It returns `Paused` then and only then, and the next duration counts from the time that was reached. Reporting a collision changes no body. That the pause is in the collision's own step, and that pausing changes no bit of the whole run, are only tested.
+
+**What you hear**
+- **No body goes missing.** Start from the bodies that you gave, and replace each merger's parents with its child. You get just the ids, masses and radii that `bodies()` gives, so no merger is left out, repeated or made up, even in a call that fails. After a pause, that counts the mergers that are still waiting. None is left waiting by a call that finishes, or whose step fails. That you hear of every *bounce*, and just once, is only tested.
 - **Mergers and bounces come in order of time,** and none is later than `time()`. This rests on one check at run time, below.
-- **A merger keeps mass and momentum.** It has two or more different parents, and the child has the id of one. Its mass is the floating-point sum of theirs. Its momentum on each axis is their sum to 15 digits, or to within a speed of 1e-30, for a total mass from 1e-20 to 1e36 and a momentum up to 1e39. The parents are those bodies as they are on their lines at that moment, the child's line starts from there, and no other line is disturbed. Other sizes are only tested, and so is the momentum of the rest of the step.
-- **A bounce changes only two velocities.** It's of two different bodies, in order of id. It's reported with them as they are on their lines at that moment, their new lines start from there, and no other line is disturbed. What the new velocities are is only tested.
-- **A bounce is over at once.** If the pair is judged again just as they leave, they neither bounce nor merge. That they don't once they've moved, as in the next step, is only tested.
-- **Two bodies on straight lines** are touching at the time that's found for their touch, and if they overlap at some time, a touch is found by then. That allows 1e-10 of rounding in the square of their distance, and is proved where their offset and relative velocity are each about 1 long, their radii add up to at most 4, and the overlap is within a time of 8. Other sizes scale to those by powers of two, which is only tested, as are pairs at rest or deep inside each other.
-- **A touch is planned for.** When a pair is examined and their lines touch during the step, they're due to be judged at that moment, unless a kick comes first. When a body is planned again, each neighbor that's found is examined, and a merger's child and both bodies of a bounce always are planned again. Confirming the guess at the next step's pairs replaces it unless it passes a check. That this check is strict enough and is made in every step, that the search finds every pair, that a kicked body is planned again, and that each plan is carried out or made again, are only tested.
+
+**Inside a step**
+
+Between kicks, bodies move on straight paths. The rules below are proved of single parts of a step. That the step joins those parts correctly, so that the positions and velocities in `bodies()` follow from them, is only tested.
+- **A merger keeps mass and momentum.** It has two or more different parents, as they are at that moment. The child has the id of one, goes on from where it's reported, and no other body is disturbed. Its mass is the floating-point sum of theirs. Its momentum on each axis matches the floating-point sum of theirs to 15 digits, or to within a speed of 1e-30. That's proved for a total mass from 1e-20 to 1e36 and a momentum up to 1e39, and tested for other sizes.
+- **A bounce changes only two velocities.** Its report has two different bodies, in order of id, as they are at that moment. They go on as reported, and no other body is disturbed. That their new velocities are right is only tested.
+- **A bounce is over at once.** The rule for bouncing, given a pair just as it left them, lets them go on. That a run never repeats a bounce is only tested.
+- **The test for a touch is right.** Two bodies on straight paths are touching at the time that it finds, and if they ever overlap, it finds a touch by then. That's proved for a distance and a relative speed of about 1, radii that add up to at most 4 and times up to 8, allowing 1e-10 of rounding in the square of the distance. Other sizes, and pairs at rest or deep inside each other, are only tested.
+- **After a collision, the bodies are checked again.** A merger's child and both bodies of a bounce are checked against each neighbor that the search finds. Any touch later in that step is scheduled, unless a kick comes first.
+
+So **it's only tested that no collision is missed.** In particular, it isn't proved that the search finds every close pair, that the touches found at the start of a step or after a kick are scheduled, or that a scheduled touch is carried out.
 
 ## What's checked at run time
 If one of these failed, the call would panic and the simulation would be closed.
