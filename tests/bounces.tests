@@ -68,16 +68,6 @@ test "a bounce counts as 64 checks, and one for each neighbor" {
   expect short.advance(1.0, _ => {}) fails :step_too_long(1, 2)
 }
 
-test "an overlapping pair that's parting still feels its gravity, and merges once that slows it" {
-  // They start at 2 and their escape speed is √2, which they've slowed to when they're 2/3 apart.
-  bodies = [rock(1, 1.0, 0.0, -1.0), rock(2, 1.0, 0.5, 1.0)]
-  var simulation = Simulation.new(Settings { ..coasting(elastic), gravity: 1.0 }, bodies)
-  var mergers = List<Merger>()
-  simulation.advance(1.0, merger => mergers.push(merger))
-  [a, b] = mergers[0].parents else panic("there are only two")
-  expect (b.position.x - a.position.x).is_near(2.0 / 3.0, 0.01)
-}
-
 test "a rebound at just the sticking speed merges, as does a body of just the swallowing mass" {
   bouncing =
     each(Bouncing { ..usual, sticking_speed: 4.0 }, Bouncing { ..usual, swallowing_mass: 3.0 })
@@ -138,6 +128,64 @@ test "bodies that overlap at the start bounce, go on or merge by the same rules"
   expect overlapping(-4.0).collisions.is_empty()
   expect overlapping(-4.0).bodies.map(body => body.position.x) == [-4.0, 5.0]
   expect overlapping(-0.25).collisions is [:merger(merger)] and merger.time == 0.0
+}
+
+const lively = Bouncing { restitution: 0.5, sticking_speed: 0.0, grip: 1.0, swallowing_mass: 9.0 }
+
+fn attracting(bouncing: Bouncing, step: F64 = 0.1) -> Settings {
+  Settings { gravity: 1.0, step, bouncing }
+}
+
+fn deep_inside(distance: F64, speed: F64) -> Outcome {
+  run(attracting(lively), [rock(1, 1.0, 0.0), ball(2, xy(distance, 0.0), xy(0.0, speed))])
+}
+
+test "a bound pair that starts deep inside each other merges at once, with no bounce" {
+  distance = each(0.01, 0.001)
+  outcome = deep_inside(distance, 2.0)
+  expect outcome.collisions.size == 1
+  expect outcome.collisions is [:merger(merger)] and merger.time == 0.0
+  [child] = outcome.bodies else panic("they merged")
+  expect child.id == 1 and child.mass == 2.0
+  expect are_near(child.position, xy(distance / 2.0, 1.0))
+    and are_near(child.velocity, xy(0.0, 1.0))
+}
+
+test "a pair that's fast enough gets away, even from deep inside each other" {
+  outcome = deep_inside(0.01, 30.0)
+  expect outcome.collisions.is_empty() and outcome.bodies.size == 2
+}
+
+// Their escape speed is √2, and they need 2 to escape from where they are.
+fn parting_at(speed: F64, settings: Settings = attracting(lively)) -> Outcome {
+  run(settings, [rock(1, 1.0, 0.0, -speed / 2.0), rock(2, 1.0, 1.0, speed / 2.0)], 2.0)
+}
+
+test "an overlapping pair merges at once if its rebound can't escape from where it is" {
+  expect parting_at(each(1.9, -3.8)).collisions is [:merger(merger)] and merger.time == 0.0
+}
+
+test "an overlapping pair goes on or bounces if its rebound can" {
+  (parting, closing) = (parting_at(2.1), parting_at(-4.2))
+  expect parting.collisions.is_empty() and parting.bodies.size == 2
+  expect closing.collisions is [:bounce(bounce)] and bounce.time == 0.0 and closing.bodies.size == 2
+}
+
+test "grip doesn't multiply the speed to escape from where they are" {
+  expect parting_at(4.9, attracting(Bouncing { ..lively, grip: 3.0 }, 0.001)).collisions.is_empty()
+}
+
+test "an overlapping pair that's parting still feels its gravity, and merges once that slows it" {
+  // Their limit is 3√2, which they've slowed to when they're 1.515 apart.
+  outcome = parting_at(4.4, attracting(Bouncing { ..lively, grip: 3.0 }, 0.001))
+  [:merger(merger)] = outcome.collisions else panic("they should merge")
+  expect (merger.parents[1].position.x - merger.parents[0].position.x).is_near(1.515, 0.01)
+}
+
+test "a bound pair that's parting merges at once, though it's over its escape speed" {
+  settings = attracting(Bouncing { ..lively, restitution: 1.0 }, each(0.1, 1.0))
+  outcome = run(settings, [rock(1, 1.0, 0.0, -1.0), rock(2, 1.0, 0.5, 1.0)])
+  expect outcome.collisions is [:merger(merger)] and merger.time == 0.0
 }
 
 test "a child that grows into a fast neighbor bounces off it, just after its merger" {
