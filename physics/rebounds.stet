@@ -54,6 +54,33 @@ pub proof fn a_bounce_is_over(pair: Pair, bouncing: Bouncing, gravity: F64, were
   }
 }
 
+// A pair that's too slow to get away is never let go, since it would fall back over and over.
+pub proof fn no_bound_pair_leaves(pair: Pair, bouncing: Bouncing, gravity: F64, were_apart: Bool) {
+  require pair.is_physical(bouncing, gravity)
+
+  claim match pair.judge(bouncing, gravity, were_apart) {
+    :merge => true
+    :bounce(after) => not after.is_bound(gravity)
+    :go_on => not pair.is_bound(gravity)
+  }
+}
+
+// Whether gravity is on, and no number could make the limit NaN.
+spec fn Pair.is_physical(self, bouncing: Bouncing, gravity: F64) -> Bool {
+  gravity > 0.0
+    and bouncing.sticking_speed >= 0.0
+    and 1.0 <= bouncing.grip <= 1e50
+    and @a.mass > 0.0
+    and @b.mass > 0.0
+    and @a.radius >= 0.0
+    and @b.radius >= 0.0
+    and (@a.radius + @b.radius).is_finite()
+}
+
+spec fn Pair.is_bound(self, gravity: F64) -> Bool {
+  length_of(@velocity()) <= (2.0 * gravity * (@a.mass + @b.mass) / length_of(@offset())).sqrt()
+}
+
 spec fn Pair.is_leaving(self, bouncing: Bouncing, gravity: F64) -> Bool {
   not @always_merges(bouncing)
     and not @is_closing()

@@ -199,6 +199,53 @@ test "rounding never makes one bounce several, even in a run that's resumed" (se
   }
 }
 
+// Returns two bodies that overlap to any depth, at a multiple of the speed that would just free
+// them.
+fn any_overlap(edit rng: Rng, gravity: F64, size: F64, pace: F64) -> [Body; 2] {
+  masses = [1.0, power_of_ten(edit rng, -9, 0)]
+  offset = any_vector(edit rng).normalize_or_zero() * size * F64(10).pow(-4.0 * rng.float())
+  speed = pace * (2.0 * gravity * masses.sum() / size_of(offset)).sqrt()
+
+  // One that's going sideways is the easiest for a kick to turn inward.
+  aside = (offset / size).cross(any_vector(edit rng)).normalize_or_zero()
+  heading = (aside + any_vector(edit rng) * [0.0, 0.1, 10.0][rng.below(3)]).normalize_or_zero()
+  [
+    Body { ..ball(1, Vector.zero()), mass: masses[0], radius: size / 2.0 },
+    Body { ..ball(2, offset, heading * speed), mass: masses[1], radius: size / 2.0 },
+  ]
+}
+
+// Returns their kinetic energy about their center of mass, over the energy that binds them.
+fn liveliness(pair: [Body; 2], gravity: F64) -> F64 {
+  (a, b) = (pair[0], pair[1])
+  kinetic = a.mass * b.mass / (a.mass + b.mass) * size_of(b.velocity - a.velocity).powi(2) / 2.0
+  kinetic / (gravity * a.mass * b.mass / size_of(b.position - a.position))
+}
+
+test "with gravity on, a pair that overlaps merges or gets away, and never rattles" (seed: u32) {
+  var rng = random.new(seed)
+  for _ in 0..10 {
+    (gravity, size) = (power_of_ten(edit rng, -20, 20), power_of_ten(edit rng, -15, 15))
+    step = (size.powi(3) / gravity).sqrt() * power_of_ten(edit rng, -3, 0)
+    bouncing = bouncy([0.0, 0.5, 1.0][rng.below(3)])
+    pair = any_overlap(edit rng, gravity, size, 2.0 * rng.float())
+    var simulation = Simulation.new(Settings { gravity, step, bouncing }, pair), bounces = 0
+    simulation.advance_with_bounces(10.0 * step, collision => {
+      :bounce(bounce) = collision else return
+      expect liveliness(bounce.after, gravity) > 1.0 - 1e-12
+      bounces += 1
+    })
+
+    expect bounces <= 2  // A kick may turn them inward once more.
+
+    // The margins are for leapfrog's velocities, which are up to half a kick from the true ones.
+    if liveliness(pair, gravity) < 0.9 { expect simulation.bodies().size == 1 and bounces == 0 }
+    if liveliness(pair, gravity) > 1.2 and bouncing.restitution == 1.0 {
+      expect simulation.bodies().size == 2
+    }
+  }
+}
+
 test "a bullet hits once at any speed, and bounces unless rounding hides where it hit" {
   (speed, aim, time) = (F64(10).powi(each(2..=40)), each(0.0, 1.2), each(0.25, 0.3, 0.7, 1.0))
   bodies = [ball(1, xy(-speed * time, aim), xy(speed, 0.0)), ball(2, xy(-1.0, 0.0))]

@@ -1,6 +1,6 @@
 //! Calls the built library as a simulator would, at full size.
 use nursery::{orbit, scatter, Families, EARTH_MASS, GRAVITY, SUN};
-use std::{process::Command, thread};
+use std::{collections::HashMap, process::Command, thread};
 use stet_rubble::{
     stet, Body, Bouncing, Collision, Ending, Problem, Quantity, Reply, Settings, Simulation, Vector,
 };
@@ -139,6 +139,28 @@ fn rattle(bouncing: Bouncing, speed: f64) -> Result<Simulation, stet::Error<Prob
     let bodies = [rock(1, 1e40, -3.0, 0.0), rock(2, 1.0, 0.0, speed), rock(3, 1e40, 3.0, 0.0)];
     let settings = Settings { bouncing: Some(bouncing), ..Settings::with_defaults(0.0, 1.0) };
     Simulation::new(&settings, &bodies)
+}
+
+#[test]
+fn no_pair_in_a_calm_disk_bounces_more_than_ten_times_in_ten_steps() {
+    // These are 120 disks like the demo's, each with dozens of pairs that overlap at the start.
+    let Body { mass, radius, .. } = scatter(3000, 500.0)[1];
+    for rocks in scatter(120 * 3000, 500.0)[1..].chunks(3000) {
+        let mut bodies = vec![SUN];
+        bodies.extend(rocks.iter().map(|&rock| Body { mass, radius, ..rock }));
+        let bouncing = Some(Bouncing { restitution: 0.5, swallowing_mass: 0.1, ..ELASTIC });
+        let settings = Settings { bouncing, ..Settings::with_defaults(GRAVITY, 1.0 / 200.0) };
+        let mut counts = HashMap::new();
+        let count = |collision| {
+            if let Collision::Bounce(bounce) = collision {
+                *counts.entry(bounce.before.map(|body| body.id)).or_insert(0) += 1;
+            }
+            Ok(())
+        };
+        Simulation::new(&settings, &bodies).unwrap().advance_with_bounces(0.05, count).unwrap();
+        let most = counts.into_values().max().unwrap();
+        assert!(most <= 10, "a pair bounced {most} times");
+    }
 }
 
 #[test]
