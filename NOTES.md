@@ -19,6 +19,7 @@
 13. Pausing never changes a run. After any number of steps, the bodies are the same to the bit as if it had never paused.
 14. Once my callback answers "pause", that call doesn't call it again, and takes no further step.
 15. A caller that starts from the default settings works unchanged with a new version. One that spells out every setting, or matches every problem, may have to add the new ones.
+16. Two overlapping bodies whose rebound is too slow to escape from where they are merge when they're judged.
 
 ## Other rules
 - The star is a body like any other, and moves. With bouncing on, it's only sure to swallow what touches it if it has the swallowing mass.
@@ -38,6 +39,7 @@
 - A pair isn't closing if the rounding of their velocities and coordinates could account for it. A rebound that's within rounding of the limit can count either way, and one that's lost in the rounding of their velocities counts as none, so they merge.
 - If a pair is so small and fast that the rounding of a touch's time takes them as far as each other's centers, they have no line to bounce along, and merge. That takes coordinates, or a step's travel, of about 1e14 times their size.
 - A kick can turn a pair that has just bounced toward each other, most easily with a restitution near 0. They're then judged again, and may bounce again.
+- An overlapping pair is judged again just after each kick, when leapfrog's velocities are half a kick ahead. So one that's parting up to about 2% faster than it needs to escape can still merge.
 - A merger multiplies by mass, so coordinates and speeds under about 1e-258 can lose digits in one, or become 0. In a bounce between the most unequal masses, so can speeds under about 1e-208.
 - No body is removed for flying far away. One that has flown or grown beyond the ranges above stays in its run, but a new simulation refuses it. Beyond about 1e85, pulls can lose digits, and so can `force_error`.
 - The results are the same on any number of cores, and with any width of vectors.

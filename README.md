@@ -102,7 +102,10 @@ let settings = Settings { bouncing: Some(bouncing), ..Settings::with_defaults(TA
 With those settings, bodies that touch are judged by these rules.
 1. Three or more that are touching at once merge, at any speed. So do two if either has at least the swallowing mass, or their centers coincide, or neither has a radius.
 2. Any other two have a *rebound*, which is their relative velocity. If they're closing, its part along the line of centers is first reversed and multiplied by the restitution.
-3. Their *limit* is the larger of the sticking speed and grip times their escape speed, √(2G × total mass / sum of radii).
+3. Their *limit* is the largest of three speeds:
+   - the sticking speed
+   - grip times their escape speed, which is √(2G × total mass / sum of radii)
+   - the speed that they need to escape from where they are, √(2G × total mass / distance between their centers). Grip doesn't multiply it, so it only matters if they overlap.
 4. They merge if the rebound's whole speed is at most the limit. Otherwise they bounce if they're closing, and leave with the rebound. If they aren't, they go on, and nothing is reported.
 
 That goes for bodies that overlap at the start too, and for a new child that overlaps a neighbor. A pair that stays overlapped is judged again whenever either velocity changes. A `Bounce` has its `time`, and both bodies just `before` and just `after`, in order of id.
@@ -161,6 +164,7 @@ Between kicks, bodies move on straight paths. The rules below are proved of sing
 - **A merger keeps mass and momentum.** It has two or more different parents, as they are at that moment. The child has the id of one, goes on from where it's reported, and no other body is disturbed. Its mass is the floating-point sum of theirs. Its momentum on each axis matches the floating-point sum of theirs to 15 digits, or to within a speed of 1e-30. That's proved for a total mass from 1e-20 to 1e36 and a momentum up to 1e39, and tested for other sizes.
 - **A bounce changes only two velocities.** Its report has two different bodies, in order of id, as they are at that moment. They go on as reported, and no other body is disturbed. That their new velocities are right is only tested.
 - **A bounce is over at once.** The rule for bouncing, given a pair just as it left them, lets them go on. That a run never repeats a bounce is only tested.
+- **No bound pair is let go.** With gravity on, if the rule for bouncing has two bodies bounce or go on, they leave at over the speed that they need to escape from where they are. That's by leapfrog's velocities. Measuring their speed and distance is only tested, and so is that a pair that's fast enough doesn't merge.
 - **The test for a touch is right.** Two bodies on straight paths are touching at the time that it finds, and if they ever overlap, it finds a touch by then. That's proved for a distance and a relative speed of about 1, radii that add up to at most 4 and times up to 8, allowing 1e-10 of rounding in the square of the distance. Other sizes, and pairs at rest or deep inside each other, are only tested.
 - **After a collision, the bodies are checked again.** A merger's child and both bodies of a bounce are checked against each neighbor that the search finds. Any touch later in that step is scheduled, unless a kick comes first.
 
@@ -180,6 +184,7 @@ If one of these failed, the call would panic and the simulation would be closed.
 | Bouncing follows its rules | Exact cases (tests/bounces.tests, physics/rebounds.tests), and the slow model with G at 0 |
 | A bounce keeps momentum and adds no energy | Generated pairs of extreme sizes, speeds and masses, to 14 digits (physics/rebounds.tests) |
 | With bouncing on, no body passes through another, and rounding never repeats a bounce | Generated runs with G at 0, including touches at the end of a step and runs that are resumed (tests/extremes.tests) |
+| With gravity on, a pair that overlaps merges or gets away, and doesn't rattle | Generated pairs at depths down to 1e-4 of their size, judged by their energy (tests/extremes.tests). From Rust, 120 calm disks of 3,000 rocks |
 | Endless rattling fails without filling memory | From Rust, with a limit of 300 MB |
 | Pausing never changes a run, and stops in the right step | Exact cases (tests/pauses.tests). Generated mixes of the three calls, against a plain run that never paused (tests/comparing.tests). From Rust, a pause at every collision of 5,000 rocks, and at each of 400,000 bounces in a step |
 | A callback's error comes back, and closes the simulation | From Rust, in each of the three calls |

@@ -19,7 +19,13 @@ pub fn Pair.judge(self, bouncing: Bouncing, gravity: F64, were_apart: Bool) -> V
     result is :merge
   }
 
+  claim if result is :bounce(after) {
+    identical(after.a, Body { ..@a, velocity: after.a.velocity })
+      and identical(after.b, Body { ..@b, velocity: after.b.velocity })
+  }
+
   claim if result is :bounce(after) { after.is_leaving(bouncing, gravity) }
+  claim if result is :go_on { @is_leaving(bouncing, gravity) }
   claim if not were_apart { (result is :go_on) == @is_leaving(bouncing, gravity) }
 
   if @always_merges(bouncing) { return :merge }
@@ -63,6 +69,23 @@ pub proof fn no_bound_pair_leaves(pair: Pair, bouncing: Bouncing, gravity: F64, 
     :bounce(after) => not after.is_bound(gravity)
     :go_on => not pair.is_bound(gravity)
   }
+
+  match pair.judge(bouncing, gravity, were_apart) {
+    :merge => {}
+    :bounce(after) => leaving_is_escaping(after, bouncing, gravity)
+    :go_on => leaving_is_escaping(pair, bouncing, gravity)
+  }
+}
+
+proof fn leaving_is_escaping(pair: Pair, bouncing: Bouncing, gravity: F64) {
+  require pair.is_physical(bouncing, gravity), pair.is_leaving(bouncing, gravity)
+
+  claim not pair.is_bound(gravity)
+
+  prove pair.a.radius + pair.b.radius > 0.0
+  prove 2.0 * gravity * (pair.a.mass + pair.b.mass) >= 0.0
+  prove pair.escape_speed(gravity, pair.a.radius + pair.b.radius) >= 0.0
+  prove bouncing.grip * pair.escape_speed(gravity, pair.a.radius + pair.b.radius) >= 0.0
 }
 
 // Whether gravity is on, and no number could make the limit NaN.
@@ -96,8 +119,15 @@ fn Pair.always_merges(self, bouncing: Bouncing) -> Bool {
 
 // Returns the speed of the fastest rebound that sticks.
 fn Pair.limit(self, bouncing: Bouncing, gravity: F64) -> F64 {
-  escape_speed = (2.0 * gravity * (@a.mass + @b.mass) / (@a.radius + @b.radius)).sqrt()
-  max(bouncing.sticking_speed, bouncing.grip * escape_speed)
+  if gravity == 0.0 { return bouncing.sticking_speed }  // This only saves time.
+  at_surface = @escape_speed(gravity, @a.radius + @b.radius)
+  from_here = @escape_speed(gravity, length_of(@offset()))
+  max(max(bouncing.sticking_speed, bouncing.grip * at_surface), from_here)
+}
+
+// Returns the speed that they need to escape, when their centers are this far apart.
+fn Pair.escape_speed(self, gravity: F64, distance: F64) -> F64 {
+  (2.0 * gravity * (@a.mass + @b.mass) / distance).sqrt()
 }
 
 // A rebound that's lost in rounding sticks too, or a pair could creep through each other without

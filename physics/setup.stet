@@ -19,7 +19,8 @@ pub data Settings {
   bouncing: Bouncing? = none,
 }
 
-// Lets two bodies that touch bounce, if they'd rebound too fast to stick.
+// Lets two bodies that touch bounce, if they'd rebound too fast to stick. Whatever these numbers
+// are, they merge if the rebound is too slow to escape from where they are.
 pub data Bouncing {
   // The share of their closing speed that they rebound with, from 0 to 1.
   restitution: F64,
