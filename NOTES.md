@@ -18,7 +18,7 @@
 12. A run repeats exactly within one version. A later fix may change its last bits.
 13. Pausing never changes a run. After any number of steps, the bodies are the same to the bit as if it had never paused.
 14. Once my callback answers "pause", that call doesn't call it again, and takes no further step.
-15. A caller that starts from the default settings works unchanged with a new version. One that spells out every setting, or matches every problem, may have to add the new ones.
+15. Counting from the version of 2027-01-07, a caller that starts from the default settings works unchanged with a new version, and a type that it can copy, clone, compare or print stays that way. One that spells out every setting, or matches every problem, may have to add the new ones.
 16. Two overlapping bodies whose rebound is too slow to escape from where they are merge when they're judged.
 
 ## Other rules

@@ -53,6 +53,19 @@ fn main() -> Result<(), Box<dyn std::error::Error>> {
 | `max_checks` | Limits one step's work on following close passes and bounces, but not on finding them. With a few thousand rocks, a step in the wrong units fails with `StepTooLong` in seconds, and the run stays at its last whole step. |
 | `bouncing` | The default of `None` makes every touch a merger. See [Bouncing](#bouncing). |
 
+**Settings must be cloned to be reused by value,** since `Settings` isn't `Copy`. If a caller reused the defaults that way before bouncing was added, `.clone()` is the one change that it needs:
+```rust
+use stet_rubble::{Settings, Simulation};
+
+let settings = Settings::with_defaults(39.5, 0.005);
+for angle in [0.3, 0.7] {
+    let mut trial = settings.clone();
+    trial.opening_angle = angle;
+    Simulation::new(&trial, &[]).unwrap();
+}
+```
+Counting from this version, of 2027-01-07, a caller that starts from the default settings works unchanged with a later one.
+
 On four cores with AVX-512, a step takes about 0.6 ms for 3,000 rocks, 3 ms for 10,000 and 55 ms for 100,000. Time and memory grow with the square of the count if the bodies are all close together: 5,000 that all overlap take 1 GB, and 10,000 take 4 GB. A step in the wrong units has the same effect, and takes 1.4 GB to fail with 10,000 rocks.
 
 Rocks that dive at the star are slow too. With thousands of them, a step of 0.005 years can take 2 s, and 5,000 that are dropped from rest fail with `StepTooLong`. A step a tenth as long gets through a disk of very eccentric orbits about five times sooner.
@@ -188,6 +201,7 @@ If one of these failed, the call would panic and the simulation would be closed.
 | Endless rattling fails without filling memory | From Rust, with a limit of 300 MB |
 | Pausing never changes a run, and stops in the right step | Exact cases (tests/pauses.tests). Generated mixes of the three calls, against a plain run that never paused (tests/comparing.tests). From Rust, a pause at every collision of 5,000 rocks, and at each of 400,000 bounces in a step |
 | A callback's error comes back, and closes the simulation | From Rust, in each of the three calls |
+| A type that a caller can copy, clone, compare or print stays that way | Each type in the crate (hosts/rust/tests/compatibility.rs) |
 | Gravity turns the right passes into hits | The limit of gravitational focusing to 0.2% (tests/close_passes.tests), and [passes near a star](#which-rocks-collide) |
 | A whole run keeps its momentum | Generated disks (tests/disks.tests), and 5,000 rocks from Rust |
 | A child has its parents' volume and center of mass, and the heaviest one's id | Exact cases and the slow model |
