@@ -9,7 +9,7 @@
 3. A merger keeps all the mass and momentum, however many bodies meet at once.
 4. I hear of every merger once, in order of time, so the mergers alone account for every body in my family tree. If I ask for bounces, I hear of each once too, in order among the mergers.
 5. A lone planet stays in its orbit for thousands of laps.
-6. The tree's pull is close to what direct summation gives, and I can measure how close.
+6. The tree's pull is close to what direct summation gives, and I can measure how close, against the pull of all bodies but the heaviest.
 7. A bad number is refused, and never spoils a run.
 8. A bounce changes only the two velocities, keeps their momentum and, beyond rounding, never adds energy.
 9. Rounding never turns one bounce into several.

@@ -43,13 +43,13 @@ fn main() -> Result<(), Box<dyn std::error::Error>> {
 | `advance_with_bounces(duration, on_collision)` | The same, but calls back with each `Collision::Bounce` and `Collision::Merger`, in the order that they happened. |
 | `advance_with_pauses(duration, on_collision)` | The same again, but the callback can [pause](#pausing) the run. All three calls take the same steps, and a run can mix them. |
 | `bodies()`, `time()` | Where things stand. A new simulation of these bodies, with the same settings, takes exactly the steps that this one would. It starts at time 0 with no difference carried, so the same durations can end a step apart. |
-| `force_error()` | Compares the tree with direct summation, as a fraction of the disk's own pull and not the star's. |
+| `force_error()` | Compares the tree with direct summation, as a fraction of the typical pull of all bodies but the heaviest. It [reads low beside a giant](#the-trees-error-beside-a-giant). |
 
 | Setting | How to choose it |
 |-|-|
 | `gravity` | G in your units, or 0 to turn it off. |
 | `step` | About a 200th of the innermost orbit. Much longer is slower, since every orbit then counts as a close pass. See also [Which rocks collide](#which-rocks-collide). |
-| `opening_angle` | The default of 0.7 gives a disk errors of about 0.2%. Smaller is slower and more exact, and 0 sums every pair. |
+| `opening_angle` | The default of 0.7 gives a disk errors of about 0.2%. Smaller is slower and more exact, and 0 sums every pair. Choose it on the disk [without any giant](#the-trees-error-beside-a-giant). |
 | `max_checks` | Limits one step's work on following close passes and bounces, but not on finding them. With a few thousand rocks, a step in the wrong units fails with `StepTooLong` in seconds, and the run stays at its last whole step. |
 | `bouncing` | The default of `None` makes every touch a merger. See [Bouncing](#bouncing). |
 
@@ -151,6 +151,17 @@ Those rocks meet at up to 0.3 AU a year, and faster passes need shorter steps. T
 
 The errors grow with the time before the pass, but they go both ways: of a broad stream of passes, the right number hit to within 5%, even at 0.005. So the advised step will do for counting collisions. To know whether two particular rocks collide, shorten the step until the answer stops changing. tests/near_a_star.tests has the first table's runs, and the stream.
 
+## The tree's error beside a giant
+`force_error` leaves only the heaviest body's pull out of its yardstick, since nothing in the input says which bodies are the disk. Another giant's pull counts, and lowers the reading without making the rocks' pulls on each other any more exact. This is the demo's disk after a year, with an opening angle of 2, which is far too wide.
+
+| Bodies | Typical error |
+|-|-|
+| The star and the disk | 4.3% |
+| With a Jupiter at 2.5 AU | 0.29% |
+| With a second Sun at 20 AU instead | 0.08% |
+
+So **choose the opening angle on the disk without the giant,** and then add it.
+
 ## How it works
 - **Steps** are leapfrog: kick, drift, kick (rubble.stet). The kicks come from an octree (physics/gravity.stet).
 - **Close passes** aren't softened. As a pair closes in, its pull is handed smoothly to shorter and shorter steps, while the rest of the disk takes whole ones (physics/shells.stet). Distant bodies still pull only once a step, so to follow the star's tide on a moon, keep the step under a tenth of the moon's lap. The short steps go by distance and not speed, so a very fast pass is turned by the right angle only on average: a turn of under a thousandth of a radian can be missed, or be several times too large.
@@ -207,6 +218,7 @@ If one of these failed, the call would panic and the simulation would be closed.
 | A child has its parents' volume and center of mass, and the heaviest one's id | Exact cases and the slow model |
 | A lone planet stays in its orbit | 5,000 laps at eccentricities up to 0.99. The orbit's size holds to 0.05%, apart from a passing wobble of under 0.5% near the star (hosts/rust/tests) |
 | The tree is close to direct summation | Disks and clouds, against sums that share no code with the tree. A close pair's whole and short steps add up to Newton's pull (tests/tree.tests) |
+| The figures for a giant | From Rust (hosts/rust/tests/figures.rs) |
 | The tuned step gives the plain one's bodies, mergers, bounces and failures, to the bit | Generated disks, clouds, lattices and extremes, of up to 3,000 bodies, with and without AVX-512 (tests/comparing.stet). The two share lines, shells, boxes, merging and rebounds in physics/, so this says nothing about those |
 | Numbers that are accepted never overflow | Generated extremes (tests/disks.tests) |
 

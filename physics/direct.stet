@@ -8,6 +8,7 @@ import ./setup { Settings }
 
 // How far the tree's accelerations are from those of direct summation. Each error is a fraction of
 // the typical pull of all bodies but the heaviest, since beside a star's pull any error looks tiny.
+// Another giant's pull does count, so choose the opening angle without it.
 pub data ForceError {
   // The root mean square of the bodies' errors.
   typical: F64,
