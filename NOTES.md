@@ -11,7 +11,7 @@
 5. A lone planet stays in its orbit for thousands of laps.
 6. The tree's pull is close to what direct summation gives, and I can measure how close, against the pull of all bodies but the heaviest.
 7. A bad number is refused, and never spoils a run.
-8. A bounce changes only the two velocities, keeps their momentum and, beyond rounding, never adds energy.
+8. A bounce changes only the two velocities and keeps their momentum. Beyond rounding, it adds no kinetic energy, by the velocities in its report.
 9. Rounding never turns one bounce into several.
 10. Endless rattling fails the step, in seconds and without filling memory. A failed step reports nothing.
 11. With bouncing off, the code for it changes no bit of an answer, and slows nothing.

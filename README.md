@@ -125,12 +125,25 @@ That goes for bodies that overlap at the start too, and for a new child that ove
 
 | Number | Range | How to choose it |
 |-|-|-|
-| `restitution` | 0 to 1 | Start with 0.5. At 1 a bounce loses no energy, and at 0 the rocks slide past each other. Lower values calm a disk sooner. |
+| `restitution` | 0 to 1 | Start with 0.5. At 1 a bounce loses no kinetic energy, but [can free a bound pair](#bounces-and-energy), and at 0 the rocks slide past each other. Lower values calm a disk sooner. |
 | `sticking_speed` | 0 to 1e50 | Use 0 if only gravity holds rocks together. Raise it for dust or ice that clings, or if G is 0. An AU a year is 4.74 km/s. |
 | `grip` | 1 to 1e50 | Use 1 for rocks of true size. For radii that are inflated f times, √f restores the true escape speed. |
 | `swallowing_mass` | 1e-50 to 1e50 | Put it between the heaviest planet that could form and the star, so that nothing bounces off the star. |
 
 The default `max_checks` allows about 450,000 bounces in a step. A rock that rattles endlessly between two others fails with `StepTooLong` in under a second, and takes 140 MB.
+
+### Bounces and energy
+A bounce adds no kinetic energy, by the velocities in its report. But those are leapfrog's, which are up to half a kick from the true ones. So **with gravity on, a bounce can change a run's total energy either way.** These are the largest gains or losses in 200 head-on bounces of two bodies, with masses, radii, G, grip and restitution all 1. Each is a share of the energy that binds them as they touch, G × the product of their masses / the sum of their radii. Their escape speed is 1.4.
+
+| Step | Closing at 1, from about 20 apart | Closing at 4 |
+|-|-|-|
+| 1 | 5% | 20% |
+| 0.1 | 8% | 21% |
+| 0.01 | 0.8% | 2.1% |
+
+A shorter step only helps once it's shorter than those that the close pass already takes.
+
+**With a restitution near 1, that can free a pair that's barely bound.** Dropped from rest 107 apart with a step of 1, those two bounce and escape, and the run's energy goes from -0.0093 to +0.0121. With a restitution of 0.95, or a step of 0.01, they merge as they should.
 
 ## Which rocks collide
 A rock of true size is smaller than the error that the advised step makes in its orbit, so that step can turn a hit into a miss, or a miss into a hit. These are 150 passes at 1 AU between two rocks of 0.003 Earths, aimed at 0.5 to 1.5 of the touching distance, and started a quarter of a lap before they meet.
@@ -206,7 +219,7 @@ If one of these failed, the call would panic and the simulation would be closed.
 | Bodies that touch do merge | Exact cases, and a slow model with no tree or steps (tests/collisions.tests). A wrong guess at the next step (tests/forecasts.tests). A body that a close pass turns onto another (tests/close_passes.tests) |
 | That holds at any size and speed, and no others merge | Generated pairs and runs from 1e-290 to 1e48 across, judged by arithmetic with no rounding (physics/lines.tests, tests/extremes.tests). With gravity on, only the mergers and the end of each step are judged |
 | Bouncing follows its rules | Exact cases (tests/bounces.tests, physics/rebounds.tests), and the slow model with G at 0 |
-| A bounce keeps momentum and adds no energy | Generated pairs of extreme sizes, speeds and masses, to 14 digits (physics/rebounds.tests) |
+| A bounce keeps momentum and adds no kinetic energy, by the velocities in its report | Generated pairs of extreme sizes, speeds and masses, to 14 digits (physics/rebounds.tests) |
 | With bouncing on, no body passes through another, and rounding never repeats a bounce | Generated runs with G at 0, including touches at the end of a step and runs that are resumed (tests/extremes.tests) |
 | With gravity on, a pair that overlaps merges or gets away, and doesn't rattle | Generated pairs at depths down to 1e-4 of their size, judged by their energy (tests/extremes.tests). From Rust, 120 calm disks of 3,000 rocks |
 | Endless rattling fails without filling memory | From Rust, with a limit of 300 MB |
@@ -218,7 +231,7 @@ If one of these failed, the call would panic and the simulation would be closed.
 | A child has its parents' volume and center of mass, and the heaviest one's id | Exact cases and the slow model |
 | A lone planet stays in its orbit | 5,000 laps at eccentricities up to 0.99. The orbit's size holds to 0.05%, apart from a passing wobble of under 0.5% near the star (hosts/rust/tests) |
 | The tree is close to direct summation | Disks and clouds, against sums that share no code with the tree. A close pair's whole and short steps add up to Newton's pull (tests/tree.tests) |
-| The figures for a giant | From Rust (hosts/rust/tests/figures.rs) |
+| The figures for a giant, and for a bounce's energy | From Rust (hosts/rust/tests/figures.rs) |
 | The tuned step gives the plain one's bodies, mergers, bounces and failures, to the bit | Generated disks, clouds, lattices and extremes, of up to 3,000 bodies, with and without AVX-512 (tests/comparing.stet). The two share lines, shells, boxes, merging and rebounds in physics/, so this says nothing about those |
 | Numbers that are accepted never overflow | Generated extremes (tests/disks.tests) |
 

@@ -58,7 +58,7 @@ fn Pair.energy(self, unit: F64) -> F64 {
   [@a, @b].sum(body => body.mass * (body.velocity / unit).length_squared() / 2.0)
 }
 
-test "a bounce of any size keeps momentum, adds no energy and is over at once" (seed: u32) {
+test "a bounce of any size keeps momentum, adds no kinetic energy and is over at once" (seed: u32) {
   var rng = random.new(seed)
   for _ in 0..50 {
     size = [1e-322, 1e-200, 1.0, 1e48][rng.below(4)]

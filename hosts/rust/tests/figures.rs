@@ -1,6 +1,6 @@
 //! Holds the figures that README.md gives for the library's limits.
 use nursery::{scatter, GRAVITY, SUN};
-use stet_rubble::{Body, Settings, Simulation, Vector};
+use stet_rubble::{Body, Bouncing, Collision, Settings, Simulation, Vector};
 
 fn xy(x: f64, y: f64) -> Vector {
     Vector { x, y, z: 0.0 }
@@ -24,5 +24,64 @@ fn another_giant_lowers_the_reading_of_the_trees_error() {
         bodies.extend(added);
         let error = Simulation::new(&too_wide, &bodies).unwrap().force_error().unwrap();
         assert_near(100.0 * error.typical, percent, percent / 10.0);
+    }
+}
+
+/// Returns two bodies of mass and radius 1 that are closing along x. G is 1 for these.
+fn head_on(distance: f64, speed: f64) -> [Body; 2] {
+    let ball = |id, position, velocity| Body { id, mass: 1.0, radius: 1.0, position, velocity };
+    [ball(1, xy(0.0, 0.0), xy(0.0, 0.0)), ball(2, xy(distance, 0.0), xy(-speed, 0.0))]
+}
+
+fn kinetic_energy(pair: &[Body]) -> f64 {
+    pair.iter().map(|body| body.velocity.x.powi(2) / 2.0).sum()
+}
+
+fn energy(pair: &[Body]) -> f64 {
+    kinetic_energy(pair) - 1.0 / (pair[1].position.x - pair[0].position.x).abs()
+}
+
+fn run(pair: &[Body], step: f64, restitution: f64, duration: f64) -> (Vec<Collision>, Vec<Body>) {
+    let bouncing = Bouncing { restitution, sticking_speed: 0.0, grip: 1.0, swallowing_mass: 9.0 };
+    let settings = Settings { bouncing: Some(bouncing), ..Settings::with_defaults(1.0, step) };
+    let (mut simulation, mut heard) = (Simulation::new(&settings, pair).unwrap(), Vec::new());
+    simulation.advance_with_bounces(duration, |collision| Ok(heard.push(collision))).unwrap();
+    (heard, simulation.bodies().unwrap())
+}
+
+#[test]
+fn an_elastic_bounce_can_free_a_pair_thats_barely_bound() {
+    let pair = head_on(107.0, 0.0);
+    let (heard, left) = run(&pair, 1.0, 1.0, 1000.0);
+    let [Collision::Bounce(bounce)] = heard[..] else { panic!("it wasn't one bounce: {heard:?}") };
+    assert_near(bounce.time, 868.3, 0.05);
+    assert_near(kinetic_energy(&bounce.after), kinetic_energy(&bounce.before), 1e-14);
+    assert_near(energy(&pair), -0.0093, 0.00005);
+    assert_near(energy(&left), 0.0121, 0.00005);
+
+    for (step, restitution) in [(1.0, 0.95), (0.01, 1.0)] {
+        let (heard, _) = run(&pair, step, restitution, 1000.0);
+        assert!(matches!(heard[..], [Collision::Merger(_)]), "{heard:?}");
+    }
+}
+
+#[test]
+fn an_elastic_bounce_changes_a_runs_energy_either_way() {
+    let binding_energy = 0.5;
+    for (step, slow, fast) in [(1.0, 5.0, 20.0), (0.1, 8.0, 21.0), (0.01, 0.8, 2.1)] {
+        for (speed, percent) in [(1.0, slow), (4.0, fast)] {
+            // The change depends on where the touch falls between two kicks.
+            let (mut lowest, mut highest) = (0.0_f64, 0.0_f64);
+            for i in 0..200 {
+                let distance = 20.0 + 0.0213 * f64::from(i);
+                let pair = head_on(distance, speed);
+                let (heard, left) = run(&pair, step, 1.0, 2.0 * distance / speed);
+                assert!(matches!(heard[..], [Collision::Bounce(_)]), "{heard:?}");
+                let change = 100.0 * (energy(&left) - energy(&pair)) / binding_energy;
+                (lowest, highest) = (lowest.min(change), highest.max(change));
+            }
+            assert_near(highest, percent, percent / 10.0);
+            assert_near(lowest, -percent, percent / 10.0);
+        }
     }
 }
