@@ -8,7 +8,7 @@
 2. No body passes through another, even if they'd have crossed between steps. Bodies that touch merge, unless bouncing is on and its rules in README.md have them bounce or go on.
 3. A merger keeps all the mass and momentum, however many bodies meet at once.
 4. I hear of every merger once, in order of time, so the mergers alone account for every body in my family tree. If I ask for bounces, I hear of each once too, in order among the mergers.
-5. A lone planet stays in its orbit for thousands of laps.
+5. A lone planet's orbit keeps its size and shape for thousands of laps, though the step makes it turn.
 6. The tree's pull is close to what direct summation gives, and I can measure how close, against the pull of all bodies but the heaviest.
 7. A bad number is refused, and never spoils a run.
 8. A bounce changes only the two velocities and keeps their momentum. Beyond rounding, it adds no kinetic energy, by the velocities in its report.

@@ -48,7 +48,7 @@ fn main() -> Result<(), Box<dyn std::error::Error>> {
 | Setting | How to choose it |
 |-|-|
 | `gravity` | G in your units, or 0 to turn it off. |
-| `step` | About a 200th of the innermost orbit. Much longer is slower, since every orbit then counts as a close pass. See also [Which rocks collide](#which-rocks-collide). |
+| `step` | About a 200th of the innermost orbit. Much longer is slower, since every orbit then counts as a close pass. See also [Which rocks collide](#which-rocks-collide) and [Why orbits turn](#why-orbits-turn). |
 | `opening_angle` | The default of 0.7 gives a disk errors of about 0.2%. Smaller is slower and more exact, and 0 sums every pair. Choose it on the disk [without any giant](#the-trees-error-beside-a-giant). |
 | `max_checks` | Limits one step's work on following close passes and bounces, but not on finding them. With a few thousand rocks, a step in the wrong units fails with `StepTooLong` in seconds, and the run stays at its last whole step. |
 | `bouncing` | The default of `None` makes every touch a merger. See [Bouncing](#bouncing). |
@@ -164,6 +164,17 @@ Those rocks meet at up to 0.3 AU a year, and faster passes need shorter steps. T
 
 The errors grow with the time before the pass, but they go both ways: of a broad stream of passes, the right number hit to within 5%, even at 0.005. So the advised step will do for counting collisions. To know whether two particular rocks collide, shorten the step until the answer stops changing. tests/near_a_star.tests has the first table's runs, and the stream.
 
+## Why orbits turn
+A lone planet's perihelion should stay put, but here it turns. **That comes from the step, and isn't physics.** This is a planet at 1 AU with an eccentricity of 0.05, after 1,000 laps. Its semi-major axis and eccentricity hold to 0.0001.
+
+| Step, in years | Its perihelion goes back |
+|-|-|
+| 0.005, as advised | 89.5° |
+| 0.0025 | 22.4° |
+| 0.00125 | 5.6° |
+
+So for a nearly circular orbit, half the step gives a quarter of the turning. That doesn't hold for one that dips near enough to the star to take shorter steps there. At an eccentricity of 0.3, the perihelion goes forward 22° with the advised step, and back 30° with half of it.
+
 ## The tree's error beside a giant
 `force_error` leaves only the heaviest body's pull out of its yardstick, since nothing in the input says which bodies are the disk. Another giant's pull counts, and lowers the reading without making the rocks' pulls on each other any more exact. This is the demo's disk after a year, with an opening angle of 2, which is far too wide.
 
@@ -231,7 +242,7 @@ If one of these failed, the call would panic and the simulation would be closed.
 | A child has its parents' volume and center of mass, and the heaviest one's id | Exact cases and the slow model |
 | A lone planet stays in its orbit | 5,000 laps at eccentricities up to 0.99. The orbit's size holds to 0.05%, apart from a passing wobble of under 0.5% near the star (hosts/rust/tests) |
 | The tree is close to direct summation | Disks and clouds, against sums that share no code with the tree. A close pair's whole and short steps add up to Newton's pull (tests/tree.tests) |
-| The figures for a giant, and for a bounce's energy | From Rust (hosts/rust/tests/figures.rs) |
+| The figures for a bounce's energy, a turning orbit and the error beside a giant | From Rust (hosts/rust/tests/figures.rs) |
 | The tuned step gives the plain one's bodies, mergers, bounces and failures, to the bit | Generated disks, clouds, lattices and extremes, of up to 3,000 bodies, with and without AVX-512 (tests/comparing.stet). The two share lines, shells, boxes, merging and rebounds in physics/, so this says nothing about those |
 | Numbers that are accepted never overflow | Generated extremes (tests/disks.tests) |
 

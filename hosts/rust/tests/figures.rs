@@ -1,5 +1,6 @@
 //! Holds the figures that README.md gives for the library's limits.
-use nursery::{scatter, GRAVITY, SUN};
+use nursery::{orbit, scatter, GRAVITY, SUN};
+use std::f64::consts::TAU;
 use stet_rubble::{Body, Bouncing, Collision, Settings, Simulation, Vector};
 
 fn xy(x: f64, y: f64) -> Vector {
@@ -84,4 +85,37 @@ fn an_elastic_bounce_changes_a_runs_energy_either_way() {
             assert_near(lowest, -percent, percent / 10.0);
         }
     }
+}
+
+/// Returns how many degrees a lone planet's perihelion goes forward in 1,000 laps.
+fn turning(eccentricity: f64, step: f64) -> f64 {
+    let position = xy(1.0 + eccentricity, 0.0);
+    let velocity = xy(0.0, TAU * ((1.0 - eccentricity) / (1.0 + eccentricity)).sqrt());
+    let bodies = [SUN, Body { id: 1, mass: 3e-6, radius: 0.0, position, velocity }];
+    let mut simulation = Simulation::new(&Settings::with_defaults(GRAVITY, step), &bodies).unwrap();
+    simulation.advance(1000.0, |_| Ok(())).unwrap();
+    let [star, planet] = simulation.bodies().unwrap()[..] else { panic!("they merged") };
+    let (axis, now) = orbit(&planet, &star);
+    assert_near(axis, 1.0, 0.0001);
+    assert_near(now, eccentricity, 0.0001);
+
+    // This is the eccentricity vector reversed, so it points at the aphelion, which began along x.
+    let between = |a: Vector, b: Vector| xy(a.x - b.x, a.y - b.y);
+    let (r, v) = (between(planet.position, star.position), between(planet.velocity, star.velocity));
+    let spin = (r.x * v.y - r.y * v.x) / (GRAVITY * (star.mass + planet.mass));
+    let distance = r.x.hypot(r.y);
+    f64::atan2(r.y / distance + spin * v.x, r.x / distance - spin * v.y).to_degrees()
+}
+
+#[test]
+fn a_nearly_circular_orbit_turns_back_a_quarter_as_far_at_half_the_step() {
+    for (step, degrees) in [(0.005, -89.5), (0.0025, -22.4), (0.00125, -5.6)] {
+        assert_near(turning(0.05, step), degrees, 0.1);
+    }
+}
+
+#[test]
+fn an_eccentric_orbit_can_turn_either_way_and_more_at_half_the_step() {
+    assert_near(turning(0.3, 0.005), 22.0, 1.0);
+    assert_near(turning(0.3, 0.0025), -30.0, 1.0);
 }
