@@ -1,13 +1,13 @@
 # Notes
 
 ## Open questions about the spec
-- **After a pause, when do I hear of the rest of that step's collisions?** The call that paused mustn't call back again, and rule 4 mustn't lose them. So they wait, and the next call reports them first, even if its duration is 0. Until then `bodies()` can be ahead of the family tree, and a run that's abandoned never hears of them. The alternative is to return them from the call that paused, but then a caller that ignored its result would lose them.
+None.
 
 ## Rules that must always hold
 1. Two bodies merge or bounce only if they touch.
 2. No body passes through another, even if they'd have crossed between steps. Bodies that touch merge, unless bouncing is on and its rules in README.md have them bounce or go on.
 3. A merger keeps all the mass and momentum, however many bodies meet at once.
-4. I hear of every merger once, in order of time, so the mergers alone account for every body in my family tree. If I ask for bounces, I hear of each once too, in order among the mergers.
+4. I hear of every merger once, in order of time, so the mergers alone account for every body in my family tree. If I ask for bounces, I hear of each once too, in order among the mergers. The rest of a paused step's collisions wait, and the next call reports them first, even with a duration of 0.
 5. A lone planet's orbit keeps its size and shape for thousands of laps, though the step makes it turn.
 6. The tree's pull is close to what direct summation gives, and I can measure how close, against the pull of all bodies but the heaviest.
 7. A bad number is refused, and never spoils a run.
