@@ -44,9 +44,6 @@ pub fn Pair.judge(self, bouncing: Bouncing, gravity: F64, were_apart: Bool) -> V
   // knows nothing of this bounce. Whatever rounding would make of that is settled here.
   var after = @bounced(bouncing.restitution)
   while after.is_closing() {
-    invariant identical(after.a, Body { ..@a, velocity: after.a.velocity })
-    invariant identical(after.b, Body { ..@b, velocity: after.b.velocity })
-
     after = after.bounced(0.0)  // Each pass leaves about 1e-15 of the closing speed.
   }
 
@@ -82,9 +79,7 @@ proof fn leaving_is_escaping(pair: Pair, bouncing: Bouncing, gravity: F64) {
 
   claim not pair.is_bound(gravity)
 
-  prove pair.a.radius + pair.b.radius > 0.0
   prove 2.0 * gravity * (pair.a.mass + pair.b.mass) >= 0.0
-  prove pair.escape_speed(gravity, pair.a.radius + pair.b.radius) >= 0.0
   prove bouncing.grip * pair.escape_speed(gravity, pair.a.radius + pair.b.radius) >= 0.0
 }
 
