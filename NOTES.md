@@ -5,21 +5,17 @@ None.
 
 ## Rules that must always hold
 1. Two bodies merge or bounce only if they touch.
-2. No body passes through another, even if they'd have crossed between steps. Bodies that touch merge, unless bouncing is on and its rules in README.md have them bounce or go on.
+2. No body passes through another, even if they'd have crossed between steps. Bodies that touch merge, unless bouncing is on and its rules in README.md have them bounce or go on. Those never let go of a pair whose rebound is too slow to escape from where they are.
 3. A merger keeps all the mass and momentum, however many bodies meet at once.
-4. I hear of every merger once, in order of time, so the mergers alone account for every body in my family tree. If I ask for bounces, I hear of each once too, in order among the mergers. The rest of a paused step's collisions wait, and the next call reports them first, even with a duration of 0.
-5. A lone planet's orbit keeps its size and shape for thousands of laps, though the step makes it turn.
-6. The tree's pull is close to what direct summation gives, and I can measure how close, against the pull of all bodies but the heaviest.
-7. A bad number is refused, and never spoils a run.
-8. A bounce changes only the two velocities and keeps their momentum. Beyond rounding, it adds no kinetic energy, by the velocities in its report.
-9. Rounding never turns one bounce into several.
+4. A bounce changes only the two velocities and keeps their momentum. Beyond rounding, it adds no kinetic energy, by the velocities in its report, and rounding never turns it into several.
+5. I hear of every merger once, in order of time, so the mergers alone account for every body in my family tree. If I ask for bounces, I hear of each once too, in order among the mergers.
+6. Once my callback answers "pause", that call doesn't call it again, and takes no further step. The rest of that step's collisions wait, and the next call reports them first, even with a duration of 0. After any number of steps, the bodies are the same to the bit as if the run had never paused.
+7. A lone planet's orbit keeps its size and shape for thousands of laps, though the step makes it turn.
+8. The tree's pull is close to what direct summation gives, and I can measure how close, against the pull of all bodies but the heaviest.
+9. A bad number is refused, and never spoils a run.
 10. Endless rattling fails the step, in seconds and without filling memory. A failed step reports nothing.
-11. With bouncing off, the code for it changes no bit of an answer, and slows nothing.
-12. A run repeats exactly within one version. A later fix may change its last bits.
-13. Pausing never changes a run. After any number of steps, the bodies are the same to the bit as if it had never paused.
-14. Once my callback answers "pause", that call doesn't call it again, and takes no further step.
-15. Counting from the version of 2027-01-07, a caller that starts from the default settings works unchanged with a new version, and a type that it can copy, clone, compare or print stays that way. One that spells out every setting, or matches every problem, may have to add the new ones.
-16. Two overlapping bodies whose rebound is too slow to escape from where they are merge when they're judged.
+11. A run repeats exactly within one version, on any number of cores and with any width of vectors. A later fix may change its last bits.
+12. Counting from the version of 2027-01-07, a caller that starts from the default settings works unchanged with a new version, and a type that it can copy, clone, compare or print stays that way. One that spells out every setting, or matches every problem, may have to add the new ones.
 
 ## Other rules
 - The star is a body like any other, and moves. With bouncing on, it's only sure to swallow what touches it if it has the swallowing mass.
@@ -42,4 +38,3 @@ None.
 - An overlapping pair is judged again just after each kick, when leapfrog's velocities are half a kick ahead. So one that's parting up to about 2% faster than it needs to escape can still merge.
 - A merger multiplies by mass, so coordinates and speeds under about 1e-258 can lose digits in one, or become 0. In a bounce between the most unequal masses, so can speeds under about 1e-208.
 - No body is removed for flying far away. One that has flown or grown beyond the ranges above stays in its run, but a new simulation refuses it. Beyond about 1e85, pulls can lose digits, and so can `force_error`.
-- The results are the same on any number of cores, and with any width of vectors.
