@@ -3,6 +3,7 @@ import vectors { vec3 }
 import ./lines { Approach }
 import ./matter { Body, Vector }
 import ./samples { ball, xy }
+import /tests/draws { uniform_vector }
 
 const coasting = Settings { gravity: 0.0, step: 1.0 }
 
@@ -16,8 +17,6 @@ fn pairs_if_it_holds(guessed: [Body], actual: [Body]) -> List<(Size, Size)>? {
   if forecast.holds_for(Launch.new(after, pulls, order, coasting)) { forecast.pairs } else { none }
 }
 
-fn any_vector(edit rng: Rng) -> Vector { vec3(rng.float(), rng.float(), rng.float()) * 2.0 - 1.0 }
-
 fn will_touch(a: Body, b: Body) -> Bool {
   approach = Approach.new(b.position - a.position, b.velocity - a.velocity)
   approach.within(a.radius + b.radius) is some(touching) and touching.start <= 1.0
@@ -25,10 +24,12 @@ fn will_touch(a: Body, b: Body) -> Bool {
 
 test "a forecast that holds has every pair that will touch" (seed: u32) {
   var rng = random.new(seed)
-  actual =
-    List.filled_by(40, id => ball(id, any_vector(edit rng) * 6.0, any_vector(edit rng) * 3.0))
+  actual = List.filled_by(
+    40,
+    id => ball(id, uniform_vector(edit rng) * 6.0, uniform_vector(edit rng) * 3.0),
+  )
   guessed =
-    actual.map(body => Body { ..body, velocity: body.velocity + any_vector(edit rng) / 129.0 })
+    actual.map(body => Body { ..body, velocity: body.velocity + uniform_vector(edit rng) / 129.0 })
   pairs = pairs_if_it_holds(guessed, actual) else panic("the guesses were within their slack")
   for b in 0..actual.size {
     for a in 0..b {

@@ -1,7 +1,7 @@
 import random { Rng }
-import vectors { vec3 }
 import ./exact { comes_within, size_of }
 import ./samples { xy }
+import /tests/draws { normal_vector }
 
 fn within_5(offset: Vector, velocity: Vector) -> Interval? {
   Approach.new(offset, velocity).within(5.0)
@@ -28,16 +28,14 @@ test "a speed too small to square doesn't bring a touch forward" {
   expect (touching.start * crawl).is_near(1.9 - F64(2).sqrt(), 1e-15)
 }
 
-fn any_direction(edit rng: Rng) -> Vector { vec3(rng.normal(), rng.normal(), rng.normal()) }
-
 test "the first touch is that of exact arithmetic, at any size and speed" (seed: u32) {
   var rng = random.new(seed)
   for _ in 0..10 {
-    offset = any_direction(edit rng) * F64(10).powi(rng.between(-300, 100))
+    offset = normal_vector(edit rng) * F64(10).powi(rng.between(-300, 100))
     distance = size_of(offset) * F64(10).pow(0.2 - [1.0, 12.0][rng.below(2)] * rng.float())
 
     // It's aimed at a graze or thereabouts, at about the speed to get there or at any speed at all.
-    aim = (any_direction(edit rng) * distance - offset) / size_of(offset)
+    aim = (normal_vector(edit rng) * distance - offset) / size_of(offset)
     velocity = aim * [3.0 * size_of(offset), F64(10).powi(rng.between(-320, 100))][rng.below(2)]
 
     // The second term is for a touch that's too soon for an F64 to say when.
@@ -55,9 +53,9 @@ test "the first touch is that of exact arithmetic, at any size and speed" (seed:
 
 test "an ordinary approach has the same times in its own units, to the bit" (seed: u32) {
   var rng = random.new(seed)
-  offset = any_direction(edit rng) * F64(10).powi(rng.between(-29, 29))
+  offset = normal_vector(edit rng) * F64(10).powi(rng.between(-29, 29))
   distance = size_of(offset) * F64(10).pow(1.0 - 6.0 * rng.float())
-  aim = (any_direction(edit rng) * distance - offset) / size_of(offset)
+  aim = (normal_vector(edit rng) * distance - offset) / size_of(offset)
   velocity = aim * F64(10).powi(rng.between(-29, 28))
   expect Approach.new(offset, velocity).within(distance)
     == Approach.in_own_units(offset, velocity).within(distance)

@@ -1,6 +1,7 @@
 import random
 import vectors { vec3 }
 import ./samples { ball, momentum, xy }
+import /tests/draws { normal_vector }
 
 test "three bodies become one at their center of mass, with their volume" {
   child = merge([
@@ -23,7 +24,7 @@ test "momentum is kept however unequal the bodies are" (seed: u32, others: u8) {
   parents = List.filled_by(Int(others % 5) + 2, id => Body {
     ..ball(id, xy(0.0, 0.0)),
     mass: F64(10).powi(rng.between(-50, 50)),
-    velocity: vec3(rng.normal(), rng.normal(), rng.normal()) * F64(10).powi(rng.between(-50, 49)),
+    velocity: normal_vector(edit rng) * F64(10).powi(rng.between(-50, 49)),
   })
 
   before = momentum(parents)

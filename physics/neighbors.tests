@@ -1,11 +1,9 @@
 import random { Rng }
-import vectors { vec3 }
 import ./matter { Vector }
-
-fn any_point(edit rng: Rng) -> Vector { vec3(rng.normal(), rng.normal(), rng.normal()) }
+import /tests/draws { normal_vector }
 
 fn any_path(edit rng: Rng, from: Vector) -> Bounds {
-  Bounds.swept(from, from + any_point(edit rng) * rng.float(), 0.1 * rng.float())
+  Bounds.swept(from, from + normal_vector(edit rng) * rng.float(), 0.1 * rng.float())
 }
 
 // This is enough for three levels.
@@ -17,12 +15,12 @@ test "the neighbors are those that trying every pair finds, even after paths cha
   count: Count,
 ) {
   var rng = random.new(seed), paths = Paths.new()
-  var boxes = List.filled_by(count, _ => any_path(edit rng, any_point(edit rng)))
+  var boxes = List.filled_by(count, _ => any_path(edit rng, normal_vector(edit rng)))
   paths.rebuild(earlier_count, _ => ([-9.0; 4], [9.0; 4]))
   paths.rebuild(count, slot => (quad(boxes[slot].low, 0.0), quad(boxes[slot].high, 0.0)))
   for _ in 0..10 {
     slot = rng.below(count)
-    boxes[slot] = any_path(edit rng, any_point(edit rng) * 2.0)
+    boxes[slot] = any_path(edit rng, normal_vector(edit rng) * 2.0)
     paths.reroute(slot, boxes[slot])
   }
 

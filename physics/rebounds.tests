@@ -1,6 +1,7 @@
 import random { Rng }
 import ./exact { size_of }
 import ./samples { ball, xy }
+import /tests/draws { normal_vector }
 
 const lively = Bouncing { restitution: 0.5, sticking_speed: 0.0, grip: 1.0, swallowing_mass: 1e50 }
 
@@ -47,8 +48,6 @@ test "a pair that's closing by the last bit of their speeds merges" {
   expect Pair { a, b: Body { ..b, velocity: xy(1.0, 0.0) } }.judge(lively, 0.0, false) is :merge
 }
 
-fn any_vector(edit rng: Rng) -> Vector { vec3(rng.normal(), rng.normal(), rng.normal()) }
-
 // These two take a unit of speed, so that nothing underflows.
 fn Pair.momentum(self, unit: F64) -> Vector {
   @a.velocity / unit * @a.mass + @b.velocity / unit * @b.mass
@@ -66,8 +65,8 @@ test "a bounce of any size keeps momentum, adds no kinetic energy and is over at
     masses = List.filled_by(2, _ => [1e-50, 1.0, 3.0, 1e49][rng.below(4)])
 
     // A hit that's almost head on leaves far less speed than it took, and all of the rounding.
-    offset = any_vector(edit rng).normalize_or_zero() * size
-    aside = (offset / size).cross(any_vector(edit rng)).normalize_or_zero()
+    offset = normal_vector(edit rng).normalize_or_zero() * size
+    aside = (offset / size).cross(normal_vector(edit rng)).normalize_or_zero()
     velocity = (offset / size + aside * [1e-12, 1e-6, 1.0, 1e6][rng.below(4)]) * speed
     pair = Pair {
       a: Body { id: 1, mass: masses[0], radius: size, position: Vector.zero(), velocity },

@@ -5,6 +5,7 @@ import random
 import vectors { vec3 }
 import ./matter { Body, Vector }
 import ./octree { Octree }
+import /tests/draws { normal_vector }
 
 pub fn xy(x: F64, y: F64) -> Vector { vec3(x, y, 0.0) }
 
@@ -34,7 +35,7 @@ pub fn disk(seed: Int, count: Size, total_mass: F64, radius: F64) -> List<Body> 
   var rng = random.new(seed), bodies: List<Body> = [star()]
   for id in 1..=count {
     (distance, angle) = (1.0 + rng.float(), tau * rng.float())
-    stirring = vec3(rng.normal(), rng.normal(), rng.normal()) * 0.02
+    stirring = normal_vector(edit rng) * 0.02
     bodies.push(Body {
       id,
       mass: total_mass / F64(count) * (0.5 + rng.float()),

@@ -2,6 +2,7 @@ import random
 import vectors { vec3 }
 import ./matter { Vector }
 import ./population { quad, vector_of }
+import /tests/draws { normal_vector }
 
 fn plain_pull(target: Source, sources: [Source]) -> Vector {
   var pull = Vector.zero()
@@ -33,7 +34,7 @@ test "the pulls are those of a plain loop, to the bit" (seed: u32, targets: Targ
   var rng = random.new(seed)
   inverse_shell_squared = each(1e6, 5.0)
   sources = List.filled_by(targets + others, _ => {
-    position = vec3(rng.normal(), rng.normal(), rng.normal())
+    position = normal_vector(edit rng)
     Source { point: quad(position, rng.float()), inverse_shell_squared }
   })
 

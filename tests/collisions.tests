@@ -8,6 +8,7 @@ import /physics/merging { Merger }
 import /physics/samples { ball, momentum, xy }
 import /physics/setup { Bouncing, Settings }
 import /rubble { Simulation }
+import ./draws { normal_vector }
 
 data Outcome { mergers: List<Merger>, bounces: List<Bounce>, bodies: List<Body> }
 
@@ -211,7 +212,7 @@ fn expect_crowd_to_match_model(seed: Int, step: F64, bouncing: Bouncing? = none)
   var rng = random.new(seed)
   bodies = List.filled_by(64, id => {
     position = vec3(F64(id % 4), F64(id / 4 % 4), F64(id / 16)) * 10.0 - 15.0
-    velocity = position * -2.0 + vec3(rng.normal(), rng.normal(), rng.normal()) * 10.0
+    velocity = position * -2.0 + normal_vector(edit rng) * 10.0
     Body { id, mass: 0.1 + rng.float(), radius: 0.2 + rng.float(), position, velocity }
   })
 

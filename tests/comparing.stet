@@ -10,6 +10,7 @@ import /physics/matter { Body, Vector }
 import /physics/setup { Bouncing, Settings }
 import /rubble { Problem, Simulation }
 import ./plain/stepping { Run }
+import ./draws { extreme_number, extreme_vector, normal_vector }
 
 type Shape =
   | disk
@@ -30,11 +31,11 @@ fn Trial.new(shape: Shape, count: Size, seed: Int) -> Trial {
     gravity: if rng.below(8) == 0 {
       0.0
     } else if shape is :extremes {
-      extreme(edit rng)
+      extreme_number(edit rng)
     } else {
       1.0
     },
-    step: if shape is :extremes { extreme(edit rng) } else { 0.03 },
+    step: if shape is :extremes { extreme_number(edit rng) } else { 0.03 },
     opening_angle: [0.7, 0.7, 0.7, 0.0, 0.3, 5.0][rng.below(6)],
     max_checks: [3, 30, 300][rng.below(3)] * count,
   }
@@ -63,8 +64,8 @@ fn any_body(shape: Shape, id: Int, count: Size, edit rng: Rng) -> Body {
       id,
       mass: share * (0.01 + rng.float()).powi(4),
       radius: 0.3 * rng.float() * share.cbrt(),
-      position: any_vector(edit rng) * 2.0,
-      velocity: any_vector(edit rng) * 8.0 * rng.float().powi(4),
+      position: normal_vector(edit rng) * 2.0,
+      velocity: normal_vector(edit rng) * 8.0 * rng.float().powi(4),
     }
     :lattice => {
       position = vec3(F64(id % 6), F64(id / 6 % 6), F64(id / 36))
@@ -74,13 +75,13 @@ fn any_body(shape: Shape, id: Int, count: Size, edit rng: Rng) -> Body {
       id,
       mass: 1e-3 * share,
       radius: 0.01,
-      position: any_vector(edit rng) + vec3(F64(id % 2) * 3e14, 0.0, 0.0),
-      velocity: any_vector(edit rng),
+      position: normal_vector(edit rng) + vec3(F64(id % 2) * 3e14, 0.0, 0.0),
+      velocity: normal_vector(edit rng),
     }
     :extremes => Body {
       id,
-      mass: extreme(edit rng),
-      radius: extreme(edit rng) * F64(Int(rng.below(count + 1) == 0)),
+      mass: extreme_number(edit rng),
+      radius: extreme_number(edit rng) * F64(Int(rng.below(count + 1) == 0)),
       position: extreme_vector(edit rng),
       velocity: extreme_vector(edit rng),
     }
@@ -95,17 +96,8 @@ fn in_orbit(id: Int, mass: F64, radius: F64, edit rng: Rng) -> Body {
 
   (distance, angle) = (0.75 + 1.25 * rng.float(), tau * rng.float())
   position = vec3(angle.cos(), angle.sin(), 0.005 * rng.normal()) * distance
-  velocity = vec3(-angle.sin(), angle.cos(), 0.0) / distance.sqrt() + any_vector(edit rng) * 0.03
+  velocity = vec3(-angle.sin(), angle.cos(), 0.0) / distance.sqrt() + normal_vector(edit rng) * 0.03
   Body { id, mass, radius, position, velocity }
-}
-
-fn any_vector(edit rng: Rng) -> Vector { vec3(rng.normal(), rng.normal(), rng.normal()) }
-
-fn extreme(edit rng: Rng) -> F64 { [1e-50, 1e-20, 1.0, 1e20, 1e50][rng.below(5)] }
-
-fn extreme_vector(edit rng: Rng) -> Vector {
-  vec3(rng.float() - 0.5, rng.float() - 0.5, 0.0)
-    * [0.0, 1e-300, 1e-160, 1e-50, 1.0, 1e50][rng.below(6)]
 }
 
 type Difference = force_error | collisions | bodies | failure

@@ -6,6 +6,7 @@ import /physics/matter { Body, Vector }
 import /physics/samples { disk, momentum }
 import /physics/setup { Bouncing, Settings }
 import /rubble { Simulation }
+import ./draws { extreme_number, extreme_vector }
 
 const usual = Settings { gravity: 1.0, step: 0.03 }
 const bouncy = Bouncing { restitution: 0.5, sticking_speed: 0.0, grip: 1.0, swallowing_mass: 1e50 }
@@ -113,25 +114,19 @@ test "a run in meters and kilograms is the same as one in the star's own units" 
   }
 }
 
-fn extreme(edit rng: Rng) -> F64 { [1e-50, 1e-20, 1.0, 1e20, 1e50][rng.below(5)] }
-
-fn extreme_vector(edit rng: Rng) -> Vector {
-  vec3(rng.float() - 0.5, rng.float() - 0.5, 0.0) * [0.0, 1e-300, 1e-50, 1.0, 1e50][rng.below(5)]
-}
-
 test "numbers at the ends of their ranges never become infinite or NaN" (seed: u32) {
   var rng = random.new(seed)
   settings = Settings {
-    gravity: extreme(edit rng) * F64(rng.below(2)),
-    step: extreme(edit rng),
+    gravity: extreme_number(edit rng) * F64(rng.below(2)),
+    step: extreme_number(edit rng),
     max_checks: 8000,
     bouncing: if each(false, true) { bouncy } else { none },
   }
 
   bodies = List.filled_by(4, id => Body {
     id,
-    mass: extreme(edit rng),
-    radius: extreme(edit rng) * F64(rng.below(2)),
+    mass: extreme_number(edit rng),
+    radius: extreme_number(edit rng) * F64(rng.below(2)),
     position: extreme_vector(edit rng),
     velocity: extreme_vector(edit rng),
   })

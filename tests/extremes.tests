@@ -10,6 +10,7 @@ import /physics/merging { Merger }
 import /physics/samples { ball, xy }
 import /physics/setup { Bouncing, Settings }
 import /rubble { Simulation }
+import ./draws { uniform_vector }
 
 fn mergers_in(bodies: [Body], duration: F64, step: F64 = 1.0) -> List<Merger> {
   var simulation = Simulation.new(Settings { gravity: 0.0, step }, bodies), mergers = List<Merger>()
@@ -38,22 +39,20 @@ fn power_of_ten(edit rng: Rng, least: Int, most: Int) -> F64 {
   F64(10).powi([least, most, rng.between(least, most), rng.between(least, most)][rng.below(4)])
 }
 
-fn any_vector(edit rng: Rng) -> Vector { vec3(rng.float(), rng.float(), rng.float()) * 2.0 - 1.0 }
-
 // Returns a few bodies that are near each other, and are heading roughly for one place.
 fn any_huddle(edit rng: Rng, step: F64) -> List<Body> {
   size = power_of_ten(edit rng, -290, 48)
-  center = any_vector(edit rng) * min(size * [0.0, 0.0, 1e9, 1e17][rng.below(4)], 1e49)
+  center = uniform_vector(edit rng) * min(size * [0.0, 0.0, 1e9, 1e17][rng.below(4)], 1e49)
   pace = [1.0, 1e6, 1e-155, power_of_ten(edit rng, -300, 300)][rng.below(4)]
   speed = min(size / step * pace, 1e48)
   List.filled_by(2 + rng.below(7), id => {
-    place = any_vector(edit rng) * 4.0
+    place = uniform_vector(edit rng) * 4.0
     Body {
       id,
       mass: 2.0 * power_of_ten(edit rng, -50, 49),
       radius: size * [0.0, 1e-3, 1.0, 1.5][rng.below(4)],
       position: center + place * size,
-      velocity: (any_vector(edit rng) - place) * speed,
+      velocity: (uniform_vector(edit rng) - place) * speed,
     }
   })
 }
@@ -179,11 +178,11 @@ test "rounding never makes one bounce several, even in a run that's resumed" (se
     // They touch at about time 1, which is the end of a step for all but the last of these.
     step = [1.0, 0.25, 0.3][rng.below(3)]
     settings = Settings { gravity: 0.0, step, bouncing: bouncy([0.0, 1e-17, 0.5][rng.below(3)]) }
-    normal = any_vector(edit rng).normalize_or_zero()
-    aside = normal.cross(any_vector(edit rng)).normalize_or_zero()
+    normal = uniform_vector(edit rng).normalize_or_zero()
+    aside = normal.cross(uniform_vector(edit rng)).normalize_or_zero()
     velocity = (normal + aside * [1e-3, 1.0, 10.0][rng.below(3)]) * [1e-2, 1.0, 1e6][rng.below(3)]
-    center = any_vector(edit rng) * [0.0, 1e3, 1e10][rng.below(3)]
-    wind = any_vector(edit rng) * [0.0, 1.0, 1e7][rng.below(3)]
+    center = uniform_vector(edit rng) * [0.0, 1e3, 1e10][rng.below(3)]
+    wind = uniform_vector(edit rng) * [0.0, 1.0, 1e7][rng.below(3)]
     bodies = [
       ball(1, center - wind - velocity, wind + velocity),
       Body { ..ball(2, center - wind + normal * 2.0, wind), mass: power_of_ten(edit rng, -20, 20) },
@@ -203,12 +202,12 @@ test "rounding never makes one bounce several, even in a run that's resumed" (se
 // them.
 fn any_overlap(edit rng: Rng, gravity: F64, size: F64, pace: F64) -> [Body; 2] {
   masses = [1.0, power_of_ten(edit rng, -9, 0)]
-  offset = any_vector(edit rng).normalize_or_zero() * size * F64(10).pow(-4.0 * rng.float())
+  offset = uniform_vector(edit rng).normalize_or_zero() * size * F64(10).pow(-4.0 * rng.float())
   speed = pace * (2.0 * gravity * masses.sum() / size_of(offset)).sqrt()
 
   // One that's going sideways is the easiest for a kick to turn inward.
-  aside = (offset / size).cross(any_vector(edit rng)).normalize_or_zero()
-  heading = (aside + any_vector(edit rng) * [0.0, 0.1, 10.0][rng.below(3)]).normalize_or_zero()
+  aside = (offset / size).cross(uniform_vector(edit rng)).normalize_or_zero()
+  heading = (aside + uniform_vector(edit rng) * [0.0, 0.1, 10.0][rng.below(3)]).normalize_or_zero()
   [
     Body { ..ball(1, Vector.zero()), mass: masses[0], radius: size / 2.0 },
     Body { ..ball(2, offset, heading * speed), mass: masses[1], radius: size / 2.0 },

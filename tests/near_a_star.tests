@@ -8,6 +8,7 @@ import /physics/matter { Body, Vector }
 import /physics/samples { star, xy }
 import /physics/setup { Settings }
 import /rubble { Simulation }
+import ./draws { normal_vector }
 
 const gravity = tau * tau
 
@@ -57,8 +58,8 @@ data Course { heading: Vector, side: Vector, far_speed: F64 }
 // They meet at 1% to 5% of their orbital speed.
 fn any_course(seed: Int) -> Course {
   var rng = random.new(seed)
-  heading = vec3(rng.normal(), rng.normal(), rng.normal()).normalize_or_zero()
-  side = heading.cross(vec3(rng.normal(), rng.normal(), rng.normal())).normalize_or_zero()
+  heading = normal_vector(edit rng).normalize_or_zero()
+  side = heading.cross(normal_vector(edit rng)).normalize_or_zero()
   Course { heading, side, far_speed: tau * (0.01 + 0.04 * rng.float()) }
 }
 

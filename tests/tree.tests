@@ -7,6 +7,7 @@ import /physics/matter { Body }
 import /physics/samples { ball, disk, momentum, star, xy }
 import /physics/setup { Settings }
 import /rubble { Simulation }
+import ./draws { normal_vector }
 
 const usual = Settings { gravity: 1.0, step: 0.03 }
 
@@ -27,8 +28,7 @@ test "in a disk, the error is small, and shrinks with the opening angle" {
 
 test "the error is small in a round cloud too, with a body far away" {
   var rng = random.new(3)
-  var bodies =
-    List.filled_by(1000, id => ball(id, vec3(rng.normal(), rng.normal(), rng.normal()) * 100.0))
+  var bodies = List.filled_by(1000, id => ball(id, normal_vector(edit rng) * 100.0))
   bodies.push(ball(-1, xy(1e12, 0.0)))
   expect error_at(usual.opening_angle, bodies).typical < 0.01
 }
