@@ -1,20 +1,20 @@
 import ./physics/samples { ball, xy }
 
-const plain = Settings { gravity: 1.0, step: 0.01 }
+const valid = Settings { gravity: 1.0, step: 0.01 }
 
 test "bodies come back as they were given" {
   bodies = [ball(7, xy(0.0, 0.0)), ball(-2, xy(5.0, 0.0), xy(0.0, 1.0))]
-  expect Simulation.new(plain, bodies).bodies() == bodies[..]
-  expect Simulation.new(plain, []).bodies().is_empty()
+  expect Simulation.new(valid, bodies).bodies() == bodies[..]
+  expect Simulation.new(valid, []).bodies().is_empty()
 }
 
 test "a bad setting is refused" {
   bad = each(-1.0, 1e-51, 1e51, F64.nan(), F64.infinity())
-  expect Simulation.new(Settings { ..plain, gravity: bad }, []) fails :bad_gravity
-  expect Simulation.new(Settings { ..plain, step: bad }, []) fails :bad_step
-  expect Simulation.new(Settings { ..plain, step: 0.0 }, []) fails :bad_step
+  expect Simulation.new(Settings { ..valid, gravity: bad }, []) fails :bad_gravity
+  expect Simulation.new(Settings { ..valid, step: bad }, []) fails :bad_step
+  expect Simulation.new(Settings { ..valid, step: 0.0 }, []) fails :bad_step
   if bad != 1e-51 {
-    expect Simulation.new(Settings { ..plain, opening_angle: bad }, []) fails :bad_opening_angle
+    expect Simulation.new(Settings { ..valid, opening_angle: bad }, []) fails :bad_opening_angle
   }
 }
 
@@ -22,11 +22,11 @@ const least = Bouncing { restitution: 0.0, sticking_speed: 0.0, grip: 1.0, swall
 const most = Bouncing { restitution: 1.0, sticking_speed: 1e50, grip: 1e50, swallowing_mass: 1e50 }
 
 fn start_with(bouncing: Bouncing) -> Simulation {
-  Simulation.new(Settings { ..plain, bouncing }, [])
+  Simulation.new(Settings { ..valid, bouncing }, [])
 }
 
 test "bouncing is off by default, and its numbers can be at the ends of their ranges" {
-  expect plain.bouncing is none
+  expect valid.bouncing is none
   expect start_with(each(least, most)) succeeds
 }
 
@@ -46,19 +46,19 @@ test "a bad number for bouncing is refused by name" {
 test "a bad body is refused, by its id and quantity" {
   bad = each(-1e51, 1e51, F64.nan(), F64.infinity())
   good = ball(4, xy(0.0, 0.0))
-  expect Simulation.new(plain, [Body { ..good, mass: bad }]) fails :bad_body(4, :mass)
-  expect Simulation.new(plain, [Body { ..good, mass: 0.0 }]) fails :bad_body(4, :mass)
-  expect Simulation.new(plain, [Body { ..good, radius: bad }]) fails :bad_body(4, :radius)
-  expect Simulation.new(plain, [ball(4, xy(bad, 0.0))]) fails :bad_body(4, :position)
-  expect Simulation.new(plain, [Body { ..good, velocity: xy(0.0, bad) }]) fails :bad_body(
+  expect Simulation.new(valid, [Body { ..good, mass: bad }]) fails :bad_body(4, :mass)
+  expect Simulation.new(valid, [Body { ..good, mass: 0.0 }]) fails :bad_body(4, :mass)
+  expect Simulation.new(valid, [Body { ..good, radius: bad }]) fails :bad_body(4, :radius)
+  expect Simulation.new(valid, [ball(4, xy(bad, 0.0))]) fails :bad_body(4, :position)
+  expect Simulation.new(valid, [Body { ..good, velocity: xy(0.0, bad) }]) fails :bad_body(
     4,
     :velocity,
   )
-  expect Simulation.new(plain, [good, ball(5, xy(3.0, 0.0)), good]) fails :repeated_id(4)
+  expect Simulation.new(valid, [good, ball(5, xy(3.0, 0.0)), good]) fails :repeated_id(4)
 }
 
 test "a bad duration is refused, and the run can go on" {
-  var simulation = Simulation.new(plain, [ball(0, xy(0.0, 0.0), xy(2.0, 0.0))])
+  var simulation = Simulation.new(valid, [ball(0, xy(0.0, 0.0), xy(2.0, 0.0))])
   expect simulation.advance(
     each(-0.01, 1e30, F64.nan(), F64.infinity()),
     _ => {},
@@ -107,6 +107,6 @@ test "that's so even when it's the first step of a call that fails" {
 test "two points at rest that almost coincide don't hang the call" {
   points =
     [ball(1, xy(0.0, 0.0)), ball(2, xy(1e-20, 0.0))].map(body => Body { ..body, radius: 0.0 })
-  var simulation = Simulation.new(Settings { ..plain, max_checks: 1000 }, points)
+  var simulation = Simulation.new(Settings { ..valid, max_checks: 1000 }, points)
   expect simulation.advance(1.0, _ => {}) fails :step_too_long(1, 2)
 }

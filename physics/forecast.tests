@@ -2,19 +2,21 @@ import random { Rng }
 import vectors { vec3 }
 import ./lines { Approach }
 import ./matter { Body, Vector }
-import ./samples { ball, xy }
+import ./samples { ball, coasting, xy }
 import /tests/draws { uniform_vector }
-
-const coasting = Settings { gravity: 0.0, step: 1.0 }
 
 // Forecasts from one set of bodies. Returns its pairs, or none if it doesn't hold for another.
 fn pairs_if_it_holds(guessed: [Body], actual: [Body]) -> List<(Size, Size)>? {
   pulls = List.filled(guessed.size, [0.0; 4])
   order = List<Size>.filled_by(guessed.size, index => index)
-  (before, after) = (Population.new(guessed, coasting), Population.new(actual, coasting))
+  (before, after) = (Population.new(guessed, coasting()), Population.new(actual, coasting()))
   var forecast = Forecast.new()
-  forecast.update(Launch.new(before, pulls, order, coasting))
-  if forecast.holds_for(Launch.new(after, pulls, order, coasting)) { forecast.pairs } else { none }
+  forecast.update(Launch.new(before, pulls, order, coasting()))
+  if forecast.holds_for(Launch.new(after, pulls, order, coasting())) {
+    forecast.pairs
+  } else {
+    none
+  }
 }
 
 fn will_touch(a: Body, b: Body) -> Bool {

@@ -1,9 +1,7 @@
 import random { Rng }
 import ./exact { size_of }
-import ./samples { ball, xy }
+import ./samples { ball, bouncy, xy }
 import /tests/draws { normal_vector }
-
-const lively = Bouncing { restitution: 0.5, sticking_speed: 0.0, grip: 1.0, swallowing_mass: 1e50 }
 
 // Returns a ball that's touching another at rest, to its right.
 fn moving_at(x: F64, y: F64) -> Pair {
@@ -14,14 +12,14 @@ test "the limit is the larger of the sticking speed and grip times the escape sp
   // The rebound is (3, 4) whether they're closing or parting, and the escape speed is 2.
   (pair, gravity) = (moving_at(each(6.0, -3.0), 4.0), 2.0)
   (sticking_speed, grip) = each((5.0, 2.0), (4.0, 2.5))
-  expect pair.judge(Bouncing { ..lively, sticking_speed, grip }, gravity, false) is :merge
-  under = Bouncing { ..lively, sticking_speed: 4.999, grip: 2.499 }
+  expect pair.judge(Bouncing { ..bouncy, sticking_speed, grip }, gravity, false) is :merge
+  under = Bouncing { ..bouncy, sticking_speed: 4.999, grip: 2.499 }
   expect pair.judge(under, gravity, false) is not :merge
 }
 
 test "a swallower, a shared center or a lack of radii makes a merger at any speed" {
   Pair { a, b } = moving_at(each(1e9, -1e9), 0.0)
-  bouncing = Bouncing { ..lively, swallowing_mass: 2.0 }
+  bouncing = Bouncing { ..bouncy, swallowing_mass: 2.0 }
   pair = each(
     Pair { a: Body { ..a, mass: 2.0 }, b },
     Pair { a, b: Body { ..b, mass: 2.0 } },
@@ -35,17 +33,17 @@ test "a swallower, a shared center or a lack of radii makes a merger at any spee
 }
 
 test "a pair that's barely closing bounces, and one that's sliding past goes on" {
-  expect moving_at(1e-12, 10.0).judge(lively, 0.0, false) is :bounce(_)
-  expect moving_at(0.0, 10.0).judge(lively, 0.0, each(false, true)) is :go_on
+  expect moving_at(1e-12, 10.0).judge(bouncy, 0.0, false) is :bounce(_)
+  expect moving_at(0.0, 10.0).judge(bouncy, 0.0, each(false, true)) is :go_on
 }
 
 test "a pair that rounding has taken past each other's centers merges" {
-  expect moving_at(-1e20, 0.0).judge(lively, 0.0, true) is :merge
+  expect moving_at(-1e20, 0.0).judge(bouncy, 0.0, true) is :merge
 }
 
 test "a pair that's closing by the last bit of their speeds merges" {
   Pair { a, b } = moving_at(1.0 + F64.epsilon(), 0.0)
-  expect Pair { a, b: Body { ..b, velocity: xy(1.0, 0.0) } }.judge(lively, 0.0, false) is :merge
+  expect Pair { a, b: Body { ..b, velocity: xy(1.0, 0.0) } }.judge(bouncy, 0.0, false) is :merge
 }
 
 // These two take a unit of speed, so that nothing underflows.
@@ -73,7 +71,7 @@ test "a bounce of any size keeps momentum, adds no kinetic energy and is over at
       b: Body { ..ball(2, offset, velocity * -F64(rng.below(2))), mass: masses[1], radius: 0.0 },
     }
 
-    bouncing = Bouncing { ..lively, restitution: [0.0, 1.0, rng.float()][rng.below(3)] }
+    bouncing = Bouncing { ..bouncy, restitution: [0.0, 1.0, rng.float()][rng.below(3)] }
     :bounce(after) = pair.judge(bouncing, 0.0, true) else panic("they didn't bounce")
     scale = [pair.a, pair.b].sum(body => body.mass * size_of(body.velocity / speed))
     expect size_of(after.momentum(speed) - pair.momentum(speed)) <= 2e-15 * scale

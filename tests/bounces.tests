@@ -4,21 +4,11 @@ import math { tau }
 import /physics/collisions { Bounce, Collision }
 import /physics/matter { Body, Vector }
 import /physics/merging { Merger }
-import /physics/samples { ball, xy }
+import /physics/samples { ball, bouncy, coasting, rock, sticky, xy }
 import /physics/setup { Bouncing, Settings }
 import /rubble { Simulation }
 
-const usual = Bouncing { restitution: 0.5, sticking_speed: 1.0, grip: 1.0, swallowing_mass: 1e50 }
-const elastic = Bouncing { ..usual, restitution: 1.0, sticking_speed: 0.0 }
-
-fn coasting(bouncing: Bouncing, step: F64 = 1.0) -> Settings {
-  Settings { gravity: 0.0, step, bouncing }
-}
-
-// Returns a body on the x axis, whose radius is 1.
-fn rock(id: Int, mass: F64, x: F64, speed: F64 = 0.0) -> Body {
-  Body { ..ball(id, xy(x, 0.0), xy(speed, 0.0)), mass }
-}
+const elastic = Bouncing { ..bouncy, restitution: 1.0 }
 
 data Outcome { collisions: List<Collision>, bodies: List<Body> }
 
@@ -33,47 +23,50 @@ fn run(settings: Settings, bodies: [Body], duration: F64 = 1.0) -> Outcome {
   advance(edit simulation, duration)
 }
 
-fn head_on() -> List<Body> { [rock(1, 3.0, 0.0, 8.0), rock(2, 1.0, 6.0)] }
-fn after_head_on() -> List<Body> { [rock(1, 3.0, 6.5, 5.0), rock(2, 1.0, 10.5, 9.0)] }
+fn head_on() -> List<Body> { [rock(1, x: 0.0, speed: 8.0, mass: 3.0), rock(2, x: 6.0)] }
+
+fn after_head_on() -> List<Body> {
+  [rock(1, x: 6.5, speed: 5.0, mass: 3.0), rock(2, x: 10.5, speed: 9.0)]
+}
 
 test "a head-on bounce is reported once, in order of id, even at the end of a step" {
-  outcome = run(coasting(usual, each(1.0, 0.5)), each(head_on(), head_on().reversed()))
+  outcome = run(coasting(sticky, step: each(1.0, 0.5)), each(head_on(), head_on().reversed()))
   [:bounce(bounce)] = outcome.collisions else panic("there should be one bounce")
   expect bounce.time == 0.5
-  expect bounce.before == [rock(1, 3.0, 4.0, 8.0), rock(2, 1.0, 6.0)]
-  expect bounce.after == [rock(1, 3.0, 4.0, 5.0), rock(2, 1.0, 6.0, 9.0)]
+  expect bounce.before == [rock(1, x: 4.0, speed: 8.0, mass: 3.0), rock(2, x: 6.0)]
+  expect bounce.after == [rock(1, x: 4.0, speed: 5.0, mass: 3.0), rock(2, x: 6.0, speed: 9.0)]
   expect outcome.bodies.sorted_by(body => body.id) == after_head_on()
 }
 
 test "a bounce at the end of a step isn't repeated by the other call, or by a new simulation" {
-  var simulation = Simulation.new(coasting(usual, 0.5), head_on())
+  var simulation = Simulation.new(coasting(sticky, step: 0.5), head_on())
   simulation.advance(0.5, _ => panic("they merged"))
   if each(false, true) {
-    simulation = Simulation.new(coasting(usual, 0.5), simulation.bodies())
+    simulation = Simulation.new(coasting(sticky, step: 0.5), simulation.bodies())
   }
 
   expect advance(edit simulation, 0.5) == Outcome { collisions: [], bodies: after_head_on() }
 }
 
 test "bodies bounce even if only mergers are reported" {
-  var simulation = Simulation.new(coasting(usual, each(1.0, 0.5)), head_on())
+  var simulation = Simulation.new(coasting(sticky, step: each(1.0, 0.5)), head_on())
   simulation.advance(1.0, _ => panic("they merged"))
   expect simulation.bodies() == after_head_on()
 }
 
 test "a bounce counts as 64 checks, and one for each neighbor" {
-  var enough = Simulation.new(Settings { ..coasting(usual), max_checks: 66 }, head_on())
-  var short = Simulation.new(Settings { ..coasting(usual), max_checks: 65 }, head_on())
+  var enough = Simulation.new(Settings { ..coasting(sticky), max_checks: 66 }, head_on())
+  var short = Simulation.new(Settings { ..coasting(sticky), max_checks: 65 }, head_on())
   expect enough.advance(1.0, _ => {}) succeeds
   expect short.advance(1.0, _ => {}) fails :step_too_long(1, 2)
 }
 
 test "a rebound at just the sticking speed merges, as does a body of just the swallowing mass" {
   bouncing =
-    each(Bouncing { ..usual, sticking_speed: 4.0 }, Bouncing { ..usual, swallowing_mass: 3.0 })
+    each(Bouncing { ..sticky, sticking_speed: 4.0 }, Bouncing { ..sticky, swallowing_mass: 3.0 })
   [:merger(merger)] = run(coasting(bouncing), head_on()).collisions else panic("they should merge")
   expect merger.time == 0.5
-  expect merger.child == Body { ..rock(1, 4.0, 4.5, 6.0), radius: F64(2).cbrt() }
+  expect merger.child == Body { ..rock(1, x: 4.5, speed: 6.0, mass: 4.0), radius: F64(2).cbrt() }
 }
 
 fn are_near(a: Vector, b: Vector) -> Bool { (a - b).length() < 1e-12 }
@@ -83,7 +76,7 @@ test "a glancing bounce keeps the speed across the line of centers" {
     each((0.5, xy(5.2, -3.6), xy(4.8, 3.6)), (0.0, xy(6.8, -2.4), xy(3.2, 2.4)))
   balls = [ball(1, xy(-9.0, -3.0), xy(10.0, 0.0)), ball(2, xy(0.0, 0.0))]
   bodies = balls.map(body => Body { ..body, radius: 2.5 })
-  outcome = run(coasting(Bouncing { ..usual, restitution }), bodies)
+  outcome = run(coasting(Bouncing { ..sticky, restitution }), bodies)
   [:bounce(bounce)] = outcome.collisions else panic("there should be one bounce")
   expect bounce.time.is_near(0.5, 1e-15)
   expect are_near(bounce.after[0].velocity, first) and are_near(bounce.after[1].velocity, second)
@@ -92,15 +85,15 @@ test "a glancing bounce keeps the speed across the line of centers" {
 test "a fast graze goes on, and a slow one merges" {
   (speed, mergers) = each((1e3, 0), (1.0, 1))
   bodies = [ball(1, xy(-0.3 * speed, 2.0), xy(speed, 0.0)), ball(2, xy(0.0, 0.0))]
-  outcome = run(coasting(usual), bodies)
+  outcome = run(coasting(sticky), bodies)
   expect outcome.collisions.size == mergers and outcome.bodies.size == 2 - mergers
 }
 
 test "a body that's knocked into a distant third merges with it in the same step" {
   // A crowd takes another kind of search.
   crowd = List.filled_by(each(0, 100), i => ball(4 + i, xy(7.0 * F64(i), 9.0)))
-  bodies = [rock(1, 1.0, 0.0, 1000.0), rock(2, 1.0, 252.0), rock(3, 9.0, 629.0)] + crowd
-  outcome = run(coasting(Bouncing { ..usual, swallowing_mass: 9.0 }), bodies)
+  bodies = [rock(1, x: 0.0, speed: 1000.0), rock(2, x: 252.0), rock(3, x: 629.0, mass: 9.0)] + crowd
+  outcome = run(coasting(Bouncing { ..sticky, swallowing_mass: 9.0 }), bodies)
   [:bounce(bounce), :merger(merger)] = outcome.collisions else panic("there should be one of each")
   expect bounce.time.is_near(0.25, 1e-15) and merger.time.is_near(0.75, 1e-15)
   expect bounce.after.map(body => (body.id, body.velocity.x)) == [(1, 250.0), (2, 750.0)]
@@ -112,14 +105,14 @@ test "a body that's knocked into a distant third merges with it in the same step
 }
 
 test "three that meet at once merge at any speed" {
-  bodies = [rock(1, 1.0, -6.0, 8.0), rock(2, 1.0, 0.0), rock(3, 2.0, 6.0, -8.0)]
-  [:merger(merger)] = run(coasting(usual), bodies).collisions else panic("they should merge")
+  bodies = [rock(1, x: -6.0, speed: 8.0), rock(2, x: 0.0), rock(3, x: 6.0, speed: -8.0, mass: 2.0)]
+  [:merger(merger)] = run(coasting(sticky), bodies).collisions else panic("they should merge")
   expect merger.time == 0.5 and merger.parents.size == 3
-  expect merger.child == Body { ..rock(3, 4.0, 0.5, -2.0), radius: F64(3).cbrt() }
+  expect merger.child == Body { ..rock(3, x: 0.5, speed: -2.0, mass: 4.0), radius: F64(3).cbrt() }
 }
 
 fn overlapping(speed: F64) -> Outcome {
-  run(coasting(usual), [rock(1, 1.0, 0.0, speed), rock(2, 1.0, 1.0, -speed)])
+  run(coasting(sticky), [rock(1, x: 0.0, speed: speed), rock(2, x: 1.0, speed: -speed)])
 }
 
 test "bodies that overlap at the start bounce, go on or merge by the same rules" {
@@ -130,14 +123,13 @@ test "bodies that overlap at the start bounce, go on or merge by the same rules"
   expect overlapping(-0.25).collisions is [:merger(merger)] and merger.time == 0.0
 }
 
-const lively = Bouncing { restitution: 0.5, sticking_speed: 0.0, grip: 1.0, swallowing_mass: 9.0 }
-
-fn attracting(bouncing: Bouncing, step: F64 = 0.1) -> Settings {
+fn attracting(step: F64 = 0.1, restitution: F64 = 0.5, grip: F64 = 1.0) -> Settings {
+  bouncing = Bouncing { ..bouncy, restitution, grip, swallowing_mass: 9.0 }
   Settings { gravity: 1.0, step, bouncing }
 }
 
 fn deep_inside(distance: F64, speed: F64) -> Outcome {
-  run(attracting(lively), [rock(1, 1.0, 0.0), ball(2, xy(distance, 0.0), xy(0.0, speed))])
+  run(attracting(), [rock(1, x: 0.0), ball(2, xy(distance, 0.0), xy(0.0, speed))])
 }
 
 test "a bound pair that starts deep inside each other merges at once, with no bounce" {
@@ -157,8 +149,8 @@ test "a pair that's fast enough gets away, even from deep inside each other" {
 }
 
 // Their escape speed is √2, and they need 2 to escape from where they are.
-fn parting_at(speed: F64, settings: Settings = attracting(lively)) -> Outcome {
-  run(settings, [rock(1, 1.0, 0.0, -speed / 2.0), rock(2, 1.0, 1.0, speed / 2.0)], 2.0)
+fn parting_at(speed: F64, settings: Settings = attracting()) -> Outcome {
+  run(settings, [rock(1, x: 0.0, speed: -speed / 2.0), rock(2, x: 1.0, speed: speed / 2.0)], 2.0)
 }
 
 test "an overlapping pair merges at once if its rebound can't escape from where it is" {
@@ -172,38 +164,38 @@ test "an overlapping pair goes on or bounces if its rebound can" {
 }
 
 test "grip doesn't multiply the speed to escape from where they are" {
-  expect parting_at(4.9, attracting(Bouncing { ..lively, grip: 3.0 }, 0.001)).collisions.is_empty()
+  expect parting_at(4.9, attracting(step: 0.001, grip: 3.0)).collisions.is_empty()
 }
 
 test "an overlapping pair that's parting still feels its gravity, and merges once that slows it" {
   // Their limit is 3√2, which they've slowed to when they're 1.515 apart.
-  outcome = parting_at(4.4, attracting(Bouncing { ..lively, grip: 3.0 }, 0.001))
+  outcome = parting_at(4.4, attracting(step: 0.001, grip: 3.0))
   [:merger(merger)] = outcome.collisions else panic("they should merge")
   expect (merger.parents[1].position.x - merger.parents[0].position.x).is_near(1.515, 0.01)
 }
 
 test "a bound pair that's parting merges at once, though it's over its escape speed" {
-  settings = attracting(Bouncing { ..lively, restitution: 1.0 }, each(0.1, 1.0))
-  outcome = run(settings, [rock(1, 1.0, 0.0, -1.0), rock(2, 1.0, 0.5, 1.0)])
+  settings = attracting(step: each(0.1, 1.0), restitution: 1.0)
+  outcome = run(settings, [rock(1, x: 0.0, speed: -1.0), rock(2, x: 0.5, speed: 1.0)])
   expect outcome.collisions is [:merger(merger)] and merger.time == 0.0
 }
 
 test "a child that grows into a fast neighbor bounces off it, just after its merger" {
-  bodies = [rock(1, 1.0, -1.0), rock(2, 1.0, 1.0), ball(3, xy(0.0, 2.0), xy(0.0, -6.0))]
-  outcome = run(coasting(usual), bodies)
+  bodies = [rock(1, x: -1.0), rock(2, x: 1.0), ball(3, xy(0.0, 2.0), xy(0.0, -6.0))]
+  outcome = run(coasting(sticky), bodies)
   [:merger(merger), :bounce(bounce)] = outcome.collisions else panic("there should be one of each")
   expect bounce.time == 0.0 and bounce.before == [merger.child, bodies[2]]
   expect bounce.after.map(body => body.velocity) == [xy(0.0, -3.0), xy(0.0, 0.0)]
 }
 
 test "a third body that hits a pair while they're still parting merges with both" {
-  bodies = [rock(1, 1.0, 0.0, -1.0), rock(2, 1.0, 0.5, 1.0), rock(3, 1.0, 7.5, -9.0)]
-  [:merger(merger)] = run(coasting(usual), bodies).collisions else panic("they should merge")
+  bodies = [rock(1, x: 0.0, speed: -1.0), rock(2, x: 0.5, speed: 1.0), rock(3, x: 7.5, speed: -9.0)]
+  [:merger(merger)] = run(coasting(sticky), bodies).collisions else panic("they should merge")
   expect merger.time.is_near(0.5, 1e-15) and merger.parents.size == 3
 }
 
 fn rattle() -> List<Body> {
-  [rock(1, 1e30, 0.0), rock(2, 1.0, 3.0), rock(3, 1e4, 6.0, -1000.0)]
+  [rock(1, x: 0.0, mass: 1e30), rock(2, x: 3.0), rock(3, x: 6.0, speed: -1000.0, mass: 1e4)]
 }
 
 test "a rock that rattles between two others counts out the digits of π" {
@@ -221,11 +213,11 @@ test "too much rattling fails the step, which reports nothing and moves nothing"
 }
 
 fn around_a_star(grip: F64) -> Outcome {
-  bouncing = Bouncing { ..usual, sticking_speed: 0.0, grip, swallowing_mass: 1e-4 }
+  bouncing = Bouncing { ..bouncy, grip, swallowing_mass: 1e-4 }
   bodies = [
-    Body { ..rock(0, 1.0, 0.0), radius: 0.005 },
-    Body { ..rock(1, 3e-6, 1.0), radius: 0.001, velocity: xy(0.0, tau) },
-    Body { ..rock(2, 1e-6, -1.0), radius: 0.001, velocity: xy(0.0, tau) },
+    Body { ..rock(0, x: 0.0), radius: 0.005 },
+    Body { ..rock(1, x: 1.0, mass: 3e-6), radius: 0.001, velocity: xy(0.0, tau) },
+    Body { ..rock(2, x: -1.0, mass: 1e-6), radius: 0.001, velocity: xy(0.0, tau) },
   ]
 
   run(Settings { gravity: tau * tau, step: 0.005, bouncing }, bodies, 0.3)

@@ -3,13 +3,10 @@
 import random { Rng }
 import vectors { vec3 }
 import /physics/matter { Body, Vector }
-import /physics/samples { disk, momentum }
+import /physics/samples { bouncy, disk, momentum, orbiting }
 import /physics/setup { Bouncing, Settings }
 import /rubble { Simulation }
 import ./draws { extreme_number, extreme_vector }
-
-const usual = Settings { gravity: 1.0, step: 0.03 }
-const bouncy = Bouncing { restitution: 0.5, sticking_speed: 0.0, grip: 1.0, swallowing_mass: 1e50 }
 
 fn touches(a: Body, b: Body) -> Bool {
   (a.position - b.position).length() <= (a.radius + b.radius) * (1.0 + 2e-9)
@@ -17,7 +14,7 @@ fn touches(a: Body, b: Body) -> Bool {
 
 test "the mergers account for every body, and all the mass and momentum" (seed: u32) {
   bodies = disk(seed, 80, 0.01, 0.025)
-  var simulation = Simulation.new(usual, bodies), time = 0.0
+  var simulation = Simulation.new(orbiting, bodies), time = 0.0
   var masses = Map.of(bodies, body => (body.id, body.mass))
   simulation.advance(1.5, merger => {
     expect time <= merger.time <= 1.5
@@ -41,7 +38,7 @@ test "the mergers account for every body, and all the mass and momentum" (seed: 
 
 test "a bouncing disk keeps its momentum, and its mergers account for every body" {
   bodies = disk(each(0..20), 80, 2e-4, 0.05)
-  var simulation = Simulation.new(Settings { ..usual, bouncing: bouncy }, bodies), bounces = 0
+  var simulation = Simulation.new(Settings { ..orbiting, bouncing: bouncy }, bodies), bounces = 0
   var masses = Map.of(bodies, body => (body.id, body.mass))
   simulation.advance_with_bounces(1.5, collision => match collision {
     :bounce(bounce) => {
@@ -75,13 +72,13 @@ fn energy(bodies: [Body]) -> F64 {
 
 test "a heavy disk of small rocks keeps its energy through its close passes" {
   bodies = disk(each(1, 2), 100, 0.01, 1e-7)
-  var simulation = Simulation.new(Settings { ..usual, opening_angle: each(0.0, 0.7) }, bodies)
+  var simulation = Simulation.new(Settings { ..orbiting, opening_angle: each(0.0, 0.7) }, bodies)
   simulation.advance(20.0, _ => panic("a merger would turn energy into heat"))
   expect (energy(simulation.bodies()) / energy(bodies)).is_near(1.0, 1e-4)
 }
 
 test "a run that's saved and resumed goes on exactly as it would have" {
-  (settings, mass) = each((usual, 0.01), (Settings { ..usual, bouncing: bouncy }, 1e-5))
+  (settings, mass) = each((orbiting, 0.01), (Settings { ..orbiting, bouncing: bouncy }, 1e-5))
   var original = Simulation.new(settings, disk(5, 150, mass, 0.01))
   original.advance(0.9, _ => {})
   var resumed = Simulation.new(settings, original.bodies())
@@ -94,9 +91,12 @@ test "a run in meters and kilograms is the same as one in the star's own units" 
   // Powers of two near an AU, a solar mass and a year over 2π, so that converting doesn't round.
   (meters, kilograms, seconds) = (F64(2).powi(37), F64(2).powi(101), F64(2).powi(22))
   bodies = disk(6, 100, 0.01, 0.01)
-  var plain = Simulation.new(usual, bodies)
+  var plain = Simulation.new(orbiting, bodies)
   var metric = Simulation.new(
-    Settings { gravity: meters.powi(3) / kilograms / seconds.powi(2), step: usual.step * seconds },
+    Settings {
+      gravity: meters.powi(3) / kilograms / seconds.powi(2),
+      step: orbiting.step * seconds,
+    },
     bodies.map(body => Body {
       id: body.id,
       mass: body.mass * kilograms,

@@ -7,13 +7,13 @@ import /physics/collisions { Collision }
 import /physics/exact { comes_within, size_of }
 import /physics/matter { Body, Vector }
 import /physics/merging { Merger }
-import /physics/samples { ball, xy }
+import /physics/samples { ball, bouncy, coasting, xy }
 import /physics/setup { Bouncing, Settings }
 import /rubble { Simulation }
 import ./draws { uniform_vector }
 
 fn mergers_in(bodies: [Body], duration: F64, step: F64 = 1.0) -> List<Merger> {
-  var simulation = Simulation.new(Settings { gravity: 0.0, step }, bodies), mergers = List<Merger>()
+  var simulation = Simulation.new(coasting(step: step), bodies), mergers = List<Merger>()
   simulation.advance(duration, merger => mergers.push(merger))
   mergers
 }
@@ -130,8 +130,8 @@ test "with any gravity, only bodies that touch merge, and a step leaves none tou
   }
 }
 
-fn bouncy(restitution: F64) -> Bouncing {
-  Bouncing { restitution, sticking_speed: 0.0, grip: 1.0, swallowing_mass: 1e50 }
+fn any_bouncing(edit rng: Rng, restitutions: [F64; 3] = [0.0, 0.5, 1.0]) -> Bouncing {
+  Bouncing { ..bouncy, restitution: restitutions[rng.below(3)] }
 }
 
 // Expects no pair to touch, or to sink deeper if they already overlap.
@@ -148,7 +148,7 @@ fn expect_no_sinking(sightings: [Sighting], from: F64, to: F64, duration: F64) {
 
 test "with bouncing on, bodies collide only if they touch, and none passes through" (seed: u32) {
   var rng = random.new(seed)
-  (step, bouncing) = (power_of_ten(edit rng, -49, 49), bouncy([0.0, 0.5, 1.0][rng.below(3)]))
+  (step, bouncing) = (power_of_ten(edit rng, -49, 49), any_bouncing(edit rng))
   (bodies, duration) = (any_huddle(edit rng, step), 3.0 * step)
   var simulation =
     Simulation.new(Settings { gravity: 0.0, step, max_checks: 3000, bouncing }, bodies)
@@ -177,7 +177,7 @@ test "rounding never makes one bounce several, even in a run that's resumed" (se
   for _ in 0..20 {
     // They touch at about time 1, which is the end of a step for all but the last of these.
     step = [1.0, 0.25, 0.3][rng.below(3)]
-    settings = Settings { gravity: 0.0, step, bouncing: bouncy([0.0, 1e-17, 0.5][rng.below(3)]) }
+    settings = coasting(any_bouncing(edit rng, [0.0, 1e-17, 0.5]), step)
     normal = uniform_vector(edit rng).normalize_or_zero()
     aside = normal.cross(uniform_vector(edit rng)).normalize_or_zero()
     velocity = (normal + aside * [1e-3, 1.0, 10.0][rng.below(3)]) * [1e-2, 1.0, 1e6][rng.below(3)]
@@ -226,7 +226,7 @@ test "with gravity on, a pair that overlaps merges or gets away, and never rattl
   for _ in 0..10 {
     (gravity, size) = (power_of_ten(edit rng, -20, 20), power_of_ten(edit rng, -15, 15))
     step = (size.powi(3) / gravity).sqrt() * power_of_ten(edit rng, -3, 0)
-    bouncing = bouncy([0.0, 0.5, 1.0][rng.below(3)])
+    bouncing = any_bouncing(edit rng)
     pair = any_overlap(edit rng, gravity, size, 2.0 * rng.float())
     var simulation = Simulation.new(Settings { gravity, step, bouncing }, pair), bounces = 0
     simulation.advance_with_bounces(10.0 * step, collision => {
@@ -248,8 +248,7 @@ test "with gravity on, a pair that overlaps merges or gets away, and never rattl
 test "a bullet hits once at any speed, and bounces unless rounding hides where it hit" {
   (speed, aim, time) = (F64(10).powi(each(2..=40)), each(0.0, 1.2), each(0.25, 0.3, 0.7, 1.0))
   bodies = [ball(1, xy(-speed * time, aim), xy(speed, 0.0)), ball(2, xy(-1.0, 0.0))]
-  var simulation =
-    Simulation.new(Settings { gravity: 0.0, step: 1.0, bouncing: bouncy(0.5) }, bodies)
+  var simulation = Simulation.new(coasting(bouncy), bodies)
   var heard = List<Collision>()
   simulation.advance_with_bounces(2.0, collision => heard.push(collision))
   expect heard.size == mergers_in(bodies, 2.0).size

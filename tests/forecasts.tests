@@ -6,7 +6,8 @@ import /physics/samples { xy }
 import /physics/setup { Settings }
 import /rubble { Simulation }
 
-fn speck(id: Int, position: Vector, velocity: Vector = xy(0.0, 0.0)) -> Body {
+// Returns a body that's too light to pull on another.
+fn tracer(id: Int, position: Vector, velocity: Vector = xy(0.0, 0.0)) -> Body {
   Body { id, mass: 1e-20, radius: 1e-4, position, velocity }
 }
 
@@ -20,14 +21,14 @@ const halfway_aside = intruder_mass / (intruder_distance * intruder_distance) / 
 // through the second step. Only a run with enough bystanders makes guesses.
 fn times_of_hits(side: Vector, aim: F64, bystanders: Size) -> List<F64> {
   across = vec3(side.y, side.z, side.x)
-  intruder = speck(3, side * intruder_distance - across * 1e3, across * 1e3)
+  intruder = tracer(3, side * intruder_distance - across * 1e3, across * 1e3)
   bodies: List<Body> = [
-    speck(1, Vector.zero()),
-    speck(2, side * aim + across * 150.0, across * -100.0),
+    tracer(1, Vector.zero()),
+    tracer(2, side * aim + across * 150.0, across * -100.0),
     Body { ..intruder, mass: intruder_mass },
   ]
 
-  crowd = List.filled_by(bystanders, i => speck(10 + i, vec3(F64(i), 50.0, 50.0)))
+  crowd = List.filled_by(bystanders, i => tracer(10 + i, vec3(F64(i), 50.0, 50.0)))
   var simulation = Simulation.new(Settings { gravity: 1.0, step: 1.0 }, bodies + crowd)
   var times = List<F64>()
   simulation.advance(3.0, merger => {

@@ -3,15 +3,11 @@
 import math { tau }
 import /physics/collisions { Collision }
 import /physics/matter { Body }
-import /physics/samples { ball, xy }
+import /physics/samples { ball, coasting, rock, sticky, xy }
 import /physics/setup { Bouncing, Settings }
 import /rubble { Ending, Reply, Simulation }
 
-const coasting = Settings { gravity: 0.0, step: 1.0 }
-const bouncing = Bouncing { restitution: 0.5, sticking_speed: 1.0, grip: 1.0, swallowing_mass: 9.0 }
-
-// Returns a body on the x axis, whose mass and radius are 1.
-fn rock(id: Int, x: F64, speed: F64 = 0.0) -> Body { ball(id, xy(x, 0.0), xy(speed, 0.0)) }
+const swallowing = Bouncing { ..sticky, swallowing_mass: 9.0 }
 
 data Call { heard: List<Collision>, ending: Ending }
 
@@ -35,13 +31,16 @@ fn are_at(bodies: [Body], places: [F64]) -> Bool {
   bodies.map(body => body.position.x.to_fixed(9)) == places.map(x => x.to_fixed(9))
 }
 
-fn chase() -> Simulation { Simulation.new(coasting, [rock(1, 0.0, 4.0), rock(2, 12.0)]) }
+fn chase() -> Simulation {
+  Simulation.new(coasting(), [rock(1, x: 0.0, speed: 4.0), rock(2, x: 12.0)])
+}
 
 test "a run pauses at the end of a merger's step, and goes on from there" {
   var simulation = chase()
   call = advance(edit simulation, 10.0)
   expect call.paused_at(2.5) and call.heard is [:merger(_)] and simulation.time() == 3.0
-  expect simulation.bodies() == [Body { ..rock(1, 12.0, 2.0), mass: 2.0, radius: F64(2).cbrt() }]
+  expect simulation.bodies()
+    == [Body { ..rock(1, x: 12.0, speed: 2.0), mass: 2.0, radius: F64(2).cbrt() }]
   expect advance(edit simulation, 1.0).is_quiet()
   expect simulation.time() == 4.0 and are_at(simulation.bodies(), [14.0])
 }
@@ -62,8 +61,8 @@ test "a pause in the last step is still a pause, and drops the difference that's
 }
 
 fn knock_on(step: F64) -> Simulation {
-  bodies = [rock(1, 0.0, 1000.0), rock(2, 252.0), Body { ..rock(3, 629.0), mass: 9.0 }]
-  Simulation.new(Settings { ..coasting, step, bouncing }, bodies)
+  bodies = [rock(1, x: 0.0, speed: 1000.0), rock(2, x: 252.0), rock(3, x: 629.0, mass: 9.0)]
+  Simulation.new(coasting(swallowing, step), bodies)
 }
 
 test "a run pauses for a bounce and then a merger, and goes on in either other way" {
@@ -97,7 +96,8 @@ test "a callback that pauses only for mergers hears of a bounce on the way" {
 }
 
 test "bodies that overlap at the start pause the run after its first step" {
-  var simulation = Simulation.new(coasting, [rock(1, 0.0, 2.0), rock(2, 1.0, 2.0)])
+  var simulation =
+    Simulation.new(coasting(), [rock(1, x: 0.0, speed: 2.0), rock(2, x: 1.0, speed: 2.0)])
   expect advance(edit simulation, 0.0).is_quiet()
   expect advance(edit simulation, 5.0).paused_at(0.0)
   expect simulation.time() == 1.0 and are_at(simulation.bodies(), [2.5])
@@ -114,9 +114,9 @@ test "a bad duration after a pause is refused, and changes nothing" {
 test "planets that pause as they merge around a star end just where they would have" {
   settings = Settings { gravity: tau * tau, step: 0.005 }
   bodies = [
-    Body { ..rock(0, 0.0), radius: 0.005 },
-    Body { ..rock(1, 1.0), mass: 3e-6, radius: 0.001, velocity: xy(0.0, tau) },
-    Body { ..rock(2, -1.0), mass: 1e-6, radius: 0.001, velocity: xy(0.0, tau) },
+    Body { ..rock(0, x: 0.0), radius: 0.005 },
+    Body { ..rock(1, x: 1.0), mass: 3e-6, radius: 0.001, velocity: xy(0.0, tau) },
+    Body { ..rock(2, x: -1.0), mass: 1e-6, radius: 0.001, velocity: xy(0.0, tau) },
   ]
 
   var paused = Simulation.new(settings, bodies), unbroken = Simulation.new(settings, bodies)
@@ -136,10 +136,13 @@ test "planets that pause as they merge around a star end just where they would h
 fn paused_in_a_busy_step() -> Simulation {
   var bodies = List<Body>()
   for i, gap in [1.0, 2.0, 2.0, 6.0] {
-    bodies += [rock(2 * i, 100.0 * F64(i), 4.0), rock(2 * i + 1, 100.0 * F64(i) + 2.0 + gap)]
+    bodies += [
+      rock(2 * i, x: 100.0 * F64(i), speed: 4.0),
+      rock(2 * i + 1, x: 100.0 * F64(i) + 2.0 + gap),
+    ]
   }
 
-  var simulation = Simulation.new(coasting, bodies)
+  var simulation = Simulation.new(coasting(), bodies)
   expect advance(edit simulation, 10.0).paused_at(0.25)
   expect simulation.time() == 1.0 and simulation.bodies().size == 5
   simulation
@@ -171,8 +174,8 @@ test "either other way hears of waiting collisions too, even after a bad duratio
 }
 
 test "a call that only reports mergers passes over a bounce that's waiting" {
-  bodies = [rock(1, 0.0), rock(2, 1.0), rock(3, 50.0, 8.0), rock(4, 56.0)]
-  var simulation = Simulation.new(Settings { ..coasting, bouncing }, bodies)
+  bodies = [rock(1, x: 0.0), rock(2, x: 1.0), rock(3, x: 50.0, speed: 8.0), rock(4, x: 56.0)]
+  var simulation = Simulation.new(coasting(swallowing), bodies)
   expect advance(edit simulation, 1.0).paused_at(0.0)
   is_passed_over = each(false, true)
   if is_passed_over { simulation.advance(0.0, _ => panic("it reported")) }
@@ -183,14 +186,14 @@ test "a call that only reports mergers passes over a bounce that's waiting" {
 test "waiting collisions are heard even if the next step is too long" {
   // Two pairs merge in the first step, and a bounce in the second is one check too many.
   bodies = [
-    rock(1, 0.0),
-    rock(2, 1.0),
-    rock(3, 50.0),
-    rock(4, 51.0),
-    rock(5, 92.0, 8.0),
-    rock(6, 106.0),
+    rock(1, x: 0.0),
+    rock(2, x: 1.0),
+    rock(3, x: 50.0),
+    rock(4, x: 51.0),
+    rock(5, x: 92.0, speed: 8.0),
+    rock(6, x: 106.0),
   ]
-  var simulation = Simulation.new(Settings { ..coasting, bouncing, max_checks: 65 }, bodies)
+  var simulation = Simulation.new(Settings { ..coasting(swallowing), max_checks: 65 }, bodies)
   var heard = 0
   expect advance(edit simulation, 5.0).paused_at(0.0)
   expect simulation.advance(5.0, _ => { heard += 1 }) fails :step_too_long(5, 6)

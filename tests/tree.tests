@@ -4,15 +4,13 @@ import random
 import vectors { vec3 }
 import /physics/direct { ForceError }
 import /physics/matter { Body }
-import /physics/samples { ball, disk, momentum, star, xy }
+import /physics/samples { ball, disk, momentum, orbiting, star, xy }
 import /physics/setup { Settings }
 import /rubble { Simulation }
 import ./draws { normal_vector }
 
-const usual = Settings { gravity: 1.0, step: 0.03 }
-
 fn error_at(opening_angle: F64, bodies: [Body]) -> ForceError {
-  Simulation.new(Settings { ..usual, opening_angle }, bodies).force_error()
+  Simulation.new(Settings { ..orbiting, opening_angle }, bodies).force_error()
 }
 
 test "an opening angle of 0 is direct summation" (seed: u32, count: u8) {
@@ -21,7 +19,7 @@ test "an opening angle of 0 is direct summation" (seed: u32, count: u8) {
 
 test "in a disk, the error is small, and shrinks with the opening angle" {
   bodies = disk(each(1, 2), 1500, 1e-4, 1e-4)
-  (coarse, fine) = (error_at(usual.opening_angle, bodies), error_at(0.25, bodies))
+  (coarse, fine) = (error_at(orbiting.opening_angle, bodies), error_at(0.25, bodies))
   expect 1e-4 < coarse.typical < 0.01 and coarse.typical < coarse.worst < 0.1
   expect 0.0 < fine.typical < coarse.typical / 5.0
 }
@@ -30,12 +28,12 @@ test "the error is small in a round cloud too, with a body far away" {
   var rng = random.new(3)
   var bodies = List.filled_by(1000, id => ball(id, normal_vector(edit rng) * 100.0))
   bodies.push(ball(-1, xy(1e12, 0.0)))
-  expect error_at(usual.opening_angle, bodies).typical < 0.01
+  expect error_at(orbiting.opening_angle, bodies).typical < 0.01
 }
 
 test "the check reports a wrong pull, however heavy the star is" {
   bodies = [Body { ..star(), mass: 1000.0 }, ball(1, xy(10.0, 0.0))]
-  error = direct.measure_error(bodies, Settings { ..usual, step: 1e-3 }, [
+  error = direct.measure_error(bodies, Settings { ..orbiting, step: 1e-3 }, [
     xy(0.01, 0.0),
     xy(-10.0, 0.001),
   ])
@@ -49,7 +47,7 @@ test "there's no error with one body, or none" {
 
 test "the tree doesn't push the whole system along" {
   bodies = disk(4, 300, 0.01, 1e-4)
-  var simulation = Simulation.new(usual, bodies)
+  var simulation = Simulation.new(orbiting, bodies)
   simulation.advance(0.6, _ => {})
   expect (momentum(simulation.bodies()) - momentum(bodies)).length() < 1e-16
 }
