@@ -7,21 +7,9 @@ import /physics/merging { Merger }
 import /physics/samples { ball, bouncy, coasting, rock, sticky, xy }
 import /physics/setup { Bouncing, Settings }
 import /rubble { Simulation }
+import ./reports { Report, advance, run }
 
 const elastic = Bouncing { ..bouncy, restitution: 1.0 }
-
-data Outcome { collisions: List<Collision>, bodies: List<Body> }
-
-fn advance(edit simulation: Simulation, duration: F64) -> Outcome {
-  var heard = List<Collision>()
-  simulation.advance_with_bounces(duration, collision => heard.push(collision))
-  Outcome { collisions: heard, bodies: simulation.bodies() }
-}
-
-fn run(settings: Settings, bodies: [Body], duration: F64 = 1.0) -> Outcome {
-  var simulation = Simulation.new(settings, bodies)
-  advance(edit simulation, duration)
-}
 
 fn head_on() -> List<Body> { [rock(1, x: 0.0, speed: 8.0, mass: 3.0), rock(2, x: 6.0)] }
 
@@ -30,12 +18,12 @@ fn after_head_on() -> List<Body> {
 }
 
 test "a head-on bounce is reported once, in order of id, even at the end of a step" {
-  outcome = run(coasting(sticky, step: each(1.0, 0.5)), each(head_on(), head_on().reversed()))
-  [:bounce(bounce)] = outcome.collisions else panic("there should be one bounce")
+  report = run(coasting(sticky, step: each(1.0, 0.5)), each(head_on(), head_on().reversed()))
+  [:bounce(bounce)] = report.collisions else panic("there should be one bounce")
   expect bounce.time == 0.5
   expect bounce.before == [rock(1, x: 4.0, speed: 8.0, mass: 3.0), rock(2, x: 6.0)]
   expect bounce.after == [rock(1, x: 4.0, speed: 5.0, mass: 3.0), rock(2, x: 6.0, speed: 9.0)]
-  expect outcome.bodies.sorted_by(body => body.id) == after_head_on()
+  expect report.bodies.sorted_by(body => body.id) == after_head_on()
 }
 
 test "a bounce at the end of a step isn't repeated by the other call, or by a new simulation" {
@@ -45,7 +33,7 @@ test "a bounce at the end of a step isn't repeated by the other call, or by a ne
     simulation = Simulation.new(coasting(sticky, step: 0.5), simulation.bodies())
   }
 
-  expect advance(edit simulation, 0.5) == Outcome { collisions: [], bodies: after_head_on() }
+  expect advance(edit simulation, 0.5) == Report { collisions: [], bodies: after_head_on() }
 }
 
 test "bodies bounce even if only mergers are reported" {
@@ -76,8 +64,8 @@ test "a glancing bounce keeps the speed across the line of centers" {
     each((0.5, xy(5.2, -3.6), xy(4.8, 3.6)), (0.0, xy(6.8, -2.4), xy(3.2, 2.4)))
   balls = [ball(1, xy(-9.0, -3.0), xy(10.0, 0.0)), ball(2, xy(0.0, 0.0))]
   bodies = balls.map(body => Body { ..body, radius: 2.5 })
-  outcome = run(coasting(Bouncing { ..sticky, restitution }), bodies)
-  [:bounce(bounce)] = outcome.collisions else panic("there should be one bounce")
+  report = run(coasting(Bouncing { ..sticky, restitution }), bodies)
+  [:bounce(bounce)] = report.collisions else panic("there should be one bounce")
   expect bounce.time.is_near(0.5, 1e-15)
   expect are_near(bounce.after[0].velocity, first) and are_near(bounce.after[1].velocity, second)
 }
@@ -85,23 +73,23 @@ test "a glancing bounce keeps the speed across the line of centers" {
 test "a fast graze goes on, and a slow one merges" {
   (speed, mergers) = each((1e3, 0), (1.0, 1))
   bodies = [ball(1, xy(-0.3 * speed, 2.0), xy(speed, 0.0)), ball(2, xy(0.0, 0.0))]
-  outcome = run(coasting(sticky), bodies)
-  expect outcome.collisions.size == mergers and outcome.bodies.size == 2 - mergers
+  report = run(coasting(sticky), bodies)
+  expect report.collisions.size == mergers and report.bodies.size == 2 - mergers
 }
 
 test "a body that's knocked into a distant third merges with it in the same step" {
   // A crowd takes another kind of search.
   crowd = List.filled_by(each(0, 100), i => ball(4 + i, xy(7.0 * F64(i), 9.0)))
   bodies = [rock(1, x: 0.0, speed: 1000.0), rock(2, x: 252.0), rock(3, x: 629.0, mass: 9.0)] + crowd
-  outcome = run(coasting(Bouncing { ..sticky, swallowing_mass: 9.0 }), bodies)
-  [:bounce(bounce), :merger(merger)] = outcome.collisions else panic("there should be one of each")
+  report = run(coasting(Bouncing { ..sticky, swallowing_mass: 9.0 }), bodies)
+  [:bounce(bounce), :merger(merger)] = report.collisions else panic("there should be one of each")
   expect bounce.time.is_near(0.25, 1e-15) and merger.time.is_near(0.75, 1e-15)
   expect bounce.after.map(body => (body.id, body.velocity.x)) == [(1, 250.0), (2, 750.0)]
   expect merger.parents.map(parent => parent.id) == [2, 3]
   expect (merger.child.id, merger.child.mass, merger.child.velocity.x) == (3, 10.0, 75.0)
   expect are_near(merger.child.position, xy(628.8, 0.0))
-  expect are_near(outcome.bodies[0].position, xy(437.5, 0.0))
-  expect are_near(outcome.bodies[1].position, xy(647.55, 0.0))
+  expect are_near(report.bodies[0].position, xy(437.5, 0.0))
+  expect are_near(report.bodies[1].position, xy(647.55, 0.0))
 }
 
 test "three that meet at once merge at any speed" {
@@ -111,7 +99,7 @@ test "three that meet at once merge at any speed" {
   expect merger.child == Body { ..rock(3, x: 0.5, speed: -2.0, mass: 4.0), radius: F64(3).cbrt() }
 }
 
-fn overlapping(speed: F64) -> Outcome {
+fn overlapping(speed: F64) -> Report {
   run(coasting(sticky), [rock(1, x: 0.0, speed: speed), rock(2, x: 1.0, speed: -speed)])
 }
 
@@ -128,28 +116,28 @@ fn attracting(step: F64 = 0.1, restitution: F64 = 0.5, grip: F64 = 1.0) -> Setti
   Settings { gravity: 1.0, step, bouncing }
 }
 
-fn deep_inside(distance: F64, speed: F64) -> Outcome {
+fn deep_inside(distance: F64, speed: F64) -> Report {
   run(attracting(), [rock(1, x: 0.0), ball(2, xy(distance, 0.0), xy(0.0, speed))])
 }
 
 test "a bound pair that starts deep inside each other merges at once, with no bounce" {
   distance = each(0.01, 0.001)
-  outcome = deep_inside(distance, 2.0)
-  expect outcome.collisions.size == 1
-  expect outcome.collisions is [:merger(merger)] and merger.time == 0.0
-  [child] = outcome.bodies else panic("they merged")
+  report = deep_inside(distance, 2.0)
+  expect report.collisions.size == 1
+  expect report.collisions is [:merger(merger)] and merger.time == 0.0
+  [child] = report.bodies else panic("they merged")
   expect child.id == 1 and child.mass == 2.0
   expect are_near(child.position, xy(distance / 2.0, 1.0))
     and are_near(child.velocity, xy(0.0, 1.0))
 }
 
 test "a pair that's fast enough gets away, even from deep inside each other" {
-  outcome = deep_inside(0.01, 30.0)
-  expect outcome.collisions.is_empty() and outcome.bodies.size == 2
+  report = deep_inside(0.01, 30.0)
+  expect report.collisions.is_empty() and report.bodies.size == 2
 }
 
 // Their escape speed is √2, and they need 2 to escape from where they are.
-fn parting_at(speed: F64, settings: Settings = attracting()) -> Outcome {
+fn parting_at(speed: F64, settings: Settings = attracting()) -> Report {
   run(settings, [rock(1, x: 0.0, speed: -speed / 2.0), rock(2, x: 1.0, speed: speed / 2.0)], 2.0)
 }
 
@@ -169,21 +157,21 @@ test "grip doesn't multiply the speed to escape from where they are" {
 
 test "an overlapping pair that's parting still feels its gravity, and merges once that slows it" {
   // Their limit is 3√2, which they've slowed to when they're 1.515 apart.
-  outcome = parting_at(4.4, attracting(step: 0.001, grip: 3.0))
-  [:merger(merger)] = outcome.collisions else panic("they should merge")
+  report = parting_at(4.4, attracting(step: 0.001, grip: 3.0))
+  [:merger(merger)] = report.collisions else panic("they should merge")
   expect (merger.parents[1].position.x - merger.parents[0].position.x).is_near(1.515, 0.01)
 }
 
 test "a bound pair that's parting merges at once, though it's over its escape speed" {
   settings = attracting(step: each(0.1, 1.0), restitution: 1.0)
-  outcome = run(settings, [rock(1, x: 0.0, speed: -1.0), rock(2, x: 0.5, speed: 1.0)])
-  expect outcome.collisions is [:merger(merger)] and merger.time == 0.0
+  report = run(settings, [rock(1, x: 0.0, speed: -1.0), rock(2, x: 0.5, speed: 1.0)])
+  expect report.collisions is [:merger(merger)] and merger.time == 0.0
 }
 
 test "a child that grows into a fast neighbor bounces off it, just after its merger" {
   bodies = [rock(1, x: -1.0), rock(2, x: 1.0), ball(3, xy(0.0, 2.0), xy(0.0, -6.0))]
-  outcome = run(coasting(sticky), bodies)
-  [:merger(merger), :bounce(bounce)] = outcome.collisions else panic("there should be one of each")
+  report = run(coasting(sticky), bodies)
+  [:merger(merger), :bounce(bounce)] = report.collisions else panic("there should be one of each")
   expect bounce.time == 0.0 and bounce.before == [merger.child, bodies[2]]
   expect bounce.after.map(body => body.velocity) == [xy(0.0, -3.0), xy(0.0, 0.0)]
 }
@@ -199,9 +187,9 @@ fn rattle() -> List<Body> {
 }
 
 test "a rock that rattles between two others counts out the digits of π" {
-  outcome = run(coasting(elastic), rattle())
-  expect outcome.collisions.size == 314 and outcome.collisions.all(found => found is :bounce(_))
-  expect outcome.bodies[1..].map(body => body.velocity.x.to_fixed(4)) == ["169.7313", "999.9986"]
+  report = run(coasting(elastic), rattle())
+  expect report.collisions.size == 314 and report.collisions.all(found => found is :bounce(_))
+  expect report.bodies[1..].map(body => body.velocity.x.to_fixed(4)) == ["169.7313", "999.9986"]
 }
 
 test "too much rattling fails the step, which reports nothing and moves nothing" {
@@ -212,7 +200,7 @@ test "too much rattling fails the step, which reports nothing and moves nothing"
   expect simulation.bodies() == rattle() and simulation.time() == 0.0
 }
 
-fn around_a_star(grip: F64) -> Outcome {
+fn around_a_star(grip: F64) -> Report {
   bouncing = Bouncing { ..bouncy, grip, swallowing_mass: 1e-4 }
   bodies = [
     Body { ..rock(0, x: 0.0), radius: 0.005 },
@@ -224,9 +212,9 @@ fn around_a_star(grip: F64) -> Outcome {
 }
 
 test "planets that meet head on around a star bounce or merge, by their grip" {
-  outcome = around_a_star(15.0)
-  [:bounce(bounce)] = outcome.collisions else panic("there should be one bounce")
-  expect bounce.time.is_near(0.25, 0.001) and outcome.bodies.size == 3
+  report = around_a_star(15.0)
+  [:bounce(bounce)] = report.collisions else panic("there should be one bounce")
+  expect bounce.time.is_near(0.25, 0.001) and report.bodies.size == 3
   expect (bounce.after[0].velocity.x / -1.57).is_near(1.0, 0.01)
   expect (bounce.after[1].velocity.x / -7.86).is_near(1.0, 0.01)
   expect around_a_star(17.0).collisions is [:merger(merger)] and merger.time == bounce.time

@@ -3,12 +3,10 @@
 import /physics/matter { Body, Vector }
 import /physics/samples { ball, planet, star, xy }
 import /physics/setup { Settings }
-import /rubble { Simulation }
+import ./reports
 
-fn run(bodies: [Body], step: F64, duration: F64) -> List<Body> {
-  var simulation = Simulation.new(Settings { gravity: 1.0, step }, bodies)
-  simulation.advance(duration, _ => {})
-  simulation.bodies()
+fn bodies_after(bodies: [Body], step: F64, duration: F64) -> List<Body> {
+  reports.run(Settings { gravity: 1.0, step }, bodies, duration, :mergers).bodies
 }
 
 const speed = 0.5
@@ -16,7 +14,8 @@ const start = 5000.0
 
 // Sends one ball past another from far away. It covers 50 radii in each step.
 fn fly_by(aim: F64, head_start: F64) -> List<Body> {
-  run([ball(1, xy(0.0, 0.0)), ball(2, xy(head_start - start, aim), xy(speed, 0.0))], 100.0, 2e4)
+  passer = ball(2, xy(head_start - start, aim), xy(speed, 0.0))
+  bodies_after([ball(1, xy(0.0, 0.0)), passer], 100.0, 2e4)
 }
 
 // The square of the speed that the two would have if they were infinitely far apart.
@@ -57,7 +56,7 @@ test "a body that's turned aside hits what's on its new path in that step, and n
     + List.filled_by(crowd, i => feather(4 + i, xy(F64(i).cos(), F64(i).sin()) * (200.0 + F64(i))))
   if each(false, true) { bodies.reverse() }
 
-  left = run(bodies, 1.0, 1.0).map(body => body.id)
+  left = bodies_after(bodies, 1.0, 1.0).map(body => body.id)
   expect left == bodies.map(body => body.id).filter(id => id != target.id)
 }
 
@@ -74,7 +73,7 @@ fn moon_after_four_laps(step: F64, star_mass: F64) -> Vector {
     velocity: host.velocity + xy(0.0, 0.16),
   }
 
-  bodies = run([Body { ..star(), mass: star_mass }, host, moon], step, 0.6)
+  bodies = bodies_after([Body { ..star(), mass: star_mass }, host, moon], step, 0.6)
   (bodies[2].position - bodies[1].position) / 0.004
 }
 
@@ -100,7 +99,7 @@ test "three bodies that are all close at once follow the figure-eight orbit" {
     ball(3, xy(0.0, 0.0), -velocity),
   ].map(body => Body { ..body, radius: 0.01 })
 
-  for i, body in run(bodies, period, period) {
+  for i, body in bodies_after(bodies, period, period) {
     expect (body.position - bodies[i].position).length() < 0.002
   }
 }

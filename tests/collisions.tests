@@ -2,36 +2,22 @@
 
 import random
 import vectors { vec3 }
-import /physics/collisions { Bounce }
+import /physics/collisions { Bounce, Collision }
 import /physics/matter { Body }
 import /physics/merging { Merger }
-import /physics/samples { ball, momentum, xy }
+import /physics/samples { ball, coasting, momentum, xy }
 import /physics/setup { Bouncing, Settings }
 import /rubble { Simulation }
 import ./draws { normal_vector }
+import ./reports { Report, run }
 
-data Outcome { mergers: List<Merger>, bounces: List<Bounce>, bodies: List<Body> }
-
-fn coast(bodies: [Body], step: F64 = 1.0, bouncing: Bouncing? = none) -> Outcome {
-  var simulation = Simulation.new(Settings { gravity: 0.0, step, bouncing }, bodies)
-  var mergers = List<Merger>(), bounces = List<Bounce>()
-  simulation.advance_with_bounces(1.0, collision => match collision {
-    :bounce(bounce) => bounces.push(bounce)
-    :merger(merger) => mergers.push(merger)
-  })
-
-  Outcome { mergers, bounces, bodies: simulation.bodies() }
-}
-
-fn Outcome.families(self) -> List<List<Int>> {
-  @mergers.map(merger => merger.parents.map(parent => parent.id))
-}
+fn coast(bodies: [Body]) -> Report { run(coasting(), bodies) }
 
 test "fast bodies that would cross between steps merge, at the moment they touch" {
-  outcome = coast([ball(1, xy(-501.0, 0.0), xy(2000.0, 0.0)), ball(2, xy(1.0, 0.0))])
-  expect outcome.families() == [[1, 2]]
-  expect outcome.mergers[0].time.is_near(0.25, 1e-15)
-  expect outcome.bodies[0].position.x.is_near(750.0, 1e-12)
+  report = coast([ball(1, xy(-501.0, 0.0), xy(2000.0, 0.0)), ball(2, xy(1.0, 0.0))])
+  expect report.families() == [[1, 2]]
+  expect report.mergers()[0].time.is_near(0.25, 1e-15)
+  expect report.bodies[0].position.x.is_near(750.0, 1e-12)
 }
 
 test "a graze merges, and a miss by a hair doesn't" {
@@ -42,7 +28,7 @@ test "a graze merges, and a miss by a hair doesn't" {
 
 test "paths that cross at different times don't merge" {
   crossing = [ball(1, xy(-20.0, 0.0), xy(100.0, 0.0)), ball(2, xy(0.0, -80.0), xy(0.0, 100.0))]
-  expect coast(crossing).mergers.is_empty()
+  expect coast(crossing).mergers().is_empty()
 }
 
 test "three that meet at once make one merger" {
@@ -76,26 +62,26 @@ test "a third body joins a merger across a gap of under a billionth, and no wide
 }
 
 test "a touch at the last moment of a step is merged in that step" {
-  outcome = coast([ball(1, xy(0.0, 0.0)), ball(2, xy(6.0, 0.0), xy(-4.0, 0.0))])
-  expect outcome.mergers.map(merger => merger.time) == [1.0]
+  report = coast([ball(1, xy(0.0, 0.0)), ball(2, xy(6.0, 0.0), xy(-4.0, 0.0))])
+  expect report.mergers().map(merger => merger.time) == [1.0]
 }
 
 test "a merged body hits what's on its new path, and misses what was on the old ones" {
-  outcome = coast([
+  report = coast([
     ball(1, xy(-10.0, 0.0), xy(100.0, 0.0)),
     ball(2, xy(0.0, -10.0), xy(0.0, 100.0)),
     ball(3, xy(60.0, 0.0)),
     ball(4, xy(30.0, 30.0)),
   ])
 
-  expect outcome.families() == [[1, 2], [1, 4]]
-  expect outcome.bodies.map(body => body.id) == [1, 3]
+  expect report.families() == [[1, 2], [1, 4]]
+  expect report.bodies.map(body => body.id) == [1, 3]
 }
 
 test "bodies that start out overlapping merge at once, even if they're parting or coincide" {
-  outcome = coast([ball(1, xy(0.0, 0.0)), ball(2, xy(1.5, 0.0), xy(50.0, 0.0))])
-  expect outcome.families() == [[1, 2]] and outcome.mergers[0].time == 0.0
-  expect coast(List.filled_by(40, id => ball(id, xy(3.0, 3.0)))).mergers[0].parents.size == 40
+  report = coast([ball(1, xy(0.0, 0.0)), ball(2, xy(1.5, 0.0), xy(50.0, 0.0))])
+  expect report.families() == [[1, 2]] and report.mergers()[0].time == 0.0
+  expect coast(List.filled_by(40, id => ball(id, xy(3.0, 3.0)))).mergers()[0].parents.size == 40
 }
 
 test "touches at the very end of a step, and the start of the next, are reported in order" {
@@ -106,7 +92,7 @@ test "touches at the very end of a step, and the start of the next, are reported
     [ball(2 * i, xy(0.0, y)), ball(2 * i + 1, xy(2.0 + speed * step * steps, y), xy(-speed, 0.0))]
   })
 
-  var simulation = Simulation.new(Settings { gravity: 0.0, step }, bodies), times = List<F64>()
+  var simulation = Simulation.new(coasting(step: step), bodies), times = List<F64>()
   simulation.advance(step * steps, merger => times.push(merger.time))
   expect times.all(time => time <= simulation.time())
   simulation.advance(step, merger => times.push(merger.time))
@@ -120,15 +106,15 @@ test "with no gravity there are no close passes, however heavy and near the bodi
     radius: 0.0,
   })
 
-  var simulation = Simulation.new(Settings { gravity: 0.0, step: 1.0, max_checks: 0 }, points)
+  var simulation = Simulation.new(Settings { ..coasting(), max_checks: 0 }, points)
   simulation.advance(1.0, _ => {})
   expect simulation.bodies() == points
 }
 
 // A slow model with no steps and no tree, which bounces the soonest pair, or merges them and all
 // that touch them, until time 1. The bodies are in order of id.
-fn model(start: [Body], bouncing: Bouncing?) -> Outcome {
-  var bodies = copy start, mergers = List<Merger>(), bounces = List<Bounce>(), now = 0.0
+fn model(start: [Body], bouncing: Bouncing?) -> Report {
+  var bodies = copy start, collisions = List<Collision>(), now = 0.0
   loop {
     var wait = 1.0 - now, pair: (Int, Int)? = none
     for j in 0..bodies.size {
@@ -142,9 +128,9 @@ fn model(start: [Body], bouncing: Bouncing?) -> Outcome {
 
     now += wait
     for edit body in bodies { body.position += body.velocity * wait }
-    (i, j) = pair else return Outcome { mergers, bounces, bodies }
+    (i, j) = pair else return Report { collisions, bodies }
     if leaving(bodies, i, j, bouncing) is some(after) {
-      bounces.push(Bounce { time: now, before: [bodies[i], bodies[j]], after })
+      collisions.push(:bounce(Bounce { time: now, before: [bodies[i], bodies[j]], after }))
       (bodies[i], bodies[j]) = (after[0], after[1])
       continue
     }
@@ -160,7 +146,7 @@ fn model(start: [Body], bouncing: Bouncing?) -> Outcome {
     }
 
     child.id = parents.sorted_by(parent => -parent.mass)[0].id
-    mergers.push(Merger { time: now, parents, child })
+    collisions.push(:merger(Merger { time: now, parents, child }))
     bodies = (bodies.filter(body => not ids.has(body.id)) + [child]).sorted_by(body => body.id)
   }
 }
@@ -208,6 +194,10 @@ fn time_to_touch(one: Body, other: Body) -> F64? {
   (-b - (b * b - a * c).sqrt()) / a
 }
 
+fn bouncing_ids(report: Report) -> List<List<Int>> {
+  report.bounces().map(bounce => bounce.after.map(body => body.id))
+}
+
 fn expect_crowd_to_match_model(seed: Int, step: F64, bouncing: Bouncing? = none) {
   var rng = random.new(seed)
   bodies = List.filled_by(64, id => {
@@ -216,15 +206,14 @@ fn expect_crowd_to_match_model(seed: Int, step: F64, bouncing: Bouncing? = none)
     Body { id, mass: 0.1 + rng.float(), radius: 0.2 + rng.float(), position, velocity }
   })
 
-  (found, expected) = (coast(bodies, step, bouncing), model(bodies, bouncing))
-  expect found.bounces.size == expected.bounces.size
-  for i, bounce in found.bounces {
-    expect bounce.after.map(body => body.id) == expected.bounces[i].after.map(body => body.id)
-    expect bounce.time.is_near(expected.bounces[i].time, 1e-9)
+  (found, expected) = (run(coasting(bouncing, step), bodies), model(bodies, bouncing))
+  expect found.collisions.size == expected.collisions.size
+  for i, collision in found.collisions {
+    expect collision.time().is_near(expected.collisions[i].time(), 1e-9)
   }
 
+  expect bouncing_ids(found) == bouncing_ids(expected)
   expect found.families() == expected.families()
-  for i, merger in found.mergers { expect merger.time.is_near(expected.mergers[i].time, 1e-9) }
   expect found.bodies.map(body => body.id) == expected.bodies.map(body => body.id)
 
   // After a chain of bounces, the last bit of a starting speed moves the model's own ending by

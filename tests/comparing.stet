@@ -9,8 +9,9 @@ import /physics/direct
 import /physics/matter { Body, Vector }
 import /physics/setup { Bouncing, Settings }
 import /rubble { Problem, Simulation }
-import ./plain/stepping { Run }
 import ./draws { extreme_number, extreme_vector, normal_vector }
+import ./plain/stepping { Run }
+import ./reports { Report, attempt }
 
 type Shape =
   | disk
@@ -106,8 +107,8 @@ type Difference = force_error | collisions | bodies | failure
 fn Trial.difference(self, calls: Size, steps_per_call: Size) -> Difference? {
   var fast = Simulation.new(@settings, @bodies), plain = Run.new(@settings, @bodies)
   for _ in 0..calls {
-    found = advance(edit fast, F64(steps_per_call) * @settings.step)
-    expected = advance_plainly(edit plain, steps_per_call)
+    found = attempt(edit fast, F64(steps_per_call) * @settings.step)
+    expected = attempt_plainly(edit plain, steps_per_call)
     if found.problem != expected.problem { return :failure }
     if found.collisions != expected.collisions { return :collisions }
     if found.bodies != expected.bodies { return :bodies }
@@ -117,31 +118,19 @@ fn Trial.difference(self, calls: Size, steps_per_call: Size) -> Difference? {
   if fast.force_error() != error { :force_error } else { none }
 }
 
-data Outcome { collisions: List<Collision> = [], problem: Problem? = none, bodies: List<Body> = [] }
-
-fn advance(edit simulation: Simulation, duration: F64) -> Outcome {
-  var outcome = Outcome {}
-  simulation.advance_with_bounces(duration, found => outcome.collisions.push(found)) catch e {
-    outcome.problem = e
-  }
-
-  outcome.bodies = simulation.bodies()
-  outcome
-}
-
-fn advance_plainly(edit run: Run, steps: Size) -> Outcome {
-  var outcome = Outcome {}
+fn attempt_plainly(edit run: Run, steps: Size) -> Report {
+  var report = Report {}
   for _ in 0..steps {
     collisions = run.take_step() catch e {
-      outcome.problem = Problem.step_too_long(min(e.ids.0, e.ids.1), max(e.ids.0, e.ids.1))
+      report.problem = Problem.step_too_long(min(e.ids.0, e.ids.1), max(e.ids.0, e.ids.1))
       break
     }
 
-    outcome.collisions.append(collisions)
+    report.collisions.append(collisions)
   }
 
-  outcome.bodies = run.bodies
-  outcome
+  report.bodies = run.bodies
+  report
 }
 
 fn main() -> u8 {

@@ -1,3 +1,6 @@
+import /physics/collisions { Collision }
+import ./reports { Way }
+
 type Count = Int where 0 <= it <= 90
 
 test "every answer is the plain version's, to the bit" (shape: Shape, count: Count, seed: u32) {
@@ -13,40 +16,14 @@ test "so it is with bouncing on" (shape: Shape, count: Count, seed: u32) {
   expect Trial.new(shape, count, seed).with_bouncing(seed).difference(2, 3) is none
 }
 
-// How a call advances. One that can pause first answers `go_on` so many times.
-type Way = mergers | bounces | pauses(Int)
-
 // The duration is in tenths of a step, and is refused if it's negative.
 data Call { way: Way, tenths: Int }
+
+fn Call.duration(self, step: F64) -> F64 { F64(@tenths) / 10.0 * step }
 
 fn any_call(edit rng: Rng) -> Call {
   ways: [Way; 6] = [:mergers, :bounces, :pauses(0), :pauses(0), :pauses(1), :pauses(3)]
   Call { way: ways[rng.below(6)], tenths: rng.below(27) - 1 }
-}
-
-data Seen { heard: List<Collision> = [], is_paused: Bool = false, problem: Problem? = none }
-
-fn Call.make(self, edit simulation: Simulation, step: F64) -> Seen {
-  var seen = Seen {}
-  duration = F64(@tenths) / 10.0 * step
-  {
-    match @way {
-      :mergers => simulation.advance(duration, merger => seen.heard.push(:merger(merger)))
-      :bounces => simulation.advance_with_bounces(duration, found => seen.heard.push(found))
-      :pauses(patience) => {
-        ending = simulation.advance_with_pauses(duration, found => {
-          seen.heard.push(found)
-          if seen.heard.size > patience { :pause } else { :go_on }
-        })
-
-        seen.is_paused = ending is :paused
-      }
-    }
-  } catch e {
-    seen.problem = e
-  }
-
-  seen
 }
 
 // A plain run that's worked out beforehand, with no pause. Calls only move along its record.
@@ -66,37 +43,39 @@ fn Replay.new(trial: Trial, steps: Size) -> Replay {
   var run = Run.new(trial.settings, trial.bodies)
   var replay = Replay { step: trial.settings.step, frames: [trial.bodies] }
   while replay.frames.size <= steps and replay.problem is none {
-    outcome = advance_plainly(edit run, 1)
-    for found in outcome.collisions { replay.collisions.push((replay.frames.size, found)) }
-    if outcome.problem is none { replay.frames.push(outcome.bodies) }
-    replay.problem = outcome.problem
+    report = attempt_plainly(edit run, 1)
+    for found in report.collisions { replay.collisions.push((replay.frames.size, found)) }
+    if report.problem is none { replay.frames.push(report.bodies) }
+    replay.problem = report.problem
   }
 
   replay
 }
 
-fn Replay.make(edit self, call: Call) -> Seen {
-  if call.tenths < 0 { return Seen { problem: Problem.bad_duration } }
-  @time_asked += F64(call.tenths) / 10.0 * @step
+fn Replay.attempt(edit self, call: Call) -> Report {
+  if call.tenths < 0 {
+    return Report { problem: Problem.bad_duration, bodies: @frames[@frame] }
+  }
+
+  @time_asked += call.duration(@step)
   goal = (@time_asked / @step).round().to_int() else panic("these runs are short")
-  var seen = Seen {}
+  var heard = List<Collision>()
   while @collisions.get(@next_collision) is some((frame, found)) and frame <= goal {
     @next_collision += 1
-    if found is :merger(_) or call.way is not :mergers { seen.heard.push(found) }
-    if call.way is :pauses(patience) and seen.heard.size > patience {
+    if found is :merger(_) or call.way is not :mergers { heard.push(found) }
+    if call.way is :pauses(patience) and heard.size > patience {
       @stop_at(frame)
-      return Seen { ..seen, is_paused: true }
+      return Report { collisions: heard, ending: :paused, bodies: @frames[@frame] }
     }
   }
 
-  if goal < @frames.size {
-    @frame = goal
-  } else {
+  if goal >= @frames.size {
     @stop_at(@frames.size - 1)
-    seen.problem = @problem
+    return Report { collisions: heard, problem: @problem, bodies: @frames[@frame] }
   }
 
-  seen
+  @frame = goal
+  Report { collisions: heard, bodies: @frames[@frame] }
 }
 
 fn Replay.stop_at(edit self, frame: Int) {
@@ -112,8 +91,7 @@ test "any mix of calls and pauses follows the plain run that never paused" (seed
   var simulation = Simulation.new(trial.settings, trial.bodies)
   var replay = Replay.new(trial, 3 * calls.size)
   for call in calls {
-    expect call.make(edit simulation, replay.step) == replay.make(call)
+    expect attempt(edit simulation, call.duration(replay.step), call.way) == replay.attempt(call)
     expect simulation.time() == F64(replay.frame) * replay.step
-    expect simulation.bodies() == replay.frames[replay.frame]
   }
 }

@@ -11,11 +11,10 @@ import /physics/samples { ball, bouncy, coasting, xy }
 import /physics/setup { Bouncing, Settings }
 import /rubble { Simulation }
 import ./draws { uniform_vector }
+import ./reports { advance, run }
 
 fn mergers_in(bodies: [Body], duration: F64, step: F64 = 1.0) -> List<Merger> {
-  var simulation = Simulation.new(coasting(step: step), bodies), mergers = List<Merger>()
-  simulation.advance(duration, merger => mergers.push(merger))
-  mergers
+  run(coasting(step: step), bodies, duration, :mergers).mergers()
 }
 
 test "bodies that are almost touching don't merge, however slowly they close" {
@@ -190,7 +189,7 @@ test "rounding never makes one bounce several, even in a run that's resumed" (se
 
     var simulation = Simulation.new(settings, bodies), heard = List<Collision>()
     for _ in 0..8 {
-      simulation.advance_with_bounces(step, collision => heard.push(collision))
+      heard.append(advance(edit simulation, step).collisions)
       simulation = Simulation.new(settings, simulation.bodies())
     }
 
@@ -248,9 +247,7 @@ test "with gravity on, a pair that overlaps merges or gets away, and never rattl
 test "a bullet hits once at any speed, and bounces unless rounding hides where it hit" {
   (speed, aim, time) = (F64(10).powi(each(2..=40)), each(0.0, 1.2), each(0.25, 0.3, 0.7, 1.0))
   bodies = [ball(1, xy(-speed * time, aim), xy(speed, 0.0)), ball(2, xy(-1.0, 0.0))]
-  var simulation = Simulation.new(coasting(bouncy), bodies)
-  var heard = List<Collision>()
-  simulation.advance_with_bounces(2.0, collision => heard.push(collision))
+  heard = run(coasting(bouncy), bodies, 2.0).collisions
   expect heard.size == mergers_in(bodies, 2.0).size
   if speed <= 1e15 { expect heard is [:bounce(_)] }
 }
