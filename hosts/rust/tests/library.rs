@@ -1,6 +1,6 @@
 //! Calls the built library as a simulator would, at full size.
 use nursery::{orbit, scatter, Families, EARTH_MASS, GRAVITY, SUN};
-use std::{collections::HashMap, process::Command, thread};
+use std::{collections::HashMap, thread};
 use stet_rubble::{
     stet, Body, Bouncing, Collision, Ending, Problem, Quantity, Reply, Settings, Simulation, Vector,
 };
@@ -9,11 +9,20 @@ fn start(bodies: &[Body]) -> Result<Simulation, stet::Error<Problem>> {
     Simulation::new(&Settings::with_defaults(GRAVITY, 1.0 / 200.0), bodies)
 }
 
-/// Returns the total mass, and then the momentum along each axis.
-fn totals(bodies: &[Body]) -> [f64; 4] {
-    let sum = |of: fn(&Body) -> f64| bodies.iter().map(|body| body.mass * of(body)).sum();
-    [sum(|_| 1.0), sum(|b| b.velocity.x), sum(|b| b.velocity.y), sum(|b| b.velocity.z)]
+const ELASTIC: Bouncing =
+    Bouncing { restitution: 1.0, sticking_speed: 0.0, grip: 1.0, swallowing_mass: 1e50 };
+
+/// Starts a light rock between two that are too heavy for it to move.
+fn rattle(bouncing: Bouncing, speed: f64) -> Result<Simulation, stet::Error<Problem>> {
+    let along = |x| Vector { x, y: 0.0, z: 0.0 };
+    let rock =
+        |id, mass, x, v| Body { id, mass, radius: 1.0, position: along(x), velocity: along(v) };
+    let bodies = [rock(1, 1e40, -3.0, 0.0), rock(2, 1.0, 0.0, speed), rock(3, 1e40, 3.0, 0.0)];
+    let settings = Settings { bouncing: Some(bouncing), ..Settings::with_defaults(0.0, 1.0) };
+    Simulation::new(&settings, &bodies)
 }
+
+// Starting a run
 
 #[test]
 fn bodies_come_back_as_they_were_given() {
@@ -29,6 +38,16 @@ fn a_bad_body_is_refused_with_a_reason() {
     assert_eq!(problem, Problem::BadBody { id: 0, quantity: Quantity::Mass });
     assert_eq!(problem.to_string(), "body 0's mass must be from 1e-50 to 1e+50");
 }
+
+#[test]
+fn a_bad_grip_is_refused_with_a_reason() {
+    let Err(stet::Error::Failed(problem)) = rattle(Bouncing { grip: 0.5, ..ELASTIC }, 1.0) else {
+        panic!("the grip wasn't refused");
+    };
+    assert_eq!(problem.to_string(), "the grip must be from 1 to 1e+50");
+}
+
+// Long runs and full disks
 
 #[test]
 fn a_lone_planet_keeps_its_orbit_for_five_thousand_laps() {
@@ -57,6 +76,12 @@ fn a_lone_planet_keeps_its_orbit_for_five_thousand_laps() {
     }
 }
 
+/// Returns the total mass, and then the momentum along each axis.
+fn totals(bodies: &[Body]) -> [f64; 4] {
+    let sum = |of: fn(&Body) -> f64| bodies.iter().map(|body| body.mass * of(body)).sum();
+    [sum(|_| 1.0), sum(|b| b.velocity.x), sum(|b| b.velocity.y), sum(|b| b.velocity.z)]
+}
+
 #[test]
 fn five_thousand_rocks_keep_their_mass_momentum_and_ancestors() {
     let bodies = scatter(5000, 500.0);
@@ -76,69 +101,6 @@ fn five_thousand_rocks_keep_their_mass_momentum_and_ancestors() {
     assert!((after[0] - before[0]).abs() < 1e-12);
     assert!((1..4).all(|axis| (after[axis] - before[axis]).abs() < 1e-17));
     assert!(simulation.force_error().unwrap().typical < 0.01);
-}
-
-#[test]
-fn runs_on_several_threads_at_once_agree_to_the_bit() {
-    let run = || {
-        let mut simulation = start(&scatter(2000, 500.0)).unwrap();
-        simulation.advance(0.25, |_| Ok(())).unwrap();
-        simulation.bodies().unwrap()
-    };
-    let on_one_core = stet::Limits::new().loop_threads(1).run(run);
-    for thread in [(); 3].map(|_| thread::spawn(run)) {
-        assert_eq!(thread.join().unwrap(), on_one_core);
-    }
-}
-
-#[test]
-fn an_error_from_the_callback_comes_back_and_closes_the_simulation() {
-    let mut simulation = start(&[SUN, Body { id: 1, ..SUN }]).unwrap();
-    let Err(stet::Error::Call(error)) = simulation.advance(1.0, |_| Err("no paper".into())) else {
-        panic!("the error was lost");
-    };
-    assert!(error.handles_closed);
-    assert_eq!(error.cause.unwrap().to_string(), "no paper");
-}
-
-#[test]
-fn a_step_in_the_wrong_units_fails() {
-    let year_in_seconds = 3.156e7;
-    let settings = Settings::with_defaults(GRAVITY, year_in_seconds / 200.0);
-    for rocks in [1, 1000] {
-        let mut simulation = Simulation::new(&settings, &scatter(rocks, 1.0)).unwrap();
-        let outcome = simulation.advance(year_in_seconds, |_| Ok(()));
-        assert!(matches!(outcome, Err(stet::Error::Failed(Problem::StepTooLong(..)))));
-    }
-}
-
-#[test]
-fn the_demo_draws_a_family_tree() {
-    let output = Command::new(env!("CARGO_BIN_EXE_nursery")).args(["300", "20"]).output().unwrap();
-    assert!(output.status.success());
-    assert!(String::from_utf8(output.stdout).unwrap().contains("└─ #"));
-}
-
-#[test]
-fn the_demo_counts_a_stirred_disks_bounces() {
-    let mut demo = Command::new(env!("CARGO_BIN_EXE_nursery"));
-    let output = demo.args(["--bounce", "--stir", "1000", "20"]).output().unwrap();
-    let text = String::from_utf8(output.stdout).unwrap();
-    let count = text.lines().find_map(|line| line.strip_prefix("bounces: ")).unwrap();
-    assert!(count.parse::<u64>().unwrap() > 0);
-}
-
-const ELASTIC: Bouncing =
-    Bouncing { restitution: 1.0, sticking_speed: 0.0, grip: 1.0, swallowing_mass: 1e50 };
-
-/// Starts a light rock between two that are too heavy for it to move.
-fn rattle(bouncing: Bouncing, speed: f64) -> Result<Simulation, stet::Error<Problem>> {
-    let along = |x| Vector { x, y: 0.0, z: 0.0 };
-    let rock =
-        |id, mass, x, v| Body { id, mass, radius: 1.0, position: along(x), velocity: along(v) };
-    let bodies = [rock(1, 1e40, -3.0, 0.0), rock(2, 1.0, 0.0, speed), rock(3, 1e40, 3.0, 0.0)];
-    let settings = Settings { bouncing: Some(bouncing), ..Settings::with_defaults(0.0, 1.0) };
-    Simulation::new(&settings, &bodies)
 }
 
 #[test]
@@ -164,47 +126,19 @@ fn no_pair_in_a_calm_disk_bounces_more_than_ten_times_in_ten_steps() {
 }
 
 #[test]
-fn a_bad_grip_is_refused_with_a_reason() {
-    let Err(stet::Error::Failed(problem)) = rattle(Bouncing { grip: 0.5, ..ELASTIC }, 1.0) else {
-        panic!("the grip wasn't refused");
+fn runs_on_several_threads_at_once_agree_to_the_bit() {
+    let run = || {
+        let mut simulation = start(&scatter(2000, 500.0)).unwrap();
+        simulation.advance(0.25, |_| Ok(())).unwrap();
+        simulation.bodies().unwrap()
     };
-    assert_eq!(problem.to_string(), "the grip must be from 1 to 1e+50");
-}
-
-#[test]
-fn an_error_on_hearing_of_a_bounce_comes_back_and_closes_the_simulation() {
-    let outcome = rattle(ELASTIC, 10.0).unwrap().advance_with_bounces(1.0, |collision| {
-        assert!(matches!(collision, Collision::Bounce(_)));
-        Err("no paper".into())
-    });
-    let Err(stet::Error::Call(error)) = outcome else { panic!("the error was lost") };
-    assert!(error.handles_closed);
-    assert_eq!(error.cause.unwrap().to_string(), "no paper");
-}
-
-#[test]
-fn endless_rattling_fails_without_filling_memory() {
-    let outcome = stet::Limits::new().memory(300 << 20).run(|| {
-        rattle(ELASTIC, 1e15).unwrap().advance_with_bounces(1.0, |_| panic!("it reported"))
-    });
-    assert!(matches!(outcome, Err(stet::Error::Failed(Problem::StepTooLong(..)))), "{outcome:?}");
-}
-
-#[test]
-fn an_error_in_place_of_a_pause_comes_back_and_closes_the_simulation() {
-    // After a pause, the error is for a bounce that was waiting, before any step is taken.
-    for has_paused in [false, true] {
-        let mut simulation = rattle(ELASTIC, 10.0).unwrap();
-        if has_paused {
-            let ending = simulation.advance_with_pauses(1.0, |_| Ok(Reply::Pause)).unwrap();
-            assert_eq!(ending, Ending::Paused);
-        }
-        let outcome = simulation.advance_with_pauses(1.0, |_| Err("no paper".into()));
-        let Err(stet::Error::Call(error)) = outcome else { panic!("the error was lost") };
-        assert!(error.handles_closed && simulation.time().is_err());
-        assert_eq!(error.cause.unwrap().to_string(), "no paper");
+    let on_one_core = stet::Limits::new().loop_threads(1).run(run);
+    for thread in [(); 3].map(|_| thread::spawn(run)) {
+        assert_eq!(thread.join().unwrap(), on_one_core);
     }
 }
+
+// Pausing
 
 /// Pauses at every collision until the given time, and returns them all.
 fn pause_at_each(simulation: &mut Simulation, end: f64) -> Vec<Collision> {
@@ -248,4 +182,49 @@ fn a_step_that_has_been_reported_leaves_its_memory_to_the_next() {
         simulation.advance(2.0, |_| panic!("they merged"))
     });
     assert!(outcome.is_ok(), "{outcome:?}");
+}
+
+// Calls that fail
+
+#[test]
+fn a_step_in_the_wrong_units_fails() {
+    let year_in_seconds = 3.156e7;
+    let settings = Settings::with_defaults(GRAVITY, year_in_seconds / 200.0);
+    for rocks in [1, 1000] {
+        let mut simulation = Simulation::new(&settings, &scatter(rocks, 1.0)).unwrap();
+        let outcome = simulation.advance(year_in_seconds, |_| Ok(()));
+        assert!(matches!(outcome, Err(stet::Error::Failed(Problem::StepTooLong(..)))));
+    }
+}
+
+#[test]
+fn endless_rattling_fails_without_filling_memory() {
+    let outcome = stet::Limits::new().memory(300 << 20).run(|| {
+        rattle(ELASTIC, 1e15).unwrap().advance_with_bounces(1.0, |_| panic!("it reported"))
+    });
+    assert!(matches!(outcome, Err(stet::Error::Failed(Problem::StepTooLong(..)))), "{outcome:?}");
+}
+
+#[test]
+fn an_error_from_any_callback_comes_back_and_closes_the_simulation() {
+    fn expect_error<T>(outcome: Result<T, stet::Error<Problem>>, simulation: &Simulation) {
+        let Err(stet::Error::Call(error)) = outcome else { panic!("the error was lost") };
+        assert!(error.handles_closed && simulation.time().is_err());
+        assert_eq!(error.cause.unwrap().to_string(), "no paper");
+    }
+
+    let mut merging = start(&[SUN, Body { id: 1, ..SUN }]).unwrap();
+    expect_error(merging.advance(1.0, |_| Err("no paper".into())), &merging);
+
+    let [mut bouncing, mut pausing, mut paused] = [(); 3].map(|_| rattle(ELASTIC, 10.0).unwrap());
+    let outcome = bouncing.advance_with_bounces(1.0, |collision| {
+        assert!(matches!(collision, Collision::Bounce(_)));
+        Err("no paper".into())
+    });
+    expect_error(outcome, &bouncing);
+    expect_error(pausing.advance_with_pauses(1.0, |_| Err("no paper".into())), &pausing);
+
+    // After a pause, the error is for a bounce that was waiting, before any step is taken.
+    assert_eq!(paused.advance_with_pauses(1.0, |_| Ok(Reply::Pause)).unwrap(), Ending::Paused);
+    expect_error(paused.advance_with_pauses(1.0, |_| Err("no paper".into())), &paused);
 }

@@ -1,0 +1,25 @@
+//! Runs the demo as a student would.
+use std::process::{Command, Output};
+
+fn demo(arguments: &[&str]) -> Output {
+    Command::new(env!("CARGO_BIN_EXE_nursery")).args(arguments).output().unwrap()
+}
+
+/// Returns what a run that succeeds prints.
+fn printed(arguments: &[&str]) -> String {
+    let output = demo(arguments);
+    assert!(output.status.success());
+    String::from_utf8(output.stdout).unwrap()
+}
+
+#[test]
+fn the_demo_draws_a_family_tree() {
+    assert!(printed(&["300", "20"]).contains("└─ #"));
+}
+
+#[test]
+fn the_demo_counts_a_stirred_disks_bounces() {
+    let text = printed(&["--bounce", "--stir", "1000", "20"]);
+    let count = text.lines().find_map(|line| line.strip_prefix("bounces: ")).unwrap();
+    assert!(count.parse::<u64>().unwrap() > 0);
+}
