@@ -1,4 +1,4 @@
-import ./physics/samples { ball, xy }
+import ./physics/samples { ball, coasting, rock, xy }
 
 const valid = Settings { gravity: 1.0, step: 0.01 }
 
@@ -55,6 +55,73 @@ test "a bad body is refused, by its id and quantity" {
     :velocity,
   )
   expect Simulation.new(valid, [good, ball(5, xy(3.0, 0.0)), good]) fails :repeated_id(4)
+}
+
+// Returns the message that a new simulation is refused with.
+fn refusal(settings: Settings, bodies: [Body]) -> Text {
+  _ = Simulation.new(settings, bodies) catch e { return "{e}" }
+  panic("it wasn't refused")
+}
+
+test "the first bad setting is the one named, and bodies come after settings" {
+  bodies = [rock(1, x: 0.0, mass: 0.0)]
+  var bouncing = Bouncing {
+    restitution: 2.0,
+    sticking_speed: -1.0,
+    grip: 0.0,
+    swallowing_mass: 0.0,
+  }
+
+  var settings = Settings { gravity: -1.0, step: 0.0, opening_angle: -1.0, bouncing }
+  expect refusal(settings, bodies) == "gravity must be 0, or from 1e-50 to 1e+50"
+  settings.gravity = 0.0
+  expect refusal(settings, bodies) == "the step must be from 1e-50 to 1e+50"
+  settings.step = 1.0
+  expect refusal(settings, bodies) == "the opening angle must be from 0 to 1e+50"
+  expect refusal(coasting(bouncing), bodies) == "the restitution must be from 0 to 1"
+  bouncing.restitution = 0.5
+  expect refusal(coasting(bouncing), bodies) == "the sticking speed must be from 0 to 1e+50"
+  bouncing.sticking_speed = 0.0
+  expect refusal(coasting(bouncing), bodies) == "the grip must be from 1 to 1e+50"
+  bouncing.grip = 1.0
+  expect refusal(coasting(bouncing), bodies) == "the swallowing mass must be from 1e-50 to 1e+50"
+  bouncing.swallowing_mass = 1.0
+  expect refusal(coasting(bouncing), bodies) == "body 1's mass must be from 1e-50 to 1e+50"
+}
+
+test "bodies are checked in the order given" {
+  nan = xy(F64.nan(), F64.nan())
+  var bodies = [Body { ..ball(9, nan, nan), mass: 0.0, radius: -1.0 }, rock(2, x: 0.0, mass: 0.0)]
+  expect refusal(coasting(), bodies) == "body 9's mass must be from 1e-50 to 1e+50"
+  bodies[0].mass = 1.0
+  expect refusal(coasting(), bodies) == "body 9's radius must be from 0 to 1e+50"
+  bodies[0].radius = 1.0
+  expect refusal(coasting(), bodies) == "body 9's position must be within ±1e+50"
+  bodies[0].position = xy(0.0, 0.0)
+  expect refusal(coasting(), bodies) == "body 9's velocity must be within ±1e+50"
+  bodies[0].velocity = xy(0.0, 0.0)
+  expect refusal(coasting(), bodies) == "body 2's mass must be from 1e-50 to 1e+50"
+}
+
+test "a repeated id is named before a later body's bad number, but after its own" {
+  var bodies = [rock(5, x: 0.0), rock(5, x: 0.0), rock(6, x: 0.0, mass: 0.0)]
+  expect refusal(coasting(), bodies) == "two bodies have the id 5"
+  bodies[1].mass = 0.0
+  expect refusal(coasting(), bodies) == "body 5's mass must be from 1e-50 to 1e+50"
+}
+
+test "a time that's halfway between two steps goes to the later one" {
+  var simulation = Simulation.new(coasting(), [])
+  for time in [1.0, 1.0, 2.0, 2.0, 3.0] {
+    simulation.advance(0.5, _ => {})
+    expect simulation.time() == time
+  }
+
+  expect simulation.advance(-0.0, _ => {}) succeeds
+  expect simulation.advance(F64(2).powi(63), _ => {}) fails :bad_duration
+  expect "{Problem.bad_duration}"
+    == "a duration must be at least 0, and a run must be under 2^63 steps"
+  expect simulation.time() == 3.0
 }
 
 test "a bad duration is refused, and the run can go on" {

@@ -176,6 +176,28 @@ test "a child that grows into a fast neighbor bounces off it, just after its mer
   expect bounce.after.map(body => body.velocity) == [xy(0.0, -3.0), xy(0.0, 0.0)]
 }
 
+// The first two merge at once, into a child of mass 2 that the third hits at time 0.5.
+fn hitting_a_child(swallowing_mass: F64) -> Report {
+  point = Body { ..rock(2, x: 0.25), radius: 0.0 }
+  bodies = [rock(1, x: -0.25), point, rock(3, x: 8.0, speed: -12.0)]
+  run(coasting(Bouncing { ..sticky, swallowing_mass }), bodies)
+}
+
+test "a child that reaches the swallowing mass swallows the next body" {
+  report = hitting_a_child(2.0)
+  expect report.families() == [[1, 2], [1, 3]]
+  expect report.collisions.map(collision => collision.time()) == [0.0, 0.5]
+  [planet] = report.bodies else panic("they all merged")
+  expect planet.id == 1 and planet.mass == 3.0
+  expect are_near(planet.position, xy(-4.0 / 3.0, 0.0)) and are_near(planet.velocity, xy(-4.0, 0.0))
+}
+
+test "a child that's under the swallowing mass bounces" {
+  report = hitting_a_child(2.5)
+  expect report.collisions is [:merger(_), :bounce(bounce)] and bounce.time == 0.5
+  expect report.bodies == [rock(1, x: -3.0, speed: -6.0, mass: 2.0), rock(3, x: 2.0)]
+}
+
 test "a third body that hits a pair while they're still parting merges with both" {
   bodies = [rock(1, x: 0.0, speed: -1.0), rock(2, x: 0.5, speed: 1.0), rock(3, x: 7.5, speed: -9.0)]
   [:merger(merger)] = run(coasting(sticky), bodies).collisions else panic("they should merge")

@@ -5,7 +5,7 @@ import vectors { vec3 }
 import /physics/collisions { Bounce, Collision }
 import /physics/matter { Body }
 import /physics/merging { Merger }
-import /physics/samples { ball, coasting, momentum, xy }
+import /physics/samples { ball, coasting, momentum, sticky, xy }
 import /physics/setup { Bouncing, Settings }
 import /rubble { Simulation }
 import ./draws { normal_vector }
@@ -109,6 +109,21 @@ test "with no gravity there are no close passes, however heavy and near the bodi
   var simulation = Simulation.new(Settings { ..coasting(), max_checks: 0 }, points)
   simulation.advance(1.0, _ => {})
   expect simulation.bodies() == points
+}
+
+test "points merge only if they meet exactly, which takes no checks and is never a bounce" {
+  bouncing = if each(false, true) { Bouncing { ..sticky, swallowing_mass: 9.0 } } else { none }
+  settings = Settings { ..coasting(bouncing), max_checks: 0 }
+  var points = [ball(1, xy(-1.0, 0.0), xy(2.0, 0.0)), ball(2, xy(1.0, 0.0), xy(-2.0, 0.0))]
+  for edit point in points { point.radius = 0.0 }
+  head_on = run(settings, points)
+  expect head_on.collisions is [:merger(merger)] and merger.time == 0.5
+  expect head_on.bodies == [Body { ..ball(1, xy(0.0, 0.0)), mass: 2.0, radius: 0.0 }]
+
+  points[1].position.y = 1e-6
+  passing = run(settings, points)
+  expect passing.collisions.is_empty()
+  expect passing.bodies.map(body => body.position.x) == [1.0, -1.0]
 }
 
 // A slow model with no steps and no tree, which bounces the soonest pair, or merges them and all

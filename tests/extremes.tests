@@ -7,7 +7,7 @@ import /physics/collisions { Collision }
 import /physics/exact { comes_within, size_of }
 import /physics/matter { Body, Vector }
 import /physics/merging { Merger }
-import /physics/samples { ball, bouncy, coasting, xy }
+import /physics/samples { ball, bouncy, coasting, rock, xy }
 import /physics/setup { Bouncing, Settings }
 import /rubble { Simulation }
 import ./draws { uniform_vector }
@@ -32,6 +32,21 @@ test "specks too small to square merge only with those that they touch, and keep
   mergers = mergers_in([speck(1, 0.0, 0.0), speck(2, 1.9, 0.0), speck(3, 0.0, 2.5)], 1.0)
   expect mergers.map(merger => merger.parents.map(parent => parent.id)) == [[1, 2]]
   expect (mergers[0].child.radius / speck_size).is_near(F64(2).cbrt(), 1e-15)
+}
+
+test "a body that flies beyond the ranges stays in its run, but can't start another" {
+  left = run(coasting(), [rock(1, x: 1e50, speed: 1e50)], 2.0).bodies
+  expect left is [body] and (body.position.x / 3e50).is_near(1.0, 1e-15)
+  expect Simulation.new(coasting(), left) fails :bad_body(1, :position)
+}
+
+test "so does one that grows beyond them" {
+  giants = [rock(1, x: 0.0, mass: 1e50), rock(2, x: 1.0, mass: 1e50)]
+  var simulation = Simulation.new(coasting(), giants)
+  expect advance(edit simulation, 1.0).families() == [[1, 2]]
+  left = advance(edit simulation, 1.0).bodies
+  expect left is [child] and child.mass == 2e50 and child.position == xy(0.5, 0.0)
+  expect Simulation.new(coasting(), left) fails :bad_body(1, :mass)
 }
 
 fn power_of_ten(edit rng: Rng, least: Int, most: Int) -> F64 {
