@@ -6,49 +6,13 @@ import ./physics/drifting
 import ./physics/forecast { Forecast }
 import ./physics/gravity { Field }
 import ./physics/ledger { accounts_for }
-import ./physics/matter { Body, Quantity, Vector, largest, smallest }
+import ./physics/matter { Body }
 import ./physics/merging { Merger }
 import ./physics/outcomes { Outcome }
 import ./physics/population { Population }
-import ./physics/setup { Bouncing, Settings }
-
-// Why a call failed. All but `step_too_long` leave the simulation as it was.
-pub type Problem =
-  | bad_gravity
-  | bad_step
-  | bad_opening_angle
-  | bad_restitution
-  | bad_sticking_speed
-  | bad_grip
-  | bad_swallowing_mass
-  | bad_body(id: Int, quantity: Quantity)
-  | repeated_id(Int)
-  | bad_duration
-  // A step needed more than `max_checks` to follow these two bodies and any other close pairs. The
-  // simulation stays at the last whole step, and a new one with a shorter step can go on from
-  // there.
-  | step_too_long(Int, Int)
-
-Problem is Shown {
-  fn text(self) -> Text {
-    match self {
-      :bad_gravity => "gravity must be 0, or from {smallest} to {largest}"
-      :bad_step => "the step must be from {smallest} to {largest}"
-      :bad_opening_angle => "the opening angle must be from 0 to {largest}"
-      :bad_restitution => "the restitution must be from 0 to 1"
-      :bad_sticking_speed => "the sticking speed must be from 0 to {largest}"
-      :bad_grip => "the grip must be from 1 to {largest}"
-      :bad_swallowing_mass => "the swallowing mass must be from {smallest} to {largest}"
-      :bad_body(id, :mass) => "body {id}'s mass must be from {smallest} to {largest}"
-      :bad_body(id, :radius) => "body {id}'s radius must be from 0 to {largest}"
-      :bad_body(id, quantity) => "body {id}'s {quantity.name} must be within ±{largest}"
-      :repeated_id(id) => "two bodies have the id {id}"
-      :bad_duration => "a duration must be at least 0, and a run must be under 2^63 steps"
-      :step_too_long(a, b) =>
-        "following bodies {a} and {b} needs a shorter step, or a higher max_checks"
-    }
-  }
-}
+import ./physics/setup { Settings }
+import ./simulation/inputs { are_usable, check_bodies, check_settings, is_usable }
+import ./simulation/problems { Problem }
 
 // What the callback of `advance_with_pauses` answers.
 pub type Reply = go_on | pause
@@ -335,59 +299,4 @@ fn Simulation.follow(self) -> Outcome {
   var forecast = Forecast.new()
   forecast.update(launch)
   drifting.follow(launch, forecast, @settings, period)
-}
-
-fn check_settings(settings: Settings) fails Problem {
-  if not (settings.gravity == 0.0 or smallest <= settings.gravity <= largest) { fail :bad_gravity }
-  if not smallest <= settings.step <= largest { fail :bad_step }
-  if not 0.0 <= settings.opening_angle <= largest { fail :bad_opening_angle }
-  if settings.bouncing is some(bouncing) { check_bouncing(bouncing) }
-}
-
-fn check_bouncing(bouncing: Bouncing) fails Problem {
-  if not 0.0 <= bouncing.restitution <= 1.0 { fail :bad_restitution }
-  if not 0.0 <= bouncing.sticking_speed <= largest { fail :bad_sticking_speed }
-  if not 1.0 <= bouncing.grip <= largest { fail :bad_grip }
-  if not smallest <= bouncing.swallowing_mass <= largest { fail :bad_swallowing_mass }
-}
-
-fn check_bodies(bodies: [Body]) fails Problem {
-  claim succeeds == are_usable(bodies)
-
-  var ids = Set<Int>()
-  for at, body in bodies {
-    invariant are_usable(bodies[..at])
-    invariant every id: Int {
-      ids.has(id) == any i in 0..at { bodies[i].id == id }
-    }
-
-    if body.bad_quantity() is some(quantity) { fail :bad_body(body.id, quantity) }
-    if not ids.add(body.id) { fail :repeated_id(body.id) }
-  }
-}
-
-spec fn is_usable(settings: Settings) -> Bool {
-  (settings.gravity == 0.0 or 1e-50 <= settings.gravity <= 1e50)
-    and 1e-50 <= settings.step <= 1e50
-    and 0.0 <= settings.opening_angle <= 1e50
-    and if settings.bouncing is some(bouncing) {
-      0.0 <= bouncing.restitution <= 1.0
-        and 0.0 <= bouncing.sticking_speed <= 1e50
-        and 1.0 <= bouncing.grip <= 1e50
-        and 1e-50 <= bouncing.swallowing_mass <= 1e50
-    }
-}
-
-spec fn are_usable(bodies: [Body]) -> Bool {
-  every i, body in bodies {
-    1e-50 <= body.mass <= 1e50
-      and 0.0 <= body.radius <= 1e50
-      and is_moderate(body.position)
-      and is_moderate(body.velocity)
-      and every earlier in 0..i { bodies[earlier].id != body.id }
-  }
-}
-
-spec fn is_moderate(v: Vector) -> Bool {
-  -1e50 <= v.x <= 1e50 and -1e50 <= v.y <= 1e50 and -1e50 <= v.z <= 1e50
 }

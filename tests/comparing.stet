@@ -8,7 +8,8 @@ import /physics/collisions { Collision }
 import /physics/direct
 import /physics/matter { Body, Vector }
 import /physics/setup { Bouncing, Settings }
-import /rubble { Problem, Simulation }
+import /rubble { Simulation }
+import /simulation/problems { Problem }
 import ./draws { extreme_number, extreme_vector, normal_vector }
 import ./plain/stepping { Run }
 import ./reports { Report, attempt }

@@ -5,7 +5,8 @@ import /physics/collisions { Bounce, Collision }
 import /physics/matter { Body }
 import /physics/merging { Merger }
 import /physics/setup { Settings }
-import /rubble { Ending, Problem, Simulation }
+import /rubble { Ending, Simulation }
+import /simulation/problems { Problem }
 
 // Which of the three calls advances a run. The one that can pause first answers `go_on` so many
 // times.
