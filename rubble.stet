@@ -11,11 +11,9 @@ import ./physics/merging { Merger }
 import ./physics/outcomes { Outcome }
 import ./physics/population { Population }
 import ./physics/setup { Settings }
+import ./simulation/backlog { Backlog, Reply }
 import ./simulation/inputs { are_usable, check_bodies, check_settings, is_usable }
 import ./simulation/problems { Problem }
-
-// What the callback of `advance_with_pauses` answers.
-pub type Reply = go_on | pause
 
 // How a call of `advance_with_pauses` ended.
 pub type Ending = finished | paused
@@ -29,44 +27,28 @@ pub type Simulation {
   field: Field,
   steps_taken: Int = 0,
   time_asked: F64 = 0.0,
-  backlog: Backlog = Backlog {},
-  // The bodies at time 0, every collision that has happened, and those that have been reported.
-  // These cost nothing, and are only for the claims.
+  backlog: Backlog = Backlog.new(),
+  // The bodies at time 0. These cost nothing, and are only for the claims.
   founders: ProofOnly<Population>,
-  history: ProofOnly<List<Collision>> = proof_only([]),
-  reported: ProofOnly<List<Collision>> = proof_only([]),
 }
   claim is_usable(@settings) and @steps_taken >= 0
-  // Each collision has been reported once, or is waiting its turn.
-  claim identical(@history, @reported + @backlog.collisions[@backlog.heard..])
   claim every pub method {
     identical(@settings, old @settings)
       and identical(@founders, old @founders)
       and if (old self).is_accounted_for() { @is_accounted_for() }
   }
 
-// The last step's collisions, and how many of them have been reported. A pause leaves the rest
-// waiting for the next call.
-type Backlog { collisions: List<Collision> = [], heard: Size = 0 }
-  claim @heard <= @collisions.size
-
-spec fn Backlog.is_empty(self) -> Bool { @heard == @collisions.size }
-
 // Whether the history's mergers account for every body, and its collisions are in order of time.
 spec fn Simulation.is_accounted_for(self) -> Bool {
-  accounts_for(@founders, @history, @members)
-    and are_in_order(@history, 0.0, @time())
-    and every collision in @history { collision.is_sound(@settings.step) }
+  accounts_for(@founders, @backlog.history, @members)
+    and are_in_order(@backlog.history, 0.0, @time())
+    and every collision in @backlog.history { collision.is_sound(@settings.step) }
 }
 
 // Whether all that has changed is the time asked for, and how much of the history is reported.
 spec fn Simulation.is_unmoved_since(self, earlier: Simulation) -> Bool {
-  identical(self, Simulation {
-    ..earlier,
-    time_asked: @time_asked,
-    backlog: @backlog,
-    reported: @reported,
-  })
+  identical(self, Simulation { ..earlier, time_asked: @time_asked, backlog: @backlog })
+    and identical(@backlog.history, earlier.backlog.history)
 }
 
 // Begins a run at time 0. The star is one of the bodies.
@@ -204,9 +186,9 @@ export fn Simulation.advance_with_pauses(
   claim if (succeeds and result is :finished) or fails :step_too_long(_, _) { @backlog.is_empty() }
 
   // Once the callback has answered `pause`, nothing more happens, and the caller is told.
-  claim before Simulation.report_next { not Simulation.report_next returned :pause }
-  claim before Simulation.take_step { not Simulation.report_next returned :pause }
-  claim (succeeds and result is :paused) == (Simulation.report_next returned :pause)
+  claim before Backlog.report_next { not Backlog.report_next returned :pause }
+  claim before Simulation.take_step { not Backlog.report_next returned :pause }
+  claim (succeeds and result is :paused) == (Backlog.report_next returned :pause)
 
   if not duration >= 0.0 { fail :bad_duration }
   time_asked = @time_asked + duration
@@ -218,42 +200,19 @@ export fn Simulation.advance_with_pauses(
 
     // If the call pauses or the step fails, any time that was asked for beyond here is dropped.
     @time_asked = @time()
-    if @report(on_collision) is :pause { return :paused }
+    if @backlog.report(on_collision) is :pause { return :paused }
     if @steps_taken >= last_step { break }
     spec before = self
-    @backlog = Backlog { collisions: @take_step() }
-    @history = proof_only(@history + @backlog.collisions)
-    prove if before.is_accounted_for() { @is_accounted_for() } by {
-      ledger.accounts_join(@founders, before.history, before.members, @backlog.collisions, @members)
+    step_collisions = @take_step()
+    proof if before.is_accounted_for() {
+      ledger.accounts_join(@founders, @backlog.history, before.members, step_collisions, @members)
     }
+
+    @backlog.refill(step_collisions)
   }
 
   @time_asked = time_asked
   :finished
-}
-
-// Reports the collisions that are waiting, until the callback answers `pause`.
-fn Simulation.report(edit self, on_collision: fn(Collision) -> Reply) -> Reply {
-  while @backlog.heard < @backlog.collisions.size {
-    // No answer can change the run.
-    invariant @is_unmoved_since(old self) and identical(@time_asked, old @time_asked)
-
-    if @report_next(on_collision) is :pause { return :pause }
-  }
-
-  @backlog = Backlog {}  // The next step may need the memory.
-  :go_on
-}
-
-// The callback mustn't be called anywhere else, or the claims wouldn't know of it.
-fn Simulation.report_next(edit self, on_collision: fn(Collision) -> Reply) -> Reply {
-  proved require @backlog.heard < @backlog.collisions.size
-
-  collision = @backlog.collisions[@backlog.heard]
-  reply = on_collision(collision)
-  @reported = proof_only(@reported + [collision])
-  @backlog.heard += 1
-  reply
 }
 
 // Checks the tree against direct summation, for the bodies as they are now. It visits every pair,
