@@ -2,15 +2,12 @@
 
 import ./physics/collisions { Collision, are_in_order }
 import ./physics/direct { ForceError }
-import ./physics/drifting
-import ./physics/forecast { Forecast }
-import ./physics/gravity { Field }
 import ./physics/ledger { accounts_for }
 import ./physics/matter { Body }
 import ./physics/merging { Merger }
-import ./physics/outcomes { Outcome }
 import ./physics/population { Population }
 import ./physics/setup { Settings }
+import ./physics/stepping { Run }
 import ./simulation/backlog { Backlog, Reply }
 import ./simulation/inputs { are_usable, check_bodies, check_settings, is_usable }
 import ./simulation/problems { Problem }
@@ -20,29 +17,24 @@ pub type Ending = finished | paused
 
 // A star and the bodies around it, at one moment.
 pub type Simulation {
-  settings: Settings,
-  members: Population,
-  // The gravity of the members where they are now. One step's last kick and the next one's first
-  // share it.
-  field: Field,
-  steps_taken: Int = 0,
+  run: Run,
   time_asked: F64 = 0.0,
   backlog: Backlog = Backlog.new(),
   // The bodies at time 0. These cost nothing, and are only for the claims.
   founders: ProofOnly<Population>,
 }
-  claim is_usable(@settings) and @steps_taken >= 0
+  claim is_usable(@run.settings)
   claim every pub method {
-    identical(@settings, old @settings)
+    identical(@run.settings, old @run.settings)
       and identical(@founders, old @founders)
       and if (old self).is_accounted_for() { @is_accounted_for() }
   }
 
 // Whether the history's mergers account for every body, and its collisions are in order of time.
 spec fn Simulation.is_accounted_for(self) -> Bool {
-  accounts_for(@founders, @backlog.history, @members)
+  accounts_for(@founders, @backlog.history, @run.members)
     and are_in_order(@backlog.history, 0.0, @time())
-    and every collision in @backlog.history { collision.is_sound(@settings.step) }
+    and every collision in @backlog.history { collision.is_sound(@run.settings.step) }
 }
 
 // Whether all that has changed is the time asked for, and how much of the history is reported.
@@ -55,30 +47,29 @@ spec fn Simulation.is_unmoved_since(self, earlier: Simulation) -> Bool {
 export fn Simulation.new(settings: Settings, bodies: [Body]) -> Simulation fails Problem {
   claim succeeds == (is_usable(settings) and are_usable(bodies))
   claim if succeeds {
-    result.members.has_just(bodies) and identical(result.settings, settings)
+    result.run.members.has_just(bodies) and identical(result.run.settings, settings)
   }
 
-  claim if succeeds { result.steps_taken == 0 and result.time_asked == 0.0 }
+  claim if succeeds { result.run.steps_taken == 0 and result.time_asked == 0.0 }
   claim if succeeds {
     result.founders.has_just(bodies) and result.is_accounted_for() and result.backlog.is_empty()
   }
 
   check_settings(settings)
   check_bodies(bodies)
-  members = Population.new(bodies, settings)
-  field = Field.new(members, settings)
-  Simulation { settings, field, founders: proof_only(members), members }
+  run = Run.new(settings, bodies)
+  Simulation { founders: proof_only(run.members), run }
 }
 
 // Returns the bodies that are left, in the order that they were given.
 export fn Simulation.bodies(self) -> List<Body> {
-  claim @members.has_just(result)
+  claim @run.members.has_just(result)
 
-  @members.bodies()
+  @run.members.bodies()
 }
 
 // Returns the time that the bodies have reached, which is a whole number of steps.
-export fn Simulation.time(self) -> F64 { @settings.time_after(@steps_taken) }
+export fn Simulation.time(self) -> F64 { @run.time() }
 
 // Moves time forward, to the step that's nearest to the total of all durations so far. So it makes
 // no difference how a run is divided into calls.
@@ -90,13 +81,13 @@ export fn Simulation.advance(edit self, duration: F64, on_merger: fn(Merger)) fa
 
   // No other is refused, unless there would be too many steps to count.
   claim if duration >= 0.0 and fails :bad_duration {
-    ((old @time_asked + duration) / @settings.step).round().to_int() is none
+    ((old @time_asked + duration) / @run.settings.step).round().to_int() is none
   }
 
   claim if succeeds {
     identical(@time_asked, old @time_asked + duration)
-      and (@time_asked / @settings.step).round().to_int() is some(nearest)
-      and @steps_taken == max(nearest, old @steps_taken)
+      and (@time_asked / @run.settings.step).round().to_int() is some(nearest)
+      and @run.steps_taken == max(nearest, old @run.steps_taken)
   }
 
   claim if fails and not fails :step_too_long(_, _) {
@@ -105,7 +96,7 @@ export fn Simulation.advance(edit self, duration: F64, on_merger: fn(Merger)) fa
 
   // After a step fails, the next call's duration counts from the last whole step.
   claim if fails :step_too_long(_, _) { identical(@time_asked, @time()) }
-  claim if @steps_taken == old @steps_taken { @is_unmoved_since(old self) }
+  claim if @run.steps_taken == old @run.steps_taken { @is_unmoved_since(old self) }
   claim if not fails :bad_duration { @backlog.is_empty() }
 
   @advance_with_bounces(duration, collision => {
@@ -122,13 +113,13 @@ export fn Simulation.advance_with_bounces(edit self, duration: F64, on_collision
 
   // No other is refused, unless there would be too many steps to count.
   claim if duration >= 0.0 and fails :bad_duration {
-    ((old @time_asked + duration) / @settings.step).round().to_int() is none
+    ((old @time_asked + duration) / @run.settings.step).round().to_int() is none
   }
 
   claim if succeeds {
     identical(@time_asked, old @time_asked + duration)
-      and (@time_asked / @settings.step).round().to_int() is some(nearest)
-      and @steps_taken == max(nearest, old @steps_taken)
+      and (@time_asked / @run.settings.step).round().to_int() is some(nearest)
+      and @run.steps_taken == max(nearest, old @run.steps_taken)
   }
 
   claim if fails and not fails :step_too_long(_, _) {
@@ -137,7 +128,7 @@ export fn Simulation.advance_with_bounces(edit self, duration: F64, on_collision
 
   // After a step fails, the next call's duration counts from the last whole step.
   claim if fails :step_too_long(_, _) { identical(@time_asked, @time()) }
-  claim if @steps_taken == old @steps_taken { @is_unmoved_since(old self) }
+  claim if @run.steps_taken == old @run.steps_taken { @is_unmoved_since(old self) }
   claim if not fails :bad_duration { @backlog.is_empty() }
 
   ending = @advance_with_pauses(duration, collision => {
@@ -162,13 +153,13 @@ export fn Simulation.advance_with_pauses(
 
   // No other is refused, unless there would be too many steps to count.
   claim if duration >= 0.0 and fails :bad_duration {
-    ((old @time_asked + duration) / @settings.step).round().to_int() is none
+    ((old @time_asked + duration) / @run.settings.step).round().to_int() is none
   }
 
   claim if succeeds and result is :finished {
     identical(@time_asked, old @time_asked + duration)
-      and (@time_asked / @settings.step).round().to_int() is some(nearest)
-      and @steps_taken == max(nearest, old @steps_taken)
+      and (@time_asked / @run.settings.step).round().to_int() is some(nearest)
+      and @run.steps_taken == max(nearest, old @run.steps_taken)
   }
 
   claim if fails and not fails :step_too_long(_, _) {
@@ -180,32 +171,38 @@ export fn Simulation.advance_with_pauses(
     identical(@time_asked, @time())
   }
 
-  claim if @steps_taken == old @steps_taken { @is_unmoved_since(old self) }
+  claim if @run.steps_taken == old @run.steps_taken { @is_unmoved_since(old self) }
 
   // Only a pause leaves a collision waiting.
   claim if (succeeds and result is :finished) or fails :step_too_long(_, _) { @backlog.is_empty() }
 
   // Once the callback has answered `pause`, nothing more happens, and the caller is told.
   claim before Backlog.report_next { not Backlog.report_next returned :pause }
-  claim before Simulation.take_step { not Backlog.report_next returned :pause }
+  claim before Run.take_step { not Backlog.report_next returned :pause }
   claim (succeeds and result is :paused) == (Backlog.report_next returned :pause)
 
   if not duration >= 0.0 { fail :bad_duration }
   time_asked = @time_asked + duration
-  last_step = (time_asked / @settings.step).round().to_int() else fail :bad_duration
+  last_step = (time_asked / @run.settings.step).round().to_int() else fail :bad_duration
   loop {
-    invariant @steps_taken == old @steps_taken or old @steps_taken < @steps_taken <= last_step
-    invariant if @steps_taken == old @steps_taken { @is_unmoved_since(old self) }
+    invariant @run.steps_taken == old @run.steps_taken
+      or old @run.steps_taken < @run.steps_taken <= last_step
+    invariant if @run.steps_taken == old @run.steps_taken { @is_unmoved_since(old self) }
     invariant if (old self).is_accounted_for() { @is_accounted_for() }
 
     // If the call pauses or the step fails, any time that was asked for beyond here is dropped.
     @time_asked = @time()
     if @backlog.report(on_collision) is :pause { return :paused }
-    if @steps_taken >= last_step { break }
+    if @run.steps_taken >= last_step { break }
     spec before = self
-    step_collisions = @take_step()
+    step_collisions = @run.take_step() catch e {
+      fail :step_too_long(min(e.ids.0, e.ids.1), max(e.ids.0, e.ids.1))
+    }
+
     proof if before.is_accounted_for() {
-      ledger.accounts_join(@founders, @backlog.history, before.members, step_collisions, @members)
+      ledger.accounts_join(
+        @founders, @backlog.history, before.run.members, step_collisions, @run.members,
+      )
     }
 
     @backlog.refill(step_collisions)
@@ -217,45 +214,4 @@ export fn Simulation.advance_with_pauses(
 
 // Checks the tree against direct summation, for the bodies as they are now. It visits every pair,
 // so it costs as much as dozens of steps.
-export fn Simulation.force_error(self) -> ForceError {
-  direct.measure_error(@bodies(), @settings, @field.pulls.map(population.vector_of))
-}
-
-// Leapfrog, as kick, drift, kick. Its errors in energy cancel over a lap as long as every step is
-// the same length, which is why there's no short step to reach an exact time.
-fn Simulation.take_step(edit self) -> List<Collision> fails Problem {
-  claim if fails { identical(self, old self) }
-  claim if succeeds { @steps_taken == old @steps_taken + 1 }
-  claim identical(@settings, old @settings)
-  claim if succeeds { accounts_for(old @members, result, @members) }
-  claim if succeeds { 0.0 <= (old self).time() <= @time() }
-  claim if succeeds { are_in_order(result, (old self).time(), @time()) }
-  claim if succeeds {
-    every collision in result { collision.is_sound(@settings.step) }
-  }
-
-  outcome = @follow() catch e {
-    fail :step_too_long(min(e.ids.0, e.ids.1), max(e.ids.0, e.ids.1))
-  }
-
-  @members.kick_and_drift(@field.pulls, @settings.half_kick(), @settings.step)
-  outcome.apply(edit @members)
-  @field.update(@members, outcome.absorbed, @settings)
-  @members.kick(@field.pulls, @settings.half_kick())
-  @field.confirm_forecast(@members, @settings)
-  @steps_taken += 1
-  take outcome.collisions
-}
-
-// Works out the next step's close passes and collisions.
-fn Simulation.follow(self) -> Outcome {
-  (launch, period) = (@field.launch(@members, @settings), @settings.period_after(@steps_taken))
-  if @steps_taken > 0 {
-    return drifting.follow(launch, @field.next_forecast(), @settings, period)
-  }
-
-  // Each step forecasts the next, so the first has to make its own.
-  var forecast = Forecast.new()
-  forecast.update(launch)
-  drifting.follow(launch, forecast, @settings, period)
-}
+export fn Simulation.force_error(self) -> ForceError { @run.force_error() }

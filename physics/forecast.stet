@@ -53,6 +53,12 @@ pub type Forecast {
 
 pub fn Forecast.new() -> Forecast { Forecast {} }
 
+pub fn Forecast.of(launch: Launch) -> Forecast {
+  var forecast = Forecast {}
+  forecast.update(launch)
+  forecast
+}
+
 // Whether the guesses were close enough. The bodies mustn't have moved since they were made.
 pub simd fn Forecast.holds_for(self, launch: Launch) -> Bool {
   var worst = [0.0; 4]

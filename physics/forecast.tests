@@ -10,8 +10,7 @@ fn pairs_if_it_holds(guessed: [Body], actual: [Body]) -> List<(Size, Size)>? {
   pulls = List.filled(guessed.size, [0.0; 4])
   order = List<Size>.filled_by(guessed.size, index => index)
   (before, after) = (Population.new(guessed, coasting()), Population.new(actual, coasting()))
-  var forecast = Forecast.new()
-  forecast.update(Launch.new(before, pulls, order, coasting()))
+  forecast = Forecast.of(Launch.new(before, pulls, order, coasting()))
   if forecast.holds_for(Launch.new(after, pulls, order, coasting())) {
     forecast.pairs
   } else {

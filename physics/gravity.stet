@@ -19,6 +19,8 @@ pub type Field {
   pub readonly pulls: List<Quad> = [],
   // This is an array so that the first pass of a parallel loop can edit it.
   forecast: [Forecast; 1] = [Forecast.new()],
+  // False until the first step is over, since each step makes the next one's forecast.
+  has_forecast: Bool = false,
   scene: Scene = Scene.new(),
   // One for each batch of rows, which is a pass of the parallel loop.
   views: List<View> = [],
@@ -30,18 +32,26 @@ pub type Field {
 // rows, to make up for the forecast.
 data Batches { count: Size, empty: Size, rows_each: Size }
 
-// Its forecast is empty, since a run that's never advanced shouldn't pay for one.
+// It has no forecast, since a run that's never advanced shouldn't pay for one.
 pub fn Field.new(members: Population, settings: Settings) -> Field {
   var field = Field {}
   field.sum(members, settings, guesses: false)
   field
 }
 
-pub fn Field.next_forecast(self) -> read Forecast { @forecast[0] }
-
 // Returns how the next step begins.
 pub fn Field.launch(self, members: Population, settings: Settings) -> Launch {
   Launch.new(members, @pulls, @tree.order, settings)
+}
+
+// Lends the forecast of the next step, which begins with this launch. One that's made here isn't
+// kept, so a step that fails leaves the field as it was.
+pub inline fn Field.with_forecast<T: Owned, E>(
+  self,
+  launch: Launch,
+  use: fn(Forecast) -> T fails E,
+) -> T fails E {
+  if @has_forecast { use(@forecast[0]) } else { use(Forecast.of(launch)) }
 }
 
 // Sums the pulls again after a drift, in which the bodies at these indexes were absorbed.
@@ -53,10 +63,11 @@ pub fn Field.update(edit self, members: Population, absorbed: [Size], settings: 
 // Makes sure of the next step's forecast, once the bodies have had this one's last kick.
 pub fn Field.confirm_forecast(edit self, members: Population, settings: Settings) {
   // A guess is only kept if it held.
-  claim Forecast.update called or (old self).next_forecast().holds_for(@launch(members, settings))
+  claim Forecast.update called or (old @forecast)[0].holds_for(@launch(members, settings))
 
   launch = Launch.new(members, @pulls, @tree.order, settings)
   if not (uses_threads(members) and @forecast[0].holds_for(launch)) { @forecast[0].update(launch) }
+  @has_forecast = true
 }
 
 // With fewer bodies, a step is over before other threads could help.

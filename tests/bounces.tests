@@ -1,9 +1,7 @@
 // Whole runs with bouncing on, whose right answers can be worked out by hand.
 
 import math { tau }
-import /physics/collisions { Bounce, Collision }
 import /physics/matter { Body, Vector }
-import /physics/merging { Merger }
 import /physics/samples { ball, bouncy, coasting, rock, sticky, xy }
 import /physics/setup { Bouncing, Settings }
 import /rubble { Simulation }

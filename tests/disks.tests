@@ -1,7 +1,6 @@
 // Whole runs, with gravity, close passes and mergers all at once.
 
 import random { Rng }
-import vectors { vec3 }
 import /physics/matter { Body, Vector }
 import /physics/samples { bouncy, disk, momentum, orbiting }
 import /physics/setup { Bouncing, Settings }

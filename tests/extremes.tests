@@ -2,7 +2,6 @@
 // with the library.
 
 import random { Rng }
-import vectors { vec3 }
 import /physics/collisions { Collision }
 import /physics/exact { comes_within, size_of }
 import /physics/matter { Body, Vector }

@@ -3,7 +3,6 @@
 
 import math { tau }
 import random
-import vectors { vec3 }
 import /physics/matter { Body, Vector }
 import /physics/samples { star, xy }
 import /physics/setup { Settings }

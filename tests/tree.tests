@@ -1,7 +1,6 @@
 // Compares the tree's gravity with direct summation.
 
 import random
-import vectors { vec3 }
 import /physics/direct { ForceError }
 import /physics/matter { Body }
 import /physics/samples { ball, disk, momentum, orbiting, star, xy }

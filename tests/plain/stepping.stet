@@ -1,4 +1,4 @@
-// The plain version of a step in rubble.stet. The library has to give the same answers, to the bit.
+// The plain version of physics/stepping.stet. The library has to give the same answers, to the bit.
 
 import /physics/collisions { Collision }
 import /physics/matter { Body }
