@@ -1,5 +1,7 @@
 // Advances bodies under their own gravity, and merges or bounces those that collide.
 
+part simulation/promises
+
 import ./physics/collisions { Collision, are_in_order }
 import ./physics/direct { ForceError }
 import ./physics/ledger { accounts_for }
@@ -29,19 +31,6 @@ pub type Simulation {
       and identical(@founders, old @founders)
       and if (old self).is_accounted_for() { @is_accounted_for() }
   }
-
-// Whether the history's mergers account for every body, and its collisions are in order of time.
-spec fn Simulation.is_accounted_for(self) -> Bool {
-  accounts_for(@founders, @backlog.history, @run.members)
-    and are_in_order(@backlog.history, 0.0, @time())
-    and every collision in @backlog.history { collision.is_sound(@run.settings.step) }
-}
-
-// Whether all that has changed is the time asked for, and how much of the history is reported.
-spec fn Simulation.is_unmoved_since(self, earlier: Simulation) -> Bool {
-  identical(self, Simulation { ..earlier, time_asked: @time_asked, backlog: @backlog })
-    and identical(@backlog.history, earlier.backlog.history)
-}
 
 // Begins a run at time 0. The star is one of the bodies.
 export fn Simulation.new(settings: Settings, bodies: [Body]) -> Simulation fails Problem {
@@ -77,27 +66,8 @@ export fn Simulation.time(self) -> F64 { @run.time() }
 // `on_merger` is called with each merger, in order of time. If it returns an error or panics, the
 // simulation is closed, so a callback that can fail should keep its error for after the call.
 export fn Simulation.advance(edit self, duration: F64, on_merger: fn(Merger)) fails Problem {
-  claim if not duration >= 0.0 { fails :bad_duration }
-
-  // No other is refused, unless there would be too many steps to count.
-  claim if duration >= 0.0 and fails :bad_duration {
-    ((old @time_asked + duration) / @run.settings.step).round().to_int() is none
-  }
-
-  claim if succeeds {
-    identical(@time_asked, old @time_asked + duration)
-      and (@time_asked / @run.settings.step).round().to_int() is some(nearest)
-      and @run.steps_taken == max(nearest, old @run.steps_taken)
-  }
-
-  claim if fails and not fails :step_too_long(_, _) {
-    fails :bad_duration and identical(self, old self)
-  }
-
-  // After a step fails, the next call's duration counts from the last whole step.
-  claim if fails :step_too_long(_, _) { identical(@time_asked, @time()) }
-  claim if @run.steps_taken == old @run.steps_taken { @is_unmoved_since(old self) }
-  claim if not fails :bad_duration { @backlog.is_empty() }
+  claim if succeeds { @has_advanced(old self, duration, :finished) }
+  claim if fails problem { @has_failed(old self, duration, problem) }
 
   @advance_with_bounces(duration, collision => {
     if collision is :merger(merger) { on_merger(merger) }
@@ -109,27 +79,8 @@ export fn Simulation.advance(edit self, duration: F64, on_merger: fn(Merger)) fa
 // two calls take the same steps, and a run can mix them.
 export fn Simulation.advance_with_bounces(edit self, duration: F64, on_collision: fn(Collision))
     fails Problem {
-  claim if not duration >= 0.0 { fails :bad_duration }
-
-  // No other is refused, unless there would be too many steps to count.
-  claim if duration >= 0.0 and fails :bad_duration {
-    ((old @time_asked + duration) / @run.settings.step).round().to_int() is none
-  }
-
-  claim if succeeds {
-    identical(@time_asked, old @time_asked + duration)
-      and (@time_asked / @run.settings.step).round().to_int() is some(nearest)
-      and @run.steps_taken == max(nearest, old @run.steps_taken)
-  }
-
-  claim if fails and not fails :step_too_long(_, _) {
-    fails :bad_duration and identical(self, old self)
-  }
-
-  // After a step fails, the next call's duration counts from the last whole step.
-  claim if fails :step_too_long(_, _) { identical(@time_asked, @time()) }
-  claim if @run.steps_taken == old @run.steps_taken { @is_unmoved_since(old self) }
-  claim if not fails :bad_duration { @backlog.is_empty() }
+  claim if succeeds { @has_advanced(old self, duration, :finished) }
+  claim if fails problem { @has_failed(old self, duration, problem) }
 
   ending = @advance_with_pauses(duration, collision => {
     on_collision(collision)
@@ -149,32 +100,8 @@ export fn Simulation.advance_with_pauses(
   duration: F64,
   on_collision: fn(Collision) -> Reply,
 ) -> Ending fails Problem {
-  claim if not duration >= 0.0 { fails :bad_duration }
-
-  // No other is refused, unless there would be too many steps to count.
-  claim if duration >= 0.0 and fails :bad_duration {
-    ((old @time_asked + duration) / @run.settings.step).round().to_int() is none
-  }
-
-  claim if succeeds and result is :finished {
-    identical(@time_asked, old @time_asked + duration)
-      and (@time_asked / @run.settings.step).round().to_int() is some(nearest)
-      and @run.steps_taken == max(nearest, old @run.steps_taken)
-  }
-
-  claim if fails and not fails :step_too_long(_, _) {
-    fails :bad_duration and identical(self, old self)
-  }
-
-  // After a pause or a step that fails, the next call's duration counts from the last whole step.
-  claim if (succeeds and result is :paused) or fails :step_too_long(_, _) {
-    identical(@time_asked, @time())
-  }
-
-  claim if @run.steps_taken == old @run.steps_taken { @is_unmoved_since(old self) }
-
-  // Only a pause leaves a collision waiting.
-  claim if (succeeds and result is :finished) or fails :step_too_long(_, _) { @backlog.is_empty() }
+  claim if succeeds { @has_advanced(old self, duration, result) }
+  claim if fails problem { @has_failed(old self, duration, problem) }
 
   // Once the callback has answered `pause`, nothing more happens, and the caller is told.
   claim before Backlog.report_next { not Backlog.report_next returned :pause }
@@ -187,7 +114,7 @@ export fn Simulation.advance_with_pauses(
   loop {
     invariant @run.steps_taken == old @run.steps_taken
       or old @run.steps_taken < @run.steps_taken <= last_step
-    invariant if @run.steps_taken == old @run.steps_taken { @is_unmoved_since(old self) }
+    invariant @moves_only_by_steps(old self)
     invariant if (old self).is_accounted_for() { @is_accounted_for() }
 
     // If the call pauses or the step fails, any time that was asked for beyond here is dropped.
