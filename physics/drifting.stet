@@ -8,15 +8,16 @@
 // A moment here is a fraction of the step, from 0 to 1.
 
 import ./collisions { are_in_order }
+import ./drifting/events { Event, next_event, touch_moment }
+import ./drifting/queue { Queue }
 import ./forecast { Forecast, Launch, rounding_allowance }
-import ./lines { Approach }
-import ./matter { Vector }
+import ./lines
 import ./neighbors { Paths }
 import ./outcomes { Outcome }
 import ./rebounds { Pair, Verdict }
 import ./setup { Bouncing, Period, Settings }
 import ./shells { Kick }
-import ./tracks { Track, Tracks }
+import ./tracks { Tracks }
 
 // Up to this many bodies, trying them all is quicker than keeping `paths` up to date.
 const too_few_to_search = 6
@@ -25,33 +26,23 @@ const too_few_to_search = 6
 // at one check apiece, endless rattling would take gigabytes to reach the default limit.
 const checks_per_bounce = 64
 
-type Action = kick(Kick) | touch
-
-// The next thing that will happen to two tracks, unless either one's line changes first.
-data Event { at: F64, action: Action, pair: (Size, Size), versions: (Int, Int) }
-
 // A step needed more than `max_checks`, and these two bodies were being kicked or bounced when it
 // ran out.
 pub data TooManyChecks { ids: (Int, Int) }
 
 type Drift {
   slots: Size,
-  step: F64,
-  gravity: F64,
   bouncing: Bouncing?,
   checks_left: Int,
   tracks: Tracks,
   paths: Paths = Paths.new(),
-  events: Heap<Event> = Heap(),
-  // The size at which `events` is next cleared of those that were canceled.
-  events_limit: Int = 0,
+  queue: Queue,
   // Room for the results of searches.
   nearby: List<Size> = [],
   neighbors: List<Size> = [],
   kicked: List<Size> = [],
 }
-  claim is_heap(@events.items(), is_sooner)
-  claim every event in @events.items() { event.is_ahead_of(@tracks.now) }
+  claim every event in @queue.events() { event.is_ahead_of(@tracks.now) }
 
 // Works out a step, from a forecast that holds for it.
 pub fn follow(launch: Launch, forecast: Forecast, settings: Settings, period: Period) -> Outcome {
@@ -63,17 +54,17 @@ pub fn follow(launch: Launch, forecast: Forecast, settings: Settings, period: Pe
 
   if forecast.pairs.is_empty() { return Outcome {} }
 
+  var tracks = Tracks.new(launch, period, settings.gravity)
+  first = events.first_events(edit tracks, forecast.pairs)
+  if first.is_empty() { return Outcome {} }
+
   var state = Drift {
     slots: launch.order.size,
-    step: period.step,
-    gravity: settings.gravity,
     bouncing: settings.bouncing,
     checks_left: settings.max_checks,
-    tracks: Tracks.new(launch, period, settings.gravity),
+    tracks,
+    queue: Queue.new(first),
   }
-
-  state.plan_first(forecast.pairs)
-  if state.events.is_empty() { return Outcome {} }
 
   if launch.order.size > too_few_to_search { state.paths = forecast.paths }
   while state.move_on() is some(event) {
@@ -83,7 +74,7 @@ pub fn follow(launch: Launch, forecast: Forecast, settings: Settings, period: Pe
       :touch => state.collide(event)
     }
 
-    state.drop_canceled_events()
+    state.queue.drop_canceled(state.tracks)
   }
 
   state.tracks.finish()
@@ -93,43 +84,9 @@ pub fn follow(launch: Launch, forecast: Forecast, settings: Settings, period: Pe
 inline fn Drift.move_on(edit self) -> Event? {
   claim if result is some(event) { event.pair.0 != event.pair.1 }
 
-  proof sooner_is_an_order(@events.items())
-  event = try @events.pop(is_sooner)
+  event = try @queue.pop()
   @tracks.move_on(event.at)
   event
-}
-
-spec fn Event.is_ahead_of(self, now: F64) -> Bool { now <= @at <= 1.0 and @pair.0 != @pair.1 }
-
-proof fn sooner_is_an_order(events: [Event]) {
-  claim if every event in events { 0.0 <= event.at <= 1.0 } {
-    is_strict_weak_order(events, is_sooner)
-  }
-}
-
-// Kicks come before a merger at the same moment, since planning again only finds later ones.
-fn is_sooner(a: Event, b: Event) -> Bool {
-  a.at < b.at or (a.at == b.at and a.action is :kick(_) and b.action is :touch)
-}
-
-fn Event.is_current(self, tracks: [Track]) -> Bool {
-  (a, b) = (tracks[@pair.0], tracks[@pair.1])
-  @versions == (a.version, b.version) and not a.is_absorbed and not b.is_absorbed
-}
-
-fn Drift.plan_first(edit self, pairs: [(Size, Size)]) {
-  var events = List<Event>()
-  for (slot, other_slot) in pairs {
-    invariant every event in events { event.is_ahead_of(@tracks.now) }
-
-    (one, other) = (@tracks.place_of(slot), @tracks.place_of(other_slot))
-    if not @tracks.all[one].box.overlaps(@tracks.all[other].box) { continue }
-    if @next_event(one, other) is some(event) { events.push(event) }
-  }
-
-  // This step keeps the proof's search short.
-  proof sooner_is_an_order(events)
-  @events = Heap.of(events, is_sooner)
 }
 
 // Sets `neighbors` to the tracks whose paths overlap this one's, in the order of their slots.
@@ -153,67 +110,13 @@ inline fn Drift.try_neighbor(edit self, one: Size, slot: Size) {
   }
 }
 
-fn Drift.next_event(self, one: Size, other: Size) -> Event? {
-  claim if result is some(event) {
-    event.pair == (one, other) and event.is_current(@tracks.all) and event.is_ahead_of(@tracks.now)
-  }
-
-  // If their lines touch during the step, they meet then, unless a kick bends those lines first.
-  claim if @touch_moment(one, other) is some(moment) and moment <= 1.0 {
-    result is some(event) and event.at <= moment
-  }
-
-  claim if result is some(event) and event.action is :touch {
-    identical(@touch_moment(one, other), event.at)
-  }
-
-  (a, b, now) = (@tracks.all[one], @tracks.all[other], @tracks.now)
-  if one == other or a.is_absorbed or b.is_absorbed { return none }
-  approach = @approach(one, other)
-  pair = (one, other)
-  versions = (a.version, b.version)
-  kick = @next_kick(a, b, approach)
-  if approach.within(a.body.radius + b.body.radius) is some(touching) {
-    at = now + touching.start
-    if at <= 1.0 and at < (kick?.at else F64.infinity()) {
-      return Event { at, action: :touch, pair, versions }
-    }
-  }
-
-  kick.map(next => Event { at: next.at, action: :kick(next), pair, versions })
-}
-
-inline fn Drift.approach(self, one: Size, other: Size) -> Approach {
-  velocity = @tracks.all[other].body.velocity - @tracks.all[one].body.velocity
-  Approach.new(@offset(one, other), velocity * @step)
-}
-
-inline fn Drift.next_kick(self, a: Track, b: Track, approach: Approach) -> Kick? {
-  shell = max(a.shell_radius, b.shell_radius)
-  if @gravity > 0.0 { shells.next_kick(approach, shell, @tracks.now) } else { none }
-}
-
-// Returns when two bodies would first touch, if they kept to their present lines.
-spec fn Drift.touch_moment(self, one: Size, other: Size) -> F64? {
-  if one == other or not @is_live(one) or not @is_live(other) { return none }
-  (a, b, now) = (@tracks.all[one], @tracks.all[other], @tracks.now)
-  offset = b.body_at(now, @step).position - a.body_at(now, @step).position
-  motion = (b.body.velocity - a.body.velocity) * @step
-  Approach.new(offset, motion).within(a.body.radius + b.body.radius).map(times => now + times.start)
-}
-
 // Whether any touch of theirs in this step has an event that's still current, and is no later.
 spec fn Drift.has_plan_for(self, one: Size, other: Size) -> Bool {
-  if @touch_moment(one, other) is some(moment) and moment <= 1.0 {
-    @events.items().any(
+  if touch_moment(@tracks, one, other) is some(moment) and moment <= 1.0 {
+    @queue.events().any(
       event => event.pair == (one, other) and event.at <= moment and event.is_current(@tracks.all)
     )
   }
-}
-
-fn Drift.offset(self, from: Size, to: Size) -> Vector {
-  @tracks.all[to].position_at(@tracks.now, @step)
-    - @tracks.all[from].position_at(@tracks.now, @step)
 }
 
 // Plans again for a body whose line has just changed, and returns how many neighbors it checked.
@@ -226,24 +129,10 @@ fn Drift.replan(edit self, one: Size) -> Int {
   for done, other in @neighbors {
     invariant every it in @neighbors[..done] { @has_plan_for(one, it) }
 
-    if @next_event(one, other) is some(event) { @events.push(event, is_sooner) }
+    if next_event(@tracks, one, other) is some(event) { @queue.push(event) }
   }
 
   @neighbors.size
-}
-
-// A tight pair can cancel its neighbors' events millions of times in a step, which would fill
-// memory.
-fn Drift.drop_canceled_events(edit self) {
-  claim every event in old @events.items() {
-    if @is_live(event.pair.0) and @is_live(event.pair.1) and event.is_current(@tracks.all) {
-      @events.items().any(kept => identical(kept, event))
-    }
-  }
-
-  if @events.size <= @events_limit { return }
-  @events.retain(event => event.is_current(@tracks.all), is_sooner)
-  @events_limit = 2 * @events.size + @slots
 }
 
 // Kicks every pair that's due at this moment. No body is planned again until they're all done,
@@ -251,8 +140,7 @@ fn Drift.drop_canceled_events(edit self) {
 fn Drift.kick_all(edit self, first: Event, kick: Kick) {
   @kicked.clear()
   @kick_pair(first.pair, kick)
-  while @events.peek() is some(next) and next.action == :kick(kick) {
-    event = @events.pop(is_sooner) else panic("an event was just seen")
+  while @queue.pop_kick(kick) is some(event) {
     if event.is_current(@tracks.all) { @kick_pair(event.pair, kick) }
   }
 
@@ -276,18 +164,25 @@ fn Drift.check_limit(self, pair: (Size, Size)) {
 fn Drift.kick_pair(edit self, pair: (Size, Size), kick: Kick) {
   (a, b) = pair
   @kicked.extend([@tracks.all[a].slot, @tracks.all[b].slot])
-  offset = @offset(a, b)
+  offset = @tracks.offset(a, b)
   squared = offset.length_squared()
   shell = max(@tracks.all[a].shell_radius, @tracks.all[b].shell_radius)
   weight = kick.weight(squared / (shell * shell))
-  scale = if weight > 0.0 { weight * @gravity * @step / (squared * squared.sqrt()) } else { 0.0 }
+  scale = if weight > 0.0 {
+    weight * @tracks.gravity * @tracks.period.step / (squared * squared.sqrt())
+  } else {
+    0.0
+  }
+
   @tracks.push(a, offset * (scale * @tracks.all[b].body.mass))
   @tracks.push(b, offset * (-scale * @tracks.all[a].body.mass))
 }
 
 // Merges the two bodies, along with all that they're touching, unless they bounce or go on.
 fn Drift.collide(edit self, event: Event) {
-  proved require event.pair.0 != event.pair.1 and @is_live(event.pair.0) and @is_live(event.pair.1)
+  proved require event.pair.0 != event.pair.1
+    and @tracks.is_live(event.pair.0)
+    and @tracks.is_live(event.pair.1)
 
   // The child can hit something else in the same step.
   claim after Tracks.merge(_, _) returned child { Drift.replan(one: child) called }
@@ -311,12 +206,12 @@ fn Drift.judge(self, clump: [Size]) -> Verdict {
   (a, b, now) = (@tracks.all[one], @tracks.all[other], @tracks.now)
 
   // A pair that overlaps is judged as soon as either line begins.
-  pair = Pair { a: a.body_at(now, @step), b: b.body_at(now, @step) }
-  pair.judge(bouncing, @gravity, were_apart: now > max(a.since, b.since))
+  pair = Pair { a: a.body_at(now, @tracks.period.step), b: b.body_at(now, @tracks.period.step) }
+  pair.judge(bouncing, @tracks.gravity, were_apart: now > max(a.since, b.since))
 }
 
 fn Drift.bounce(edit self, pair: (Size, Size), after: Pair) {
-  proved require pair.0 != pair.1 and @is_live(pair.0) and @is_live(pair.1)
+  proved require pair.0 != pair.1 and @tracks.is_live(pair.0) and @tracks.is_live(pair.1)
 
   // Either can hit something else in the same step.
   claim after Tracks.bounce(_, a, b, _) returned _ {
@@ -341,26 +236,26 @@ fn Drift.bounce(edit self, pair: (Size, Size), after: Pair) {
 fn Drift.plan_kick(edit self, touch: Event) {
   proved require touch.pair.0 != touch.pair.1
 
-  (one, other) = touch.pair
-  kick = @next_kick(@tracks.all[one], @tracks.all[other], @approach(one, other)) else return
-  @events.push(Event { ..touch, at: kick.at, action: :kick(kick) }, is_sooner)
+  if events.kick_after(@tracks, touch) is some(kick) { @queue.push(kick) }
 }
 
 // Returns the event's two tracks, and all that are joined to them by a chain of touches. Merging
 // those by pairs could pull the first pair's surface away from a third that it was touching.
 fn Drift.clump(edit self, event: Event) -> List<Size> {
-  proved require event.pair.0 != event.pair.1 and @is_live(event.pair.0) and @is_live(event.pair.1)
+  proved require event.pair.0 != event.pair.1
+    and @tracks.is_live(event.pair.0)
+    and @tracks.is_live(event.pair.1)
 
   claim result.size >= 2 and @tracks.is_chain(result)
   claim every i, one in result {
-    @is_live(one) and every earlier in 0..i { result[earlier] != one }
+    @tracks.is_live(one) and every earlier in 0..i { result[earlier] != one }
   }
 
   @confirm_contact(event.pair.0, event.pair.1)
   var found: List<Size> = [event.pair.0, event.pair.1], is_found = Set.of(found), done: Size = 0
   while done < found.size {
     invariant every i, one in found {
-      @is_live(one) and is_found.has(one) and every earlier in 0..i { found[earlier] != one }
+      @tracks.is_live(one) and is_found.has(one) and every earlier in 0..i { found[earlier] != one }
     }
 
     invariant @tracks.is_chain(found)
@@ -369,7 +264,7 @@ fn Drift.clump(edit self, event: Event) -> List<Size> {
     @find_neighbors(one)
     for other in @neighbors {
       invariant every i, it in found {
-        @is_live(it) and is_found.has(it) and every earlier in 0..i { found[earlier] != it }
+        @tracks.is_live(it) and is_found.has(it) and every earlier in 0..i { found[earlier] != it }
       }
 
       invariant @tracks.is_chain(found) and done < found.size and found[done] == one
@@ -393,9 +288,5 @@ fn Drift.confirm_contact(self, one: Size, other: Size) {
 
 fn Drift.are_touching(self, one: Size, other: Size) -> Bool {
   reach = (@tracks.all[one].body.radius + @tracks.all[other].body.radius) * rounding_allowance
-  not @tracks.all[other].is_absorbed and lines.length_of(@offset(one, other)) <= reach
-}
-
-spec fn Drift.is_live(self, one: Size) -> Bool {
-  one < @tracks.all.size and not @tracks.all[one].is_absorbed
+  not @tracks.all[other].is_absorbed and lines.length_of(@tracks.offset(one, other)) <= reach
 }

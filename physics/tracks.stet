@@ -49,7 +49,7 @@ fn Track.path(self, step: F64) -> Bounds {
 pub type Tracks {
   pub readonly launch: Launch,
   pub readonly period: Period,
-  gravity: F64,
+  pub readonly gravity: F64,
   // The moment that the step has reached.
   pub readonly now: F64 = 0.0,
   // Few bodies come near another in a step, and only those get a track.
@@ -124,6 +124,15 @@ pub inline fn Tracks.renew(edit self, one: Size) {
   edit track = @all[one]
   track.version += 1
   track.box = track.path(@period.step)
+}
+
+// Returns where one body is now, as seen from another.
+pub fn Tracks.offset(self, from: Size, to: Size) -> Vector {
+  @all[to].position_at(@now, @period.step) - @all[from].position_at(@now, @period.step)
+}
+
+pub spec fn Tracks.is_live(self, one: Size) -> Bool {
+  one < @all.size and not @all[one].is_absorbed
 }
 
 // Whether two bodies are touching now, by contact.stet.
