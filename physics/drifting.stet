@@ -10,17 +10,14 @@
 import ./collisions { are_in_order }
 import ./drifting/events { Event, next_event, touch_moment }
 import ./drifting/queue { Queue }
+import ./drifting/search { Search }
 import ./forecast { Forecast, Launch, rounding_allowance }
 import ./lines
-import ./neighbors { Paths }
 import ./outcomes { Outcome }
 import ./rebounds { Pair, Verdict }
 import ./setup { Bouncing, Period, Settings }
 import ./shells { Kick }
 import ./tracks { Tracks }
-
-// Up to this many bodies, trying them all is quicker than keeping `paths` up to date.
-const too_few_to_search = 6
 
 // What a bounce counts as, besides its neighbors. Each takes 300 bytes until its step is over, so
 // at one check apiece, endless rattling would take gigabytes to reach the default limit.
@@ -31,15 +28,12 @@ const checks_per_bounce = 64
 pub data TooManyChecks { ids: (Int, Int) }
 
 type Drift {
-  slots: Size,
   bouncing: Bouncing?,
   checks_left: Int,
   tracks: Tracks,
-  paths: Paths = Paths.new(),
+  search: Search,
   queue: Queue,
-  // Room for the results of searches.
-  nearby: List<Size> = [],
-  neighbors: List<Size> = [],
+  // Room for the bodies that are kicked at one moment.
   kicked: List<Size> = [],
 }
   claim every event in @queue.events() { event.is_ahead_of(@tracks.now) }
@@ -59,14 +53,13 @@ pub fn follow(launch: Launch, forecast: Forecast, settings: Settings, period: Pe
   if first.is_empty() { return Outcome {} }
 
   var state = Drift {
-    slots: launch.order.size,
     bouncing: settings.bouncing,
     checks_left: settings.max_checks,
     tracks,
+    search: Search.new(forecast.paths, launch.order.size),
     queue: Queue.new(first),
   }
 
-  if launch.order.size > too_few_to_search { state.paths = forecast.paths }
   while state.move_on() is some(event) {
     if not event.is_current(state.tracks.all) { continue }
     match event.action {
@@ -89,27 +82,6 @@ inline fn Drift.move_on(edit self) -> Event? {
   event
 }
 
-// Sets `neighbors` to the tracks whose paths overlap this one's, in the order of their slots.
-fn Drift.find_neighbors(edit self, one: Size) {
-  claim @tracks.all.size >= old @tracks.all.size
-  claim every place, track in old @tracks.all { identical(@tracks.all[place], track) }
-
-  @neighbors.clear()
-  if @slots <= too_few_to_search {
-    for slot in 0..@slots { @try_neighbor(one, slot) }
-  } else {
-    @paths.find_neighbors(@tracks.all[one].slot, edit @nearby)
-    for i in 0..@nearby.size { @try_neighbor(one, @nearby[i]) }
-  }
-}
-
-inline fn Drift.try_neighbor(edit self, one: Size, slot: Size) {
-  other = @tracks.place_of(slot)
-  if other != one and @tracks.all[one].box.overlaps(@tracks.all[other].box) {
-    @neighbors.push(other)
-  }
-}
-
 // Whether any touch of theirs in this step has an event that's still current, and is no later.
 spec fn Drift.has_plan_for(self, one: Size, other: Size) -> Bool {
   if touch_moment(@tracks, one, other) is some(moment) and moment <= 1.0 {
@@ -121,18 +93,18 @@ spec fn Drift.has_plan_for(self, one: Size, other: Size) -> Bool {
 
 // Plans again for a body whose line has just changed, and returns how many neighbors it checked.
 fn Drift.replan(edit self, one: Size) -> Int {
-  claim every other in @neighbors { @has_plan_for(one, other) }
+  claim every other in @search.neighbors { @has_plan_for(one, other) }
 
   @tracks.renew(one)
-  if @slots > too_few_to_search { @paths.reroute(@tracks.all[one].slot, @tracks.all[one].box) }
-  @find_neighbors(one)
-  for done, other in @neighbors {
-    invariant every it in @neighbors[..done] { @has_plan_for(one, it) }
+  @search.reroute(@tracks.all[one])
+  @search.find_neighbors(edit @tracks, one)
+  for done, other in @search.neighbors {
+    invariant every it in @search.neighbors[..done] { @has_plan_for(one, it) }
 
     if next_event(@tracks, one, other) is some(event) { @queue.push(event) }
   }
 
-  @neighbors.size
+  @search.neighbors.size
 }
 
 // Kicks every pair that's due at this moment. No body is planned again until they're all done,
@@ -261,8 +233,8 @@ fn Drift.clump(edit self, event: Event) -> List<Size> {
     invariant @tracks.is_chain(found)
 
     one = found[done]
-    @find_neighbors(one)
-    for other in @neighbors {
+    @search.find_neighbors(edit @tracks, one)
+    for other in @search.neighbors {
       invariant every i, it in found {
         @tracks.is_live(it) and is_found.has(it) and every earlier in 0..i { found[earlier] != it }
       }
