@@ -111,8 +111,8 @@ pub inline fn Tracks.move_on(edit self, moment: F64) {
   @now = moment
 }
 
-// Changes a body's velocity. Its plans stand until it's renewed.
-pub inline fn Tracks.push(edit self, one: Size, change: Vector) {
+// Adds to a body's velocity. Its plans stand until it's renewed.
+pub inline fn Tracks.kick(edit self, one: Size, change: Vector) {
   edit track = @all[one]
   track.body.position = track.position_at(@now, @period.step)
   track.body.velocity += change

@@ -1,4 +1,4 @@
-// The plain version of physics/drifting.stet and physics/tracks.stet.
+// The plain version of physics/drifting.stet, physics/drifting/ and physics/tracks.stet.
 
 import /physics/boxes { Bounds }
 import /physics/collisions { Bounce, Collision }
@@ -109,7 +109,7 @@ fn Track.path(self, step: F64) -> Bounds {
   Bounds.swept(@body.position, @position_at(1.0, step), reach)
 }
 
-fn Track.push(edit self, change: Vector, now: F64, step: F64) {
+fn Track.kick(edit self, change: Vector, now: F64, step: F64) {
   @body.position = @position_at(now, step)
   @body.velocity += change
   @since = now
@@ -214,8 +214,8 @@ fn Drift.kick_pair(edit self, slots: (Size, Size), kick: Kick) {
   shell = max(@tracks[a].shell_radius, @tracks[b].shell_radius)
   weight = kick.weight(squared / (shell * shell))
   scale = if weight > 0.0 { weight * @gravity * @step / (squared * squared.sqrt()) } else { 0.0 }
-  @tracks[a].push(offset * (scale * @tracks[b].body.mass), kick.at, @step)
-  @tracks[b].push(offset * (-scale * @tracks[a].body.mass), kick.at, @step)
+  @tracks[a].kick(offset * (scale * @tracks[b].body.mass), kick.at, @step)
+  @tracks[b].kick(offset * (-scale * @tracks[a].body.mass), kick.at, @step)
 }
 
 fn Drift.collide(edit self, event: Event) {
