@@ -18,11 +18,12 @@ import ./drifting/queue { Queue }
 import ./drifting/search { Search }
 import ./forecast { Forecast, Launch, rounding_allowance }
 import ./lines
+import ./neighbors { Slot }
 import ./outcomes { Outcome }
 import ./rebounds { Pair, Verdict }
 import ./setup { Bouncing, Period, Settings }
 import ./shells { Kick }
-import ./tracks { Tracks }
+import ./tracks { TrackId, Tracks }
 
 // A step needed more than `max_checks`, and these two bodies were being kicked or bounced when it
 // ran out.
@@ -35,7 +36,7 @@ type Drift {
   search: Search,
   queue: Queue,
   // Room for the bodies that are kicked at one moment.
-  kicked: List<Size> = [],
+  kicked: List<Slot> = [],
 }
   claim every event in @queue.events() { event.is_ahead_of(@tracks.now) }
 
@@ -62,7 +63,7 @@ pub fn follow(launch: Launch, forecast: Forecast, settings: Settings, period: Pe
   }
 
   while state.move_on() is some(event) {
-    if not event.is_current(state.tracks.all) { continue }
+    if not event.is_current(state.tracks) { continue }
     match event.action {
       :kick(kick) => state.kick_all(event, kick)
       :touch => state.collide(event)
@@ -84,16 +85,15 @@ inline fn Drift.move_on(edit self) -> Event? {
 }
 
 // Whether any touch of theirs in this step has an event that's still current, and is no later.
-spec fn Drift.has_plan_for(self, one: Size, other: Size) -> Bool {
+spec fn Drift.has_plan_for(self, one: TrackId, other: TrackId) -> Bool {
   if touch_moment(@tracks, one, other) is some(moment) and moment <= 1.0 {
-    @queue.events().any(
-      event => event.pair == (one, other) and event.at <= moment and event.is_current(@tracks.all)
-    )
+    @queue.events()
+      .any(event => event.pair == (one, other) and event.at <= moment and event.is_current(@tracks))
   }
 }
 
 // Plans again for a body whose line has just changed, and returns how many neighbors it checked.
-fn Drift.replan(edit self, one: Size) -> Int {
+fn Drift.replan(edit self, one: TrackId) -> Int {
   claim every other in @search.neighbors { @has_plan_for(one, other) }
 
   @tracks.renew(one)
@@ -108,7 +108,7 @@ fn Drift.replan(edit self, one: Size) -> Int {
   @search.neighbors.size
 }
 
-fn Drift.check_limit(self, pair: (Size, Size)) {
+fn Drift.check_limit(self, pair: (TrackId, TrackId)) {
   if @checks_left < 0 {
     fail TooManyChecks { ids: (@tracks.all[pair.0].body.id, @tracks.all[pair.1].body.id) }
   }

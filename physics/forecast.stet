@@ -6,7 +6,7 @@
 
 import ./boxes { Bounds, greater, lesser }
 import ./lists { resize }
-import ./neighbors { Paths }
+import ./neighbors { Paths, Slot }
 import ./population { Population, Quad, plus_scaled, vector_of }
 import ./setup { Settings }
 
@@ -37,6 +37,8 @@ pub fn Launch.new(members: Population, pulls: [Quad], order: [Size], settings: S
 // Guesses a launch before the last step's final kick, by letting the same pulls give that too.
 pub fn Launch.with_two_kicks(self) -> Launch { Launch { ..self, kick: 2.0 * @kick } }
 
+pub inline fn Launch.index_of(self, slot: Slot) -> Size { @order[Int(slot)] }
+
 pub inline fn Launch.velocity(self, index: Size) -> Quad {
   plus_scaled(@members.velocities[index], @pulls[index], @kick)
 }
@@ -45,7 +47,7 @@ pub type Forecast {
   // For each slot, a box around all that its body can reach.
   pub readonly paths: Paths = Paths.new(),
   // Every two slots that may have an event, in order, and a few that won't.
-  pub readonly pairs: List<(Size, Size)> = [],
+  pub readonly pairs: List<(Slot, Slot)> = [],
   // How far each body will move, and then its slack. It has to be right to within half the slack on
   // each axis. The other half allows for that adding up over three axes, and for rounding.
   guesses: List<Quad> = [],
@@ -102,10 +104,9 @@ pub simd fn Forecast.update(edit self, launch: Launch) {
     (low, high)
   })
 
-  @paths.find_pairs(
-    edit @pairs,
-    (slot, other) => may_meet(launch.members, @guesses, launch.order[slot], launch.order[other]),
-  )
+  @paths.find_pairs(edit @pairs, (slot, other) => {
+    may_meet(launch.members, @guesses, launch.index_of(slot), launch.index_of(other))
+  })
 }
 
 // Whether two bodies may come within their shell, or touch.

@@ -6,7 +6,7 @@ import ./samples { ball, coasting, xy }
 import /tests/draws { uniform_vector }
 
 // Forecasts from one set of bodies. Returns its pairs, or none if it doesn't hold for another.
-fn pairs_if_it_holds(guessed: [Body], actual: [Body]) -> List<(Size, Size)>? {
+fn pairs_if_it_holds(guessed: [Body], actual: [Body]) -> List<(Slot, Slot)>? {
   pulls = List.filled(guessed.size, [0.0; 4])
   order = List<Size>.filled_by(guessed.size, index => index)
   (before, after) = (Population.new(guessed, coasting()), Population.new(actual, coasting()))
@@ -34,7 +34,7 @@ test "a forecast that holds has every pair that will touch" (seed: u32) {
   pairs = pairs_if_it_holds(guessed, actual) else panic("the guesses were within their slack")
   for b in 0..actual.size {
     for a in 0..b {
-      if will_touch(actual[a], actual[b]) { expect pairs.has((a, b)) }
+      if will_touch(actual[a], actual[b]) { expect pairs.has((Slot(a), Slot(b))) }
     }
   }
 }

@@ -1,11 +1,13 @@
-// Finds the boxes that overlap, and a few that almost do, without trying every pair. A box is known
-// by its slot, which is its body's place in the octree's order, so boxes with nearby slots are near
-// each other.
+// Finds the boxes that overlap, and a few that almost do, without trying every pair.
 
 import cpu/simd512
 import ./boxes { Bounds, greater, lesser }
 import ./lists { each_bit }
 import ./population { Quad, quad, vector_of }
+
+// Where a body is in the octree's order, and not in the population. Boxes are kept in this order,
+// so those with nearby slots are near each other.
+pub type Slot = distinct Int where 0 <= it <= 1 << 56
 
 const lanes = 16
 
@@ -46,10 +48,10 @@ pub type Paths {
   levels: List<List<Block>> = [],
   size: Size = 0,
   frame: Frame = Frame {},
-  // Room for `find_pairs`.
+  // Room for searches.
   others: List<Size> = [],
   hits: List<Hit> = [],
-  kept: List<(Size, Size)> = [],
+  kept: List<(Slot, Slot)> = [],
 }
 
 pub fn Paths.new() -> Paths { Paths {} }
@@ -97,10 +99,10 @@ simd fn Paths.cover(edit self) {
 }
 
 // Gives a body a new path, which may leave its neighbors far behind.
-pub fn Paths.reroute(edit self, slot: Size, path: Bounds) {
+pub fn Paths.reroute(edit self, slot: Slot, path: Bounds) {
   box = @frame.round((quad(path.low, 0.0), quad(path.high, 0.0)))
-  @levels[0][slot / lanes].set(slot % lanes, box)
-  var at = slot / lanes
+  var at = Int(slot) / lanes
+  @levels[0][at].set(Int(slot) % lanes, box)
   for edit blocks in @levels[1..] {
     edit block = blocks[at / lanes]
     block.set(at % lanes, block.get(at % lanes).union(box))
@@ -109,18 +111,21 @@ pub fn Paths.reroute(edit self, slot: Size, path: Bounds) {
 }
 
 // Sets `found` to each other slot whose box overlaps this slot's, in order.
-pub simd fn Paths.find_neighbors(self, slot: Size, edit found: List<Size>) {
+pub simd fn Paths.find_neighbors(edit self, slot: Slot, edit found: List<Slot>) {
   simd512.enable()
-  find(@levels, @levels[0][slot / lanes].get(slot % lanes), 0, 0, edit found)
-  found.retain(other => other != slot)
+  find(@levels, @levels[0][Int(slot) / lanes].get(Int(slot) % lanes), 0, 0, edit @others)
+  found.clear()
+  for other in @others {
+    if Slot(other) != slot { found.push(Slot(other)) }
+  }
 }
 
 // Sets `pairs` to each two slots whose boxes overlap, and that `keep` accepts. They're in order,
 // and each has its lower slot first.
 pub inline fn Paths.find_pairs(
   edit self,
-  edit pairs: List<(Size, Size)>,
-  keep: fn(Size, Size) -> Bool,
+  edit pairs: List<(Slot, Slot)>,
+  keep: fn(Slot, Slot) -> Bool,
 ) {
   pairs.clear()
   for at in 0..@levels[0].size {
@@ -129,8 +134,9 @@ pub inline fn Paths.find_pairs(
     @kept.clear()
     for hit in @hits[..count] {
       each_bit(hit.bits, k => {
-        if keep(hit.slot, hit.block * lanes + k) {
-          @kept.push((hit.slot, hit.block * lanes + k))
+        (slot, other) = (Slot(hit.slot), Slot(hit.block * lanes + k))
+        if keep(slot, other) {
+          @kept.push((slot, other))
           kept_lanes |= u64(1) << (hit.slot % lanes)
         }
       })
@@ -139,7 +145,7 @@ pub inline fn Paths.find_pairs(
     // This does what `sort` would. That allocates, which keeps a short parallel loop on one thread.
     each_bit(kept_lanes, k => {
       for pair in @kept {
-        if pair.0 % lanes == k { pairs.push(pair) }
+        if Int(pair.0) % lanes == k { pairs.push(pair) }
       }
     })
   }

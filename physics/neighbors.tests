@@ -21,24 +21,24 @@ test "the neighbors are those that trying every pair finds, even after paths cha
   for _ in 0..10 {
     slot = rng.below(count)
     boxes[slot] = any_path(edit rng, normal_vector(edit rng) * 2.0)
-    paths.reroute(slot, boxes[slot])
+    paths.reroute(Slot(slot), boxes[slot])
   }
 
-  var found = List<Size>(), pairs = List<(Size, Size)>(), expected_pairs = List<(Size, Size)>()
+  var found = List<Slot>(), pairs = List<(Slot, Slot)>(), expected_pairs = List<(Slot, Slot)>()
   for slot, box in boxes {
-    paths.find_neighbors(slot, edit found)
-    var expected = List<Size>()
+    paths.find_neighbors(Slot(slot), edit found)
+    var expected = List<Slot>()
     for other in 0..count {
       // A gap that's lost in rounding may count or not.
       gap = box.gap_squared(boxes[other]).sqrt()
-      if other != slot and (gap == 0.0 or (gap < 1e-5 and found.has(other))) {
-        expected.push(other)
+      if other != slot and (gap == 0.0 or (gap < 1e-5 and found.has(Slot(other)))) {
+        expected.push(Slot(other))
       }
     }
 
     expect found == expected
     for other in expected {
-      if other > slot and other % 5 != 0 { expected_pairs.push((slot, other)) }
+      if other > Slot(slot) and other % 5 != 0 { expected_pairs.push((Slot(slot), other)) }
     }
   }
 
@@ -48,8 +48,8 @@ test "the neighbors are those that trying every pair finds, even after paths cha
 
 test "boxes that only share a face are neighbors, in any units and far from the origin" {
   (unit, start) = (each(1e-50, 0.1, 1e100), each(0.0, 1e12))
-  var paths = Paths.new(), pairs = List<(Size, Size)>()
+  var paths = Paths.new(), pairs = List<(Slot, Slot)>()
   paths.rebuild(40, slot => ([(start + F64(slot)) * unit; 4], [(start + F64(slot + 1)) * unit; 4]))
   paths.find_pairs(edit pairs, (_, _) => true)
-  expect pairs == List<(Size, Size)>.filled_by(39, slot => (slot, slot + 1))
+  expect pairs == List<(Slot, Slot)>.filled_by(39, slot => (Slot(slot), Slot(slot + 1)))
 }

@@ -12,16 +12,20 @@ import ./forecast { Launch, reach_of }
 import ./ledger { Entry, entry_of, hear, replay }
 import ./matter { Body, Vector }
 import ./merging { Merger }
+import ./neighbors { Slot }
 import ./outcomes { Detour, Outcome, fate, has_no_strangers }
 import ./population { Population, vector_of }
 import ./setup { Period }
 import ./shells
 
+// Where a track is among a step's tracks. A body also has a `Slot`, and an index in the population,
+// and only that index is a plain number.
+pub type TrackId = index of Tracks.all
+
 // A body's present line.
 pub data Track {
-  // Where the body is in the population, and in the tree's order.
   index: Size,
-  slot: Size,
+  slot: Slot,
   // The body as it was at the moment `since`.
   body: Body,
   shell_radius: F64,
@@ -86,14 +90,14 @@ pub fn Tracks.new(launch: Launch, period: Period, gravity: F64) -> Tracks {
   Tracks { launch, period, gravity, places: List.filled(launch.members.traits.size, -1) }
 }
 
-// Returns where a slot's track is, after making one if it has none.
-pub inline fn Tracks.place_of(edit self, slot: Size) -> Size {
-  index = @launch.order[slot]
+// Returns the track of the body in a slot, after making one if it has none.
+pub inline fn Tracks.track_of(edit self, slot: Slot) -> TrackId {
+  index = @launch.index_of(slot)
   if @places[index] < 0 { @add(index, slot) }
-  @places[index]
+  TrackId(@places[index])
 }
 
-fn Tracks.add(edit self, index: Size, slot: Size) {
+fn Tracks.add(edit self, index: Size, slot: Slot) {
   proved require index < @places.size and @places[index] < 0
 
   body = Body { ..@launch.members.body(index), velocity: vector_of(@launch.velocity(index)) }
@@ -112,7 +116,7 @@ pub inline fn Tracks.move_on(edit self, moment: F64) {
 }
 
 // Adds to a body's velocity. Its plans stand until it's renewed.
-pub inline fn Tracks.kick(edit self, one: Size, change: Vector) {
+pub inline fn Tracks.kick(edit self, one: TrackId, change: Vector) {
   edit track = @all[one]
   track.body.position = track.position_at(@now, @period.step)
   track.body.velocity += change
@@ -120,39 +124,39 @@ pub inline fn Tracks.kick(edit self, one: Size, change: Vector) {
 }
 
 // Cancels a body's plans, and gives it the box of its present line.
-pub inline fn Tracks.renew(edit self, one: Size) {
+pub inline fn Tracks.renew(edit self, one: TrackId) {
   edit track = @all[one]
   track.version += 1
   track.box = track.path(@period.step)
 }
 
 // Returns where one body is now, as seen from another.
-pub fn Tracks.offset(self, from: Size, to: Size) -> Vector {
+pub fn Tracks.offset(self, from: TrackId, to: TrackId) -> Vector {
   @all[to].position_at(@now, @period.step) - @all[from].position_at(@now, @period.step)
 }
 
-pub spec fn Tracks.is_live(self, one: Size) -> Bool {
-  one < @all.size and not @all[one].is_absorbed
+pub spec fn Tracks.is_live(self, one: TrackId) -> Bool {
+  Int(one) < @all.size and not @all[one].is_absorbed
 }
 
 // Whether two bodies are touching now, by contact.stet.
-pub fn Tracks.are_in_contact(self, one: Size, other: Size) -> Bool {
+pub fn Tracks.are_in_contact(self, one: TrackId, other: TrackId) -> Bool {
   step = @period.step
   contact.are_in_contact(@all[one].body_at(@now, step), @all[other].body_at(@now, step), step)
 }
 
 // Whether each track after the first is touching one before it.
-pub spec fn Tracks.is_chain(self, clump: [Size]) -> Bool {
-  (every one in clump { one < @all.size }) and every later in 1..clump.size {
+pub spec fn Tracks.is_chain(self, clump: [TrackId]) -> Bool {
+  (every one in clump { Int(one) < @all.size }) and every later in 1..clump.size {
     any earlier in 0..later { @are_in_contact(clump[earlier], clump[later]) }
   }
 }
 
 // Makes one body of several, and returns its track. That needs to be renewed.
-pub fn Tracks.merge(edit self, take clump: List<Size>) -> Size {
+pub fn Tracks.merge(edit self, take clump: List<TrackId>) -> TrackId {
   proved require clump.size >= 2
   proved require every i, one in clump {
-    one < @all.size
+    Int(one) < @all.size
       and not @all[one].is_absorbed
       and every earlier in 0..i { clump[earlier] != one }
   }
@@ -163,18 +167,18 @@ pub fn Tracks.merge(edit self, take clump: List<Size>) -> Size {
   spec before = old @all
   spec step = old @period.step
   claim @collisions.last() is some(:merger(last))
-    and is_permutation(last.parents, (old clump).map(one => before[one].body_at(@now, step)))
+    and is_permutation(last.parents, (old clump).map(one => before[Int(one)].body_at(@now, step)))
 
   // The child goes on from there, and no other body is disturbed.
   claim @collisions.last() is some(:merger(last)) and identical(@all[result].body, last.child)
   claim identical(@all[result].since, @now) and not @all[result].is_absorbed
   claim every place, track in before {
-    (old clump).any(one => one == place) or identical(@all[place], track)
+    (old clump).any(one => Int(one) == place) or identical(@all[place], track)
   }
 
   spec found = clump
   clump.sort_by_int(one => @all[one].body.id)
-  prove every one in clump { one < @all.size and not @all[one].is_absorbed }
+  prove every one in clump { Int(one) < @all.size and not @all[one].is_absorbed }
   prove every i in 1..clump.size { clump[i - 1] != clump[i] }
   parents = clump.map(one => @all[one].body_at(@now, @period.step))
   prove every i in 1..parents.size { parents[i - 1].id < parents[i].id }
@@ -187,8 +191,8 @@ pub fn Tracks.merge(edit self, take clump: List<Size>) -> Size {
   for done, one in clump {
     invariant identical(self, Tracks { ..old self, all: @all }) and @all.size == old @all.size
     invariant every place, track in @all {
-      is_absorbed = if clump[..done].any(it => it == place) {
-        place != heir
+      is_absorbed = if clump[..done].any(it => Int(it) == place) {
+        place != Int(heir)
       } else {
         (old @all)[place].is_absorbed
       }
@@ -207,20 +211,20 @@ pub fn Tracks.merge(edit self, take clump: List<Size>) -> Size {
 }
 
 // Gives two bodies new velocities. Both need to be renewed.
-pub fn Tracks.bounce(edit self, one: Size, other: Size, velocities: [Vector; 2]) {
-  proved require one < @all.size and other < @all.size
+pub fn Tracks.bounce(edit self, one: TrackId, other: TrackId, velocities: [Vector; 2]) {
+  proved require Int(one) < @all.size and Int(other) < @all.size
   proved require not @all[one].is_absorbed and not @all[other].is_absorbed
   proved require @all[one].body.id < @all[other].body.id and @are_in_contact(one, other)
 
   // The report has where their old lines end and their new ones begin, and no other is disturbed.
   claim @collisions.last() is some(:bounce(last))
     and identical(@collisions, old @collisions + [Collision.bounce(last)])
-    and identical(last.before[0], (old @all)[one].body_at(@now, @period.step))
-    and identical(last.before[1], (old @all)[other].body_at(@now, @period.step))
+    and identical(last.before[0], (old self).all[one].body_at(@now, @period.step))
+    and identical(last.before[1], (old self).all[other].body_at(@now, @period.step))
     and identical(last.after, [@all[one].body, @all[other].body])
   claim identical(@all[one].since, @now) and identical(@all[other].since, @now)
   claim every place, track in old @all {
-    place == one or place == other or identical(@all[place], track)
+    place == Int(one) or place == Int(other) or identical(@all[place], track)
   }
 
   before = [@all[one].body_at(@now, @period.step), @all[other].body_at(@now, @period.step)]
@@ -230,7 +234,7 @@ pub fn Tracks.bounce(edit self, one: Size, other: Size, velocities: [Vector; 2])
   @collisions.push(:bounce(Bounce { time: @period.time_at(@now), before, after }))
 }
 
-fn Tracks.redirect(edit self, one: Size, velocity: Vector) {
+fn Tracks.redirect(edit self, one: TrackId, velocity: Vector) {
   edit track = @all[one]
   track.body = Body { ..track.body_at(@now, @period.step), velocity }
   track.since = @now

@@ -1,28 +1,29 @@
 // Foresees the next kick or touch of two bodies, from the lines that they're on.
 
 import ../lines { Approach }
+import ../neighbors { Slot }
 import ../shells { Kick }
-import ../tracks { Track, Tracks }
+import ../tracks { Track, TrackId, Tracks }
 
 pub type Action = kick(Kick) | touch
 
 // The next thing that will happen to two tracks, unless either one's line changes first.
-pub data Event { at: F64, action: Action, pair: (Size, Size), versions: (Int, Int) }
+pub data Event { at: F64, action: Action, pair: (TrackId, TrackId), versions: (Int, Int) }
 
-pub fn Event.is_current(self, tracks: [Track]) -> Bool {
-  (a, b) = (tracks[@pair.0], tracks[@pair.1])
+pub fn Event.is_current(self, tracks: Tracks) -> Bool {
+  (a, b) = (tracks.all[@pair.0], tracks.all[@pair.1])
   @versions == (a.version, b.version) and not a.is_absorbed and not b.is_absorbed
 }
 
 pub spec fn Event.is_ahead_of(self, now: F64) -> Bool { now <= @at <= 1.0 and @pair.0 != @pair.1 }
 
 // Returns the events that a step begins with. The pairs are a forecast's.
-pub fn first_events(edit tracks: Tracks, pairs: [(Size, Size)]) -> List<Event> {
+pub fn first_events(edit tracks: Tracks, pairs: [(Slot, Slot)]) -> List<Event> {
   var found = List<Event>()
   for (slot, other_slot) in pairs {
     invariant every event in found { event.is_ahead_of(tracks.now) }
 
-    (one, other) = (tracks.place_of(slot), tracks.place_of(other_slot))
+    (one, other) = (tracks.track_of(slot), tracks.track_of(other_slot))
     if not tracks.all[one].box.overlaps(tracks.all[other].box) { continue }
     if next_event(tracks, one, other) is some(event) { found.push(event) }
   }
@@ -30,9 +31,9 @@ pub fn first_events(edit tracks: Tracks, pairs: [(Size, Size)]) -> List<Event> {
   found
 }
 
-pub fn next_event(tracks: Tracks, one: Size, other: Size) -> Event? {
+pub fn next_event(tracks: Tracks, one: TrackId, other: TrackId) -> Event? {
   claim if result is some(event) {
-    event.pair == (one, other) and event.is_current(tracks.all) and event.is_ahead_of(tracks.now)
+    event.pair == (one, other) and event.is_current(tracks) and event.is_ahead_of(tracks.now)
   }
 
   // If their lines touch during the step, they meet then, unless a kick bends those lines first.
@@ -68,7 +69,7 @@ pub fn kick_after(tracks: Tracks, touch: Event) -> Event? {
   Event { ..touch, at: kick.at, action: :kick(kick) }
 }
 
-inline fn approach_of(tracks: Tracks, one: Size, other: Size) -> Approach {
+inline fn approach_of(tracks: Tracks, one: TrackId, other: TrackId) -> Approach {
   velocity = tracks.all[other].body.velocity - tracks.all[one].body.velocity
   Approach.new(tracks.offset(one, other), velocity * tracks.period.step)
 }
@@ -79,7 +80,7 @@ inline fn next_kick(tracks: Tracks, a: Track, b: Track, approach: Approach) -> K
 }
 
 // Returns when two bodies would first touch, if they kept to their present lines.
-pub spec fn touch_moment(tracks: Tracks, one: Size, other: Size) -> F64? {
+pub spec fn touch_moment(tracks: Tracks, one: TrackId, other: TrackId) -> F64? {
   if one == other or not tracks.is_live(one) or not tracks.is_live(other) { return none }
   (a, b, now) = (tracks.all[one], tracks.all[other], tracks.now)
   offset = b.body_at(now, tracks.period.step).position - a.body_at(now, tracks.period.step).position

@@ -8,21 +8,21 @@ fn Drift.kick_all(edit self, first: Event, kick: Kick) {
   @kicked.clear()
   @kick_pair(first.pair, kick)
   while @queue.pop_kick(kick) is some(event) {
-    if event.is_current(@tracks.all) { @kick_pair(event.pair, kick) }
+    if event.is_current(@tracks) { @kick_pair(event.pair, kick) }
   }
 
   // Each body's plan cancels what the earlier ones made with it, so a pair is left with one event.
   @kicked.sort()
   @kicked.dedup()
   for i in 0..@kicked.size {
-    checks = @replan(@tracks.place_of(@kicked[i]))
+    checks = @replan(@tracks.track_of(@kicked[i]))
     @checks_left -= checks
   }
 
   @check_limit(first.pair)
 }
 
-fn Drift.kick_pair(edit self, pair: (Size, Size), kick: Kick) {
+fn Drift.kick_pair(edit self, pair: (TrackId, TrackId), kick: Kick) {
   (a, b) = pair
   @kicked.extend([@tracks.all[a].slot, @tracks.all[b].slot])
   offset = @tracks.offset(a, b)

@@ -42,15 +42,13 @@ pub inline fn Queue.pop_kick(edit self, kick: Kick) -> Event? {
 // memory.
 pub fn Queue.drop_canceled(edit self, tracks: Tracks) {
   claim every event in (old self).events() {
-    if tracks.is_live(event.pair.0)
-        and tracks.is_live(event.pair.1)
-        and event.is_current(tracks.all) {
+    if tracks.is_live(event.pair.0) and tracks.is_live(event.pair.1) and event.is_current(tracks) {
       @events().any(kept => identical(kept, event))
     }
   }
 
   if @heap.size <= @limit { return }
-  @heap.retain(event => event.is_current(tracks.all), is_sooner)
+  @heap.retain(event => event.is_current(tracks), is_sooner)
   @limit = 2 * @heap.size + tracks.launch.order.size
 }
 

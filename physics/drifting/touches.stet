@@ -27,7 +27,7 @@ fn Drift.collide(edit self, event: Event) {
 }
 
 // `clump_size` counts these two, and all that they're touching. A bounce keeps the pair's order.
-fn Drift.judge(self, pair: (Size, Size), clump_size: Size) -> Verdict {
+fn Drift.judge(self, pair: (TrackId, TrackId), clump_size: Size) -> Verdict {
   claim if @bouncing is none or clump_size > 2 { result is :merge }
 
   bouncing = @bouncing else return :merge
@@ -41,7 +41,7 @@ fn Drift.judge(self, pair: (Size, Size), clump_size: Size) -> Verdict {
 }
 
 // `after` is what `judge` made of this same pair.
-fn Drift.bounce(edit self, pair: (Size, Size), after: Pair) {
+fn Drift.bounce(edit self, pair: (TrackId, TrackId), after: Pair) {
   proved require pair.0 != pair.1 and @tracks.is_live(pair.0) and @tracks.is_live(pair.1)
 
   // Either can hit something else in the same step.
@@ -72,7 +72,7 @@ fn Drift.plan_kick(edit self, touch: Event) {
 
 // Returns the event's two tracks, and all that are joined to them by a chain of touches. Merging
 // those by pairs could pull the first pair's surface away from a third that it was touching.
-fn Drift.clump(edit self, event: Event) -> List<Size> {
+fn Drift.clump(edit self, event: Event) -> List<TrackId> {
   proved require event.pair.0 != event.pair.1
     and @tracks.is_live(event.pair.0)
     and @tracks.is_live(event.pair.1)
@@ -83,7 +83,7 @@ fn Drift.clump(edit self, event: Event) -> List<Size> {
   }
 
   @confirm_contact(event.pair.0, event.pair.1)
-  var found: List<Size> = [event.pair.0, event.pair.1], is_found = Set.of(found), done: Size = 0
+  var found: List<TrackId> = [event.pair.0, event.pair.1], is_found = Set.of(found), done: Size = 0
   while done < found.size {
     invariant every i, one in found {
       @tracks.is_live(one) and is_found.has(one) and every earlier in 0..i { found[earlier] != one }
@@ -113,11 +113,11 @@ fn Drift.clump(edit self, event: Event) -> List<Size> {
 }
 
 // A collision can't be undone, so it's better to stop than to make a false one.
-fn Drift.confirm_contact(self, one: Size, other: Size) {
+fn Drift.confirm_contact(self, one: TrackId, other: TrackId) {
   if not @tracks.are_in_contact(one, other) { panic("bodies that aren't touching would collide") }
 }
 
-fn Drift.are_touching(self, one: Size, other: Size) -> Bool {
+fn Drift.are_touching(self, one: TrackId, other: TrackId) -> Bool {
   reach = (@tracks.all[one].body.radius + @tracks.all[other].body.radius) * rounding_allowance
   not @tracks.all[other].is_absorbed and lines.length_of(@tracks.offset(one, other)) <= reach
 }

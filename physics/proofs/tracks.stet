@@ -3,10 +3,10 @@
 part of tracks
 
 // One more merger changes the entries of its own tracks, and no others.
-proof fn hearing_is_true(tracks: Tracks, clump: [Size], merger: Merger) {
+proof fn hearing_is_true(tracks: Tracks, clump: [TrackId], merger: Merger) {
   require merger.parents.size == clump.size
   require every i, one in clump {
-    one < tracks.all.size
+    Int(one) < tracks.all.size
       and merger.parents[i].id == tracks.all[one].body.id
       and identical(entry_of(merger.parents[i]), tracks.all[one].entry())
   }
@@ -18,7 +18,7 @@ proof fn hearing_is_true(tracks: Tracks, clump: [Size], merger: Merger) {
   claim every index in 0..members.traits.size {
     identical(
       fate(members, index, collisions),
-      if not clump.any(one => one == tracks.places[index]) {
+      if not clump.any(one => Int(one) == tracks.places[index]) {
         fate(members, index, tracks.collisions)
       } else if members.traits[index].id == merger.child.id {
         entry_of(merger.child)
@@ -30,12 +30,12 @@ proof fn hearing_is_true(tracks: Tracks, clump: [Size], merger: Merger) {
 }
 
 // Sorting a chain's bodies leaves them joined.
-proof fn chain_is_joined(tracks: Tracks, chain: List<Size>, sorted: [Size], parents: [Body]) {
+proof fn chain_is_joined(tracks: Tracks, chain: List<TrackId>, sorted: [TrackId], parents: [Body]) {
   spec step = tracks.period.step
 
   require tracks.is_chain(chain), is_permutation(sorted, chain), parents.size == sorted.size
   require every i, one in sorted {
-    one < tracks.all.size and identical(parents[i], tracks.all[one].body_at(tracks.now, step))
+    Int(one) < tracks.all.size and identical(parents[i], tracks.all[one].body_at(tracks.now, step))
   }
 
   claim are_joined(parents, step)
