@@ -20,7 +20,7 @@ import ./forecast { Forecast, Launch, rounding_allowance }
 import ./lines
 import ./neighbors { Slot }
 import ./outcomes { Outcome }
-import ./rebounds { Pair, Verdict }
+import ./rebounds { Onset, Pair, Verdict }
 import ./setup { Bouncing, Period, Settings }
 import ./shells { Kick }
 import ./tracks { TrackId, Tracks }

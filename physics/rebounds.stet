@@ -1,5 +1,7 @@
 // Decides what becomes of two bodies that touch, with bouncing on and no third touching them.
 
+part proofs/rebounds
+
 import vectors { vec3 }
 import ./lines { direction_of, length_of }
 import ./matter { Body, Vector }
@@ -8,13 +10,21 @@ import ./setup { Bouncing }
 // Several times what a bounce's arithmetic can put in a speed or a coordinate, as a share of it.
 const rounding = 4.0 * F64.epsilon()
 
+// The slowest rebound that gets away, as a multiple of `speed_blur`. Above it, that blur is under a
+// quarter of a pair's speed, and `normal_blur` adds under another quarter. So `is_closing` can't
+// miss a pair that's closing at half their speed or more.
+const least_rebound = 4.0
+
 pub data Pair { a: Body, b: Body }
 
 // A bounce holds the pair as they leave.
 pub type Verdict = merge | bounce(Pair) | go_on
 
-// `were_apart` says that their lines brought them together, so they didn't begin by overlapping.
-pub fn Pair.judge(self, bouncing: Bouncing, gravity: F64, were_apart: Bool) -> Verdict {
+// How a pair came to touch. Either their lines brought them together, or they already overlapped
+// when the later of those lines began.
+pub type Onset = met | overlapped
+
+pub fn Pair.judge(self, bouncing: Bouncing, gravity: F64, onset: Onset) -> Verdict {
   claim if @a.mass >= bouncing.swallowing_mass or @b.mass >= bouncing.swallowing_mass {
     result is :merge
   }
@@ -26,7 +36,7 @@ pub fn Pair.judge(self, bouncing: Bouncing, gravity: F64, were_apart: Bool) -> V
 
   claim if result is :bounce(after) { after.is_leaving(bouncing, gravity) }
   claim if result is :go_on { @is_leaving(bouncing, gravity) }
-  claim if not were_apart { (result is :go_on) == @is_leaving(bouncing, gravity) }
+  claim if onset is :overlapped { (result is :go_on) == @is_leaving(bouncing, gravity) }
 
   if @always_merges(bouncing) { return :merge }
   limit = @limit(bouncing, gravity)
@@ -35,7 +45,7 @@ pub fn Pair.judge(self, bouncing: Bouncing, gravity: F64, were_apart: Bool) -> V
 
     // Bodies that meet are closing, unless they graze. Any others are so fast that rounding the
     // time took them as far as each other's centers, and to go on would be to pass through.
-    return if were_apart and not @is_grazing() { :merge } else { :go_on }
+    return if onset is :met and not @is_grazing() { :merge } else { :go_on }
   }
 
   if @sticks(@rebound(bouncing.restitution), limit) { return :merge }
@@ -48,61 +58,6 @@ pub fn Pair.judge(self, bouncing: Bouncing, gravity: F64, were_apart: Bool) -> V
   }
 
   if after.sticks(after.velocity(), limit) { :merge } else { :bounce(after) }
-}
-
-// A pair that has just bounced goes on, if it's judged again as it is.
-pub proof fn a_bounce_is_over(pair: Pair, bouncing: Bouncing, gravity: F64, were_apart: Bool) {
-  claim if pair.judge(bouncing, gravity, were_apart) is :bounce(after) {
-    after.judge(bouncing, gravity, false) is :go_on
-  }
-}
-
-// A pair that's too slow to get away is never let go, since it would fall back over and over.
-pub proof fn no_bound_pair_leaves(pair: Pair, bouncing: Bouncing, gravity: F64, were_apart: Bool) {
-  require pair.is_physical(bouncing, gravity)
-
-  claim match pair.judge(bouncing, gravity, were_apart) {
-    :merge => true
-    :bounce(after) => not after.is_bound(gravity)
-    :go_on => not pair.is_bound(gravity)
-  }
-
-  match pair.judge(bouncing, gravity, were_apart) {
-    :merge => {}
-    :bounce(after) => leaving_is_escaping(after, bouncing, gravity)
-    :go_on => leaving_is_escaping(pair, bouncing, gravity)
-  }
-}
-
-proof fn leaving_is_escaping(pair: Pair, bouncing: Bouncing, gravity: F64) {
-  require pair.is_physical(bouncing, gravity), pair.is_leaving(bouncing, gravity)
-
-  claim not pair.is_bound(gravity)
-
-  prove 2.0 * gravity * (pair.a.mass + pair.b.mass) >= 0.0
-  prove bouncing.grip * pair.escape_speed(gravity, pair.a.radius + pair.b.radius) >= 0.0
-}
-
-// Whether gravity is on, and no number could make the limit NaN.
-spec fn Pair.is_physical(self, bouncing: Bouncing, gravity: F64) -> Bool {
-  gravity > 0.0
-    and bouncing.sticking_speed >= 0.0
-    and 1.0 <= bouncing.grip <= 1e50
-    and @a.mass > 0.0
-    and @b.mass > 0.0
-    and @a.radius >= 0.0
-    and @b.radius >= 0.0
-    and (@a.radius + @b.radius).is_finite()
-}
-
-spec fn Pair.is_bound(self, gravity: F64) -> Bool {
-  length_of(@velocity()) <= (2.0 * gravity * (@a.mass + @b.mass) / length_of(@offset())).sqrt()
-}
-
-spec fn Pair.is_leaving(self, bouncing: Bouncing, gravity: F64) -> Bool {
-  not @always_merges(bouncing)
-    and not @is_closing()
-    and not @sticks(@velocity(), @limit(bouncing, gravity))
 }
 
 fn Pair.always_merges(self, bouncing: Bouncing) -> Bool {
@@ -129,7 +84,7 @@ fn Pair.escape_speed(self, gravity: F64, distance: F64) -> F64 {
 // ever counting as closing.
 fn Pair.sticks(self, rebound: Vector, limit: F64) -> Bool {
   speed = length_of(rebound)
-  speed <= limit or speed <= 4.0 * @speed_blur()
+  speed <= limit or speed <= least_rebound * @speed_blur()
 }
 
 fn Pair.rebound(self, restitution: F64) -> Vector {

@@ -12,9 +12,9 @@ test "the limit is the larger of the sticking speed and grip times the escape sp
   // The rebound is (3, 4) whether they're closing or parting, and the escape speed is 2.
   (pair, gravity) = (moving_at(each(6.0, -3.0), 4.0), 2.0)
   (sticking_speed, grip) = each((5.0, 2.0), (4.0, 2.5))
-  expect pair.judge(Bouncing { ..bouncy, sticking_speed, grip }, gravity, false) is :merge
+  expect pair.judge(Bouncing { ..bouncy, sticking_speed, grip }, gravity, :overlapped) is :merge
   under = Bouncing { ..bouncy, sticking_speed: 4.999, grip: 2.499 }
-  expect pair.judge(under, gravity, false) is not :merge
+  expect pair.judge(under, gravity, :overlapped) is not :merge
 }
 
 test "a swallower, a shared center or a lack of radii makes a merger at any speed" {
@@ -27,23 +27,24 @@ test "a swallower, a shared center or a lack of radii makes a merger at any spee
     Pair { a: Body { ..a, radius: 0.0 }, b: Body { ..b, radius: 0.0, position: xy(1e-9, 0.0) } },
   )
 
-  expect pair.judge(bouncing, 0.0, false) is :merge
+  expect pair.judge(bouncing, 0.0, :overlapped) is :merge
   one_point = Pair { a: Body { ..a, radius: 0.0 }, b: Body { ..b, radius: 2.0 } }
-  expect one_point.judge(bouncing, 0.0, false) is not :merge
+  expect one_point.judge(bouncing, 0.0, :overlapped) is not :merge
 }
 
 test "a pair that's barely closing bounces, and one that's sliding past goes on" {
-  expect moving_at(1e-12, 10.0).judge(bouncy, 0.0, false) is :bounce(_)
-  expect moving_at(0.0, 10.0).judge(bouncy, 0.0, each(false, true)) is :go_on
+  expect moving_at(1e-12, 10.0).judge(bouncy, 0.0, :overlapped) is :bounce(_)
+  expect moving_at(0.0, 10.0).judge(bouncy, 0.0, each(Onset.all)) is :go_on
 }
 
 test "a pair that rounding has taken past each other's centers merges" {
-  expect moving_at(-1e20, 0.0).judge(bouncy, 0.0, true) is :merge
+  expect moving_at(-1e20, 0.0).judge(bouncy, 0.0, :met) is :merge
 }
 
 test "a pair that's closing by the last bit of their speeds merges" {
   Pair { a, b } = moving_at(1.0 + F64.epsilon(), 0.0)
-  expect Pair { a, b: Body { ..b, velocity: xy(1.0, 0.0) } }.judge(bouncy, 0.0, false) is :merge
+  expect Pair { a, b: Body { ..b, velocity: xy(1.0, 0.0) } }.judge(bouncy, 0.0, :overlapped)
+    is :merge
 }
 
 // These two take a unit of speed, so that nothing underflows.
@@ -72,10 +73,10 @@ test "a bounce of any size keeps momentum, adds no kinetic energy and is over at
     }
 
     bouncing = Bouncing { ..bouncy, restitution: [0.0, 1.0, rng.float()][rng.below(3)] }
-    :bounce(after) = pair.judge(bouncing, 0.0, true) else panic("they didn't bounce")
+    :bounce(after) = pair.judge(bouncing, 0.0, :met) else panic("they didn't bounce")
     scale = [pair.a, pair.b].sum(body => body.mass * size_of(body.velocity / speed))
     expect size_of(after.momentum(speed) - pair.momentum(speed)) <= 2e-15 * scale
     expect after.energy(speed) <= pair.energy(speed) * (1.0 + 1e-14)
-    expect after.judge(bouncing, 0.0, false) is :go_on
+    expect after.judge(bouncing, 0.0, :overlapped) is :go_on
   }
 }

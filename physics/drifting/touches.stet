@@ -36,8 +36,8 @@ fn Drift.judge(self, pair: (TrackId, TrackId), clump_size: Size) -> Verdict {
   (now, step) = (@tracks.now, @tracks.period.step)
 
   // A pair that overlaps is judged as soon as either line begins.
-  bodies = Pair { a: a.body_at(now, step), b: b.body_at(now, step) }
-  bodies.judge(bouncing, @tracks.gravity, were_apart: now > max(a.since, b.since))
+  onset: Onset = if now > max(a.since, b.since) { :met } else { :overlapped }
+  Pair { a: a.body_at(now, step), b: b.body_at(now, step) }.judge(bouncing, @tracks.gravity, onset)
 }
 
 // `after` is what `judge` made of this same pair.

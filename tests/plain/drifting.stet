@@ -231,7 +231,7 @@ fn Drift.judge(self, event: Event) -> Verdict {
   if @clump(event).size > 2 { return :merge }
   (a, b) = (@tracks[event.slots.0], @tracks[event.slots.1])
   pair = Pair { a: a.body_at(event.at, @step), b: b.body_at(event.at, @step) }
-  pair.judge(bouncing, @gravity, were_apart: event.at > max(a.since, b.since))
+  pair.judge(bouncing, @gravity, if event.at > max(a.since, b.since) { :met } else { :overlapped })
 }
 
 fn Drift.bounce(edit self, event: Event, after: Pair) {
