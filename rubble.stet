@@ -60,8 +60,9 @@ export fn Simulation.bodies(self) -> List<Body> {
 // Returns the time that the bodies have reached, which is a whole number of steps.
 export fn Simulation.time(self) -> F64 { @run.time() }
 
-// Moves time forward, to the step that's nearest to the total of all durations so far. So it makes
-// no difference how a run is divided into calls.
+// Moves time forward by the duration, to the nearest whole step, and carries the difference into
+// the next call. So it makes no difference how a run is divided into calls. A pause or a step that
+// fails drops what was carried, and the next duration then counts from `time()`.
 //
 // `on_merger` is called with each merger, in order of time. If it returns an error or panics, the
 // simulation is closed, so a callback that can fail should keep its error for after the call.

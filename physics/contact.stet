@@ -1,10 +1,10 @@
-// A second opinion on whether bodies touch, from where they are at their merger. It mustn't call
-// lines.stet, since it's there to catch a slip in how a touch was foreseen.
+// A second opinion on whether bodies touch, from where they are as they merge or bounce. It mustn't
+// call lines.stet, since it's there to catch a slip in how a touch was foreseen.
 
 import ./matter { Body, Vector }
 
-// Whether two bodies are touching, apart from the gap that a merger allows and the rounding of
-// their places during a step.
+// Whether two bodies are touching, apart from the gap that's allowed when several meet at once and
+// the rounding of their places during a step.
 pub fn are_in_contact(a: Body, b: Body, step: F64) -> Bool {
   travel = (size_of(a.velocity) + size_of(b.velocity)) * step
   rounding = 1e-13 * (size_of(a.position) + size_of(b.position) + travel) + 1e-300

@@ -8,13 +8,21 @@ fn moving_at(x: F64, y: F64) -> Pair {
   Pair { a: ball(1, xy(0.0, 0.0), xy(x, y)), b: ball(2, xy(2.0, 0.0)) }
 }
 
-test "the limit is the larger of the sticking speed and grip times the escape speed" {
+test "at the surface, the limit is the sticking speed or grip times the escape speed" {
   // The rebound is (3, 4) whether they're closing or parting, and the escape speed is 2.
   (pair, gravity) = (moving_at(each(6.0, -3.0), 4.0), 2.0)
   (sticking_speed, grip) = each((5.0, 2.0), (4.0, 2.5))
   expect pair.judge(Bouncing { ..bouncy, sticking_speed, grip }, gravity, :overlapped) is :merge
   under = Bouncing { ..bouncy, sticking_speed: 4.999, grip: 2.499 }
   expect pair.judge(under, gravity, :overlapped) is not :merge
+}
+
+test "the limit's third speed is the one to escape from where they are, without grip" {
+  // They need 4 to escape from here, and grip times their escape speed is 3.
+  (bouncing, gravity) = (Bouncing { ..bouncy, grip: 1.5 }, 2.0)
+  (speed, merges) = each((4.0, true), (4.001, false))
+  pair = Pair { ..moving_at(-speed, 0.0), b: ball(2, xy(0.5, 0.0)) }
+  expect (pair.judge(bouncing, gravity, :overlapped) is :merge) == merges
 }
 
 test "a swallower, a shared center or a lack of radii makes a merger at any speed" {

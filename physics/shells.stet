@@ -67,7 +67,7 @@ pub inline fn next_kick(approach: Approach, radius: F64, now: F64) -> Kick? {
     // This is exact, since `steps` is a power of two. So pairs agree on when a level kicks.
     at = (((now + inside.start) * steps - 0.5).floor() + 1.5) * length
     if at < soonest and at <= now + inside.end {
-      // The prover can't tell that a rounding is exact, and the order of mergers depends on this.
+      // The prover can't tell that a rounding is exact, and the order of collisions rests on this.
       if not at > now { panic("a kick is planned for the past") }
       (soonest, next) = (at, Kick { at, steps })
     }

@@ -52,7 +52,7 @@ pub fn Queue.drop_canceled(edit self, tracks: Tracks) {
   @limit = 2 * @heap.size + tracks.launch.order.size
 }
 
-// Kicks come before a merger at the same moment, since planning again only finds later ones.
+// Kicks come before a touch at the same moment, since planning again only finds later ones.
 fn is_sooner(a: Event, b: Event) -> Bool {
   a.at < b.at or (a.at == b.at and a.action is :kick(_) and b.action is :touch)
 }

@@ -15,6 +15,9 @@ import /physics/shells { Kick }
 // any other that's within this multiple of the touching distance joins them.
 const rounding_allowance = 1.0 + 1e-9
 
+// What a bounce counts as against `max_checks`, besides its neighbors.
+const checks_per_bounce = 64
+
 // A body's present line.
 data Track {
   // The body as it was at the moment `since`.
@@ -115,7 +118,7 @@ fn Track.kick(edit self, change: Vector, now: F64, step: F64) {
   @since = now
 }
 
-// Kicks come before a merger at the same moment, since planning again only finds later ones.
+// Kicks come before a touch at the same moment, since planning again only finds later ones.
 fn is_sooner(a: Event, b: Event) -> Bool {
   a.at < b.at or (a.at == b.at and a.action is :kick(_) and b.action is :touch)
 }
@@ -248,7 +251,7 @@ fn Drift.bounce(edit self, event: Event, after: Pair) {
   @tracks[a] = Track { ..@tracks[a], body: after.a, since: event.at }
   @tracks[b] = Track { ..@tracks[b], body: after.b, since: event.at }
   for slot in [a, b] { @checks_left -= @replan(slot) }
-  @checks_left -= 64
+  @checks_left -= checks_per_bounce
   @check_limit(event.slots)
 }
 
