@@ -16,12 +16,14 @@ import ./collisions { are_in_order }
 import ./drifting/events { Event, next_event, touch_moment }
 import ./drifting/queue { Queue }
 import ./drifting/search { Search }
-import ./forecast { Forecast, Launch, rounding_allowance }
+import ./forecast { Forecast, Launch }
 import ./lines
+import ./merging { rounding_allowance }
 import ./neighbors { Slot }
 import ./outcomes { Outcome }
+import ./periods { Period }
 import ./rebounds { Onset, Pair, Verdict }
-import ./setup { Bouncing, Period, Settings }
+import ./setup { Bouncing, Settings }
 import ./shells { Kick }
 import ./tracks { TrackId, Tracks }
 

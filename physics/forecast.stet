@@ -6,13 +6,11 @@
 
 import ./boxes { Bounds, greater, lesser }
 import ./lists { resize }
+import ./merging { rounding_allowance }
 import ./neighbors { Paths, Slot }
-import ./population { Population, Quad, plus_scaled, vector_of }
+import ./population { Population }
+import ./quads { Quad, plus_scaled, vector_of }
 import ./setup { Settings }
-
-// Bodies that meet at once reach each other at moments that differ by rounding. So when two touch,
-// any other that's within this multiple of the touching distance joins them.
-pub const rounding_allowance = 1.0 + 1e-9
 
 // Returns how far a body's box reaches beyond the path of its center.
 pub inline fn reach_of(radius: F64, shell_radius: F64) -> F64 {

@@ -5,7 +5,8 @@ import parallel
 import ./forecast { Forecast, Launch }
 import ./lists { remove_all }
 import ./octree { Octree }
-import ./population { Population, Quad }
+import ./population { Population }
+import ./quads { Quad }
 import ./setup { Settings }
 import ./summing { widest_row }
 import ./views { View }

@@ -3,6 +3,10 @@
 import ./contact { are_joined }
 import ./matter { Body, Vector }
 
+// Bodies that meet at once reach each other at moments that differ by rounding. So when two touch,
+// any other that's within this multiple of the touching distance joins them.
+pub const rounding_allowance = 1.0 + 1e-9
+
 // Two or more bodies that touched, and the one that they became.
 pub data Merger {
   // The moment that they touched, which is usually between two steps.

@@ -3,7 +3,7 @@
 import cpu/simd512
 import ./boxes { Bounds, greater, lesser }
 import ./lists { each_bit }
-import ./population { Quad, quad, vector_of }
+import ./quads { Quad, quad, vector_of }
 
 // Where a body is in the octree's order, and not in the population. Boxes are kept in this order,
 // so those with nearby slots are near each other.

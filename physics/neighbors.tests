@@ -1,6 +1,7 @@
 import random { Rng }
 import ./matter { Vector }
 import /tests/draws { normal_vector }
+import /tests/plain/bounds { gap_squared }
 
 fn any_path(edit rng: Rng, from: Vector) -> Bounds {
   Bounds.swept(from, from + normal_vector(edit rng) * rng.float(), 0.1 * rng.float())
@@ -30,7 +31,7 @@ test "the neighbors are those that trying every pair finds, even after paths cha
     var expected = List<Slot>()
     for other in 0..count {
       // A gap that's lost in rounding may count or not.
-      gap = box.gap_squared(boxes[other]).sqrt()
+      gap = gap_squared(box, boxes[other]).sqrt()
       if other != slot and (gap == 0.0 or (gap < 1e-5 and found.has(Slot(other)))) {
         expected.push(Slot(other))
       }

@@ -5,7 +5,7 @@ import masks
 import ./boxes { Bounds, greater, lesser }
 import ./lists { each_bit, resize }
 import ./matter { Vector }
-import ./population { Quad, quad, vector_of }
+import ./quads { Quad, quad, vector_of }
 
 // Larger leaves mean fewer walks of the tree, and more pairs to sum. Changing this changes every
 // run's answers.

@@ -2,13 +2,14 @@ import random
 import vectors { vec3 }
 import ./matter { Vector }
 import ./samples { tree_of }
+import /tests/plain/bounds { gap_squared }
 
 fn expect_sound(points: [Vector]) {
   tree = tree_of(points)
   var in_leaves = List<Size>()
   for at, cell in tree.cells {
     members = tree.order[cell.start..cell.end]
-    expect members.all(index => cell.bounds.gap_squared(Bounds.at(points[index])) == 0.0)
+    expect members.all(index => gap_squared(cell.bounds, Bounds.at(points[index])) == 0.0)
 
     // The cells that a skip passes over are just those inside this one.
     expect tree.cells[at..cell.after].all(

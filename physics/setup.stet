@@ -38,23 +38,3 @@ pub fn Settings.half_kick(self) -> F64 { @gravity * @step / 2.0 }
 
 // Returns the time after a whole number of steps.
 pub fn Settings.time_after(self, steps: Int) -> F64 { F64(steps) * @step }
-
-// The times at which one step starts and ends, and its length before those were rounded.
-pub type Period { pub readonly start: F64, pub readonly end: F64, pub readonly step: F64 }
-  claim 0.0 <= @start <= @end and 1e-50 <= @step <= 1e50
-
-pub fn Settings.period_after(self, steps: Int) -> Period {
-  proved require steps >= 0 and 1e-50 <= @step <= 1e50
-
-  Period { start: @time_after(steps), end: @time_after(steps + 1), step: @step }
-}
-
-// Returns the time at a fraction of the step. The sum alone could round to after the next step's
-// start.
-pub fn Period.time_at(self, moment: F64) -> F64 { min(@start + moment * @step, @end) }
-
-pub proof fn time_goes_forward(period: Period, earlier: F64, later: F64) {
-  require 0.0 <= earlier <= later <= 1.0
-
-  claim period.start <= period.time_at(earlier) <= period.time_at(later) <= period.end
-}

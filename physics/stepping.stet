@@ -6,7 +6,9 @@ import ./drifting
 import ./gravity { Field }
 import ./ledger { accounts_for }
 import ./matter { Body }
+import ./periods { Period }
 import ./population { Population }
+import ./quads { vector_of }
 import ./setup { Settings }
 
 // The bodies after a whole number of steps.
@@ -47,7 +49,7 @@ pub fn Run.take_step(edit self) -> List<Collision> {
 
   launch = @field.launch(@members, @settings)
   outcome = @field.with_forecast(launch, forecast => {
-    drifting.follow(launch, forecast, @settings, @settings.period_after(@steps_taken))
+    drifting.follow(launch, forecast, @settings, Period.after(@steps_taken, @settings))
   })
 
   @members.kick_and_drift(@field.pulls, @settings.half_kick(), @settings.step)
@@ -60,5 +62,5 @@ pub fn Run.take_step(edit self) -> List<Collision> {
 }
 
 pub fn Run.force_error(self) -> ForceError {
-  direct.measure_error(@members.bodies(), @settings, @field.pulls.map(population.vector_of))
+  direct.measure_error(@members.bodies(), @settings, @field.pulls.map(vector_of))
 }

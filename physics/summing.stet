@@ -6,7 +6,7 @@
 // answers are the same to the bit.
 
 import cpu/simd512
-import ./population { Quad }
+import ./quads { Quad }
 import ./rounding
 import ./shells
 import ./views { Source, View, least_sources }

@@ -1,7 +1,7 @@
 import random
 import vectors { vec3 }
 import ./matter { Vector }
-import ./population { quad, vector_of }
+import ./quads { quad, vector_of }
 import /tests/draws { normal_vector }
 
 fn plain_pull(target: Source, sources: [Source]) -> Vector {

@@ -14,8 +14,9 @@ import ./matter { Body, Vector }
 import ./merging { Merger }
 import ./neighbors { Slot }
 import ./outcomes { Detour, Outcome, fate, has_no_strangers }
-import ./population { Population, vector_of }
-import ./setup { Period }
+import ./periods { Period }
+import ./population { Population }
+import ./quads { vector_of }
 import ./shells
 
 // Where a track is among a step's tracks. A body also has a `Slot`, and an index in the population,
@@ -111,7 +112,7 @@ fn Tracks.add(edit self, index: Size, slot: Slot) {
 pub inline fn Tracks.move_on(edit self, moment: F64) {
   proved require @now <= moment <= 1.0
 
-  proof setup.time_goes_forward(@period, @now, moment)
+  proof periods.time_goes_forward(@period, @now, moment)
   @now = moment
 }
 
@@ -186,7 +187,7 @@ pub fn Tracks.merge(edit self, take clump: List<TrackId>) -> TrackId {
   child = merging.merge(parents)
   heir = clump.first_where(one => @all[one].body.id == child.id) else panic("a parent gave its id")
   merger = Merger { time: @period.time_at(@now), parents, child }
-  proof setup.time_goes_forward(@period, @now, @now)
+  proof periods.time_goes_forward(@period, @now, @now)
   proof hearing_is_true(self, clump, merger)
   for done, one in clump {
     invariant identical(self, Tracks { ..old self, all: @all }) and @all.size == old @all.size

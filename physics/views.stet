@@ -1,6 +1,6 @@
 // What pulls on the bodies of one leaf.
 
-import ./population { Quad }
+import ./quads { Quad }
 
 // A body, or a distant cell's bodies taken as one. The shell is the widest of theirs, and is kept
 // inverted to save a division for each pair.

@@ -5,7 +5,8 @@ import cpu/simd512
 import ./boxes { Bounds, greater, lesser }
 import ./lists { each_bit, resize }
 import ./octree { Cell, Octree }
-import ./population { Population, Quad }
+import ./population { Population }
+import ./quads { Quad }
 import ./summing
 import ./views { Source, View }
 

@@ -1,6 +1,7 @@
 // The plain version of physics/gravity.stet.
 
 import parallel
+import ./bounds
 import /physics/matter { Body, Vector }
 import ./octree { Octree }
 import /physics/setup { Settings }
@@ -67,7 +68,7 @@ fn sources_seen_from(
   while at < tree.cells.size {
     cell = tree.cells[at]
     side = cell.bounds.longest_side()
-    gap_squared = cell.bounds.gap_squared(here)
+    gap_squared = bounds.gap_squared(cell.bounds, here)
     if side * side < opening_angle * opening_angle * gap_squared
         and gap_squared * summaries[at].inverse_shell_squared >= 1.0
         and gap_squared * summaries[leaf].inverse_shell_squared >= 1.0 {

@@ -1,6 +1,7 @@
 // The plain version of physics/neighbors.stet.
 
 import /physics/boxes { Bounds }
+import ./bounds { union }
 import ./octree { Octree }
 
 // A box around each body's path, arranged by the tree that gravity built. A body is known here by
@@ -17,7 +18,7 @@ pub fn Paths.new(tree: Octree, take boxes: List<Bounds>) -> Paths {
 
   covers = tree.cells.map(cell => {
     var cover = boxes[cell.start]
-    for box in boxes[cell.start..cell.end] { cover = cover.union(box) }
+    for box in boxes[cell.start..cell.end] { cover = union(cover, box) }
     cover
   })
 
@@ -30,7 +31,7 @@ pub fn Paths.reroute(edit self, slot: Size, box: Bounds) {
   var at: Size = 0
   while at < @tree.cells.size and @tree.cells[at].start <= slot {
     if slot < @tree.cells[at].end {
-      @covers[at] = @covers[at].union(box)
+      @covers[at] = union(@covers[at], box)
       at += 1
     } else {
       at = @tree.cells[at].after

@@ -1,6 +1,7 @@
 // The plain version of physics/octree.stet.
 
 import /physics/boxes { Bounds }
+import ./bounds { union }
 import /physics/matter { Vector }
 
 const leaf_capacity = 32
@@ -29,7 +30,7 @@ pub fn Octree.new(points: [Vector]) -> Octree {
   if not points.is_empty() { pending.push((0, points.size)) }
   while pending.pop() is some((start, end)) {
     var bounds = Bounds.at(points[order[start]])
-    for index in order[start..end] { bounds = bounds.union(Bounds.at(points[index])) }
+    for index in order[start..end] { bounds = union(bounds, Bounds.at(points[index])) }
     cells.push(Cell { start, end, bounds, after: cells.size + 1 })
 
     // Points that coincide can't be told apart, so they share a leaf however many there are.
