@@ -66,6 +66,7 @@ pub fn Field.confirm_forecast(edit self, members: Population, settings: Settings
   // A guess is only kept if it held.
   claim Forecast.update called or (old @forecast)[0].holds_for(@launch(members, settings))
 
+  // `@launch` would borrow the whole field, and then the forecast couldn't be edited.
   launch = Launch.new(members, @pulls, @tree.order, settings)
   if not (uses_threads(members) and @forecast[0].holds_for(launch)) { @forecast[0].update(launch) }
   @has_forecast = true
@@ -87,6 +88,7 @@ fn Field.sum(edit self, members: Population, settings: Settings, guesses: Bool) 
   edit views = @views[..]
   edit sums = @sums[..]
   if uses_threads(members) {
+    // `@launch` would borrow the whole field, while the loop edits parts of it.
     guess = Launch.new(members, @pulls, @tree.order, settings).with_two_kicks()
     edit forecasts = @forecast[..]
 

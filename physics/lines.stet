@@ -20,14 +20,14 @@ data Units { zoom: F64, time_unit: F64 }
 // Takes one body's position and velocity relative to the other's.
 pub inline fn Approach.new(offset: Vector, velocity: Vector) -> Approach {
   // Here the units would change no bit of an answer, and would slow a comet by a fifth.
-  if is_ordinary(offset) and is_ordinary(velocity) {
+  if is_safe_to_square(offset) and is_safe_to_square(velocity) {
     return Approach { line: Line.new(offset, velocity), units: none }
   }
 
   Approach.in_own_units(offset, velocity)
 }
 
-inline fn is_ordinary(vector: Vector) -> Bool { 1e-60 <= vector.length_squared() <= 1e60 }
+inline fn is_safe_to_square(vector: Vector) -> Bool { 1e-60 <= vector.length_squared() <= 1e60 }
 
 fn Approach.in_own_units(offset: Vector, velocity: Vector) -> Approach {
   (length_unit, speed_unit) = (unit_for(offset), unit_for(velocity))
@@ -117,7 +117,7 @@ pub proof fn no_touch_is_false(offset: Vector, velocity: Vector, distance: F64) 
 
   line = Line.new(offset, velocity)
   needs_no_units(offset, velocity, distance)
-  line_is_moderate(offset, velocity)
+  line_is_bounded(offset, velocity)
   start_is_within(line, distance)
   if line.within(distance) is some(touching) { line_is_true(offset, velocity, touching.start) }
 }
@@ -130,7 +130,7 @@ pub proof fn no_touch_is_missed(offset: Vector, velocity: Vector, distance: F64,
     Approach.new(offset, velocity).within(distance) is some(touching) and touching.start <= time
   }
 
-  line_is_moderate(offset, velocity)
+  line_is_bounded(offset, velocity)
   line_is_true(offset, velocity, time)
   gap_is_kept(
     (offset + velocity * time).length_squared(),

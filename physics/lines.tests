@@ -51,7 +51,9 @@ test "the first touch is that of exact arithmetic, at any size and speed" (seed:
   }
 }
 
-test "an ordinary approach has the same times in its own units, to the bit" (seed: u32) {
+test "an approach that's safe to square has the same times in its own units, to the bit" (
+  seed: u32,
+) {
   var rng = random.new(seed)
   offset = normal_vector(edit rng) * F64(10).powi(rng.between(-29, 29))
   distance = size_of(offset) * F64(10).pow(1.0 - 6.0 * rng.float())

@@ -31,21 +31,21 @@ pub simd fn sum_pulls(targets: [Source], sources: [Source], view: View, edit pul
 }
 
 inline fn sum_row<n>(targets: [Source], sources: [Source], view: View, edit pulls: [Quad]) {
-  (row, seen) = (Row<n>.new(targets), Seen { sources, picks: view.picks() })
+  (lanes, seen) = (Targets<n>.new(targets), Seen { sources, picks: view.picks() })
   var sum = Sum<n>.zero(), is_done = false
-  if view.is_ordinary and row.is_clear_of(sources, view.nearby) {
-    sum = if n > 2 { row.sum_whole_pulls(seen) } else { row.sum_by_divider(seen) }
+  if view.allows_quick_sum and lanes.is_clear_of(sources, view.nearby) {
+    sum = if n > 2 { lanes.sum_whole_pulls(seen) } else { lanes.sum_by_divider(seen) }
     is_done = sum.is_certain()
   }
 
-  if not is_done { sum = row.sum_shared_pulls(seen) }
+  if not is_done { sum = lanes.sum_shared_pulls(seen) }
   for k in 0..n { pulls[k] = [sum.x[k], sum.y[k], sum.z[k], 0.0] }
 }
 
-// Up to n targets. Spare lanes repeat the last one.
-data Row<n> { x: [F64; n], y: [F64; n], z: [F64; n], inverse_shell_squared: [F64; n] }
+// Up to n targets, one in each lane. Spare lanes repeat the last one.
+data Targets<n> { x: [F64; n], y: [F64; n], z: [F64; n], inverse_shell_squared: [F64; n] }
 
-inline fn Row.new(targets: [Source]) -> Row<n> {
+inline fn Targets.new(targets: [Source]) -> Targets<n> {
   var x = [0.0; n], y = [0.0; n], z = [0.0; n], inverse_shell_squared = [0.0; n]
   for k in 0..n {
     target = targets[min(k, targets.size - 1)]
@@ -53,13 +53,13 @@ inline fn Row.new(targets: [Source]) -> Row<n> {
     inverse_shell_squared[k] = target.inverse_shell_squared
   }
 
-  Row { x, y, z, inverse_shell_squared }
+  Targets { x, y, z, inverse_shell_squared }
 }
 
 // Where one source is from each target.
 data Offsets<n> { x: [F64; n], y: [F64; n], z: [F64; n], squared: [F64; n] }
 
-inline fn Row.offsets_to(self, source: Source) -> Offsets<n> {
+inline fn Targets.offsets_to(self, source: Source) -> Offsets<n> {
   var x = [0.0; n], y = [0.0; n], z = [0.0; n], squared = [0.0; n]
   for k in 0..n {
     x[k] = source.point[0] - @x[k]
@@ -72,7 +72,7 @@ inline fn Row.offsets_to(self, source: Source) -> Offsets<n> {
 }
 
 // Returns the square of each target's distance from a source, in radii of their shell.
-inline fn Row.shell_ratios(self, source: Source, offsets: Offsets<n>) -> [F64; n] {
+inline fn Targets.shell_ratios(self, source: Source, offsets: Offsets<n>) -> [F64; n] {
   var ratios = [0.0; n]
   for k in 0..n {
     (own, other) = (@inverse_shell_squared[k], source.inverse_shell_squared)
@@ -83,7 +83,7 @@ inline fn Row.shell_ratios(self, source: Source, offsets: Offsets<n>) -> [F64; n
 }
 
 // Whether each target is the only source within a shell of itself.
-inline fn Row.is_clear_of(self, sources: [Source], nearby: [(Size, Size)]) -> Bool {
+inline fn Targets.is_clear_of(self, sources: [Source], nearby: [(Size, Size)]) -> Bool {
   var counts = [0.0; n]
   for (start, end) in nearby {
     for source in sources[start..end] {
@@ -126,7 +126,7 @@ data Seen { sources: [Source], picks: [Int] }
 inline fn Seen.at(self, at: Int) -> read Source { @sources[@picks[at]] }
 
 // Sums any sources, leaving out the share that a close pair gets in shorter steps.
-inline fn Row.sum_shared_pulls(self, seen: Seen) -> Sum<n> {
+inline fn Targets.sum_shared_pulls(self, seen: Seen) -> Sum<n> {
   var sum = Sum<n>.zero()
   for pick in seen.picks {
     source = seen.sources[pick]
@@ -146,7 +146,7 @@ inline fn Row.sum_shared_pulls(self, seen: Seen) -> Sum<n> {
 
 // Sums sources that are outside the targets' shells, or are the targets. With two lanes, the
 // divider is quick enough to take them all.
-inline fn Row.sum_by_divider(self, seen: Seen) -> Sum<n> {
+inline fn Targets.sum_by_divider(self, seen: Seen) -> Sum<n> {
   var sum = Sum<n>.zero()
   for pick in seen.picks {
     source = seen.sources[pick]
@@ -167,7 +167,7 @@ inline fn Row.sum_by_divider(self, seen: Seen) -> Sum<n> {
 //
 // The work on two sources is too long a chain for the processor to overlap with the next two. So
 // each pass takes four pairs of sources through one stage each.
-inline fn Row.sum_whole_pulls(self, seen: Seen) -> Sum<n> {
+inline fn Targets.sum_whole_pulls(self, seen: Seen) -> Sum<n> {
   require seen.picks.size >= least_sources
 
   var sum = Sum<n>.zero()
@@ -199,7 +199,7 @@ data Estimates<n> {
 
 data Cubes<n> { first: [F64; n], second: [F64; n], rough_inverse: [F64; n], doubt: [F64; n] }
 
-inline fn Row.squares_to(self, seen: Seen, at: Int) -> Squares<n> {
+inline fn Targets.squares_to(self, seen: Seen, at: Int) -> Squares<n> {
   var first = @offsets_to(seen.at(at)).squared, second = @offsets_to(seen.at(at + 1)).squared
   for k in 0..n {
     (first[k], second[k]) = (above_zero(first[k]), above_zero(second[k]))
@@ -239,7 +239,7 @@ inline fn Estimates.cubes(self) -> Cubes<n> {
 }
 
 // Working the offsets out again is faster than keeping them through the stages.
-inline fn Row.add_pair(self, seen: Seen, at: Int, cubes: Cubes<n>, edit sum: Sum<n>) {
+inline fn Targets.add_pair(self, seen: Seen, at: Int, cubes: Cubes<n>, edit sum: Sum<n>) {
   (first, second) = (seen.at(at), seen.at(at + 1))
   var first_scale = [0.0; n], second_scale = [0.0; n]
   for k in 0..n {

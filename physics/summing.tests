@@ -27,10 +27,10 @@ fn expect_plain_pulls(targets: [Source], sources: [Source]) {
   expect pulls[..targets.size].map(vector_of) == targets.map(target => plain_pull(target, sources))
 }
 
-type Targets = Int where 1 <= it <= widest_row
+type RowSize = Int where 1 <= it <= widest_row
 type Few = Int where 0 <= it <= 20
 
-test "the pulls are those of a plain loop, to the bit" (seed: u32, targets: Targets, others: Few) {
+test "the pulls are those of a plain loop, to the bit" (seed: u32, targets: RowSize, others: Few) {
   var rng = random.new(seed)
   inverse_shell_squared = each(1e6, 5.0)
   sources = List.filled_by(targets + others, _ => {

@@ -26,7 +26,7 @@ pub type View {
   // among them.
   pub nearby: List<(Size, Size)> = [],
   // False if `nearby` may have missed some, or a coordinate is too large for the quick sum.
-  pub is_ordinary: Bool = true,
+  pub allows_quick_sum: Bool = true,
 }
 
 pub fn View.new() -> View { View {} }

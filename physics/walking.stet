@@ -24,7 +24,7 @@ pub type Scene {
   outlines: List<Outlines> = [],
   // For each cell, the sum of its bodies' masses times their positions, and then their mass.
   moments: List<Quad> = [],
-  is_ordinary: Bool = true,
+  allows_quick_sum: Bool = true,
 }
 
 // A few bodies of one leaf, whose pulls are summed side by side.
@@ -63,7 +63,8 @@ pub simd fn Scene.rebuild(edit self, tree: Octree, members: Population) {
   sources[count + cells.size] = views.blank
   @moments.grow_to(cells.size, [0.0; 4])
   are_centered = summarize(tree, sources[..count], edit @moments, edit sources[count..])
-  @is_ordinary = are_centered and cells.first_items(1).all(root => is_moderate(root.bounds))
+  @allows_quick_sum =
+    are_centered and cells.first_items(1).all(root => has_summable_coordinates(root.bounds))
 
   @rows.clear()
   for leaf in tree.leaves {
@@ -119,7 +120,7 @@ inline fn summarize(
   are_centered
 }
 
-inline fn is_moderate(bounds: Bounds) -> Bool {
+inline fn has_summable_coordinates(bounds: Bounds) -> Bool {
   (low, high) = (bounds.low, bounds.high)
   lesser(lesser(low.x, low.y), low.z) >= -summing.largest_coordinate
     and greater(greater(high.x, high.y), high.z) <= summing.largest_coordinate
@@ -149,7 +150,7 @@ pub simd fn Scene.look_from(self, leaf: Size, opening_angle: F64, edit view: Vie
   simd512.enable()
   count = @sources.size - @spans.size - 1
   view.clear()
-  view.is_ordinary = @is_ordinary
+  view.allows_quick_sum = @allows_quick_sum
   if @spans.size == 1 { view.nearby.push((0, count)) }
 
   // The bodies before the slot `done` are in the view, singly or in a summary.

@@ -7,14 +7,14 @@ spec fn Line.squared_at(self, time: F64) -> F64 {
   @miss_squared + @speed_squared * (time - @closest_time) * (time - @closest_time)
 }
 
-spec fn Line.is_moderate(self) -> Bool {
+spec fn Line.is_bounded(self) -> Bool {
   1.0 <= @speed_squared <= 13.0 and @closest_time.abs() <= 13.0 and 0.0 <= @miss_squared <= 3000.0
 }
 
-proof fn line_is_moderate(offset: Vector, velocity: Vector) {
+proof fn line_is_bounded(offset: Vector, velocity: Vector) {
   require is_near_one(offset), is_near_one(velocity)
 
-  claim Line.new(offset, velocity).is_moderate()
+  claim Line.new(offset, velocity).is_bounded()
 }
 
 proof fn needs_no_units(offset: Vector, velocity: Vector, distance: F64) {
@@ -25,7 +25,7 @@ proof fn needs_no_units(offset: Vector, velocity: Vector, distance: F64) {
     Line.new(offset, velocity).within(distance),
   )
 
-  prove is_ordinary(offset) and is_ordinary(velocity)
+  prove is_safe_to_square(offset) and is_safe_to_square(velocity)
 }
 
 proof fn line_is_true(offset: Vector, velocity: Vector, time: F64) {
@@ -36,7 +36,7 @@ proof fn line_is_true(offset: Vector, velocity: Vector, time: F64) {
 }
 
 proof fn start_is_within(line: Line, distance: F64) {
-  require line.is_moderate(), 0.0 <= distance <= 4.0
+  require line.is_bounded(), 0.0 <= distance <= 4.0
 
   claim if line.within(distance) is some(touching) {
     0.0 <= touching.start <= 18.0 and line.squared_at(touching.start) <= distance * distance + 1e-11
@@ -64,7 +64,7 @@ proof fn lead_is_within(speed_squared: F64, miss_squared: F64, limit: F64, half:
 }
 
 proof fn start_is_first(line: Line, distance: F64, time: F64) {
-  require line.is_moderate(), 0.0 <= distance <= 4.0, 0.0 <= time <= 8.0
+  require line.is_bounded(), 0.0 <= distance <= 4.0, 0.0 <= time <= 8.0
 
   claim if line.squared_at(time) < distance * distance - 1e-11 {
     line.within(distance) is some(touching) and touching.start <= time
