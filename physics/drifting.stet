@@ -40,7 +40,8 @@ type Drift {
   // Room for the bodies that are kicked at one moment.
   kicked: List<Slot> = [],
 }
-  claim every event in @queue.events() { event.is_ahead_of(@tracks.now) }
+  // No event is in the past.
+  claim every event in @queue.events() { @tracks.now <= event.at }
 
 // Works out a step, from a forecast that holds for it.
 pub fn follow(launch: Launch, forecast: Forecast, settings: Settings, period: Period) -> Outcome {
@@ -71,7 +72,7 @@ pub fn follow(launch: Launch, forecast: Forecast, settings: Settings, period: Pe
       :touch => state.collide(event)
     }
 
-    state.queue.drop_canceled(state.tracks)
+    state.drop_canceled_events()
   }
 
   state.tracks.finish()
@@ -85,6 +86,9 @@ inline fn Drift.move_on(edit self) -> Event? {
   @tracks.move_on(event.at)
   event
 }
+
+// As a method, this has to keep Drift's claim by itself, which keeps the proof of `follow` short.
+fn Drift.drop_canceled_events(edit self) { @queue.drop_canceled(@tracks) }
 
 // Whether any touch of theirs in this step has an event that's still current, and is no later.
 spec fn Drift.has_plan_for(self, one: TrackId, other: TrackId) -> Bool {

@@ -11,10 +11,10 @@ pub type Queue {
   limit: Int = 0,
 }
   claim is_heap(@heap.items(), is_sooner)
-  claim every event in @heap.items() { 0.0 <= event.at <= 1.0 }
+  claim every event in @heap.items() { event.is_ahead_of(0.0) }
 
 pub fn Queue.new(take first: List<Event>) -> Queue {
-  proved require every event in first { 0.0 <= event.at <= 1.0 }
+  proved require every event in first { event.is_ahead_of(0.0) }
 
   proof sooner_is_an_order(first)
   Queue { heap: Heap.of(first, is_sooner) }
@@ -23,7 +23,7 @@ pub fn Queue.new(take first: List<Event>) -> Queue {
 pub spec fn Queue.events(self) -> [Event] { @heap.items() }
 
 pub inline fn Queue.push(edit self, event: Event) {
-  proved require 0.0 <= event.at <= 1.0
+  proved require event.is_ahead_of(0.0)
 
   @heap.push(event, is_sooner)
 }
