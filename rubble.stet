@@ -127,6 +127,7 @@ export fn Simulation.advance_with_pauses(
       fail :step_too_long(min(e.ids.0, e.ids.1), max(e.ids.0, e.ids.1))
     }
 
+    // The history accounted for the bodies before this step, and its collisions do for the rest.
     proof if before.is_accounted_for() {
       ledger.accounts_join(
         @founders, @backlog.history, before.run.members, step_collisions, @run.members,

@@ -21,8 +21,6 @@ pub spec fn Event.is_ahead_of(self, now: F64) -> Bool { now <= @at <= 1.0 and @p
 pub fn first_events(edit tracks: Tracks, pairs: [(Slot, Slot)]) -> List<Event> {
   var found = List<Event>()
   for (slot, other_slot) in pairs {
-    invariant every event in found { event.is_ahead_of(tracks.now) }
-
     (one, other) = (tracks.track_of(slot), tracks.track_of(other_slot))
     if not tracks.all[one].box.overlaps(tracks.all[other].box) { continue }
     if next_event(tracks, one, other) is some(event) { found.push(event) }

@@ -16,7 +16,6 @@ pub type Queue {
 pub fn Queue.new(take first: List<Event>) -> Queue {
   proved require every event in first { event.is_ahead_of(0.0) }
 
-  proof sooner_is_an_order(first)
   Queue { heap: Heap.of(first, is_sooner) }
 }
 
