@@ -1,4 +1,4 @@
-import ./physics/samples { ball, coasting, rock, xy }
+import ./physics/samples { ball, coasting, xy }
 
 const valid = Settings { gravity: 1.0, step: 0.01 }
 

@@ -4,7 +4,7 @@
 // summing the gravity that decides them. Each guess has some slack, and the forecast is used only
 // if every body turns out to be within its own.
 
-import ./boxes { Bounds, greater, lesser }
+import ./boxes { greater, lesser }
 import ./lists { resize }
 import ./merging { rounding_allowance }
 import ./neighbors { Paths, Slot }

@@ -1,7 +1,7 @@
-import random { Rng }
+import random
 import vectors { vec3 }
 import ./lines { Approach }
-import ./matter { Body, Vector }
+import ./matter { Body }
 import ./samples { ball, coasting, xy }
 import /tests/draws { uniform_vector }
 

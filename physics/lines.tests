@@ -1,4 +1,4 @@
-import random { Rng }
+import random
 import ./exact { comes_within, size_of }
 import ./samples { xy }
 import /tests/draws { normal_vector }

@@ -1,4 +1,4 @@
-import random { Rng }
+import random
 import ./exact { size_of }
 import ./samples { ball, bouncy, xy }
 import /tests/draws { normal_vector }

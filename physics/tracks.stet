@@ -9,13 +9,12 @@ import ./boxes { Bounds }
 import ./collisions { Bounce, Collision, are_in_order }
 import ./contact { are_joined }
 import ./forecast { Launch, reach_of }
-import ./ledger { Entry, entry_of, hear, replay }
+import ./ledger { Entry, entry_of }
 import ./matter { Body, Vector }
 import ./merging { Merger }
 import ./neighbors { Slot }
 import ./outcomes { Detour, Outcome, fate, has_no_strangers }
 import ./periods { Period }
-import ./population { Population }
 import ./quads { vector_of }
 import ./shells
 

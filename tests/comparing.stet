@@ -4,7 +4,6 @@
 import math { tau }
 import random { Rng }
 import vectors { vec3 }
-import /physics/collisions { Collision }
 import /physics/direct
 import /physics/matter { Body, Vector }
 import /physics/setup { Bouncing, Settings }

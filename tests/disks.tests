@@ -1,9 +1,9 @@
 // Whole runs, with gravity, close passes and mergers all at once.
 
-import random { Rng }
-import /physics/matter { Body, Vector }
+import random
+import /physics/matter { Body }
 import /physics/samples { bouncy, disk, momentum, orbiting }
-import /physics/setup { Bouncing, Settings }
+import /physics/setup { Settings }
 import /rubble { Simulation }
 import ./draws { extreme_number, extreme_vector }
 

@@ -3,7 +3,7 @@
 import math { tau }
 import /physics/collisions { Collision }
 import /physics/matter { Body }
-import /physics/samples { ball, coasting, rock, sticky, xy }
+import /physics/samples { coasting, rock, sticky, xy }
 import /physics/setup { Bouncing, Settings }
 import /rubble { Ending, Simulation }
 import ./reports { Report, Way, advance }
