@@ -18,17 +18,15 @@ None.
 12. Counting from the version of 2027-01-07, a caller that starts from the default settings works unchanged with a new version, and a type that it can copy, clone, compare or print stays that way. One that spells out every setting, or matches every problem, may have to add the new ones.
 
 ## Other rules
-- The star is a body like any other, and moves. With bouncing on, it's only sure to swallow what touches it if it has the swallowing mass.
-- A merged body has its parents' total volume, and the id of the heaviest, or the lowest id among equals.
-- Touches are judged on leapfrog's paths, with its velocities, and not on exact orbits.
-- The search for close pairs has no limit, so a step or radii in the wrong units can fill memory with tens of thousands of bodies.
-- Thousands of rocks that fall on the star at once may need a shorter step.
-- Masses and the step are from 1e-50 to 1e50, and so is G unless it's 0. Radii and the opening angle are from 0 to 1e50, and coordinates and velocities are within ±1e50. Beyond those, a step's products could overflow.
+- Among parents of equal mass, a merged body gets the lowest id.
+- Masses and the step are from 1e-50 to 1e50, and so is G unless it's 0. Radii and the opening angle are from 0 to 1e50, and coordinates and velocities are within ±1e50. Beyond those, a step's products could overflow. `max_checks` is at most 2^56.
+- A refusal names the first bad number. Settings come first, and then each body in the order given, with its numbers before its id.
+- A time that's halfway between two steps goes to the later one.
 - A graze counts as touching, and a gap or an overlap that's lost in the rounding of the coordinates can count either way. Bodies that overlap at the start are judged in the first step, at time 0.
-- When two bodies touch, all that are touching them join the same merger. For those others, a gap of a billionth of the touching distance counts as none, to allow for rounding.
-- A merged body that finds itself overlapping another is judged with it, at the same time but in a merger or bounce of its own.
-- A step's mergers and bounces are reported when that step is over. Their velocities are those of leapfrog's drift, so they can differ from the true ones by half a step's kick.
-- A call whose duration is refused leaves waiting collisions to the next. Any other reports them before it tries a step, so they're heard even if that step fails. `advance` passes over the bounces among them for good, as it does any others.
+- When two bodies touch, a third joins their merger across a gap of up to a billionth of the touching distance, to allow for rounding.
+- If a merged body overlaps another, their merger or bounce has the same time, but is reported separately.
+- A step's mergers and bounces are reported when that step is over. A merger's velocities are leapfrog's, as a bounce's are, so they can differ from the true ones by half a step's kick.
+- `advance` passes over the bounces that a pause left waiting, and no later call reports them.
 - Gravity fades out when a pair is within 1/65,536 of the distance where its close pass began, so points with no radius pass through each other, though they may merge if they meet exactly head on. At rocky densities that only happens with steps of decades.
 - With G at 0 there are no close passes, so only bounces can make a step too long.
 - A bounce counts as 64 checks, and one more for each neighbor of either body, since it's held in memory until its step is over.
