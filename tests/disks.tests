@@ -11,7 +11,8 @@ fn touches(a: Body, b: Body) -> Bool {
   (a.position - b.position).length() <= (a.radius + b.radius) * (1.0 + 2e-9)
 }
 
-test "the mergers account for every body, and all the mass and momentum" (seed: u32) {
+// Checks a run of a disk, and returns how many bodies it loses to mergers.
+fn checked_losses(seed: Int) -> Int {
   bodies = disk(seed, 80, 0.01, 0.025)
   var simulation = Simulation.new(orbiting, bodies), time = 0.0
   var masses = Map.of(bodies, body => (body.id, body.mass))
@@ -29,10 +30,21 @@ test "the mergers account for every body, and all the mass and momentum" (seed: 
   })
 
   left = simulation.bodies()
-  expect left.size < bodies.size
   expect Map.of(left, body => (body.id, body.mass)) == masses
   expect (momentum(left) - momentum(bodies)).length() < 1e-16
   expect left.all(a => left.all(b => a.id == b.id or not touches(a, b)))
+  bodies.size - left.size
+}
+
+test "the mergers account for every body, and all the mass and momentum" (seed: u32) {
+  _ = checked_losses(seed)
+}
+
+test "those disks have mergers, apart from a rare one in which nothing touches" {
+  for seed in 0..40 { expect checked_losses(seed) > 0 }
+
+  // With a step of 0.0005, this one's nearest pair is at 1.19 times the touching distance.
+  expect checked_losses(392247180) == 0
 }
 
 test "a bouncing disk keeps its momentum, and its mergers account for every body" {
